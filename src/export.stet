@@ -1,0 +1,87 @@
+// Reads the old platform's export, which has one post on each line, as a JSON object.
+import json
+import time
+import ./posts { Content, Message, Post }
+
+pub type Export {
+  // Each discussion's posts. Both are in the order of the export.
+  pub readonly discussions: Map<Text, List<Post>> = Map(),
+  discussion_of_post: Map<Text, Text> = Map(),
+  line_count: Int = 0,
+}
+
+pub data InvalidLine { line_number: Int, reason: Text }
+
+// Any other field is refused. If "parent_id" were skipped, every reply would become a comment.
+const field_names: [Str] = [
+  "discussion",
+  "id",
+  "parent",
+  "state",
+  "author",
+  "text",
+  "votes",
+  "created",
+  "link",
+]
+
+pub fn Export.new() -> Export { Export {} }
+
+pub fn Export.add_line(edit self, line: [u8]) {
+  @line_count += 1
+  if line.trim().is_empty() { return }
+  @add_post(json.parse(line).root()) catch e {
+    reason = if e.path.is_empty() { "{e.reason}" } else { "{e.path}: {e.reason}" }
+    fail InvalidLine { line_number: @line_count, reason }
+  }
+}
+
+fn Export.add_post(edit self, fields: json.Node) {
+  fields.deny_unknown_names(field_names)
+  discussion = read_id(fields.at("discussion"))
+  post = Post {
+    id: read_id(fields.at("id")),
+    parent: if fields.at("parent").has_value() { read_id(fields.at("parent")) } else { none },
+    old_link: fields.at("link").opt_text(),
+    content: read_content(fields),
+  }
+
+  if @discussion_of_post.has(post.id) { fail fields.at("id").error("is the id of an earlier post") }
+  @discussion_of_post[post.id] = discussion
+  @discussions.get_or_insert(discussion, []).push(post)
+}
+
+fn read_id(field: json.Node) -> Text {
+  if field.as_int() is some(number) { return "{number}" }
+  id = field.text(min: 1)
+
+  // A browser would read these as steps in a link's path, however they were encoded.
+  if id == "." or id == ".." { fail field.error("can't be . or ..") }
+  id
+}
+
+// The state has no default, since a wrong guess would publish a hidden post.
+fn read_content(fields: json.Node) -> Content {
+  match fields.at("state").text() {
+    "visible" => :visible(read_message(fields))
+    "deleted" => :removed(:deleted)
+    "hidden" => :removed(:hidden)
+    else => fail fields.at("state").error("must be visible, deleted or hidden")
+  }
+}
+
+fn read_message(fields: json.Node) -> Message {
+  Message {
+    author: fields.at("author").text(min: 1),
+    text: fields.at("text").text(),
+    votes: fields.at("votes").opt_int() else 0,
+    created: read_time(fields.at("created")),
+  }
+}
+
+fn read_time(field: json.Node) -> time.Timestamp? {
+  written = try field.opt_text()
+  time.Timestamp.parse(written) catch _ {
+    fail field.error("must be a time such as 2020-01-31T09:30:00Z")
+  }
+}

@@ -1,0 +1,59 @@
+fn read_lines(lines: [Str]) -> Export {
+  var export = Export.new()
+  for line in lines { export.add_line(line) }
+  export
+}
+
+fn refusal(line: Str) -> Text {
+  _ = read_lines([line]) catch e { return e.reason }
+  "accepted"
+}
+
+test "a post is read with all of its fields" {
+  export = read_lines([
+    `{"discussion":"tea","id":"b","parent":"a","state":"visible","author":"Bo","text":"Hi",`
+      + `"votes":-2,"created":"2020-01-31T10:30:00+01:00","link":"/old/b"}`,
+  ])
+
+  created = time.Timestamp.parse("2020-01-31T09:30:00Z")
+  content = Content.visible(Message { author: "Bo", text: "Hi", votes: -2, created })
+  expect export.discussions["tea"] == [Post { id: "b", parent: "a", old_link: "/old/b", content }]
+}
+
+test "posts are grouped by discussion, and an id may be a number" {
+  export = read_lines([
+    `{"discussion":7,"id":1,"parent":null,"state":"deleted"}`,
+    `{"discussion":"tea","id":2,"state":"deleted"}`,
+    "",
+    `{"discussion":"7","id":3,"parent":1,"state":"hidden","author":"Cy","text":"Spam"}`,
+  ])
+
+  expect export.discussions.keys() == ["7", "tea"]
+  expect export.discussions["7"] == [
+    Post { id: "1", parent: none, content: :removed(:deleted) },
+    Post { id: "3", parent: "1", content: :removed(:hidden) },
+  ]
+}
+
+test "an id can't be used twice, even in another discussion" {
+  expect read_lines([
+    `{"discussion":"tea","id":1,"state":"deleted"}`,
+    "",
+    `{"discussion":"jam","id":"1","state":"deleted"}`,
+  ]) fails InvalidLine { line_number: 3, .. }
+}
+
+test "a refusal says which field is wrong" {
+  expect refusal(`{"discussion":"d","id":"a"}`) == "state: is needed"
+  expect refusal(`{"discussion":"d","id":"a","state":"spam"}`)
+    == "state: must be visible, deleted or hidden"
+  expect refusal(`{"discussion":"d","id":"a","state":"visible","text":""}`) == "author: is needed"
+  expect refusal(`{"discussion":"d","id":"a","state":"hidden","parent_id":"b"}`)
+    == "parent_id: isn't allowed here. Did you mean parent?"
+  expect refusal(`{"discussion":"d","id":"","state":"hidden"}`)
+    == "id: must be 1 or more characters"
+  expect refusal(`{"discussion":"..","id":"a","state":"hidden"}`) == "discussion: can't be . or .."
+  expect refusal(`{"discussion":1,"id":1,"state":"visible","author":"A","text":"","created":"May"}`)
+    == "created: must be a time such as 2020-01-31T09:30:00Z"
+  expect refusal(`{"discussion":`) == "must be JSON, but ends too soon"
+}

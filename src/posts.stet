@@ -1,0 +1,13 @@
+// A post, as it was on the old platform.
+import time
+
+pub data Post { id: Text, parent: Text?, old_link: Text? = none, content: Content }
+
+// A removed post has no author, votes or text here, so no later step can publish them.
+pub type Content = visible(Message) | removed(Removal)
+
+pub type Removal = deleted | hidden
+
+pub data Message { author: Text, text: Text, votes: Int = 0, created: time.Timestamp? = none }
+
+pub fn Post.is_visible(self) -> Bool { @content is :visible(_) }
