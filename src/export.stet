@@ -11,6 +11,7 @@ pub type Export {
 }
 
 pub data InvalidLine { line_number: Int, reason: Text }
+pub data ParentElsewhere { post: Text, parent: Text }
 
 // Any other field is refused. If "parent_id" were skipped, every reply would become a comment.
 const field_names: [Str] = [
@@ -49,6 +50,25 @@ fn Export.add_post(edit self, fields: json.Node) {
   if @discussion_of_post.has(post.id) { fail fields.at("id").error("is the id of an earlier post") }
   @discussion_of_post[post.id] = discussion
   @discussions.get_or_insert(discussion, []).push(post)
+}
+
+// Call this after the last line. It adds a top-level post for each parent that has no line, since
+// some platforms erase a deleted post altogether.
+pub fn Export.add_missing_parents(edit self) {
+  for discussion, edit posts in @discussions {
+    var missing = List<Post>()
+    for post in posts {
+      parent = post.parent else continue
+      if @discussion_of_post.get(parent) is some(found_in) {
+        if found_in != discussion { fail ParentElsewhere { post: post.id, parent } }
+      } else {
+        @discussion_of_post[parent] = discussion
+        missing.push(Post { id: parent, parent: none, content: :removed(:missing) })
+      }
+    }
+
+    posts.append(missing)
+  }
 }
 
 fn read_id(field: json.Node) -> Text {

@@ -1,11 +1,12 @@
 fn read_lines(lines: [Str]) -> Export {
   var export = Export.new()
   for line in lines { export.add_line(line) }
+  export.add_missing_parents()
   export
 }
 
 fn refusal(line: Str) -> Text {
-  _ = read_lines([line]) catch e { return e.reason }
+  _ = read_lines([line]) catch InvalidLine(e) { return e.reason }
   "accepted"
 }
 
@@ -17,7 +18,7 @@ test "a post is read with all of its fields" {
 
   created = time.Timestamp.parse("2020-01-31T09:30:00Z")
   content = Content.visible(Message { author: "Bo", text: "Hi", votes: -2, created })
-  expect export.discussions["tea"] == [Post { id: "b", parent: "a", old_link: "/old/b", content }]
+  expect export.discussions["tea"][0] == Post { id: "b", parent: "a", old_link: "/old/b", content }
 }
 
 test "posts are grouped by discussion, and an id may be a number" {
@@ -56,4 +57,21 @@ test "a refusal says which field is wrong" {
   expect refusal(`{"discussion":1,"id":1,"state":"visible","author":"A","text":"","created":"May"}`)
     == "created: must be a time such as 2020-01-31T09:30:00Z"
   expect refusal(`{"discussion":`) == "must be JSON, but ends too soon"
+}
+
+test "a parent that has no line is added once" {
+  export = read_lines([
+    `{"discussion":"tea","id":2,"parent":1,"state":"deleted"}`,
+    `{"discussion":"tea","id":3,"parent":1,"state":"deleted"}`,
+  ])
+
+  expect export.discussions["tea"][2..]
+    == [Post { id: "1", parent: none, content: :removed(:missing) }]
+}
+
+test "a parent in another discussion is refused" {
+  expect read_lines([
+    `{"discussion":"tea","id":2,"parent":1,"state":"deleted"}`,
+    `{"discussion":"jam","id":1,"state":"deleted"}`,
+  ]) fails ParentElsewhere { post: "2", parent: "1" }
 }

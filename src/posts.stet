@@ -6,7 +6,8 @@ pub data Post { id: Text, parent: Text?, old_link: Text? = none, content: Conten
 // A removed post has no author, votes or text here, so no later step can publish them.
 pub type Content = visible(Message) | removed(Removal)
 
-pub type Removal = deleted | hidden
+// A missing post is one that the export names as a parent, but has no line for.
+pub type Removal = deleted | hidden | missing
 
 pub data Message { author: Text, text: Text, votes: Int = 0, created: time.Timestamp? = none }
 
