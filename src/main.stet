@@ -1,16 +1,20 @@
-// shallow EXPORT
+// shallow EXPORT OUT
 import cli
+import error
+import file_trees
 import io
 import system
 import ./export { Export, InvalidLine, ParentElsewhere }
-import ./tree { Tree, Unrooted }
+import ./migration { Migration }
+import ./tree { Unrooted }
 
 // Moves deeply nested discussions into comments with one level of replies.
 data Options {
   export: cli.FileOrDash,  // the posts, as JSON Lines, or - for standard input
+  out: cli.File,           // the folder to write, which has to be new or empty
 }
 
-Options is cli.Cli { export as "EXPORT" }
+Options is cli.Cli { export as "EXPORT", out as "OUT" }
 
 fn read_export(file: cli.FileOrDash) -> Export {
   var export = Export.new()
@@ -19,10 +23,22 @@ fn read_export(file: cli.FileOrDash) -> Export {
   export
 }
 
+// The folder appears with all of its files or not at all.
+fn save(folder: Path, migration: Migration) {
+  options = system.TreeOptions {
+    max_total_bytes: Size.largest(),
+    mode: 0o666,
+    allow_empty_target: true,
+  }
+
+  file_trees.save_tree_with(folder, options, writer => {
+    for (name, contents) in migration.files() { writer.add_file(name, add => add(contents)) }
+  })
+}
+
 fn run(options: Options) {
-  export = read_export(options.export)
-  trees = export.discussions.map((_, posts) => Tree.of(posts))
-  Console.print("discussions: {trees.size}")
+  migration = Migration.of(read_export(options.export))
+  save(options.out.path(), migration)
 }
 
 fn report(exit_code: u8, message: Str) -> u8 {
@@ -37,6 +53,7 @@ fn main() -> u8 {
       ParentElsewhere(e) => report(1, "post {e.post} answers {e.parent}, in another discussion")
       Unrooted(e) => report(1, "the parents of post {e.post} go round in a circle")
       io.Error(e) => report(2, "{e}")
+      error.Error(e) => report(3, "can't write {options.out.path()}: {e}")
     }
   }
 

@@ -1,5 +1,9 @@
 // These tests run the real main on a simulated machine.
-import server/scenarios { CommandResult, run_command }
+import json
+import server/scenarios {
+  CommandResult, check_all_or_nothing, check_concurrent, read_file, run_command, write_file,
+}
+import ./discussion { Discussion }
 
 const sample: [u8] = embed "../examples/tea.jsonl"
 
@@ -7,18 +11,46 @@ fn with_tool(scene: fn()) {
   scenarios.run(main, autostart: false, files: [("in", sample.utf8_lossy())], scene)
 }
 
-test "the export comes from a file or from standard input" with scenarios {
+// The ids in each thread of the first discussion, beginning with its comment.
+fn threads(file: Str) -> List<Text> {
+  discussions = json.decode<List<Discussion>>(read_file(file) else "")
+  discussions[0].comments.map(thread => {
+    ([copy thread.comment.id] + thread.replies.map(reply => reply.id)).join(" ")
+  })
+}
+
+test "the sample is flattened, from a file or from standard input" with scenarios {
   with_tool(() => {
-    expect run_command("in") == CommandResult { stdout: "discussions: 1\n" }
-    expect run_command("-", input: sample) == CommandResult { stdout: "discussions: 1\n" }
+    expect run_command("in a") == CommandResult {}
+    expect threads("a/discussions.json") == ["1 2 3 4 5 6 7 8 9 10 11 12 13 14", "16"]
+    expect run_command("- b", input: sample) == CommandResult {}
+    expect read_file("a/discussions.json") == read_file("b/discussions.json")
   })
 }
 
 test "a bad export exits with 1, and one that can't be read with 2" with scenarios {
   with_tool(() => {
-    expect run_command("-", input: "\n[]")
+    expect run_command("- out", input: "\n[]")
       == CommandResult { exit_code: 1, stderr: "shallow: line 2: must be an object\n" }
-    expect run_command("x")
+    expect run_command("x out")
       == CommandResult { exit_code: 2, stderr: "shallow: \"x\": no such file or folder\n" }
   })
+}
+
+test "a folder that has files is left alone" with scenarios {
+  with_tool(() => {
+    expect run_command("in out").exit_code == 0
+    write_file("out/discussions.json", "mine")
+    expect run_command("in out")
+      == CommandResult { exit_code: 3, stderr: "shallow: can't write out: it already exists\n" }
+    expect read_file("out/discussions.json") == "mine"
+  })
+}
+
+test "whatever fails, the output is whole or absent" with scenarios {
+  with_tool(() => check_all_or_nothing("in out"))
+}
+
+test "two runs into one folder act as if one ran after the other" with scenarios {
+  with_tool(() => check_concurrent("in out", "- out", busy: ["in progress"]))
 }

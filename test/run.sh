@@ -3,5 +3,6 @@
 set -e
 
 echo '{"discussion":"d","id":"a","state":"visible","author":"Ann","text":"Hello"}' > in
-"$PROGRAM" in | grep -qx 'discussions: 1'
+"$PROGRAM" in out
+grep -q '"body": "Hello"' out/discussions.json
 "$PROGRAM" --help | grep -q usage

@@ -1,0 +1,49 @@
+// A discussion as the new platform gets it.
+import json { Json }
+import time
+import ./layout { Place }
+import ./posts { Post }
+import ./tree { Tree }
+
+pub data Discussion { id: Text, comments: List<Thread> }
+pub data Thread { comment: Entry, replies: List<Entry> }
+
+// The placeholder for a removed post has no author, votes or time.
+pub data Entry {
+  id: Text,
+  state: Text,
+  author: Text? = none,
+  created: time.Timestamp? = none,
+  votes: Int? = none,
+  body: Text,
+}
+
+pub Discussion is Json
+
+pub fn Discussion.of(id: Str, tree: Tree, places: [Place]) -> Discussion {
+  var comments = List<Thread>()
+  for place in places {
+    entry = Entry.of(tree.nodes[place.node].post)
+    if place.is_comment() {
+      comments.push(Thread { comment: entry, replies: [] })
+    } else {
+      comments[comments.size - 1].replies.push(entry)
+    }
+  }
+
+  Discussion { id, comments }
+}
+
+fn Entry.of(post: Post) -> Entry {
+  match post.content {
+    :removed(removal) => Entry { id: post.id, state: removal.name, body: "[removed]" }
+    :visible(message) => Entry {
+      id: post.id,
+      state: "visible",
+      author: message.author,
+      created: message.created,
+      votes: message.votes,
+      body: message.text,
+    }
+  }
+}
