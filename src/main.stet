@@ -1,20 +1,22 @@
-// shallow EXPORT OUT
+// shallow EXPORT OUT [--link PATTERN]
 import cli
 import error
 import file_trees
 import io
 import system
 import ./export { Export, InvalidLine, ParentElsewhere }
-import ./migration { Migration }
+import ./links
+import ./migration { Migration, SharedLink }
 import ./tree { Unrooted }
 
 // Moves deeply nested discussions into comments with one level of replies.
 data Options {
-  export: cli.FileOrDash,  // the posts, as JSON Lines, or - for standard input
-  out: cli.File,           // the folder to write, which has to be new or empty
+  export: cli.FileOrDash,                       // the posts, as JSON Lines, or - for standard input
+  out: cli.File,                                // the folder to write, which has to be new or empty
+  link: links.Pattern = links.default_pattern,  // a post's address on the new platform
 }
 
-Options is cli.Cli { export as "EXPORT", out as "OUT" }
+Options is cli.Cli { export as "EXPORT", out as "OUT", link as "--link PATTERN" }
 
 fn read_export(file: cli.FileOrDash) -> Export {
   var export = Export.new()
@@ -37,7 +39,7 @@ fn save(folder: Path, migration: Migration) {
 }
 
 fn run(options: Options) {
-  migration = Migration.of(read_export(options.export))
+  migration = Migration.of(read_export(options.export), options.link)
   save(options.out.path(), migration)
 }
 
@@ -52,6 +54,7 @@ fn main() -> u8 {
       InvalidLine(invalid) => report(1, "line {invalid.line_number}: {invalid.reason}")
       ParentElsewhere(e) => report(1, "post {e.post} answers {e.parent}, in another discussion")
       Unrooted(e) => report(1, "the parents of post {e.post} go round in a circle")
+      SharedLink(e) => report(2, "--link gives two posts the address {e.link}")
       io.Error(e) => report(2, "{e}")
       error.Error(e) => report(3, "can't write {options.out.path()}: {e}")
     }

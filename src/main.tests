@@ -54,3 +54,23 @@ test "whatever fails, the output is whole or absent" with scenarios {
 test "two runs into one folder act as if one ran after the other" with scenarios {
   with_tool(() => check_concurrent("in out", "- out", busy: ["in progress"]))
 }
+
+test "--link sets the new addresses, and has to give each post its own" with scenarios {
+  with_tool(() => {
+    expect run_command(`in out --link 'https://new.example/{post}'`).exit_code == 0
+    expect (read_file("out/links.csv") else "").lines()[1]
+      == "tea,1,comment,/t/tea/1,https://new.example/1"
+    expect run_command("in other --link /same").exit_code == 2
+
+    input = """
+      \{"discussion":"a-b","id":"c","state":"visible","author":"A","text":""}
+      \{"discussion":"a","id":"b-c","state":"visible","author":"A","text":""}
+      """
+    expect run_command(`- other --link '/{discussion}-{post}'`, input: input) == CommandResult {
+      exit_code: 2,
+      stderr: "shallow: --link gives two posts the address /a-b-c\n",
+    }
+
+    expect read_file("other/links.csv") is none
+  })
+}

@@ -1,0 +1,87 @@
+// The two lists that say what became of each post: the map of links, and the lost parents.
+import csv
+import ./layout { Place }
+import ./links
+import ./tree { Tree }
+
+pub type Outcome = comment | reply | placeholder | omitted
+
+// A post that was omitted has no new link.
+pub data LinkRow {
+  discussion: Text,
+  post: Text,
+  outcome: Outcome,
+  old_link: Text?,
+  new_link: Text?,
+}
+
+pub type Loss = flattened | omitted
+
+pub data LostParent {
+  discussion: Text,
+  post: Text,
+  old_parent: Text,
+  new_parent: Text?,
+  reason: Loss,
+}
+
+pub LinkRow is csv.Csv
+pub LostParent is csv.Csv
+
+pub fn link_rows(discussion: Str, tree: Tree, places: [Place], pattern: Str) -> List<LinkRow> {
+  var rows = List<LinkRow>()
+  for at, place in place_of_each(tree, places) {
+    post = tree.nodes[at].post
+    outcome: Outcome = match place {
+      none => :omitted
+      some(_) if not post.is_visible() => :placeholder
+      some(kept) => if kept.is_comment() { :comment } else { :reply }
+    }
+
+    new_link = place.map(_ => links.link(pattern, discussion, post.id))
+    rows.push(LinkRow { discussion, post: post.id, outcome, old_link: post.old_link, new_link })
+  }
+
+  rows
+}
+
+// Lists each post that had a parent, and isn't a direct reply to it any more.
+pub fn lost_parents(discussion: Str, tree: Tree, places: [Place]) -> List<LostParent> {
+  var rows = List<LostParent>()
+  for at, place in place_of_each(tree, places) {
+    parent = tree.nodes[at].parent else continue
+    var new_parent: Text? = none, reason = Loss.omitted
+    if place is some(kept) {
+      if kept.comment == parent { continue }
+      new_parent = tree.nodes[kept.comment].post.id
+      reason = :flattened
+    }
+
+    post = tree.nodes[at].post.id
+    rows.push(LostParent {
+      discussion,
+      post,
+      old_parent: tree.nodes[parent].post.id,
+      new_parent,
+      reason,
+    })
+  }
+
+  rows
+}
+
+fn place_of_each(tree: Tree, places: [Place]) -> List<Place?> {
+  var found = List<Place?>.filled(tree.nodes.size, none)
+  for place in places { found[place.node] = place }
+  found
+}
+
+pub fn to_csv<T: csv.Csv>(rows: [T]) -> Text {
+  var writer = csv.Writer.for_programs(',', line_ending: :lf)
+  writer.write_header<T>()
+  for row in rows {
+    writer.write_record(row) catch e { panic("every field fits a cell: {e}") }
+  }
+
+  writer.take_text()
+}
