@@ -1,6 +1,7 @@
 // A discussion as the new platform gets it.
 import json { Json }
 import time
+import ./context { Context }
 import ./layout { Place }
 import ./posts { Post }
 import ./tree { Tree }
@@ -15,15 +16,16 @@ pub data Entry {
   author: Text? = none,
   created: time.Timestamp? = none,
   votes: Int? = none,
-  body: Text,
+  context: Context? = none,
+  body: Text,  // The context as Markdown, if there is one, and then the post's own text.
 }
 
 pub Discussion is Json
 
-pub fn Discussion.of(id: Str, tree: Tree, places: [Place]) -> Discussion {
+pub fn Discussion.of(id: Str, tree: Tree, places: [Place], contexts: [Context?]) -> Discussion {
   var comments = List<Thread>()
-  for place in places {
-    entry = Entry.of(tree.nodes[place.node].post)
+  for at, place in places {
+    entry = Entry.of(tree.nodes[place.node].post, contexts[at])
     if place.is_comment() {
       comments.push(Thread { comment: entry, replies: [] })
     } else {
@@ -34,7 +36,7 @@ pub fn Discussion.of(id: Str, tree: Tree, places: [Place]) -> Discussion {
   Discussion { id, comments }
 }
 
-fn Entry.of(post: Post) -> Entry {
+fn Entry.of(post: Post, context: Context?) -> Entry {
   match post.content {
     :removed(removal) => Entry { id: post.id, state: removal.name, body: "[removed]" }
     :visible(message) => Entry {
@@ -43,7 +45,12 @@ fn Entry.of(post: Post) -> Entry {
       author: message.author,
       created: message.created,
       votes: message.votes,
-      body: message.text,
+      context,
+      body: if context is some(note) {
+        note.markdown() + "\n\n" + message.text
+      } else {
+        message.text
+      },
     }
   }
 }

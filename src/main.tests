@@ -19,12 +19,28 @@ fn threads(file: Str) -> List<Text> {
   })
 }
 
+fn body(file: Str, id: Str) -> Text? {
+  discussions = json.decode<List<Discussion>>(read_file(file) else "")
+  entries = discussions[0].comments.flat_map(thread => [copy thread.comment] + thread.replies)
+  entries.first_where(entry => entry.id == id)?.body
+}
+
 test "the sample is flattened, from a file or from standard input" with scenarios {
   with_tool(() => {
     expect run_command("in a") == CommandResult {}
     expect threads("a/discussions.json") == ["1 2 3 4 5 6 7 8 9 10 11 12 13 14", "16"]
     expect run_command("- b", input: sample) == CommandResult {}
     expect read_file("a/discussions.json") == read_file("b/discussions.json")
+  })
+}
+
+test "a note goes above the post's own text" with scenarios {
+  with_tool(() => {
+    expect run_command("in out").exit_code == 0
+    expect body("out/discussions.json", "4") == "That worked, thank you!"
+    expect body("out/discussions.json", "5")
+      == "> In reply to [Bo](/d/tea#post-2)\n\nPour it into a cold cup first."
+    expect body("out/discussions.json", "6") == "[removed]"
   })
 }
 

@@ -1,5 +1,6 @@
 // Turns a whole export into the files that the command writes.
 import json
+import ./context
 import ./discussion { Discussion }
 import ./export { Export }
 import ./layout
@@ -19,7 +20,8 @@ pub fn Migration.of(export: Export, link_pattern: Str) -> Migration {
   for id, posts in export.discussions {
     tree = Tree.of(posts)
     places = layout.arrange(tree)
-    migration.discussions.push(Discussion.of(id, tree, places))
+    contexts = context.contexts(id, tree, places, link_pattern)
+    migration.discussions.push(Discussion.of(id, tree, places, contexts))
     migration.links.append(records.link_rows(id, tree, places, link_pattern))
     migration.lost_parents.append(records.lost_parents(id, tree, places))
   }

@@ -1,0 +1,45 @@
+import ./layout
+import ./samples { hidden, visible }
+
+// Each note, after the id of the post that it's added to.
+fn notes(posts: [Post]) -> List<Text> {
+  tree = Tree.of(posts)
+  places = layout.arrange(tree)
+  var found = List<Text>()
+  for at, context in contexts("d", tree, places, `/{post}`) {
+    if context is some(note) {
+      found.push("{tree.nodes[places[at].node].post.id} {note.markdown()}")
+    }
+  }
+
+  found
+}
+
+test "a chain of answers needs no notes, and nor does a flat thread" {
+  expect notes([visible("a"), visible("b", "a"), visible("c", "b"), visible("d", "c")]) == []
+  expect notes([visible("a"), visible("b", "a"), visible("c", "a"), visible("d", "a")]) == []
+}
+
+test "a reply gets a note when another conversation comes between it and its parent" {
+  expect notes([
+    visible("a"),
+    visible("b", "a"),
+    visible("c", "b"),
+    visible("d", "b"),
+    visible("e", "a"),
+    visible("f", "a"),
+  ]) == ["d > In reply to [B](/b)", "e > In reply to [A](/a)"]
+}
+
+test "a note doesn't name the author of a removed post, and a placeholder gets no note" {
+  expect notes([
+    visible("a"),
+    hidden("b", "a"),
+    visible("c", "b"),
+    visible("d", "b"),
+    hidden("e", "b"),
+    visible("f", "e"),
+  ]) == ["d > In reply to [a removed post](/b)"]
+}
+
+expect escape("x](/evil)\n\n<b>é*") == `x\](/evil) \<b\>é\*`
