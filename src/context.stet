@@ -9,6 +9,7 @@ pub data Context { relation: Relation, source: Citation }
 
 pub table Relation | label: Str {
   in_reply_to      | "In reply to"
+  branched_from    | "Branched from"
 }
 
 // The post that was answered. If it was removed, it has no author.
@@ -20,19 +21,18 @@ pub fn contexts(discussion: Str, tree: Tree, places: [Place], link_pattern: Str)
   citations =
     tree.nodes.map(node => cite(node.post, links.link(link_pattern, discussion, node.post.id)))
 
-  var notes = List<Context?>()
-  for at, place in places {
-    node = tree.nodes[place.node]
-    if node.parent is some(parent)
-        and node.post.is_visible()
-        and is_separated(tree, place, places[at - 1]) {
-      notes.push(Context { relation: :in_reply_to, source: citations[parent] })
-    } else {
-      notes.push(none)
-    }
-  }
+  List.filled_by(places.size, at => {
+    parent = try tree.nodes[places[at].node].parent
+    Context { relation: try relation_to_note(tree, places, at), source: citations[parent] }
+  })
+}
 
-  notes
+// The post at this place has a parent, so it isn't the first.
+fn relation_to_note(tree: Tree, places: [Place], at: Size) -> Relation? {
+  place = places[at]
+  if place.is_comment() { return :branched_from }
+  if not tree.nodes[place.node].post.is_visible() { return none }
+  if is_separated(tree, place, places[at - 1]) { :in_reply_to } else { none }
 }
 
 // A reply needs no note right below its parent, or among the direct replies to a comment.

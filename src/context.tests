@@ -2,9 +2,9 @@ import ./layout
 import ./samples { hidden, visible }
 
 // Each note, after the id of the post that it's added to.
-fn notes(posts: [Post]) -> List<Text> {
+fn notes(posts: [Post], promote_at: layout.BranchSize = 5) -> List<Text> {
   tree = Tree.of(posts)
-  places = layout.arrange(tree)
+  places = layout.arrange(tree, promote_at)
   var found = List<Text>()
   for at, context in contexts("d", tree, places, `/{post}`) {
     if context is some(note) {
@@ -40,6 +40,13 @@ test "a note doesn't name the author of a removed post, and a placeholder gets n
     hidden("e", "b"),
     visible("f", "e"),
   ]) == ["d > In reply to [a removed post](/b)"]
+}
+
+test "a promoted branch links back, even from right below its parent or to a removed post" {
+  expect notes([visible("a"), visible("b", "a"), visible("c", "a")], promote_at: 1)
+    == ["c > Branched from [A](/a)"]
+  expect notes([hidden("a"), visible("b", "a"), visible("c", "a")], promote_at: 1)
+    == ["c > Branched from [a removed post](/a)"]
 }
 
 expect escape("x](/evil)\n\n<b>é*") == `x\](/evil) \<b\>é\*`

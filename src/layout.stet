@@ -1,6 +1,9 @@
 // Decides which posts are comments on the new platform, and where the others go.
 import ./tree { Tree }
 
+// How many visible posts a side conversation needs to become a comment of its own.
+pub type BranchSize = Int where it >= 1
+
 // Both are positions in the tree. `comment` is the comment that the post is under, or the post
 // itself if it's a comment.
 pub data Place { node: Size, comment: Size }
@@ -9,14 +12,16 @@ pub fn Place.is_comment(self) -> Bool { @node == @comment }
 
 // Returns the new discussion from top to bottom: each comment, and then its replies. A removed post
 // gets a place only if a visible post is somewhere below it.
-pub fn arrange(tree: Tree) -> List<Place> {
+pub fn arrange(tree: Tree, promote_at: BranchSize) -> List<Place> {
   sizes = branch_sizes(tree)
-  comments = choose_comments(tree)
+  comments = choose_comments(tree, choose_promoted(tree, sizes, promote_at))
   var places = List<Place>()
   for node, size in sizes {
     if size > 0 { places.push(Place { node, comment: comments[node] }) }
   }
 
+  // In the tree's order, a promoted branch follows the comment that it was taken from.
+  places.sort_by(place => (place.comment, place.node))
   places
 }
 
@@ -30,11 +35,44 @@ fn branch_sizes(tree: Tree) -> List<Int> {
   sizes
 }
 
+// Finds the posts that are promoted. Below each post, the answer with the largest branch carries
+// the conversation on, and each other answer starts a side conversation.
+fn choose_promoted(tree: Tree, sizes: [Int], promote_at: BranchSize) -> List<Bool> {
+  main_answers = find_main_answers(tree, sizes)
+  var starts_aside = List.filled(tree.nodes.size, false)
+  for at, node in tree.nodes {
+    if node.parent is some(parent) {
+      // A removed post is never promoted, so its main answer starts its side conversation instead.
+      takes_over = starts_aside[parent] and not tree.nodes[parent].post.is_visible()
+      starts_aside[at] = main_answers[parent] != at or takes_over
+    }
+  }
+
+  List.filled_by(
+    tree.nodes.size,
+    at => starts_aside[at] and sizes[at] >= promote_at and tree.nodes[at].post.is_visible(),
+  )
+}
+
+// Returns each post's answer with the largest branch. A tie goes to the one that ranks first.
+fn find_main_answers(tree: Tree, sizes: [Int]) -> List<Size?> {
+  var main_answers = List<Size?>.filled(tree.nodes.size, none)
+  for at, node in tree.nodes {
+    parent = node.parent else continue
+    if main_answers[parent] is some(leader) and sizes[leader] >= sizes[at] { continue }
+    main_answers[parent] = at
+  }
+
+  main_answers
+}
+
 // Returns the comment that each post goes under.
-fn choose_comments(tree: Tree) -> List<Size> {
+fn choose_comments(tree: Tree, is_promoted: [Bool]) -> List<Size> {
   var comments = List<Size>()
   for at, node in tree.nodes {
-    comments.push(if node.parent is some(parent) { comments[parent] } else { at })
+    comments.push(
+      if node.parent is some(parent) and not is_promoted[at] { comments[parent] } else { at }
+    )
   }
 
   comments

@@ -1,22 +1,26 @@
-// shallow EXPORT OUT [--link PATTERN]
+// shallow EXPORT OUT [--link PATTERN] [--promote-at N]
 import cli
 import error
 import file_trees
 import io
 import system
 import ./export { Export, InvalidLine, ParentElsewhere }
+import ./layout
 import ./links
 import ./migration { Migration, SharedLink }
 import ./tree { Unrooted }
 
 // Moves deeply nested discussions into comments with one level of replies.
 data Options {
-  export: cli.FileOrDash,                       // the posts, as JSON Lines, or - for standard input
-  out: cli.File,                                // the folder to write, which has to be new or empty
+  export: cli.FileOrDash,  // the posts, as JSON Lines, or - for standard input
+  out: cli.File,  // the folder to write, which has to be new or empty
   link: links.Pattern = links.default_pattern,  // a post's address on the new platform
+  promote_at: layout.BranchSize = 5,  // promote a side conversation of at least N visible posts
 }
 
-Options is cli.Cli { export as "EXPORT", out as "OUT", link as "--link PATTERN" }
+Options is cli.Cli {
+  export as "EXPORT", out as "OUT", link as "--link PATTERN", promote_at as "--promote-at N"
+}
 
 fn read_export(file: cli.FileOrDash) -> Export {
   var export = Export.new()
@@ -39,7 +43,7 @@ fn save(folder: Path, migration: Migration) {
 }
 
 fn run(options: Options) {
-  migration = Migration.of(read_export(options.export), options.link)
+  migration = Migration.of(read_export(options.export), options.link, options.promote_at)
   save(options.out.path(), migration)
 }
 

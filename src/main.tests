@@ -28,9 +28,17 @@ fn body(file: Str, id: Str) -> Text? {
 test "the sample is flattened, from a file or from standard input" with scenarios {
   with_tool(() => {
     expect run_command("in a") == CommandResult {}
-    expect threads("a/discussions.json") == ["1 2 3 4 5 6 7 8 9 10 11 12 13 14", "16"]
+    expect threads("a/discussions.json") == ["1 2 3 4 5 6 7 8 9", "10 11 12 13 14", "16"]
     expect run_command("- b", input: sample) == CommandResult {}
     expect read_file("a/discussions.json") == read_file("b/discussions.json")
+  })
+}
+
+test "--promote-at sets how large a side conversation has to be" with scenarios {
+  with_tool(() => {
+    expect run_command("in out --promote-at 6").exit_code == 0
+    expect threads("out/discussions.json") == ["1 2 3 4 5 6 7 8 9 10 11 12 13 14", "16"]
+    expect run_command("in other --promote-at 0").exit_code == 2
   })
 }
 

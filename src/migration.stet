@@ -15,11 +15,11 @@ pub data Migration {
 
 pub data SharedLink { link: Text }
 
-pub fn Migration.of(export: Export, link_pattern: Str) -> Migration {
+pub fn Migration.of(export: Export, link_pattern: Str, promote_at: layout.BranchSize) -> Migration {
   var migration = Migration {}
   for id, posts in export.discussions {
     tree = Tree.of(posts)
-    places = layout.arrange(tree)
+    places = layout.arrange(tree, promote_at)
     contexts = context.contexts(id, tree, places, link_pattern)
     migration.discussions.push(Discussion.of(id, tree, places, contexts))
     migration.links.append(records.link_rows(id, tree, places, link_pattern))

@@ -15,7 +15,7 @@ pub data LinkRow {
   new_link: Text?,
 }
 
-pub type Loss = flattened | omitted
+pub type Loss = flattened | promoted | omitted
 
 pub data LostParent {
   discussion: Text,
@@ -53,8 +53,8 @@ pub fn lost_parents(discussion: Str, tree: Tree, places: [Place]) -> List<LostPa
     var new_parent: Text? = none, reason = Loss.omitted
     if place is some(kept) {
       if kept.comment == parent { continue }
-      new_parent = tree.nodes[kept.comment].post.id
-      reason = :flattened
+      if not kept.is_comment() { new_parent = tree.nodes[kept.comment].post.id }
+      reason = if kept.is_comment() { :promoted } else { :flattened }
     }
 
     post = tree.nodes[at].post.id
