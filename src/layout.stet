@@ -13,6 +13,23 @@ pub fn Place.is_comment(self) -> Bool { @node == @comment }
 // Returns the new discussion from top to bottom: each comment, and then its replies. A removed post
 // gets a place only if a visible post is somewhere below it.
 pub fn arrange(tree: Tree, promote_at: BranchSize) -> List<Place> {
+  // Every visible post appears once.
+  claim every node in 0..tree.nodes.size {
+    if tree.nodes[node].post.is_visible() {
+      any place in result { place.node == node }
+    }
+  }
+
+  claim result.all_distinct(place => place.node)
+
+  // The post that it answered is somewhere above it.
+  claim every at, place in result {
+    place.node < tree.nodes.size
+      and if tree.nodes[place.node].parent is some(parent) {
+        any above in 0..at { result[above].node == parent }
+      }
+  }
+
   sizes = branch_sizes(tree)
   comments = choose_comments(tree, choose_promoted(tree, sizes, promote_at))
   var places = List<Place>()
@@ -22,11 +39,39 @@ pub fn arrange(tree: Tree, promote_at: BranchSize) -> List<Place> {
 
   // In the tree's order, a promoted branch follows the comment that it was taken from.
   places.sort_by(place => (place.comment, place.node))
+  prove every place in places {
+    place.node < sizes.size and sizes[place.node] > 0 and place.comment == comments[place.node]
+  }
+
+  prove every node in 0..sizes.size {
+    if sizes[node] > 0 {
+      any place in places { place.node == node }
+    }
+  }
+
+  prove every i in 0..places.size {
+    every j in 0..places.size {
+      if places[i].comment <= places[j].comment and places[i].node < places[j].node { i < j }
+    }
+  }
+
+  prove every place in places {
+    if tree.nodes[place.node].parent is some(parent) {
+      parent < place.node and sizes[parent] > 0 and comments[parent] <= place.comment
+    }
+  }
+
   places
 }
 
 // Counts the visible posts in each post's branch, including that post.
 fn branch_sizes(tree: Tree) -> List<Int> {
+  claim result.size == tree.nodes.size
+  claim every at, node in tree.nodes {
+    result[at] >= (if node.post.is_visible() { 1 } else { 0 })
+      and if node.parent is some(parent) { result[parent] >= result[at] }
+  }
+
   var sizes = tree.nodes.map(node => if node.post.is_visible() { 1 } else { 0 })
   for at, node in reverse tree.nodes {
     if node.parent is some(parent) { sizes[parent] += sizes[at] }
@@ -68,6 +113,11 @@ fn find_main_answers(tree: Tree, sizes: [Int]) -> List<Size?> {
 
 // Returns the comment that each post goes under.
 fn choose_comments(tree: Tree, is_promoted: [Bool]) -> List<Size> {
+  claim result.size == tree.nodes.size
+  claim every at, node in tree.nodes {
+    result[at] <= at and if node.parent is some(parent) { result[parent] <= result[at] }
+  }
+
   var comments = List<Size>()
   for at, node in tree.nodes {
     comments.push(

@@ -11,4 +11,8 @@ pub type Removal = deleted | hidden | missing
 
 pub data Message { author: Text, text: Text, votes: Int = 0, created: time.Timestamp? = none }
 
-pub fn Post.is_visible(self) -> Bool { @content is :visible(_) }
+pub fn Post.is_visible(self) -> Bool {
+  claim result == (@content is not :removed(_))
+
+  @content is :visible(_)
+}
