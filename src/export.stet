@@ -2,10 +2,12 @@
 import json
 import time
 import ./posts { Content, Message, Post }
+import ./removed_text { RemovedText }
 
 pub type Export {
   // Each discussion's posts. Both are in the order of the export.
   pub readonly discussions: Map<Text, List<Post>> = Map(),
+  pub readonly removed_text: RemovedText = RemovedText.new(),
   discussion_of_post: Map<Text, Text> = Map(),
   line_count: Int = 0,
 }
@@ -48,6 +50,10 @@ fn Export.add_post(edit self, fields: json.Node) {
   }
 
   if @discussion_of_post.has(post.id) { fail fields.at("id").error("is the id of an earlier post") }
+  if not post.is_visible() and fields.at("text").opt_text() is some(text) {
+    @removed_text.add(discussion, text)
+  }
+
   @discussion_of_post[post.id] = discussion
   @discussions.get_or_insert(discussion, []).push(post)
 }

@@ -1,3 +1,5 @@
+import ./words
+
 fn read_lines(lines: [Str]) -> Export {
   var export = Export.new()
   for line in lines { export.add_line(line) }
@@ -74,4 +76,11 @@ test "a parent in another discussion is refused" {
     `{"discussion":"tea","id":2,"parent":1,"state":"deleted"}`,
     `{"discussion":"jam","id":1,"state":"deleted"}`,
   ]) fails ParentElsewhere { post: "2", parent: "1" }
+}
+
+test "the text of a deleted or hidden post is remembered, and no other" {
+  state = each("visible", "deleted", "hidden")
+  export =
+    read_lines([`{"discussion":"d","id":1,"author":"A","text":"Spam","state":"` + state + `"}`])
+  expect export.removed_text.begins("d", words.split("spam")) == (state != "visible")
 }

@@ -1,0 +1,40 @@
+// Returns `text` from the first word that repeats `removed`, which was a post in "tea".
+fn repeat(removed: Str, text: Str, discussion: Str = "tea") -> Text? {
+  var known = RemovedText.new()
+  known.add("tea", removed)
+  found = words.split(text)
+  for at, word in found {
+    if known.begins(discussion, found[at..]) { return text[word.start..] }
+  }
+
+  none
+}
+
+const long = "one two three four five six seven eight nine"
+
+test "four words in a row are a repeat, however they're written" {
+  expect repeat(long, "So: SIX, *seven*\n\neight nine!") == "SIX, *seven*\n\neight nine!"
+  expect repeat(long, "six seven eight and nine") is none
+  expect repeat(long, "four three two one") is none
+  expect repeat("他住在中山路十号", "别说他住在中山了") == "他住在中山了"
+}
+
+test "a shorter post is repeated by all of its words" {
+  expect repeat("Go away", "Why say go away?") == "go away?"
+  expect repeat("Go away", "Let it go") is none
+  expect repeat("no", "I know") is none
+  expect repeat(each("", "?!"), "Anything?!") is none
+}
+
+test "an address or a long number is a repeat by itself" {
+  removed = "Write to bo@example.com, call 555-0199 or see http://x.example in 2020."
+  expect repeat(removed, "Is bo@example.com his?") == "bo@example.com his?"
+  expect repeat(removed, "Not 555 0199") == "555 0199"
+  expect repeat(removed, "Avoid http://x.example") == "http://x.example"
+  expect repeat(removed, "It was 2020") is none
+}
+
+test "in another discussion it takes eight words" {
+  expect repeat(long, "a two three four five six seven eight nine", "jam") == long[4..]
+  expect repeat(long, "three four five six seven eight nine", "jam") is none
+}

@@ -1,0 +1,11 @@
+fn spellings(text: Str) -> List<Text> { split(text).map(word => copy text[word.start..word.end]) }
+fn keys(text: Str) -> List<u64> { split(text).map(word => word.key) }
+
+expect spellings(" *Don't*, 42—café\n") == ["Don", "t", "42", "café"]
+expect spellings("绿茶ok。🍵🍵") == ["绿", "茶", "ok", "🍵", "🍵"]
+expect spellings("\u{301}?!") == []
+
+test "a word's key ignores case, accents, width and invisible characters" {
+  expect keys(each("CAFÉ", "cafe\u{301}", "ｃａｆｅ", "ca\u{200b}fe")) == keys("cafe")
+  expect keys("ЧАЙ") == keys("чай") and keys("tea") != keys("teas")
+}
