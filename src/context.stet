@@ -1,9 +1,10 @@
 // The note that's added above a post to say what it answers.
 import unicode
+import ./excerpt
 import ./layout { Place }
 import ./links
-import ./posts { Post }
-import ./tree { Tree }
+import ./removed_text { RemovedText }
+import ./tree { Node, Tree }
 
 pub data Context { relation: Relation, source: Citation }
 
@@ -12,14 +13,19 @@ pub table Relation | label: Str {
   branched_from    | "Branched from"
 }
 
-// The post that was answered. If it was removed, it has no author.
-pub data Citation { post: Text, link: Text, author: Text? = none }
+// The post that was answered. If it was removed, it has no author and no quote.
+pub data Citation { post: Text, link: Text, author: Text? = none, quote: Text? = none }
 
 // Returns the note for each place, or none where there's no need for one.
-pub fn contexts(discussion: Str, tree: Tree, places: [Place], link_pattern: Str) -> List<Context?> {
+pub fn contexts(
+  discussion: Str,
+  tree: Tree,
+  places: [Place],
+  link_pattern: Str,
+  removed: RemovedText,
+) -> List<Context?> {
   // These are made once for each post, since one long post may have thousands of answers.
-  citations =
-    tree.nodes.map(node => cite(node.post, links.link(link_pattern, discussion, node.post.id)))
+  citations = tree.nodes.map(node => cite(discussion, tree, node, link_pattern, removed))
 
   List.filled_by(places.size, at => {
     parent = try tree.nodes[places[at].node].parent
@@ -42,15 +48,26 @@ fn is_separated(tree: Tree, reply: Place, above: Place) -> Bool {
   not (parent == reply.comment and tree.nodes[above.node].parent == reply.comment)
 }
 
-fn cite(post: Post, link: Str) -> Citation {
-  :visible(message) = post.content else return Citation { post: post.id, link }
-  Citation { post: post.id, link, author: message.author }
+fn cite(
+  discussion: Str,
+  tree: Tree,
+  node: Node,
+  link_pattern: Str,
+  removed: RemovedText,
+) -> Citation {
+  post = node.post.id
+  link = links.link(link_pattern, discussion, post)
+  :visible(message) = node.post.content else return Citation { post, link }
+  answers_removed_post = node.parent is some(parent) and not tree.nodes[parent].post.is_visible()
+  quote = excerpt.of(message.text, discussion, removed, answers_removed_post)
+  Citation { post, link, author: message.author, quote }
 }
 
 // The note as one line of Markdown.
 pub fn Context.markdown(self) -> Text {
   name = @source.author.map(author => escape(author)) else "a removed post"
-  "> {@relation.label} [{name}]({@source.link})"
+  quote = @source.quote.map(words => ": “{escape(words)}”") else ""
+  "> {@relation.label} [{name}]({@source.link}){quote}"
 }
 
 const markup = ascii_set("\\`*_~[]<>&|$@")

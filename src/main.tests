@@ -47,7 +47,9 @@ test "a note goes above the post's own text" with scenarios {
     expect run_command("in out").exit_code == 0
     expect body("out/discussions.json", "4") == "That worked, thank you!"
     expect body("out/discussions.json", "5")
-      == "> In reply to [Bo](/d/tea#post-2)\n\nPour it into a cold cup first."
+      == "> In reply to [Bo](/d/tea#post-2): “How do you get 80 degrees without a thermometer?”\n\nPour it into a cold cup first."
+    expect body("out/discussions.json", "9")
+      == "> In reply to [Eve](/d/tea#post-7): “There's no need for that. It was a fair question.”\n\nAgreed."
     expect body("out/discussions.json", "6") == "[removed]"
   })
 }

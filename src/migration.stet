@@ -20,7 +20,7 @@ pub fn Migration.of(export: Export, link_pattern: Str, promote_at: layout.Branch
   for id, posts in export.discussions {
     tree = Tree.of(posts)
     places = layout.arrange(tree, promote_at)
-    contexts = context.contexts(id, tree, places, link_pattern)
+    contexts = context.contexts(id, tree, places, link_pattern, export.removed_text)
     migration.discussions.push(Discussion.of(id, tree, places, contexts))
     migration.links.append(records.link_rows(id, tree, places, link_pattern))
     migration.lost_parents.append(records.lost_parents(id, tree, places))

@@ -1,0 +1,47 @@
+fn quote(text: Str, removed: Str = "", answers_removed_post: Bool = false) -> Text? {
+  var known = RemovedText.new()
+  known.add("d", removed)
+  of(text, "d", known, answers_removed_post)
+}
+
+test "a short post is quoted whole, and one with no words of its own isn't quoted" {
+  expect quote("> Why?\n\nBecause\nit's *hot*.") == "Because it's *hot*."
+  expect quote(each("", "?!", "> Why?")) is none
+}
+
+test "a long post is cut between words, within 120 characters" {
+  full = "abc ".repeat(29) + "last"
+  expect quote(full) == full
+  expect quote(full + " more") == full + "…"
+  expect quote(full + "s") == "abc ".repeat(29).trim() + "…"
+  expect quote("See https://example.com/" + "a/".repeat(99)) == "See…"
+  expect quote("ok " + "茶".repeat(200)) == "ok " + "茶".repeat(117) + "…"
+  expect quote("👩‍👩‍👧".repeat(121)) == "👩‍👩‍👧".repeat(120) + "…"
+  expect quote("x".repeat(121)) is none
+}
+
+test "a quote stops before removed text" {
+  removed = "Bo lives at the old mill"
+  expect quote("Don't say 'lives at the old mill' here", removed) == "Don't say…"
+  expect quote("BO LIVES AT THE mill? Delete that.", removed) is none
+  expect quote("Bo likes the old teapot", removed) == "Bo likes the old teapot"
+}
+
+test "removed text is found when it crosses the limit or a gap" {
+  removed = "Bo lives at the old mill"
+  expect quote("abc ".repeat(27) + removed, removed) == "abc ".repeat(27).trim() + "…"
+  expect quote("So Bo lives\n> x\n\nat the", removed) == "So…"
+  expect quote("So\n> x\n\n{removed}", removed) == "So…"
+}
+
+test "an answer to a removed post is quoted up to its first quotation mark" {
+  text = each(`Calling him "a fool" is rude`, "Calling him “a fool” is rude")
+  expect quote(text, answers_removed_post: true) == "Calling him…"
+  expect quote(text) == text
+}
+
+test "any text gives a short quote on one line" (text: Text, removed: Text, answers: Bool) {
+  if quote(text, removed, answers) is some(excerpt) {
+    expect unicode.grapheme_count(excerpt) <= 121 and not excerpt.has('\n')
+  }
+}
