@@ -3,6 +3,7 @@ import unicode
 import ./excerpt
 import ./layout { Place }
 import ./links
+import ./posts { Post }
 import ./removed_text { RemovedText }
 import ./tree { Node, Tree }
 
@@ -16,6 +17,14 @@ pub table Relation | label: Str {
 // The post that was answered. If it was removed, it has no author and no quote.
 pub data Citation { post: Text, link: Text, author: Text? = none, quote: Text? = none }
 
+// It names the post's real author, and has nothing of a removed post but its id.
+spec fn is_fair_to(citation: Citation, post: Post) -> Bool {
+  citation.post == post.id and match post.content {
+    :visible(message) => citation.author == message.author
+    :removed(_) => citation.author is none and citation.quote is none
+  }
+}
+
 // Returns the note for each place, or none where there's no need for one.
 pub fn contexts(
   discussion: Str,
@@ -24,6 +33,31 @@ pub fn contexts(
   link_pattern: Str,
   removed: RemovedText,
 ) -> List<Context?> {
+  claim result.size == places.size
+
+  // A promoted branch has a note, and so does a visible reply unless it answers its comment or the
+  // post right above it.
+  claim every at, place in places {
+    if tree.nodes[place.node].parent is some(parent) {
+      if place.comment == place.node {
+        result[at] is some(note) and note.relation == :branched_from
+      } else if tree.nodes[place.node].post.is_visible()
+          and parent != place.comment
+          and parent != places[at - 1].node {
+        result[at] is some(note) and note.relation == :in_reply_to
+      }
+    }
+  }
+
+  // A note is about the post that was answered, and links to it.
+  claim every at, place in places {
+    if result[at] is some(note) {
+      tree.nodes[place.node].parent is some(parent)
+        and is_fair_to(note.source, tree.nodes[parent].post)
+        and note.source.link == links.link(link_pattern, discussion, note.source.post)
+    }
+  }
+
   // These are made once for each post, since one long post may have thousands of answers.
   citations = tree.nodes.map(node => cite(discussion, tree, node, link_pattern, removed))
 
@@ -55,6 +89,9 @@ fn cite(
   link_pattern: Str,
   removed: RemovedText,
 ) -> Citation {
+  claim is_fair_to(result, node.post)
+  claim result.link == links.link(link_pattern, discussion, result.post)
+
   post = node.post.id
   link = links.link(link_pattern, discussion, post)
   :visible(message) = node.post.content else return Citation { post, link }

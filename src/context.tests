@@ -1,5 +1,4 @@
 import ./layout
-import ./posts { Post }
 import ./samples { hidden, visible }
 
 // Each note, after the id of the post that it's added to.

@@ -37,6 +37,18 @@ pub fn Discussion.of(id: Str, tree: Tree, places: [Place], contexts: [Context?])
 }
 
 fn Entry.of(post: Post, context: Context?) -> Entry {
+  // A visible post keeps its author and all of its text, and nothing is added without a note.
+  claim result.id == post.id
+  claim if post.content is :visible(message) {
+    result.author == message.author
+      and result.context == context
+      and if context is some(note) {
+        result.body.starts_with(note.markdown()) and result.body.ends_with(message.text)
+      } else {
+        result.body == message.text
+      }
+  }
+
   match post.content {
     :removed(removal) => Entry { id: post.id, state: removal.name, body: "[removed]" }
     :visible(message) => Entry {
