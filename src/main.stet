@@ -45,6 +45,7 @@ fn save(folder: Path, migration: Migration) {
 fn run(options: Options) {
   migration = Migration.of(read_export(options.export), options.link, options.promote_at)
   save(options.out.path(), migration)
+  Console.print(migration.summary())
 }
 
 fn report(exit_code: u8, message: Str) -> u8 {

@@ -7,6 +7,17 @@ import ./discussion { Discussion }
 
 const sample: [u8] = embed "../examples/tea.jsonl"
 
+const sample_summary = """
+  discussions: 1
+  comments: 3 (1 promoted)
+  replies: 11
+  placeholders: 1
+  omitted: 1
+  lost parents: 11
+  parents missing from the export: 0
+
+  """
+
 fn with_tool(scene: fn()) {
   scenarios.run(main, autostart: false, files: [("in", sample.utf8_lossy())], scene)
 }
@@ -27,9 +38,9 @@ fn body(file: Str, id: Str) -> Text? {
 
 test "the sample is flattened, from a file or from standard input" with scenarios {
   with_tool(() => {
-    expect run_command("in a") == CommandResult {}
+    expect run_command("in a") == CommandResult { stdout: sample_summary }
     expect threads("a/discussions.json") == ["1 2 3 4 5 6 7 8 9", "10 11 12 13 14", "16"]
-    expect run_command("- b", input: sample) == CommandResult {}
+    expect run_command("- b", input: sample) == CommandResult { stdout: sample_summary }
     expect read_file("a/discussions.json") == read_file("b/discussions.json")
   })
 }
@@ -60,6 +71,36 @@ test "a bad export exits with 1, and one that can't be read with 2" with scenari
       == CommandResult { exit_code: 1, stderr: "shallow: line 2: must be an object\n" }
     expect run_command("x out")
       == CommandResult { exit_code: 2, stderr: "shallow: \"x\": no such file or folder\n" }
+  })
+}
+
+test "a parent that isn't in the export gets a placeholder, and is counted" with scenarios {
+  with_tool(() => {
+    input = `{"discussion":"d","id":2,"parent":1,"state":"visible","author":"A","text":""}`
+    expect run_command("- out", input: input).stdout.ends_with("missing from the export: 1\n")
+    expect threads("out/discussions.json") == ["1 2"]
+  })
+}
+
+test "an empty export gives empty lists" with scenarios {
+  with_tool(() => {
+    expect run_command("- out").stdout.starts_with("discussions: 0\n")
+    expect read_file("out/discussions.json") == "[]\n"
+  })
+}
+
+test "parents that can't be placed exit with 1, and nothing is written" with scenarios {
+  with_tool(() => {
+    circle = `{"discussion":"d","id":1,"parent":1,"state":"deleted"}`
+    expect run_command("- out", input: circle).stderr
+      == "shallow: the parents of post 1 go round in a circle\n"
+    expect run_command("- out", input: concat([sample, circle.replace(`"id":1`, `"id":99`)]))
+      == CommandResult {
+        exit_code: 1,
+        stderr: "shallow: post 99 answers 1, in another discussion\n",
+      }
+
+    expect read_file("out/links.csv") is none
   })
 }
 

@@ -11,6 +11,7 @@ pub data Migration {
   discussions: List<Discussion> = [],
   links: List<LinkRow> = [],
   lost_parents: List<LostParent> = [],
+  missing_parents: Int = 0,
 }
 
 pub data SharedLink { link: Text }
@@ -24,6 +25,7 @@ pub fn Migration.of(export: Export, link_pattern: Str, promote_at: layout.Branch
     migration.discussions.push(Discussion.of(id, tree, places, contexts))
     migration.links.append(records.link_rows(id, tree, places, link_pattern))
     migration.lost_parents.append(records.lost_parents(id, tree, places))
+    migration.missing_parents += posts.count(post => post.content is :removed(:missing))
   }
 
   refuse_shared_links(migration.links)
@@ -37,6 +39,23 @@ fn refuse_shared_links(rows: [LinkRow]) {
     link = row.new_link else continue
     if not seen.add(link) { fail SharedLink { link } }
   }
+}
+
+// What the run did, for the person who ran it.
+pub fn Migration.summary(self) -> Text {
+  """
+    discussions: {@discussions.size}
+    comments: {@count(:comment)} ({@lost_parents.count(lost => lost.reason == :promoted)} promoted)
+    replies: {@count(:reply)}
+    placeholders: {@count(:placeholder)}
+    omitted: {@count(:omitted)}
+    lost parents: {@lost_parents.size}
+    parents missing from the export: {@missing_parents}
+    """
+}
+
+fn Migration.count(self, outcome: records.Outcome) -> Int {
+  @links.count(row => row.outcome == outcome)
 }
 
 // Returns each file's name and contents.
