@@ -2,6 +2,7 @@
 // kept, so nothing here can be printed. A collision would only make a quote shorter.
 import splitmix
 import unicode
+import ./own_words
 import ./words { Word }
 
 // How many words in a row count as a repeat. Unrelated discussions share short phrases by chance.
@@ -18,6 +19,10 @@ pub fn RemovedText.add(edit self, discussion: Str, text: Str) {
 
   edit phrases = @in_discussion.get_or_insert(discussion, Set())
   add_runs_or_whole(edit phrases, all_words)
+
+  // Without its quotes a post may be shorter than a run, and that's how others will repeat it.
+  add_runs_or_whole(edit phrases, words.split(own_words.of(text)))
+
   for part in unicode.words(text) {
     if is_identifying(part) { add_runs_or_whole(edit phrases, words.split(part)) }
   }

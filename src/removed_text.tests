@@ -26,6 +26,10 @@ test "a shorter post is repeated by all of its words" {
   expect repeat(each("", "?!"), "Anything?!") is none
 }
 
+test "a short answer below a quote is a repeat by itself" {
+  expect repeat("> {long}\n\nYou fool", "Is 'you fool' an argument?") == "you fool' an argument?"
+}
+
 test "an address or a long number is a repeat by itself" {
   removed = "Write to bo@example.com, call 555-0199 or see http://x.example in 2020."
   expect repeat(removed, "Is bo@example.com his?") == "bo@example.com his?"
