@@ -1,6 +1,7 @@
 // Reads the old platform's export, which has one post on each line, as a JSON object.
 import json
 import time
+import unicode
 import ./posts { Content, Message, Post }
 import ./removed_text { RemovedText }
 
@@ -97,8 +98,12 @@ fn read_content(fields: json.Node) -> Content {
 }
 
 fn read_message(fields: json.Node) -> Message {
+  // The name is the text of a note's link, so with a blank one there would be nothing to click.
+  author = fields.at("author").text()
+  if unicode.trim(author).is_empty() { fail fields.at("author").error("can't be blank") }
+
   Message {
-    author: fields.at("author").text(min: 1),
+    author,
     text: fields.at("text").text(),
     votes: fields.at("votes").opt_int() else 0,
     created: read_time(fields.at("created")),

@@ -58,6 +58,8 @@ test "a refusal says which field is wrong" {
   expect refusal(`{"discussion":"..","id":"a","state":"hidden"}`) == "discussion: can't be . or .."
   expect refusal(`{"discussion":1,"id":1,"state":"visible","author":"A","text":"","created":"May"}`)
     == "created: must be a time such as 2020-01-31T09:30:00Z"
+  expect refusal(`{"discussion":1,"id":1,"state":"visible","author":" ","text":""}`)
+    == "author: can't be blank"
   expect refusal(`{"discussion":`) == "must be JSON, but ends too soon"
 }
 
