@@ -49,12 +49,14 @@ pub fn arrange(tree: Tree, promote_at: BranchSize) -> List<Place> {
     }
   }
 
+  // A post sorts above any later one whose comment is the same or later.
   prove every i in 0..places.size {
     every j in 0..places.size {
       if places[i].comment <= places[j].comment and places[i].node < places[j].node { i < j }
     }
   }
 
+  // That covers a post's parent, which is kept whenever the post is.
   prove every place in places {
     if tree.nodes[place.node].parent is some(parent) {
       parent < place.node and sizes[parent] > 0 and comments[parent] <= place.comment
