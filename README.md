@@ -1,3 +1,63 @@
 # Deep Threads Made Shallow
 
-`shallow` moves deeply nested discussions into a comment system with one level of replies.
+`shallow` moves deeply nested discussions into a comment system with one level of replies. It promotes large side conversations to comments of their own, orders the remaining replies, and adds a short attributed quote where a reply is separated from what it answers.
+
+    stet build -o tmp/shallow
+    tmp/shallow examples/tea.jsonl tmp/tea
+    tmp/shallow examples/tea.jsonl tmp/tea2 --promote-at 3 --link 'https://new.example/{discussion}#c{post}'
+
+It prints a summary, and exits with 0. It exits with 1 for a mistake in the export, 2 for a bad option or an export that can't be read, and 3 if the output can't be written. The output folder has to be new or empty, and it appears whole or not at all. A million posts (370 MB) take about 10 seconds and 2.2 GB of memory.
+
+## The export
+It has one post on each line, as JSON, in any order. Name it `-` to read standard input.
+
+    {"discussion":"tea","id":2,"parent":1,"state":"visible","author":"Bo","votes":9,"text":"How?"}
+
+| Field | Meaning |
+|-|-|
+| `discussion`, `id` | Strings or whole numbers. No two posts in the export share an id. |
+| `parent` | The post that it answered, in the same discussion. It's null or absent for a top-level post. |
+| `state` | `visible`, `deleted` or `hidden`. |
+| `author`, `text` | Needed for a visible post. Give a removed post's text too if you have it, so that it can be kept out of quotes. |
+| `votes`, `created`, `link` | Optional: a whole number, an RFC 3339 time and the old permanent link. |
+
+Any other field is refused, and so are parents that go round in a circle.
+
+## The output
+- **discussions.json** has each discussion's comments and their replies, in order. Each `body` is ready to post. If a note was added above it, `context` has the note's parts.
+- **links.csv** has each post's old and new link, and whether it became a `comment`, a `reply` or a `placeholder`, or was `omitted`. An omitted post has no new link.
+- **lost_parents.csv** has each post that's no longer a direct reply to its parent, because it was `flattened`, `promoted` or `omitted`.
+
+## How posts are moved
+**Order.** The answers to a post, and the top-level posts, go by most votes and then oldest first, with removed posts last. Each is followed by its whole branch.
+
+**Promotion.** Below each post, the answer whose branch has the most visible posts carries the conversation on, and a tie goes to the first. Each other answer starts a side conversation. One with at least five visible posts (`--promote-at`) becomes a comment, after the comment that it was taken from. If it starts with a removed post, that post's main answer is promoted instead.
+
+**Removed posts.** A deleted or hidden post becomes the placeholder `[removed]` if a visible post is somewhere below it, and is omitted otherwise. A parent that isn't in the export becomes a top-level placeholder.
+
+**Notes.** A promoted branch gets a note. So does a reply, unless it's right below its parent, or it and the post above it are both direct replies to their comment. A note is a line of Markdown:
+
+    > Branched from [Ann](/d/tea#post-1): “Green tea turns bitter if the water is boiling. Try 80 degrees.”
+    > In reply to [a removed post](/d/tea#post-6)
+
+**Quotes.** A quote is up to 120 characters from the start of the post, without its Markdown, BBCode or HTML block quotes. Whatever their case, accents and punctuation, it stops before:
+- four words in a row from a removed post in the same discussion, or all of a shorter one;
+- a mail address, a link or a number of five or more digits from such a post;
+- eight words in a row from a removed post in any discussion;
+- the first double quotation mark, if the quoted post answered a removed one.
+
+If that leaves no words, the note has just the author and the link.
+
+## What's proved
+- From the posts that were read, a discussion's layout has every visible post exactly once, below the post that it answered.
+- A promoted branch has a note. So does a visible reply that answers neither its comment nor the post right above it.
+- A note is about the post that was answered, carries that post's link and names its author. If that post was removed, the note has no author and no quote.
+- A visible post keeps its id and author. Its body is its text if it has no note, and otherwise begins with the note and ends with its text.
+
+## What's only tested
+- Keeping removed words out of a quote of a *visible* post that repeats them, and which words a quote has.
+- Reading the export, the order by votes, which branches are promoted, and which direct replies get a note.
+- How links and notes are spelled, putting the layout and notes together into discussions.json, and the two CSV files. That no two posts share a link is checked on every run.
+- That the folder is whole or absent after a kill, a power loss, a failing disk or a second run at the same time.
+
+The tests compare generated discussions with a plain model, and run the built program on discussions of 30,000 posts that are very deep, wide or bushy.
