@@ -141,3 +141,63 @@ test "--link sets the new addresses, and has to give each post its own" with sce
     expect read_file("other/links.csv") is none
   })
 }
+
+// Post 2 is removed, post 3 answers it, and the note on post 5 quotes post 3. Returns that quote.
+fn quote_of_answer(removed: Str?, answer: Str) -> Text {
+  posts: List<(Int?, Str, Str?, Str?)> = [
+    (none, "visible", "Ann", "Where do you shop?"),
+    if removed is none { (1, "deleted", none, none) } else { (1, "hidden", "Dee", removed) },
+    (2, "visible", "Eve", answer),
+    (3, "visible", "Flo", "Thanks."),
+    (3, "visible", "Cy", "Agreed."),
+  ]
+
+  var input = ""
+  for at, (parent, state, author, text) in posts {
+    line = json.object().put("discussion", "tea").put("id", at + 1).put("parent", parent)
+    input.add(line.put("state", state).put("author", author).put("text", text).finish() + "\n")
+  }
+
+  expect run_command("- out", input: input) == CommandResult {
+    stdout: """
+      discussions: 1
+      comments: 1 (0 promoted)
+      replies: 3
+      placeholders: 1
+      omitted: 0
+      lost parents: 3
+      parents missing from the export: 0
+
+      """,
+  }
+
+  discussions = json.decode<List<Discussion>>(read_file("out/discussions.json") else "")
+  replies = discussions[0].comments[0].replies
+  expect replies[1].body == answer
+  quote = replies[3].context?.source.quote else ""
+  escaped = quote.replace("<", `\<`).replace(">", `\>`).replace("&", `\&`)
+  expect replies[3].body == "> In reply to [Eve](/d/tea#post-3): “{escaped}”\n\nAgreed."
+  quote
+}
+
+test "tags in a removed post don't hide a repeat of it" with scenarios {
+  with_tool(() => {
+    expect quote_of_answer("<p>Bo is <b>a</b> thief</p>", "Saying Bo is a thief is libel")
+      == "Saying…"
+  })
+}
+
+test "character references don't hide a repeat" with scenarios {
+  with_tool(() => {
+    expect quote_of_answer("I don't trust Bo's wife", "He said I don&#39;t trust Bo&#39;s wife")
+      == "He said…"
+  })
+}
+
+test "an answer that repeats nothing of a marked-up post is quoted whole" with scenarios {
+  with_tool(() => {
+    answer = "Here is a good example from 2020"
+    expect quote_of_answer(`<p>Buy it <a href="https://scam.example">here</a></p>`, answer)
+      == answer
+  })
+}
