@@ -45,3 +45,10 @@ test "any text gives a short quote on one line" (text: Text, removed: Text, answ
     expect unicode.grapheme_count(excerpt) <= 121 and not excerpt.has('\n')
   }
 }
+
+test "a quote keeps its markup, which counts toward its length" {
+  text = each("<p>It&#39;s [b]hot[/b]</p>", "<img src=tea.png>")
+  expect quote(text, "Bo is a thief") == text
+  expect quote("<b>abc</b> ".repeat(12)) == "<b>abc</b> ".repeat(11).trim() + "…"
+  expect quote("<b>Look</b> Bo is a thief", "Bo is a thief") == "<b>Look</b>…"
+}

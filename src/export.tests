@@ -1,4 +1,4 @@
-import ./words
+import ./markup { Marked }
 
 fn read_lines(lines: [Str]) -> Export {
   var export = Export.new()
@@ -84,5 +84,5 @@ test "the text of a deleted or hidden post is remembered, and no other" {
   state = each("visible", "deleted", "hidden")
   export =
     read_lines([`{"discussion":"d","id":1,"author":"A","text":"Spam","state":"` + state + `"}`])
-  expect export.removed_text.begins("d", words.split("spam")) == (state != "visible")
+  expect (export.removed_text.first_repeat("d", Marked.of("spam"), 4) == 0) == (state != "visible")
 }

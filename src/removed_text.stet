@@ -2,6 +2,7 @@
 // kept, so nothing here can be printed. A collision would only make a quote shorter.
 import splitmix
 import unicode
+import ./markup { Marked }
 import ./own_words
 import ./words { Word }
 
@@ -14,17 +15,19 @@ pub type RemovedText { in_discussion: Map<Text, Set<u64>> = Map(), anywhere: Set
 pub fn RemovedText.new() -> RemovedText { RemovedText {} }
 
 pub fn RemovedText.add(edit self, discussion: Str, text: Str) {
-  all_words = words.split(text)
-  add_runs(edit @anywhere, all_words, run_anywhere)
-
   edit phrases = @in_discussion.get_or_insert(discussion, Set())
-  add_runs_or_whole(edit phrases, all_words)
+  for reading in Marked.of(text).shown_and(:prose) {
+    all_words = words.split(reading.text)
+    add_runs(edit @anywhere, all_words, run_anywhere)
+    add_runs(edit phrases, all_words, run_in_discussion)
+    for part in unicode.words(reading.text) {
+      if is_identifying(part) { add_runs_or_whole(edit phrases, words.split(part)) }
+    }
+  }
 
-  // Without its quotes a post may be shorter than a run, and that's how others will repeat it.
-  add_runs_or_whole(edit phrases, words.split(own_words.of(text)))
-
-  for part in unicode.words(text) {
-    if is_identifying(part) { add_runs_or_whole(edit phrases, words.split(part)) }
+  // A post may be shorter than a run, or be so without its quotes, and that's how others repeat it.
+  for whole in [copy text, own_words.of(text)] {
+    add_runs_or_whole(edit phrases, words.split(Marked.of(whole).read(:shown).text))
   }
 }
 
@@ -45,8 +48,24 @@ fn add_runs(edit phrases: Set<u64>, text: [Word], length: Int) {
   for end in length..=text.size { phrases.add(key_of(text[end - length..end])) }
 }
 
+// Returns where a post in this discussion first repeats removed text, or `limit` if that's sooner.
+// It looks past the limit, so that a repeat is found even if only its beginning comes before it.
+pub fn RemovedText.first_repeat(self, discussion: Str, post: Marked, limit: Size) -> Size {
+  var first = limit
+  for reading in post.shown_and(:source) {
+    found = words.split(reading.text)
+    for at, word in found {
+      origin = reading.origin(word.start)
+      if origin >= first { break }
+      if @begins(discussion, found[at..]) { first = origin }
+    }
+  }
+
+  first
+}
+
 // Returns whether `rest`, which is a part of a post in this discussion, begins with removed text.
-pub fn RemovedText.begins(self, discussion: Str, rest: [Word]) -> Bool {
+fn RemovedText.begins(self, discussion: Str, rest: [Word]) -> Bool {
   if rest.size >= run_anywhere and @anywhere.has(key_of(rest[..run_anywhere])) { return true }
   phrases = @in_discussion.get(discussion) else return false
   for length in 1..=min(rest.size, run_in_discussion) {

@@ -2,12 +2,8 @@
 fn repeat(removed: Str, text: Str, discussion: Str = "tea") -> Text? {
   var known = RemovedText.new()
   known.add("tea", removed)
-  found = words.split(text)
-  for at, word in found {
-    if known.begins(discussion, found[at..]) { return text[word.start..] }
-  }
-
-  none
+  at = known.first_repeat(discussion, Marked.of(text), text.size)
+  if at < text.size { text[at..] } else { none }
 }
 
 const long = "one two three four five six seven eight nine"
@@ -41,4 +37,18 @@ test "an address or a long number is a repeat by itself" {
 test "in another discussion it takes eight words" {
   expect repeat(long, "a two three four five six seven eight nine", "jam") == long[4..]
   expect repeat(long, "three four five six seven eight nine", "jam") is none
+}
+
+test "words inside a tag are a repeat, in either post" {
+  tag = each("<img alt='{long}'>", "<!-- {long} -->", "[spoiler={long}]")
+  expect repeat(tag, "So {long}") == long
+  expect repeat(long, "So {tag}") == tag
+  expect repeat(long, "So <a href=/two-three-four-five>") == "<a href=/two-three-four-five>"
+}
+
+test "words in brackets count like any others" {
+  text = each("Bo is a [thief]", "<Bo is a thief>", "Bo <i>is</i> a <thief>", "[Bo is a thief](/x)")
+  expect repeat(text, "So Bo is a thief") == "Bo is a thief"
+  expect repeat("Bo is a thief", text) is not none
+  expect repeat("Bo is a thief", "Bo is [not] a thief") is none
 }

@@ -1,0 +1,74 @@
+// Reads a post through its tags and character references. A quote keeps the post's own spelling, so
+// a reading remembers where each part of it was written.
+import html
+import ./tags { Tag }
+
+// No one view has every repeat. In "th<b>ie</b>f" tags hide a word, but a tag can also hold words.
+pub type View =
+  | shown   // as a browser shows it, with nothing of its tags
+  | prose   // with what the author said inside the tags
+  | source  // with all but the tags' names, since a quote prints them
+
+pub type Reading { pub readonly text: Text = "", parts: List<Part> = [] }
+
+// The part begins at `at` in the reading, and at `origin` in the post.
+data Part { at: Size, origin: Size, is_verbatim: Bool }
+
+pub type Marked { pub readonly text: Str, pub readonly tags: List<Tag> }
+
+pub fn Marked.of(text: Str) -> Marked { Marked { text, tags: tags.find(text) } }
+
+// Returns the post as it's shown, and in the other view too unless that's the same.
+pub fn Marked.shown_and(self, other: View) -> List<Reading> {
+  if @tags.is_empty() { [@read(:shown)] } else { [@read(:shown), @read(other)] }
+}
+
+pub fn Marked.read(self, view: View) -> Reading {
+  var reading = Reading {}, at = 0
+  for tag in @tags {
+    reading.add_decoded(@text[..tag.start], at)
+    reading.add(
+      tag.start,
+      text: match view {
+        :shown => if tag.separates_words() { " " } else { "" }
+        :prose => " {tag.prose(@text)} "
+        :source => " {tag.details(@text)} "
+      },
+      is_verbatim: false,
+    )
+
+    at = tag.end
+  }
+
+  reading.add_decoded(@text, at)
+  reading
+}
+
+// Adds `post[from..]`. As in a link, the "&copy" of "&copy=2" isn't a reference.
+fn Reading.add_decoded(edit self, post: Str, from: Size) {
+  var start = from, at = from
+  while post[at..].find('&') is some(distance) {
+    at += distance + 1
+    (character, size) = html.parse_reference(post[at..], in_attribute: true) else continue
+    @add(start, post[start..at - 1], is_verbatim: true)
+    @add(at - 1, character, is_verbatim: false)
+    at += size
+    start = at
+  }
+
+  @add(start, post[start..], is_verbatim: true)
+}
+
+fn Reading.add(edit self, origin: Size, text: Str, is_verbatim: Bool) {
+  if text.is_empty() { return }
+  @parts.push(Part { at: @text.size, origin, is_verbatim })
+  @text.add(text)
+}
+
+// Returns where the post has this byte of the reading, or the tag or reference that gave it.
+pub fn Reading.origin(self, at: Size) -> Size {
+  require at < @text.size
+
+  part = @parts[@parts.partition_point(each => each.at <= at) - 1]
+  if part.is_verbatim { part.origin + at - part.at } else { part.origin }
+}

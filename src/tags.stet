@@ -1,0 +1,145 @@
+// Finds the tags in a post. The export doesn't say what a post is written in, so any may be mixed
+// with plain text, in which "[sic]" and "a <b and c> d" are words.
+import html
+
+// The tag is at `start..end` in the post, and its name ends at `name_end`. An HTML comment and the
+// "](address)" of a Markdown link count as tags with no name.
+pub data Tag { syntax: Syntax, start: Size, name_end: Size, end: Size, name: Text = "" }
+
+pub type Syntax = html | bbcode | nameless
+
+// These are tags even if they're never closed. What they're set to is a style or an address.
+const inline_names = names(
+  "a abbr attach big cite code color del em email font i img ins kbd mark media s size small span",
+  "b strike strong sub sup tt u url user wbr",
+)
+
+// So are these, which also part the words on either side.
+const block_names = names(
+  "* article aside blockquote br caption center dd details div dl dt figcaption figure footer",
+  "h1 h2 h3 h4 h5 h6 header hr li list ol p pre quote section summary table td th tr ul",
+)
+
+fn names(first: Str, second: Str) -> Set<Text> {
+  Set.of("{first} {second}".words().map(name => copy name))
+}
+
+const openers = ascii_set("<[]")
+const brackets = ascii_set("<>[]")
+const name_bytes = ascii_set_where(c => c.is_letter() or c.is_digit() or c is '-' | '*')
+
+// Returns the tags in order.
+pub fn find(text: Str) -> List<Tag> {
+  closed = closed_names(text)
+  var found = List<Tag>(), at = text.find_in_or_end(openers)
+  while at < text.size {
+    if (nameless_at(text, at) else named_at(text, at, closed)) is some(tag) {
+      at = tag.end
+      found.push(tag)
+    } else {
+      at += 1
+    }
+
+    at += text[at..].find_in_or_end(openers)
+  }
+
+  found
+}
+
+fn closed_names(text: Str) -> Set<Text> {
+  var closed = Set<Text>()
+  for at in text.bytes.find_all_bytes("</") + text.bytes.find_all_bytes("[/") {
+    closed.add(text[at + 2..text.bytes.skip(at + 2, name_bytes)].lower_ascii())
+  }
+
+  closed
+}
+
+fn nameless_at(text: Str, start: Size) -> Tag? {
+  var size = 0
+  if text[start..].starts_with("<!--") {
+    size = try size_through(text[start + 1..], '>', ascii_set("<>"))
+  } else {
+    rest = try text[start..].strip_prefix("](")
+    size = 1 + try size_through(rest, ')', ascii_set(")[]"))
+    _ = try rest[..size - 1].cut(' ').0.find_in(ascii_set("/.:#"))
+  }
+
+  Tag { syntax: :nameless, start, name_end: start + 1, end: start + 1 + size }
+}
+
+fn named_at(text: Str, start: Size, closed: Set<Text>) -> Tag? {
+  if text[start] == ']' { return none }
+  syntax: Syntax = if text[start] == '<' { :html } else { :bbcode }
+  is_closing = text.get(start + 1) == '/'
+  name_start = if is_closing { start + 2 } else { start + 1 }
+  name_end = text.bytes.skip(name_start, name_bytes)
+  name = text[name_start..name_end].lower_ascii()
+  if name != "*" and not (try name.get(0)).is_letter() { return none }
+
+  // A name may have a suffix, as in Word's <o:p> and phpBB's [b:1x2y].
+  has_suffix = text.get(name_end) == ':'
+  from = if has_suffix { text.bytes.skip(name_end + 1, name_bytes) } else { name_end }
+  end = from + try match syntax {
+    :html => size_of_html_rest(text[from..])
+    else => size_through(text[from..], ']', brackets)
+  }
+
+  // In "[code](address)" the brackets hold the words of a link.
+  if syntax == :bbcode and not is_closing and nameless_at(text, end - 1) is not none { return none }
+
+  settings = text[from..end - 1]
+  is_name = is_common(name) or closed.has(name)
+  is_tag = if settings.is_blank() {
+    is_name
+  } else if settings.trim() == "/" or settings.starts_with("=") {
+    true
+  } else {
+    settings[0].is_space()
+      and ((is_name and settings.has('=')) or (syntax == :html and closed.has(name)))
+  }
+
+  if is_tag { Tag { syntax, start, name_end, end, name } } else { none }
+}
+
+// Returns the size up to and including `last`, if it's the first of `stops` in the text. Giving up
+// at a bracket that might open another tag keeps a post full of them from taking quadratic time.
+fn size_through(text: Str, last: u8, stops: AsciiSet) -> Size? {
+  at = try text.find_in(stops)
+  if text[at] == last { at + 1 } else { none }
+}
+
+// The same for an HTML tag, whose values may have brackets between quotation marks.
+fn size_of_html_rest(text: Str) -> Size? {
+  var at = 0
+  loop {
+    at += try text[at..].find_in(ascii_set("<>\"'"))
+    if text[at] == '<' { return none }
+    if text[at] == '>' { return at + 1 }
+    at += 2 + try text[at + 1..].find(text[at])
+  }
+}
+
+fn is_common(name: Str) -> Bool { inline_names.has(name) or block_names.has(name) }
+
+pub fn Tag.separates_words(self) -> Bool { block_names.has(@name) }
+
+// Returns what follows the tag's name in `post`, with character references decoded.
+pub fn Tag.details(self, post: Str) -> Text { html.unescape_attribute(post[@name_end..@end]) }
+
+// Returns what the author may have said inside the tag, such as a picture's description.
+pub fn Tag.prose(self, post: Str) -> Text {
+  if @end == @name_end + 1 { return "" }
+  match @syntax {
+    :nameless => @details(post)
+    :bbcode => if is_common(@name) { "" } else { @details(post) }
+    :html => {
+      some(:start(tag)) = html.tokens(post[@start..@end]).first() else return ""
+      tag.attributes
+        .filter_map(((name, value)) => {
+          if name is "alt" | "title" { value } else if value.is_empty() { name } else { none }
+        })
+        .join(" ")
+    }
+  }
+}
