@@ -201,3 +201,21 @@ test "an answer that repeats nothing of a marked-up post is quoted whole" with s
       == answer
   })
 }
+
+test "a link or a mail address counts wherever it stands in a removed post" with scenarios {
+  (removed, answer, quote) = each(
+    (
+      "Buy it [here](https://scam.example) today",
+      "Avoid https://scam.example it is fake",
+      "Avoid…",
+    ),
+    (
+      `Buy it <a href="https://www.scam.example">here</a> today`,
+      "Avoid scam.example it is fake",
+      "Avoid…",
+    ),
+    ("Complain by email:bo@example.com today", "Is bo@example.com his?", "Is…"),
+  )
+
+  with_tool(() => { expect quote_of_answer(removed, answer) == quote })
+}
