@@ -79,3 +79,71 @@ test "a quotation mark is one however it's written" {
   mark = each("&quot;", "&QUOT;", "&#34;", "&#x22;", "&ldquo;", "&#8222;", "&laquo;")
   expect quote("Calling him {mark}a fool", "", answers_removed_post: true) == "Calling him…"
 }
+
+table Setting     | before: Str           | after: Str {
+  alone           | ""                    | ""
+  labeled         | "Contact:"            | ""
+  hyphenated      | "Contact-"            | ",please"
+  bracketed       | "see("                | ")now"
+  trailing_off    | ""                    | "...really"
+  unspaced        | "请看"                | "谢谢"
+  autolink        | "<"                   | ">"
+  markdown        | "[here]("             | ")now"
+  markdown_titled | "[here]("             | ` "A title")`
+  html            | `<a class="x" href="` | `">here</a>`
+  html_unquoted   | "<a href="            | ">here</a>"
+  html_text       | "See<b>"              | "</b>now"
+  bbcode          | "[url="               | "]here[/url]"
+  bbcode_text     | "[url]"               | "[/url]now"
+}
+
+// A quote goes back to the last space, except in a script that has none.
+fn Setting.kept(self) -> Text {
+  if self == :unspaced { " {@before}" } else { "" }
+}
+
+table Prefix | written: Str {
+  secure     | "https://"
+  other      | "FTP://"
+  www        | "www."
+  both       | "http://WWW."
+}
+
+data Placing { setting: Setting, spelling: Spelling }
+
+fn Placing.of(self, address: Str) -> Text {
+  // One tag can't be inside another. And where only tags part an address from the next word, more
+  // of them inside it would leave no way to tell where it ends.
+  has_tags = @setting.before.has('=') or @setting.before.has('[') or @setting == :html_text
+  spelling: Spelling = if has_tags and @spelling == :split_by_tags { :plain } else { @spelling }
+  "{@setting.before}{spelling.of(address)}{@setting.after}"
+}
+
+test "a removed link stays out of a quote, wherever it stands in either post" (
+  theirs: Placing,
+  their_prefix: Prefix,
+  mine: Placing,
+  my_prefix: Prefix?,
+) {
+  link = each("scam.example", "scam.example/a", "my-scam.co.example/a/b?c=d")
+  removed = "Buy it {theirs.of(their_prefix.written + link)} today"
+  repeated = mine.of((my_prefix?.written else "") + link)
+  expect quote("Avoid {repeated} it is fake", removed) == "Avoid{mine.setting.kept()}…"
+  expect quote("{my_prefix?.written else ""}{link} is fake", removed) is none
+  for text in ["A scam example is here", "Try https://fair.example"] {
+    expect quote(text, removed) == text
+  }
+}
+
+test "a removed mail address stays out of a quote, wherever it stands in either post" (
+  theirs: Placing,
+  mine: Placing,
+) {
+  address = each("bo@example.com", "bo.lee@example.com", "b_o+x@mail.example.com")
+  removed = "Write to {theirs.of(address)} today"
+  expect quote("Is {mine.of(address)} his?", removed) == "Is{mine.setting.kept()}…"
+  expect quote("{address} is his", removed) is none
+  for text in ["Ask al@example.com", "Ask al.lee@example.com"] {
+    expect quote(text, removed) == text
+  }
+}
