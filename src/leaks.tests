@@ -102,6 +102,9 @@ fn Setting.kept(self) -> Text {
   if self == :unspaced { " {@before}" } else { "" }
 }
 
+// If both posts had these two words before an address, they would be a part of the repeat.
+fn reworded(removed: Str) -> Text { removed.replace("请看", "快来") }
+
 table Prefix | written: Str {
   secure     | "https://"
   other      | "FTP://"
@@ -126,7 +129,7 @@ test "a removed link stays out of a quote, wherever it stands in either post" (
   my_prefix: Prefix?,
 ) {
   link = each("scam.example", "scam.example/a", "my-scam.co.example/a/b?c=d")
-  removed = "Buy it {theirs.of(their_prefix.written + link)} today"
+  removed = reworded("Buy it {theirs.of(their_prefix.written + link)} today")
   repeated = mine.of((my_prefix?.written else "") + link)
   expect quote("Avoid {repeated} it is fake", removed) == "Avoid{mine.setting.kept()}…"
   expect quote("{my_prefix?.written else ""}{link} is fake", removed) is none
@@ -140,7 +143,7 @@ test "a removed mail address stays out of a quote, wherever it stands in either 
   mine: Placing,
 ) {
   address = each("bo@example.com", "bo.lee@example.com", "b_o+x@mail.example.com")
-  removed = "Write to {theirs.of(address)} today"
+  removed = reworded("Write to {theirs.of(address)} today")
   expect quote("Is {mine.of(address)} his?", removed) == "Is{mine.setting.kept()}…"
   expect quote("{address} is his", removed) is none
   for text in ["Ask al@example.com", "Ask al.lee@example.com"] {

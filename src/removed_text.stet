@@ -2,6 +2,7 @@
 // kept, so nothing here can be printed. A collision would only make a quote shorter.
 import splitmix
 import unicode
+import ./addresses
 import ./markup { Marked }
 import ./own_words
 import ./words { Word }
@@ -10,13 +11,26 @@ import ./words { Word }
 const run_in_discussion = 4
 const run_anywhere = 8
 
-pub type RemovedText { in_discussion: Map<Text, Set<u64>> = Map(), anywhere: Set<u64> = Set() }
+pub type RemovedText { in_discussion: Map<Text, Traces> = Map(), anywhere: Set<u64> = Set() }
+
+// What was removed from one discussion.
+type Traces {
+  phrases: Set<u64> = Set(),
+  link_cores: Set<u64> = Set(),
+  mail_cores: Set<u64> = Set(),
+}
+
+const no_traces = Traces {}
 
 pub fn RemovedText.new() -> RemovedText { RemovedText {} }
 
 pub fn RemovedText.add(edit self, discussion: Str, text: Str) {
-  edit phrases = @in_discussion.get_or_insert(discussion, Set())
-  for reading in Marked.of(text).shown_and(:prose) {
+  post = Marked.of(text)
+  edit traces = @in_discussion.get_or_insert(discussion, Traces {})
+  for reading in post.shown_and(:source) { traces.add_addresses(reading.text) }
+
+  edit phrases = traces.phrases
+  for reading in post.shown_and(:prose) {
     all_words = words.split(reading.text)
     add_runs(edit @anywhere, all_words, run_anywhere)
     add_runs(edit phrases, all_words, run_in_discussion)
@@ -31,7 +45,22 @@ pub fn RemovedText.add(edit self, discussion: Str, text: Str) {
   }
 }
 
-// A mail address, a link or a long number is often why a post was removed, however short it is.
+// A link or a mail address is often why a post was removed, however short it is.
+fn Traces.add_addresses(edit self, text: Str) {
+  for link in addresses.links(text) {
+    core = words.split(text[link.core..link.end])
+    if core.is_empty() { continue }
+    @link_cores.add(key_of(core))
+    add_runs_or_whole(edit @phrases, words.split(text[link.start..link.end]))
+  }
+
+  for address in addresses.mail(text) {
+    @mail_cores.add(key_of(words.split(text[address.core..address.end])))
+    add_runs_or_whole(edit @phrases, words.split(text[address.start..address.end]))
+  }
+}
+
+// So is something that's only like them, such as "@bo.lee", or that has many digits.
 fn is_identifying(part: Str) -> Bool {
   (part.has('@') and part.trim_chars(".").has('.'))
     or part.contains("://")
@@ -51,25 +80,43 @@ fn add_runs(edit phrases: Set<u64>, text: [Word], length: Int) {
 // Returns where a post in this discussion first repeats removed text, or `limit` if that's sooner.
 // It looks past the limit, so that a repeat is found even if only its beginning comes before it.
 pub fn RemovedText.first_repeat(self, discussion: Str, post: Marked, limit: Size) -> Size {
+  traces = @in_discussion.get(discussion) else no_traces
   var first = limit
   for reading in post.shown_and(:source) {
-    found = words.split(reading.text)
+    text = reading.text
+    found = words.split(text)
     for at, word in found {
-      origin = reading.origin(word.start)
-      if origin >= first { break }
-      if @begins(discussion, found[at..]) { first = origin }
+      if reading.origin(word.start) >= first { break }
+      if @begins_long_run(found[at..]) or traces.begins(text, found[at..]) {
+        // Half of an address is no better than all of it.
+        first = reading.origin(addresses.start_around(text, word.start))
+      }
+    }
+
+    for address in addresses.mail(text) {
+      if traces.mail_cores.has(key_of(words.split(text[address.start..address.end]))) {
+        first = min(first, reading.origin(address.start))
+      }
     }
   }
 
   first
 }
 
-// Returns whether `rest`, which is a part of a post in this discussion, begins with removed text.
-fn RemovedText.begins(self, discussion: Str, rest: [Word]) -> Bool {
-  if rest.size >= run_anywhere and @anywhere.has(key_of(rest[..run_anywhere])) { return true }
-  phrases = @in_discussion.get(discussion) else return false
+fn RemovedText.begins_long_run(self, rest: [Word]) -> Bool {
+  rest.size >= run_anywhere and @anywhere.has(key_of(rest[..run_anywhere]))
+}
+
+// Returns whether `rest`, which is the last words of `text`, begins with a phrase or a link.
+fn Traces.begins(self, text: Str, rest: [Word]) -> Bool {
   for length in 1..=min(rest.size, run_in_discussion) {
-    if phrases.has(key_of(rest[..length])) { return true }
+    key = key_of(rest[..length])
+    if @phrases.has(key) { return true }
+
+    // "A tea shop" doesn't repeat the link to tea.shop.
+    if @link_cores.has(key) and not text[rest[0].start..rest[length - 1].end].has(' ') {
+      return true
+    }
   }
 
   false

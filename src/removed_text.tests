@@ -52,3 +52,10 @@ test "words in brackets count like any others" {
   expect repeat("Bo is a thief", text) is not none
   expect repeat("Bo is a thief", "Bo is [not] a thief") is none
 }
+
+test "a link is the same without its scheme or www., but only in its own discussion" {
+  expect repeat("Try www.tea.shop now", "Not http://tea.shop/x") == "http://tea.shop/x"
+  expect repeat("Try www.tea.shop now", "Not TEA[.]shop") == "TEA[.]shop"
+  expect repeat("Try www.tea.shop now", "Not tea.shop", "jam") is none
+  expect repeat("Links begin with www. as a rule", "See www.tea.shop") is none
+}

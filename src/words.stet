@@ -26,6 +26,9 @@ pub fn split(text: Str) -> List<Word> {
   spans.map(((start, end)) => Word { start, end, key: key_of(text[start..end]) })
 }
 
+pub fn is_in_word(c: Char) -> Bool { role_of(c) is :letter | :mark }
+pub fn stands_alone(c: Char) -> Bool { role_of(c) == :whole_word }
+
 // An emoji is a word, and so is each letter of a script that's written without spaces.
 fn role_of(c: Char) -> Role {
   if c is 'a'..='z' | 'A'..='Z' | '0'..='9' { return :letter }
