@@ -219,3 +219,10 @@ test "a link or a mail address counts wherever it stands in a removed post" with
 
   with_tool(() => { expect quote_of_answer(removed, answer) == quote })
 }
+
+test "spaces in a number don't hide a repeat of it" with scenarios {
+  with_tool(() => {
+    expect quote_of_answer("His number is 555 123 4567 so ring", "Never dial 555 123 4567 please")
+      == "Never dial…"
+  })
+}
