@@ -150,3 +150,42 @@ test "a removed mail address stays out of a quote, wherever it stands in either 
     expect quote(text, removed) == text
   }
 }
+
+table Joint          | written: Str {
+  nothing            | ""
+  space              | " "
+  hyphen             | "-"
+  dot                | "."
+  opening            | " ("
+  closing            | ") "
+  wide               | " - "
+  unbreakable        | "&nbsp;"
+  unbreakable_hyphen | "\u{2011}"
+  tags               | "<b></b>"
+  line_break         | "<br>"
+}
+
+data Digit { joint: Joint, spelling: Spelling }
+
+fn grouped(digits: Str, grouping: [Digit]) -> Text {
+  var text = ""
+  for at in 0..digits.size {
+    if at > 0 { text.add(grouping[at].joint.written) }
+    text.add(grouping[at].spelling.of(digits[at..at + 1]))
+  }
+
+  text
+}
+
+test "five digits of a removed number stay out of a quote, however either is grouped" (
+  theirs: [Digit; 9],
+  mine: [Digit; 9],
+) {
+  removed = "His number is {grouped("123456789", theirs)} so ring"
+  number = grouped(each("123456789", "12345", "0056789", "03456700"), mine)
+  expect quote("Never dial {number} please", removed) == "Never dial…"
+  expect quote("({number}) is wrong", removed) is none
+  for text in ["Dial 01234 or 67890", "Dial 123 or 456", "Dial 123, 456", "Dial 987 654 321"] {
+    expect quote(text, removed) == text
+  }
+}
