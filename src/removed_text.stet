@@ -2,14 +2,18 @@
 // kept, so nothing here can be printed. A collision would only make a quote shorter.
 import splitmix
 import unicode
+import xxh
 import ./addresses
 import ./markup { Marked }
+import ./numbers { Number }
 import ./own_words
 import ./words { Word }
 
 // How many words in a row count as a repeat. Unrelated discussions share short phrases by chance.
 const run_in_discussion = 4
 const run_anywhere = 8
+
+const run_of_digits = 5
 
 pub type RemovedText { in_discussion: Map<Text, Traces> = Map(), anywhere: Set<u64> = Set() }
 
@@ -18,6 +22,7 @@ type Traces {
   phrases: Set<u64> = Set(),
   link_cores: Set<u64> = Set(),
   mail_cores: Set<u64> = Set(),
+  digit_runs: Set<u64> = Set(),
 }
 
 const no_traces = Traces {}
@@ -27,7 +32,10 @@ pub fn RemovedText.new() -> RemovedText { RemovedText {} }
 pub fn RemovedText.add(edit self, discussion: Str, text: Str) {
   post = Marked.of(text)
   edit traces = @in_discussion.get_or_insert(discussion, Traces {})
-  for reading in post.shown_and(:source) { traces.add_addresses(reading.text) }
+  for reading in post.shown_and(:source) {
+    traces.add_addresses(reading.text)
+    for number in numbers.find(reading.text) { traces.digit_runs.extend(digit_runs(number)) }
+  }
 
   edit phrases = traces.phrases
   for reading in post.shown_and(:prose) {
@@ -60,11 +68,11 @@ fn Traces.add_addresses(edit self, text: Str) {
   }
 }
 
-// So is something that's only like them, such as "@bo.lee", or that has many digits.
+// So is something that's only like an address or a number, such as "@bo.lee" or "555/0199".
 fn is_identifying(part: Str) -> Bool {
   (part.has('@') and part.trim_chars(".").has('.'))
     or part.contains("://")
-    or part.bytes.count(c => c.is_digit()) >= 5
+    or part.bytes.count(c => c.is_digit()) >= run_of_digits
 }
 
 fn add_runs_or_whole(edit phrases: Set<u64>, text: [Word]) {
@@ -98,6 +106,12 @@ pub fn RemovedText.first_repeat(self, discussion: Str, post: Marked, limit: Size
         first = min(first, reading.origin(address.start))
       }
     }
+
+    for number in numbers.find(text) {
+      if digit_runs(number).any(run => traces.digit_runs.has(run)) {
+        first = min(first, reading.origin(number.start))
+      }
+    }
   }
 
   first
@@ -120,6 +134,15 @@ fn Traces.begins(self, text: Str, rest: [Word]) -> Bool {
   }
 
   false
+}
+
+fn digit_runs(number: Number) -> List<u64> {
+  var runs = List<u64>()
+  for end in run_of_digits..=number.digits.size {
+    runs.push(xxh.xxh64(number.digits[end - run_of_digits..end]))
+  }
+
+  runs
 }
 
 fn key_of(phrase: [Word]) -> u64 {

@@ -59,3 +59,15 @@ test "a link is the same without its scheme or www., but only in its own discuss
   expect repeat("Try www.tea.shop now", "Not tea.shop", "jam") is none
   expect repeat("Links begin with www. as a rule", "See www.tea.shop") is none
 }
+
+test "a number is a repeat inside a tag too, but only in its own discussion" {
+  expect repeat("<a href='tel:5551234'>Ring</a>", "Not 0 555 12") == "0 555 12"
+  expect repeat("Ring 555 1234", "Not [url=tel:5551234]") == "[url=tel:5551234]"
+  expect repeat("Ring 555 1234", "Not 5551234", "jam") is none
+  expect repeat("<img width=555 height=123> &#55512;", "Not 555123") is none
+}
+
+test "a handle, or digits in other company, is a repeat as a whole" {
+  expect repeat("Ask @bo.lee about it", "Not Bo Lee") == "Bo Lee"
+  expect repeat("Ring 555/0199 about it", "Not 555/0199") == "555/0199"
+}
