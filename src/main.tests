@@ -226,3 +226,10 @@ test "spaces in a number don't hide a repeat of it" with scenarios {
       == "Never dial…"
   })
 }
+
+test "a paragraph of HTML that begins with > isn't quoted" with scenarios {
+  with_tool(() => {
+    expect quote_of_answer(none, "No.<p>&gt; Bo lives at the old mill<p>Delete that")
+      == "No. … <p>Delete that"
+  })
+}
