@@ -189,3 +189,42 @@ test "five digits of a removed number stay out of a quote, however either is gro
     expect quote(text, removed) == text
   }
 }
+
+table Opening | written: Str {
+  plain       | "<p>"
+  styled      | `<P class="x">`
+  indented    | "\n<p>\n  "
+  emphasized  | "<p><i>"
+  spaced      | "<p>&nbsp;"
+  division    | "<div>"
+}
+
+table Mark | written: Str {
+  plain    | ">"
+  named    | "&gt;"
+  decimal  | "&#62; "
+  hex      | "&#x3E;"
+}
+
+data Paragraph { opening: Opening, mark: Mark?, has_lines: Bool, is_closed: Bool }
+
+// The export has no text for the deleted post here, so the marks are all that there is to go by.
+test "of a post in HTML, a quote has just the paragraphs that aren't marked" (
+  paragraphs: [Paragraph; 3],
+) {
+  var text = "Mine"
+  for at, paragraph in paragraphs {
+    word = if paragraph.mark is none { "own{at}" } else { "secret" }
+    text.add(paragraph.opening.written + (paragraph.mark?.written else "") + word)
+    if paragraph.has_lines { text.add("<br>\n\n{word}") }
+    if paragraph.is_closed {
+      text.add(if paragraph.opening == :division { "</div>" } else { "</p>" })
+    }
+  }
+
+  quoted = quote(text, "") else ""
+  expect quoted.starts_with("Mine") and not quoted.contains("secret")
+  for at, paragraph in paragraphs {
+    expect quoted.contains("own{at}") == (paragraph.mark is none)
+  }
+}

@@ -4,7 +4,7 @@ import ./discussion { Entry }
 type State = visible | also_visible | deleted | hidden
 
 // How a post repeats its parent's words, if it does.
-type Style = plain | marked | tagged | pasted
+type Style = plain | marked | tagged | paragraph | pasted
 
 type Votes = Int where -1 <= it <= 1
 type PromoteAt = Int where 1 <= it <= 3
@@ -38,6 +38,7 @@ fn Model.text(self, post: Int) -> Text {
     :plain => own
     :marked => "> {theirs}\n\n{own}"
     :tagged => "[quote]{theirs}[/quote]{own}"
+    :paragraph => "<p>&gt; {theirs}</p>{own}"
     :pasted => "{own} {theirs}"
   }
 }
