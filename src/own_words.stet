@@ -1,13 +1,17 @@
 // Separates what an author wrote from what they quoted. An export often has no text for a deleted
 // post, and then the marks around a quote of it are all that there is to go by.
 import unicode
+import ./markup { Marked }
+import ./tags
 
 const gap = "…"
+const line_ends = ascii_set("\r\n")
 
 // Returns the text on one line, without its block quotes. One in the middle leaves an ellipsis.
 pub fn of(text: Str) -> Text {
   var kept = "", is_quoting = false, has_gap = false
-  for line in without_quote_tags(text).replace("\r\n", "\n").split_in(ascii_set("\r\n")) {
+  unquoted = without_quoted_paragraphs(without_quote_tags(text))
+  for line in unquoted.replace("\r\n", "\n").split_in(line_ends) {
     parts = unicode.words(line)
 
     // As in Markdown, a quote runs on to the next blank line.
@@ -30,10 +34,43 @@ pub fn of(text: Str) -> Text {
   kept
 }
 
-// A quote may be an item of a list, and some platforms export its mark escaped.
+// A quote may be an item of a list.
 fn starts_quote(line: Str) -> Bool {
-  rest = line.trim_start_chars(ascii_set(" \t-*+.)0123456789"))
-  rest.starts_with(">") or rest.starts_with("&gt;")
+  begins_with_mark(line.trim_start_chars(ascii_set(" \t-*+.)0123456789")))
+}
+
+// The mark may be escaped or emphasized. In code or a table's cell it's a prompt or a sign.
+fn begins_with_mark(text: Str) -> Bool {
+  if not text.has('>') and not text.has('&') { return false }
+  post = Marked.of(text)
+  shown = post.read(:shown)
+  (before, some(_)) = shown.text.cut('>') else return false
+  mark = shown.origin(before.size)
+  unicode.trim(before).is_empty()
+    and not post.tags.any(tag => tag.start < mark and (tag.separates_words() or tag.name == "code"))
+}
+
+// Replaces each paragraph of HTML that begins with the mark with a line that has only the gap. A
+// quote may also begin after a <br>, and runs on to the end of its paragraph.
+fn without_quoted_paragraphs(text: Str) -> Text {
+  breaks = tags.find(text).filter(tag => tag.name is "p" | "div" | "br")
+  var kept = "", kept_from = 0, is_quoting = false
+  for at, tag in breaks {
+    if is_quoting and tag.name == "br" { continue }
+    is_closing = text[tag.start + 1] == '/'
+    edge = if is_closing { tag.end } else { tag.start }
+    if is_quoting { kept_from = edge }
+
+    // Unless this opens a paragraph, a mark on a later line is Markdown's.
+    var rest = text[tag.end..(breaks.get(at + 1)?.start else text.size)]
+    if is_closing or tag.name == "br" { rest = rest.cut_in(line_ends).0 }
+
+    is_quoting = begins_with_mark(rest)
+    if is_quoting { kept.add("{text[kept_from..edge]}\n{gap}\n") }
+  }
+
+  if not is_quoting { kept.add(text[kept_from..]) }
+  kept
 }
 
 const opening_tags: [Str] = ["[quote]", "[quote=", "[quote ", "[quote:", "<blockquote"]

@@ -19,3 +19,27 @@ test "a quote that lacks one of its tags reaches that end of the post" {
   expect of("Mine [quote]theirs") == "Mine"
   expect of("theirs[/quote] Mine") == "Mine"
 }
+
+test "a marked paragraph of HTML is left out" {
+  expect of("<p>&gt; a</p>\n<p>&gt; b</p>\n<p>Mine</p>") == "<p>Mine</p>"
+  expect of("<p>Mine</p>&gt; a<p>and mine") == "<p>Mine</p> … <p>and mine"
+  expect of("Mine<br>&gt; a<br>b<p>and mine") == "Mine … <p>and mine"
+  expect of("<p>&gt; a [quote]b[/quote] c</p>Mine") == "Mine"
+  expect of(each("<i>&gt; a</i>", "&#62; a") + "\n\nMine") == "Mine"
+}
+
+test "a Markdown quote among tags still ends at a blank line" {
+  expect of("<p>Mine</p>\n> a\n\nand mine") == "<p>Mine</p> … and mine"
+}
+
+test "a > elsewhere in HTML isn't a mark" {
+  text = each(
+    "<p>5 &gt; 3</p>",
+    "<p>&amp;gt; is its name",
+    "<p><code>&gt;=</code> compares",
+    "<pre>&gt; make tea</pre>",
+    "<td>&gt; 5 kg</td>",
+  )
+
+  expect of(text) == text
+}
