@@ -5,7 +5,7 @@ import ./layout { Place }
 import ./links
 import ./posts { Post }
 import ./removed_text { RemovedText }
-import ./tree { Node, Tree }
+import ./tree { Tree }
 
 pub data Context { relation: Relation, source: Citation }
 
@@ -59,7 +59,8 @@ pub fn contexts(
   }
 
   // These are made once for each post, since one long post may have thousands of answers.
-  citations = tree.nodes.map(node => cite(discussion, tree, node, link_pattern, removed))
+  citations =
+    List.filled_by(tree.nodes.size, at => cite(discussion, tree, at, link_pattern, removed))
 
   List.filled_by(places.size, at => {
     parent = try tree.nodes[places[at].node].parent
@@ -85,16 +86,21 @@ fn is_separated(tree: Tree, reply: Place, above: Place) -> Bool {
 fn cite(
   discussion: Str,
   tree: Tree,
-  node: Node,
+  at: Size,
   link_pattern: Str,
   removed: RemovedText,
 ) -> Citation {
-  claim is_fair_to(result, node.post)
+  claim is_fair_to(result, tree.nodes[at].post)
   claim result.link == links.link(link_pattern, discussion, result.post)
 
+  node = tree.nodes[at]
   post = node.post.id
   link = links.link(link_pattern, discussion, post)
   :visible(message) = node.post.content else return Citation { post, link }
+
+  // Choosing a quote is slow, and no note is about a post that has no answers.
+  if tree.nodes.get(at + 1)?.parent != at { return Citation { post, link, author: message.author } }
+
   answers_removed_post = node.parent is some(parent) and not tree.nodes[parent].post.is_visible()
   quote = excerpt.of(message.text, discussion, removed, answers_removed_post)
   Citation { post, link, author: message.author, quote }
