@@ -1,0 +1,38 @@
+#!/usr/bin/env python3
+"""Runs the built program on long posts of broken markup, which a careless scan takes hours over."""
+import json
+import os
+import subprocess
+
+SIZE = int(os.environ.get("BYTES", 300_000))  # in each post
+
+PIECES = [
+    "<a ", '<a x="', "<a x='\"", "<!--", "</", "<b>", "<p>", "<p>&gt;", "<br>", "[url=", "[/", "](",
+    "[a](b.c)", "&", "&#1", "&amp;", "a://", "www.", "a@", "a@b.c ", "a.", "1", "1 ", "<i>&gt;\n",
+]
+TEXTS = [piece * (SIZE // len(piece)) for piece in PIECES]
+TEXTS.append("<a " + " ".join(f"x{n}=1" for n in range(SIZE // 9)) + ">")
+
+with open("export.jsonl", "w") as file:
+    for n, text in enumerate(TEXTS):
+        posts = [
+            (None, "hidden", f"{text} www.secret.example"),
+            (0, "visible", f"Avoid secret.example {text}"),
+            (1, "visible", "Thanks."),
+            (1, "visible", "Agreed."),
+        ]
+        for at, (parent, state, words) in enumerate(posts):
+            post = {"discussion": n, "id": f"{n}-{at}", "state": state, "author": "A", "text": words}
+            if parent is not None:
+                post["parent"] = f"{n}-{parent}"
+            file.write(json.dumps(post) + "\n")
+
+subprocess.run([os.environ["PROGRAM"], "export.jsonl", "out"], check=True, timeout=60)
+
+with open("out/discussions.json") as file:
+    discussions = json.load(file)
+
+assert len(discussions) == len(TEXTS)
+for discussion in discussions:
+    source = discussion["comments"][0]["replies"][-1]["context"]["source"]
+    assert source["quote"] == "Avoid…", (discussion["id"], source)
