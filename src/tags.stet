@@ -27,6 +27,7 @@ fn names(first: Str, second: Str) -> Set<Text> {
 const openers = ascii_set("<[]")
 const brackets = ascii_set("<>[]")
 const name_bytes = ascii_set_where(c => c.is_letter() or c.is_digit() or c is '-' | '*')
+const suffix_bytes = ascii_set_where(c => c.is_letter() or c.is_digit() or c == ':')
 
 // Returns the tags in order.
 pub fn find(text: Str) -> List<Tag> {
@@ -79,7 +80,7 @@ fn named_at(text: Str, start: Size, closed: Set<Text>) -> Tag? {
 
   // A name may have a suffix, as in Word's <o:p> and phpBB's [b:1x2y].
   has_suffix = text.get(name_end) == ':'
-  from = if has_suffix { text.bytes.skip(name_end + 1, name_bytes) } else { name_end }
+  from = if has_suffix { text.bytes.skip(name_end, suffix_bytes) } else { name_end }
   end = from + try match syntax {
     :html => size_of_html_rest(text[from..])
     else => size_through(text[from..], ']', brackets)
@@ -88,15 +89,14 @@ fn named_at(text: Str, start: Size, closed: Set<Text>) -> Tag? {
   // In "[code](address)" the brackets hold the words of a link.
   if syntax == :bbcode and not is_closing and nameless_at(text, end - 1) is not none { return none }
 
-  settings = text[from..end - 1]
   is_name = is_common(name) or closed.has(name)
-  is_tag = if settings.is_blank() {
-    is_name
-  } else if settings.trim() == "/" or settings.starts_with("=") {
-    true
-  } else {
-    settings[0].is_space()
-      and ((is_name and settings.has('=')) or (syntax == :html and closed.has(name)))
+  is_tag = match text[from..end - 1].words().first() {
+    none => is_name
+    some("/") => true
+    some(setting) if text[from] == '=' or text[from].is_space() => setting.has('=')
+      or (is_name and text[from..end].has('='))
+      or (syntax == :html and closed.has(name))
+    some(_) => false
   }
 
   if is_tag { Tag { syntax, start, name_end, end, name } } else { none }

@@ -10,7 +10,9 @@ test "a tag is found from bracket to bracket" {
     `<a href="x?a>b" title='<é>'>`,
     "<!-- it's -->",
     "[*]",
-    "[/list:1x]",
+    "[/list:u:1x]",
+    "<input type=checkbox checked>",
+    "[emoji id=3]",
     "[url=https://x.example/?a=b]",
     "[img width=9]",
     `](https://x.example "Tea")`,
