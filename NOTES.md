@@ -1,22 +1,21 @@
 # Notes
 
 ## Open questions
-- **What are the two platforms' formats?** The spec names neither, so the program has its own: JSON Lines in, and JSON and CSV out.
-- **What is a substantial branch?** We take it to be a side conversation with at least five visible posts. The largest branch below a post is the conversation itself and not a side one, so a long exchange between two people isn't chopped up.
-- **What becomes of a deleted or hidden post?** It stays as an empty placeholder if a visible post is somewhere below it, so that its answers have something to follow and to link to. Otherwise it's left out.
-- **What if a visible post repeats a removed one?** The visible post is moved as its author wrote it, so any quote that its author made is still there. An added quote of it leaves those words out, by the tests that README.md lists. A paraphrase can't be recognized, and nor can an unmarked copy of a post whose text isn't in the export.
-- **Is a direct reply ever separated from its comment?** We say that it is when a deeper reply is right above it, since it would seem to answer that one. So a thread that was already flat gets no notes.
+- **Is the host of a removed link a repeat of it?** We say no. If `https://scam.example/buy` was removed, `scam.example` alone may be quoted, since otherwise one removed link to a large site would cut every mention of that site.
+- **Is a post quoted as before if it shares only tags with a removed one?** Tags don't count as words, so we don't stop its quote at them, though that makes some quotes longer than they were.
 
 ## Rules that must always hold
 1. Every visible post appears exactly once, with its words unchanged.
 2. No post comes before the post that it answered.
-3. Text from a deleted or hidden post never resurfaces in an added quote.
+3. Text from a deleted or hidden post never resurfaces in an added quote, whichever of the ways in README.md either post is marked up.
 4. A promoted branch always links back to where it began.
 5. A reply that's separated from what it answers says what it answers, and names the right author.
 6. Every visible post has a permanent link of its own, and every parent relationship that was lost is listed.
 7. A run writes all of its output or none, and never overwrites anything.
+8. A post that repeats nothing removed, and has no block quote or quotation mark, is quoted as it's written, up to the limit on a quote's length.
 
 ## Other rules
+- A visible post that repeats a removed one is moved as its author wrote it, so any quote that its author made is still there. Only an added quote of it leaves those words out.
 - Two posts with the same votes and time keep the order of the export. A post with no time comes after those that have one.
 - A time is written in UTC, whatever its offset in the export.
 - A visible post's author can't be blank, and an id can't be empty, `.` or `..`. The ids `7` and `"7"` are the same.
@@ -26,5 +25,11 @@
 - Markdown in a quote or an author's name is escaped, so it's shown as it was typed.
 - An emoji counts as a word, and so does each character of Chinese, Japanese, Thai, Lao, Khmer and Burmese.
 - Words that a removed post quoted count as its text too, so the visible post that they came from may get a shorter quote, or none.
+- Words in brackets, such as `[sic]` or `<grin>`, are a tag only if the name is a common one, the post closes it, or it has a setting.
+- The address of a Markdown link and an HTML comment don't break a run of words, any more than a tag does.
+- What a removed post says inside a tag is its text: an `alt` or a `title`, a comment or a spoiler's label. A quote prints its tags, so it stops before one that has removed text anywhere after its name, or a quotation mark if the post answered a removed one.
+- A link without its scheme and `www.` is a repeat only if it has no spaces, so "a tea shop" doesn't repeat `www.tea.shop`.
+- Between digits, a line break counts as a space, and any dash as a hyphen.
+- A `<div>` is a paragraph too, and a block quote may also begin after `<br>`. It runs to the next `p` or `div` tag. One that begins a line outside a paragraph is Markdown's, and runs to the next blank line. A `>` that begins `<code>`, `<pre>` or a table's cell isn't a quote's mark.
 - Ids are percent-encoded in links. A `--link` pattern that would give two posts the same address is refused.
 - The CSV files are for programs, so their cells aren't guarded against a spreadsheet's formulas.

@@ -40,13 +40,29 @@ Any other field is refused, and so are parents that go round in a circle.
     > Branched from [Ann](/d/tea#post-1): “Green tea turns bitter if the water is boiling. Try 80 degrees.”
     > In reply to [a removed post](/d/tea#post-6)
 
-**Quotes.** A quote is up to 120 characters from the start of the post, without its Markdown, BBCode or HTML block quotes. Whatever their case, accents and punctuation, it stops before:
+## Quotes
+A quote is up to 120 characters from the start of the post, spelled as they were, without its Markdown, BBCode or HTML block quotes. A paragraph of HTML that begins with `>` or `&gt;` is a block quote. Whatever their case, accents and punctuation, a quote stops before:
 - four words in a row from a removed post in the same discussion, or all of a shorter one;
-- a mail address, a link or a number of five or more digits from such a post;
+- a link or a mail address from such a post;
+- a number that shares five digits in a row with one in such a post, however either is grouped;
 - eight words in a row from a removed post in any discussion;
 - the first double quotation mark, if the quoted post answered a removed one.
 
 If that leaves no words, the note has just the author and the link.
+
+**Links and mail addresses** count wherever they stand in a removed post: in Markdown, HTML or BBCode, or right after a label. A link begins with a scheme and `://`, or with `www.`, and is the same link when it's repeated without those.
+
+**Numbers.** Digits with only spaces, hyphens, dots or round brackets between them are one number.
+
+**Markup** doesn't hide a repeat. In either post, HTML and BBCode tags don't count as words, and a character reference counts as the character that it stands for, a quotation mark included.
+
+**What can't be recognized,** and so may be quoted:
+- a paraphrase, a translation or a misspelling;
+- a copy of a post whose text the export lacks, if it's unmarked or in single quotation marks;
+- fewer than four words from a longer post, such as a name;
+- a link that the removed post gave with no scheme or `www.`, or just the host of a longer link;
+- a link or an address that's disguised, as in `scam dot example`, or that runs into the next word with nothing to show where it ends;
+- a number that's spelled out, or regrouped with other marks, such as commas, slashes or Markdown's asterisks.
 
 ## What's proved
 - From the posts that were read, a discussion's layout has every visible post exactly once, below the post that it answered.
@@ -55,9 +71,9 @@ If that leaves no words, the note has just the author and the link.
 - A visible post keeps its id and author. Its body is its text if it has no note, and otherwise begins with the note and ends with its text.
 
 ## What's only tested
-- Keeping removed words out of a quote of a *visible* post that repeats them, and which words a quote has.
+- Keeping removed words, links, addresses and numbers out of a quote of a *visible* post that repeats them, and which words a quote has.
 - Reading the export, the order by votes, which branches are promoted, and which direct replies get a note.
 - How links and notes are spelled, putting the layout and notes together into discussions.json, and the two CSV files. That no two posts share a link is checked on every run.
 - That the folder is whole or absent after a kill, a power loss, a failing disk or a second run at the same time.
 
-The tests compare generated discussions with a plain model, and run the built program on discussions of 30,000 posts that are very deep, wide or bushy.
+The tests compare generated discussions with a plain model, and draw the ways that either post can mark up words, links, addresses, numbers and paragraphs. They run the built program on discussions of 30,000 posts that are very deep, wide or bushy, and on long posts of broken markup.
