@@ -22,6 +22,28 @@ pub data Entry {
 
 pub Discussion is Json
 
+// A visible post is as its author left it, and nothing is added but its note and a blank line. Of a
+// removed post there's only its id and how it was removed.
+pub spec fn Entry.shows(self, post: Post) -> Bool {
+  @id == post.id and match post.content {
+    :visible(message) => @state == "visible"
+      and @author == message.author
+      and @created == message.created
+      and @votes == message.votes
+      and if @context is some(note) {
+        @body == note.markdown() + "\n\n" + message.text
+      } else {
+        @body == message.text
+      }
+    :removed(removal) => @state == removal.name
+      and @author is none
+      and @created is none
+      and @votes is none
+      and @context is none
+      and @body == "[removed]"
+  }
+}
+
 pub fn Discussion.of(id: Str, tree: Tree, places: [Place], contexts: [Context?]) -> Discussion {
   var comments = List<Thread>()
   for at, place in places {
@@ -37,17 +59,8 @@ pub fn Discussion.of(id: Str, tree: Tree, places: [Place], contexts: [Context?])
 }
 
 fn Entry.of(post: Post, context: Context?) -> Entry {
-  // A visible post keeps its author and all of its text, and nothing is added without a note.
-  claim result.id == post.id
-  claim if post.content is :visible(message) {
-    result.author == message.author
-      and result.context == context
-      and if context is some(note) {
-        result.body.starts_with(note.markdown()) and result.body.ends_with(message.text)
-      } else {
-        result.body == message.text
-      }
-  }
+  claim result.shows(post)
+  claim if post.is_visible() { result.context == context }
 
   match post.content {
     :removed(removal) => Entry { id: post.id, state: removal.name, body: "[removed]" }
