@@ -108,6 +108,20 @@ fn cite(
 
 // The note as one line of Markdown.
 pub fn Context.markdown(self) -> Text {
+  // It has these parts and no others, so the only words of the source are its author and its quote.
+  claim result
+    == "> "
+      + @relation.label
+      + " ["
+      + (if @source.author is some(author) { escape(author) } else { "a removed post" })
+      + "]("
+      + @source.link
+      + ")"
+      + (if @source.quote is some(words) { ": “" + escape(words) + "”" } else { "" })
+
+  // The reader can always get to the source.
+  claim result.contains("](" + @source.link + ")")
+
   name = @source.author.map(author => escape(author)) else "a removed post"
   quote = @source.quote.map(words => ": “{escape(words)}”") else ""
   "> {@relation.label} [{name}]({@source.link}){quote}"
@@ -117,11 +131,50 @@ const markup = ascii_set("\\`*_~[]<>&|$@")
 
 // Keeps someone else's text on one line, and stops it from adding markup to the note.
 fn escape(text: Str) -> Text {
+  claim result == with_backslashes(unicode.words(text).join(" "))
+
+  line = unicode.words(text).join(" ")
   var escaped = ""
-  for c in unicode.words(text).join(" ").chars {
+  for c in line.chars {
+    invariant escaped + with_backslashes(_rest) == with_backslashes(line)
+
+    prove every byte: u8 { markup.has(byte) == is_markup(byte) }
+    proof escapes_one_character(c, _rest)
+    prove escaped + with_backslashes("{c}" + _rest) == with_backslashes(line)
     if u8.of(Int(c)) is some(byte) and markup.has(byte) { escaped.push('\\') }
+    prove escaped + "{c}" + with_backslashes(_rest) == with_backslashes(line)
     escaped.push_char(c)
   }
 
   escaped
+}
+
+spec fn with_backslashes(text: [u8]) -> [u8] {
+  text.flat_map(byte => if is_markup(byte) { ['\\', byte] } else { [byte] })
+}
+
+spec fn is_markup(byte: u8) -> Bool {
+  byte is '\\' | '`' | '*' | '_' | '~' | '[' | ']' | '<' | '>' | '&' | '|' | '$' | '@'
+}
+
+// No byte of a longer character is markup.
+proof fn escapes_one_character(c: Char, rest: [u8]) {
+  claim with_backslashes("{c}" + rest)
+    == (if Int(c) < 128 and is_markup(u8(Int(c))) { "\\" } else { "" })
+      + "{c}"
+      + with_backslashes(rest)
+
+  prove with_backslashes("{c}" + rest) == with_backslashes("{c}") + with_backslashes(rest)
+
+  if Int(c) >= 128 {
+    prove every byte in "{c}".bytes { byte >= 128 }
+    plain_text_is_unchanged("{c}")
+  } else {
+    prove "{c}".bytes == [u8(Int(c))]
+  }
+}
+
+proof fn plain_text_is_unchanged(text: [u8]) {
+  require every byte in text { not is_markup(byte) }
+  claim with_backslashes(text) == text
 }

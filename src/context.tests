@@ -59,3 +59,56 @@ test "a quote can't add markup, or repeat what its post quoted from a removed on
 }
 
 expect escape("x](/evil)\n\n<b>é*") == `x\](/evil) \<b\>é\*`
+
+// Reads the link at the start of some Markdown, and returns its text and its address.
+fn read_link(markdown: Str) -> (Text, Text)? {
+  inside = try markdown.strip_prefix("[")
+  var shown = "", is_escaped = false
+  for (at, c) in unicode.char_indices(inside) {
+    if is_escaped or c is not '\\' | '[' | ']' | '`' | '<' {
+      shown.push_char(c)
+      is_escaped = false
+    } else if c == '\\' {
+      is_escaped = true
+    } else {
+      (address, some(_)) = (try inside[at..].strip_prefix("](")).cut(')') else return none
+      if address.bytes.any(byte => byte <= ' ' or byte is '(' | '<' | '\\') { return none }
+      return (shown, address)
+    }
+  }
+
+  none
+}
+
+// Drawn text seldom has the marks that matter in Markdown.
+table Mark     | written: Str {
+  backslash    | "\\"
+  opening      | "["
+  closing      | "](/evil)"
+  parenthesis  | ")"
+  code         | "`"
+  comment      | "<!--"
+  blank_line   | "\n\n"
+  return_only  | "\r"
+  pattern_hole | `{post}`
+}
+
+data Awkward { text: Text, marks: [Mark; 2] }
+
+fn Awkward.written(self) -> Text { "{@marks[0].written}{@text}{@marks[1].written}" }
+
+test "no name, quote or id can break a note's line or its link" (
+  author: Awkward,
+  quote: Awkward,
+  id: Awkward,
+) {
+  link = links.link(`/{discussion}/{post}`, id.written(), id.written())
+  source = Citation { post: id.written(), link, author: author.written(), quote: quote.written() }
+  note = Context { relation: :branched_from, source }.markdown()
+  expect not note.has('\n') and not note.has('\r')
+
+  (shown, address) = read_link(note.trim_prefix("> Branched from ")) else panic("no link: {note}")
+  expect unicode.words(shown) == unicode.words(author.written())
+  expect address.split('/').filter_map(part => part.percent_decode())
+    == ["", id.written(), id.written()]
+}
