@@ -18,7 +18,7 @@
 - A visible post that repeats a removed one is moved as its author wrote it, so any quote that its author made is still there. Only an added quote of it leaves those words out.
 - Two posts with the same votes and time keep the order of the export. A post with no time comes after those that have one.
 - A time is written in UTC, whatever its offset in the export.
-- A visible post's author can't be blank, and an id can't be empty, `.` or `..`. The ids `7` and `"7"` are the same.
+- A visible post's author can't be blank or have only invisible characters, and an id can't be empty, `.` or `..`. The ids `7` and `"7"` are the same.
 - Blank lines in the export are skipped.
 - A placeholder never gets a note. Its `state` tells the importer whether it was `deleted`, `hidden` or `missing`, but its body doesn't.
 - Where a block quote is left out of the middle of a quote, or a quote is cut short, it has an ellipsis.

@@ -100,7 +100,7 @@ fn read_content(fields: json.Node) -> Content {
 fn read_message(fields: json.Node) -> Message {
   // The name is the text of a note's link, so with a blank one there would be nothing to click.
   author = fields.at("author").text()
-  if unicode.trim(author).is_empty() { fail fields.at("author").error("can't be blank") }
+  if author.chars.all(is_invisible) { fail fields.at("author").error("can't be blank") }
 
   Message {
     author,
@@ -108,6 +108,10 @@ fn read_message(fields: json.Node) -> Message {
     votes: fields.at("votes").opt_int() else 0,
     created: read_time(fields.at("created")),
   }
+}
+
+fn is_invisible(c: Char) -> Bool {
+  c.is_space() or unicode.is_default_ignorable(c) or unicode.category(c) == :control
 }
 
 fn read_time(field: json.Node) -> time.Timestamp? {

@@ -63,6 +63,13 @@ test "a refusal says which field is wrong" {
   expect refusal(`{"discussion":`) == "must be JSON, but ends too soon"
 }
 
+test "a name that shows nothing is blank, since a link to its post would be invisible" {
+  line = `{"discussion":1,"id":1,"state":"visible","author":"NAME","text":""}`
+  name = each("\u{200b}", " \u{3164}\u{a0}\u{2060}", `\u0001`)
+  expect refusal(line.replace("NAME", name)) == "author: can't be blank"
+  expect refusal(line.replace("NAME", name + "?")) == "accepted"
+}
+
 test "a parent that has no line is added once" {
   export = read_lines([
     `{"discussion":"tea","id":2,"parent":1,"state":"deleted"}`,
