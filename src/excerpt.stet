@@ -8,9 +8,29 @@ import ./words
 const max_characters = 120
 const quotation_marks: [Str] = ["\"", "“", "”", "„", "«", "»", "「", "『"]
 
+// The quote is all of `own`, or a beginning of it and an ellipsis. It takes nothing from `stop` on.
+spec fn is_cut_from(quote: [u8], own: [u8], stop: Int) -> Bool {
+  size = quote.size - "…".size
+  (quote == own and own.size <= stop)
+    or (0 <= size <= min(stop, own.size) and quote == own[..size] + "…")
+}
+
 // Returns the beginning of what the author wrote, up to the first word that repeats removed text.
 // It's none if that leaves no words.
 pub fn of(text: Str, discussion: Str, removed: RemovedText, answers_removed_post: Bool) -> Text? {
+  spec written = own_words.of(text)
+  spec room = unicode.first_graphemes(written, 120).size
+  spec repeat = removed.first_repeat(discussion, Marked.of(written), room)
+
+  // A quote is the start of the post's own words. It ends within 120 characters, and before the
+  // first repeat that was found. Finding the own words and the repeats is only tested.
+  claim if result is some(quote) { is_cut_from(quote, written, min(room, repeat)) }
+
+  // A short post that repeats nothing is quoted whole.
+  claim if repeat == written.size and not answers_removed_post and words.split(written).size > 0 {
+    result == written
+  }
+
   own = own_words.of(text)
   post = Marked.of(own)
   limit = unicode.first_graphemes(own, max_characters).size
@@ -42,6 +62,9 @@ pub fn of(text: Str, discussion: Str, removed: RemovedText, answers_removed_post
 // Goes back from `limit` to the last space, so as not to leave half of a link or a contraction.
 // Other scripts may have no spaces to go back to.
 fn whole_words(text: Str, limit: Size) -> Str {
+  claim result.size <= limit and text.starts_with(result)
+  claim if limit == text.size { result == text }
+
   if limit == text.size { return text }
 
   // A word ends at the next space, if not before.

@@ -52,3 +52,18 @@ test "a quote keeps its markup, which counts toward its length" {
   expect quote("<b>abc</b> ".repeat(12)) == "<b>abc</b> ".repeat(11).trim() + "…"
   expect quote("<b>Look</b> Bo is a thief", "Bo is a thief") == "<b>Look</b>…"
 }
+
+// The claims on `of` start from the post's own words, and this test from what the author typed.
+test "a quote has nothing but its post's characters, in order, and ellipses" (
+  parts: List<Text>,
+  removed: Text,
+  answers: Bool,
+) {
+  text = parts.join(each(" ", "\n> ", "\n\n", "[/quote]", "<p>&gt;"))
+  var rest = text[..]
+  for c in (quote(text, removed, answers) else "").chars {
+    if c is ' ' | '…' { continue }
+    expect rest.contains("{c}")
+    rest = rest.cut_text("{c}").1 else ""
+  }
+}

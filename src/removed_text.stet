@@ -88,6 +88,8 @@ fn add_runs(edit phrases: Set<u64>, text: [Word], length: Int) {
 // Returns where a post in this discussion first repeats removed text, or `limit` if that's sooner.
 // It looks past the limit, so that a repeat is found even if only its beginning comes before it.
 pub fn RemovedText.first_repeat(self, discussion: Str, post: Marked, limit: Size) -> Size {
+  claim result <= limit
+
   traces = @in_discussion.get(discussion) else no_traces
   var first = limit
   for reading in post.shown_and(:source) {
@@ -97,7 +99,7 @@ pub fn RemovedText.first_repeat(self, discussion: Str, post: Marked, limit: Size
       if reading.origin(word.start) >= first { break }
       if @begins_long_run(found[at..]) or traces.begins(text, found[at..]) {
         // Half of an address is no better than all of it.
-        first = reading.origin(addresses.start_around(text, word.start))
+        first = min(first, reading.origin(addresses.start_around(text, word.start)))
       }
     }
 
