@@ -25,6 +25,20 @@ spec fn is_fair_to(citation: Citation, post: Post) -> Bool {
   }
 }
 
+// Its quote is the excerpt of the post at `at`, screened against what was removed.
+spec fn quotes(
+  citation: Citation,
+  discussion: Str,
+  tree: Tree,
+  at: Size,
+  removed: RemovedText,
+) -> Bool {
+  node = tree.nodes[at]
+  :visible(message) = node.post.content else return citation.quote is none
+  answers_removed_post = node.parent is some(parent) and not tree.nodes[parent].post.is_visible()
+  citation.quote == excerpt.of(message.text, discussion, removed, answers_removed_post)
+}
+
 // Returns the note for each place, or none where there's no need for one.
 pub fn contexts(
   discussion: Str,
@@ -49,11 +63,12 @@ pub fn contexts(
     }
   }
 
-  // A note is about the post that was answered, and links to it.
+  // A note is about the post that was answered, and quotes it and links to it.
   claim every at, place in places {
     if result[at] is some(note) {
       tree.nodes[place.node].parent is some(parent)
         and is_fair_to(note.source, tree.nodes[parent].post)
+        and quotes(note.source, discussion, tree, parent, removed)
         and note.source.link == links.link(link_pattern, discussion, note.source.post)
     }
   }
@@ -92,6 +107,9 @@ fn cite(
 ) -> Citation {
   claim is_fair_to(result, tree.nodes[at].post)
   claim result.link == links.link(link_pattern, discussion, result.post)
+  claim if tree.nodes.any(node => node.parent == at) {
+    quotes(result, discussion, tree, at, removed)
+  }
 
   node = tree.nodes[at]
   post = node.post.id

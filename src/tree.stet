@@ -7,11 +7,18 @@ pub data Node { post: Post, parent: Size? }
 // Each post is followed by its whole branch, and then by its next sibling.
 pub type Tree { pub readonly nodes: List<Node> }
   claim every at, node in @nodes { points_back(node, @nodes, at) }
+  claim every node in @nodes {
+    if node.parent is some(parent) { is_answered_next(@nodes, parent) }
+  }
 
 // The node's parent is at a position below `before`, and it's the post that the export named.
 spec fn points_back(node: Node, nodes: [Node], before: Int) -> Bool {
   parent = node.parent else return node.post.parent is none
   parent < before <= nodes.size and node.post.parent == nodes[parent].post.id
+}
+
+spec fn is_answered_next(nodes: [Node], at: Int) -> Bool {
+  0 <= at and at + 1 < nodes.size and nodes[at + 1].parent == at
 }
 
 spec fn copies(nodes: [Node], post: Post) -> Int { nodes.count(node => node.post == post) }
@@ -40,6 +47,18 @@ pub fn Tree.of(posts: [Post]) -> Tree {
   while stack.pop() is some(node) {
     invariant every at, placed in nodes { points_back(placed, nodes, at) }
     invariant every stacked in stack { points_back(stacked, nodes, nodes.size) }
+    invariant every placed in nodes {
+      if placed.parent is some(parent) { is_answered_next(nodes, parent) }
+    }
+
+    // If the latest post has answers, one of them is on top.
+    invariant every stacked in stack {
+      if stacked.parent is some(parent) {
+        is_answered_next(nodes, parent)
+          or (parent == nodes.size - 1 and stack[stack.size - 1].parent == parent)
+      }
+    }
+
     invariant every parent, group in answers {
       every post in group { post.parent == parent }
     }
@@ -68,6 +87,8 @@ fn stack_answers(edit stack: List<Node>, answers: [Post], parent: Size?) {
   claim every post: Post {
     copies(stack, post) == copies(old stack, post) + answers.count_of(post)
   }
+
+  claim if answers.is_empty() { stack == old stack } else { stack.last()?.parent == parent }
 
   for post in reverse answers { stack.push(Node { post, parent }) }
 }
