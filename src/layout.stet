@@ -10,6 +10,13 @@ pub data Place { node: Size, comment: Size }
 
 pub fn Place.is_comment(self) -> Bool { @node == @comment }
 
+// Each reply is right below its own comment, or below another reply to that comment.
+pub spec fn is_in_threads(places: [Place]) -> Bool {
+  every at, place in places {
+    place.comment == place.node or (at > 0 and places[at - 1].comment == place.comment)
+  }
+}
+
 // Returns the new discussion from top to bottom: each comment, and then its replies. A removed post
 // gets a place only if a visible post is somewhere below it.
 pub fn arrange(tree: Tree, promote_at: BranchSize) -> List<Place> {
@@ -28,6 +35,22 @@ pub fn arrange(tree: Tree, promote_at: BranchSize) -> List<Place> {
       and if tree.nodes[place.node].parent is some(parent) {
         any above in 0..at { result[above].node == parent }
       }
+  }
+
+  claim is_in_threads(result)
+
+  // A top-level post is a comment. An answer is in its parent's thread unless it was promoted, and
+  // only a visible post is promoted, since a placeholder couldn't link back.
+  claim every place in result {
+    if tree.nodes[place.node].parent is some(parent) {
+      if place.comment == place.node {
+        tree.nodes[place.node].post.is_visible()
+      } else {
+        result.has(Place { node: parent, comment: place.comment })
+      }
+    } else {
+      place.comment == place.node
+    }
   }
 
   sizes = branch_sizes(tree)
@@ -63,6 +86,13 @@ pub fn arrange(tree: Tree, promote_at: BranchSize) -> List<Place> {
     }
   }
 
+  // So a reply's parent is above it in the same thread, and nothing else can sort between them.
+  prove every at, place in places {
+    if place.comment != place.node {
+      any above in 0..at { places[above].comment == place.comment }
+    }
+  }
+
   places
 }
 
@@ -85,6 +115,11 @@ fn branch_sizes(tree: Tree) -> List<Int> {
 // Finds the posts that are promoted. Below each post, the answer with the largest branch carries
 // the conversation on, and each other answer starts a side conversation.
 fn choose_promoted(tree: Tree, sizes: [Int], promote_at: BranchSize) -> List<Bool> {
+  claim result.size == tree.nodes.size
+  claim every at, node in tree.nodes {
+    if result[at] { node.post.is_visible() }
+  }
+
   main_answers = find_main_answers(tree, sizes)
   var starts_aside = List.filled(tree.nodes.size, false)
   for at, node in tree.nodes {
@@ -118,6 +153,11 @@ fn choose_comments(tree: Tree, is_promoted: [Bool]) -> List<Size> {
   claim result.size == tree.nodes.size
   claim every at, node in tree.nodes {
     result[at] <= at and if node.parent is some(parent) { result[parent] <= result[at] }
+  }
+
+  claim every at, node in tree.nodes {
+    result[at]
+      == if node.parent is some(parent) and not is_promoted[at] { result[parent] } else { at }
   }
 
   var comments = List<Size>()
