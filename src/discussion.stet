@@ -44,14 +44,59 @@ pub spec fn Entry.shows(self, post: Post) -> Bool {
   }
 }
 
+// An entry as a reader meets it. `under` is the id of its comment, or none if it's a comment
+// itself.
+pub spec data Row { entry: Entry, under: Text? }
+
+// The entries from top to bottom.
+pub spec fn rows(threads: [Thread]) -> [Row] { threads.flat_map(thread => rows_of(thread)) }
+
+spec fn rows_of(thread: Thread) -> [Row] {
+  [Row { entry: thread.comment, under: none }]
+    + thread.replies.map(reply => Row { entry: reply, under: thread.comment.id })
+}
+
+// The row has the place's post and its note, under the place's comment.
+pub spec fn Row.fills(self, place: Place, tree: Tree, context: Context?) -> Bool {
+  place.node < tree.nodes.size
+    and place.comment < tree.nodes.size
+    and @entry.shows(tree.nodes[place.node].post)
+    and (if tree.nodes[place.node].post.is_visible() { @entry.context == context })
+    and if place.comment == place.node {
+      @under is none
+    } else {
+      @under == tree.nodes[place.comment].post.id
+    }
+}
+
 pub fn Discussion.of(id: Str, tree: Tree, places: [Place], contexts: [Context?]) -> Discussion {
+  proved require layout.is_in_threads(places)
+
+  // It has an entry for each place, in the same order, and no others.
+  claim result.id == id and rows(result.comments).size == places.size
+  claim every at, row in rows(result.comments) { row.fills(places[at], tree, contexts[at]) }
+
   var comments = List<Thread>()
   for at, place in places {
+    invariant rows(comments).size == at
+    invariant every done in 0..at {
+      rows(comments)[done].fills(places[done], tree, contexts[done])
+    }
+
+    invariant if at > 0 {
+      comments.size > 0
+        and comments[comments.size - 1].comment.id == tree.nodes[places[at - 1].comment].post.id
+    }
+
     entry = Entry.of(tree.nodes[place.node].post, contexts[at])
+    spec before = comments
+    spec added = entry
     if place.is_comment() {
       comments.push(Thread { comment: entry, replies: [] })
+      prove rows(comments) == rows(before) + [Row { entry: added, under: none }]
     } else {
       comments[comments.size - 1].replies.push(entry)
+      proof reply_goes_last(before, comments, added)
     }
   }
 
@@ -78,4 +123,19 @@ fn Entry.of(post: Post, context: Context?) -> Entry {
       },
     }
   }
+}
+
+proof fn reply_goes_last(before: [Thread], after: [Thread], reply: Entry) {
+  spec last = before.size - 1
+
+  require after.size == before.size > 0, after[..last] == before[..last]
+  require after[last].comment == before[last].comment,
+    after[last].replies == before[last].replies + [reply]
+
+  claim rows(after) == rows(before) + [Row { entry: reply, under: before[last].comment.id }]
+
+  prove rows(before) == rows(before[..last]) + rows_of(before[last])
+  prove rows(after) == rows(before[..last]) + rows_of(after[last])
+  prove rows_of(after[last])
+    == rows_of(before[last]) + [Row { entry: reply, under: before[last].comment.id }]
 }
