@@ -32,8 +32,18 @@ pub fn Migration.of(export: Export, link_pattern: Str, promote_at: layout.Branch
   migration
 }
 
+spec fn has_no_shared_link(rows: [LinkRow]) -> Bool {
+  every at, row in rows {
+    every earlier in 0..at {
+      row.new_link is none or row.new_link != rows[earlier].new_link
+    }
+  }
+}
+
 // Ids are unique, but a pattern can run two of them together, as with "a-b" "c" and "a" "b-c".
 fn refuse_shared_links(rows: [LinkRow]) {
+  claim succeeds == has_no_shared_link(rows)
+
   var seen = Set<Text>()
   for row in rows {
     link = row.new_link else continue

@@ -29,6 +29,20 @@ pub LinkRow is csv.Csv
 pub LostParent is csv.Csv
 
 pub fn link_rows(discussion: Str, tree: Tree, places: [Place], pattern: Str) -> List<LinkRow> {
+  // Each post has a row, and it has a new link just if the post has a place.
+  claim result.size == tree.nodes.size
+  claim every at, node in tree.nodes {
+    row = result[at]
+    row.discussion == discussion
+      and row.post == node.post.id
+      and row.old_link == node.post.old_link
+      and if places.any(place => place.node == at) {
+        row.new_link == links.link(pattern, discussion, node.post.id)
+      } else {
+        row.new_link is none
+      }
+  }
+
   var rows = List<LinkRow>()
   for at, place in place_of_each(tree, places) {
     post = tree.nodes[at].post
@@ -47,6 +61,28 @@ pub fn link_rows(discussion: Str, tree: Tree, places: [Place], pattern: Str) -> 
 
 // Lists each post that had a parent, and isn't a direct reply to it any more.
 pub fn lost_parents(discussion: Str, tree: Tree, places: [Place]) -> List<LostParent> {
+  // No loss is left out.
+  claim every at, node in tree.nodes {
+    if node.parent is some(parent) and not places.has(Place { node: at, comment: parent }) {
+      any row in result {
+        row.discussion == discussion
+          and row.post == node.post.id
+          and row.old_parent == node.post.parent
+      }
+    }
+  }
+
+  // And nothing else is listed.
+  claim if places.all_distinct(place => place.node) {
+    every row in result {
+      any at, node in tree.nodes {
+        row.post == node.post.id
+          and node.parent is some(parent)
+          and not places.has(Place { node: at, comment: parent })
+      }
+    }
+  }
+
   var rows = List<LostParent>()
   for at, place in place_of_each(tree, places) {
     parent = tree.nodes[at].parent else continue
@@ -71,6 +107,15 @@ pub fn lost_parents(discussion: Str, tree: Tree, places: [Place]) -> List<LostPa
 }
 
 fn place_of_each(tree: Tree, places: [Place]) -> List<Place?> {
+  claim result.size == tree.nodes.size
+  claim every at, found in result {
+    if found is some(place) {
+      place.node == at and places.has(place)
+    } else {
+      every place in places { place.node != at }
+    }
+  }
+
   var found = List<Place?>.filled(tree.nodes.size, none)
   for place in places { found[place.node] = place }
   found
