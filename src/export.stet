@@ -12,6 +12,19 @@ pub type Export {
   discussion_of_post: Map<Text, Text> = Map(),
   line_count: Int = 0,
 }
+  // No two posts share an id, in one discussion or in two.
+  claim every discussion, posts in @discussions {
+    are_registered(posts, discussion, @discussion_of_post)
+  }
+
+spec fn are_registered(
+  posts: [Post],
+  discussion: Str,
+  discussion_of_post: Map<Text, Text>,
+) -> Bool {
+  posts.all_distinct(post => post.id)
+    and every post in posts { discussion_of_post.get(post.id) == discussion }
+}
 
 pub data InvalidLine { line_number: Int, reason: Text }
 pub data ParentElsewhere { post: Text, parent: Text }
@@ -63,8 +76,15 @@ fn Export.add_post(edit self, fields: json.Node) {
 // some platforms erase a deleted post altogether.
 pub fn Export.add_missing_parents(edit self) {
   for discussion, edit posts in @discussions {
+    invariant every id, group in @discussions { are_registered(group, id, @discussion_of_post) }
+
+    spec known = @discussion_of_post
     var missing = List<Post>()
     for post in posts {
+      invariant every id, found_in in known { @discussion_of_post.get(id) == found_in }
+      invariant are_registered(missing, discussion, @discussion_of_post)
+      invariant every added in missing { not known.has(added.id) }
+
       parent = post.parent else continue
       if @discussion_of_post.get(parent) is some(found_in) {
         if found_in != discussion { fail ParentElsewhere { post: post.id, parent } }
