@@ -4,7 +4,10 @@ import ./context
 import ./discussion { Discussion }
 import ./export { Export }
 import ./layout
+import ./posts { Post }
 import ./records { LinkRow, LostParent }
+import ./removed_text { RemovedText }
+import ./rules
 import ./tree { Tree }
 
 pub data Migration {
@@ -17,19 +20,56 @@ pub data Migration {
 pub data SharedLink { link: Text }
 
 pub fn Migration.of(export: Export, link_pattern: Str, promote_at: layout.BranchSize) -> Migration {
+  // Each discussion is there, and keeps the rules.
+  claim if succeeds {
+    result.discussions.map(moved => moved.id) == export.discussions.keys()
+      and every moved in result.discussions { keeps_rules(moved, export.discussions[moved.id]) }
+  }
+
+  claim if succeeds { has_no_shared_link(result.links) }
+
   var migration = Migration {}
   for id, posts in export.discussions {
-    tree = Tree.of(posts)
-    places = layout.arrange(tree, promote_at)
-    contexts = context.contexts(id, tree, places, link_pattern, export.removed_text)
-    migration.discussions.push(Discussion.of(id, tree, places, contexts))
-    migration.links.append(records.link_rows(id, tree, places, link_pattern))
-    migration.lost_parents.append(records.lost_parents(id, tree, places))
-    migration.missing_parents += posts.count(post => post.content is :removed(:missing))
+    migration.add(id, posts, link_pattern, promote_at, export.removed_text)
   }
 
   refuse_shared_links(migration.links)
   migration
+}
+
+spec fn keeps_rules(moved: Discussion, posts: [Post]) -> Bool {
+  rows = discussion.rows(moved.comments)
+  rules.has_each_post_once(rows, posts) and rules.is_in_order(rows, posts)
+}
+
+fn Migration.add(
+  edit self,
+  id: Str,
+  posts: [Post],
+  link_pattern: Str,
+  promote_at: layout.BranchSize,
+  removed: RemovedText,
+) {
+  proved require posts.all_distinct(post => post.id)
+
+  claim if succeeds {
+    @discussions.last() is some(moved)
+      and moved.id == id
+      and @discussions == old @discussions + [moved]
+      and keeps_rules(moved, posts)
+  }
+
+  tree = Tree.of(posts)
+  places = layout.arrange(tree, promote_at)
+  contexts = context.contexts(id, tree, places, link_pattern, removed)
+  moved = Discussion.of(id, tree, places, contexts)
+  spec rows = discussion.rows(moved.comments)
+  prove rules.has_each_post_once(rows, posts)
+  prove rules.is_in_order(rows, posts)
+  @discussions.push(moved)
+  @links.append(records.link_rows(id, tree, places, link_pattern))
+  @lost_parents.append(records.lost_parents(id, tree, places))
+  @missing_parents += posts.count(post => post.content is :removed(:missing))
 }
 
 spec fn has_no_shared_link(rows: [LinkRow]) -> Bool {

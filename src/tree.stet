@@ -36,6 +36,8 @@ pub fn Tree.of(posts: [Post]) -> Tree {
     every post: Post { copies(result.nodes, post) == posts.count_of(post) }
   }
 
+  claim if succeeds { is_permutation(result.nodes.map(node => node.post), posts) }
+
   var ranked = copy posts
   ranked.sort_with(ranks_above)
 
