@@ -32,6 +32,7 @@ pub spec fn Entry.shows(self, post: Post) -> Bool {
       and @votes == message.votes
       and if @context is some(note) {
         @body == note.markdown() + "\n\n" + message.text
+          and @body.contains("](" + note.source.link + ")")
       } else {
         @body == message.text
       }

@@ -1,9 +1,12 @@
 // Turns a whole export into the files that the command writes.
+part proofs/migration
+
 import json
 import ./context
 import ./discussion { Discussion }
 import ./export { Export }
 import ./layout
+import ./links
 import ./posts { Post }
 import ./records { LinkRow, LostParent }
 import ./removed_text { RemovedText }
@@ -23,7 +26,9 @@ pub fn Migration.of(export: Export, link_pattern: Str, promote_at: layout.Branch
   // Each discussion is there, and keeps the rules.
   claim if succeeds {
     result.discussions.map(moved => moved.id) == export.discussions.keys()
-      and every moved in result.discussions { keeps_rules(moved, export.discussions[moved.id]) }
+      and every moved in result.discussions {
+        keeps_rules(moved, export.discussions[moved.id], link_pattern, export.removed_text)
+      }
   }
 
   claim if succeeds { has_no_shared_link(result.links) }
@@ -37,9 +42,15 @@ pub fn Migration.of(export: Export, link_pattern: Str, promote_at: layout.Branch
   migration
 }
 
-spec fn keeps_rules(moved: Discussion, posts: [Post]) -> Bool {
+spec fn keeps_rules(moved: Discussion, posts: [Post], pattern: Str, removed: RemovedText) -> Bool {
+  opaque
+
   rows = discussion.rows(moved.comments)
-  rules.has_each_post_once(rows, posts) and rules.is_in_order(rows, posts)
+  rules.has_each_post_once(rows, posts)
+    and rules.is_in_order(rows, posts)
+    and rules.links_back(rows, posts, moved.id, pattern)
+    and rules.notes_separations(rows, posts)
+    and rules.cites_fairly(rows, posts, moved.id, pattern, removed)
 }
 
 fn Migration.add(
@@ -56,16 +67,14 @@ fn Migration.add(
     @discussions.last() is some(moved)
       and moved.id == id
       and @discussions == old @discussions + [moved]
-      and keeps_rules(moved, posts)
+      and keeps_rules(moved, posts, link_pattern, removed)
   }
 
   tree = Tree.of(posts)
   places = layout.arrange(tree, promote_at)
   contexts = context.contexts(id, tree, places, link_pattern, removed)
   moved = Discussion.of(id, tree, places, contexts)
-  spec rows = discussion.rows(moved.comments)
-  prove rules.has_each_post_once(rows, posts)
-  prove rules.is_in_order(rows, posts)
+  proof rows_keep_rules(moved, posts, tree, places, contexts, link_pattern, promote_at, removed)
   @discussions.push(moved)
   @links.append(records.link_rows(id, tree, places, link_pattern))
   @lost_parents.append(records.lost_parents(id, tree, places))

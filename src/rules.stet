@@ -1,7 +1,11 @@
 // The rules that a migration keeps. They compare a discussion's old posts with its new rows, and
 // don't mention the tree or the layout, so they hold however those change.
+import ./context { Citation }
 import ./discussion { Row }
+import ./excerpt
+import ./links
 import ./posts { Post }
+import ./removed_text { RemovedText }
 
 // Every visible post appears once, unchanged, and nothing appears that wasn't a post.
 pub spec fn has_each_post_once(rows: [Row], posts: [Post]) -> Bool {
@@ -25,4 +29,68 @@ pub spec fn is_in_order(rows: [Row], posts: [Post]) -> Bool {
       }
     }
   }
+}
+
+// A post that answered another, and is now a comment, has a link to that post in its body.
+pub spec fn links_back(rows: [Row], posts: [Post], discussion: Str, pattern: Str) -> Bool {
+  every row in rows {
+    every post in posts {
+      if post.id == row.entry.id and row.under is none and post.parent is some(parent) {
+        row.entry.context is some(note)
+          and note.relation == :branched_from
+          and note.source.link == links.link(pattern, discussion, parent)
+          and row.entry.body.contains("](" + note.source.link + ")")
+      }
+    }
+  }
+}
+
+// A visible answer has a note, unless it answered its comment or the post right above it.
+pub spec fn notes_separations(rows: [Row], posts: [Post]) -> Bool {
+  every at, row in rows {
+    every post in posts {
+      if post.id == row.entry.id and post.is_visible() and post.parent is some(parent) {
+        row.entry.context is not none
+          or row.under == parent
+          or (at > 0 and rows[at - 1].entry.id == parent)
+      }
+    }
+  }
+}
+
+// A note is about the post that was answered. It has that post's link, author and quote.
+pub spec fn cites_fairly(
+  rows: [Row],
+  posts: [Post],
+  discussion: Str,
+  pattern: Str,
+  removed: RemovedText,
+) -> Bool {
+  every row in rows {
+    if row.entry.context is some(note) {
+      note.source.link == links.link(pattern, discussion, note.source.post)
+        and (any post in posts { post.id == row.entry.id and post.parent == note.source.post })
+        and any source in posts { cites(note.source, source, posts, discussion, removed) }
+    }
+  }
+}
+
+// Nothing of a removed post is cited but its id, and any other's quote has been screened.
+pub spec fn cites(
+  citation: Citation,
+  source: Post,
+  posts: [Post],
+  discussion: Str,
+  removed: RemovedText,
+) -> Bool {
+  citation.post == source.id and match source.content {
+    :visible(message) => citation.author == message.author
+      and citation.quote
+        == excerpt.of(message.text, discussion, removed, answers_removed_post(source, posts))
+    :removed(_) => citation.author is none and citation.quote is none
+  }
+}
+
+pub spec fn answers_removed_post(answer: Post, posts: [Post]) -> Bool {
+  any post in posts { answer.parent == post.id and not post.is_visible() }
 }
