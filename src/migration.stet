@@ -31,11 +31,55 @@ pub fn Migration.of(export: Export, link_pattern: Str, promote_at: layout.Branch
       }
   }
 
+  // The two lists account for each of its posts.
+  claim if succeeds {
+    every moved in result.discussions {
+      is_recorded(
+        moved,
+        export.discussions[moved.id],
+        link_pattern,
+        result.links,
+        result.lost_parents,
+      )
+    }
+  }
+
   claim if succeeds { has_no_shared_link(result.links) }
 
   var migration = Migration {}
   for id, posts in export.discussions {
+    invariant every moved in migration.discussions {
+      export.discussions.has(moved.id)
+        and is_recorded(
+          moved,
+          export.discussions[moved.id],
+          link_pattern,
+          migration.links,
+          migration.lost_parents,
+        )
+    }
+
+    spec before = migration
     migration.add(id, posts, link_pattern, promote_at, export.removed_text)
+    prove every moved in before.discussions {
+      is_recorded(
+        moved,
+        export.discussions[moved.id],
+        link_pattern,
+        migration.links,
+        migration.lost_parents,
+      )
+    } by {
+      stays_recorded(
+        moved,
+        export.discussions[moved.id],
+        link_pattern,
+        before.links,
+        before.lost_parents,
+        migration.links,
+        migration.lost_parents,
+      )
+    }
   }
 
   refuse_shared_links(migration.links)
@@ -53,6 +97,20 @@ spec fn keeps_rules(moved: Discussion, posts: [Post], pattern: Str, removed: Rem
     and rules.cites_fairly(rows, posts, moved.id, pattern, removed)
 }
 
+spec fn is_recorded(
+  moved: Discussion,
+  posts: [Post],
+  pattern: Str,
+  map: [LinkRow],
+  losses: [LostParent],
+) -> Bool {
+  opaque
+
+  rows = discussion.rows(moved.comments)
+  rules.maps_links(map, rows, posts, moved.id, pattern)
+    and rules.lists_losses(losses, rows, posts, moved.id)
+}
+
 fn Migration.add(
   edit self,
   id: Str,
@@ -68,16 +126,21 @@ fn Migration.add(
       and moved.id == id
       and @discussions == old @discussions + [moved]
       and keeps_rules(moved, posts, link_pattern, removed)
+      and is_recorded(moved, posts, link_pattern, @links, @lost_parents)
   }
+
+  claim (every line in old @links { @links.has(line) })
+    and every line in old @lost_parents { @lost_parents.has(line) }
 
   tree = Tree.of(posts)
   places = layout.arrange(tree, promote_at)
   contexts = context.contexts(id, tree, places, link_pattern, removed)
   moved = Discussion.of(id, tree, places, contexts)
   proof rows_keep_rules(moved, posts, tree, places, contexts, link_pattern, promote_at, removed)
-  @discussions.push(moved)
   @links.append(records.link_rows(id, tree, places, link_pattern))
   @lost_parents.append(records.lost_parents(id, tree, places))
+  proof rows_are_recorded(moved, posts, tree, places, contexts, link_pattern, @links, @lost_parents)
+  @discussions.push(moved)
   @missing_parents += posts.count(post => post.content is :removed(:missing))
 }
 

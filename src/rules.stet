@@ -5,6 +5,7 @@ import ./discussion { Row }
 import ./excerpt
 import ./links
 import ./posts { Post }
+import ./records { LinkRow, LostParent }
 import ./removed_text { RemovedText }
 
 // Every visible post appears once, unchanged, and nothing appears that wasn't a post.
@@ -93,4 +94,42 @@ pub spec fn cites(
 
 pub spec fn answers_removed_post(answer: Post, posts: [Post]) -> Bool {
   any post in posts { answer.parent == post.id and not post.is_visible() }
+}
+
+// Every post is in the map of links. It has its own new link if it was moved, and otherwise none.
+pub spec fn maps_links(
+  map: [LinkRow],
+  rows: [Row],
+  posts: [Post],
+  discussion: Str,
+  pattern: Str,
+) -> Bool {
+  every post in posts {
+    any line in map {
+      line.discussion == discussion
+        and line.post == post.id
+        and line.old_link == post.old_link
+        and if rows.any(row => row.entry.id == post.id) {
+          line.new_link == links.link(pattern, discussion, post.id)
+        } else {
+          line.new_link is none
+        }
+    }
+  }
+}
+
+// Every answer is still a direct reply to its parent, or else it's listed.
+pub spec fn lists_losses(
+  losses: [LostParent],
+  rows: [Row],
+  posts: [Post],
+  discussion: Str,
+) -> Bool {
+  every post in posts {
+    post.parent is none
+      or rows.any(row => row.entry.id == post.id and row.under == post.parent)
+      or any line in losses {
+        line.discussion == discussion and line.post == post.id and line.old_parent == post.parent
+      }
+  }
 }

@@ -72,3 +72,71 @@ proof fn rows_keep_rules(
   prove rules.notes_separations(rows, posts)
   prove rules.cites_fairly(rows, posts, id, link_pattern, removed)
 }
+
+proof fn rows_are_recorded(
+  moved: Discussion,
+  posts: [Post],
+  tree: Tree,
+  places: [layout.Place],
+  contexts: [context.Context?],
+  pattern: Str,
+  map: [LinkRow],
+  losses: [LostParent],
+) {
+  spec id = moved.id
+  spec rows = discussion.rows(moved.comments)
+
+  require posts.all_distinct(post => post.id),
+    is_permutation(tree.nodes.map(node => node.post), posts)
+  require contexts.size == rows.size == places.size,
+    every at, row in rows { row.fills(places[at], tree, contexts[at]) }
+  require records.link_rows(id, tree, places, pattern) returns _
+  require every line in records.link_rows(id, tree, places, pattern) { map.has(line) }
+  require records.lost_parents(id, tree, places) returns _
+  require every line in records.lost_parents(id, tree, places) { losses.has(line) }
+
+  claim is_recorded(moved, posts, pattern, map, losses)
+
+  prove every post in posts {
+    any node in tree.nodes { node.post == post }
+  }
+
+  prove tree.nodes.map(node => node.post).all_distinct(post => post.id)
+  prove every at, row in rows { row.entry.id == tree.nodes[places[at].node].post.id }
+  prove every at, node in tree.nodes {
+    rows.any(row => row.entry.id == node.post.id) == places.any(place => place.node == at)
+  }
+
+  prove every at, node in tree.nodes {
+    if node.parent is some(parent) and places.has(layout.Place { node: at, comment: parent }) {
+      rows.any(row => row.entry.id == node.post.id and row.under == node.post.parent)
+    }
+  }
+
+  prove rules.maps_links(records.link_rows(id, tree, places, pattern), rows, posts, id, pattern)
+  prove rules.lists_losses(records.lost_parents(id, tree, places), rows, posts, id)
+  stays_recorded(
+    moved,
+    posts,
+    pattern,
+    records.link_rows(id, tree, places, pattern),
+    records.lost_parents(id, tree, places),
+    map,
+    losses,
+  )
+}
+
+proof fn stays_recorded(
+  moved: Discussion,
+  posts: [Post],
+  pattern: Str,
+  map: [LinkRow],
+  losses: [LostParent],
+  longer_map: [LinkRow],
+  more_losses: [LostParent],
+) {
+  require is_recorded(moved, posts, pattern, map, losses)
+  require every line in map { longer_map.has(line) }
+  require every line in losses { more_losses.has(line) }
+  claim is_recorded(moved, posts, pattern, longer_map, more_losses)
+}
