@@ -22,6 +22,10 @@ Options is cli.Cli {
   export as "EXPORT", out as "OUT", link as "--link PATTERN", promote_at as "--promote-at N"
 }
 
+// What's saved is a finished migration, so a refused export writes nothing.
+claim before save(_, saved) { Migration.of returned saved }
+claim never uses files except [read_export, save]
+
 fn read_export(file: cli.FileOrDash) -> Export {
   var export = Export.new()
   io.reader_or_stdin(file.path()).each_line(line => export.add_line(line))

@@ -182,6 +182,11 @@ fn Migration.count(self, outcome: records.Outcome) -> Int {
 
 // Returns each file's name and contents.
 pub fn Migration.files(self) -> List<(Text, Text)> {
+  // The JSON stands for these discussions and no others.
+  claim any (name, text) in result {
+    name == "discussions.json" and json.means(text, @discussions)
+  }
+
   [
     ("discussions.json", json.pretty(json.encode(@discussions)) + "\n"),
     ("links.csv", records.to_csv(@links)),
