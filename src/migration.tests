@@ -1,27 +1,84 @@
 // Compares whole migrations with a slow, recursive model that's written from README.md.
 import ./discussion { Entry }
 
-type State = visible | also_visible | deleted | hidden
+// The export has no line for a missing post, so it's known only as a parent.
+type State = visible | also_visible | deleted | hidden | often_visible | missing
+
+type Topic = tea | jam | rum
+
+// The second is the same time as the first, and the third is spelled as if it were earlier.
+table Time | written: Str                | in_utc: Str            | rank: Int {
+  morning  | "2020-01-01T09:00:00Z"      | "2020-01-01T09:00:00Z" | 0
+  abroad   | "2020-01-01T14:00:00+05:00" | "2020-01-01T09:00:00Z" | 0
+  evening  | "2020-01-01T08:00:00-12:00" | "2020-01-01T20:00:00Z" | 1
+  far      | "9999-12-31T23:59:59Z"      | "9999-12-31T23:59:59Z" | 2
+}
 
 // How a post repeats its parent's words, if it does.
 type Style = plain | marked | tagged | paragraph | pasted
 
 type Votes = Int where -1 <= it <= 1
 type PromoteAt = Int where 1 <= it <= 3
-data Draft { parent: u8, state: State, votes: Votes, style: Style }
+
+data Draft {
+  parent: u8,
+  state: State,
+  votes: Votes,
+  style: Style,
+  topic: Topic,
+  time: Time?,
+  line: u8,
+}
+
 type Drafts = List<Draft> where it.size <= 40
 
-// A post's id is its position. The export lists the posts backward, so answers come first.
+// A post's id is its position.
 type Model { drafts: Drafts, promote_at: PromoteAt }
 
 data Spot { post: Int, comment: Int }
 
 fn Model.parent(self, post: Int) -> Int? {
   back = Int(@drafts[post].parent) % 5
-  if back < post { post - 1 - back } else { none }
+  if back < post and @drafts[post].state != :missing { post - 1 - back } else { none }
 }
 
-fn Model.is_visible(self, post: Int) -> Bool { @drafts[post].state is :visible | :also_visible }
+fn Model.topic(self, post: Int) -> Topic {
+  if @parent(post) is some(parent) { @topic(parent) } else { @drafts[post].topic }
+}
+
+// The posts that have a line, in a drawn order. Where that ties, answers come first.
+fn Model.exported(self) -> List<Int> {
+  List
+    .filled_by(@drafts.size, post => post)
+    .filter(post => @drafts[post].state != :missing)
+    .sorted_by(post => (@drafts[post].line, -post))
+}
+
+// Those, and then the missing ones that they name.
+fn Model.posts(self) -> List<Int> {
+  var posts = @exported()
+  for post in @exported() {
+    if @parent(post) is some(parent) { posts.push_unique(parent) }
+  }
+
+  posts
+}
+
+fn Model.topics(self) -> List<Topic> {
+  var topics = List<Topic>()
+  for post in @exported() { topics.push_unique(@topic(post)) }
+  topics
+}
+
+fn Model.link(self, post: Int) -> Text { "/{@topic(post).name}/{post}" }
+
+fn Model.is_visible(self, post: Int) -> Bool {
+  @drafts[post].state is :visible | :also_visible | :often_visible
+}
+
+fn Model.state(self, post: Int) -> Text {
+  if @is_visible(post) { "visible" } else { @drafts[post].state.name }
+}
 
 // No two posts share a word, and each word says whether its post is visible.
 fn Model.own_text(self, post: Int) -> Text {
@@ -33,7 +90,9 @@ fn Model.own_text(self, post: Int) -> Text {
 fn Model.text(self, post: Int) -> Text {
   own = @own_text(post)
   if not @is_visible(post) { return own }
-  theirs = @own_text(@parent(post) else return own)
+  source = @parent(post) else return own
+  if @drafts[source].state == :missing { return own }
+  theirs = @own_text(source)
   match @drafts[post].style {
     :plain => own
     :marked => "> {theirs}\n\n{own}"
@@ -45,27 +104,32 @@ fn Model.text(self, post: Int) -> Text {
 
 fn Model.migrate(self) -> Migration {
   var export = Export.new()
-  for post, draft in reverse @drafts {
-    var line = json.object().put("discussion", "d").put("id", post).put("parent", @parent(post))
-    line = line.put("state", if @is_visible(post) { "visible" } else { draft.state.name })
+  for post in @exported() {
+    draft = @drafts[post]
+    var line = json.object().put("discussion", @topic(post).name).put("id", post)
+    line = line.put("parent", @parent(post)).put("state", @state(post)).put("link", "/old/{post}")
+    if draft.time is some(time) { line = line.put("created", time.written) }
     line = line.put("author", "author{post}").put("votes", draft.votes).put("text", @text(post))
     export.add_line(line.finish())
   }
 
   export.add_missing_parents()
-  Migration.of(export, `/{post}`, @promote_at)
+  Migration.of(export, `/{discussion}/{post}`, @promote_at)
 }
 
 fn Model.size(self, post: Int) -> Int {
-  below = @answers(post).sum(answer => @size(answer))
+  var below = 0
+  for answer in post + 1..@drafts.size {
+    if @parent(answer) == post { below += @size(answer) }
+  }
+
   if @is_visible(post) { below + 1 } else { below }
 }
 
 fn Model.answers(self, parent: Int?) -> List<Int> {
-  List
-    .filled_by(@drafts.size, post => post)
-    .filter(post => @parent(post) == parent)
-    .sorted_by(post => (if @is_visible(post) { -@drafts[post].votes } else { 2 }, -post))
+  @posts().filter(post => @parent(post) == parent).sorted_by(post => {
+    if @is_visible(post) { (-@drafts[post].votes, @drafts[post].time?.rank else 3) } else { (2, 0) }
+  })
 }
 
 // Adds a branch to the last thread, and what's promoted from it to `later`.
@@ -97,7 +161,11 @@ fn Model.threads(self, comment: Int) -> List<Spot> {
   here + later
 }
 
-fn Model.shown(self) -> List<Spot> { @answers(none).flat_map(comment => @threads(comment)) }
+fn Model.shown(self) -> List<Spot> {
+  @topics()
+    .flat_map(topic => @answers(none).filter(post => @topic(post) == topic))
+    .flat_map(comment => @threads(comment))
+}
 
 fn Model.note(self, shown: [Spot], at: Int) -> Text? {
   Spot { post, comment } = shown[at]
@@ -109,20 +177,28 @@ fn Model.note(self, shown: [Spot], at: Int) -> Text? {
   }
 
   label = if post == comment { "Branched from" } else { "In reply to" }
-  if not @is_visible(parent) { return "> {label} [a removed post](/{parent})" }
+  if not @is_visible(parent) { return "> {label} [a removed post]({@link(parent)})" }
   var quote = @own_text(parent)
-  if @drafts[parent].style == :pasted and @parent(parent) is some(source) {
+  if @drafts[parent].style == :pasted
+      and @parent(parent) is some(source)
+      and @drafts[source].state != :missing {
     quote.add(if @is_visible(source) { " {@own_text(source)}" } else { "…" })
   }
 
-  "> {label} [author{parent}](/{parent}): “{quote}”"
+  "> {label} [author{parent}]({@link(parent)}): “{quote}”"
 }
 
-// Each entry from top to bottom, with the id of its thread's comment.
-fn entries(migration: Migration) -> List<(Entry, Text)> {
-  var all = List<(Entry, Text)>()
-  for thread in migration.discussions.flat_map(discussion => discussion.comments) {
-    for entry in [copy thread.comment] + thread.replies { all.push((entry, thread.comment.id)) }
+// An entry of discussions.json, with the ids of its discussion and of its thread's comment.
+data Written { entry: Entry, topic: Text, comment: Text }
+
+fn read_entries(migration: Migration) -> List<Written> {
+  var all = List<Written>()
+  for moved in json.decode<List<Discussion>>(Map.of_pairs(migration.files())["discussions.json"]) {
+    for thread in moved.comments {
+      for entry in [copy thread.comment] + thread.replies {
+        all.push(Written { entry, topic: moved.id, comment: thread.comment.id })
+      }
+    }
   }
 
   all
@@ -134,30 +210,45 @@ test "the discussions match the model" (model: Model) {
     Spot { post, comment } = shown[at]
     text = if model.is_visible(post) { model.text(post) } else { "[removed]" }
     body = if model.note(shown, at) is some(note) { "{note}\n\n{text}" } else { text }
-    "{post} under {comment}: {body}"
+    time = if model.is_visible(post) { model.drafts[post].time?.in_utc else "" } else { "" }
+    "{post} in {model.topic(post).name} under {comment}, {model.state(post)} {time}: {body}"
   })
 
-  expect entries(model.migrate())
-      .map(((entry, comment)) => "{entry.id} under {comment}: {entry.body}")
-    == expected
+  migration = model.migrate()
+  expect migration.discussions.map(moved => moved.id) == model.topics().map(topic => "{topic.name}")
+  expect migration.missing_parents == model.posts().size - model.exported().size
+  expect read_entries(migration).map(written => {
+    Written { entry, topic, comment } = written
+    time = entry.created.map(created => "{created}") else ""
+    "{entry.id} in {topic} under {comment}, {entry.state} {time}: {entry.body}"
+  }) == expected
 }
 
 test "the links and the lost parents match the model" (model: Model) {
   shown = model.shown()
   var links = List<Text>(), lost = List<Text>()
-  for post in 0..model.drafts.size {
+  for post in model.posts() {
+    row = "{model.topic(post).name},{post}"
+    old_link = if model.drafts[post].state == :missing { "" } else { "/old/{post}" }
     comment = shown.first_where(each => each.post == post)?.comment
-    kind = if comment == post { "comment" } else { "reply" }
+    kind = if not model.is_visible(post) {
+      "placeholder"
+    } else if comment == post {
+      "comment"
+    } else {
+      "reply"
+    }
+
     links.push(match comment {
-      none => "d,{post},omitted,,"
-      some(_) => "d,{post},{if model.is_visible(post) { kind } else { "placeholder" }},,/{post}"
+      none => "{row},omitted,{old_link},"
+      some(_) => "{row},{kind},{old_link},{model.link(post)}"
     })
 
     parent = model.parent(post) else continue
     match comment {
-      none => lost.push("d,{post},{parent},,omitted")
-      some(under) if under == post => lost.push("d,{post},{parent},,promoted")
-      some(under) => if under != parent { lost.push("d,{post},{parent},{under},flattened") }
+      none => lost.push("{row},{parent},,omitted")
+      some(under) if under == post => lost.push("{row},{parent},,promoted")
+      some(under) => if under != parent { lost.push("{row},{parent},{under},flattened") }
     }
   }
 
@@ -168,22 +259,26 @@ test "the links and the lost parents match the model" (model: Model) {
 
 // This one doesn't depend on the model's idea of the layout.
 test "nothing is lost, out of order or leaked" (model: Model) {
-  all = entries(model.migrate())
+  all = read_entries(model.migrate())
   for post in 0..model.drafts.size {
-    if model.is_visible(post) { expect all.count(((entry, _)) => entry.id == "{post}") == 1 }
+    if model.is_visible(post) {
+      expect all.count(written => written.entry.id == "{post}") == 1
+    }
   }
 
-  for at, (entry, comment) in all {
+  for at, written in all {
+    Written { entry, topic, comment } = written
     post = entry.id.to_int() else panic("the model's ids are numbers")
     if not model.is_visible(post) { expect entry.author is none and entry.body == "[removed]" }
     expect not entry.body.trim_suffix(model.text(post)).contains("secret")
     expect not (entry.context?.source.quote else "").contains("secret")
 
     parent = model.parent(post) else continue
-    expect all[..at].any(((earlier, _)) => earlier.id == "{parent}")
+    expect all[..at].any(earlier => earlier.entry.id == "{parent}" and earlier.topic == topic)
     if entry.id == comment {
-      expect entry.body.starts_with("> Branched from") and entry.body.contains("](/{parent})")
-      expect all.count(((other, under)) => under == comment and other.state == "visible")
+      expect entry.body.starts_with("> Branched from")
+        and entry.body.contains("](/{topic}/{parent})")
+      expect all.count(other => other.comment == comment and other.entry.state == "visible")
         >= model.promote_at
     }
   }
