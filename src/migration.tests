@@ -1,8 +1,8 @@
 // Compares whole migrations with a slow, recursive model that's written from README.md.
 import ./discussion { Entry }
 
-// The export has no line for a missing post, so it's known only as a parent.
-type State = visible | also_visible | deleted | hidden | often_visible | missing
+// An erased post is deleted, and the export has no text for it. A missing one has no line at all.
+type State = visible | also_visible | deleted | hidden | often_visible | erased | missing
 
 type Topic = tea | jam | rum
 
@@ -14,8 +14,8 @@ table Time | written: Str                | in_utc: Str            | rank: Int {
   far      | "9999-12-31T23:59:59Z"      | "9999-12-31T23:59:59Z" | 2
 }
 
-// How a post repeats its parent's words, if it does.
-type Style = plain | marked | tagged | paragraph | pasted
+// How a post repeats another's words, if it does.
+type Style = plain | marked | tagged | paragraph | pasted | in_marks
 
 type Votes = Int where -1 <= it <= 1
 type PromoteAt = Int where 1 <= it <= 3
@@ -25,6 +25,8 @@ data Draft {
   state: State,
   votes: Votes,
   style: Style,
+  source: u8?,  // The post that it repeats, in any discussion, if that's not its parent.
+  is_long: Bool,
   topic: Topic,
   time: Time?,
   line: u8,
@@ -76,30 +78,75 @@ fn Model.is_visible(self, post: Int) -> Bool {
   @drafts[post].state is :visible | :also_visible | :often_visible
 }
 
+fn Model.has_text(self, post: Int) -> Bool { @drafts[post].state is not :erased | :missing }
+
 fn Model.state(self, post: Int) -> Text {
-  if @is_visible(post) { "visible" } else { @drafts[post].state.name }
+  match @drafts[post].state {
+    :visible | :also_visible | :often_visible => "visible"
+    :deleted | :erased => "deleted"
+    :hidden => "hidden"
+    :missing => "missing"
+  }
 }
 
-// No two posts share a word, and each word says whether its post is visible.
+// No two posts share a word, and each word says whether its post is visible. Only a long post has
+// enough words to be recognized in another discussion.
 fn Model.own_text(self, post: Int) -> Text {
   word = if @is_visible(post) { "public{post}" } else { "secret{post}" }
-  "{word}a {word}b {word}c {word}d {word}e"
+  short = "{word}a {word}b {word}c {word}d {word}e"
+  if @drafts[post].is_long { "{short} {word}f {word}g {word}h" } else { short }
 }
 
-// Only visible posts repeat others, so that no public word is in a removed post.
+fn Model.source(self, post: Int) -> Int? {
+  if @drafts[post].style == :plain { return none }
+  if @drafts[post].source is some(drawn) { Int(drawn) % @drafts.size } else { @parent(post) }
+}
+
 fn Model.text(self, post: Int) -> Text {
   own = @own_text(post)
-  if not @is_visible(post) { return own }
-  source = @parent(post) else return own
-  if @drafts[source].state == :missing { return own }
-  theirs = @own_text(source)
+  theirs = @own_text(@source(post) else return own)
   match @drafts[post].style {
     :plain => own
     :marked => "> {theirs}\n\n{own}"
     :tagged => "[quote]{theirs}[/quote]{own}"
     :paragraph => "<p>&gt; {theirs}</p>{own}"
     :pasted => "{own} {theirs}"
+    :in_marks => "{own} \"{theirs}\""
   }
+}
+
+// All of the post's words, with a space on either side of each and no markup.
+fn Model.bare_text(self, post: Int) -> Text {
+  own = @own_text(post)
+  theirs = @own_text(@source(post) else return " {own} ")
+  if @drafts[post].style is :pasted | :in_marks { " {own} {theirs} " } else { " {theirs} {own} " }
+}
+
+fn Model.begins_repeat(self, topic: Topic, words: [Str]) -> Bool {
+  @exported().any(post => {
+    if @is_visible(post) or not @has_text(post) { return false }
+    length = if @topic(post) == topic { 4 } else { 8 }
+    words.size >= length
+      and @bare_text(post).contains(" {words[..length].join(" ").replace("\"", "")} ")
+  })
+}
+
+fn Model.answers_removed_post(self, post: Int) -> Bool {
+  @parent(post) is some(parent) and not @is_visible(parent)
+}
+
+fn Model.quote(self, post: Int) -> Text? {
+  text = if @drafts[post].style is :pasted | :in_marks { @text(post) } else { @own_text(post) }
+  words = text.words().list()
+  for at, word in words {
+    if words[..at + 1].join(" ").size > 120
+        or @begins_repeat(@topic(post), words[at..])
+        or (word.starts_with("\"") and @answers_removed_post(post)) {
+      return if at == 0 { none } else { words[..at].join(" ") + "…" }
+    }
+  }
+
+  text
 }
 
 fn Model.migrate(self) -> Migration {
@@ -109,7 +156,8 @@ fn Model.migrate(self) -> Migration {
     var line = json.object().put("discussion", @topic(post).name).put("id", post)
     line = line.put("parent", @parent(post)).put("state", @state(post)).put("link", "/old/{post}")
     if draft.time is some(time) { line = line.put("created", time.written) }
-    line = line.put("author", "author{post}").put("votes", draft.votes).put("text", @text(post))
+    line = line.put("author", "author{post}").put("votes", draft.votes)
+    if @has_text(post) { line = line.put("text", @text(post)) }
     export.add_line(line.finish())
   }
 
@@ -178,14 +226,8 @@ fn Model.note(self, shown: [Spot], at: Int) -> Text? {
 
   label = if post == comment { "Branched from" } else { "In reply to" }
   if not @is_visible(parent) { return "> {label} [a removed post]({@link(parent)})" }
-  var quote = @own_text(parent)
-  if @drafts[parent].style == :pasted
-      and @parent(parent) is some(source)
-      and @drafts[source].state != :missing {
-    quote.add(if @is_visible(source) { " {@own_text(source)}" } else { "…" })
-  }
-
-  "> {label} [author{parent}]({@link(parent)}): “{quote}”"
+  quote = @quote(parent).map(words => ": “{words}”") else ""
+  "> {label} [author{parent}]({@link(parent)}){quote}"
 }
 
 // An entry of discussions.json, with the ids of its discussion and of its thread's comment.
@@ -257,6 +299,16 @@ test "the links and the lost parents match the model" (model: Model) {
   expect files["lost_parents.csv"].lines()[1..].sorted().join("\n") == lost.sorted().join("\n")
 }
 
+// README.md says that a copy of a removed post may be quoted if nothing marks it, and the export
+// lacks that post's text or has too few of its words in another discussion.
+fn Model.is_unrecognizable(self, post: Int) -> Bool {
+  source = @source(post) else return false
+  style = @drafts[post].style
+  is_unmarked = style == :pasted or (style == :in_marks and not @answers_removed_post(post))
+  is_known = @has_text(source) and (@topic(source) == @topic(post) or @drafts[source].is_long)
+  @is_visible(post) and is_unmarked and not @is_visible(source) and not is_known
+}
+
 // This one doesn't depend on the model's idea of the layout.
 test "nothing is lost, out of order or leaked" (model: Model) {
   all = read_entries(model.migrate())
@@ -270,8 +322,10 @@ test "nothing is lost, out of order or leaked" (model: Model) {
     Written { entry, topic, comment } = written
     post = entry.id.to_int() else panic("the model's ids are numbers")
     if not model.is_visible(post) { expect entry.author is none and entry.body == "[removed]" }
-    expect not entry.body.trim_suffix(model.text(post)).contains("secret")
-    expect not (entry.context?.source.quote else "").contains("secret")
+    if not (model.parent(post) is some(quoted) and model.is_unrecognizable(quoted)) {
+      expect not entry.body.trim_suffix(model.text(post)).contains("secret")
+      expect not (entry.context?.source.quote else "").contains("secret")
+    }
 
     parent = model.parent(post) else continue
     expect all[..at].any(earlier => earlier.entry.id == "{parent}" and earlier.topic == topic)
