@@ -39,6 +39,11 @@ test "in another discussion it takes eight words" {
   expect repeat(long, "three four five six seven eight nine", "jam") is none
 }
 
+test "what a removed post quoted is its text too, in any discussion" {
+  removed = each("> {long}\n\nNo", "[quote]{long}[/quote]No", "<p>&gt; {long}</p>No")
+  expect repeat(removed, "So {long}", each("tea", "jam")) == long
+}
+
 test "words inside a tag are a repeat, in either post" {
   tag = each("<img alt='{long}'>", "<!-- {long} -->", "[spoiler={long}]")
   expect repeat(tag, "So {long}") == long
