@@ -1,4 +1,5 @@
 // Compares whole migrations with a slow, recursive model that's written from README.md.
+import csv
 import ./discussion { Entry }
 
 // An erased post is deleted, and the export has no text for it. A missing one has no line at all.
@@ -336,4 +337,29 @@ test "nothing is lost, out of order or leaked" (model: Model) {
         >= model.promote_at
     }
   }
+}
+
+// The claims stop at the rows of the two lists, and the model's ids need no escaping.
+test "the CSV files read back as their rows, whatever is in an id or an old link" (text: Text) {
+  odd = text + each("", ",", "\"", "\n", "\r", " ")
+  var export = Export.new()
+  for at in 0..3 {
+    var line = json.object().put("discussion", "d{odd}").put("id", "{at}{odd}")
+    if at > 0 { line = line.put("parent", "{at - 1}{odd}") }
+    line = line.put("state", "visible").put("author", "A").put("text", "").put("link", "/{odd}")
+    export.add_line(line.finish())
+  }
+
+  migration = Migration.of(export, links.default_pattern, 5)
+  files = Map.of_pairs(migration.files())
+  expect csv.decode<LinkRow>(files["links.csv"], ',') == migration.links
+  expect csv.decode<LostParent>(files["lost_parents.csv"], ',') == [
+    LostParent {
+      discussion: "d{odd}",
+      post: "2{odd}",
+      old_parent: "1{odd}",
+      new_parent: "0{odd}",
+      reason: :flattened,
+    },
+  ]
 }
