@@ -158,9 +158,7 @@ fn escape(text: Str) -> Text {
 
     prove every byte: u8 { markup.has(byte) == is_markup(byte) }
     proof escapes_one_character(c, _rest)
-    prove escaped + with_backslashes("{c}" + _rest) == with_backslashes(line)
     if u8.of(Int(c)) is some(byte) and markup.has(byte) { escaped.push('\\') }
-    prove escaped + "{c}" + with_backslashes(_rest) == with_backslashes(line)
     escaped.push_char(c)
   }
 
@@ -181,18 +179,4 @@ proof fn escapes_one_character(c: Char, rest: [u8]) {
     == (if Int(c) < 128 and is_markup(u8(Int(c))) { "\\" } else { "" })
       + "{c}"
       + with_backslashes(rest)
-
-  prove with_backslashes("{c}" + rest) == with_backslashes("{c}") + with_backslashes(rest)
-
-  if Int(c) >= 128 {
-    prove every byte in "{c}".bytes { byte >= 128 }
-    plain_text_is_unchanged("{c}")
-  } else {
-    prove "{c}".bytes == [u8(Int(c))]
-  }
-}
-
-proof fn plain_text_is_unchanged(text: [u8]) {
-  require every byte in text { not is_markup(byte) }
-  claim with_backslashes(text) == text
 }

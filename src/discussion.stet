@@ -80,6 +80,8 @@ pub fn Discussion.of(id: Str, tree: Tree, places: [Place], contexts: [Context?])
   var comments = List<Thread>()
   for at, place in places {
     invariant rows(comments).size == at
+
+    // An entry only ever goes at the very end, so the earlier ones stay where they are.
     invariant every done in 0..at {
       rows(comments)[done].fills(places[done], tree, contexts[done])
     }
@@ -94,7 +96,6 @@ pub fn Discussion.of(id: Str, tree: Tree, places: [Place], contexts: [Context?])
     spec added = entry
     if place.is_comment() {
       comments.push(Thread { comment: entry, replies: [] })
-      prove rows(comments) == rows(before) + [Row { entry: added, under: none }]
     } else {
       comments[comments.size - 1].replies.push(entry)
       proof reply_goes_last(before, comments, added)

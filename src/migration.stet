@@ -69,16 +69,6 @@ pub fn Migration.of(export: Export, link_pattern: Str, promote_at: layout.Branch
         migration.links,
         migration.lost_parents,
       )
-    } by {
-      stays_recorded(
-        moved,
-        export.discussions[moved.id],
-        link_pattern,
-        before.links,
-        before.lost_parents,
-        migration.links,
-        migration.lost_parents,
-      )
     }
   }
 

@@ -48,27 +48,6 @@ proof fn rows_keep_rules(
       and (if node.parent is some(parent) { node.post.parent == tree.nodes[parent].post.id })
   }
 
-  prove every at, row in rows {
-    post = tree.nodes[places[at].node].post
-    if post.is_visible() and post.parent is some(parent) {
-      row.entry.context is not none
-        or row.under == parent
-        or (at > 0 and rows[at - 1].entry.id == parent)
-    }
-  }
-
-  prove every at, row in rows {
-    post = tree.nodes[places[at].node].post
-    if row.under is none and post.parent is some(parent) {
-      row.entry.context is some(note)
-        and note.relation == :branched_from
-        and note.source.post == parent
-        and note.source.link == links.link(link_pattern, id, parent)
-        and row.entry.body.contains("](" + note.source.link + ")")
-    }
-  }
-
-  prove rules.links_back(rows, posts, id, link_pattern)
   prove rules.notes_separations(rows, posts)
   prove rules.cites_fairly(rows, posts, id, link_pattern, removed)
 }
@@ -102,41 +81,10 @@ proof fn rows_are_recorded(
   }
 
   prove tree.nodes.map(node => node.post).all_distinct(post => post.id)
-  prove every at, row in rows { row.entry.id == tree.nodes[places[at].node].post.id }
   prove every at, node in tree.nodes {
     rows.any(row => row.entry.id == node.post.id) == places.any(place => place.node == at)
   }
 
-  prove every at, node in tree.nodes {
-    if node.parent is some(parent) and places.has(layout.Place { node: at, comment: parent }) {
-      rows.any(row => row.entry.id == node.post.id and row.under == node.post.parent)
-    }
-  }
-
   prove rules.maps_links(records.link_rows(id, tree, places, pattern), rows, posts, id, pattern)
   prove rules.lists_losses(records.lost_parents(id, tree, places), rows, posts, id)
-  stays_recorded(
-    moved,
-    posts,
-    pattern,
-    records.link_rows(id, tree, places, pattern),
-    records.lost_parents(id, tree, places),
-    map,
-    losses,
-  )
-}
-
-proof fn stays_recorded(
-  moved: Discussion,
-  posts: [Post],
-  pattern: Str,
-  map: [LinkRow],
-  losses: [LostParent],
-  longer_map: [LinkRow],
-  more_losses: [LostParent],
-) {
-  require is_recorded(moved, posts, pattern, map, losses)
-  require every line in map { longer_map.has(line) }
-  require every line in losses { more_losses.has(line) }
-  claim is_recorded(moved, posts, pattern, longer_map, more_losses)
 }
