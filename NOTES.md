@@ -1,6 +1,7 @@
 # Notes
 
 ## Open questions
+- **Is a name of only invisible characters blank?** We say yes, and refuse the export at that line, since a link back to that author's post would have nothing to click. The other choice is to accept it and give the link some fixed words.
 - **Is the host of a removed link a repeat of it?** We say no. If `https://scam.example/buy` was removed, `scam.example` alone may be quoted, since otherwise one removed link to a large site would cut every mention of that site.
 - **Is a post quoted as before if it shares only tags with a removed one?** Tags don't count as words, so we don't stop its quote at them, though that makes some quotes longer than they were.
 

@@ -65,15 +65,29 @@ If that leaves no words, the note has just the author and the link.
 - a number that's spelled out, or regrouped with other marks, such as commas, slashes or Markdown's asterisks.
 
 ## What's proved
-- From the posts that were read, a discussion's layout has every visible post exactly once, below the post that it answered.
-- A promoted branch has a note. So does a visible reply that answers neither its comment nor the post right above it.
-- A note is about the post that was answered, carries that post's link and names its author. If that post was removed, the note has no author and no quote.
-- A visible post keeps its id and author. Its body is its text if it has no note, and otherwise begins with the note and ends with its text.
+The proofs start from the posts that were read, and cover every run that isn't refused. They end at the text of discussions.json, and at the rows of the two CSV files. src/rules.stet states the main rules.
+
+- discussions.json has each discussion. That has every visible post exactly once, below the post that it answered, and no post from anywhere else.
+- A visible post keeps its id, author, votes and time. Its body is exactly its text, or its note, a blank line and its text. A placeholder has only its id, its state and `[removed]`.
+- An answer that becomes a comment has a note, and its body has the link to the post that it answered.
+- Any other visible answer has a note too, unless it answered its comment or the post right above it.
+- A note is about the post that was answered, and has that post's link and author. If that post was removed, the note has no author and no quote. A note's Markdown has nothing else but fixed words, and in the name and the quote each of ``\ ` * _ ~ [ ] < > & | $ @`` gets a backslash.
+- A quote is the beginning of the own words of the post that its note names, with an ellipsis if it's cut. It ends within 120 characters, and before the first repeat of removed text that was found. **Finding a post's own words and its repeats is only tested.**
+- A post whose own words fit, and in which no repeat was found, is quoted whole, unless it has no words or answered a removed post.
+- Every post has a row of links.csv, with its old link. The row has its new link just if the post is in discussions.json.
+- Every answer is still a direct reply to its parent, or has a row of lost_parents.csv that names that parent.
+- No two posts that were read share an id, and nothing is saved until the whole migration has succeeded.
+
+## What's checked on every run
+No two posts share a new link. If two would, the run is refused.
 
 ## What's only tested
-- Keeping removed words, links, addresses and numbers out of a quote of a *visible* post that repeats them, and which words a quote has.
-- Reading the export, the order by votes, which branches are promoted, and which direct replies get a note.
-- How links and notes are spelled, putting the layout and notes together into discussions.json, and the two CSV files. That no two posts share a link is checked on every run.
-- That the folder is whole or absent after a kill, a power loss, a failing disk or a second run at the same time.
+- Finding removed words, links, addresses and numbers in a *visible* post that repeats them, leaving out its block quotes, and stopping at a quotation mark. So the rule that removed text never resurfaces in a quote is proved only of a note about the removed post itself.
+- Where a quote that's cut ends, and that it isn't cut sooner than it has to be.
+- Reading the export, adding its missing parents, and that a valid export isn't refused.
+- The order by votes and time, which branches are promoted, which removed posts are omitted, and that a post gets no note that it doesn't need.
+- How a link is made from the pattern, and that a note is one line whose link no name, quote or id can break.
+- The columns `outcome`, `new_parent` and `reason`, writing the rows as CSV, and the summary.
+- Writing the three files, and that the folder is whole or absent after a kill, a power loss, a failing disk or a second run at the same time.
 
-The tests compare generated discussions with a plain model, and draw the ways that either post can mark up words, links, addresses, numbers and paragraphs. They run the built program on discussions of 30,000 posts that are very deep, wide or bushy, and on long posts of broken markup.
+The tests compare generated exports with a plain model. Those have several discussions, missing parents, times, and visible and removed posts that repeat each other. Other tests draw the ways that either post can mark up words, links, addresses, numbers and paragraphs. Scripts run the built program on discussions of 30,000 posts that are very deep, wide or bushy, and on long posts of broken markup.
