@@ -177,6 +177,21 @@ fn grouped(digits: Str, grouping: [Digit]) -> Text {
   text
 }
 
+// Whether "123456789" begins with the likes of "123-456", and then a space or a tag sets that
+// apart.
+fn begins_with_two_threes(grouping: [Digit]) -> Bool {
+  if grouping[3].joint is not :hyphen | :dot | :unbreakable_hyphen { return false }
+  inner = [1, 2, 4, 5].map(at => grouping[at].joint)
+  next = grouping[6]
+  if next.joint is :space | :opening | :closing | :wide | :unbreakable | :line_break {
+    return inner.all(joint => joint is :nothing | :tags)
+  }
+
+  (next.joint == :tags or next.spelling == :split_by_tags)
+    and inner.all(joint => joint == :nothing)
+    and grouping[..6].all(digit => digit.spelling != :split_by_tags)
+}
+
 test "five digits of a removed number stay out of a quote, however either is grouped" (
   theirs: [Digit; 9],
   mine: [Digit; 9],
@@ -185,9 +200,20 @@ test "five digits of a removed number stay out of a quote, however either is gro
   number = grouped(each("123456789", "12345", "0056789", "03456700"), mine)
   expect quote("Never dial {number} please", removed) == "Never dial…"
   expect quote("({number}) is wrong", removed) is none
-  for text in ["Dial 01234 or 67890", "Dial 123 or 456", "Dial 123, 456", "Dial 987 654 321"] {
+  for text in ["Dial 01234 or 67890", "Dial 123 or 456", "Dial 987 654 321"] {
     expect quote(text, removed) == text
   }
+
+  // A comma ends a number, so this is a repeat only if the removed post has the same two groups.
+  expect quote("Dial 123, 456", removed)
+    == if begins_with_two_threes(theirs) { "Dial…" } else { "Dial 123, 456" }
+}
+
+test "the groups of an unspaced number are a repeat, whatever marks come between them" {
+  expect quote("Dial 123, 456", "His number is 123-456) 7.&#56;<b></b>&#x39; so ring") == "Dial…"
+  expect quote("Dial 123, 456", "His number is 123-456<b></b>789 so ring") == "Dial…"
+  expect quote("Dial 123, 456", "His number is 123 456 789 so ring") == "Dial 123, 456"
+  expect quote("Dial 123, 456", "His number is 123-456-789 so ring") == "Dial 123, 456"
 }
 
 table Opening | written: Str {
