@@ -51,6 +51,12 @@ test "words inside a tag are a repeat, in either post" {
   expect repeat(long, "So <a href=/two-three-four-five>") == "<a href=/two-three-four-five>"
 }
 
+test "words that read as a tag's attributes are a repeat, but its styles aren't" {
+  removed = `See <img class="one two three four" Bo is a thief> here`
+  expect repeat(removed, "So Bo is a thief") == "Bo is a thief"
+  expect repeat(removed, "So one two three four") is none
+}
+
 test "words in brackets count like any others" {
   text = each("Bo is a [thief]", "<Bo is a thief>", "Bo <i>is</i> a <thief>", "[Bo is a thief](/x)")
   expect repeat(text, "So Bo is a thief") == "Bo is a thief"
