@@ -124,10 +124,12 @@ fn is_common(name: Str) -> Bool { inline_names.has(name) or block_names.has(name
 
 pub fn Tag.separates_words(self) -> Bool { block_names.has(@name) }
 
-// Returns what follows the tag's name in `post`, with character references decoded.
+// Returns what follows the tag's name, with character references decoded. `post` has to be the text
+// that the tag was found in.
 pub fn Tag.details(self, post: Str) -> Text { html.unescape_attribute(post[@name_end..@end]) }
 
-// Returns what the author may have said inside the tag, such as a picture's description.
+// Returns what the author may have said inside the tag, such as a picture's description. `post` has
+// to be the text that the tag was found in.
 pub fn Tag.prose(self, post: Str) -> Text {
   if @end == @name_end + 1 { return "" }
   match @syntax {
