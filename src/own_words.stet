@@ -73,9 +73,6 @@ fn without_quoted_paragraphs(text: Str) -> Text {
   kept
 }
 
-const opening_tags: [Str] = ["[quote]", "[quote=", "[quote ", "[quote:", "<blockquote"]
-const closing_tags: [Str] = ["[/quote]", "</blockquote>"]
-
 // Replaces each BBCode or HTML quote with a line that has only the gap. If an opening or a closing
 // tag is missing, the quote is taken to reach that end of the text.
 fn without_quote_tags(text: Str) -> Text {
@@ -83,15 +80,30 @@ fn without_quote_tags(text: Str) -> Text {
   var kept = "", depth = 0, kept_from = 0
   for at, byte in lower.bytes {
     if byte is not '[' | '<' { continue }
-    if opening_tags.any(tag => lower[at..].starts_with(tag)) {
+    if begins_with_opening_tag(lower[at..]) {
       if depth == 0 { kept.add("{text[kept_from..at]}\n{gap}\n") }
       depth += 1
-    } else if closing_tags.first_where(tag => lower[at..].starts_with(tag)) is some(tag) {
+    } else if size_of_closing_tag(lower[at..]) is some(size) {
       if depth == 0 { kept.clear() } else { depth -= 1 }
-      kept_from = at + tag.size
+      kept_from = at + size
     }
   }
 
   if depth == 0 { kept.add(text[kept_from..]) }
   kept
+}
+
+fn begins_with_opening_tag(lower: Str) -> Bool {
+  rest = lower.strip_prefix("[quote") else return lower.starts_with("<blockquote")
+  rest.get(0) is some(next) and (next is ']' | '=' | ':' or next.is_space())
+}
+
+const suffix_bytes = ascii_set_where(c => c.is_letter() or c.is_digit() or c == ':')
+
+// The name may have a suffix, as in phpBB's [/quote:1x2y], and space before the bracket.
+fn size_of_closing_tag(lower: Str) -> Size? {
+  var rest = try (lower.strip_prefix("[/quote") else lower.strip_prefix("</blockquote"))
+  if rest.starts_with(":") { rest = rest.trim_start_chars(suffix_bytes) }
+  after = try rest.trim_start().strip_prefix(if lower[0] == '[' { "]" } else { ">" })
+  lower.size - after.size
 }

@@ -20,6 +20,26 @@ test "a quote that lacks one of its tags reaches that end of the post" {
   expect of("theirs[/quote] Mine") == "Mine"
 }
 
+test "a quote's tags count however they're spelled, together or alone" {
+  (opening, closing) = each(
+    ("[quote:1x2]", "[/quote:1x2]"),
+    (`[quote="Bo":1x2]`, "[/QUOTE:1x2]"),
+    ("[quote name=Bo]", "[/quote ]"),
+    ("[quote\tname=Bo]", "[/quote]"),
+    ("[quote\nname=Bo]", "[/quote]"),
+    ("<BLOCKQUOTE\ncite=x>", "</blockquote\n>"),
+  )
+
+  expect of("Mine {opening}theirs{closing} and mine") == "Mine … and mine"
+  expect of("Mine {opening}theirs") == "Mine"
+  expect of("theirs{closing} Mine") == "Mine"
+}
+
+test "what only begins like a closing tag doesn't end a quote" {
+  almost = each("[/quoted]", "[/quote me]", "[/quote", "</blockquotes>", "</blockquote]")
+  expect of("[quote]theirs{almost} still theirs[/quote]Mine") == "Mine"
+}
+
 test "a marked paragraph of HTML is left out" {
   expect of("<p>&gt; a</p>\n<p>&gt; b</p>\n<p>Mine</p>") == "<p>Mine</p>"
   expect of("<p>Mine</p>&gt; a<p>and mine") == "<p>Mine</p> … <p>and mine"
