@@ -67,3 +67,34 @@ test "a quote has nothing but its post's characters, in order, and ellipses" (
     rest = rest.cut_text("{c}").1 else ""
   }
 }
+
+// Each has a > near the start of its line, but isn't a block quote or a list that has one.
+table Start  | written: Str {
+  comparison | "100 > 99"
+  sum        | "2+2 > 3"
+  fraction   | "3.5 &gt; 3"
+  negative   | "-1 > -2"
+  item       | "1. 5 > 3"
+  arrow      | "-> go"
+  long_arrow | "--> go"
+  dots       | "... > is"
+  word       | "Tea > jam"
+}
+
+test "a post with no block quote is quoted as it's written" (
+  first: (Start, Text),
+  second: (Start, Text),
+) {
+  // The drawn text stays on its line, and can't have a tag that begins a quote.
+  lines = [first, second].map(((start, rest)) => {
+    "{start.written} {unicode.words(rest.replace("<", "").replace("[", "")).join(" ")}"
+  })
+
+  typed = unicode.words(lines.join(" ")).join(" ")
+  quoted = quote(lines.join(each("\n", "\n\n", "\r\n"))) else ""
+  if unicode.grapheme_count(typed) <= 120 {
+    expect quoted == typed
+  } else {
+    expect quoted.starts_with(first.0.written) and typed.starts_with(quoted.trim_suffix("…"))
+  }
+}

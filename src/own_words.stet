@@ -15,7 +15,7 @@ pub fn of(text: Str) -> Text {
     parts = unicode.words(line)
 
     // As in Markdown, a quote runs on to the next blank line.
-    is_quoting = not parts.is_empty() and (is_quoting or starts_quote(unicode.trim(line)))
+    is_quoting = not parts.is_empty() and (is_quoting or starts_quote(line))
     if is_quoting or line == gap {
       has_gap = true
       continue
@@ -34,10 +34,29 @@ pub fn of(text: Str) -> Text {
   kept
 }
 
-// A quote may be an item of a list.
+// A quote may be an item of a list. Other digits and signs before a > make it a sign too, as in
+// "100 > 99" and "->".
 fn starts_quote(line: Str) -> Bool {
-  begins_with_mark(line.trim_start_chars(ascii_set(" \t-*+.)0123456789")))
+  var rest = line
+  loop {
+    // An asterisk is a bullet or emphasis.
+    rest = unicode.split_prefix_where(rest, c => c == '*' or is_blank(c)).1
+    rest = after_list_marker(rest) else return begins_with_mark(rest)
+  }
 }
+
+fn after_list_marker(line: Str) -> Str? {
+  (number, rest) = unicode.split_prefix_where(line, c => c is '0'..='9')
+  is_marker = match try rest.get(0) {
+    '.' | ')' => not number.is_empty()
+    '-' | '+' => number.is_empty() and unicode.split_prefix_where(rest[1..], is_blank).0.size > 0
+    else => false
+  }
+
+  if is_marker { rest[1..] } else { none }
+}
+
+fn is_blank(c: Char) -> Bool { c.is_space() or unicode.is_default_ignorable(c) }
 
 // The mark may be escaped or emphasized. In code or a table's cell it's a prompt or a sign.
 fn begins_with_mark(text: Str) -> Bool {
@@ -46,7 +65,7 @@ fn begins_with_mark(text: Str) -> Bool {
   shown = post.read(:shown)
   (before, some(_)) = shown.text.cut('>') else return false
   mark = shown.origin(before.size)
-  unicode.trim(before).is_empty()
+  before.chars.all(is_blank)
     and not post.tags.any(tag => tag.start < mark and (tag.separates_words() or tag.name == "code"))
 }
 

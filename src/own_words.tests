@@ -8,6 +8,12 @@ test "a Markdown quote is left out, as far as the next blank line" {
   expect of("Mine\n{mark}theirs\n\nand mine".replace("\n", newline)) == "Mine … and mine"
 }
 
+test "a mark counts in any list, in emphasis and after invisible characters" {
+  invisible = each("", "\u{feff}", "<i>\u{200b}")
+  list = each("", "\u{feff}* ", "+\t", "12) ", "1.", "- 2. ", "**")
+  expect of("{list}{invisible}> theirs\n\nMine") == "Mine"
+}
+
 test "a quote in tags is left out, however it's nested" {
   expect of("[QUOTE=bo]a\n\n[quote]b[/quote]c[/QUOTE]Mine") == "Mine"
   expect of(`Mine<blockquote class="x">é</blockquote>and mine`) == "Mine … and mine"
