@@ -4,30 +4,35 @@ import unicode
 import ./markup { Marked }
 import ./tags
 
-const gap = "…"
+// A quote in tags leaves a gap where it was. That's no new line, since a blank one would end a
+// Markdown quote around it. A closing tag that was never opened leaves `restart` between two gaps.
+const gap = "\r"
+const restart = "\u{c}"
+
 const line_ends = ascii_set("\r\n")
 
 // Returns the text on one line, without its block quotes. One in the middle leaves an ellipsis.
 pub fn of(text: Str) -> Text {
   var kept = "", is_quoting = false, has_gap = false
-  unquoted = without_quoted_paragraphs(without_quote_tags(text))
-  for line in unquoted.replace("\r\n", "\n").split_in(line_ends) {
-    parts = unicode.words(line)
-
+  typed = text.replace("\r\n", "\n").replace(gap, "\n").replace(restart, " ")
+  for line in without_quoted_paragraphs(without_quote_tags(typed)).split('\n') {
     // As in Markdown, a quote runs on to the next blank line.
-    is_quoting = not parts.is_empty() and (is_quoting or starts_quote(line))
-    if is_quoting or line == gap {
-      has_gap = true
-      continue
-    }
+    if unicode.trim(line).is_empty() and not line.contains(gap) { is_quoting = false }
 
-    for part in parts {
-      if not kept.is_empty() {
-        kept.add(if has_gap { " {gap} " } else { " " })
+    for at, piece in line.split_text(gap) {
+      if piece == restart { kept.clear() }
+      is_quoting = is_quoting or starts_quote(piece)
+      has_gap = has_gap or is_quoting or at > 0
+      if is_quoting { continue }
+
+      for part in unicode.words(piece) {
+        if not kept.is_empty() {
+          kept.add(if has_gap { " … " } else { " " })
+        }
+
+        kept.add(part)
+        has_gap = false
       }
-
-      kept.add(part)
-      has_gap = false
     }
   }
 
@@ -69,8 +74,8 @@ fn begins_with_mark(text: Str) -> Bool {
     and not post.tags.any(tag => tag.start < mark and (tag.separates_words() or tag.name == "code"))
 }
 
-// Replaces each paragraph of HTML that begins with the mark with a line that has only the gap. A
-// quote may also begin after a <br>, and runs on to the end of its paragraph.
+// Replaces each paragraph of HTML that begins with the mark with a gap. A quote may also begin
+// after a <br>, and runs on to the end of its paragraph.
 fn without_quoted_paragraphs(text: Str) -> Text {
   breaks = tags.find(text).filter(tag => tag.name is "p" | "div" | "br")
   var kept = "", kept_from = 0, is_quoting = false
@@ -78,32 +83,43 @@ fn without_quoted_paragraphs(text: Str) -> Text {
     if is_quoting and tag.name == "br" { continue }
     is_closing = text[tag.start + 1] == '/'
     edge = if is_closing { tag.end } else { tag.start }
-    if is_quoting { kept_from = edge }
+    if is_quoting {
+      kept.add(in_place_of(text[kept_from..edge]))
+      kept_from = edge
+    }
 
     // Unless this opens a paragraph, a mark on a later line is Markdown's.
     var rest = text[tag.end..(breaks.get(at + 1)?.start else text.size)]
     if is_closing or tag.name == "br" { rest = rest.cut_in(line_ends).0 }
 
     is_quoting = begins_with_mark(rest)
-    if is_quoting { kept.add("{text[kept_from..edge]}\n{gap}\n") }
+    if is_quoting {
+      kept.add(text[kept_from..edge])
+      kept_from = edge
+    }
   }
 
-  if not is_quoting { kept.add(text[kept_from..]) }
+  kept.add(if is_quoting { in_place_of(text[kept_from..]) } else { text[kept_from..] })
   kept
 }
 
-// Replaces each BBCode or HTML quote with a line that has only the gap. If an opening or a closing
-// tag is missing, the quote is taken to reach that end of the text.
+fn in_place_of(paragraph: Str) -> Text {
+  if paragraph.contains(restart) { gap + restart + gap } else { gap }
+}
+
+// Replaces each BBCode or HTML quote with a gap. If an opening or a closing tag is missing, the
+// quote is taken to reach that end of the text.
 fn without_quote_tags(text: Str) -> Text {
   lower = text.lower_ascii()
   var kept = "", depth = 0, kept_from = 0
   for at, byte in lower.bytes {
     if byte is not '[' | '<' { continue }
     if begins_with_opening_tag(lower[at..]) {
-      if depth == 0 { kept.add("{text[kept_from..at]}\n{gap}\n") }
+      if depth == 0 { kept.add(text[kept_from..at] + gap) }
       depth += 1
     } else if size_of_closing_tag(lower[at..]) is some(size) {
-      if depth == 0 { kept.clear() } else { depth -= 1 }
+      // What came before stays for now, since it may begin a marked quote that goes on.
+      if depth == 0 { kept.add(text[kept_from..at] + gap + restart + gap) } else { depth -= 1 }
       kept_from = at + size
     }
   }

@@ -69,3 +69,28 @@ test "a > elsewhere in HTML isn't a mark" {
 
   expect of(text) == text
 }
+
+table Inner       | written: Str {
+  word            | " theirs "
+  next_line       | "\ntheirs "
+  bbcode          | "[quote]theirs[/quote]"
+  bbcode_line     | "\n[quote]theirs\n\ntheirs[/quote] "
+  html            | "<blockquote>theirs</blockquote>"
+  stray_bbcode    | "[/quote]"
+  stray_html_line | "\r\n</blockquote>"
+}
+
+test "no other quote inside a marked one can end it early" (inside: [Inner; 4]) {
+  (opening, closing) =
+    each(("> ", "\n\n"), ("> theirs\n<p>&gt; theirs</p>", "\n \n"), ("<p>&gt; ", "</p>"))
+
+  quoted = inside.map(inner => inner.written).join(each("", "\ntheirs"))
+  has_stray_tag = inside.any(inner => inner is :stray_bbcode | :stray_html_line)
+  expect of("Mine\n\n{opening}theirs{quoted}\ntheirs{closing}and mine")
+    == if has_stray_tag { "and mine" } else { "Mine … and mine" }
+}
+
+test "nothing that an author types is taken for the place of a quote" {
+  expect of("…\nMine\n…") == "… Mine …"
+  expect of("Mine\r\u{c}\rand\u{c}mine") == "Mine and mine"
+}
