@@ -46,7 +46,7 @@ A quote is up to 120 characters from the start of the post, spelled as they were
 - a link or a mail address from such a post;
 - a number that shares five digits in a row with one in such a post, however either is grouped;
 - eight words in a row from a removed post in any discussion;
-- the first double quotation mark, if the quoted post answered a removed one.
+- the first double quotation mark or `<q>`, if the quoted post answered a removed one.
 
 If that leaves no words, the note has just the author and the link.
 

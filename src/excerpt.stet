@@ -6,7 +6,9 @@ import ./removed_text { RemovedText }
 import ./words
 
 const max_characters = 120
-const quotation_marks: [Str] = ["\"", "“", "”", "„", "«", "»", "「", "『"]
+
+const quotation_marks =
+  "\"“”„\u{201f}⹂«»\u{ff02}\u{275d}\u{275e}「」『』｢｣﹁﹂﹃﹄\u{301d}\u{301e}\u{301f}"
 
 // The quote is all of `own`, or a beginning of it and an ellipsis. It takes nothing from `stop` on.
 spec fn is_cut_from(quote: [u8], own: [u8], stop: Int) -> Bool {
@@ -37,12 +39,7 @@ pub fn of(text: Str, discussion: Str, removed: RemovedText, answers_removed_post
   var stop = removed.first_repeat(discussion, post, limit)
 
   // The export may not have the removed post's text, so assume that any quotation is from it.
-  if answers_removed_post {
-    source = post.read(:source)
-    for mark in quotation_marks {
-      if source.text.find_bytes(mark) is some(at) { stop = min(stop, source.origin(at)) }
-    }
-  }
+  if answers_removed_post { stop = min(stop, first_quotation(post)) }
 
   var head = whole_words(own, stop)
   if stop < limit {
@@ -57,6 +54,17 @@ pub fn of(text: Str, discussion: Str, removed: RemovedText, answers_removed_post
 
   if words.split(head).is_empty() { return none }
   if head.size == own.size { own } else { head.trim_suffix(" …") + "…" }
+}
+
+// Returns where the post first has a double quotation mark or a <q>, or else its size.
+fn first_quotation(post: Marked) -> Size {
+  var first = post.tags.first_where(tag => tag.name == "q")?.start else post.text.size
+  source = post.read(:source)
+  for mark in quotation_marks.chars {
+    if source.text.find_bytes("{mark}") is some(at) { first = min(first, source.origin(at)) }
+  }
+
+  first
 }
 
 // Goes back from `limit` to the last space, so as not to leave half of a link or a contraction.

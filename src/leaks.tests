@@ -80,6 +80,22 @@ test "a quotation mark is one however it's written" {
   expect quote("Calling him {mark}a fool", "", answers_removed_post: true) == "Calling him…"
 }
 
+test "a double quotation mark of any language or width stops an answer to a removed post" {
+  for mark in "\"“”„\u{201f}⹂«»\u{ff02}\u{275d}\u{275e}「」『』｢｣﹁﹂﹃﹄\u{301d}\u{301e}\u{301f}".chars {
+    for written in ["{mark}", "&#{Int(mark)};"] {
+      text = "Calling him {written}a fool"
+      expect quote(text, "", answers_removed_post: true) == "Calling him…"
+      expect quote(text, "") == text
+    }
+  }
+}
+
+test "so does a tag that a browser shows as one" {
+  text = "Calling him {each("<q>", "<Q lang=en>")}a fool{each("</q>", "")} is rude"
+  expect quote(text, "", answers_removed_post: true) == "Calling him…"
+  expect quote(text, "") == text
+}
+
 table Setting     | before: Str           | after: Str {
   alone           | ""                    | ""
   labeled         | "Contact:"            | ""

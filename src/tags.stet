@@ -11,7 +11,7 @@ pub type Syntax = html | bbcode | nameless
 // These are tags even if they're never closed. What they're set to is a style or an address.
 const inline_names = names(
   "a abbr attach big cite code color del em email font i img ins kbd mark media s size small span",
-  "b strike strong sub sup tt u url user wbr",
+  "b q strike strong sub sup tt u url user wbr",
 )
 
 // So are these, which also part the words on either side.
