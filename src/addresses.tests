@@ -14,6 +14,12 @@ test links_in {
   "awww.so a.example ://b"                => ""
 }
 
+test "a link goes on through the marks that its path and query may have" {
+  for mark in `.-_/\:?#&=%+~@$`.chars {
+    expect links_in("See https://a.example/b{mark}c now") == "https://|a.example/b{mark}c"
+  }
+}
+
 test mail_in {
   "mailto:bo.lee@example.com?subject=Hi" => "bo.|lee@example.com"
   "josé@a.example,al@b.example--no"      => "|josé@a.example |al@b.example-"

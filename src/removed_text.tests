@@ -82,3 +82,7 @@ test "a handle, or digits in other company, is a repeat as a whole" {
   expect repeat("Ask @bo.lee about it", "Not Bo Lee") == "Bo Lee"
   expect repeat("Ring 555/0199 about it", "Not 555/0199") == "555/0199"
 }
+
+test "so is a link whose scheme was cut off" {
+  expect repeat("Try ://tea.shop about it", "Not ://tea.shop") == "tea.shop"
+}
