@@ -300,6 +300,26 @@ test "the links and the lost parents match the model" (model: Model) {
   expect files["lost_parents.csv"].lines()[1..].sorted().join("\n") == lost.sorted().join("\n")
 }
 
+test "the summary matches the model" (model: Model) {
+  shown = model.shown()
+  visible = shown.filter(spot => model.is_visible(spot.post))
+  comments = visible.filter(spot => spot.comment == spot.post)
+  promoted = comments.count(spot => model.parent(spot.post) is not none)
+  lost = model.posts().count(post => {
+    model.parent(post) is some(parent) and not shown.has(Spot { post, comment: parent })
+  })
+
+  expect model.migrate().summary() == """
+    discussions: {model.topics().size}
+    comments: {comments.size} ({promoted} promoted)
+    replies: {visible.size - comments.size}
+    placeholders: {shown.size - visible.size}
+    omitted: {model.posts().size - shown.size}
+    lost parents: {lost}
+    parents missing from the export: {model.posts().size - model.exported().size}
+    """
+}
+
 // README.md says that a copy of a removed post may be quoted if nothing marks it, and the export
 // lacks that post's text or has too few of its words in another discussion.
 fn Model.is_unrecognizable(self, post: Int) -> Bool {
