@@ -112,3 +112,12 @@ test "no name, quote or id can break a note's line or its link" (
   expect address.split('/').filter_map(part => part.percent_decode())
     == ["", id.written(), id.written()]
 }
+
+test "nor can any character that --link accepts" {
+  for code in 0..256 {
+    pattern = links.Pattern.of("/a{Char(u8(code))}b/\{post}") else continue
+    source = Citation { post: "1", link: links.link(pattern, "d", "1"), author: "Ann" }
+    note = Context { relation: :branched_from, source }.markdown()
+    expect read_link(note.trim_prefix("> Branched from ")) == ("Ann", source.link)
+  }
+}

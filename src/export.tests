@@ -23,6 +23,12 @@ test "a post is read with all of its fields" {
   expect export.discussions["tea"][0] == Post { id: "b", parent: "a", old_link: "/old/b", content }
 }
 
+test "a post may leave out its parent, votes, time and link" {
+  export = read_lines([`{"discussion":"tea","id":"b","state":"visible","author":"Bo","text":"Hi"}`])
+  content = Content.visible(Message { author: "Bo", text: "Hi", votes: 0, created: none })
+  expect export.discussions["tea"] == [Post { id: "b", parent: none, old_link: none, content }]
+}
+
 test "posts are grouped by discussion, and an id may be a number" {
   export = read_lines([
     `{"discussion":7,"id":1,"parent":null,"state":"deleted"}`,
@@ -61,6 +67,13 @@ test "a refusal says which field is wrong" {
   expect refusal(`{"discussion":1,"id":1,"state":"visible","author":" ","text":""}`)
     == "author: can't be blank"
   expect refusal(`{"discussion":`) == "must be JSON, but ends too soon"
+}
+
+test "no id can be a step in a link's path, even a parent's that has no line" {
+  line = `{"discussion":"discussion!","id":"id!","parent":"parent!","state":"hidden"}`
+  field = each("discussion", "id", "parent")
+  expect refusal(line.replace("{field}!", each(".", ".."))) == "{field}: can't be . or .."
+  expect refusal(line.replace("{field}!", "...")) == "accepted"
 }
 
 test "a name that shows nothing is blank, since a link to its post would be invisible" {

@@ -1,7 +1,8 @@
 // These tests run the real main on a simulated machine.
 import json
 import server/scenarios {
-  CommandResult, check_all_or_nothing, check_concurrent, read_file, run_command, write_file,
+  CommandResult, check_all_or_nothing, check_concurrent, main_host, read_file, run_command,
+  write_file,
 }
 import ./discussion { Discussion }
 
@@ -92,8 +93,11 @@ test "an empty export gives empty lists" with scenarios {
 test "parents that can't be placed exit with 1, and nothing is written" with scenarios {
   with_tool(() => {
     circle = `{"discussion":"d","id":1,"parent":1,"state":"deleted"}`
-    expect run_command("- out", input: circle).stderr
-      == "shallow: the parents of post 1 go round in a circle\n"
+    expect run_command("- out", input: circle) == CommandResult {
+      exit_code: 1,
+      stderr: "shallow: the parents of post 1 go round in a circle\n",
+    }
+
     expect run_command("- out", input: concat([sample, circle.replace(`"id":1`, `"id":99`)]))
       == CommandResult {
         exit_code: 1,
@@ -111,6 +115,19 @@ test "a folder that has files is left alone" with scenarios {
     expect run_command("in out")
       == CommandResult { exit_code: 3, stderr: "shallow: can't write out: it already exists\n" }
     expect read_file("out/discussions.json") == "mine"
+  })
+}
+
+test "an empty folder is filled, but no file is replaced by one" with scenarios {
+  with_tool(() => {
+    main_host().edit_disk(disk => { disk.folders["out"] = true })
+    expect run_command("in out") == CommandResult { stdout: sample_summary }
+    expect read_file("out/links.csv") is not none
+
+    write_file("notes", "mine")
+    expect run_command("in notes").exit_code == 3
+    expect run_command("in in").exit_code == 3
+    expect read_file("notes") == "mine" and read_file("in") == sample.utf8_lossy()
   })
 }
 
