@@ -75,6 +75,43 @@ test "markup that two posts share isn't a repeat" (markup: [Markup; 4]) {
   if text.size <= 120 { expect quote(text, "") == text }
 }
 
+table Emphasis | written: Str {
+  absent       | ""
+  italic       | "*"
+  bold         | "**"
+  struck       | "~~"
+  code         | "`"
+}
+
+// Emphasizes each word from its second letter on.
+fn emphasized(phrase: Str, emphasis: [Emphasis]) -> Text {
+  words = phrase.words().list()
+  List
+    .filled_by(words.size, at => {
+      mark = emphasis[at].written
+      "{words[at][..1]}{mark}{words[at][1..]}{mark}"
+    })
+    .join(" ")
+}
+
+test "Markdown's emphasis inside a word doesn't hide a repeat, or make one" (
+  theirs: [Emphasis; 5],
+  mine: [Emphasis; 5],
+) {
+  phrase = each("Bo is no café owner", "Go away", "bo@example.com")
+  removed = emphasized(phrase, theirs)
+  expect quote("Saying {emphasized(phrase, mine)} is rude", removed) == "Saying…"
+  expect quote("So *we* &amp; <b>{emphasized(phrase, mine)}</b>", removed) == "So *we* &amp;…"
+
+  text = emphasized("We like green tea", mine)
+  expect quote(text, removed) == text
+}
+
+test "an asterisk may also part two words" {
+  expect quote("Saying Bo is a thief", "Bo is*a*thief") == "Saying…"
+  expect quote("Saying Bo is*a*thief", "Bo is a thief") == "Saying…"
+}
+
 test "a quotation mark is one however it's written" {
   mark = each("&quot;", "&QUOT;", "&#34;", "&#x22;", "&ldquo;", "&#8222;", "&laquo;")
   expect quote("Calling him {mark}a fool", "", answers_removed_post: true) == "Calling him…"

@@ -1,11 +1,13 @@
 // Reads a post through its tags and character references. A quote keeps the post's own spelling, so
 // a reading remembers where each part of it was written.
 import html
+import unicode
 import ./tags { Tag }
 
 // No one view has every repeat. In "th<b>ie</b>f" tags hide a word, but a tag can also hold words.
 pub type View =
   | shown   // as a browser shows it, with nothing of its tags
+  | joined  // the same, and without the marks of Markdown's emphasis
   | prose   // with what the author said inside the tags
   | source  // with all but the tags' names, since a quote prints them
 
@@ -20,17 +22,41 @@ pub fn Marked.of(text: Str) -> Marked { Marked { text, tags: tags.find(text) } }
 
 // Returns the post as it's shown, and in the other view too unless that's the same.
 pub fn Marked.shown_and(self, other: View) -> List<Reading> {
-  if @tags.is_empty() { [@read(:shown)] } else { [@read(:shown), @read(other)] }
+  var readings = @shown()
+  if not @tags.is_empty() { readings.push(@read(other)) }
+  readings
+}
+
+// An asterisk between two letters may be emphasis inside a word, or it may part two words.
+pub fn Marked.shown(self) -> List<Reading> {
+  shown = @read(:shown)
+  if has_mark_inside_word(shown.text) { [shown, @read(:joined)] } else { [shown] }
+}
+
+// An underscore inside a word isn't emphasis.
+const emphasis_marks = ascii_set("*~`")
+
+fn has_mark_inside_word(text: Str) -> Bool {
+  var rest = text
+  while rest.find_in(emphasis_marks) is some(at) {
+    follows_letter = not unicode.split_suffix_where(rest[..at], unicode.is_letter).1.is_empty()
+    rest = rest[at..].trim_start_chars(emphasis_marks)
+    if follows_letter and rest.decode_char(0) is some((next, _)) and unicode.is_letter(next) {
+      return true
+    }
+  }
+
+  false
 }
 
 pub fn Marked.read(self, view: View) -> Reading {
   var reading = Reading {}, at = 0
   for tag in @tags {
-    reading.add_decoded(@text[..tag.start], at)
+    reading.add_between_tags(@text[..tag.start], at, view)
     reading.add(
       tag.start,
       text: match view {
-        :shown => if tag.separates_words() { " " } else { "" }
+        :shown | :joined => if tag.separates_words() { " " } else { "" }
         :prose => " {tag.prose(@text)} "
         :source => " {tag.details(@text)} "
       },
@@ -40,8 +66,19 @@ pub fn Marked.read(self, view: View) -> Reading {
     at = tag.end
   }
 
-  reading.add_decoded(@text, at)
+  reading.add_between_tags(@text, at, view)
   reading
+}
+
+// Adds `post[from..]`, which has no tags.
+fn Reading.add_between_tags(edit self, post: Str, from: Size, view: View) {
+  var start = from
+  while view == :joined and post[start..].find_in(emphasis_marks) is some(distance) {
+    @add_decoded(post[..start + distance], start)
+    start += distance + 1
+  }
+
+  @add_decoded(post, start)
 }
 
 // Adds `post[from..]`. As in a link, the "&copy" of "&copy=2" isn't a reference.

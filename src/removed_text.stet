@@ -49,7 +49,9 @@ pub fn RemovedText.add(edit self, discussion: Str, text: Str) {
 
   // A post may be shorter than a run, or be so without its quotes, and that's how others repeat it.
   for whole in [copy text, own_words.of(text)] {
-    add_runs_or_whole(edit phrases, words.split(Marked.of(whole).read(:shown).text))
+    for reading in Marked.of(whole).shown() {
+      add_runs_or_whole(edit phrases, words.split(reading.text))
+    }
   }
 }
 
