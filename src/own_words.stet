@@ -46,7 +46,7 @@ fn starts_quote(line: Str) -> Bool {
   loop {
     // An asterisk is a bullet or emphasis.
     rest = unicode.split_prefix_where(rest, c => c == '*' or is_blank(c)).1
-    rest = after_list_marker(rest) else return begins_with_mark(rest)
+    rest = after_list_marker(rest) else return begins_with_mark(rest.trim_prefix("\\"))
   }
 }
 

@@ -2,7 +2,7 @@ expect of("  One\ttwo\r\n\r\nthree > 2 ") == "One two three > 2"
 expect of(each("", " \n", "> only a quote")) == ""
 
 test "a Markdown quote is left out, as far as the next blank line" {
-  mark = each(">", " >> ", "&gt; ", "- > ", "1. > ", "\u{a0}>")
+  mark = each(">", " >> ", "&gt; ", `\> `, "- > ", "1. > ", "\u{a0}>")
   newline = each("\n", "\r\n", "\r")
   expect of("{mark}theirs\nstill theirs\n\nMine".replace("\n", newline)) == "Mine"
   expect of("Mine\n{mark}theirs\n\nand mine".replace("\n", newline)) == "Mine … and mine"
@@ -65,6 +65,7 @@ test "a > elsewhere in HTML isn't a mark" {
     "<p><code>&gt;=</code> compares",
     "<pre>&gt; make tea</pre>",
     "<td>&gt; 5 kg</td>",
+    "<li>&gt; 5 kg</li>",
   )
 
   expect of(text) == text
