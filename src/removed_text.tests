@@ -86,3 +86,9 @@ test "a handle, or digits in other company, is a repeat as a whole" {
 test "so is a link whose scheme was cut off" {
   expect repeat("Try ://tea.shop about it", "Not ://tea.shop") == "tea.shop"
 }
+
+test "a repeat is found if just its first letter is before the limit" {
+  var known = RemovedText.new()
+  known.add("tea", long)
+  expect known.first_repeat("tea", Marked.of("So {long}"), 4) == 3
+}
