@@ -90,4 +90,4 @@ No two posts share a new link. If two would, the run is refused.
 - The columns `outcome`, `new_parent` and `reason`, writing the rows as CSV, and the summary.
 - Writing the three files, and that the folder is whole or absent after a kill, a power loss, a failing disk or a second run at the same time.
 
-The tests compare generated exports with a plain model. Those have several discussions, missing parents, times, and visible and removed posts that repeat each other. Other tests draw the ways that either post can mark up words, links, addresses, numbers and paragraphs. Scripts run the built program on discussions of 30,000 posts that are very deep, wide or bushy, and on long posts of broken markup.
+The tests compare the files and the summary of generated exports with a plain model. Those exports have several discussions, missing parents, times, and visible and removed posts that repeat each other. Other tests draw the ways that either post can mark up words, links, addresses, numbers and paragraphs, block quotes inside each other, and posts that only look as if they had one. Scripts run the built program on discussions of 30,000 posts that are very deep, wide or bushy, and on long posts of broken markup.
