@@ -250,3 +250,19 @@ test "a paragraph of HTML that begins with > isn't quoted" with scenarios {
       == "No. … <p>Delete that"
   })
 }
+
+test "a deleted post's words in quotation marks aren't quoted from further down" with scenarios {
+  input = """
+    \{"discussion":"d","id":1,"state":"deleted"}
+    \{"discussion":"d","id":2,"parent":1,"state":"visible","author":"Cy","text":"What was it?"}
+    \{"discussion":"d","id":3,"parent":2,"state":"visible","author":"Eve","text":"He said “Bo steals”"}
+    \{"discussion":"d","id":4,"parent":3,"state":"visible","author":"Flo","text":"Thanks."}
+    \{"discussion":"d","id":5,"parent":3,"state":"visible","author":"Al","text":"Oh."}
+    """
+
+  with_tool(() => {
+    expect run_command("- out", input: input).exit_code == 0
+    expect body("out/discussions.json", "5")
+      == "> In reply to [Eve](/d/d#post-3): “He said…”\n\nOh."
+  })
+}
