@@ -2,8 +2,9 @@
 import csv
 import ./discussion { Entry }
 
-// An erased post is deleted, and the export has no text for it. A missing one has no line at all.
-type State = visible | also_visible | deleted | hidden | often_visible | erased | missing
+// An erased post is deleted, and the export has no text for it. A blanked one has only a stand-in
+// for its text, and a missing one has no line at all.
+type State = visible | also_visible | deleted | hidden | often_visible | erased | blanked | missing
 
 type Topic = tea | jam | rum
 
@@ -79,12 +80,14 @@ fn Model.is_visible(self, post: Int) -> Bool {
   @drafts[post].state is :visible | :also_visible | :often_visible
 }
 
-fn Model.has_text(self, post: Int) -> Bool { @drafts[post].state is not :erased | :missing }
+fn Model.has_text(self, post: Int) -> Bool {
+  @drafts[post].state is not :erased | :blanked | :missing
+}
 
 fn Model.state(self, post: Int) -> Text {
   match @drafts[post].state {
     :visible | :also_visible | :often_visible => "visible"
-    :deleted | :erased => "deleted"
+    :deleted | :erased | :blanked => "deleted"
     :hidden => "hidden"
     :missing => "missing"
   }
@@ -136,13 +139,18 @@ fn Model.answers_removed_post(self, post: Int) -> Bool {
   @parent(post) is some(parent) and not @is_visible(parent)
 }
 
+fn Model.stops_at_quotation(self, post: Int) -> Bool {
+  @answers_removed_post(post)
+    or @posts().any(other => @topic(other) == @topic(post) and not @has_text(other))
+}
+
 fn Model.quote(self, post: Int) -> Text? {
   text = if @drafts[post].style is :pasted | :in_marks { @text(post) } else { @own_text(post) }
   words = text.words().list()
   for at, word in words {
     if words[..at + 1].join(" ").size > 120
         or @begins_repeat(@topic(post), words[at..])
-        or (word.starts_with("\"") and @answers_removed_post(post)) {
+        or (word.starts_with("\"") and @stops_at_quotation(post)) {
       return if at == 0 { none } else { words[..at].join(" ") + "…" }
     }
   }
@@ -159,6 +167,10 @@ fn Model.migrate(self) -> Migration {
     if draft.time is some(time) { line = line.put("created", time.written) }
     line = line.put("author", "author{post}").put("votes", draft.votes)
     if @has_text(post) { line = line.put("text", @text(post)) }
+    if draft.state == :blanked {
+      line = line.put("text", ["", "[deleted]", "[removed]"][post % 3])
+    }
+
     export.add_line(line.finish())
   }
 
@@ -320,12 +332,14 @@ test "the summary matches the model" (model: Model) {
     """
 }
 
-// README.md says that a copy of a removed post may be quoted if nothing marks it, and the export
-// lacks that post's text or has too few of its words in another discussion.
+// README.md says that a copy of a removed post may be quoted if it's unmarked or from outside its
+// discussion, and the export lacks that post's text or has too few of its words.
 fn Model.is_unrecognizable(self, post: Int) -> Bool {
   source = @source(post) else return false
   style = @drafts[post].style
-  is_unmarked = style == :pasted or (style == :in_marks and not @answers_removed_post(post))
+  is_outside = @topic(source) != @topic(post) or not @posts().has(source)
+  is_unmarked =
+    style == :pasted or (style == :in_marks and is_outside and not @answers_removed_post(post))
   is_known = @has_text(source) and (@topic(source) == @topic(post) or @drafts[source].is_long)
   @is_visible(post) and is_unmarked and not @is_visible(source) and not is_known
 }
@@ -357,6 +371,34 @@ test "nothing is lost, out of order or leaked" (model: Model) {
         >= model.promote_at
     }
   }
+}
+
+// Drawn migrations seldom have a removed post, a copy of it and a note on the copy all at once.
+test "a marked copy of a removed post isn't quoted, wherever it is in the discussion" {
+  plain = Draft {
+    parent: 0,
+    state: :visible,
+    votes: 0,
+    style: :plain,
+    source: none,
+    is_long: false,
+    topic: :tea,
+    time: none,
+    line: 0,
+  }
+
+  // Posts 0 to 2 are a chain. Post 3 answers any of them or none, and has two answers of its own.
+  removed = Draft { ..plain, state: each(State.hidden, :erased, :blanked, :missing) }
+  style = each(Style.marked, :tagged, :paragraph, :in_marks)
+  repeating = Draft { ..plain, parent: u8(each(0..4)), style, source: 0 }
+  model = Model {
+    drafts: [removed, plain, plain, repeating, plain, Draft { ..plain, parent: 1 }],
+    promote_at: 1,
+  }
+
+  notes = read_entries(model.migrate()).filter_map(written => written.entry.context)
+  quote = notes.first_where(note => note.source.post == "3")?.source.quote else ""
+  expect quote.trim_suffix("…") == model.own_text(3)
 }
 
 // The claims stop at the rows of the two lists, and the model's ids need no escaping.
