@@ -18,7 +18,7 @@ It has one post on each line, as JSON, in any order. Name it `-` to read standar
 | `discussion`, `id` | Strings or whole numbers. No two posts in the export share an id. |
 | `parent` | The post that it answered, in the same discussion. It's null or absent for a top-level post. |
 | `state` | `visible`, `deleted` or `hidden`. |
-| `author`, `text` | Needed for a visible post. Give a removed post's text too if you have it, so that it can be kept out of quotes. |
+| `author`, `text` | Needed for a visible post. Give a removed post's text too if you have it, so that it can be kept out of quotes. `[deleted]` and `[removed]` count as no text. |
 | `votes`, `created`, `link` | Optional: a whole number, an RFC 3339 time and the old permanent link. |
 
 Any other field is refused, and so are parents that go round in a circle.
@@ -46,7 +46,7 @@ A quote is up to 120 characters from the start of the post, spelled as they were
 - a link or a mail address from such a post;
 - a number that shares five digits in a row with one in such a post, however either is grouped;
 - eight words in a row from a removed post in any discussion;
-- the first double quotation mark or `<q>`, if the quoted post answered a removed one.
+- the first double quotation mark or `<q>`, if the quoted post answered a removed one, or the export lacks the text of any removed post in its discussion.
 
 If that leaves no words, the note has just the author and the link.
 
@@ -58,7 +58,7 @@ If that leaves no words, the note has just the author and the link.
 
 **What can't be recognized,** and so may be quoted:
 - a paraphrase, a translation or a misspelling;
-- a copy of a post whose text the export lacks, if it's unmarked or in single quotation marks;
+- a copy of a post whose text the export lacks, if it's unmarked, in single quotation marks, or in quotation marks in another discussion;
 - fewer than four words from a longer post, such as a name;
 - a link that the removed post gave with no scheme or `www.`, or just the host of a longer link;
 - a link or an address that's disguised, as in `scam dot example`, or that runs into the next word with nothing to show where it ends;
@@ -72,8 +72,8 @@ The proofs start from the posts that were read, and cover every run that isn't r
 - An answer that becomes a comment has a note, and its body has the link to the post that it answered.
 - Any other visible answer has a note too, unless it answered its comment or the post right above it.
 - A note is about the post that was answered, and has that post's link and author. If that post was removed, the note has no author and no quote. A note's Markdown has nothing else but fixed words, and in the name and the quote each of ``\ ` * _ ~ [ ] < > & | $ @`` gets a backslash.
-- A quote is the beginning of the own words of the post that its note names, with an ellipsis if it's cut. It ends within 120 characters, and before the first repeat of removed text that was found. **Finding a post's own words and its repeats is only tested.**
-- A post whose own words fit, and in which no repeat was found, is quoted whole, unless it has no words or answered a removed post.
+- A quote is the beginning of the own words of the post that its note names, with an ellipsis if it's cut. It ends within 120 characters, and before the first repeat of removed text that was found. Where a quotation mark stops it, it ends before the first one that was found. **Finding a post's own words, its repeats and its quotation marks is only tested.**
+- A post whose own words fit, and in which no repeat and no such quotation mark was found, is quoted whole, unless it has no words.
 - Every post has a row of links.csv, with its old link. The row has its new link just if the post is in discussions.json.
 - Every answer is still a direct reply to its parent, or has a row of lost_parents.csv that names that parent.
 - No two posts that were read share an id, and nothing is saved until the whole migration has succeeded.
@@ -82,7 +82,7 @@ The proofs start from the posts that were read, and cover every run that isn't r
 No two posts share a new link. If two would, the run is refused.
 
 ## What's only tested
-- Finding removed words, links, addresses and numbers in a *visible* post that repeats them, leaving out its block quotes, and stopping at a quotation mark. So the rule that removed text never resurfaces in a quote is proved only of a note about the removed post itself.
+- Finding removed words, links, addresses and numbers in a *visible* post that repeats them, leaving out its block quotes, finding its quotation marks, and noticing that the export lacks a post's text. So the rule that removed text never resurfaces in a quote is proved only of a note about the removed post itself.
 - Where a quote that's cut ends, and that it isn't cut sooner than it has to be.
 - Reading the export, adding its missing parents, and that a valid export isn't refused.
 - The order by votes and time, which branches are promoted, which removed posts are omitted, and that a post gets no note that it doesn't need.

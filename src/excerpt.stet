@@ -23,13 +23,17 @@ pub fn of(text: Str, discussion: Str, removed: RemovedText, answers_removed_post
   spec written = own_words.of(text)
   spec room = unicode.first_graphemes(written, 120).size
   spec repeat = removed.first_repeat(discussion, Marked.of(written), room)
+  spec is_wary = answers_removed_post or removed.lacks_text(discussion)
+  spec quotation = if is_wary { first_quotation(Marked.of(written)) } else { written.size }
 
   // A quote is the start of the post's own words. It ends within 120 characters, and before the
-  // first repeat that was found. Finding the own words and the repeats is only tested.
-  claim if result is some(quote) { is_cut_from(quote, written, min(room, repeat)) }
+  // first repeat or suspect quotation that was found. Finding any of these is only tested.
+  claim if result is some(quote) {
+    is_cut_from(quote, written, min(min(room, repeat), quotation))
+  }
 
-  // A short post that repeats nothing is quoted whole.
-  claim if repeat == written.size and not answers_removed_post and words.split(written).size > 0 {
+  // A short post that has neither is quoted whole.
+  claim if repeat == written.size and quotation == written.size and words.split(written).size > 0 {
     result == written
   }
 
@@ -38,8 +42,10 @@ pub fn of(text: Str, discussion: Str, removed: RemovedText, answers_removed_post
   limit = unicode.first_graphemes(own, max_characters).size
   var stop = removed.first_repeat(discussion, post, limit)
 
-  // The export may not have the removed post's text, so assume that any quotation is from it.
-  if answers_removed_post { stop = min(stop, first_quotation(post)) }
+  // A quotation may be too short to recognize, or from a post whose text the export doesn't have.
+  if answers_removed_post or removed.lacks_text(discussion) {
+    stop = min(stop, first_quotation(post))
+  }
 
   var head = whole_words(own, stop)
   if stop < limit {

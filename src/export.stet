@@ -64,8 +64,12 @@ fn Export.add_post(edit self, fields: json.Node) {
   }
 
   if @discussion_of_post.has(post.id) { fail fields.at("id").error("is the id of an earlier post") }
-  if not post.is_visible() and fields.at("text").opt_text() is some(text) {
+  if not post.is_visible() {
+    text = fields.at("text").opt_text() else ""
     @removed_text.add(discussion, text)
+
+    // Some platforms overwrite a removed post's text with a stand-in.
+    if text.trim() is "" | "[deleted]" | "[removed]" { @removed_text.add_unknown(discussion) }
   }
 
   @discussion_of_post[post.id] = discussion
@@ -90,6 +94,7 @@ pub fn Export.add_missing_parents(edit self) {
         if found_in != discussion { fail ParentElsewhere { post: post.id, parent } }
       } else {
         @discussion_of_post[parent] = discussion
+        @removed_text.add_unknown(discussion)
         missing.push(Post { id: parent, parent: none, content: :removed(:missing) })
       }
     }

@@ -23,6 +23,7 @@ type Traces {
   link_cores: Set<u64> = Set(),
   mail_cores: Set<u64> = Set(),
   digit_runs: Set<u64> = Set(),
+  lacks_text: Bool = false,
 }
 
 const no_traces = Traces {}
@@ -53,6 +54,15 @@ pub fn RemovedText.add(edit self, discussion: Str, text: Str) {
       add_runs_or_whole(edit phrases, words.split(reading.text))
     }
   }
+}
+
+// Records that a post was removed from this discussion, and that the export doesn't have its text.
+pub fn RemovedText.add_unknown(edit self, discussion: Str) {
+  @in_discussion.get_or_insert(discussion, Traces {}).lacks_text = true
+}
+
+pub fn RemovedText.lacks_text(self, discussion: Str) -> Bool {
+  @in_discussion.get(discussion)?.lacks_text else false
 }
 
 // A link or a mail address is often why a post was removed, however short it is.
