@@ -266,3 +266,9 @@ test "a deleted post's words in quotation marks aren't quoted from further down"
       == "> In reply to [Eve](/d/d#post-3): “He said…”\n\nOh."
   })
 }
+
+test "a deleted post's words in single quotation marks aren't quoted" with scenarios {
+  with_tool(() => {
+    expect quote_of_answer(none, "Don't write ‘Bo is a thief’ here") == "Don't write…"
+  })
+}
