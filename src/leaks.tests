@@ -127,6 +127,24 @@ test "a double quotation mark of any language or width stops an answer to a remo
   }
 }
 
+const single_marks: [Str] = ["'", "‘", "’", "‚", "‛", "‹", "›", "＇", "❛", "❜", "&#39;", "&lsquo;"]
+
+test "a single quotation mark stops it too, but the same mark as an apostrophe doesn't" (
+  wrapper: Wrapper,
+  emphasis: Emphasis,
+) {
+  for mark in single_marks {
+    text = "Calling him {wrapper.around("{emphasis.written}{mark}a fool")}"
+    expect quote(text, "", answers_removed_post: true) == "Calling him…"
+    expect quote(text, "") == text
+    expect quote("{mark}A fool", "", answers_removed_post: true) is none
+    expect quote("别说{mark}傻瓜", "", answers_removed_post: true) == "别说…"
+
+    plain = "It{mark}s <b>Zoé</b>{mark}s, {emphasis.written}Al{emphasis.written}{mark}s or the dogs{mark} tea"
+    expect quote(plain, "", answers_removed_post: true) == plain
+  }
+}
+
 test "so does a tag that a browser shows as one" {
   text = "Calling him {each("<q>", "<Q lang=en>")}a fool{each("</q>", "")} is rude"
   expect quote(text, "", answers_removed_post: true) == "Calling him…"
