@@ -23,12 +23,13 @@
 - Blank lines in the export are skipped.
 - A placeholder never gets a note. Its `state` tells the importer whether it was `deleted`, `hidden` or `missing`, but its body doesn't.
 - Where a block quote is left out of the middle of a quote, or a quote is cut short, it has an ellipsis.
+- A single quotation mark right after a letter or a digit is an apostrophe. Anywhere else it begins a quotation, even in `'90s`.
 - Markdown in a quote or an author's name is escaped, so it's shown as it was typed.
 - An emoji counts as a word, and so does each character of Chinese, Japanese, Thai, Lao, Khmer and Burmese.
 - Words that a removed post quoted count as its text too, so the visible post that they came from may get a shorter quote, or none.
 - Words in brackets, such as `[sic]` or `<grin>`, are a tag only if the name is a common one, the post closes it, or it has a setting.
 - The address of a Markdown link and an HTML comment don't break a run of words, any more than a tag does.
-- What a removed post says inside a tag is its text: an `alt` or a `title`, a comment or a spoiler's label. A quote prints its tags, so it stops before one that has removed text anywhere after its name, or a quotation mark if one would stop it outside a tag.
+- What a removed post says inside a tag is its text: an `alt` or a `title`, a comment or a spoiler's label. A quote prints its tags, so it stops before one that has removed text anywhere after its name, or a double quotation mark if one would stop it outside a tag.
 - A link without its scheme and `www.` is a repeat only if it has no spaces, so "a tea shop" doesn't repeat `www.tea.shop`.
 - Between digits, a line break counts as a space, and any dash as a hyphen.
 - A piece of a removed post that has no spaces is a repeat by itself if it has five digits, or looks like a handle with a dot in it. So `123, 456` repeats `123-456`, and `Bo Lee` repeats `@bo.lee`.

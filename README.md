@@ -46,7 +46,7 @@ A quote is up to 120 characters from the start of the post, spelled as they were
 - a link or a mail address from such a post;
 - a number that shares five digits in a row with one in such a post, however either is grouped;
 - eight words in a row from a removed post in any discussion;
-- the first double quotation mark or `<q>`, if the quoted post answered a removed one, or the export lacks the text of any removed post in its discussion.
+- the first quotation mark, double or single, or `<q>`, if the quoted post answered a removed one, or the export lacks the text of any removed post in its discussion.
 
 If that leaves no words, the note has just the author and the link.
 
@@ -58,7 +58,7 @@ If that leaves no words, the note has just the author and the link.
 
 **What can't be recognized,** and so may be quoted:
 - a paraphrase, a translation or a misspelling;
-- a copy of a post whose text the export lacks, if it's unmarked, in single quotation marks, or in quotation marks in another discussion;
+- a copy of a post whose text the export lacks, if it's unmarked, or in quotation marks in another discussion;
 - fewer than four words from a longer post, such as a name;
 - a link that the removed post gave with no scheme or `www.`, or just the host of a longer link;
 - a link or an address that's disguised, as in `scam dot example`, or that runs into the next word with nothing to show where it ends;

@@ -10,6 +10,8 @@ const max_characters = 120
 const quotation_marks =
   "\"“”„\u{201f}⹂«»\u{ff02}\u{275d}\u{275e}「」『』｢｣﹁﹂﹃﹄\u{301d}\u{301e}\u{301f}"
 
+const single_marks = "'‘’‚‛‹›＇❛❜"
+
 // The quote is all of `own`, or a beginning of it and an ellipsis. It takes nothing from `stop` on.
 spec fn is_cut_from(quote: [u8], own: [u8], stop: Int) -> Bool {
   size = quote.size - "…".size
@@ -62,12 +64,20 @@ pub fn of(text: Str, discussion: Str, removed: RemovedText, answers_removed_post
   if head.size == own.size { own } else { head.trim_suffix(" …") + "…" }
 }
 
-// Returns where the post first has a double quotation mark or a <q>, or else its size.
+// Returns where the post first has a quotation mark or a <q>, or else its size.
 fn first_quotation(post: Marked) -> Size {
   var first = post.tags.first_where(tag => tag.name == "q")?.start else post.text.size
   source = post.read(:source)
   for mark in quotation_marks.chars {
     if source.text.find_bytes("{mark}") is some(at) { first = min(first, source.origin(at)) }
+  }
+
+  // Right after a word, or after its emphasis, a single mark is an apostrophe.
+  shown = post.read(:shown)
+  var follows_word = false
+  for (at, c) in unicode.char_indices(shown.text) {
+    if not follows_word and single_marks.contains("{c}") { return min(first, shown.origin(at)) }
+    if c is not '*' | '_' | '~' | '`' { follows_word = words.is_in_word(c) }
   }
 
   first
