@@ -272,3 +272,9 @@ test "a deleted post's words in single quotation marks aren't quoted" with scena
     expect quote_of_answer(none, "Don't write ‘Bo is a thief’ here") == "Don't write…"
   })
 }
+
+test "leaving out apostrophes doesn't hide a repeat" with scenarios {
+  with_tool(() => {
+    expect quote_of_answer("I don't trust Bo's wife", "He said I dont trust Bos wife") == "He said…"
+  })
+}
