@@ -107,6 +107,40 @@ test "Markdown's emphasis inside a word doesn't hide a repeat, or make one" (
   expect quote(text, removed) == text
 }
 
+table Inner  | written: Str {
+  absent     | ""
+  apostrophe | "'"
+  curly      | "’"
+  modifier   | "\u{2bc}"
+  accent     | "´"
+  reference  | "&#39;"
+  hyphen     | "-"
+  fixed      | "\u{2011}"
+  escaped    | `\-`
+  dot        | "."
+  underscore | "_"
+  bold       | "**"
+  spoiler    | "||"
+}
+
+// Puts a mark after the first letter of each word.
+fn punctuated(phrase: Str, marks: [Inner]) -> Text {
+  words = phrase.words().list()
+  List.filled_by(words.size, at => "{words[at][..1]}{marks[at].written}{words[at][1..]}").join(" ")
+}
+
+test "punctuation inside a word doesn't hide a repeat, or make one" (
+  theirs: [Inner; 5],
+  mine: [Inner; 5],
+) {
+  phrase = each("Bo is no café owner", "Go away", "R2D2 is my ex")
+  removed = punctuated(phrase, theirs)
+  expect quote("Saying {punctuated(phrase, mine)} is rude", removed) == "Saying…"
+
+  text = punctuated("We like green tea", mine)
+  expect quote(text, removed) == text
+}
+
 test "an asterisk may also part two words" {
   expect quote("Saying Bo is a thief", "Bo is*a*thief") == "Saying…"
   expect quote("Saying Bo is*a*thief", "Bo is a thief") == "Saying…"
