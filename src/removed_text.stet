@@ -40,9 +40,11 @@ pub fn RemovedText.add(edit self, discussion: Str, text: Str) {
 
   edit phrases = traces.phrases
   for reading in post.shown_and(:prose) {
-    all_words = words.split(reading.text)
-    add_runs(edit @anywhere, all_words, run_anywhere)
-    add_runs(edit phrases, all_words, run_in_discussion)
+    for all_words in words.split_both_ways(reading.text) {
+      add_runs(edit @anywhere, all_words, run_anywhere)
+      add_runs(edit phrases, all_words, run_in_discussion)
+    }
+
     for part in unicode.words(reading.text) {
       if is_identifying(part) { add_runs_or_whole(edit phrases, words.split(part)) }
     }
@@ -51,7 +53,7 @@ pub fn RemovedText.add(edit self, discussion: Str, text: Str) {
   // A post may be shorter than a run, or be so without its quotes, and that's how others repeat it.
   for whole in [copy text, own_words.of(text)] {
     for reading in Marked.of(whole).shown() {
-      add_runs_or_whole(edit phrases, words.split(reading.text))
+      for found in words.split_both_ways(reading.text) { add_runs_or_whole(edit phrases, found) }
     }
   }
 }
@@ -106,12 +108,13 @@ pub fn RemovedText.first_repeat(self, discussion: Str, post: Marked, limit: Size
   var first = limit
   for reading in post.shown_and(:source) {
     text = reading.text
-    found = words.split(text)
-    for at, word in found {
-      if reading.origin(word.start) >= first { break }
-      if @begins_long_run(found[at..]) or traces.begins(text, found[at..]) {
-        // Half of an address is no better than all of it.
-        first = min(first, reading.origin(addresses.start_around(text, word.start)))
+    for found in words.split_both_ways(text) {
+      for at, word in found {
+        if reading.origin(word.start) >= first { break }
+        if @begins_long_run(found[at..]) or traces.begins(text, found[at..]) {
+          // Half of an address is no better than all of it.
+          first = min(first, reading.origin(addresses.start_around(text, word.start)))
+        }
       }
     }
 
