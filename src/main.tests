@@ -278,3 +278,9 @@ test "leaving out apostrophes doesn't hide a repeat" with scenarios {
     expect quote_of_answer("I don't trust Bo's wife", "He said I dont trust Bos wife") == "He said…"
   })
 }
+
+test "a short post counts when it's all inside a tag" with scenarios {
+  with_tool(() => {
+    expect quote_of_answer("[spoiler=Bo steals]", "Saying Bo steals is libel") == "Saying…"
+  })
+}
