@@ -69,6 +69,38 @@ test "removed words stay out of a quote, however either post is marked up" (
   expect quote(marked_up(phrase, mine), removed) is none
 }
 
+table Holder | before: Str          | after: Str {
+  text       | ""                   | ""
+  picture    | `<img src=x alt="`   | `">`
+  title      | "<a class=x title='" | "'></a>"
+  comment    | "<!--"               | "-->"
+  label      | "[spoiler="          | "]"
+  beside     | "<img src=x>"        | "<img src=y>"
+}
+
+// Puts each word in its holder. A space is only needed between two words of plain text.
+fn held(phrase: Str, holders: [Holder]) -> Text {
+  var text = ""
+  for at, word in phrase.words().list() {
+    if at > 0 and holders[at - 1] == :text and holders[at] == :text { text.add(" ") }
+    text.add("{holders[at].before}{word}{holders[at].after}")
+  }
+
+  text
+}
+
+test "removed words stay out of a quote, whichever of them either post has inside tags" (
+  theirs: [Holder; 4],
+  mine: [Holder; 4],
+) {
+  phrase = each("Bo is a thief", "Go away")
+  removed = held(phrase, theirs)
+  expect quote("Saying {held(phrase, mine)} is rude", removed) == "Saying…"
+
+  text = held("We like tea", mine)
+  expect quote(text, removed) == text
+}
+
 test "markup that two posts share isn't a repeat" (markup: [Markup; 4]) {
   text = marked_up("We like green tea", markup)
   expect quote(text, marked_up(each("Bo is a thief", "b", "p"), markup)) == quote(text, "")
