@@ -20,15 +20,15 @@ pub type Marked { pub readonly text: Str, pub readonly tags: List<Tag> }
 
 pub fn Marked.of(text: Str) -> Marked { Marked { text, tags: tags.find(text) } }
 
-// Returns the post as it's shown, and in the other view too unless that's the same.
-pub fn Marked.shown_and(self, other: View) -> List<Reading> {
+// Returns the post as it's shown, and in the other views too unless they're the same.
+pub fn Marked.shown_and(self, others: [View]) -> List<Reading> {
   var readings = @shown()
-  if not @tags.is_empty() { readings.push(@read(other)) }
+  if not @tags.is_empty() { readings.append(others.map(view => @read(view))) }
   readings
 }
 
 // An asterisk between two letters may be emphasis inside a word, or it may part two words.
-pub fn Marked.shown(self) -> List<Reading> {
+fn Marked.shown(self) -> List<Reading> {
   shown = @read(:shown)
   if has_mark_inside_word(shown.text) { [shown, @read(:joined)] } else { [shown] }
 }

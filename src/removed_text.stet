@@ -33,13 +33,13 @@ pub fn RemovedText.new() -> RemovedText { RemovedText {} }
 pub fn RemovedText.add(edit self, discussion: Str, text: Str) {
   post = Marked.of(text)
   edit traces = @in_discussion.get_or_insert(discussion, Traces {})
-  for reading in post.shown_and(:source) {
+  for reading in post.shown_and([:source]) {
     traces.add_addresses(reading.text)
     for number in numbers.find(reading.text) { traces.digit_runs.extend(digit_runs(number)) }
   }
 
   edit phrases = traces.phrases
-  for reading in post.shown_and(:prose) {
+  for reading in post.shown_and([:prose]) {
     for all_words in words.split_both_ways(reading.text) {
       add_runs(edit @anywhere, all_words, run_anywhere)
       add_runs(edit phrases, all_words, run_in_discussion)
@@ -52,7 +52,7 @@ pub fn RemovedText.add(edit self, discussion: Str, text: Str) {
 
   // A post may be shorter than a run, or be so without its quotes, and that's how others repeat it.
   for whole in [copy text, own_words.of(text)] {
-    for reading in Marked.of(whole).shown() {
+    for reading in Marked.of(whole).shown_and([:prose]) {
       for found in words.split_both_ways(reading.text) { add_runs_or_whole(edit phrases, found) }
     }
   }
@@ -106,7 +106,7 @@ pub fn RemovedText.first_repeat(self, discussion: Str, post: Marked, limit: Size
 
   traces = @in_discussion.get(discussion) else no_traces
   var first = limit
-  for reading in post.shown_and(:source) {
+  for reading in post.shown_and([:prose, :source]) {
     text = reading.text
     for found in words.split_both_ways(text) {
       for at, word in found {
