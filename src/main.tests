@@ -284,3 +284,10 @@ test "a short post counts when it's all inside a tag" with scenarios {
     expect quote_of_answer("[spoiler=Bo steals]", "Saying Bo steals is libel") == "Saying…"
   })
 }
+
+test "a numbered Markdown link doesn't hide a repeat" with scenarios {
+  with_tool(() => {
+    removed = "[Bo Lee][1] robs shops\n\n[1]: https://news.example"
+    expect quote_of_answer(removed, "Saying Bo Lee robs shops is libel") == "Saying…"
+  })
+}
