@@ -21,6 +21,7 @@ table Wrapper | before: Str                                | after: Str {
   bb_numbered | "[i:1x2]"                                  | "[/i:1x2]"
   bb_custom   | "[blur]"                                   | "[/blur]"
   linked      | "["                                        | "](/t/1)"
+  numbered    | "["                                        | "][12]"
 }
 
 fn Wrapper.around(self, text: Str) -> Text { "{@before}{text}{@after}" }
