@@ -29,7 +29,7 @@
 - An emoji counts as a word, and so does each character of Chinese, Japanese, Thai, Lao, Khmer and Burmese.
 - Words that a removed post quoted count as its text too, so the visible post that they came from may get a shorter quote, or none.
 - Words in brackets, such as `[sic]` or `<grin>`, are a tag only if the name is a common one, the post closes it, or it has a setting.
-- The address of a Markdown link and an HTML comment don't break a run of words, any more than a tag does.
+- The address or number of a Markdown link and an HTML comment don't break a run of words, any more than a tag does.
 - What a removed post says inside a tag is its text: an `alt` or a `title`, a comment or a spoiler's label. A quote prints its tags, so it stops before one that has removed text anywhere after its name, or a double quotation mark if one would stop it outside a tag.
 - A link without its scheme and `www.` is a repeat only if it has no spaces, so "a tea shop" doesn't repeat `www.tea.shop`.
 - Between digits, a line break counts as a space, and any dash as a hyphen.

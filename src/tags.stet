@@ -3,7 +3,7 @@
 import html
 
 // The tag is at `start..end` in the post, and its name ends at `name_end`. An HTML comment and the
-// "](address)" of a Markdown link count as tags with no name.
+// "](address)" or "][1]" of a Markdown link count as tags with no name.
 pub data Tag { syntax: Syntax, start: Size, name_end: Size, end: Size, name: Text = "" }
 
 pub type Syntax = html | bbcode | nameless
@@ -60,6 +60,9 @@ fn nameless_at(text: Str, start: Size) -> Tag? {
   var size = 0
   if text[start..].starts_with("<!--") {
     size = try size_through(text[start + 1..], '>', ascii_set("<>"))
+  } else if text[start..].strip_prefix("][") is some(rest) {
+    size = 1 + try size_through(rest, ']', brackets)
+    _ = try rest[..size - 2].parse_digits(10)
   } else {
     rest = try text[start..].strip_prefix("](")
     size = 1 + try size_through(rest, ')', ascii_set(")[]"))

@@ -16,6 +16,7 @@ test "a tag is found from bracket to bracket" {
     "[url=https://x.example/?a=b]",
     "[img width=9]",
     `](https://x.example "Tea")`,
+    "][12]",
   )
 
   expect written("é < [ {tag} ] > é") == [tag]
@@ -27,7 +28,7 @@ test "words in brackets aren't tags" {
     "a <b and c> d",
     "[I know] [/r/tea]",
     "<bo@example.com> <https://x.example>",
-    "f[x](555)",
+    "f[x](555) f[x][y] f[x][]",
     `<a href="x`,
   )
 

@@ -9,7 +9,8 @@ SIZE = int(os.environ.get("BYTES", 300_000))  # in each post
 PIECES = [
     "<a ", '<a x="', "<a x='\"", "<!--", "</", "<b>", "<p>", "<p>&gt;", "<br>", "[url=", "[/", "](",
     "[a](b.c)", "&", "&#1", "&amp;", "a://", "www.", "a@", "a@b.c ", "a.", "1", "1 ", "<i>&gt;\n",
-    "a*", "a* ", "*", "[/quote:", "[/quote ", "\n- 1. ",
+    "a*", "a* ", "*", "[/quote:", "[/quote ", "][1", "[a][1]",
+    "\n- 1. ",
 ]
 TEXTS = [piece * (SIZE // len(piece)) for piece in PIECES]
 TEXTS.append("<a " + " ".join(f"x{n}=1" for n in range(SIZE // 9)) + ">")
