@@ -291,3 +291,10 @@ test "a numbered Markdown link doesn't hide a repeat" with scenarios {
     expect quote_of_answer(removed, "Saying Bo Lee robs shops is libel") == "Saying…"
   })
 }
+
+test "emphasis or slashes in a number don't hide a repeat of it" with scenarios {
+  answer = "Never dial {each("**555** **123** **4567**", "555/123/4567")} please"
+  with_tool(() => {
+    expect quote_of_answer("His number is 555 123 4567 so ring", answer) == "Never dial…"
+  })
+}
