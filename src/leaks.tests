@@ -301,7 +301,15 @@ table Joint          | written: Str {
   unbreakable_hyphen | "\u{2011}"
   tags               | "<b></b>"
   line_break         | "<br>"
+  slash              | "/"
+  escaped_hyphen     | `\-`
+  bold               | "**"
+  underscore         | "_"
+  struck             | "~~ ~~"
+  code               | "` `"
 }
+
+fn Joint.has_space(self) -> Bool { @written.has(' ') or self is :unbreakable | :line_break }
 
 data Digit { joint: Joint, spelling: Spelling }
 
@@ -318,12 +326,10 @@ fn grouped(digits: Str, grouping: [Digit]) -> Text {
 // Whether "123456789" begins with the likes of "123-456", and then a space or a tag sets that
 // apart.
 fn begins_with_two_threes(grouping: [Digit]) -> Bool {
-  if grouping[3].joint is not :hyphen | :dot | :unbreakable_hyphen { return false }
+  if grouping[3].joint is :nothing | :tags or grouping[3].joint.has_space() { return false }
   inner = [1, 2, 4, 5].map(at => grouping[at].joint)
   next = grouping[6]
-  if next.joint is :space | :opening | :closing | :wide | :unbreakable | :line_break {
-    return inner.all(joint => joint is :nothing | :tags)
-  }
+  if next.joint.has_space() { return inner.all(joint => joint is :nothing | :tags) }
 
   (next.joint == :tags or next.spelling == :split_by_tags)
     and inner.all(joint => joint == :nothing)
