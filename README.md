@@ -52,7 +52,7 @@ If that leaves no words, the note has just the author and the link.
 
 **Links and mail addresses** count wherever they stand in a removed post: in Markdown, HTML or BBCode, or right after a label. A link begins with a scheme and `://`, or with `www.`, and is the same link when it's repeated without those.
 
-**Numbers.** Digits with only spaces, hyphens, dots or round brackets between them are one number.
+**Numbers.** Digits with only spaces, hyphens, dots, slashes, round brackets or Markdown's marks between them are one number.
 
 **Markup** doesn't hide a repeat. In either post, HTML and BBCode tags don't count as words, Markdown's `*`, `~` and `` ` `` between two letters don't split a word, and a character reference counts as the character that it stands for, a quotation mark included.
 
@@ -62,7 +62,7 @@ If that leaves no words, the note has just the author and the link.
 - fewer than four words from a longer post, such as a name;
 - a link that the removed post gave with no scheme or `www.`, or just the host of a longer link;
 - a link or an address that's disguised, as in `scam dot example`, or that runs into the next word with nothing to show where it ends;
-- a number that's spelled out, or regrouped with other marks, such as commas, slashes or Markdown's asterisks.
+- a number that's spelled out, or regrouped with other marks, such as commas or colons.
 
 ## What's proved
 The proofs start from the posts that were read, and cover every run that isn't refused. They end at the text of discussions.json, and at the rows of the two CSV files. src/rules.stet states the main rules.

@@ -19,9 +19,10 @@ pub fn find(text: Str) -> List<Number> {
   found
 }
 
-// A space, a hyphen, a dot or a round bracket, in any of its forms.
+// A space, a hyphen, a dot, a slash or a round bracket, in any of its forms, or a mark of Markdown.
 fn joins_digits(c: Char) -> Bool {
-  c is '.' | '(' | ')' | '．' | '（' | '）' | '−'
+  c is '.' | '/' | '(' | ')' | '．' | '\u{ff0f}' | '（' | '）' | '−'
+    or c is '*' | '_' | '~' | '`' | '\\'
     or c.is_space()
     or unicode.category(c) is :space_separator | :dash_punctuation
     or unicode.is_default_ignorable(c)

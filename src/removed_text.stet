@@ -82,7 +82,7 @@ fn Traces.add_addresses(edit self, text: Str) {
   }
 }
 
-// So is something that's only like an address or a number, such as "@bo.lee" or "555/0199".
+// So is something that's only like an address or a number, such as "@bo.lee" or "555,0199".
 fn is_identifying(part: Str) -> Bool {
   (part.has('@') and part.trim_chars(".").has('.'))
     or part.contains("://")

@@ -80,7 +80,8 @@ test "a number is a repeat inside a tag too, but only in its own discussion" {
 
 test "a handle, or digits in other company, is a repeat as a whole" {
   expect repeat("Ask @bo.lee about it", "Not Bo Lee") == "Bo Lee"
-  expect repeat("Ring 555/0199 about it", "Not 555/0199") == "555/0199"
+  number = each("555/0199", "555,0199")
+  expect repeat("Ring {number} about it", "Not {number}") == number
 }
 
 test "so is a link whose scheme was cut off" {
