@@ -298,3 +298,10 @@ test "emphasis or slashes in a number don't hide a repeat of it" with scenarios 
     expect quote_of_answer("His number is 555 123 4567 so ring", answer) == "Never dial…"
   })
 }
+
+test "a link counts with no scheme, and when it's repeated without its query" with scenarios {
+  removed = "Buy it at {each("bit.ly/abc", "https://bit.ly/abc?ref=bo")} today"
+  with_tool(() => {
+    expect quote_of_answer(removed, "Avoid bit.ly/abc it is fake") == "Avoid…"
+  })
+}
