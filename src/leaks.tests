@@ -250,6 +250,13 @@ table Prefix | written: Str {
   both       | "http://WWW."
 }
 
+table Query | written: Str {
+  absent    | ""
+  tracked   | "?ref=bo"
+  slashed   | "/?ref=al"
+  anchored  | "#top"
+}
+
 data Placing { setting: Setting, spelling: Spelling }
 
 fn Placing.of(self, address: Str) -> Text {
@@ -262,13 +269,16 @@ fn Placing.of(self, address: Str) -> Text {
 
 test "a removed link stays out of a quote, wherever it stands in either post" (
   theirs: Placing,
-  their_prefix: Prefix,
+  their_prefix: Prefix?,
+  their_query: Query,
   mine: Placing,
   my_prefix: Prefix?,
+  my_query: Query,
 ) {
   link = each("scam.example", "scam.example/a", "my-scam.co.example/a/b?c=d")
-  removed = reworded("Buy it {theirs.of(their_prefix.written + link)} today")
-  repeated = mine.of((my_prefix?.written else "") + link)
+  original = theirs.of((their_prefix?.written else "") + link + their_query.written)
+  removed = reworded("Buy it {original} today")
+  repeated = mine.of((my_prefix?.written else "") + link + my_query.written)
   expect quote("Avoid {repeated} it is fake", removed) == "Avoid{mine.setting.kept()}…"
   expect quote("{my_prefix?.written else ""}{link} is fake", removed) is none
   for text in ["A scam example is here", "Try https://fair.example"] {
