@@ -32,6 +32,7 @@
 - The address or number of a Markdown link and an HTML comment don't break a run of words, any more than a tag does.
 - What a removed post says inside a tag is its text: an `alt` or a `title`, a comment or a spoiler's label. A quote prints its tags, so it stops before one that has removed text anywhere after its name, or a double quotation mark if one would stop it outside a tag.
 - A link without its scheme and `www.` is a repeat only if it has no spaces, so "a tea shop" doesn't repeat `www.tea.shop`.
+- A file's name such as `tea.png` counts as a link, unless it's in a path.
 - Between digits, a line break counts as a space, and any dash as a hyphen.
 - A piece of a removed post that has no spaces is a repeat by itself if it has five digits, or looks like a handle with a dot in it. So `123, 456` repeats `123-456`, and `Bo Lee` repeats `@bo.lee`.
 - A `<div>` is a paragraph too, and a block quote may also begin after `<br>`. It runs to the next `p` or `div` tag. One that begins a line outside a paragraph is Markdown's, and runs to the next blank line. A `>` that begins `<code>`, `<pre>`, `<li>` or a table's cell isn't a quote's mark.

@@ -50,7 +50,7 @@ A quote is up to 120 characters from the start of the post, spelled as they were
 
 If that leaves no words, the note has just the author and the link.
 
-**Links and mail addresses** count wherever they stand in a removed post: in Markdown, HTML or BBCode, or right after a label. A link begins with a scheme and `://`, or with `www.`, and is the same link when it's repeated without those.
+**Links and mail addresses** count wherever they stand in a removed post: in Markdown, HTML or BBCode, or right after a label. A link begins with a scheme and `://`, with `www.`, or with a word, a dot and two letters, as `bit.ly/abc` does. It's the same link whatever its scheme, `www.`, query and anchor.
 
 **Numbers.** Digits with only spaces, hyphens, dots, slashes, round brackets or Markdown's marks between them are one number.
 
@@ -60,7 +60,7 @@ If that leaves no words, the note has just the author and the link.
 - a paraphrase, a translation or a misspelling;
 - a copy of a post whose text the export lacks, if it's unmarked, or in quotation marks in another discussion;
 - fewer than four words from a longer post, such as a name;
-- a link that the removed post gave with no scheme or `www.`, or just the host of a longer link;
+- just the host of a link that had a path;
 - a link or an address that's disguised, as in `scam dot example`, or that runs into the next word with nothing to show where it ends;
 - a number that's spelled out, or regrouped with other marks, such as commas or colons.
 

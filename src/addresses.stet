@@ -8,11 +8,13 @@ pub data Address { start: Size, core: Size, end: Size }
 
 const scheme_bytes = ascii_set_where(c => c.is_letter() or c.is_digit())
 const name_marks = ascii_set("._+-%\\")
+const label_marks = ascii_set("_-\\")
 const host_marks = ascii_set(".-\\")
 
 // A link may have others, but in a post they're likelier to end it. To end it too soon is safe.
 const link_marks = ascii_set(".-_/\\:?#&=%+~@$")
 
+// Returns the links that begin with a scheme or "www.".
 pub fn links(text: Str) -> List<Address> {
   lower = text.lower_ascii()
   var prefixes = List<(Size, Size)>()
@@ -38,6 +40,46 @@ pub fn links(text: Str) -> List<Address> {
   })
 }
 
+// Returns the other links, such as "bit.ly/abc". As in a mail address, the core begins at the last
+// word before the first dot.
+pub fn bare_links(text: Str) -> List<Address> {
+  var found = List<Address>(), from = 0
+  for link in links(text) {
+    found.append(bare_links_in(text[..link.start], from))
+    from = link.end
+  }
+
+  found + bare_links_in(text, from)
+}
+
+// Looks in `text[start..]`, which has no link of the other kind.
+fn bare_links_in(text: Str, start: Size) -> List<Address> {
+  var found = List<Address>(), from = start
+  for distance in text[start..].bytes.find_all_bytes(".") {
+    dot = start + distance
+    if dot < from or not begins_with_two_letters(text[dot + 1..]) { continue }
+    (before, name) = unicode.split_suffix_where(text[..dot], c => is_part(c, label_marks))
+    last = words.split(name).last() else continue
+    from = dot + size_of_run(text[dot..], link_marks)
+
+    // A part of a mail address isn't a link, and nor is a file's name in a path.
+    is_in_mail =
+      before.ends_with("@") or text.get(dot + size_of_run(text[dot..], name_marks)) == '@'
+    is_in_path = before.ends_with("/") and not before.ends_with("//")
+    if not is_in_mail and not is_in_path {
+      found.push(Address { start: before.size, core: before.size + last.start, end: from })
+    }
+  }
+
+  found
+}
+
+// A host's last part does, but that of "e.g." or "3.5mm" doesn't.
+fn begins_with_two_letters(text: Str) -> Bool {
+  unicode.split_prefix_where(text, c => unicode.is_letter(c) and words.is_in_word(c)).0.char_count()
+    >= 2
+}
+
 pub fn mail(text: Str) -> List<Address> {
   var found = List<Address>()
   for at in text.bytes.find_all_bytes("@") {
@@ -53,8 +95,9 @@ pub fn mail(text: Str) -> List<Address> {
 
 // Returns the start of the address that `at` is in, or else `at`.
 pub fn start_around(text: Str, at: Size) -> Size {
-  (links(text) + mail(text)).first_where(address => address.start <= at < address.end)?.start
-    else at
+  (links(text) + bare_links(text) + mail(text)).first_where(
+    address => address.start <= at < address.end
+  )?.start else at
 }
 
 // Returns the size of the address that `text` begins with. A sentence may go on with no space,

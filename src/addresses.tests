@@ -4,6 +4,7 @@ fn written(text: Str, found: [Address]) -> Text {
 }
 
 fn links_in(text: Str) -> Text { written(text, links(text)) }
+fn bare_in(text: Str) -> Text { written(text, bare_links(text)) }
 fn mail_in(text: Str) -> Text { written(text, mail(text)) }
 
 test links_in {
@@ -20,6 +21,14 @@ test "a link goes on through the marks that its path and query may have" {
   }
 }
 
+test bare_in {
+  "see:my-shop.co.example/a.html?b,then" => "my-|shop.co.example/a.html?b"
+  "看t.me好 //café.example"              => "|t.me |café.example"
+  "a.example www.b.example c.example"    => "|a.example |c.example"
+  "bo.lee+x@mail.example.com @bo.lee"    => ""
+  "/img/my_cat.min.gif e.g. 3.5mm ...so" => ""
+}
+
 test mail_in {
   "mailto:bo.lee@example.com?subject=Hi" => "bo.|lee@example.com"
   "josé@a.example,al@b.example--no"      => "|josé@a.example |al@b.example-"
@@ -27,7 +36,7 @@ test mail_in {
 }
 
 test "any text has its addresses inside it" (text: Text) {
-  for address in links(text) + mail(text) {
+  for address in links(text) + bare_links(text) + mail(text) {
     expect address.start <= address.core <= address.end <= text.size
   }
 }

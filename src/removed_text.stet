@@ -70,16 +70,27 @@ pub fn RemovedText.lacks_text(self, discussion: Str) -> Bool {
 // A link or a mail address is often why a post was removed, however short it is.
 fn Traces.add_addresses(edit self, text: Str) {
   for link in addresses.links(text) {
-    core = words.split(text[link.core..link.end])
-    if core.is_empty() { continue }
-    @link_cores.add(key_of(core))
+    if words.split(text[link.core..link.end]).is_empty() { continue }
+    @add_link_core(text[link.core..link.end])
     add_runs_or_whole(edit @phrases, words.split(text[link.start..link.end]))
+  }
+
+  // With no scheme, a short link's words are no repeat unless they're written as a link.
+  for link in addresses.bare_links(text) {
+    @add_link_core(text[link.core..link.end])
+    add_runs(edit @phrases, words.split(text[link.start..link.end]), run_in_discussion)
   }
 
   for address in addresses.mail(text) {
     @mail_cores.add(key_of(words.split(text[address.core..address.end])))
     add_runs_or_whole(edit @phrases, words.split(text[address.start..address.end]))
   }
+}
+
+// A link is the same one with another query or anchor, or with none.
+fn Traces.add_link_core(edit self, core: Str) {
+  page = words.split(core.cut_in(ascii_set("?#")).0)
+  if not page.is_empty() { @link_cores.add(key_of(page.first_items(run_in_discussion))) }
 }
 
 // So is something that's only like an address or a number, such as "@bo.lee" or "555,0199".

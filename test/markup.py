@@ -10,7 +10,7 @@ PIECES = [
     "<a ", '<a x="', "<a x='\"", "<!--", "</", "<b>", "<p>", "<p>&gt;", "<br>", "[url=", "[/", "](",
     "[a](b.c)", "&", "&#1", "&amp;", "a://", "www.", "a@", "a@b.c ", "a.", "1", "1 ", "<i>&gt;\n",
     "a*", "a* ", "*", "[/quote:", "[/quote ", "][1", "[a][1]",
-    "\n- 1. ",
+    "a.bc ", "a.bc@", "/a.bc", "-.ab", "a.bc www.", "\n- 1. ",
 ]
 TEXTS = [piece * (SIZE // len(piece)) for piece in PIECES]
 TEXTS.append("<a " + " ".join(f"x{n}=1" for n in range(SIZE // 9)) + ">")
