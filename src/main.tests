@@ -305,3 +305,12 @@ test "a link counts with no scheme, and when it's repeated without its query" wi
     expect quote_of_answer(removed, "Avoid bit.ly/abc it is fake") == "Avoid…"
   })
 }
+
+test "a block quote in HTML isn't quoted if it's emphasized or follows a list" with scenarios {
+  (answer, quote) = each(
+    ("<p>*&gt; Bo lives at the old mill*</p>Delete that", "Delete that"),
+    ("<ul>No</ul>&gt; Bo lives at the old mill<p>Delete that", "<ul>No</ul> … <p>Delete that"),
+  )
+
+  with_tool(() => { expect quote_of_answer(none, answer) == quote })
+}
