@@ -95,3 +95,34 @@ test "nothing that an author types is taken for the place of a quote" {
   expect of("…\nMine\n…") == "… Mine …"
   expect of("Mine\r\u{c}\rand\u{c}mine") == "Mine and mine"
 }
+
+// Where a line begins for a reader, and what then ends a block quote.
+table Block | before: Str              | after: Str {
+  line      | "Mine\n"                 | "\n\n"
+  italic    | "Mine\n<i>"              | "</i>\n\n"
+  paragraph | "Mine<p>"                | "</p>"
+  broken    | "<p>Mine<br>"            | "</p>"
+  rule      | "Mine<hr>"               | "<p>"
+  heading   | "Mine<h2>"               | "</h2><p>"
+  headed    | "<h2>Mine</h2>"          | "<p>"
+  listed    | "<ul><li>Mine</li></ul>" | "<p>"
+  coded     | "<pre>Mine</pre>"        | "<div>"
+  centered  | "Mine[center]"           | "[/center]<p>"
+}
+
+const leads: [Str] = ["", " ", "*", "**", "_", "- ", "1. ", "&nbsp;", "<b>", "<b>*", "* <b>2) "]
+const marks: [Str] = [">", "&gt;", "&#62;", `\>`, "＞"]
+
+test "any mark begins a block quote, after any lead and wherever a line begins" {
+  for block in Block.all {
+    for lead in leads {
+      for mark in marks {
+        own = of("{block.before}{lead}{mark} theirs{block.after}and mine")
+        expect own.contains("Mine") and own.ends_with("and mine") and not own.contains("theirs")
+
+        sign = "{block.before}{lead}5 {mark} 3{block.after}and mine"
+        expect of(sign) == unicode.words(sign).join(" ")
+      }
+    }
+  }
+}
