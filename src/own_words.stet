@@ -39,14 +39,27 @@ pub fn of(text: Str) -> Text {
   kept
 }
 
-// A quote may be an item of a list. Other digits and signs before a > make it a sign too, as in
-// "100 > 99" and "->".
-fn starts_quote(line: Str) -> Bool {
+// Returns whether a reader would see a quote's mark at the start of this line or paragraph. The
+// mark may be escaped.
+fn starts_quote(text: Str) -> Bool {
+  if not text.has('>') and not text.has('&') and not text.contains("＞") { return false }
+  post = Marked.of(text)
+  shown = post.read(:shown)
+  rest = after_lead(shown.text).trim_prefix("\\")
+  if not rest.starts_with(">") and not rest.starts_with("＞") { return false }
+
+  // In code it's a prompt, and a tag that breaks the line begins another.
+  mark = shown.origin(shown.text.size - rest.size)
+  not post.tags.any(tag => tag.start < mark and (tag.separates_words() or tag.name == "code"))
+}
+
+// A quote may be emphasized, or an item of a list. Other digits and signs before a > make it a sign
+// too, as in "100 > 99" and "->".
+fn after_lead(line: Str) -> Str {
   var rest = line
   loop {
-    // An asterisk is a bullet or emphasis.
-    rest = unicode.split_prefix_where(rest, c => c == '*' or is_blank(c)).1
-    rest = after_list_marker(rest) else return begins_with_mark(rest.trim_prefix("\\"))
+    rest = unicode.split_prefix_where(rest, c => c is '*' | '_' or is_blank(c)).1
+    rest = after_list_marker(rest) else return rest
   }
 }
 
@@ -63,24 +76,14 @@ fn after_list_marker(line: Str) -> Str? {
 
 fn is_blank(c: Char) -> Bool { c.is_space() or unicode.is_default_ignorable(c) }
 
-// The mark may be escaped or emphasized. In code or a table's cell it's a prompt or a sign.
-fn begins_with_mark(text: Str) -> Bool {
-  if not text.has('>') and not text.has('&') { return false }
-  post = Marked.of(text)
-  shown = post.read(:shown)
-  (before, some(_)) = shown.text.cut('>') else return false
-  mark = shown.origin(before.size)
-  before.chars.all(is_blank)
-    and not post.tags.any(tag => tag.start < mark and (tag.separates_words() or tag.name == "code"))
-}
-
 // Replaces each paragraph of HTML that begins with the mark with a gap. A quote may also begin
-// after a <br>, and runs on to the end of its paragraph.
+// after any other tag that breaks the line, and runs on to the end of its paragraph.
 fn without_quoted_paragraphs(text: Str) -> Text {
-  breaks = tags.find(text).filter(tag => tag.name is "p" | "div" | "br")
+  breaks = tags.find(text).filter(tag => tag.separates_words())
   var kept = "", kept_from = 0, is_quoting = false
   for at, tag in breaks {
-    if is_quoting and tag.name == "br" { continue }
+    is_paragraph = tag.name is "p" | "div"
+    if is_quoting and not is_paragraph { continue }
     is_closing = text[tag.start + 1] == '/'
     edge = if is_closing { tag.end } else { tag.start }
     if is_quoting {
@@ -90,9 +93,11 @@ fn without_quoted_paragraphs(text: Str) -> Text {
 
     // Unless this opens a paragraph, a mark on a later line is Markdown's.
     var rest = text[tag.end..(breaks.get(at + 1)?.start else text.size)]
-    if is_closing or tag.name == "br" { rest = rest.cut_in(line_ends).0 }
+    if is_closing or not is_paragraph { rest = rest.cut_in(line_ends).0 }
 
-    is_quoting = begins_with_mark(rest)
+    // In code, an item or a table's cell, the mark is a prompt or a sign.
+    is_sign = not is_closing and tag.name is "pre" | "li" | "*" | "td" | "th"
+    is_quoting = not is_sign and starts_quote(rest)
     if is_quoting {
       kept.add(text[kept_from..edge])
       kept_from = edge
