@@ -314,3 +314,10 @@ test "a block quote in HTML isn't quoted if it's emphasized or follows a list" w
 
   with_tool(() => { expect quote_of_answer(none, answer) == quote })
 }
+
+test "a quote in <QUOTE> tags isn't quoted" with scenarios {
+  with_tool(() => {
+    expect quote_of_answer(none, "<QUOTE>Bo lives at the old mill</QUOTE>Delete that")
+      == "Delete that"
+  })
+}
