@@ -41,6 +41,16 @@ test "a quote's tags count however they're spelled, together or alone" {
   expect of("theirs{closing} Mine") == "Mine"
 }
 
+test "either name makes a quote in either kind of bracket" {
+  name = each("quote", "QUOTE", "blockquote")
+  (left, right) = each(("[", "]"), ("<", ">"))
+  opening = "{left}{name}{each("", " author=Bo", "=Bo")}{right}"
+  closing = "{left}/{name}{right}"
+  expect of("Mine {opening}theirs{closing} and mine") == "Mine … and mine"
+  expect of("Mine {opening}theirs") == "Mine"
+  expect of("theirs{closing} Mine") == "Mine"
+}
+
 test "what only begins like a closing tag doesn't end a quote" {
   almost = each("[/quoted]", "[/quote me]", "[/quote", "</blockquotes>", "</blockquote]")
   expect of("[quote]theirs{almost} still theirs[/quote]Mine") == "Mine"
