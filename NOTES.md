@@ -37,6 +37,6 @@
 - A piece of a removed post that has no spaces is a repeat by itself if it has five digits, or looks like a handle with a dot in it. So `123, 456` repeats `123-456`, and `Bo Lee` repeats `@bo.lee`.
 - A `<div>` is a paragraph too, and a block quote may also begin after `<br>` or another tag that breaks the line. It runs to the next `p` or `div` tag. One that begins a line outside a paragraph is Markdown's, and runs to the next blank line. A `>` that begins `<code>`, `<pre>`, `<li>` or a table's cell isn't a quote's mark.
 - A `>` after a list's bullet or number, asterisks, underscores or invisible characters still begins a block quote, and so do `\>` and `＞`. After anything else it's a sign, as in `100 > 99` and `->`.
-- A quote in tags that lacks one of them reaches that end of the post. No such tag ends a block quote that began with `>`.
+- A quote's tags are named `quote` or `blockquote`, in either kind of bracket. A quote in tags that lacks one of them reaches that end of the post. No such tag ends a block quote that began with `>`.
 - Ids are percent-encoded in links. A `--link` pattern that would give two posts the same address is refused.
 - The CSV files are for programs, so their cells aren't guarded against a spreadsheet's formulas.

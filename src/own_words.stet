@@ -133,16 +133,17 @@ fn without_quote_tags(text: Str) -> Text {
   kept
 }
 
+// `lower` begins with a bracket of either kind, here and in `size_of_closing_tag`.
 fn begins_with_opening_tag(lower: Str) -> Bool {
-  rest = lower.strip_prefix("[quote") else return lower.starts_with("<blockquote")
-  rest.get(0) is some(next) and (next is ']' | '=' | ':' or next.is_space())
+  rest = lower[1..].strip_prefix("quote") else return lower[1..].starts_with("blockquote")
+  rest.get(0) is some(next) and (next is ']' | '>' | '=' | ':' or next.is_space())
 }
 
 const suffix_bytes = ascii_set_where(c => c.is_letter() or c.is_digit() or c == ':')
 
 // The name may have a suffix, as in phpBB's [/quote:1x2y], and space before the bracket.
 fn size_of_closing_tag(lower: Str) -> Size? {
-  var rest = try (lower.strip_prefix("[/quote") else lower.strip_prefix("</blockquote"))
+  var rest = try (lower[1..].strip_prefix("/quote") else lower[1..].strip_prefix("/blockquote"))
   if rest.starts_with(":") { rest = rest.trim_start_chars(suffix_bytes) }
   after = try rest.trim_start().strip_prefix(if lower[0] == '[' { "]" } else { ">" })
   lower.size - after.size
