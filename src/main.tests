@@ -321,3 +321,9 @@ test "a quote in <QUOTE> tags isn't quoted" with scenarios {
       == "Delete that"
   })
 }
+
+test "a letter with thousands of accents isn't copied into each note" with scenarios {
+  with_tool(() => {
+    expect quote_of_answer("Spam", "Look a" + "\u{301}".repeat(5000)).size == "Look…".size
+  })
+}
