@@ -34,6 +34,9 @@ pub fn of(text: Str, discussion: Str, removed: RemovedText, answers_removed_post
     is_cut_from(quote, written, min(min(room, repeat), quotation))
   }
 
+  // However large a post's characters are, its quote is small, since each answer may get a copy.
+  claim if result is some(quote) { quote.size <= 5000 }
+
   // A short post that has neither is quoted whole.
   claim if repeat == written.size and quotation == written.size and words.split(written).size > 0 {
     result == written
