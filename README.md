@@ -41,7 +41,7 @@ Any other field is refused, and so are parents that go round in a circle.
     > In reply to [a removed post](/d/tea#post-6)
 
 ## Quotes
-A quote is up to 120 characters from the start of the post, spelled as they were, without its Markdown, BBCode or HTML block quotes. A paragraph of HTML that begins with `>` or `&gt;` is a block quote. Whatever their case, accents and punctuation, a quote stops before:
+A quote is up to 120 characters, and 4,800 bytes, from the start of the post, spelled as they were, without its Markdown, BBCode or HTML block quotes. A paragraph of HTML that begins with `>` or `&gt;` is a block quote. Whatever their case, accents and punctuation, a quote stops before:
 - four words in a row from a removed post in the same discussion, or all of a shorter one;
 - a link or a mail address from such a post;
 - a number that shares five digits in a row with one in such a post, however either is grouped;
@@ -72,7 +72,7 @@ The proofs start from the posts that were read, and cover every run that isn't r
 - An answer that becomes a comment has a note, and its body has the link to the post that it answered.
 - Any other visible answer has a note too, unless it answered its comment or the post right above it.
 - A note is about the post that was answered, and has that post's link and author. If that post was removed, the note has no author and no quote. A note's Markdown has nothing else but fixed words, and in the name and the quote each of ``\ ` * _ ~ [ ] < > & | $ @`` gets a backslash.
-- A quote is the beginning of the own words of the post that its note names, with an ellipsis if it's cut. It ends within 120 characters, and before the first repeat of removed text that was found. Where a quotation mark stops it, it ends before the first one that was found. **Finding a post's own words, its repeats and its quotation marks is only tested.**
+- A quote is the beginning of the own words of the post that its note names, with an ellipsis if it's cut. It ends within 120 characters and 4,800 bytes, and before the first repeat of removed text that was found. Where a quotation mark stops it, it ends before the first one that was found. **Finding a post's own words, its repeats and its quotation marks is only tested.**
 - A post whose own words fit, and in which no repeat and no such quotation mark was found, is quoted whole, unless it has no words.
 - Every post has a row of links.csv, with its old link. The row has its new link just if the post is in discussions.json.
 - Every answer is still a direct reply to its parent, or has a row of lost_parents.csv that names that parent.

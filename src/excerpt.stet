@@ -7,6 +7,9 @@ import ./words
 
 const max_characters = 120
 
+// A character may have any number of accents, but the longest emoji takes only 35 bytes.
+const max_bytes = 40 * max_characters
+
 const quotation_marks =
   "\"“”„\u{201f}⹂«»\u{ff02}\u{275d}\u{275e}「」『』｢｣﹁﹂﹃﹄\u{301d}\u{301e}\u{301f}"
 
@@ -23,7 +26,7 @@ spec fn is_cut_from(quote: [u8], own: [u8], stop: Int) -> Bool {
 // It's none if that leaves no words.
 pub fn of(text: Str, discussion: Str, removed: RemovedText, answers_removed_post: Bool) -> Text? {
   spec written = own_words.of(text)
-  spec room = unicode.first_graphemes(written, 120).size
+  spec room = unicode.first_graphemes(written.first_bytes(4800), 120).size
   spec repeat = removed.first_repeat(discussion, Marked.of(written), room)
   spec is_wary = answers_removed_post or removed.lacks_text(discussion)
   spec quotation = if is_wary { first_quotation(Marked.of(written)) } else { written.size }
@@ -44,7 +47,7 @@ pub fn of(text: Str, discussion: Str, removed: RemovedText, answers_removed_post
 
   own = own_words.of(text)
   post = Marked.of(own)
-  limit = unicode.first_graphemes(own, max_characters).size
+  limit = unicode.first_graphemes(own.first_bytes(max_bytes), max_characters).size
   var stop = removed.first_repeat(discussion, post, limit)
 
   // A quotation may be too short to recognize, or from a post whose text the export doesn't have.

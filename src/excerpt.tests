@@ -18,6 +18,9 @@ test "a long post is cut between words, within 120 characters" {
   expect quote("ok " + "茶".repeat(200)) == "ok " + "茶".repeat(117) + "…"
   expect quote("👩‍👩‍👧".repeat(121)) == "👩‍👩‍👧".repeat(120) + "…"
   expect quote("x".repeat(121)) is none
+
+  longest_emoji = "👩🏻\u{200d}❤\u{fe0f}\u{200d}💋\u{200d}👨🏿"
+  expect quote(longest_emoji.repeat(120)) == longest_emoji.repeat(120)
 }
 
 test "a quote stops before removed text" {
