@@ -44,6 +44,13 @@ test "posts are grouped by discussion, and an id may be a number" {
   ]
 }
 
+test "an id may be a whole number of any size, but no other number" {
+  line = `{"discussion":"d","id":ID,"state":"deleted"}`
+  id = each("9223372036854775808", "-9223372036854775809", "9".repeat(40))
+  expect read_lines([line.replace("ID", id)]).discussions["d"][0].id == id
+  expect refusal(line.replace("ID", each("1.5", "1e30", "{id}.0"))) == "id: must be a string"
+}
+
 test "an id can't be used twice, even in another discussion" {
   expect read_lines([
     `{"discussion":"tea","id":1,"state":"deleted"}`,
