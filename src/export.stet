@@ -105,6 +105,12 @@ pub fn Export.add_missing_parents(edit self) {
 
 fn read_id(field: json.Node) -> Text {
   if field.as_int() is some(number) { return "{number}" }
+
+  // A whole number may be too large for an Int.
+  if field.value() is :number(written) and written.trim_prefix("-").bytes.all(c => c.is_digit()) {
+    return written
+  }
+
   id = field.text(min: 1)
 
   // A browser would read these as steps in a link's path, however they were encoded.
