@@ -70,7 +70,7 @@ The proofs start from the posts that were read, and cover every run that isn't r
 - discussions.json has each discussion. That has every visible post exactly once, below the post that it answered, and no post from anywhere else.
 - A visible post keeps its id, author, votes and time. Its body is exactly its text, or its note, a blank line and its text. A placeholder has only its id, its state and `[removed]`.
 - An answer that becomes a comment has a note, and its body has the link to the post that it answered.
-- Any other visible answer has a note too, unless it answered its comment or the post right above it.
+- Any other visible answer has a note too, unless it answered the post right above it, or both answered their comment.
 - A note is about the post that was answered, and has that post's link and author. If that post was removed, the note has no author and no quote. A note's Markdown has nothing else but fixed words, and in the name and the quote each of ``\ ` * _ ~ [ ] < > & | $ @`` gets a backslash.
 - A quote is the beginning of the own words of the post that its note names, with an ellipsis if it's cut. It ends within 120 characters and 4,800 bytes, and before the first repeat of removed text that was found. Where a quotation mark stops it, it ends before the first one that was found. **Finding a post's own words, its repeats and its quotation marks is only tested.**
 - A post whose own words fit, and in which no repeat and no such quotation mark was found, is quoted whole, unless it has no words.

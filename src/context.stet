@@ -49,15 +49,15 @@ pub fn contexts(
 ) -> List<Context?> {
   claim result.size == places.size
 
-  // A promoted branch has a note, and so does a visible reply unless it answers its comment or the
-  // post right above it.
+  // A promoted branch has a note, and so does a visible reply unless it answers the post right
+  // above it, or both answer their comment.
   claim every at, place in places {
     if tree.nodes[place.node].parent is some(parent) {
       if place.comment == place.node {
         result[at] is some(note) and note.relation == :branched_from
       } else if tree.nodes[place.node].post.is_visible()
-          and parent != place.comment
-          and parent != places[at - 1].node {
+          and parent != places[at - 1].node
+          and (parent != place.comment or tree.nodes[places[at - 1].node].parent != parent) {
         result[at] is some(note) and note.relation == :in_reply_to
       }
     }

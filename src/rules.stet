@@ -46,14 +46,17 @@ pub spec fn links_back(rows: [Row], posts: [Post], discussion: Str, pattern: Str
   }
 }
 
-// A visible answer has a note, unless it answered its comment or the post right above it.
+// A visible answer has a note, unless it answered the post right above it, or both answered their
+// comment.
 pub spec fn notes_separations(rows: [Row], posts: [Post]) -> Bool {
   every at, row in rows {
     every post in posts {
       if post.id == row.entry.id and post.is_visible() and post.parent is some(parent) {
         row.entry.context is not none
-          or row.under == parent
           or (at > 0 and rows[at - 1].entry.id == parent)
+          or (at > 0
+            and row.under == parent
+            and any above in posts { above.id == rows[at - 1].entry.id and above.parent == parent })
       }
     }
   }
