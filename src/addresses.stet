@@ -76,8 +76,8 @@ fn bare_links_in(text: Str, start: Size) -> List<Address> {
 
 // A host's last part does, but that of "e.g." or "3.5mm" doesn't.
 fn begins_with_two_letters(text: Str) -> Bool {
-  unicode.split_prefix_where(text, c => unicode.is_letter(c) and words.is_in_word(c)).0.char_count()
-    >= 2
+  (letters, _) = unicode.split_prefix_where(text, c => unicode.is_letter(c) and words.is_in_word(c))
+  letters.char_count() >= 2
 }
 
 pub fn mail(text: Str) -> List<Address> {
@@ -95,9 +95,8 @@ pub fn mail(text: Str) -> List<Address> {
 
 // Returns the start of the address that `at` is in, or else `at`.
 pub fn start_around(text: Str, at: Size) -> Size {
-  (links(text) + bare_links(text) + mail(text)).first_where(
-    address => address.start <= at < address.end
-  )?.start else at
+  all = links(text) + bare_links(text) + mail(text)
+  all.first_where(address => address.start <= at < address.end)?.start else at
 }
 
 // Returns the size of the address that `text` begins with. A sentence may go on with no space,

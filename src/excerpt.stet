@@ -10,7 +10,7 @@ const max_characters = 120
 // A character may have any number of accents, but the longest emoji takes only 35 bytes.
 const max_bytes = 40 * max_characters
 
-const quotation_marks =
+const double_marks =
   "\"“”„\u{201f}⹂«»\u{ff02}\u{275d}\u{275e}「」『』｢｣﹁﹂﹃﹄\u{301d}\u{301e}\u{301f}"
 
 const single_marks = "'‘’‚‛‹›＇❛❜"
@@ -74,7 +74,7 @@ pub fn of(text: Str, discussion: Str, removed: RemovedText, answers_removed_post
 fn first_quotation(post: Marked) -> Size {
   var first = post.tags.first_where(tag => tag.name == "q")?.start else post.text.size
   source = post.read(:source)
-  for mark in quotation_marks.chars {
+  for mark in double_marks.chars {
     if source.text.find_bytes("{mark}") is some(at) { first = min(first, source.origin(at)) }
   }
 

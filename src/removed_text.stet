@@ -70,8 +70,9 @@ pub fn RemovedText.lacks_text(self, discussion: Str) -> Bool {
 // A link or a mail address is often why a post was removed, however short it is.
 fn Traces.add_addresses(edit self, text: Str) {
   for link in addresses.links(text) {
-    if words.split(text[link.core..link.end]).is_empty() { continue }
-    @add_link_core(text[link.core..link.end])
+    core = text[link.core..link.end]
+    if words.split(core).is_empty() { continue }
+    @add_link_core(core)
     add_runs_or_whole(edit @phrases, words.split(text[link.start..link.end]))
   }
 
