@@ -1,6 +1,13 @@
 # Notes
 
 ## Open questions
+- **How strict is "never resurfaces"?** A visible post may repeat a removed one in a way that can't be recognized, and README.md lists those ways. We quote it anyway, since its words are public already. The safer choice is to give no quote of an answer to a removed post, and the only sure one is to give none in a discussion that has a removed post. Notes would keep their author and link.
+- **Does a link, a mail address or a number count outside its own discussion?** We say no, since one removed post could otherwise cut every mention of a popular link or a date. So a hidden phone number can be quoted from a visible post in another discussion.
+- **Should a quote of HTML or BBCode show its tags?** It does, as typed, so a reader sees `<p>Hello</p>`, or only `<a…` if the post begins with a long tag. It also shows what a spoiler or an HTML comment hid. The other choice is to quote the text as it was shown, which needs the export to say what its posts are written in.
+- **Should a reader be able to tell a chain from a flat thread?** A reply right below its parent has no note, and nor has one among the direct replies to a comment, so the two look the same. Only lost_parents.csv tells them apart. The other choice is a note on every reply to a reply.
+- **Is a large side conversation promoted if it's many short answers to a removed post?** We say no, since a placeholder has no link back. The other choice is to give it one.
+- **Is a parent of `0` no parent?** We say it's an id like any other. If an export marks its top-level posts that way, they become replies to one placeholder, or the export is refused if it has several discussions.
+- **Will the CSV files be opened in a spreadsheet?** We assume that they're for programs, so an id or an old link that begins with `=` is written as it is, and a spreadsheet would run it.
 - **Is a name of only invisible characters blank?** We say yes, and refuse the export at that line, since a link back to that author's post would have nothing to click. The other choice is to accept it and give the link some fixed words.
 - **Is the host of a removed link a repeat of it?** We say no. If `https://scam.example/buy` was removed, `scam.example` alone may be quoted, since otherwise one removed link to a large site would cut every mention of that site.
 - **Is a post quoted as before if it shares only tags with a removed one?** Tags don't count as words, so we don't stop its quote at them, though that makes some quotes longer than they were.
@@ -20,7 +27,7 @@
 - Two posts with the same votes and time keep the order of the export. A post with no time comes after those that have one.
 - A time is written in UTC, whatever its offset in the export.
 - A visible post's author can't be blank or have only invisible characters, and an id can't be empty, `.` or `..`. The ids `7` and `"7"` are the same.
-- Blank lines in the export are skipped.
+- Blank lines in the export are skipped. Half of a surrogate pair in a string becomes `U+FFFD`.
 - A placeholder never gets a note. Its `state` tells the importer whether it was `deleted`, `hidden` or `missing`, but its body doesn't.
 - Where a block quote is left out of the middle of a quote, or a quote is cut short, it has an ellipsis.
 - A single quotation mark right after a letter or a digit is an apostrophe. Anywhere else it begins a quotation, even in `'90s`.
@@ -39,4 +46,4 @@
 - A `>` after a list's bullet or number, asterisks, underscores or invisible characters still begins a block quote, and so do `\>` and `＞`. After anything else it's a sign, as in `100 > 99` and `->`.
 - A quote's tags are named `quote` or `blockquote`, in either kind of bracket. A quote in tags that lacks one of them reaches that end of the post. No such tag ends a block quote that began with `>`.
 - Ids are percent-encoded in links. A `--link` pattern that would give two posts the same address is refused.
-- The CSV files are for programs, so their cells aren't guarded against a spreadsheet's formulas.
+- The output folder can't be `.` or a symbolic link, and the folder that it's in has to exist.

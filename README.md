@@ -6,7 +6,7 @@
     tmp/shallow examples/tea.jsonl tmp/tea
     tmp/shallow examples/tea.jsonl tmp/tea2 --promote-at 3 --link 'https://new.example/{discussion}#c{post}'
 
-It prints a summary, and exits with 0. It exits with 1 for a mistake in the export, 2 for a bad option or an export that can't be read, and 3 if the output can't be written. The output folder has to be new or empty, and it appears whole or not at all. A million posts (370 MB) take about 10 seconds and 2.2 GB of memory.
+It prints a summary, and exits with 0. It exits with 1 for a mistake in the export, 2 for a bad option or an export that can't be read, and 3 if the output can't be written. If only the summary can't be printed, it exits with 101 or 141, and the output is complete. The output folder has to be new or empty, and it appears whole or not at all. A million posts (360 MB) take about 20 seconds and 2.2 GB of memory.
 
 ## The export
 It has one post on each line, as JSON, in any order. Name it `-` to read standard input.
@@ -31,7 +31,7 @@ Any other field is refused, and so are parents that go round in a circle.
 ## How posts are moved
 **Order.** The answers to a post, and the top-level posts, go by most votes and then oldest first, with removed posts last. Each is followed by its whole branch.
 
-**Promotion.** Below each post, the answer whose branch has the most visible posts carries the conversation on, and a tie goes to the first. Each other answer starts a side conversation. One with at least five visible posts (`--promote-at`) becomes a comment, after the comment that it was taken from. If it starts with a removed post, that post's main answer is promoted instead.
+**Promotion.** Below each post, the answer whose branch has the most visible posts carries the conversation on, and a tie goes to the first. Each other answer starts a side conversation. One with at least five visible posts (`--promote-at`) becomes a comment, after the comment that it was taken from. If it starts with a removed post, that post's main answer is promoted instead, provided that its own branch is that large.
 
 **Removed posts.** A deleted or hidden post becomes the placeholder `[removed]` if a visible post is somewhere below it, and is omitted otherwise. A parent that isn't in the export becomes a top-level placeholder.
 
@@ -54,14 +54,16 @@ If that leaves no words, the note has just the author and the link.
 
 **Numbers.** Digits with only spaces, hyphens, dots, slashes, round brackets or Markdown's marks between them are one number.
 
-**Markup** doesn't hide a repeat. In either post, HTML and BBCode tags don't count as words, Markdown's `*`, `~` and `` ` `` between two letters don't split a word, and a character reference counts as the character that it stands for, a quotation mark included.
+**Markup** doesn't hide a repeat. In either post, HTML and BBCode tags don't count as words, Markdown's marks between two letters don't split a word, and a character reference counts as the character that it stands for, a quotation mark included.
 
 **What can't be recognized,** and so may be quoted:
 - a paraphrase, a translation or a misspelling;
 - a copy of a post whose text the export lacks, if it's unmarked, or in quotation marks in another discussion;
-- fewer than four words from a longer post, such as a name;
+- fewer than four words in a row from a longer post, such as a name, the few that follow a block quote of the rest, or words with an emoji or a footnote's number between them;
+- a block quote of a post whose text the export lacks, if only a style marks it, or its tags are escaped;
+- a link, a mail address or a number from a removed post in another discussion;
 - just the host of a link that had a path;
-- a link or an address that's disguised, as in `scam dot example`, or that runs into the next word with nothing to show where it ends;
+- a link or an address that's disguised, as in `scam dot example`, that's percent-encoded in only one post, or that runs into the next word with nothing to show where it ends;
 - a number that's spelled out, or regrouped with other marks, such as commas or colons.
 
 ## What's proved
@@ -90,4 +92,4 @@ No two posts share a new link. If two would, the run is refused.
 - The columns `outcome`, `new_parent` and `reason`, writing the rows as CSV, and the summary.
 - Writing the three files, and that the folder is whole or absent after a kill, a power loss, a failing disk or a second run at the same time.
 
-The tests compare the files and the summary of generated exports with a plain model. Those exports have several discussions, missing parents, times, and visible and removed posts that repeat each other. Other tests draw the ways that either post can mark up words, links, addresses, numbers and paragraphs, block quotes inside each other, and posts that only look as if they had one. Scripts run the built program on discussions of 30,000 posts that are very deep, wide or bushy, and on long posts of broken markup.
+The tests compare the files and the summary of generated exports with a plain model. Those exports have several discussions, missing parents, times, and visible and removed posts that repeat each other. Other tests draw the ways that either post can mark up or punctuate words, links, addresses, numbers and paragraphs, block quotes inside each other, and posts that only look as if they had one. Scripts run the built program on discussions of 30,000 posts that are very deep, wide or bushy, and on long posts of broken markup.
