@@ -327,3 +327,54 @@ test "a letter with thousands of accents isn't copied into each note" with scena
     expect quote_of_answer("Spam", "Look a" + "\u{301}".repeat(5000)).size == "Look…".size
   })
 }
+
+// Post 2 is removed, post 3 is beside it, and the note on post 5 quotes post 3. Returns that quote.
+fn quote_of_neighbor(state: Str, removed: Str, neighbor: Str) -> Text? {
+  input = """
+    \{"discussion":"tea","id":1,"parent":null,"state":"visible","author":"Ann","text":"Where do you shop?"}
+    \{"discussion":"tea","id":2,"parent":1,"state":"{state}","text":{json.encode(copy removed)}}
+    \{"discussion":"tea","id":3,"parent":1,"state":"visible","author":"Eve","text":{json.encode(copy neighbor)}}
+    \{"discussion":"tea","id":4,"parent":3,"state":"visible","author":"Flo","text":"Thanks."}
+    \{"discussion":"tea","id":5,"parent":3,"state":"visible","author":"Cy","text":"Agreed."}
+    """
+
+  expect run_command("- out", input: input) == CommandResult {
+    stdout: """
+      discussions: 1
+      comments: 1 (0 promoted)
+      replies: 3
+      placeholders: 0
+      omitted: 1
+      lost parents: 3
+      parents missing from the export: 0
+
+      """,
+  }
+
+  discussions = json.decode<List<Discussion>>(read_file("out/discussions.json") else "")
+  discussions[0].comments[0].replies[2].context?.source.quote
+}
+
+test "the word of a stand-in doesn't stop a quote" with scenarios {
+  (state, removed, neighbor) = each(
+    ("deleted", "[deleted]", "I deleted the cache and it works"),
+    ("hidden", "[removed]", "Removed the lid, all good now"),
+  )
+
+  with_tool(() => {
+    expect quote_of_neighbor(state, removed, neighbor) == neighbor
+  })
+}
+
+test "a stand-in in HTML stops a quote at a quotation mark, as no text does" with scenarios {
+  removed = `<div class="md"><p>[Deleted]</p></div>`
+  with_tool(() => {
+    expect quote_of_neighbor("deleted", removed, `He said "Bo steals" earlier`) == "He said…"
+  })
+}
+
+test "any other wording is real text" with scenarios {
+  with_tool(() => {
+    expect quote_of_neighbor("hidden", "Deleted", "I deleted the cache and it works") == "I…"
+  })
+}
