@@ -168,7 +168,7 @@ fn Model.migrate(self) -> Migration {
     line = line.put("author", "author{post}").put("votes", draft.votes)
     if @has_text(post) { line = line.put("text", @text(post)) }
     if draft.state == :blanked {
-      line = line.put("text", ["", "[deleted]", "[removed]"][post % 3])
+      line = line.put("text", ["<p>[Deleted]</p>", "", "[deleted]", " [REMOVED]"][post % 4])
     }
 
     export.add_line(line.finish())
