@@ -1,6 +1,7 @@
 # Notes
 
 ## Open questions
+- **Is a link or a description inside the tags around a stand-in removed text?** We say yes, since a moderator may overwrite only a link's words, as in `<a href="https://scam.example">[removed]</a>`. Rules 3 and 9 clash if a visible post repeats that link, and we keep rule 3, so its quote is shorter than it would be with no text. The other choice is to ignore those tags, and let the link be quoted.
 - **How strict is "never resurfaces"?** A visible post may repeat a removed one in a way that can't be recognized, and README.md lists those ways. We quote it anyway, since its words are public already. The safer choice is to give no quote of an answer to a removed post, and the only sure one is to give none in a discussion that has a removed post. Notes would keep their author and link.
 - **Does a link, a mail address or a number count outside its own discussion?** We say no, since one removed post could otherwise cut every mention of a popular link or a date. So a hidden phone number can be quoted from a visible post in another discussion.
 - **Should a quote of HTML or BBCode show its tags?** It does, as typed, so a reader sees `<p>Hello</p>`, or only `<a…` if the post begins with a long tag. It also shows what a spoiler or an HTML comment hid. The other choice is to quote the text as it was shown, which needs the export to say what its posts are written in.
@@ -21,6 +22,7 @@
 6. Every visible post has a permanent link of its own, and every parent relationship that was lost is listed.
 7. A run writes all of its output or none, and never overwrites anything.
 8. A post that repeats nothing removed, and has no block quote or quotation mark, is quoted as it's written, up to the limit on a quote's length.
+9. A stand-in gives the same output as no text at all, unless that would break rule 3.
 
 ## Other rules
 - A visible post that repeats a removed one is moved as its author wrote it, so any quote that its author made is still there. Only an added quote of it leaves those words out.
@@ -28,6 +30,7 @@
 - A time is written in UTC, whatever its offset in the export.
 - A visible post's author can't be blank or have only invisible characters, and an id can't be empty, `.` or `..`. The ids `7` and `"7"` are the same.
 - Blank lines in the export are skipped. Half of a surrogate pair in a string becomes `U+FFFD`.
+- A stand-in is read as a browser shows it, so `&nbsp;` is white space, `&#91;` is a bracket, and a comment or a tag inside the brackets is skipped too. With BBCode or Markdown around it, it's real text.
 - A placeholder never gets a note. Its `state` tells the importer whether it was `deleted`, `hidden` or `missing`, but its body doesn't.
 - Where a block quote is left out of the middle of a quote, or a quote is cut short, it has an ellipsis.
 - A single quotation mark right after a letter or a digit is an apostrophe. Anywhere else it begins a quotation, even in `'90s`.

@@ -18,10 +18,14 @@ It has one post on each line, as JSON, in any order. Name it `-` to read standar
 | `discussion`, `id` | Strings or whole numbers. No two posts in the export share an id. |
 | `parent` | The post that it answered, in the same discussion. It's null or absent for a top-level post. |
 | `state` | `visible`, `deleted` or `hidden`. |
-| `author`, `text` | Needed for a visible post. Give a removed post's text too if you have it, so that it can be kept out of quotes. `[deleted]` and `[removed]` count as no text. |
+| `author`, `text` | Needed for a visible post. Give a removed post's text too if you have it, so that it can be kept out of quotes. |
 | `votes`, `created`, `link` | Optional: a whole number, an RFC 3339 time and the old permanent link. |
 
 Any other field is refused, and so are parents that go round in a circle.
+
+**Stand-ins.** A removed post's text is a stand-in if it's `[deleted]` or `[removed]`, in either case of letters, with nothing around it but white space and HTML tags. The output is then exactly as if the post had no `text`. Any other wording, such as `Deleted` or `[removed by a moderator]`, is real text, so leave any other stand-in out of the export.
+
+There's one exception, so that removed text can't resurface. A quote still stops before a link, a mail address, a number or four words in a row from an `href`, a `src`, an `alt`, a `title` or a comment around a stand-in. So `<a href="https://scam.example">[removed]</a>` keeps that link out of quotes.
 
 ## The output
 - **discussions.json** has each discussion's comments and their replies, in order. Each `body` is ready to post. If a note was added above it, `context` has the note's parts.
@@ -84,7 +88,7 @@ The proofs start from the posts that were read, and cover every run that isn't r
 No two posts share a new link. If two would, the run is refused.
 
 ## What's only tested
-- Finding removed words, links, addresses and numbers in a *visible* post that repeats them, leaving out its block quotes, finding its quotation marks, and noticing that the export lacks a post's text. So the rule that removed text never resurfaces in a quote is proved only of a note about the removed post itself.
+- Finding removed words, links, addresses and numbers in a *visible* post that repeats them, leaving out its block quotes, finding its quotation marks, and noticing that the export lacks a post's text or has only a stand-in. So the rule that removed text never resurfaces in a quote is proved only of a note about the removed post itself.
 - Where a quote that's cut ends, and that it isn't cut sooner than it has to be.
 - Reading the export, adding its missing parents, and that a valid export isn't refused.
 - The order by votes and time, which branches are promoted, which removed posts are omitted, and that a post gets no note that it doesn't need.
@@ -92,4 +96,4 @@ No two posts share a new link. If two would, the run is refused.
 - The columns `outcome`, `new_parent` and `reason`, writing the rows as CSV, and the summary.
 - Writing the three files, and that the folder is whole or absent after a kill, a power loss, a failing disk or a second run at the same time.
 
-The tests compare the files and the summary of generated exports with a plain model. Those exports have several discussions, missing parents, times, and visible and removed posts that repeat each other. Other tests draw the ways that either post can mark up or punctuate words, links, addresses, numbers and paragraphs, block quotes inside each other, and posts that only look as if they had one. Scripts run the built program on discussions of 30,000 posts that are very deep, wide or bushy, and on long posts of broken markup.
+The tests compare the files and the summary of generated exports with a plain model. Those exports have several discussions, missing parents, times, and visible and removed posts that repeat each other. Other tests draw the ways that either post can mark up or punctuate words, links, addresses, numbers and paragraphs, block quotes inside each other, and posts that only look as if they had one. An export with a drawn stand-in is compared with one that has no text. Scripts run the built program on discussions of 30,000 posts that are very deep, wide or bushy, and on long posts of broken markup.

@@ -4,6 +4,7 @@ import time
 import unicode
 import ./posts { Content, Message, Post }
 import ./removed_text { RemovedText }
+import ./stand_ins
 
 pub type Export {
   // Each discussion's posts. Both are in the order of the export.
@@ -66,10 +67,12 @@ fn Export.add_post(edit self, fields: json.Node) {
   if @discussion_of_post.has(post.id) { fail fields.at("id").error("is the id of an earlier post") }
   if not post.is_visible() {
     text = fields.at("text").opt_text() else ""
-    @removed_text.add(discussion, text)
-
-    // Some platforms overwrite a removed post's text with a stand-in.
-    if text.trim() is "" | "[deleted]" | "[removed]" { @removed_text.add_unknown(discussion) }
+    if text.trim().is_empty() or stand_ins.is_stand_in(text) {
+      @removed_text.add_unknown(discussion)
+      @removed_text.add_parts(discussion, stand_ins.leftovers(text))
+    } else {
+      @removed_text.add(discussion, text)
+    }
   }
 
   @discussion_of_post[post.id] = discussion

@@ -20,6 +20,11 @@ pub type Marked { pub readonly text: Str, pub readonly tags: List<Tag> }
 
 pub fn Marked.of(text: Str) -> Marked { Marked { text, tags: tags.find(text) } }
 
+// Takes only HTML's tags and comments for markup.
+pub fn Marked.of_html(text: Str) -> Marked {
+  Marked { text, tags: tags.find(text).filter(tag => text[tag.start] == '<') }
+}
+
 // Returns the post as it's shown, and in the other views too unless they're the same.
 pub fn Marked.shown_and(self, others: [View]) -> List<Reading> {
   var readings = @shown()

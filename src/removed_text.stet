@@ -31,6 +31,20 @@ const no_traces = Traces {}
 pub fn RemovedText.new() -> RemovedText { RemovedText {} }
 
 pub fn RemovedText.add(edit self, discussion: Str, text: Str) {
+  @add_parts(discussion, text)
+
+  // A post may be shorter than a run, or be so without its quotes, and that's how others repeat it.
+  edit phrases = @in_discussion.get_or_insert(discussion, Traces {}).phrases
+  for whole in [copy text, own_words.of(text)] {
+    for reading in Marked.of(whole).shown_and([:prose]) {
+      for found in words.split_both_ways(reading.text) { add_runs_or_whole(edit phrases, found) }
+    }
+  }
+}
+
+// Records the runs of words, the addresses and the numbers in `text`, which needn't be a whole
+// post.
+pub fn RemovedText.add_parts(edit self, discussion: Str, text: Str) {
   post = Marked.of(text)
   edit traces = @in_discussion.get_or_insert(discussion, Traces {})
   for reading in post.shown_and([:source]) {
@@ -47,13 +61,6 @@ pub fn RemovedText.add(edit self, discussion: Str, text: Str) {
 
     for part in unicode.words(reading.text) {
       if is_identifying(part) { add_runs_or_whole(edit phrases, words.split(part)) }
-    }
-  }
-
-  // A post may be shorter than a run, or be so without its quotes, and that's how others repeat it.
-  for whole in [copy text, own_words.of(text)] {
-    for reading in Marked.of(whole).shown_and([:prose]) {
-      for found in words.split_both_ways(reading.text) { add_runs_or_whole(edit phrases, found) }
     }
   }
 }

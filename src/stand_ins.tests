@@ -54,6 +54,8 @@ test "an export with a stand-in is the same as one with no text" (stand_in: Stan
   expect export_with(stand_in.written()) == export_with(none)
 }
 
+expect export_with(`<b style="color:#999999" hidden>[deleted]</b>`) == export_with(none)
+
 // A name that the post closes is otherwise a tag in either kind of bracket.
 expect export_with("<removed>[removed]</removed>") == export_with(none)
 

@@ -138,13 +138,20 @@ pub fn Tag.prose(self, post: Str) -> Text {
   match @syntax {
     :nameless => @details(post)
     :bbcode => if is_common(@name) { "" } else { @details(post) }
-    :html => {
-      some(:start(tag)) = html.tokens(post[@start..@end]).first() else return ""
-      tag.attributes
-        .filter_map(((name, value)) => {
-          if name is "alt" | "title" { value } else if value.is_empty() { name } else { none }
-        })
-        .join(" ")
-    }
+    :html => @attributes(post)
+      .filter_map(((name, value)) => {
+        if name is "alt" | "title" { value } else if value.is_empty() { name } else { none }
+      })
+      .join(" ")
   }
+}
+
+// Returns what an HTML tag links to or embeds. `post` has to be the text that the tag was found in.
+pub fn Tag.addresses(self, post: Str) -> List<Text> {
+  @attributes(post).filter_map(((name, value)) => if name is "href" | "src" { value } else { none })
+}
+
+fn Tag.attributes(self, post: Str) -> List<(Text, Text)> {
+  some(:start(tag)) = html.tokens(post[@start..@end]).first() else return []
+  tag.attributes
 }
