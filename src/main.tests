@@ -378,3 +378,54 @@ test "any other wording is real text" with scenarios {
     expect quote_of_neighbor("hidden", "Deleted", "I deleted the cache and it works") == "I…"
   })
 }
+
+const zero_refusal = CommandResult {
+  exit_code: 1,
+  stderr: "shallow: post 1 answers 0, which isn't in the export. A top-level post's parent must be null or absent\n",
+}
+
+test "an export that marks its top-level posts with a parent of 0 is refused" with scenarios {
+  input = """
+    \{"discussion":"tea","id":1,"parent":0,"state":"visible","author":"Ann","text":"Where do you shop?"}
+    \{"discussion":"tea","id":2,"parent":0,"state":"visible","author":"Bo","text":"What do you brew?"}
+    \{"discussion":"tea","id":3,"parent":1,"state":"visible","author":"Eve","text":"At the market."}
+    """
+
+  with_tool(() => {
+    expect run_command("- out", input: input) == zero_refusal
+    expect read_file("out/discussions.json") is none
+  })
+}
+
+test "it's refused in the same words if it has several discussions" with scenarios {
+  input = """
+    \{"discussion":"tea","id":1,"parent":"0","state":"visible","author":"Ann","text":"Where do you shop?"}
+    \{"discussion":"coffee","id":2,"parent":"0","state":"visible","author":"Bo","text":"Which beans?"}
+    """
+
+  with_tool(() => { expect run_command("- out", input: input) == zero_refusal })
+}
+
+test "a parent of 0 is an ordinary one if a post has that id, even on a later line" with scenarios {
+  input = """
+    \{"discussion":"tea","id":1,"parent":0,"state":"visible","author":"Eve","text":"At the market."}
+    \{"discussion":"tea","id":0,"parent":null,"state":"visible","author":"Ann","text":"Where do you shop?"}
+    """
+
+  with_tool(() => {
+    expect run_command("- out", input: input) == CommandResult {
+      stdout: """
+        discussions: 1
+        comments: 1 (0 promoted)
+        replies: 1
+        placeholders: 0
+        omitted: 0
+        lost parents: 0
+        parents missing from the export: 0
+
+        """,
+    }
+
+    expect threads("out/discussions.json") == ["0 1"]
+  })
+}
