@@ -82,6 +82,13 @@ fn Export.add_post(edit self, fields: json.Node) {
 // Call this after the last line. It adds a top-level post for each parent that has no line, since
 // some platforms erase a deleted post altogether.
 pub fn Export.add_missing_parents(edit self) {
+  // A parent of 0 may mean no parent, so a post 0 is never made up.
+  claim every discussion, posts in @discussions {
+    every post in posts {
+      if post.id == "0" { (old @discussions)[discussion].has(post) }
+    }
+  }
+
   for discussion, edit posts in @discussions {
     invariant every id, group in @discussions { are_registered(group, id, @discussion_of_post) }
 
