@@ -7,7 +7,6 @@
 - **Should a quote of HTML or BBCode show its tags?** It does, as typed, so a reader sees `<p>Hello</p>`, or only `<a…` if the post begins with a long tag. It also shows what a spoiler or an HTML comment hid. The other choice is to quote the text as it was shown, which needs the export to say what its posts are written in.
 - **Should a reader be able to tell a chain from a flat thread?** A reply right below its parent has no note, and nor has one among the direct replies to a comment, so the two look the same. Only lost_parents.csv tells them apart. The other choice is a note on every reply to a reply.
 - **Is a large side conversation promoted if it's many short answers to a removed post?** We say no, since a placeholder has no link back. The other choice is to give it one.
-- **Is a parent of `0` no parent?** We say it's an id like any other. If an export marks its top-level posts that way, they become replies to one placeholder, or the export is refused if it has several discussions.
 - **Will the CSV files be opened in a spreadsheet?** We assume that they're for programs, so an id or an old link that begins with `=` is written as it is, and a spreadsheet would run it.
 - **Is a name of only invisible characters blank?** We say yes, and refuse the export at that line, since a link back to that author's post would have nothing to click. The other choice is to accept it and give the link some fixed words.
 - **Is the host of a removed link a repeat of it?** We say no. If `https://scam.example/buy` was removed, `scam.example` alone may be quoted, since otherwise one removed link to a large site would cut every mention of that site.

@@ -23,6 +23,10 @@ It has one post on each line, as JSON, in any order. Name it `-` to read standar
 
 Any other field is refused, and so are parents that go round in a circle.
 
+**A parent of `0`.** Many platforms mark a top-level post that way, but that can't be told from an answer to a post 0 that was erased. So if any post has the parent `0` or `"0"`, and no post in the export has that id, the export is refused. Make a top-level post's parent `null`, or leave it out. An erased post 0 needs a line of its own, as deleted:
+
+    {"discussion":"tea","id":0,"state":"deleted"}
+
 **Stand-ins.** A removed post's text is a stand-in if it's `[deleted]` or `[removed]`, in either case of letters, with nothing around it but white space and HTML tags. The output is then exactly as if the post had no `text`. Any other wording, such as `Deleted` or `[removed by a moderator]`, is real text, so leave any other stand-in out of the export.
 
 There's one exception, so that removed text can't resurface. A quote still stops before a link, a mail address, a number or four words in a row from an `href`, a `src`, an `alt`, a `title` or a comment around a stand-in. So `<a href="https://scam.example">[removed]</a>` keeps that link out of quotes.
@@ -37,7 +41,7 @@ There's one exception, so that removed text can't resurface. A quote still stops
 
 **Promotion.** Below each post, the answer whose branch has the most visible posts carries the conversation on, and a tie goes to the first. Each other answer starts a side conversation. One with at least five visible posts (`--promote-at`) becomes a comment, after the comment that it was taken from. If it starts with a removed post, that post's main answer is promoted instead, provided that its own branch is that large.
 
-**Removed posts.** A deleted or hidden post becomes the placeholder `[removed]` if a visible post is somewhere below it, and is omitted otherwise. A parent that isn't in the export becomes a top-level placeholder.
+**Removed posts.** A deleted or hidden post becomes the placeholder `[removed]` if a visible post is somewhere below it, and is omitted otherwise. A parent that isn't in the export, other than `0`, becomes a top-level placeholder.
 
 **Notes.** A promoted branch gets a note. So does a reply, unless it's right below its parent, or it and the post above it are both direct replies to their comment. A note is a line of Markdown:
 
@@ -82,6 +86,7 @@ The proofs start from the posts that were read, and cover every run that isn't r
 - A post whose own words fit, and in which no repeat and no such quotation mark was found, is quoted whole, unless it has no words.
 - Every post has a row of links.csv, with its old link. The row has its new link just if the post is in discussions.json.
 - Every answer is still a direct reply to its parent, or has a row of lost_parents.csv that names that parent.
+- No post 0 is made up for a parent that has no line.
 - No two posts that were read share an id, and nothing is saved until the whole migration has succeeded.
 
 ## What's checked on every run
@@ -90,7 +95,7 @@ No two posts share a new link. If two would, the run is refused.
 ## What's only tested
 - Finding removed words, links, addresses and numbers in a *visible* post that repeats them, leaving out its block quotes, finding its quotation marks, and noticing that the export lacks a post's text or has only a stand-in. So the rule that removed text never resurfaces in a quote is proved only of a note about the removed post itself.
 - Where a quote that's cut ends, and that it isn't cut sooner than it has to be.
-- Reading the export, adding its missing parents, and that a valid export isn't refused.
+- Reading the export, adding its missing parents, which post a refusal names, and that a valid export isn't refused.
 - The order by votes and time, which branches are promoted, which removed posts are omitted, and that a post gets no note that it doesn't need.
 - How a link is made from the pattern, and that a note is one line whose link no name, quote or id can break.
 - The columns `outcome`, `new_parent` and `reason`, writing the rows as CSV, and the summary.

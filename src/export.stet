@@ -29,6 +29,7 @@ spec fn are_registered(
 
 pub data InvalidLine { line_number: Int, reason: Text }
 pub data ParentElsewhere { post: Text, parent: Text }
+pub data ZeroParent { post: Text }
 
 // Any other field is refused. If "parent_id" were skipped, every reply would become a comment.
 const field_names: [Str] = [
@@ -89,6 +90,7 @@ pub fn Export.add_missing_parents(edit self) {
     }
   }
 
+  @refuse_zero_parents()
   for discussion, edit posts in @discussions {
     invariant every id, group in @discussions { are_registered(group, id, @discussion_of_post) }
 
@@ -110,6 +112,21 @@ pub fn Export.add_missing_parents(edit self) {
     }
 
     posts.append(missing)
+  }
+}
+
+// Many platforms mark a top-level post with a parent of 0, and an erased post 0 looks the same.
+fn Export.refuse_zero_parents(self) {
+  claim succeeds
+    == (@discussion_of_post.has("0") or every _, posts in @discussions {
+      every post in posts { post.parent != "0" }
+    })
+
+  if @discussion_of_post.has("0") { return }
+  for _, posts in @discussions {
+    for post in posts {
+      if post.parent == "0" { fail ZeroParent { post: post.id } }
+    }
   }
 }
 

@@ -107,6 +107,53 @@ test "a parent in another discussion is refused" {
   ]) fails ParentElsewhere { post: "2", parent: "1" }
 }
 
+table Id | written: Str | is_zero: Bool {
+  number | "0"          | true
+  text   | `"0"`        | true
+  padded | `"00"`       | false
+  one    | "1"          | false
+  two    | "2"          | false
+  three  | "3"          | false
+}
+
+data Line { id: Id, parent: Id?, is_in_tea: Bool, is_visible: Bool }
+
+fn Line.name(self) -> Text { @id.written.trim_chars("\"") }
+
+fn Line.written(self) -> Text {
+  discussion = if @is_in_tea { "tea" } else { "jam" }
+  state = if @is_visible { "visible" } else { "deleted" }
+  """
+    \{"discussion":"{discussion}","id":{@id.written},"parent":{@parent?.written else "null"},
+    "state":"{state}","author":"A","text":""}
+    """
+}
+
+// The parents may also be missing, in other discussions or in a circle.
+test "a parent of 0 is refused just if no post has that id, and one such post is named" (
+  drawn: [Line; 4],
+) {
+  var lines = List<Line>()
+  for line in drawn {
+    if not lines.any(earlier => earlier.name() == line.name()) { lines.push(line) }
+  }
+
+  answers = lines.filter(line => line.parent?.is_zero else false).map(line => line.name())
+  is_unclear = not answers.is_empty() and not lines.any(line => line.id.is_zero)
+  written = lines.map(line => line.written())
+  _ = read_lines(written.map(line => line[..])) catch e {
+    match e {
+      ZeroParent(zero) => expect is_unclear and answers.has(zero.post)
+      ParentElsewhere(_) => expect not is_unclear
+      InvalidLine(invalid) => panic("every line is valid: {invalid.reason}")
+    }
+
+    return
+  }
+
+  expect not is_unclear
+}
+
 test "the text of a deleted or hidden post is remembered, and no other" {
   state = each("visible", "deleted", "hidden")
   export =

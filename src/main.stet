@@ -4,7 +4,7 @@ import error
 import file_trees
 import io
 import system
-import ./export { Export, InvalidLine, ParentElsewhere }
+import ./export { Export, InvalidLine, ParentElsewhere, ZeroParent }
 import ./layout
 import ./links
 import ./migration { Migration, SharedLink }
@@ -62,6 +62,11 @@ fn main() -> u8 {
     return match failure {
       InvalidLine(invalid) => report(1, "line {invalid.line_number}: {invalid.reason}")
       ParentElsewhere(e) => report(1, "post {e.post} answers {e.parent}, in another discussion")
+      ZeroParent(e) => report(
+        1,
+        "post {e.post} answers 0, which isn't in the export. "
+          + "A top-level post's parent must be null or absent",
+      )
       Unrooted(e) => report(1, "the parents of post {e.post} go round in a circle")
       SharedLink(e) => report(2, "--link gives two posts the address {e.link}")
       io.Error(e) => report(2, "{e}")

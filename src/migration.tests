@@ -1,6 +1,7 @@
 // Compares whole migrations with a slow, recursive model that's written from README.md.
 import csv
 import ./discussion { Entry }
+import ./export { ZeroParent }
 
 // An erased post is deleted, and the export has no text for it. A blanked one has only a stand-in
 // for its text, and a missing one has no line at all.
@@ -67,6 +68,9 @@ fn Model.posts(self) -> List<Int> {
 
   posts
 }
+
+// A parent of 0 that has no line may be the mark of a top-level post.
+fn Model.is_refused(self) -> Bool { @posts().has(0) and not @exported().has(0) }
 
 fn Model.topics(self) -> List<Topic> {
   var topics = List<Topic>()
@@ -259,7 +263,12 @@ fn read_entries(migration: Migration) -> List<Written> {
   all
 }
 
+test "an export is refused if the model's is" (model: Model) {
+  if model.is_refused() { expect model.migrate() fails ZeroParent { .. } }
+}
+
 test "the discussions match the model" (model: Model) {
+  if model.is_refused() { return }
   shown = model.shown()
   expected = List.filled_by(shown.size, at => {
     Spot { post, comment } = shown[at]
@@ -280,6 +289,7 @@ test "the discussions match the model" (model: Model) {
 }
 
 test "the links and the lost parents match the model" (model: Model) {
+  if model.is_refused() { return }
   shown = model.shown()
   var links = List<Text>(), lost = List<Text>()
   for post in model.posts() {
@@ -313,6 +323,7 @@ test "the links and the lost parents match the model" (model: Model) {
 }
 
 test "the summary matches the model" (model: Model) {
+  if model.is_refused() { return }
   shown = model.shown()
   visible = shown.filter(spot => model.is_visible(spot.post))
   comments = visible.filter(spot => spot.comment == spot.post)
@@ -346,6 +357,7 @@ fn Model.is_unrecognizable(self, post: Int) -> Bool {
 
 // This one doesn't depend on the model's idea of the layout.
 test "nothing is lost, out of order or leaked" (model: Model) {
+  if model.is_refused() { return }
   all = read_entries(model.migrate())
   for post in 0..model.drafts.size {
     if model.is_visible(post) {
@@ -387,18 +399,19 @@ test "a marked copy of a removed post isn't quoted, wherever it is in the discus
     line: 0,
   }
 
-  // Posts 0 to 2 are a chain. Post 3 answers any of them or none, and has two answers of its own.
-  removed = Draft { ..plain, state: each(State.hidden, :erased, :blanked, :missing) }
+  // Posts 1 to 3 are a chain. Post 4 answers any of them or none, and has two answers of its own.
+  // Post 0 stands apart, since it can't be a missing parent.
+  removed = Draft { ..plain, parent: 4, state: each(State.hidden, :erased, :blanked, :missing) }
   style = each(Style.marked, :tagged, :paragraph, :in_marks)
-  repeating = Draft { ..plain, parent: u8(each(0..4)), style, source: 0 }
+  repeating = Draft { ..plain, parent: each(0, 1, 2, 4), style, source: 1 }
   model = Model {
-    drafts: [removed, plain, plain, repeating, plain, Draft { ..plain, parent: 1 }],
+    drafts: [plain, removed, plain, plain, repeating, plain, Draft { ..plain, parent: 1 }],
     promote_at: 1,
   }
 
   notes = read_entries(model.migrate()).filter_map(written => written.entry.context)
-  quote = notes.first_where(note => note.source.post == "3")?.source.quote else ""
-  expect quote.trim_suffix("…") == model.own_text(3)
+  quote = notes.first_where(note => note.source.post == "4")?.source.quote else ""
+  expect quote.trim_suffix("…") == model.own_text(4)
 }
 
 // The claims stop at the rows of the two lists, and the model's ids need no escaping.
