@@ -429,3 +429,36 @@ test "a parent of 0 is an ordinary one if a post has that id, even on a later li
     expect threads("out/discussions.json") == ["0 1"]
   })
 }
+
+test "an author with an empty or invisible name is moved, and linked to as unnamed" with scenarios {
+  name = each("\u{3164}", "\u{2800}")
+  input = """
+    \{"discussion":"tea","id":1,"parent":null,"state":"visible","author":"Ann","text":"Where do you shop?"}
+    \{"discussion":"tea","id":2,"parent":1,"state":"visible","author":"{name}","text":"At the market"}
+    \{"discussion":"tea","id":3,"parent":2,"state":"visible","author":"","text":"Thanks."}
+    \{"discussion":"tea","id":4,"parent":2,"state":"visible","author":"Cy","text":"Agreed."}
+    """
+
+  with_tool(() => {
+    expect run_command("- out", input: input) == CommandResult {
+      stdout: """
+        discussions: 1
+        comments: 1 (0 promoted)
+        replies: 3
+        placeholders: 0
+        omitted: 0
+        lost parents: 2
+        parents missing from the export: 0
+
+        """,
+    }
+
+    expect body("out/discussions.json", "4")
+      == "> In reply to [an unnamed author](/d/tea#post-2): “At the market”\n\nAgreed."
+
+    discussions = json.decode<List<Discussion>>(read_file("out/discussions.json") else "")
+    replies = discussions[0].comments[0].replies
+    expect replies[0].author == name and replies[1].author == ""
+    expect replies[2].context?.source.author == name
+  })
+}
