@@ -121,3 +121,35 @@ test "nor can any character that --link accepts" {
     expect read_link(note.trim_prefix("> Branched from ")) == ("Ann", source.link)
   }
 }
+
+table Blank | written: Str {
+  absent    | ""
+  space     | " "
+  new_line  | "\n"
+  no_break  | "\u{a0}"
+  wide      | "\u{3000}"
+  null      | "\u{0}"
+  control   | "\u{9f}"
+  no_width  | "\u{200b}"
+  reversal  | "\u{202e}"
+  filler    | "\u{3164}"
+  selector  | "\u{fe0f}"
+  tag       | "\u{e0041}"
+  braille   | "\u{2800}"
+}
+
+fn words_of_link(relation: Relation, author: Str) -> Text? {
+  note = Context { relation, source: Citation { post: "1", link: "/1", author } }.markdown()
+  read_link(note.trim_prefix("> {relation.label} "))?.0
+}
+
+test "a link has the author's name if any of it can be seen, and otherwise fixed words" (
+  relation: Relation,
+  blanks: [Blank; 3],
+) {
+  [first, second, third] = blanks.map(blank => blank.written) else panic("there are three")
+  expect words_of_link(relation, "{first}{second}{third}") == "an unnamed author"
+
+  name = "{first}{second}{each("A", "?", "*", "\u{2801}", "\u{301}", "茶")}{third}"
+  expect words_of_link(relation, name) == unicode.words(name).join(" ")
+}

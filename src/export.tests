@@ -90,6 +90,12 @@ test "a name that shows nothing is blank, since a link to its post would be invi
   expect refusal(line.replace("NAME", name + "?")) == "accepted"
 }
 
+test "any string is a name, and is kept as it is" (author: Text) {
+  line = json.object().put("discussion", "d").put("id", 1).put("state", "visible").put("text", "")
+  expect read_lines([line.put("author", author).finish()]).discussions["d"][0].content
+    == :visible(Message { author, text: "" })
+}
+
 test "a parent that has no line is added once" {
   export = read_lines([
     `{"discussion":"tea","id":2,"parent":1,"state":"deleted"}`,

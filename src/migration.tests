@@ -30,6 +30,7 @@ data Draft {
   style: Style,
   source: u8?,  // The post that it repeats, in any discussion, if that's not its parent.
   is_long: Bool,
+  is_unnamed: Bool,
   topic: Topic,
   time: Time?,
   line: u8,
@@ -79,6 +80,10 @@ fn Model.topics(self) -> List<Topic> {
 }
 
 fn Model.link(self, post: Int) -> Text { "/{@topic(post).name}/{post}" }
+
+fn Model.author(self, post: Int) -> Text {
+  if @drafts[post].is_unnamed { ["", " \u{200b}\u{2800}"][post % 2] } else { "author{post}" }
+}
 
 fn Model.is_visible(self, post: Int) -> Bool {
   @drafts[post].state is :visible | :also_visible | :often_visible
@@ -169,7 +174,7 @@ fn Model.migrate(self) -> Migration {
     var line = json.object().put("discussion", @topic(post).name).put("id", post)
     line = line.put("parent", @parent(post)).put("state", @state(post)).put("link", "/old/{post}")
     if draft.time is some(time) { line = line.put("created", time.written) }
-    line = line.put("author", "author{post}").put("votes", draft.votes)
+    line = line.put("author", @author(post)).put("votes", draft.votes)
     if @has_text(post) { line = line.put("text", @text(post)) }
     if draft.state == :blanked {
       line = line.put("text", ["<p>[Deleted]</p>", "", "[deleted]", " [REMOVED]"][post % 4])
@@ -244,7 +249,8 @@ fn Model.note(self, shown: [Spot], at: Int) -> Text? {
   label = if post == comment { "Branched from" } else { "In reply to" }
   if not @is_visible(parent) { return "> {label} [a removed post]({@link(parent)})" }
   quote = @quote(parent).map(words => ": “{words}”") else ""
-  "> {label} [author{parent}]({@link(parent)}){quote}"
+  name = if @drafts[parent].is_unnamed { "an unnamed author" } else { @author(parent) }
+  "> {label} [{name}]({@link(parent)}){quote}"
 }
 
 // An entry of discussions.json, with the ids of its discussion and of its thread's comment.
@@ -368,6 +374,7 @@ test "nothing is lost, out of order or leaked" (model: Model) {
   for at, written in all {
     Written { entry, topic, comment } = written
     post = entry.id.to_int() else panic("the model's ids are numbers")
+    if model.is_visible(post) { expect entry.author == model.author(post) }
     if not model.is_visible(post) { expect entry.author is none and entry.body == "[removed]" }
     if not (model.parent(post) is some(quoted) and model.is_unrecognizable(quoted)) {
       expect not entry.body.trim_suffix(model.text(post)).contains("secret")
@@ -394,6 +401,7 @@ test "a marked copy of a removed post isn't quoted, wherever it is in the discus
     style: :plain,
     source: none,
     is_long: false,
+    is_unnamed: false,
     topic: :tea,
     time: none,
     line: 0,
