@@ -2,13 +2,13 @@
 
 ## Open questions
 - **Is a link or a description inside the tags around a stand-in removed text?** We say yes, since a moderator may overwrite only a link's words, as in `<a href="https://scam.example">[removed]</a>`. Rules 3 and 9 clash if a visible post repeats that link, and we keep rule 3, so its quote is shorter than it would be with no text. The other choice is to ignore those tags, and let the link be quoted.
+- **May an author be named `a removed post`?** We show that name like any other that isn't blank, so a note's link to such a post reads as if it had been removed, though the note still has its quote, and its `context` has the author. The other choice is to give that name fixed words too, which wouldn't stop one that only looks like it.
 - **How strict is "never resurfaces"?** A visible post may repeat a removed one in a way that can't be recognized, and README.md lists those ways. We quote it anyway, since its words are public already. The safer choice is to give no quote of an answer to a removed post, and the only sure one is to give none in a discussion that has a removed post. Notes would keep their author and link.
 - **Does a link, a mail address or a number count outside its own discussion?** We say no, since one removed post could otherwise cut every mention of a popular link or a date. So a hidden phone number can be quoted from a visible post in another discussion.
 - **Should a quote of HTML or BBCode show its tags?** It does, as typed, so a reader sees `<p>Hello</p>`, or only `<a…` if the post begins with a long tag. It also shows what a spoiler or an HTML comment hid. The other choice is to quote the text as it was shown, which needs the export to say what its posts are written in.
 - **Should a reader be able to tell a chain from a flat thread?** A reply right below its parent has no note, and nor has one among the direct replies to a comment, so the two look the same. Only lost_parents.csv tells them apart. The other choice is a note on every reply to a reply.
 - **Is a large side conversation promoted if it's many short answers to a removed post?** We say no, since a placeholder has no link back. The other choice is to give it one.
 - **Will the CSV files be opened in a spreadsheet?** We assume that they're for programs, so an id or an old link that begins with `=` is written as it is, and a spreadsheet would run it.
-- **Is a name of only invisible characters blank?** We say yes, and refuse the export at that line, since a link back to that author's post would have nothing to click. The other choice is to accept it and give the link some fixed words.
 - **Is the host of a removed link a repeat of it?** We say no. If `https://scam.example/buy` was removed, `scam.example` alone may be quoted, since otherwise one removed link to a large site would cut every mention of that site.
 - **Is a post quoted as before if it shares only tags with a removed one?** Tags don't count as words, so we don't stop its quote at them, though that makes some quotes longer than they were.
 
@@ -22,12 +22,13 @@
 7. A run writes all of its output or none, and never overwrites anything.
 8. A post that repeats nothing removed, and has no block quote or quotation mark, is quoted as it's written, up to the limit on a quote's length.
 9. A stand-in gives the same output as no text at all, unless that would break rule 3.
+10. Every note has a link that a reader can see and click, and never calls a visible post a removed one.
 
 ## Other rules
 - A visible post that repeats a removed one is moved as its author wrote it, so any quote that its author made is still there. Only an added quote of it leaves those words out.
 - Two posts with the same votes and time keep the order of the export. A post with no time comes after those that have one.
 - A time is written in UTC, whatever its offset in the export.
-- A visible post's author can't be blank or have only invisible characters, and an id can't be empty, `.` or `..`. The ids `7` and `"7"` are the same.
+- An id can't be empty, `.` or `..`. The ids `7` and `"7"` are the same.
 - Blank lines in the export are skipped. Half of a surrogate pair in a string becomes `U+FFFD`.
 - A stand-in is read as a browser shows it, so `&nbsp;` is white space, `&#91;` is a bracket, and a comment or a tag inside the brackets is skipped too. With BBCode or Markdown around it, it's real text.
 - A placeholder never gets a note. Its `state` tells the importer whether it was `deleted`, `hidden` or `missing`, but its body doesn't.

@@ -18,7 +18,7 @@ It has one post on each line, as JSON, in any order. Name it `-` to read standar
 | `discussion`, `id` | Strings or whole numbers. No two posts in the export share an id. |
 | `parent` | The post that it answered, in the same discussion. It's null or absent for a top-level post. |
 | `state` | `visible`, `deleted` or `hidden`. |
-| `author`, `text` | Needed for a visible post. Give a removed post's text too if you have it, so that it can be kept out of quotes. |
+| `author`, `text` | Needed for a visible post, and may be any string, even an empty one. Give a removed post's text too if you have it, so that it can be kept out of quotes. |
 | `votes`, `created`, `link` | Optional: a whole number, an RFC 3339 time and the old permanent link. |
 
 Any other field is refused, and so are parents that go round in a circle.
@@ -47,6 +47,8 @@ There's one exception, so that removed text can't resurface. A quote still stops
 
     > Branched from [Ann](/d/tea#post-1): “Green tea turns bitter if the water is boiling. Try 80 degrees.”
     > In reply to [a removed post](/d/tea#post-6)
+
+If the author's name is empty, or has only white space, control characters, invisible ones and the blank Braille pattern U+2800, the link has the words `an unnamed author`. The `author` of the post, and the one in a note's `context`, stay as the export gave them.
 
 ## Quotes
 A quote is up to 120 characters, and 4,800 bytes, from the start of the post, spelled as they were, without its Markdown, BBCode or HTML block quotes. A paragraph of HTML that begins with `>` or `&gt;` is a block quote. Whatever their case, accents and punctuation, a quote stops before:
@@ -81,7 +83,7 @@ The proofs start from the posts that were read, and cover every run that isn't r
 - A visible post keeps its id, author, votes and time. Its body is exactly its text, or its note, a blank line and its text. A placeholder has only its id, its state and `[removed]`.
 - An answer that becomes a comment has a note, and its body has the link to the post that it answered.
 - Any other visible answer has a note too, unless it answered the post right above it, or both answered their comment.
-- A note is about the post that was answered, and has that post's link and author. If that post was removed, the note has no author and no quote. A note's Markdown has nothing else but fixed words, and in the name and the quote each of ``\ ` * _ ~ [ ] < > & | $ @`` gets a backslash.
+- A note is about the post that was answered, and has that post's link and author. If that post was removed, the note has no author and no quote. A link's words are the author's name, `an unnamed author` if that was found to be blank, or `a removed post` if the post was removed. A note's Markdown has nothing else but fixed words, and in the name and the quote each of ``\ ` * _ ~ [ ] < > & | $ @`` gets a backslash.
 - A quote is the beginning of the own words of the post that its note names, with an ellipsis if it's cut. It ends within 120 characters and 4,800 bytes, and before the first repeat of removed text that was found. Where a quotation mark stops it, it ends before the first one that was found. **Finding a post's own words, its repeats and its quotation marks is only tested.**
 - A post whose own words fit, and in which no repeat and no such quotation mark was found, is quoted whole, unless it has no words.
 - Every post has a row of links.csv, with its old link. The row has its new link just if the post is in discussions.json.
@@ -97,8 +99,9 @@ No two posts share a new link. If two would, the run is refused.
 - Where a quote that's cut ends, and that it isn't cut sooner than it has to be.
 - Reading the export, adding its missing parents, which post a refusal names, and that a valid export isn't refused.
 - The order by votes and time, which branches are promoted, which removed posts are omitted, and that a post gets no note that it doesn't need.
+- Which names are blank, and so that a link's words can be seen.
 - How a link is made from the pattern, and that a note is one line whose link no name, quote or id can break.
 - The columns `outcome`, `new_parent` and `reason`, writing the rows as CSV, and the summary.
 - Writing the three files, and that the folder is whole or absent after a kill, a power loss, a failing disk or a second run at the same time.
 
-The tests compare the files and the summary of generated exports with a plain model. Those exports have several discussions, missing parents, times, and visible and removed posts that repeat each other. Other tests draw the ways that either post can mark up or punctuate words, links, addresses, numbers and paragraphs, block quotes inside each other, and posts that only look as if they had one. An export with a drawn stand-in is compared with one that has no text. Scripts run the built program on discussions of 30,000 posts that are very deep, wide or bushy, and on long posts of broken markup.
+The tests compare the files and the summary of generated exports with a plain model. Those exports have several discussions, missing parents, times, unnamed authors, and visible and removed posts that repeat each other. Other tests draw the ways that either post can mark up or punctuate words, links, addresses, numbers and paragraphs, block quotes inside each other, and posts that only look as if they had one. An export with a drawn stand-in is compared with one that has no text. Scripts run the built program on discussions of 30,000 posts that are very deep, wide or bushy, and on long posts of broken markup.

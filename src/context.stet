@@ -131,7 +131,11 @@ pub fn Context.markdown(self) -> Text {
     == "> "
       + @relation.label
       + " ["
-      + (if @source.author is some(author) { escape(author) } else { "a removed post" })
+      + (if @source.author is some(author) {
+        if is_unnamed(author) { "an unnamed author" } else { escape(author) }
+      } else {
+        "a removed post"
+      })
       + "]("
       + @source.link
       + ")"
@@ -140,9 +144,25 @@ pub fn Context.markdown(self) -> Text {
   // The reader can always get to the source.
   claim result.contains("](" + @source.link + ")")
 
-  name = @source.author.map(author => escape(author)) else "a removed post"
+  name = match @source.author {
+    none => "a removed post"
+    some(author) if is_unnamed(author) => "an unnamed author"
+    some(author) => escape(author)
+  }
+
   quote = @source.quote.map(words => ": “{escape(words)}”") else ""
   "> {@relation.label} [{name}]({@source.link}){quote}"
+}
+
+// Such a name would leave a link with nothing to see or click.
+fn is_unnamed(author: Str) -> Bool { author.chars.all(is_invisible) }
+
+// Unicode counts the blank Braille pattern as a symbol.
+fn is_invisible(c: Char) -> Bool {
+  c.is_space()
+    or unicode.is_default_ignorable(c)
+    or unicode.category(c) == :control
+    or c == '\u{2800}'
 }
 
 const markup = ascii_set("\\`*_~[]<>&|$@")

@@ -108,7 +108,8 @@ test "no name, quote or id can break a note's line or its link" (
   expect not note.has('\n') and not note.has('\r')
 
   (shown, address) = read_link(note.trim_prefix("> Branched from ")) else panic("no link: {note}")
-  expect unicode.words(shown) == unicode.words(author.written())
+  name = if is_unnamed(author.written()) { "an unnamed author" } else { author.written() }
+  expect unicode.words(shown) == unicode.words(name)
   expect address.split('/').filter_map(part => part.percent_decode())
     == ["", id.written(), id.written()]
 }

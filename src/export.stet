@@ -1,7 +1,6 @@
 // Reads the old platform's export, which has one post on each line, as a JSON object.
 import json
 import time
-import unicode
 import ./posts { Content, Message, Post }
 import ./removed_text { RemovedText }
 import ./stand_ins
@@ -156,20 +155,12 @@ fn read_content(fields: json.Node) -> Content {
 }
 
 fn read_message(fields: json.Node) -> Message {
-  // The name is the text of a note's link, so with a blank one there would be nothing to click.
-  author = fields.at("author").text()
-  if author.chars.all(is_invisible) { fail fields.at("author").error("can't be blank") }
-
   Message {
-    author,
+    author: fields.at("author").text(),
     text: fields.at("text").text(),
     votes: fields.at("votes").opt_int() else 0,
     created: read_time(fields.at("created")),
   }
-}
-
-fn is_invisible(c: Char) -> Bool {
-  c.is_space() or unicode.is_default_ignorable(c) or unicode.category(c) == :control
 }
 
 fn read_time(field: json.Node) -> time.Timestamp? {

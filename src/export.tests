@@ -71,8 +71,8 @@ test "a refusal says which field is wrong" {
   expect refusal(`{"discussion":"..","id":"a","state":"hidden"}`) == "discussion: can't be . or .."
   expect refusal(`{"discussion":1,"id":1,"state":"visible","author":"A","text":"","created":"May"}`)
     == "created: must be a time such as 2020-01-31T09:30:00Z"
-  expect refusal(`{"discussion":1,"id":1,"state":"visible","author":" ","text":""}`)
-    == "author: can't be blank"
+  expect refusal(`{"discussion":1,"id":1,"state":"visible","author":null,"text":""}`)
+    == "author: is needed"
   expect refusal(`{"discussion":`) == "must be JSON, but ends too soon"
 }
 
@@ -83,10 +83,10 @@ test "no id can be a step in a link's path, even a parent's that has no line" {
   expect refusal(line.replace("{field}!", "...")) == "accepted"
 }
 
-test "a name that shows nothing is blank, since a link to its post would be invisible" {
+test "a name that shows nothing is accepted" {
   line = `{"discussion":1,"id":1,"state":"visible","author":"NAME","text":""}`
   name = each("\u{200b}", " \u{3164}\u{a0}\u{2060}", `\u0001`)
-  expect refusal(line.replace("NAME", name)) == "author: can't be blank"
+  expect refusal(line.replace("NAME", name)) == "accepted"
   expect refusal(line.replace("NAME", name + "?")) == "accepted"
 }
 
