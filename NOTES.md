@@ -3,19 +3,11 @@
 ## Open questions
 - **Is a link or a description inside the tags around a stand-in removed text?** We say yes, since a moderator may overwrite only a link's words, as in `<a href="https://scam.example">[removed]</a>`. Rules 3 and 9 clash if a visible post repeats that link, and we keep rule 3, so its quote is shorter than it would be with no text. The other choice is to ignore those tags, and let the link be quoted.
 - **May an author be named `a removed post`?** We show that name like any other that isn't blank, so a note's link to such a post reads as if it had been removed, though the note still has its quote, and its `context` has the author. The other choice is to give that name fixed words too, which wouldn't stop one that only looks like it.
-- **How strict is "never resurfaces"?** A visible post may repeat a removed one in a way that can't be recognized, and README.md lists those ways. We quote it anyway, since its words are public already. The safer choice is to give no quote of an answer to a removed post, and the only sure one is to give none in a discussion that has a removed post. Notes would keep their author and link.
-- **Does a link, a mail address or a number count outside its own discussion?** We say no, since one removed post could otherwise cut every mention of a popular link or a date. So a hidden phone number can be quoted from a visible post in another discussion.
-- **Should a quote of HTML or BBCode show its tags?** It does, as typed, so a reader sees `<p>Hello</p>`, or only `<a…` if the post begins with a long tag. It also shows what a spoiler or an HTML comment hid. The other choice is to quote the text as it was shown, which needs the export to say what its posts are written in.
-- **Should a reader be able to tell a chain from a flat thread?** A reply right below its parent has no note, and nor has one among the direct replies to a comment, so the two look the same. Only lost_parents.csv tells them apart. The other choice is a note on every reply to a reply.
-- **Is a large side conversation promoted if it's many short answers to a removed post?** We say no, since a placeholder has no link back. The other choice is to give it one.
-- **Will the CSV files be opened in a spreadsheet?** We assume that they're for programs, so an id or an old link that begins with `=` is written as it is, and a spreadsheet would run it.
-- **Is the host of a removed link a repeat of it?** We say no. If `https://scam.example/buy` was removed, `scam.example` alone may be quoted, since otherwise one removed link to a large site would cut every mention of that site.
-- **Is a post quoted as before if it shares only tags with a removed one?** Tags don't count as words, so we don't stop its quote at them, though that makes some quotes longer than they were.
 
 ## Rules that must always hold
 1. Every visible post appears exactly once, with its words unchanged.
 2. No post comes before the post that it answered.
-3. Text from a deleted or hidden post never resurfaces in an added quote, whichever of the ways in README.md either post is marked up.
+3. Text from a deleted or hidden post never resurfaces in an added quote, whichever of the ways in README.md either post is marked up. README.md's list of what can't be recognized is the limit that the owner accepts.
 4. A promoted branch always links back to where it began.
 5. A reply that's separated from what it answers says what it answers, and names the right author.
 6. Every visible post has a permanent link of its own, and every parent relationship that was lost is listed.
@@ -32,8 +24,11 @@
 - Blank lines in the export are skipped. Half of a surrogate pair in a string becomes `U+FFFD`.
 - A stand-in is read as a browser shows it, so `&nbsp;` is white space, `&#91;` is a bracket, and a comment or a tag inside the brackets is skipped too. With BBCode or Markdown around it, it's real text.
 - A placeholder never gets a note. Its `state` tells the importer whether it was `deleted`, `hidden` or `missing`, but its body doesn't.
+- A chain of replies looks the same as a flat thread, since neither has notes. Only lost_parents.csv tells them apart.
+- Many short answers to a removed post aren't promoted, however many there are, since a placeholder has no link back.
 - Where a block quote is left out of the middle of a quote, or a quote is cut short, it has an ellipsis.
 - A single quotation mark right after a letter or a digit is an apostrophe. Anywhere else it begins a quotation, even in `'90s`.
+- A quote of HTML or BBCode shows its tags as typed, so a reader sees `<p>Hello</p>`, or only `<a…` if the post begins with a long tag. It also shows what a spoiler or an HTML comment hid.
 - Markdown in a quote or an author's name is escaped, so it's shown as it was typed.
 - An apostrophe, a hyphen, a dot or a mark of Markdown inside a word is read both as a break and as nothing. So `dont` repeats `don't`, and `we'll` repeats `well`.
 - An emoji counts as a word, and so does each character of Chinese, Japanese, Thai, Lao, Khmer and Burmese.
@@ -49,4 +44,5 @@
 - A `>` after a list's bullet or number, asterisks, underscores or invisible characters still begins a block quote, and so do `\>` and `＞`. After anything else it's a sign, as in `100 > 99` and `->`.
 - A quote's tags are named `quote` or `blockquote`, in either kind of bracket. A quote in tags that lacks one of them reaches that end of the post. No such tag ends a block quote that began with `>`.
 - Ids are percent-encoded in links. A `--link` pattern that would give two posts the same address is refused.
+- The CSV files are for programs. An id or an old link that begins with `=` is written as it is, and a spreadsheet would run it.
 - The output folder can't be `.` or a symbolic link, and the folder that it's in has to exist.
