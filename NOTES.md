@@ -1,8 +1,7 @@
 # Notes
 
 ## Open questions
-- **Is a link or a description inside the tags around a stand-in removed text?** We say yes, since a moderator may overwrite only a link's words, as in `<a href="https://scam.example">[removed]</a>`. Rules 3 and 9 clash if a visible post repeats that link, and we keep rule 3, so its quote is shorter than it would be with no text. The other choice is to ignore those tags, and let the link be quoted.
-- **May an author be named `a removed post`?** We show that name like any other that isn't blank, so a note's link to such a post reads as if it had been removed, though the note still has its quote, and its `context` has the author. The other choice is to give that name fixed words too, which wouldn't stop one that only looks like it.
+There are none.
 
 ## Rules that must always hold
 1. Every visible post appears exactly once, with its words unchanged.
@@ -14,7 +13,7 @@
 7. A run writes all of its output or none, and never overwrites anything.
 8. A post that repeats nothing removed, and has no block quote or quotation mark, is quoted as it's written, up to the limit on a quote's length.
 9. A stand-in gives the same output as no text at all, unless that would break rule 3.
-10. Every note has a link that a reader can see and click, and never calls a visible post a removed one.
+10. Every note has a link that a reader can see and click, and never calls a visible post a removed one, unless that's its author's name.
 
 ## Other rules
 - A visible post that repeats a removed one is moved as its author wrote it, so any quote that its author made is still there. Only an added quote of it leaves those words out.
@@ -23,6 +22,8 @@
 - An id can't be empty, `.` or `..`. The ids `7` and `"7"` are the same.
 - Blank lines in the export are skipped. Half of a surrogate pair in a string becomes `U+FFFD`.
 - A stand-in is read as a browser shows it, so `&nbsp;` is white space, `&#91;` is a bracket, and a comment or a tag inside the brackets is skipped too. With BBCode or Markdown around it, it's real text.
+- A link or a description inside the tags around a stand-in is removed text, since a moderator may overwrite only a link's words.
+- An author who is named `a removed post` is shown like any other. A note on that post still has its quote, and its `context` has the author.
 - A placeholder never gets a note. Its `state` tells the importer whether it was `deleted`, `hidden` or `missing`, but its body doesn't.
 - A chain of replies looks the same as a flat thread, since neither has notes. Only lost_parents.csv tells them apart.
 - Many short answers to a removed post aren't promoted, however many there are, since a placeholder has no link back.
