@@ -11,9 +11,11 @@ There are none.
 5. A reply that's separated from what it answers says what it answers, and names the right author.
 6. Every visible post has a permanent link of its own, and every parent relationship that was lost is listed.
 7. A run writes all of its output or none, and never overwrites anything.
-8. A post that repeats nothing removed, and has no block quote or quotation mark, is quoted as it's written, up to the limit on a quote's length.
+8. A post that repeats nothing removed, and has no block quote or quotation mark, is quoted as it's written, or with `--markup` as a reader saw it, up to the limit on a quote's length.
 9. A stand-in gives the same output as no text at all, unless that would break rule 3.
 10. Every note has a link that a reader can see and click, and never calls a visible post a removed one, unless that's its author's name.
+11. With `--markup`, a quote never shows what a spoiler, a comment or a tag kept from the reader.
+12. No name, quote or id can add markup to a note, or break its link.
 
 ## Other rules
 - A visible post that repeats a removed one is moved as its author wrote it, so any quote that its author made is still there. Only an added quote of it leaves those words out.
@@ -29,14 +31,14 @@ There are none.
 - Many short answers to a removed post aren't promoted, however many there are, since a placeholder has no link back.
 - Where a block quote is left out of the middle of a quote, or a quote is cut short, it has an ellipsis.
 - A single quotation mark right after a letter or a digit is an apostrophe. Anywhere else it begins a quotation, even in `'90s`.
-- A quote of HTML or BBCode shows its tags as typed, so a reader sees `<p>Hello</p>`, or only `<a…` if the post begins with a long tag. It also shows what a spoiler or an HTML comment hid.
-- Markdown in a quote or an author's name is escaped, so it's shown as it was typed.
+- Without `--markup`, a quote of HTML or BBCode shows its tags as typed, so a reader sees `<p>Hello</p>`, or only `<a…` if the post begins with a long tag. It also shows what a spoiler or an HTML comment hid.
+- What's left of any markup in a quote, and any in an author's name, is escaped in the note, so it's shown as it was typed.
 - An apostrophe, a hyphen, a dot or a mark of Markdown inside a word is read both as a break and as nothing. So `dont` repeats `don't`, and `we'll` repeats `well`.
 - An emoji counts as a word, and so does each character of Chinese, Japanese, Thai, Lao, Khmer and Burmese.
 - Words that a removed post quoted count as its text too, so the visible post that they came from may get a shorter quote, or none.
 - Words in brackets, such as `[sic]` or `<grin>`, are a tag only if the name is a common one, the post closes it, or it has a setting.
 - The address or number of a Markdown link and an HTML comment don't break a run of words, any more than a tag does.
-- What a removed post says inside a tag is its text: an `alt` or a `title`, a comment or a spoiler's label. A quote prints its tags, so it stops before one that has removed text anywhere after its name, or a double quotation mark if one would stop it outside a tag.
+- What a removed post says inside a tag is its text: an `alt` or a `title`, a comment or a spoiler's label. Without `--markup` a quote prints its tags, so it stops before one that has removed text anywhere after its name, or a double quotation mark if one would stop it outside a tag.
 - A link without its scheme and `www.` is a repeat only if it has no spaces, so "a tea shop" doesn't repeat `www.tea.shop`.
 - A file's name such as `tea.png` counts as a link, unless it's in a path.
 - Between digits, a line break counts as a space, and any dash as a hyphen.
@@ -44,6 +46,9 @@ There are none.
 - A `<div>` is a paragraph too, and a block quote may also begin after `<br>` or another tag that breaks the line. It runs to the next `p` or `div` tag. One that begins a line outside a paragraph is Markdown's, and runs to the next blank line. A `>` that begins `<code>`, `<pre>`, `<li>` or a table's cell isn't a quote's mark.
 - A `>` after a list's bullet or number, asterisks, underscores or invisible characters still begins a block quote, and so do `\>` and `＞`. After anything else it's a sign, as in `100 > 99` and `->`.
 - A quote's tags are named `quote` or `blockquote`, in either kind of bracket. A quote in tags that lacks one of them reaches that end of the post. No such tag ends a block quote that began with `>`.
+- With `--markup`, a quote is plain text. A link is its words, and a picture, a code block and a spoiler are `[image]`, `[code]` and `[spoiler]`. Struck text is left out as a block quote is, and comments, scripts and styles leave nothing.
+- With `--markup`, only what's shown and a `<q>` can stop a quote. A label neither repeats a removed word nor breaks a run of them.
+- With `--markup html`, a note is a line of HTML, and a block quote that begins the post with `>` runs to the next `p` or `div` tag.
 - Ids are percent-encoded in links. A `--link` pattern that would give two posts the same address is refused.
 - The CSV files are for programs. An id or an old link that begins with `=` is written as it is, and a spreadsheet would run it.
 - The output folder can't be `.` or a symbolic link, and the folder that it's in has to exist.
