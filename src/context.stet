@@ -3,7 +3,7 @@ import unicode
 import ./excerpt
 import ./layout { Place }
 import ./links
-import ./posts { Post }
+import ./posts { Language, Post }
 import ./removed_text { RemovedText }
 import ./tree { Tree }
 
@@ -124,8 +124,24 @@ fn cite(
   Citation { post, link, author: message.author, quote }
 }
 
+// What a note has if it links to this address.
+pub spec fn link_to(address: Str, language: Language?) -> [u8] {
+  if language == :html {
+    "<a href=\"" + with_references(address) + "\">"
+  } else {
+    "](" + address + ")"
+  }
+}
+
+// The note as one line, in the language of the post that it goes above.
+pub fn Context.written(self, language: Language?) -> Text {
+  claim result.contains(link_to(@source.link, language))
+
+  if language == :html { @html() } else { @markdown() }
+}
+
 // The note as one line of Markdown.
-pub fn Context.markdown(self) -> Text {
+fn Context.markdown(self) -> Text {
   // It has these parts and no others, so the only words of the source are its author and its quote.
   claim result
     == "> "
@@ -154,6 +170,41 @@ pub fn Context.markdown(self) -> Text {
   "> {@relation.label} [{name}]({@source.link}){quote}"
 }
 
+// The note as one line of HTML.
+fn Context.html(self) -> Text {
+  // It has these parts and no others, so its only tags are these.
+  claim result
+    == "<blockquote><p>"
+      + @relation.label
+      + " <a href=\""
+      + with_references(@source.link)
+      + "\">"
+      + (if @source.author is some(author) {
+        if is_unnamed(author) { "an unnamed author" } else { with_references(one_line(author)) }
+      } else {
+        "a removed post"
+      })
+      + "</a>"
+      + (if @source.quote is some(words) {
+        ": “" + with_references(one_line(words)) + "”"
+      } else {
+        ""
+      })
+      + "</p></blockquote>"
+
+  claim result.contains(link_to(@source.link, :html))
+
+  name = match @source.author {
+    none => "a removed post"
+    some(author) if is_unnamed(author) => "an unnamed author"
+    some(author) => escape_html(one_line(author))
+  }
+
+  link = "<a href=\"{escape_html(@source.link)}\">{name}</a>"
+  quote = @source.quote.map(words => ": “{escape_html(one_line(words))}”") else ""
+  "<blockquote><p>{@relation.label} {link}{quote}</p></blockquote>"
+}
+
 // Such a name would leave a link with nothing to see or click.
 fn is_unnamed(author: Str) -> Bool { author.chars.all(is_invisible) }
 
@@ -165,13 +216,15 @@ fn is_invisible(c: Char) -> Bool {
     or c == '\u{2800}'
 }
 
+fn one_line(text: Str) -> Text { unicode.words(text).join(" ") }
+
 const markup = ascii_set("\\`*_~[]<>&|$@")
 
 // Keeps someone else's text on one line, and stops it from adding markup to the note.
 fn escape(text: Str) -> Text {
   claim result == with_backslashes(unicode.words(text).join(" "))
 
-  line = unicode.words(text).join(" ")
+  line = one_line(text)
   var escaped = ""
   for c in line.chars {
     invariant escaped + with_backslashes(_rest) == with_backslashes(line)
@@ -199,4 +252,44 @@ proof fn escapes_one_character(c: Char, rest: [u8]) {
     == (if Int(c) < 128 and is_markup(u8(Int(c))) { "\\" } else { "" })
       + "{c}"
       + with_backslashes(rest)
+}
+
+// Stops someone else's text from adding markup to a note in HTML.
+fn escape_html(text: Str) -> Text {
+  claim result == with_references(text)
+
+  // So it can't begin or end a tag, or end a link's address.
+  claim every byte in result.bytes { byte is not '<' | '>' | '"' }
+
+  var escaped = ""
+  for c in text.chars {
+    invariant escaped + with_references(_rest) == with_references(text)
+
+    proof replaces_one_character(c, _rest)
+    match c {
+      '&' => escaped.add("&amp;")
+      '<' => escaped.add("&lt;")
+      '>' => escaped.add("&gt;")
+      '"' => escaped.add("&quot;")
+      else => escaped.push_char(c)
+    }
+  }
+
+  escaped
+}
+
+spec fn with_references(text: [u8]) -> [u8] {
+  text.flat_map(byte => match byte {
+    '&' => "&amp;".bytes
+    '<' => "&lt;".bytes
+    '>' => "&gt;".bytes
+    '"' => "&quot;".bytes
+    else => [byte]
+  })
+}
+
+// No byte of a longer character needs a reference.
+proof fn replaces_one_character(c: Char, rest: [u8]) {
+  claim with_references("{c}" + rest) == with_references("{c}") + with_references(rest)
+  claim if c is not '&' | '<' | '>' | '"' { with_references("{c}") == "{c}" }
 }

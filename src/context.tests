@@ -1,3 +1,4 @@
+import html
 import ./layout
 import ./samples { hidden, visible }
 
@@ -80,7 +81,7 @@ fn read_link(markdown: Str) -> (Text, Text)? {
   none
 }
 
-// Drawn text seldom has the marks that matter in Markdown.
+// Drawn text seldom has the marks that matter in Markdown or HTML.
 table Mark     | written: Str {
   backslash    | "\\"
   opening      | "["
@@ -90,6 +91,9 @@ table Mark     | written: Str {
   comment      | "<!--"
   blank_line   | "\n\n"
   return_only  | "\r"
+  attribute    | `" onclick="`
+  tag          | "</a><b>"
+  reference    | "&lt;"
   pattern_hole | `{post}`
 }
 
@@ -121,6 +125,43 @@ test "nor can any character that --link accepts" {
     note = Context { relation: :branched_from, source }.markdown()
     expect read_link(note.trim_prefix("> Branched from ")) == ("Ann", source.link)
   }
+}
+
+test "a note in HTML has the same words, and escapes four characters" {
+  source = Citation { post: "3", link: "/c?d='&p=3", author: "<B*o>\n\"", quote: "Tea & it's [é]" }
+  expect Context { relation: :in_reply_to, source }.written(:html)
+    == `<blockquote><p>In reply to <a href="/c?d='&amp;p=3">&lt;B*o&gt; &quot;</a>: “Tea &amp; it's [é]”</p></blockquote>`
+
+  (author, words) = each((some(" "), "an unnamed author"), (none, "a removed post"))
+  bare = Citation { post: "3", link: "/3", author: author.map(name => copy name) }
+  expect Context { relation: :branched_from, source: bare }.written(:html)
+    == "<blockquote><p>Branched from <a href=\"/3\">{words}</a></p></blockquote>"
+}
+
+test "a browser finds a note's three elements and no others, whatever its name, quote or id" (
+  author: Awkward,
+  quote: Awkward,
+  id: Awkward,
+) {
+  link = links.link(`/?d={discussion}&copy={post}`, id.written(), id.written())
+  source = Citation { post: id.written(), link, author: author.written(), quote: quote.written() }
+  note = Context { relation: :in_reply_to, source }.written(:html)
+  expect not note.has('\n') and not note.has('\r')
+
+  var read = ""
+  for token in html.tokens(note) {
+    read.add(match token {
+      :start(tag) => "({tag.name}{tag.attributes.map(((key, value)) => " {key}={value}").join("")})"
+      :end(closed) => "(/{closed})"
+      :text(text) => text
+      :comment(_) => "(comment)"
+    })
+  }
+
+  name = if is_unnamed(author.written()) { "an unnamed author" } else { author.written() }
+  words = [name, quote.written()].map(text => unicode.words(text).join(" ").replace("\u{0}", ""))
+  expect read
+    == "(blockquote)(p)In reply to (a href={link}){words[0]}(/a): “{words[1]}”(/p)(/blockquote)"
 }
 
 table Blank | written: Str {

@@ -3,7 +3,7 @@ import json { Json }
 import time
 import ./context { Context }
 import ./layout { Place }
-import ./posts { Post }
+import ./posts { Language, Post }
 import ./tree { Tree }
 
 pub data Discussion { id: Text, comments: List<Thread> }
@@ -17,22 +17,22 @@ pub data Entry {
   created: time.Timestamp? = none,
   votes: Int? = none,
   context: Context? = none,
-  body: Text,  // The context as Markdown, if there is one, and then the post's own text.
+  body: Text,  // The context as a note, if there is one, and then the post's own text.
 }
 
 pub Discussion is Json
 
 // A visible post is as its author left it, and nothing is added but its note and a blank line. Of a
 // removed post there's only its id and how it was removed.
-pub spec fn Entry.shows(self, post: Post) -> Bool {
+pub spec fn Entry.shows(self, post: Post, language: Language?) -> Bool {
   @id == post.id and match post.content {
     :visible(message) => @state == "visible"
       and @author == message.author
       and @created == message.created
       and @votes == message.votes
       and if @context is some(note) {
-        @body == note.markdown() + "\n\n" + message.text
-          and @body.contains("](" + note.source.link + ")")
+        @body == note.written(language) + "\n\n" + message.text
+          and @body.contains(context.link_to(note.source.link, language))
       } else {
         @body == message.text
       }
@@ -58,10 +58,16 @@ spec fn rows_of(thread: Thread) -> [Row] {
 }
 
 // The row has the place's post and its note, under the place's comment.
-pub spec fn Row.fills(self, place: Place, tree: Tree, context: Context?) -> Bool {
+pub spec fn Row.fills(
+  self,
+  place: Place,
+  tree: Tree,
+  context: Context?,
+  language: Language?,
+) -> Bool {
   place.node < tree.nodes.size
     and place.comment < tree.nodes.size
-    and @entry.shows(tree.nodes[place.node].post)
+    and @entry.shows(tree.nodes[place.node].post, language)
     and (if tree.nodes[place.node].post.is_visible() { @entry.context == context })
     and if place.comment == place.node {
       @under is none
@@ -70,12 +76,20 @@ pub spec fn Row.fills(self, place: Place, tree: Tree, context: Context?) -> Bool
     }
 }
 
-pub fn Discussion.of(id: Str, tree: Tree, places: [Place], contexts: [Context?]) -> Discussion {
+pub fn Discussion.of(
+  id: Str,
+  tree: Tree,
+  places: [Place],
+  contexts: [Context?],
+  language: Language?,
+) -> Discussion {
   proved require layout.is_in_threads(places)
 
   // It has an entry for each place, in the same order, and no others.
   claim result.id == id and rows(result.comments).size == places.size
-  claim every at, row in rows(result.comments) { row.fills(places[at], tree, contexts[at]) }
+  claim every at, row in rows(result.comments) {
+    row.fills(places[at], tree, contexts[at], language)
+  }
 
   var comments = List<Thread>()
   for at, place in places {
@@ -83,7 +97,7 @@ pub fn Discussion.of(id: Str, tree: Tree, places: [Place], contexts: [Context?])
 
     // An entry only ever goes at the very end, so the earlier ones stay where they are.
     invariant every done in 0..at {
-      rows(comments)[done].fills(places[done], tree, contexts[done])
+      rows(comments)[done].fills(places[done], tree, contexts[done], language)
     }
 
     invariant if at > 0 {
@@ -91,7 +105,7 @@ pub fn Discussion.of(id: Str, tree: Tree, places: [Place], contexts: [Context?])
         and comments[comments.size - 1].comment.id == tree.nodes[places[at - 1].comment].post.id
     }
 
-    entry = Entry.of(tree.nodes[place.node].post, contexts[at])
+    entry = Entry.of(tree.nodes[place.node].post, contexts[at], language)
     spec before = comments
     spec added = entry
     if place.is_comment() {
@@ -105,8 +119,8 @@ pub fn Discussion.of(id: Str, tree: Tree, places: [Place], contexts: [Context?])
   Discussion { id, comments }
 }
 
-fn Entry.of(post: Post, context: Context?) -> Entry {
-  claim result.shows(post)
+fn Entry.of(post: Post, context: Context?, language: Language?) -> Entry {
+  claim result.shows(post, language)
   claim if post.is_visible() { result.context == context }
 
   match post.content {
@@ -119,7 +133,7 @@ fn Entry.of(post: Post, context: Context?) -> Entry {
       votes: message.votes,
       context,
       body: if context is some(note) {
-        note.markdown() + "\n\n" + message.text
+        note.written(language) + "\n\n" + message.text
       } else {
         message.text
       },

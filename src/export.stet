@@ -1,11 +1,12 @@
 // Reads the old platform's export, which has one post on each line, as a JSON object.
 import json
 import time
-import ./posts { Content, Message, Post }
+import ./posts { Content, Language, Message, Post }
 import ./removed_text { RemovedText }
 import ./stand_ins
 
 pub type Export {
+  pub readonly language: Language?,
   // Each discussion's posts. Both are in the order of the export.
   pub readonly discussions: Map<Text, List<Post>> = Map(),
   pub readonly removed_text: RemovedText = RemovedText.new(),
@@ -43,7 +44,7 @@ const field_names: [Str] = [
   "link",
 ]
 
-pub fn Export.new() -> Export { Export {} }
+pub fn Export.new(language: Language? = none) -> Export { Export { language } }
 
 pub fn Export.add_line(edit self, line: [u8]) {
   @line_count += 1

@@ -1,4 +1,4 @@
-// shallow EXPORT OUT [--link PATTERN] [--promote-at N]
+// shallow EXPORT OUT [--link PATTERN] [--promote-at N] [--markup markdown|html]
 import cli
 import error
 import file_trees
@@ -8,6 +8,7 @@ import ./export { Export, InvalidLine, ParentElsewhere, ZeroParent }
 import ./layout
 import ./links
 import ./migration { Migration, SharedLink }
+import ./posts { Language }
 import ./tree { Unrooted }
 
 // Moves deeply nested discussions into comments with one level of replies.
@@ -16,18 +17,23 @@ data Options {
   out: cli.File,  // the folder to write, which has to be new or empty
   link: links.Pattern = links.default_pattern,  // a post's address on the new platform
   promote_at: layout.BranchSize = 5,  // promote a side conversation of at least N visible posts
+  markup: Language?,  // what the posts are written in, so that quotes show what readers saw
 }
 
 Options is cli.Cli {
-  export as "EXPORT", out as "OUT", link as "--link PATTERN", promote_at as "--promote-at N"
+  export as "EXPORT",
+  out as "OUT",
+  link as "--link PATTERN",
+  promote_at as "--promote-at N",
+  markup as "--markup"
 }
 
 // What's saved is a finished migration, so a refused export writes nothing.
 claim before save(_, saved) { Migration.of returned saved }
 claim never uses files except [read_export, save]
 
-fn read_export(file: cli.FileOrDash) -> Export {
-  var export = Export.new()
+fn read_export(file: cli.FileOrDash, language: Language?) -> Export {
+  var export = Export.new(language)
   io.reader_or_stdin(file.path()).each_line(line => export.add_line(line))
   export.add_missing_parents()
   export
@@ -47,7 +53,8 @@ fn save(folder: Path, migration: Migration) {
 }
 
 fn run(options: Options) {
-  migration = Migration.of(read_export(options.export), options.link, options.promote_at)
+  export = read_export(options.export, options.markup)
+  migration = Migration.of(export, options.link, options.promote_at)
   save(options.out.path(), migration)
   Console.print(migration.summary())
 }

@@ -462,3 +462,19 @@ test "an author with an empty or invisible name is moved, and linked to as unnam
     expect replies[2].context?.source.author == name
   })
 }
+
+test "--markup chooses the form of a note, and takes only markdown or html" with scenarios {
+  with_tool(() => {
+    expect run_command("in plain") == CommandResult { stdout: sample_summary }
+    expect run_command("in markdown --markup markdown") == CommandResult { stdout: sample_summary }
+    expect run_command("in html --markup html") == CommandResult { stdout: sample_summary }
+    expect body("markdown/discussions.json", "5") == body("plain/discussions.json", "5")
+    expect body("html/discussions.json", "5")
+      == `<blockquote><p>In reply to <a href="/d/tea#post-2">Bo</a>: “How do you get 80 degrees without a thermometer?”</p></blockquote>`
+        + "\n\nPour it into a cold cup first."
+
+    refused = run_command("in out --markup {each("bbcode", "HTML", "''")}")
+    expect refused.exit_code == 2 and refused.stdout == "" and refused.stderr.contains("--markup")
+    expect read_file("out/links.csv") is none
+  })
+}

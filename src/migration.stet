@@ -7,7 +7,7 @@ import ./discussion { Discussion }
 import ./export { Export }
 import ./layout
 import ./links
-import ./posts { Post }
+import ./posts { Language, Post }
 import ./records { LinkRow, LostParent }
 import ./removed_text { RemovedText }
 import ./rules
@@ -27,7 +27,13 @@ pub fn Migration.of(export: Export, link_pattern: Str, promote_at: layout.Branch
   claim if succeeds {
     result.discussions.map(moved => moved.id) == export.discussions.keys()
       and every moved in result.discussions {
-        keeps_rules(moved, export.discussions[moved.id], link_pattern, export.removed_text)
+        keeps_rules(
+          moved,
+          export.discussions[moved.id],
+          link_pattern,
+          export.removed_text,
+          export.language,
+        )
       }
   }
 
@@ -60,7 +66,7 @@ pub fn Migration.of(export: Export, link_pattern: Str, promote_at: layout.Branch
     }
 
     spec before = migration
-    migration.add(id, posts, link_pattern, promote_at, export.removed_text)
+    migration.add(id, posts, link_pattern, promote_at, export.removed_text, export.language)
     prove every moved in before.discussions {
       is_recorded(
         moved,
@@ -76,13 +82,19 @@ pub fn Migration.of(export: Export, link_pattern: Str, promote_at: layout.Branch
   migration
 }
 
-spec fn keeps_rules(moved: Discussion, posts: [Post], pattern: Str, removed: RemovedText) -> Bool {
+spec fn keeps_rules(
+  moved: Discussion,
+  posts: [Post],
+  pattern: Str,
+  removed: RemovedText,
+  language: Language?,
+) -> Bool {
   opaque
 
   rows = discussion.rows(moved.comments)
-  rules.has_each_post_once(rows, posts)
+  rules.has_each_post_once(rows, posts, language)
     and rules.is_in_order(rows, posts)
-    and rules.links_back(rows, posts, moved.id, pattern)
+    and rules.links_back(rows, posts, moved.id, pattern, language)
     and rules.notes_separations(rows, posts)
     and rules.cites_fairly(rows, posts, moved.id, pattern, removed)
 }
@@ -108,6 +120,7 @@ fn Migration.add(
   link_pattern: Str,
   promote_at: layout.BranchSize,
   removed: RemovedText,
+  language: Language?,
 ) {
   proved require posts.all_distinct(post => post.id)
 
@@ -115,7 +128,7 @@ fn Migration.add(
     @discussions.last() is some(moved)
       and moved.id == id
       and @discussions == old @discussions + [moved]
-      and keeps_rules(moved, posts, link_pattern, removed)
+      and keeps_rules(moved, posts, link_pattern, removed, language)
       and is_recorded(moved, posts, link_pattern, @links, @lost_parents)
   }
 
@@ -125,11 +138,15 @@ fn Migration.add(
   tree = Tree.of(posts)
   places = layout.arrange(tree, promote_at)
   contexts = context.contexts(id, tree, places, link_pattern, removed)
-  moved = Discussion.of(id, tree, places, contexts)
-  proof rows_keep_rules(moved, posts, tree, places, contexts, link_pattern, promote_at, removed)
+  moved = Discussion.of(id, tree, places, contexts, language)
+  proof rows_keep_rules(
+    moved, posts, tree, places, contexts, link_pattern, promote_at, removed, language,
+  )
   @links.append(records.link_rows(id, tree, places, link_pattern))
   @lost_parents.append(records.lost_parents(id, tree, places))
-  proof rows_are_recorded(moved, posts, tree, places, contexts, link_pattern, @links, @lost_parents)
+  proof rows_are_recorded(
+    moved, posts, tree, places, contexts, link_pattern, language, @links, @lost_parents,
+  )
   @discussions.push(moved)
   @missing_parents += posts.count(post => post.content is :removed(:missing))
 }

@@ -11,6 +11,9 @@ pub type Removal = deleted | hidden | missing
 
 pub data Message { author: Text, text: Text, votes: Int = 0, created: time.Timestamp? = none }
 
+// What the posts of an export are written in.
+pub type Language = markdown | html
+
 pub fn Post.is_visible(self) -> Bool {
   claim result == (@content is not :removed(_))
 

@@ -4,20 +4,20 @@ import ./context { Citation }
 import ./discussion { Row }
 import ./excerpt
 import ./links
-import ./posts { Post }
+import ./posts { Language, Post }
 import ./records { LinkRow, LostParent }
 import ./removed_text { RemovedText }
 
 // Every visible post appears once, unchanged, and nothing appears that wasn't a post.
-pub spec fn has_each_post_once(rows: [Row], posts: [Post]) -> Bool {
+pub spec fn has_each_post_once(rows: [Row], posts: [Post], language: Language?) -> Bool {
   rows.all_distinct(row => row.entry.id)
     and (every post in posts {
       if post.is_visible() {
-        any row in rows { row.entry.shows(post) }
+        any row in rows { row.entry.shows(post, language) }
       }
     })
     and every row in rows {
-      any post in posts { row.entry.shows(post) }
+      any post in posts { row.entry.shows(post, language) }
     }
 }
 
@@ -33,14 +33,20 @@ pub spec fn is_in_order(rows: [Row], posts: [Post]) -> Bool {
 }
 
 // A post that answered another, and is now a comment, has a link to that post in its body.
-pub spec fn links_back(rows: [Row], posts: [Post], discussion: Str, pattern: Str) -> Bool {
+pub spec fn links_back(
+  rows: [Row],
+  posts: [Post],
+  discussion: Str,
+  pattern: Str,
+  language: Language?,
+) -> Bool {
   every row in rows {
     every post in posts {
       if post.id == row.entry.id and row.under is none and post.parent is some(parent) {
         row.entry.context is some(note)
           and note.relation == :branched_from
           and note.source.link == links.link(pattern, discussion, parent)
-          and row.entry.body.contains("](" + note.source.link + ")")
+          and row.entry.body.contains(context.link_to(note.source.link, language))
       }
     }
   }

@@ -10,6 +10,7 @@ proof fn rows_keep_rules(
   link_pattern: Str,
   promote_at: layout.BranchSize,
   removed: RemovedText,
+  language: Language?,
 ) {
   spec id = moved.id
   spec rows = discussion.rows(moved.comments)
@@ -20,11 +21,11 @@ proof fn rows_keep_rules(
   require context.contexts(id, tree, places, link_pattern, removed) returns _
   require context.contexts(id, tree, places, link_pattern, removed) == contexts
   require rows.size == places.size,
-    every at, row in rows { row.fills(places[at], tree, contexts[at]) }
+    every at, row in rows { row.fills(places[at], tree, contexts[at], language) }
 
-  claim keeps_rules(moved, posts, link_pattern, removed)
+  claim keeps_rules(moved, posts, link_pattern, removed, language)
 
-  prove rules.has_each_post_once(rows, posts)
+  prove rules.has_each_post_once(rows, posts, language)
   prove rules.is_in_order(rows, posts)
 
   // An id picks out one post, so what's known of a node is known of the post with its id.
@@ -59,6 +60,7 @@ proof fn rows_are_recorded(
   places: [layout.Place],
   contexts: [context.Context?],
   pattern: Str,
+  language: Language?,
   map: [LinkRow],
   losses: [LostParent],
 ) {
@@ -68,7 +70,7 @@ proof fn rows_are_recorded(
   require posts.all_distinct(post => post.id),
     is_permutation(tree.nodes.map(node => node.post), posts)
   require contexts.size == rows.size == places.size,
-    every at, row in rows { row.fills(places[at], tree, contexts[at]) }
+    every at, row in rows { row.fills(places[at], tree, contexts[at], language) }
   require records.link_rows(id, tree, places, pattern) returns _
   require every line in records.link_rows(id, tree, places, pattern) { map.has(line) }
   require records.lost_parents(id, tree, places) returns _
