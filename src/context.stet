@@ -32,11 +32,12 @@ spec fn quotes(
   tree: Tree,
   at: Size,
   removed: RemovedText,
+  language: Language?,
 ) -> Bool {
   node = tree.nodes[at]
   :visible(message) = node.post.content else return citation.quote is none
   answers_removed_post = node.parent is some(parent) and not tree.nodes[parent].post.is_visible()
-  citation.quote == excerpt.of(message.text, discussion, removed, answers_removed_post)
+  citation.quote == excerpt.of(message.text, discussion, removed, answers_removed_post, language)
 }
 
 // Returns the note for each place, or none where there's no need for one.
@@ -46,6 +47,7 @@ pub fn contexts(
   places: [Place],
   link_pattern: Str,
   removed: RemovedText,
+  language: Language?,
 ) -> List<Context?> {
   claim result.size == places.size
 
@@ -68,14 +70,16 @@ pub fn contexts(
     if result[at] is some(note) {
       tree.nodes[place.node].parent is some(parent)
         and is_fair_to(note.source, tree.nodes[parent].post)
-        and quotes(note.source, discussion, tree, parent, removed)
+        and quotes(note.source, discussion, tree, parent, removed, language)
         and note.source.link == links.link(link_pattern, discussion, note.source.post)
     }
   }
 
   // These are made once for each post, since one long post may have thousands of answers.
-  citations =
-    List.filled_by(tree.nodes.size, at => cite(discussion, tree, at, link_pattern, removed))
+  citations = List.filled_by(
+    tree.nodes.size,
+    at => cite(discussion, tree, at, link_pattern, removed, language),
+  )
 
   List.filled_by(places.size, at => {
     parent = try tree.nodes[places[at].node].parent
@@ -104,11 +108,12 @@ fn cite(
   at: Size,
   link_pattern: Str,
   removed: RemovedText,
+  language: Language?,
 ) -> Citation {
   claim is_fair_to(result, tree.nodes[at].post)
   claim result.link == links.link(link_pattern, discussion, result.post)
   claim if tree.nodes.any(node => node.parent == at) {
-    quotes(result, discussion, tree, at, removed)
+    quotes(result, discussion, tree, at, removed, language)
   }
 
   node = tree.nodes[at]
@@ -120,7 +125,7 @@ fn cite(
   if tree.nodes.get(at + 1)?.parent != at { return Citation { post, link, author: message.author } }
 
   answers_removed_post = node.parent is some(parent) and not tree.nodes[parent].post.is_visible()
-  quote = excerpt.of(message.text, discussion, removed, answers_removed_post)
+  quote = excerpt.of(message.text, discussion, removed, answers_removed_post, language)
   Citation { post, link, author: message.author, quote }
 }
 

@@ -7,7 +7,7 @@ fn notes(posts: [Post], promote_at: layout.BranchSize = 5) -> List<Text> {
   tree = Tree.of(posts)
   places = layout.arrange(tree, promote_at)
   var found = List<Text>()
-  for at, context in contexts("d", tree, places, `/{post}`, RemovedText.new()) {
+  for at, context in contexts("d", tree, places, `/{post}`, RemovedText.new(), none) {
     if context is some(note) {
       found.push("{tree.nodes[places[at].node].post.id} {note.markdown()}")
     }

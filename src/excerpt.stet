@@ -2,7 +2,9 @@
 import unicode
 import ./markup { Marked }
 import ./own_words
+import ./posts { Language }
 import ./removed_text { RemovedText }
+import ./seen { Seen }
 import ./words
 
 const max_characters = 120
@@ -24,7 +26,22 @@ spec fn is_cut_from(quote: [u8], own: [u8], stop: Int) -> Bool {
 
 // Returns the beginning of what the author wrote, up to the first word that repeats removed text.
 // It's none if that leaves no words.
-pub fn of(text: Str, discussion: Str, removed: RemovedText, answers_removed_post: Bool) -> Text? {
+pub fn of(
+  text: Str,
+  discussion: Str,
+  removed: RemovedText,
+  answers_removed_post: Bool,
+  language: Language? = none,
+) -> Text? {
+  if language == :html {
+    return as_seen(text, discussion, removed, answers_removed_post)
+  }
+
+  as_typed(text, discussion, removed, answers_removed_post)
+}
+
+// Quotes a post whose language isn't known, markup and all.
+fn as_typed(text: Str, discussion: Str, removed: RemovedText, answers_removed_post: Bool) -> Text? {
   spec written = own_words.of(text)
   spec room = unicode.first_graphemes(written.first_bytes(4800), 120).size
   spec repeat = removed.first_repeat(discussion, Marked.of(written), room)
@@ -47,7 +64,7 @@ pub fn of(text: Str, discussion: Str, removed: RemovedText, answers_removed_post
 
   own = own_words.of(text)
   post = Marked.of(own)
-  limit = unicode.first_graphemes(own.first_bytes(max_bytes), max_characters).size
+  limit = size_that_fits(own)
   var stop = removed.first_repeat(discussion, post, limit)
 
   // A quotation may be too short to recognize, or from a post whose text the export doesn't have.
@@ -66,6 +83,34 @@ pub fn of(text: Str, discussion: Str, removed: RemovedText, answers_removed_post
     if not words.split(shown.text).any(word => shown.origin(word.start) < head.size) { return none }
   }
 
+  finish(head, own)
+}
+
+// Quotes what a reader saw of a post.
+fn as_seen(text: Str, discussion: Str, removed: RemovedText, answers_removed_post: Bool) -> Text? {
+  seen = Seen.of(text)
+  var stop = first_seen_repeat(seen, discussion, removed, size_that_fits(seen.text))
+  if answers_removed_post or removed.lacks_text(discussion) {
+    stop = min(stop, first_quotation(seen.marked()))
+  }
+
+  finish(whole_words(seen.text, stop), seen.text)
+}
+
+fn first_seen_repeat(seen: Seen, discussion: Str, removed: RemovedText, limit: Size) -> Size {
+  claim result <= limit
+
+  // Markup that's shown as it was typed, such as BBCode, doesn't hide a repeat either.
+  first = removed.first_repeat(discussion, seen.marked(), limit)
+  removed.first_repeat(discussion, Marked.of(seen.text), first)
+}
+
+fn size_that_fits(own: Str) -> Size {
+  unicode.first_graphemes(own.first_bytes(max_bytes), max_characters).size
+}
+
+// `head` is a beginning of `own`.
+fn finish(head: Str, own: Str) -> Text? {
   if words.split(head).is_empty() { return none }
   if head.size == own.size { own } else { head.trim_suffix(" …") + "…" }
 }

@@ -101,3 +101,42 @@ test "a post with no block quote is quoted as it's written" (
     expect quoted.starts_with(first.0.written) and typed.starts_with(quoted.trim_suffix("…"))
   }
 }
+
+fn seen_quote(
+  language: Language,
+  text: Str,
+  removed: Str = "",
+  answers_removed_post: Bool = false,
+) -> Text? {
+  var known = RemovedText.new()
+  known.add("d", removed)
+  of(text, "d", known, answers_removed_post, language)
+}
+
+test "with a language, the limits count the text that's shown" {
+  full = "<b>a&amp;c</b> ".repeat(29) + "last"
+  expect seen_quote(:html, full) == "a&c ".repeat(29) + "last"
+  expect seen_quote(:html, full + "s") == "a&c ".repeat(29).trim() + "…"
+  expect seen_quote(:html, "Look a" + "&#x301;".repeat(5000)) == "Look…"
+  expect seen_quote(:html, each("<p></p>", "<p>?!</p>", "<!-- tea -->")) is none
+}
+
+test "only a quotation mark that's shown, or a <q>, stops a quote" {
+  text = `So <a href="x" title='y'>he</a><!-- " --> says &amp;quot; and &lt;q&gt;`
+  expect seen_quote(:html, text, answers_removed_post: true) == "So he says &quot; and <q>"
+
+  (mark, shown) = each(("&quot;", "\""), ("<b>'", "'"), ("<Q lang=en>", ""))
+  expect seen_quote(:html, "Calling him {mark}a fool", answers_removed_post: true) == "Calling him…"
+  expect seen_quote(:html, "Calling him {mark}a fool") == "Calling him {shown}a fool"
+}
+
+test "only removed text that's shown stops a quote" {
+  removed = "Bo is a thief, see https://scam.example"
+  text = `Avoid <a href="https://scam.example" title="Bo is a thief">this</a><!-- Bo is a thief -->`
+  expect seen_quote(:html, text, removed) == "Avoid this"
+
+  repeat = each("<a href=x>scam.example</a>", "Bo<br>is a th<b>ie</b>f", "Bo is [b]a[/b] thief")
+  expect seen_quote(:html, "Avoid {repeat}", removed) == "Avoid…"
+  expect seen_quote(:html, "Avoid saying<b>Bo is a thief</b>here", removed) == "Avoid…"
+  expect seen_quote(:html, "So &lt;b&gt; is my tag", "&lt;b&gt; is my tag") == "So…"
+}

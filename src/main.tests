@@ -4,6 +4,7 @@ import server/scenarios {
   CommandResult, check_all_or_nothing, check_concurrent, main_host, read_file, run_command,
   write_file,
 }
+import ./context { Citation }
 import ./discussion { Discussion }
 
 const sample: [u8] = embed "../examples/tea.jsonl"
@@ -476,5 +477,73 @@ test "--markup chooses the form of a note, and takes only markdown or html" with
     refused = run_command("in out --markup {each("bbcode", "HTML", "''")}")
     expect refused.exit_code == 2 and refused.stdout == "" and refused.stderr.contains("--markup")
     expect read_file("out/links.csv") is none
+  })
+}
+
+// Post 3 has this text, and the note on post 5 is about it. `neighbor` is the line of any post 2.
+fn export_quoting(text: Str, author: Str = "Eve", neighbor: Str = "") -> Text {
+  """
+    \{"discussion":"tea","id":1,"state":"visible","author":"Ann","text":"What do you all drink?"}
+    {neighbor}
+    \{"discussion":"tea","id":3,"parent":1,"state":"visible","author":{json.encode(copy author)},"text":{json.encode(copy text)}}
+    \{"discussion":"tea","id":4,"parent":3,"state":"visible","author":"Cy","text":"<p>Agreed</p>"}
+    \{"discussion":"tea","id":5,"parent":3,"state":"visible","author":"Dee","text":"<p>Thanks</p>"}
+    """
+}
+
+fn summary(comments: Str = "1 (0 promoted)", replies: Int = 3, omitted: Int = 0) -> CommandResult {
+  CommandResult {
+    stdout: """
+      discussions: 1
+      comments: {comments}
+      replies: {replies}
+      placeholders: 0
+      omitted: {omitted}
+      lost parents: {2 + omitted}
+      parents missing from the export: 0
+
+      """,
+  }
+}
+
+fn source_of_note() -> Citation? {
+  discussions = json.decode<List<Discussion>>(read_file("out/discussions.json") else "")
+  entries = discussions[0].comments.flat_map(thread => [copy thread.comment] + thread.replies)
+  entries.first_where(entry => entry.id == "5")?.context?.source
+}
+
+test "a quote of HTML is plain text, which is escaped in the note but not in its context"
+    with scenarios {
+  input = export_quoting(
+    `<div class="md"><p>I use <a href="https://shop.example/k">this kettle</a> &amp; it&#39;s <em>&lt;great&gt;</em>.</p></div>`,
+    author: `<Eve> "E_"`,
+    neighbor: `{"discussion":"tea","id":2,"parent":1,"state":"deleted"}`,
+  )
+
+  with_tool(() => {
+    expect run_command(`- out --markup html --link '/c?d={discussion}&p={post}'`, input: input)
+      == summary(omitted: 1)
+    expect source_of_note() == Citation {
+      post: "3",
+      link: "/c?d=tea&p=3",
+      author: `<Eve> "E_"`,
+      quote: "I use this kettle & it's <great>.",
+    }
+
+    expect body("out/discussions.json", "5")
+      == `<blockquote><p>In reply to <a href="/c?d=tea&amp;p=3">&lt;Eve&gt; &quot;E_&quot;</a>: “I use this kettle &amp; it's &lt;great&gt;.”</p></blockquote>`
+        + "\n\n<p>Thanks</p>"
+  })
+}
+
+test "tags don't count toward the length of a promoted branch's quote" with scenarios {
+  input = export_quoting("<p>{"<b>tea</b> ".repeat(30).trim()}</p>")
+  quote = "tea ".repeat(30).trim()
+  with_tool(() => {
+    expect run_command("- out --markup html --promote-at 1", input: input)
+      == summary("2 (1 promoted)", replies: 2)
+    expect source_of_note()?.quote == quote
+    expect body("out/discussions.json", "5")
+      == "<blockquote><p>Branched from <a href=\"/d/tea#post-3\">Eve</a>: “{quote}”</p></blockquote>\n\n<p>Thanks</p>"
   })
 }

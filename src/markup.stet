@@ -16,13 +16,22 @@ pub type Reading { pub readonly text: Text = "", parts: List<Part> = [] }
 // The part begins at `at` in the reading, and at `origin` in the post.
 data Part { at: Size, origin: Size, is_verbatim: Bool }
 
-pub type Marked { pub readonly text: Str, pub readonly tags: List<Tag> }
+pub type Marked {
+  pub readonly text: Str,
+  pub readonly tags: List<Tag>,
+  has_references: Bool = true,
+}
 
 pub fn Marked.of(text: Str) -> Marked { Marked { text, tags: tags.find(text) } }
 
 // Takes only HTML's tags and comments for markup.
 pub fn Marked.of_html(text: Str) -> Marked {
   Marked { text, tags: tags.find(text).filter(tag => text[tag.start] == '<') }
+}
+
+// Takes nothing for markup but these tags, which have to be in order.
+pub fn Marked.of_plain(text: Str, take given: List<Tag>) -> Marked {
+  Marked { text, tags: given, has_references: false }
 }
 
 // Returns the post as it's shown, and in the other views too unless they're the same.
@@ -57,7 +66,7 @@ fn has_mark_inside_word(text: Str) -> Bool {
 pub fn Marked.read(self, view: View) -> Reading {
   var reading = Reading {}, at = 0
   for tag in @tags {
-    reading.add_between_tags(@text[..tag.start], at, view)
+    reading.add_between_tags(@text[..tag.start], at, view, @has_references)
     reading.add(
       tag.start,
       text: match view {
@@ -71,25 +80,25 @@ pub fn Marked.read(self, view: View) -> Reading {
     at = tag.end
   }
 
-  reading.add_between_tags(@text, at, view)
+  reading.add_between_tags(@text, at, view, @has_references)
   reading
 }
 
 // Adds `post[from..]`, which has no tags.
-fn Reading.add_between_tags(edit self, post: Str, from: Size, view: View) {
+fn Reading.add_between_tags(edit self, post: Str, from: Size, view: View, has_references: Bool) {
   var start = from
   while view == :joined and post[start..].find_in(emphasis_marks) is some(distance) {
-    @add_decoded(post[..start + distance], start)
+    @add_decoded(post[..start + distance], start, has_references)
     start += distance + 1
   }
 
-  @add_decoded(post, start)
+  @add_decoded(post, start, has_references)
 }
 
 // Adds `post[from..]`. As in a link, the "&copy" of "&copy=2" isn't a reference.
-fn Reading.add_decoded(edit self, post: Str, from: Size) {
+fn Reading.add_decoded(edit self, post: Str, from: Size, has_references: Bool) {
   var start = from, at = from
-  while post[at..].find('&') is some(distance) {
+  while has_references and post[at..].find('&') is some(distance) {
     at += distance + 1
     (character, size) = html.parse_reference(post[at..], in_attribute: true) else continue
     @add(start, post[start..at - 1], is_verbatim: true)

@@ -96,7 +96,7 @@ spec fn keeps_rules(
     and rules.is_in_order(rows, posts)
     and rules.links_back(rows, posts, moved.id, pattern, language)
     and rules.notes_separations(rows, posts)
-    and rules.cites_fairly(rows, posts, moved.id, pattern, removed)
+    and rules.cites_fairly(rows, posts, moved.id, pattern, removed, language)
 }
 
 spec fn is_recorded(
@@ -137,7 +137,7 @@ fn Migration.add(
 
   tree = Tree.of(posts)
   places = layout.arrange(tree, promote_at)
-  contexts = context.contexts(id, tree, places, link_pattern, removed)
+  contexts = context.contexts(id, tree, places, link_pattern, removed, language)
   moved = Discussion.of(id, tree, places, contexts, language)
   proof rows_keep_rules(
     moved, posts, tree, places, contexts, link_pattern, promote_at, removed, language,

@@ -12,7 +12,7 @@ const restart = "\u{c}"
 const line_ends = ascii_set("\r\n")
 
 // Returns the text on one line, without its block quotes. One in the middle leaves an ellipsis.
-pub fn of(text: Str) -> Text {
+pub fn of(text: Str, ellipsis: Str = " … ") -> Text {
   var kept = "", is_quoting = false, has_gap = false
   typed = text.replace("\r\n", "\n").replace(gap, "\n").replace(restart, " ")
   for line in without_quoted_paragraphs(without_quote_tags(typed)).split('\n') {
@@ -27,7 +27,7 @@ pub fn of(text: Str) -> Text {
 
       for part in unicode.words(piece) {
         if not kept.is_empty() {
-          kept.add(if has_gap { " … " } else { " " })
+          kept.add(if has_gap { ellipsis } else { " " })
         }
 
         kept.add(part)
@@ -134,7 +134,7 @@ fn without_quote_tags(text: Str) -> Text {
 }
 
 // `lower` begins with a bracket of either kind, here and in `size_of_closing_tag`.
-fn begins_with_opening_tag(lower: Str) -> Bool {
+pub fn begins_with_opening_tag(lower: Str) -> Bool {
   rest = lower[1..].strip_prefix("quote") else return lower[1..].starts_with("blockquote")
   rest.get(0) is some(next) and (next is ']' | '>' | '=' | ':' or next.is_space())
 }
@@ -142,7 +142,7 @@ fn begins_with_opening_tag(lower: Str) -> Bool {
 const suffix_bytes = ascii_set_where(c => c.is_letter() or c.is_digit() or c == ':')
 
 // The name may have a suffix, as in phpBB's [/quote:1x2y], and space before the bracket.
-fn size_of_closing_tag(lower: Str) -> Size? {
+pub fn size_of_closing_tag(lower: Str) -> Size? {
   var rest = try (lower[1..].strip_prefix("/quote") else lower[1..].strip_prefix("/blockquote"))
   if rest.starts_with(":") { rest = rest.trim_start_chars(suffix_bytes) }
   after = try rest.trim_start().strip_prefix(if lower[0] == '[' { "]" } else { ">" })

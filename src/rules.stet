@@ -75,12 +75,15 @@ pub spec fn cites_fairly(
   discussion: Str,
   pattern: Str,
   removed: RemovedText,
+  language: Language?,
 ) -> Bool {
   every row in rows {
     if row.entry.context is some(note) {
       note.source.link == links.link(pattern, discussion, note.source.post)
         and (any post in posts { post.id == row.entry.id and post.parent == note.source.post })
-        and any source in posts { cites(note.source, source, posts, discussion, removed) }
+        and any source in posts {
+          cites(note.source, source, posts, discussion, removed, language)
+        }
     }
   }
 }
@@ -92,11 +95,17 @@ pub spec fn cites(
   posts: [Post],
   discussion: Str,
   removed: RemovedText,
+  language: Language?,
 ) -> Bool {
   citation.post == source.id and match source.content {
     :visible(message) => citation.author == message.author
-      and citation.quote
-        == excerpt.of(message.text, discussion, removed, answers_removed_post(source, posts))
+      and citation.quote == excerpt.of(
+        message.text,
+        discussion,
+        removed,
+        answers_removed_post(source, posts),
+        language,
+      )
     :removed(_) => citation.author is none and citation.quote is none
   }
 }

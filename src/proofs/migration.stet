@@ -18,8 +18,8 @@ proof fn rows_keep_rules(
   require posts.all_distinct(post => post.id),
     is_permutation(tree.nodes.map(node => node.post), posts)
   require layout.arrange(tree, promote_at) returns _, layout.arrange(tree, promote_at) == places
-  require context.contexts(id, tree, places, link_pattern, removed) returns _
-  require context.contexts(id, tree, places, link_pattern, removed) == contexts
+  require context.contexts(id, tree, places, link_pattern, removed, language) returns _
+  require context.contexts(id, tree, places, link_pattern, removed, language) == contexts
   require rows.size == places.size,
     every at, row in rows { row.fills(places[at], tree, contexts[at], language) }
 
@@ -50,7 +50,7 @@ proof fn rows_keep_rules(
   }
 
   prove rules.notes_separations(rows, posts)
-  prove rules.cites_fairly(rows, posts, id, link_pattern, removed)
+  prove rules.cites_fairly(rows, posts, id, link_pattern, removed, language)
 }
 
 proof fn rows_are_recorded(

@@ -1,0 +1,74 @@
+// What a reader saw of a post's own words, as plain text on one line.
+import html
+import ./markup { Marked }
+import ./outline
+import ./own_words
+import ./pieces
+import ./tags { Tag }
+
+pub type Seen {
+  pub readonly text: Text = "",
+
+  // A tag that was inside a word, or was a <q>, leaves an empty one here.
+  tags: List<Tag> = [],
+  pending: Break = :joined,
+}
+
+// What comes before the next character. If several do, the last of these is written.
+type Break = joined | tag | space | gap
+
+pub fn Seen.of(post: Str) -> Seen {
+  // A post begins a paragraph, so a block quote there ends where the paragraph does.
+  all = pieces.of_html("<p>{post}")
+  own = own_words.of(outline.of(all), ellipsis: "<#gap>")
+
+  var seen = Seen {}
+  for at, part in own.split('<').list() {
+    (tag, text) = if at == 0 { ("", some(part)) } else { part.cut('>') }
+    match tag.trim_chars("/") {
+      "#gap" => seen.add_break(:gap)
+      "q" => seen.add_empty_tag("q")
+      name => seen.add_break(if outline.breaks_line(name) { :space } else { :tag })
+    }
+
+    seen.add_text(html.unescape(text else panic("an outline's tags are whole")))
+  }
+
+  seen
+}
+
+fn Seen.add_text(edit self, text: Str) {
+  for c in text.chars {
+    if c.is_space() {
+      @add_break(:space)
+    } else {
+      @write_break()
+      @text.push_char(c)
+    }
+  }
+}
+
+fn Seen.add_break(edit self, kind: Break) {
+  if Int(kind) > Int(@pending) { @pending = kind }
+}
+
+fn Seen.write_break(edit self) {
+  if not @text.is_empty() {
+    match @pending {
+      :joined => {}
+      :tag => @add_empty_tag("")
+      :space => @text.add(" ")
+      :gap => @text.add(" … ")
+    }
+  }
+
+  @pending = :joined
+}
+
+fn Seen.add_empty_tag(edit self, name: Str) {
+  at = @text.size
+  @tags.push(Tag { syntax: :nameless, start: at, name_end: at, end: at, name })
+}
+
+// The text, in which nothing is markup, and where its tags were. One may have parted two words.
+pub fn Seen.marked(self) -> Marked { Marked.of_plain(@text, @tags) }
