@@ -75,10 +75,7 @@ fn as_typed(text: Str, discussion: Str, removed: RemovedText, answers_removed_po
   var head = whole_words(own, stop)
   if stop < limit {
     // What's left of a post that had to be stopped shouldn't be half of a tag, or only tags.
-    if post.tags.first_where(tag => tag.start < head.size < tag.end) is some(tag) {
-      head = own[..tag.start].trim_end()
-    }
-
+    head = whole_tags(head, post)
     shown = post.read(:shown)
     if not words.split(shown.text).any(word => shown.origin(word.start) < head.size) { return none }
   }
@@ -89,12 +86,13 @@ fn as_typed(text: Str, discussion: Str, removed: RemovedText, answers_removed_po
 // Quotes what a reader saw of a post.
 fn as_seen(text: Str, discussion: Str, removed: RemovedText, answers_removed_post: Bool) -> Text? {
   seen = Seen.of(text)
+  post = seen.marked()
   var stop = first_seen_repeat(seen, discussion, removed, size_that_fits(seen.text))
   if answers_removed_post or removed.lacks_text(discussion) {
-    stop = min(stop, first_quotation(seen.marked()))
+    stop = min(stop, first_quotation(post))
   }
 
-  finish(whole_words(seen.text, stop), seen.text)
+  finish(whole_tags(whole_words(seen.text, stop), post), seen.text)
 }
 
 fn first_seen_repeat(seen: Seen, discussion: Str, removed: RemovedText, limit: Size) -> Size {
@@ -102,7 +100,7 @@ fn first_seen_repeat(seen: Seen, discussion: Str, removed: RemovedText, limit: S
 
   // Markup that's shown as it was typed, such as BBCode, doesn't hide a repeat either.
   first = removed.first_repeat(discussion, seen.marked(), limit)
-  removed.first_repeat(discussion, Marked.of(seen.text), first)
+  removed.first_repeat(discussion, Marked.of(seen.without_labels()), first)
 }
 
 fn size_that_fits(own: Str) -> Size {
@@ -151,4 +149,12 @@ fn whole_words(text: Str, limit: Size) -> Str {
   }
 
   head
+}
+
+// Goes back to before any tag or label that `head`, a beginning of the post, ends inside.
+fn whole_tags(head: Str, post: Marked) -> Str {
+  claim head.starts_with(result)
+
+  tag = post.tags.first_where(each => each.start < head.size < each.end) else return head
+  head[..tag.start].trim_end()
 }

@@ -140,3 +140,31 @@ test "only removed text that's shown stops a quote" {
   expect seen_quote(:html, "Avoid saying<b>Bo is a thief</b>here", removed) == "Avoid…"
   expect seen_quote(:html, "So &lt;b&gt; is my tag", "&lt;b&gt; is my tag") == "So…"
 }
+
+test "a label alone is a quote, and is never cut in two" {
+  expect seen_quote(:html, "<img>") == "[image]"
+  expect seen_quote(:html, "<img> Bo is a thief", "Bo is a thief") == "[image]…"
+  expect seen_quote(:html, "<img>".repeat(18)) == "[image]".repeat(17) + "…"
+  for size in 114..=120 {
+    expect seen_quote(:html, "茶".repeat(size) + "<img>") == "茶".repeat(size) + "…"
+  }
+}
+
+test "a label neither repeats a removed word nor breaks a run of them" {
+  text = "An <img> of <pre>x</pre> is <i class=spoiler>Bo</i>"
+  removed = each("image", "Code!", "spoiler", "An image of code", "Bo")
+  expect seen_quote(:html, text, removed) == "An [image] of [code] is [spoiler]"
+  expect seen_quote(:html, "An [image] here", "image") == "An…"
+
+  label = each("<img>", " <img> ", "<pre>x</pre>", "<i class=spoiler>x</i>")
+  expect seen_quote(:html, "Saying Bo is{label}a thief", "Bo is a thief") == "Saying…"
+  expect seen_quote(:html, "Saying Bo [b]is[/b]{label}a thief", "Bo is a thief") == "Saying…"
+  expect seen_quote(:html, "Saying Bo is a th<img>ief", "Bo is a thief") == "Saying…"
+  expect seen_quote(:html, "Dial 123{label}456", "It is 123456 so ring") == "Dial…"
+}
+
+test "what's hidden or struck out doesn't stop a quote" {
+  text = `Bo is <i class=spoiler>a thief <q>"</i> and <s>Bo is a thief <q>"</s> so on`
+  expect seen_quote(:html, text, "Bo is a thief", answers_removed_post: true)
+    == "Bo is [spoiler] and … so on"
+}

@@ -547,3 +547,21 @@ test "tags don't count toward the length of a promoted branch's quote" with scen
       == "<blockquote><p>Branched from <a href=\"/d/tea#post-3\">Eve</a>: “{quote}”</p></blockquote>\n\n<p>Thanks</p>"
   })
 }
+
+test "a quote of HTML has labels, and leaves out what was quoted, struck or unseen" with scenarios {
+  (text, quote) = each(
+    (
+      `&gt; tea is fine<p>No.<!-- rude --> See <img src="a.png" alt="my pot"> and *this*<pre>x = 1</pre>`,
+      "No. See [image] and *this* [code]",
+    ),
+    (
+      `<p>It was <span class="md-spoiler-text">the <span>old</span> butler</span>, for <del>ten</del> five pounds</p>`,
+      "It was [spoiler], for … five pounds",
+    ),
+  )
+
+  with_tool(() => {
+    expect run_command("- out --markup html", input: export_quoting(text)) == summary()
+    expect source_of_note()?.quote == quote
+  })
+}

@@ -1,5 +1,6 @@
 // Splits a post into text and tags, as a browser does.
 import html
+import html/appearance
 
 pub type Piece =
   | text(Text)  // as HTML spells it, so its character references aren't decoded yet
@@ -7,7 +8,11 @@ pub type Piece =
   | end(Text)
   | unseen  // such as a comment
 
-pub data Element { name: Text }
+// A void element has no contents, and so no closing tag.
+pub data Element { name: Text, role: Role, is_void: Bool = false }
+
+// What a quote makes of an element.
+pub type Role = plain | image | code | spoiler | struck | unseen
 
 pub fn of_html(post: Str) -> List<Piece> {
   var tokens = html.tokenizer(post), pieces = List<Piece>()
@@ -19,11 +24,39 @@ pub fn of_html(post: Str) -> List<Piece> {
 fn next(edit tokens: html.Tokenizer, source: Str) -> Piece? {
   from = tokens.position
   match try tokens.next() {
-    :start(tag) => :start(Element { name: tag.name })
+    :start(tag) => :start(Element {
+      name: tag.name,
+      role: role_of(tag),
+      is_void: html.is_void(tag.name) or (tag.foreign and tag.is_self_closing),
+    })
     :end(name) => :end(name)
     :comment(_) => :unseen
 
     // An empty tag has no token, so it's a part of the text after it.
     :text(_) => :text(source[from..tokens.position].replace("</>", ""))
   }
+}
+
+fn role_of(tag: html.Tag) -> Role {
+  if never_shows_contents(tag.name) { return :unseen }
+
+  // A spoiler is often hidden by a style until it's clicked.
+  if tag.name == "details" or (tag.get("class") else "").lower_ascii().contains("spoiler") {
+    return :spoiler
+  }
+
+  style = appearance.read_style(tag.get("style") else "", tag.get("hidden"))
+  if style.is_displayed == false or style.is_invisible { return :unseen }
+  match tag.name {
+    "img" => :image
+    "pre" => :code
+    "del" | "s" | "strike" => :struck
+    else => :plain
+  }
+}
+
+// The last six hold words for a browser that lacks something.
+fn never_shows_contents(name: Str) -> Bool {
+  name is "script" | "style" | "template" | "title"
+    or name is "noscript" | "noembed" | "noframes" | "iframe" | "audio" | "video"
 }

@@ -9,7 +9,7 @@ import ./tags { Tag }
 pub type Seen {
   pub readonly text: Text = "",
 
-  // A tag that was inside a word, or was a <q>, leaves an empty one here.
+  // Each label is a tag, and a tag that was inside a word, or was a <q>, leaves an empty one.
   tags: List<Tag> = [],
   pending: Break = :joined,
 }
@@ -25,13 +25,18 @@ pub fn Seen.of(post: Str) -> Seen {
   var seen = Seen {}
   for at, part in own.split('<').list() {
     (tag, text) = if at == 0 { ("", some(part)) } else { part.cut('>') }
-    match tag.trim_chars("/") {
-      "#gap" => seen.add_break(:gap)
-      "q" => seen.add_empty_tag("q")
-      name => seen.add_break(if outline.breaks_line(name) { :space } else { :tag })
+    match tag {
+      "#gap" | "del" | "/del" => seen.add_break(:gap)
+      "img/" => seen.add_label("[image]")
+      "#code" => seen.add_label("[code]")
+      "#spoiler" => seen.add_label("[spoiler]")
+      "q/" => seen.add_empty_tag("q")
+      else => seen.add_break(if outline.breaks_line(tag.trim_chars("/")) { :space } else { :tag })
     }
 
-    seen.add_text(html.unescape(text else panic("an outline's tags are whole")))
+    if tag != "del" {
+      seen.add_text(html.unescape(text else panic("an outline's tags are whole")))
+    }
   }
 
   seen
@@ -46,6 +51,13 @@ fn Seen.add_text(edit self, text: Str) {
       @text.push_char(c)
     }
   }
+}
+
+fn Seen.add_label(edit self, label: Str) {
+  @write_break()
+  start = @text.size
+  @text.add(label)
+  @tags.push(Tag { syntax: :nameless, start, name_end: @text.size, end: @text.size })
 }
 
 fn Seen.add_break(edit self, kind: Break) {
@@ -72,3 +84,14 @@ fn Seen.add_empty_tag(edit self, name: Str) {
 
 // The text, in which nothing is markup, and where its tags were. One may have parted two words.
 pub fn Seen.marked(self) -> Marked { Marked.of_plain(@text, @tags) }
+
+// The text with asterisks in place of its labels. They're read both as a break and as nothing.
+pub fn Seen.without_labels(self) -> Text {
+  var text = ""
+  for tag in @tags {
+    text.add(@text[text.size..tag.start])
+    text.add("*".repeat(tag.end - tag.start))
+  }
+
+  text + @text[text.size..]
+}

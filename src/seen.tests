@@ -47,3 +47,59 @@ test "what a reader never saw doesn't begin or end a block quote" {
   expect of_html("a <!-- <blockquote>\n> --><i title='[quote]'\n>b") == "a b"
   expect of_html("a<blockquote>x<!-- </blockquote> -->x</blockquote>b") == "a … b"
 }
+
+test "a label stands for everything inside it" {
+  expect of_html(`a<IMG src="x" alt="x">b<pre><code>x\n\n&gt; [quote]<img></code></pre>c`)
+    == "a[image]b [code] c"
+  expect of_html("a<details><summary>x</summary><details>x</details><pre>x</pre>x</details>b")
+    == "a [spoiler] b"
+  expect of_html("a <span class='md-SPOILER-text x'>x<span>x</span><s>x</s>x</span>, b")
+    == "a [spoiler], b"
+  expect of_html(`a <span class="spoiler" style="display:none">x</span> b`) == "a [spoiler] b"
+  expect of_html("<span id=spoiler>a</span> <img class=spoiler> b") == "a [spoiler] b"
+
+  name = each("div", "p", "pre", "blockquote")
+  expect of_html("a<{name} class=spoiler>x</{name}>b") == "a [spoiler] b"
+}
+
+test "struck text is left out as a block quote is" {
+  name = each("del", "S", "strike")
+  struck = "<{name}>x\n\n[x]<p><img><q>x</q></p></{name}>"
+  expect of_html("{struck} a {struck}<blockquote>x</blockquote>{struck} b {struck}") == "a … b"
+  expect of_html("a</{name}> b <{name}>x<p>x") == "a b"
+  expect of_html("a<p><{name}>&gt; x</{name}> x<p>b") == "a … b"
+  expect of_html("a<p><{name}>x</{name}> &gt; b") == "a … > b"
+}
+
+test "what's unseen leaves nothing" {
+  unseen = each(
+    "<script>if (a<b) x('</p><!--')</script>",
+    "<STYLE>p > x \{}</STYLE>",
+    "<div hidden><div>x</div><img>x</div>",
+    "<span style='display: none'>x</span>",
+    "<b style='visibility:hidden'>x</b>",
+    "<template><p>x</template>",
+    "<video src=x>x</video>",
+    "<svg><title/></svg>",
+  )
+
+  expect of_html("t{unseen}ea") == "tea"
+}
+
+test "code, a spoiler or anything unseen that's never closed runs to the end" {
+  (opening, shown) = each(
+    ("<pre>", "a [code]"),
+    ("<details open>", "a [spoiler]"),
+    ("<span class=spoiler/>", "a [spoiler]"),
+    ("<script>", "a"),
+    ("<style>", "a"),
+  )
+
+  expect of_html("<p>a {opening}x</p>\n\n<p>x<!-- </pre></details></span> -->x") == shown
+}
+
+test "a block quote keeps its labels out, and may begin after one" {
+  expect of_html("<blockquote><img><pre>x</pre></blockquote>a") == "a"
+  expect of_html("<pre>x</pre>&gt; x<p><img> &gt; x<p>a") == "[code] … a"
+  expect of_html("<i class=spoiler>x</i> &gt; a") == "[spoiler] > a"
+}
