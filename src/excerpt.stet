@@ -33,11 +33,10 @@ pub fn of(
   answers_removed_post: Bool,
   language: Language? = none,
 ) -> Text? {
-  if language == :html {
-    return as_seen(text, discussion, removed, answers_removed_post)
+  match language {
+    none => as_typed(text, discussion, removed, answers_removed_post)
+    some(known) => as_seen(text, known, discussion, removed, answers_removed_post)
   }
-
-  as_typed(text, discussion, removed, answers_removed_post)
 }
 
 // Quotes a post whose language isn't known, markup and all.
@@ -84,8 +83,14 @@ fn as_typed(text: Str, discussion: Str, removed: RemovedText, answers_removed_po
 }
 
 // Quotes what a reader saw of a post.
-fn as_seen(text: Str, discussion: Str, removed: RemovedText, answers_removed_post: Bool) -> Text? {
-  seen = Seen.of(text)
+fn as_seen(
+  text: Str,
+  language: Language,
+  discussion: Str,
+  removed: RemovedText,
+  answers_removed_post: Bool,
+) -> Text? {
+  seen = Seen.of(text, language)
   post = seen.marked()
   var stop = first_seen_repeat(seen, discussion, removed, size_that_fits(seen.text))
   if answers_removed_post or removed.lacks_text(discussion) {

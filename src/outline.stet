@@ -24,6 +24,7 @@ pub fn of(post: [Piece]) -> Text {
       :start(element) => outline.start(element)
       :end(name) => outline.end(name)
       :unseen => outline.add(nothing)
+      :mark => outline.add("<#>")
     }
   }
 

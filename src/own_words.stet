@@ -41,7 +41,7 @@ pub fn of(text: Str, ellipsis: Str = " … ") -> Text {
 
 // Returns whether a reader would see a quote's mark at the start of this line or paragraph. The
 // mark may be escaped.
-fn starts_quote(text: Str) -> Bool {
+pub fn starts_quote(text: Str) -> Bool {
   if not text.has('>') and not text.has('&') and not text.contains("＞") { return false }
   post = Marked.of(text)
   shown = post.read(:shown)

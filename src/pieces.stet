@@ -7,6 +7,7 @@ pub type Piece =
   | start(Element)
   | end(Text)
   | unseen  // such as a comment
+  | mark    // a mark of Markdown, which isn't shown either, but makes a > after it a sign
 
 // A void element has no contents, and so no closing tag.
 pub data Element { name: Text, role: Role, is_void: Bool = false }
@@ -18,6 +19,22 @@ pub fn of_html(post: Str) -> List<Piece> {
   var tokens = html.tokenizer(post), pieces = List<Piece>()
   while next(edit tokens, post) is some(piece) { pieces.push(piece) }
   pieces
+}
+
+// Returns the tag or comment that `text` begins with, and its size. If the element can't hold
+// Markdown, its contents come with it.
+pub fn first_of_html(text: Str) -> (List<Piece>, Size) {
+  var tokens = html.tokenizer(text), pieces = List<Piece>()
+  while next(edit tokens, text) is some(piece) {
+    pieces.push(piece)
+    has_more = pieces[0] is :start(element)
+      and element.name is "pre" | "script" | "style" | "textarea"
+      and not (piece is :end(name) and name == element.name)
+
+    if not has_more { return (pieces, tokens.position) }
+  }
+
+  (pieces, text.size)
 }
 
 // `source` has to be the text that `tokens` reads.

@@ -1,9 +1,11 @@
 // What a reader saw of a post's own words, as plain text on one line.
 import html
+import ./markdown
 import ./markup { Marked }
 import ./outline
 import ./own_words
 import ./pieces
+import ./posts { Language }
 import ./tags { Tag }
 
 pub type Seen {
@@ -17,9 +19,14 @@ pub type Seen {
 // What comes before the next character. If several do, the last of these is written.
 type Break = joined | tag | space | gap
 
-pub fn Seen.of(post: Str) -> Seen {
-  // A post begins a paragraph, so a block quote there ends where the paragraph does.
-  all = pieces.of_html("<p>{post}")
+pub fn Seen.of(post: Str, language: Language) -> Seen {
+  all = match language {
+    :markdown => markdown.pieces_of(post)
+
+    // The post begins a paragraph, so a block quote there ends where the paragraph does.
+    :html => pieces.of_html("<p>{post}")
+  }
+
   own = own_words.of(outline.of(all), ellipsis: "<#gap>")
 
   var seen = Seen {}

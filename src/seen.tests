@@ -1,4 +1,4 @@
-fn of_html(post: Str) -> Text { Seen.of(post).text }
+fn of_html(post: Str) -> Text { Seen.of(post, :html).text }
 
 test "tags go, and leave a space if they break the line" {
   expect of_html(`<div class="md"><p>Use <a href="x>y" title='z'>it</a>.</p></div>`) == "Use it."

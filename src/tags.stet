@@ -113,7 +113,7 @@ fn size_through(text: Str, last: u8, stops: AsciiSet) -> Size? {
 }
 
 // The same for an HTML tag, whose values may have brackets between quotation marks.
-fn size_of_html_rest(text: Str) -> Size? {
+pub fn size_of_html_rest(text: Str) -> Size? {
   var at = 0
   loop {
     at += try text[at..].find_in(ascii_set("<>\"'"))
@@ -121,6 +121,14 @@ fn size_of_html_rest(text: Str) -> Size? {
     if text[at] == '>' { return at + 1 }
     at += 2 + try text[at + 1..].find(text[at])
   }
+}
+
+// Returns the name of the HTML tag that `text` seems to begin with.
+pub fn html_name(text: Str) -> Text? {
+  rest = (try text.strip_prefix("<")).trim_prefix("/")
+  size = rest.bytes.skip(0, name_bytes)
+  is_whole = size == rest.size or rest[size] is '>' | '/' or rest[size].is_space()
+  if is_whole and (try rest.get(0)).is_letter() { rest[..size].lower_ascii() } else { none }
 }
 
 fn is_common(name: Str) -> Bool { inline_names.has(name) or block_names.has(name) }

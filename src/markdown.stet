@@ -1,0 +1,167 @@
+// Splits a post in Markdown into the pieces that it would have in HTML.
+import html
+import ./markdown_blocks as blocks
+import ./own_words
+import ./pieces { Element, Piece }
+import ./tags
+
+type Reader {
+  text: Str,
+  lower: Str,  // the same in lowercase
+  at: Size = 0,
+  pieces: List<Piece> = [],
+  open_spoilers: Int = 0,
+}
+
+// What's known of the paragraph that's being read. `last_backticks` has where the last run of each
+// length begins, so that no search for a closing run is in vain.
+type Paragraph { end: Size, last_backticks: Map<Size, Size> }
+
+// An element is named after its mark, so that no tag can close it.
+const spoiler_mark = ">!"
+
+pub fn pieces_of(post: Str) -> List<Piece> {
+  text = post.trim_prefix("\u{feff}").replace("\r\n", "\n").replace("\r", "\n")
+  lower = text.lower_ascii()
+  var reader = Reader { text, lower }
+  while reader.at < text.size { reader.read_block() }
+  reader.pieces
+}
+
+// Adds a piece in place of the next `size` bytes.
+fn Reader.add(edit self, take piece: Piece, size: Size) {
+  @pieces.push(piece)
+  @at += size
+}
+
+fn Reader.keep(edit self, size: Size) { @add(:text(@text[@at..@at + size]), size) }
+
+fn Reader.read_block(edit self) {
+  rest = @text[@at..]
+  if rest.starts_with("\n") { return @keep(1) }
+
+  // A comment or a tag may have run on into the middle of this line.
+  begins_line = @at == 0 or @text[@at - 1] == '\n'
+  if begins_line and blocks.size_of_code(rest) is some(size) {
+    return @add(:start(Element { name: "```", role: :code, is_void: true }), size)
+  }
+
+  // An export may spell each > as a reference, even the escaped mark of a block quote.
+  if begins_line and rest.starts_with("\\&gt;") { @at += 1 }
+  @read_inline(@at + blocks.size_of_paragraph(@text[@at..]))
+}
+
+const inline_marks = ascii_set("\\`<>!&")
+
+fn Reader.read_inline(edit self, end: Size) {
+  paragraph = Paragraph { end, last_backticks: last_backticks(@text[..end], @at) }
+  while @at < end {
+    rest = @text[@at..end]
+    match rest[0] {
+      '\\' => @read_escape(rest)
+      '`' => @read_code(paragraph)
+      '<' => @read_html(end)
+      '&' => if html.parse_reference(rest[1..], in_attribute: true) is some((_, size)) {
+        @keep(1 + size)
+      } else {
+        @add(:text("&amp;"), 1)
+      }
+      '>' if rest.starts_with(spoiler_mark) => {
+        @open_spoilers += 1
+        @add(:start(Element { name: spoiler_mark, role: :spoiler }), 2)
+      }
+
+      // The end of "<b>Wow!</b>" doesn't close a spoiler.
+      '!' if rest.starts_with("!<") and @open_spoilers > 0 and not @has_html(@at + 1, end) => {
+        @open_spoilers -= 1
+        @add(:end(spoiler_mark), 2)
+      }
+      else => @keep(max(rest.find_in_or_end(inline_marks), 1))
+    }
+  }
+}
+
+const punctuation = ascii_set_where(c => c is '!'..='/' | ':'..='@' | '['..='`' | '{'..='~')
+
+fn Reader.read_escape(edit self, rest: Str) {
+  if @text.get(@at + 1) == '\n' { return @add(:unseen, 1) }
+  if not (rest.get(1) is some(next) and punctuation.has(next)) { return @keep(1) }
+
+  // An escaped > still begins a block quote.
+  @add(if rest[1] == '>' { :unseen } else { :mark }, 1)
+  @add(:text(rest[1..2].replace("&", "&amp;")), 1)
+}
+
+fn last_backticks(text: Str, from: Size) -> Map<Size, Size> {
+  var last = Map<Size, Size>(), at = from
+  while text[at..].find('`') is some(distance) {
+    size = blocks.first_run(text[at + distance..]).size
+    last[size] = at + distance
+    at += distance + size
+  }
+
+  last
+}
+
+fn Reader.read_code(edit self, paragraph: Paragraph) {
+  backticks = blocks.first_run(@text[@at..paragraph.end]).size
+  if not (paragraph.last_backticks.get(backticks) is some(last) and last > @at) {
+    return @keep(backticks)
+  }
+
+  rest = @text[@at + backticks..paragraph.end]
+  var size = rest.find_or_end('`')
+  while blocks.first_run(rest[size..]).size != backticks {
+    size += blocks.first_run(rest[size..]).size
+    size += rest[size..].find('`') else panic("a later run has this length")
+  }
+
+  // A space at each end only sets the code apart from its backticks.
+  var code = rest[..size]
+  if code.starts_with(" ") and code.ends_with(" ") and not code.is_blank() {
+    code = code[1..size - 1]
+  }
+
+  // Code has no references, and no BBCode.
+  @add(:mark, backticks)
+  @add(:text(code.replace("&", "&amp;").replace("[", "&#91;")), size)
+  @add(:mark, backticks)
+}
+
+fn Reader.read_html(edit self, paragraph_end: Size) {
+  if @has_html(@at, paragraph_end) {
+    (found, size) = pieces.first_of_html(@text[@at..])
+    @pieces.append(found)
+    @at += size
+  } else if own_words.begins_with_opening_tag(@lower[@at..]) {
+    // A block quote's tags count even if they aren't good HTML.
+    @add(:start(Element { name: "blockquote", role: :plain }), 1)
+  } else if own_words.size_of_closing_tag(@lower[@at..]) is some(size) {
+    @add(:end("blockquote"), size)
+  } else {
+    @keep(1)
+  }
+}
+
+const attribute_bytes = ascii_set_where(c => c.is_letter() or c.is_digit() or c is '-' | '_')
+
+// Returns whether the < at `start` begins a tag or a comment. In Markdown it's often just a sign.
+fn Reader.has_html(self, start: Size, paragraph_end: Size) -> Bool {
+  rest = @text[start..]
+  if rest.starts_with("<!--") { return true }
+  is_declaration = rest.starts_with("<?")
+    or (rest.starts_with("<!") and rest.get(2) is some(next) and not next.is_space())
+  if not is_declaration and tags.html_name(rest) is none { return false }
+  size = 1 + (tags.size_of_html_rest(rest[1..]) else return false)
+
+  // As in "x<y and >!words!<", the bracket is a spoiler's.
+  if rest[size - 2..].starts_with(" {spoiler_mark}") { return false }
+
+  is_inline = start + size <= paragraph_end
+  some(:start(tag)) = html.tokens(rest[..size]).first() else return is_inline
+  has_setting = tag.attributes.any(((_, value)) => not value.is_empty())
+  is_tidy = tag.attributes.all(
+    ((name, _)) => not name[0].is_digit() and name.trim_chars(attribute_bytes).is_empty()
+  )
+  if is_inline { has_setting or is_tidy } else { has_setting and is_tidy }
+}

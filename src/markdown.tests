@@ -1,0 +1,98 @@
+import ./seen { Seen }
+
+fn seen(post: Str) -> Text { Seen.of(post, :markdown).text }
+
+test "a code block is a label, up to a fence that matches or the end of the post" {
+  (opening, closing) =
+    each(("```", "```"), ("```js", " ```` "), ("~~~ a`b", "~~~"), ("  ````", "````"))
+  code = "x\n\n> x <!-- >! [quote]\n``\n``` x\n\t\t```\n~~~~ x"
+  newline = each("\n", "\r\n", "\r")
+  expect seen("a\n{opening}\n{code}\n{closing}\nb".replace("\n", newline)) == "a [code] b"
+  expect seen("a\n{opening}\n{code}\n\nx") == "a [code]"
+  expect seen("\u{feff}````\n```\nx\n~~~~\nx\n````") == "[code]"
+}
+
+test "inline code loses its backticks, and is otherwise as typed" {
+  code = each("<b>&amp;</b>", ">!a!<", "<!--", `a\*\`, "[quote]", "> a", "*a* ~~b~~ [c](d)")
+  expect seen("`{code}` b") == "{code} b"
+  expect seen("```{code}``` (`` `a` ``) `b\nc`") == "{code} (`a`) b c"
+  expect seen("a `` b ` c") == "a `` b ` c"
+}
+
+test "a stray backtick doesn't reach into another block" {
+  (block, shown) = each(
+    ("\n\n<!-- x` -->", "a` b"),
+    ("\n<!-- x` -->", "a` b"),
+    ("\n> x`\n", "a` … b"),
+    ("\n>!x`!<", "a` [spoiler] b"),
+    ("\n<details>x`</details>", "a` [spoiler] b"),
+    ("\n~~~\nx`\n~~~", "a` [code] b"),
+  )
+
+  expect seen("a`{block}\nb") == shown
+}
+
+test "an escape loses its backslash" {
+  expect seen(`\*a\* \<b> \&amp; \>!c!< \\ \d \[e\](f) g\` + "\nh")
+    == `*a* <b> &amp; >!c!< \ \d [e](f) g h`
+  expect seen("\\`a\\` \\* > b") == "`a` * > b"
+}
+
+test "a spoiler is a label, even at the start of a line, and may run to the end" {
+  expect seen(">!x!< a\n>! x\n\nx !<b, >!x!<and >!x!<")
+    == "[spoiler] a [spoiler]b, [spoiler]and [spoiler]"
+  expect seen("a!< >!x\n\nx") == "a!< [spoiler]"
+  expect seen("<b>!a</b> x<y and >!x!<") == "!a x<y and [spoiler]"
+}
+
+test "nothing inside a spoiler closes it but its own mark" {
+  inside = each(
+    "<b>x!</b>",
+    "`!<`",
+    `\!<`,
+    "<!-- !< -->",
+    ">!x!<",
+    "</span></details>",
+    "\n```\n!<\n```\n",
+  )
+  expect seen("a >!x {inside} x!< b") == "a [spoiler] b"
+}
+
+test "the HTML in Markdown is read as HTML" {
+  expect seen(
+    `<a href="x" title='x_*'>a</a><br>&lt;b&gt; <img src=x?a=b> <s>x</s> c<!-- x -->d<?x?>`
+  ) == "a <b> [image] … cd"
+  expect seen("a<details open>\n\nx `</details>` x\n\n</details>b") == "a [spoiler] b"
+  expect seen("a<pre>`x</pre>b<script>`<!--</script>c`") == "a [code] bc`"
+  expect seen("a <div\n  class=spoiler\n>x</div> <i title='x\n\nx'>b") == "a [spoiler] b"
+  expect seen("a {each("<!--", "<script>", "<style>")} x\n\nx") == "a"
+}
+
+test "a < that begins no tag is a sign" {
+  text = each(
+    "a<b",
+    "1 < 2 > 0 <3",
+    "a<b, c>d",
+    "a<b if 5>3",
+    "<https://a.example/b>",
+    "<bo@a.example>",
+    "?a&copy=2",
+  )
+  expect seen(text) == text
+  expect seen("a<b\n> x\n\nc") == "a<b … c"
+}
+
+test "a block quote is left out as it is without a language" {
+  mark =
+    each(">", ">>!x!<", "> !", "&gt;", `\>`, `\&gt;`, `\>!`, "- > ", "1. > ", "**>", "＞", "<b>>")
+  expect seen("a\n{mark} x**\nx\n<!-- x -->\nx\n\nb") == "a … b"
+  expect seen("{mark} x\n\nb") == "b"
+
+  (opening, closing) = each(
+    ("[quote]", "[/quote]"),
+    (`\[quote]`, `\[/quote]`),
+    ("<quote=Bo>", "</quote:1x>"),
+    ("<p>&gt;", "</p>"),
+  )
+  expect seen("a {opening}x\n\nx{closing} b") == "a … b"
+}
