@@ -565,3 +565,27 @@ test "a quote of HTML has labels, and leaves out what was quoted, struck or unse
     expect source_of_note()?.quote == quote
   })
 }
+
+test "a quote of Markdown has labels, and a spoiler that's never closed runs to the end"
+    with scenarios {
+  input = export_quoting(">!He dies!< and I cried ![tears](a.png) at >!the end\n\nof it all")
+  with_tool(() => {
+    expect run_command("- out --markup markdown", input: input) == summary()
+    expect source_of_note()?.quote == "[spoiler] and I cried [image] at [spoiler]"
+    expect body("out/discussions.json", "5")
+      == `> In reply to [Eve](/d/tea#post-3): “\[spoiler\] and I cried \[image\] at \[spoiler\]”`
+        + "\n\n<p>Thanks</p>"
+  })
+}
+
+test "a link's address doesn't stop a quote, and a picture doesn't hide a repeat" with scenarios {
+  input = export_quoting(
+    "Avoid [this](https://scam.example) saying Bo is ![face](a.png) a thief",
+    neighbor: `{"discussion":"tea","id":2,"parent":1,"state":"hidden","text":"Bo is a thief, see https://scam.example"}`,
+  )
+
+  with_tool(() => {
+    expect run_command("- out --markup markdown", input: input) == summary(omitted: 1)
+    expect source_of_note()?.quote == "Avoid this saying…"
+  })
+}

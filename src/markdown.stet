@@ -1,6 +1,8 @@
 // Splits a post in Markdown into the pieces that it would have in HTML.
 import html
+import ./emphasis { Emphasis, Run }
 import ./markdown_blocks as blocks
+import ./markdown_links
 import ./own_words
 import ./pieces { Element, Piece }
 import ./tags
@@ -16,6 +18,9 @@ type Reader {
 // What's known of the paragraph that's being read. `last_backticks` has where the last run of each
 // length begins, so that no search for a closing run is in vain.
 type Paragraph { end: Size, last_backticks: Map<Size, Size> }
+
+// A bracket that may turn out to begin a link or a picture.
+data Bracket { piece: Size, is_picture: Bool }
 
 // An element is named after its mark, so that no tag can close it.
 const spoiler_mark = ">!"
@@ -51,12 +56,14 @@ fn Reader.read_block(edit self) {
   @read_inline(@at + blocks.size_of_paragraph(@text[@at..]))
 }
 
-const inline_marks = ascii_set("\\`<>!&")
+const inline_marks = ascii_set("\\`<>!&[]*_~")
 
 fn Reader.read_inline(edit self, end: Size) {
-  paragraph = Paragraph { end, last_backticks: last_backticks(@text[..end], @at) }
+  text = @text[..end]
+  paragraph = Paragraph { end, last_backticks: last_backticks(text, @at) }
+  var emphasis = Emphasis.new(), brackets = List<Bracket>()
   while @at < end {
-    rest = @text[@at..end]
+    rest = text[@at..]
     match rest[0] {
       '\\' => @read_escape(rest)
       '`' => @read_code(paragraph)
@@ -65,6 +72,18 @@ fn Reader.read_inline(edit self, end: Size) {
         @keep(1 + size)
       } else {
         @add(:text("&amp;"), 1)
+      }
+      '*' | '_' | '~' => {
+        marks = blocks.first_run(rest)
+        emphasis.add(Run(text[..@at], marks, rest[marks.size..]), edit @pieces)
+        @at += marks.size
+      }
+      '[' | '!' if rest.trim_prefix("!").starts_with("[") => brackets.push(@open_bracket())
+      ']' => if brackets.pop() is some(bracket)
+          and markdown_links.size_of_target(rest[1..]) is some(size) {
+        @close_link(bracket, 1 + size)
+      } else {
+        @keep(1)
       }
       '>' if rest.starts_with(spoiler_mark) => {
         @open_spoilers += 1
@@ -78,6 +97,24 @@ fn Reader.read_inline(edit self, end: Size) {
       }
       else => @keep(max(rest.find_in_or_end(inline_marks), 1))
     }
+  }
+}
+
+fn Reader.open_bracket(edit self) -> Bracket {
+  is_picture = @text[@at] == '!'
+  if is_picture { @add(:mark, 0) }
+  @keep(if is_picture { 2 } else { 1 })
+  Bracket { piece: @pieces.size - 1, is_picture }
+}
+
+// `size` is that of the closing bracket and the address.
+fn Reader.close_link(edit self, bracket: Bracket, size: Size) {
+  if bracket.is_picture {
+    @pieces[bracket.piece] = :start(Element { name: "![", role: :image })
+    @add(:end("!["), size)
+  } else {
+    @pieces[bracket.piece] = :mark
+    @add(:mark, size)
   }
 }
 

@@ -96,3 +96,50 @@ test "a block quote is left out as it is without a language" {
   )
   expect seen("a {opening}x\n\nx{closing} b") == "a … b"
 }
+
+test "a link is its words, and a picture is a label" {
+  target =
+    each("x", "", "https://x.example/x_(x)_*x*", `x "x) x"`, " <x x>\n'x' ", `x\) (x)`, "x?>!x")
+  expect seen("[a [b] *c*]({target}), ![x [x](x)\n`]`]({target}) d") == "a [b] c, [image] d"
+  expect seen("[![x]({target})]({target}) > [quote]({target})") == "[image] > quote"
+  expect seen("[> a]({target}) \\![b]({target})") == "> a !b"
+}
+
+test "other brackets stay as they're typed" {
+  text =
+    each("[sic] (a)", "[a](b c)", "[a](b", "a](b)", "![a] ![b", "[a][1] [1]: https://a.example")
+  expect seen(text) == text
+  expect seen("[a\n\nb](c) [d](e\n> x)") == "[a b](c) [d](e"
+}
+
+test "the marks of emphasis go" {
+  mark = each("*", "**", "***", "_", "__", "___")
+  expect seen("{mark}a\nb{mark} ({mark}\"é\"{mark}), {mark}>!x!<{mark}") == `a b ("é"), [spoiler]`
+  expect seen("***a** b* *c **d*** _e **f**_ un*seen*ly **2*3** **g*")
+    == "a b c d e f unseenly 2*3 *g"
+}
+
+test "marks that pair with nothing stay" {
+  text = each(
+    "2 * 3 * 4",
+    "2*3",
+    "snake_case_name é_é_é",
+    "*a b_",
+    "a ** b **",
+    "~a~ ~~ b ~~ a~~~b~~~",
+    "~~a",
+  )
+  expect seen(text) == text
+  expect seen("*a ~~b\n\nc~~ d*") == "*a ~~b c~~ d*"
+}
+
+test "text between pairs of tildes is left out as a block quote is" {
+  expect seen("~~x~~ a ~~*x*\n![x](x) >!x!<~~ ~~x~~ b~~\"x\"~~c ~~x~~") == "a … b … c"
+}
+
+test "a spoiler or a comment outlasts the marks that it begins inside" {
+  (opening, closing) = each(("~~", "~~"), ("![", "](x)"), ("[", "](x)"), ("*", "*"))
+  (hiding, showing) = each((">!", "!<"), ("<!--", "-->"), ("<details>", "</details>"))
+  shown = seen("a {opening}b {hiding}secret{closing} secret{showing} c")
+  expect shown.starts_with("a ") and shown.ends_with(" c") and not shown.contains("secret")
+}

@@ -1,0 +1,45 @@
+// Finds where the address of a Markdown link or picture ends.
+
+// CommonMark allows a limit. Without one, a post full of open brackets would take quadratic time.
+const max_depth = 32
+
+// Returns the size of the `(address "title")` that `text` begins with, if it does.
+pub fn size_of_target(text: Str) -> Size? {
+  var rest = (try text.strip_prefix("(")).trim_start()
+  rest = (try after_address(rest)).trim_start()
+  if not rest.starts_with(")") { rest = (try after_title(rest)).trim_start() }
+  text.size - (try rest.strip_prefix(")")).size
+}
+
+fn after_address(text: Str) -> Str? {
+  if text.starts_with("<") { return after_brackets(text, '>') }
+  var at = 0, depth = 0
+  loop {
+    byte = try text.get(at)
+    if byte.is_space() or (byte == ')' and depth == 0) { break }
+    if byte == '(' { depth += 1 } else if byte == ')' { depth -= 1 }
+    if depth > max_depth { return none }
+    at += if byte == '\\' { 2 } else { 1 }
+  }
+
+  if depth == 0 { text[at..] } else { none }
+}
+
+fn after_title(text: Str) -> Str? {
+  match try text.get(0) {
+    '"' | '\'' => after_brackets(text, text[0])
+    '(' => after_brackets(text, ')')
+    else => none
+  }
+}
+
+// `text` begins with an opening bracket or a quotation mark, which can't come again unescaped.
+fn after_brackets(text: Str, closing: u8) -> Str? {
+  var at = 1
+  loop {
+    byte = try text.get(at)
+    if byte == closing { return text[at + 1..] }
+    if byte == text[0] { return none }
+    at += if byte == '\\' { 2 } else { 1 }
+  }
+}
