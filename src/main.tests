@@ -589,3 +589,13 @@ test "a link's address doesn't stop a quote, and a picture doesn't hide a repeat
     expect source_of_note()?.quote == "Avoid this saying…"
   })
 }
+
+test "a quote of Markdown has no marks, but for those in code or on their own" with scenarios {
+  input = export_quoting(
+    "# Tips\n\n- **Never** boil `my_*tea*`, see [the guide](https://example.com/g)\n- 2 * 3 \\* snake_case"
+  )
+  with_tool(() => {
+    expect run_command("- out --markup markdown", input: input) == summary()
+    expect source_of_note()?.quote == "Tips Never boil my_*tea*, see the guide 2 * 3 * snake_case"
+  })
+}

@@ -13,6 +13,7 @@ type Reader {
   at: Size = 0,
   pieces: List<Piece> = [],
   open_spoilers: Int = 0,
+  has_list: Bool = false,
 }
 
 // What's known of the paragraph that's being read. `last_backticks` has where the last run of each
@@ -42,18 +43,41 @@ fn Reader.add(edit self, take piece: Piece, size: Size) {
 fn Reader.keep(edit self, size: Size) { @add(:text(@text[@at..@at + size]), size) }
 
 fn Reader.read_block(edit self) {
-  rest = @text[@at..]
-  if rest.starts_with("\n") { return @keep(1) }
+  if @text[@at] == '\n' { return @keep(1) }
 
   // A comment or a tag may have run on into the middle of this line.
-  begins_line = @at == 0 or @text[@at - 1] == '\n'
-  if begins_line and blocks.size_of_code(rest) is some(size) {
+  if @at > 0 and @text[@at - 1] != '\n' { return @read_paragraph() }
+
+  line = blocks.first_line(@text[@at..])
+  if blocks.is_rule(line, @is_below_text()) { return @add(:unseen, line.size) }
+
+  lead = blocks.size_of_list_marks(line)
+  @has_list = @has_list or lead > 0
+  if blocks.size_of_code(@text[@at..], lead) is some(size) {
     return @add(:start(Element { name: "```", role: :code, is_void: true }), size)
   }
 
+  if lead > 0 { @add(:unseen, lead) }
+  if blocks.heading(line[lead..]) is some((start, end)) {
+    line_end = @at + line.size - lead
+    @add(:mark, start)
+    @read_inline(@at + end - start)
+    @at = max(@at, line_end)
+    return
+  }
+
   // An export may spell each > as a reference, even the escaped mark of a block quote.
-  if begins_line and rest.starts_with("\\&gt;") { @at += 1 }
-  @read_inline(@at + blocks.size_of_paragraph(@text[@at..]))
+  if line[lead..].trim_start().starts_with("\\&gt;") { @at += line[lead..].find_or_end('&') }
+  @read_paragraph()
+}
+
+fn Reader.is_below_text(self) -> Bool {
+  above = @text[..@at].trim_suffix("\n")
+  not (above.cut_last('\n').1 else above).is_blank()
+}
+
+fn Reader.read_paragraph(edit self) {
+  @read_inline(@at + blocks.size_of_paragraph(@text[@at..], @has_list))
 }
 
 const inline_marks = ascii_set("\\`<>!&[]*_~")

@@ -143,3 +143,22 @@ test "a spoiler or a comment outlasts the marks that it begins inside" {
   shown = seen("a {opening}b {hiding}secret{closing} secret{showing} c")
   expect shown.starts_with("a ") and shown.ends_with(" c") and not shown.contains("secret")
 }
+
+test "the marks of headings go" {
+  expect seen("# a\nb\n  ###### *c* ## \n## C#\n#\nd\n===\ne\n-\n\n* * *\n___\nf")
+    == "a b c C# d e f"
+  expect seen("# > a\n# *b\nc*") == "> a *b c*"
+  text = each("#1 a # b", "####### a", "=== a", "===", "--")
+  expect seen(text) == text
+}
+
+test "the marks of lists go" {
+  expect seen("a\n- b\n  + c\n*\td\n\n7. e\n12) - f\n-\n1. # g") == "a b c d e f g"
+  expect seen("a\n1. b\n2. c") == "a b c"
+  expect seen("- a\n10. ```\n    x\n    ```\n- b") == "a [code] b"
+  expect seen("It was in\n2020. So\n-1 - 2\n\n3.5 kg") == "It was in 2020. So -1 - 2 3.5 kg"
+}
+
+test "a line of marks doesn't end a block quote" {
+  expect seen("a\n> x\n{each("-", "#", "***", "===", "1.", "\\")}\nx\n\nb") == "a … b"
+}
