@@ -92,7 +92,7 @@ fn as_seen(
 ) -> Text? {
   seen = Seen.of(text, language)
   post = seen.marked()
-  var stop = first_seen_repeat(seen, discussion, removed, size_that_fits(seen.text))
+  var stop = first_seen_repeat(text, seen, discussion, removed, size_that_fits(seen.text))
   if answers_removed_post or removed.lacks_text(discussion) {
     stop = min(stop, first_quotation(post))
   }
@@ -100,11 +100,20 @@ fn as_seen(
   finish(whole_tags(whole_words(seen.text, stop), post), seen.text)
 }
 
-fn first_seen_repeat(seen: Seen, discussion: Str, removed: RemovedText, limit: Size) -> Size {
+fn first_seen_repeat(
+  text: Str,
+  seen: Seen,
+  discussion: Str,
+  removed: RemovedText,
+  limit: Size,
+) -> Size {
   claim result <= limit
 
+  post = seen.marked()
+  var first = removed.first_repeat(discussion, post, limit)
+  first = removed.first_copy(discussion, text, post, first)
+
   // Markup that's shown as it was typed, such as BBCode, doesn't hide a repeat either.
-  first = removed.first_repeat(discussion, seen.marked(), limit)
   removed.first_repeat(discussion, Marked.of(seen.without_labels()), first)
 }
 

@@ -3,6 +3,7 @@ import json
 import time
 import ./posts { Content, Language, Message, Post }
 import ./removed_text { RemovedText }
+import ./seen { Seen }
 import ./stand_ins
 
 pub type Export {
@@ -73,6 +74,9 @@ fn Export.add_post(edit self, fields: json.Node) {
       @removed_text.add_parts(discussion, stand_ins.leftovers(text))
     } else {
       @removed_text.add(discussion, text)
+      if @language is some(language) {
+        @removed_text.add_seen(discussion, Seen.of(text, language).marked())
+      }
     }
   }
 

@@ -15,11 +15,16 @@ const run_anywhere = 8
 
 const run_of_digits = 5
 
-pub type RemovedText { in_discussion: Map<Text, Traces> = Map(), anywhere: Set<u64> = Set() }
+pub type RemovedText {
+  in_discussion: Map<Text, Traces> = Map(),
+  anywhere: Set<u64> = Set(),
+  seen_anywhere: Set<u64> = Set(),
+}
 
 // What was removed from one discussion.
 type Traces {
   phrases: Set<u64> = Set(),
+  seen_phrases: Set<u64> = Set(),
   link_cores: Set<u64> = Set(),
   mail_cores: Set<u64> = Set(),
   digit_runs: Set<u64> = Set(),
@@ -63,6 +68,13 @@ pub fn RemovedText.add_parts(edit self, discussion: Str, text: Str) {
       if is_identifying(part) { add_runs_or_whole(edit phrases, words.split(part)) }
     }
   }
+}
+
+// Records what a reader saw of a removed post, for `first_copy`.
+pub fn RemovedText.add_seen(edit self, discussion: Str, seen: Marked) {
+  found = words.split(seen.read(:shown).text)
+  add_runs_or_whole(edit @in_discussion.get_or_insert(discussion, Traces {}).seen_phrases, found)
+  add_runs(edit @seen_anywhere, found, run_anywhere)
 }
 
 // Records that a post was removed from this discussion, and that the export doesn't have its text.
@@ -151,6 +163,38 @@ pub fn RemovedText.first_repeat(self, discussion: Str, post: Marked, limit: Size
   }
 
   first
+}
+
+// Returns where `seen`, which is what a reader saw of `typed`, first has what one saw of a removed
+// post, or `limit` if that's sooner. `first_repeat` misses a copy of "Bo is ![face](a.png) a
+// thief", since the removed post has the word "face". Only a post that's a repeat as typed is such
+// a copy.
+pub fn RemovedText.first_copy(
+  self,
+  discussion: Str,
+  typed: Str,
+  seen: Marked,
+  limit: Size,
+) -> Size {
+  claim result <= limit
+
+  traces = @in_discussion.get(discussion) else no_traces
+  reading = seen.read(:shown)
+  found = words.split(reading.text)
+  for at, word in found {
+    start = reading.origin(word.start)
+    if start >= limit { break }
+    rest = found[at..]
+    if @seen_anywhere.has(key_of(rest.first_items(run_anywhere)))
+        or any length in 1..=run_in_discussion {
+          traces.seen_phrases.has(key_of(rest.first_items(length)))
+        } {
+      is_repeat = @first_repeat(discussion, Marked.of(typed), typed.size) < typed.size
+      return if is_repeat { start } else { limit }
+    }
+  }
+
+  limit
 }
 
 fn RemovedText.begins_long_run(self, rest: [Word]) -> Bool {
