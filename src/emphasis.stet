@@ -65,7 +65,7 @@ pub fn Emphasis.add(edit self, run: Run, edit pieces: List<Piece>) {
       pieces[opener.piece] = :start(Element { name: "~~", role: :struck })
       pieces.push(:end("~~"))
     } else {
-      pieces[opener.piece] = shown(run.marks[..opener.unpaired])
+      pieces[opener.piece] = shown(opener.run.marks[..opener.unpaired])
     }
 
     @openers.truncate(if opener.unpaired == 0 { at } else { at + 1 })

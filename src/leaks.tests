@@ -1,12 +1,18 @@
 // Draws the ways that two posts can write the same thing. However they do, a quote has to stop
 // before what was removed, and must not stop for anything else.
 import ./excerpt
+import ./posts { Language }
 import ./removed_text { RemovedText }
 
-fn quote(text: Str, removed: Str, answers_removed_post: Bool = false) -> Text? {
+fn quote(
+  text: Str,
+  removed: Str,
+  answers_removed_post: Bool = false,
+  language: Language? = none,
+) -> Text? {
   var known = RemovedText.new()
   known.add("d", removed)
-  excerpt.of(text, "d", known, answers_removed_post)
+  excerpt.of(text, "d", known, answers_removed_post, language)
 }
 
 table Wrapper | before: Str                                | after: Str {
@@ -407,4 +413,37 @@ test "of a post in HTML, a quote has just the paragraphs that aren't marked" (
   for at, paragraph in paragraphs {
     expect quoted.contains("own{at}") == (paragraph.mark is none)
   }
+}
+
+test "with a language, removed words still stay out of a quote" (
+  language: Language,
+  theirs: [Markup; 4],
+  mine: [Markup; 4],
+  emphasis: [Emphasis; 4],
+) {
+  phrase = each("Bo is no thief", "Bo lies")
+  removed = marked_up(phrase, theirs)
+  quoted = quote("Saying {marked_up(phrase, mine)} is rude", removed, language: language) else ""
+  expect quoted.starts_with("Saying") and not quoted.contains("Bo")
+
+  // What's struck out isn't shown, so the rest is no repeat.
+  if emphasis.has(:struck) and language == :markdown { return }
+  expect quote("Saying {emphasized(phrase, emphasis)} is rude", removed, language: language)
+    == "Saying…"
+}
+
+test "and so do links, mail addresses and numbers" (
+  language: Language,
+  theirs: Placing,
+  mine: Placing,
+  grouping: [Digit; 9],
+) {
+  (address, part) = each(("https://scam.example/a", "scam"), ("bo@example.com", "bo@"))
+  removed = reworded("Try {theirs.of(address)} or 123456789")
+  quoted = quote("Avoid {mine.of(address)} now", removed, language: language) else ""
+  expect quoted.starts_with("Avoid") and not quoted.contains(part)
+
+  if grouping.any(digit => digit.joint == :struck) and language == :markdown { return }
+  expect quote("Never dial {grouped("123456789", grouping)}", removed, language: language)
+    == "Never dial…"
 }

@@ -216,7 +216,7 @@ fn Reader.has_html(self, start: Size, paragraph_end: Size) -> Bool {
   size = 1 + (tags.size_of_html_rest(rest[1..]) else return false)
 
   // As in "x<y and >!words!<", the bracket is a spoiler's.
-  if rest[size - 2..].starts_with(" {spoiler_mark}") { return false }
+  if rest.bytes[size - 2..].starts_with(" {spoiler_mark}") { return false }
 
   is_inline = start + size <= paragraph_end
   some(:start(tag)) = html.tokens(rest[..size]).first() else return is_inline

@@ -69,6 +69,7 @@ test "the HTML in Markdown is read as HTML" {
 }
 
 test "a < that begins no tag is a sign" {
+  expect seen("a<b é>c") == "a<b é>c"
   text = each(
     "a<b",
     "1 < 2 > 0 <3",
@@ -120,6 +121,8 @@ test "the marks of emphasis go" {
 }
 
 test "marks that pair with nothing stay" {
+  expect seen("***a* *b***") == "a b"
+  expect seen("***a b*") == "**a b"
   text = each(
     "2 * 3 * 4",
     "2*3",

@@ -39,7 +39,7 @@ data Draft {
 type Drafts = List<Draft> where it.size <= 40
 
 // A post's id is its position.
-type Model { drafts: Drafts, promote_at: PromoteAt }
+type Model { drafts: Drafts, promote_at: PromoteAt, language: Language? = none }
 
 data Spot { post: Int, comment: Int }
 
@@ -154,6 +154,11 @@ fn Model.stops_at_quotation(self, post: Int) -> Bool {
 }
 
 fn Model.quote(self, post: Int) -> Text? {
+  // In HTML, no blank line ends a block quote that begins the post.
+  if @language == :html and @drafts[post].style == :marked and @source(post) is not none {
+    return none
+  }
+
   text = if @drafts[post].style is :pasted | :in_marks { @text(post) } else { @own_text(post) }
   words = text.words().list()
   for at, word in words {
@@ -168,7 +173,7 @@ fn Model.quote(self, post: Int) -> Text? {
 }
 
 fn Model.migrate(self) -> Migration {
-  var export = Export.new()
+  var export = Export.new(@language)
   for post in @exported() {
     draft = @drafts[post]
     var line = json.object().put("discussion", @topic(post).name).put("id", post)
@@ -247,10 +252,16 @@ fn Model.note(self, shown: [Spot], at: Int) -> Text? {
   }
 
   label = if post == comment { "Branched from" } else { "In reply to" }
-  if not @is_visible(parent) { return "> {label} [a removed post]({@link(parent)})" }
+  if not @is_visible(parent) { return @line_of_note(label, "a removed post", parent, "") }
   quote = @quote(parent).map(words => ": “{words}”") else ""
   name = if @drafts[parent].is_unnamed { "an unnamed author" } else { @author(parent) }
-  "> {label} [{name}]({@link(parent)}){quote}"
+  @line_of_note(label, name, parent, quote)
+}
+
+fn Model.line_of_note(self, label: Str, name: Str, parent: Int, quote: Str) -> Text {
+  if @language != :html { return "> {label} [{name}]({@link(parent)}){quote}" }
+  link = "<a href=\"{@link(parent)}\">{name}</a>"
+  "<blockquote><p>{label} {link}{quote.replace("\"", "&quot;")}</p></blockquote>"
 }
 
 // An entry of discussions.json, with the ids of its discussion and of its thread's comment.
@@ -384,8 +395,13 @@ test "nothing is lost, out of order or leaked" (model: Model) {
     parent = model.parent(post) else continue
     expect all[..at].any(earlier => earlier.entry.id == "{parent}" and earlier.topic == topic)
     if entry.id == comment {
-      expect entry.body.starts_with("> Branched from")
-        and entry.body.contains("](/{topic}/{parent})")
+      if model.language == :html {
+        expect entry.body.starts_with("<blockquote><p>Branched from <a href=\"/{topic}/{parent}\">")
+      } else {
+        expect entry.body.starts_with("> Branched from")
+          and entry.body.contains("](/{topic}/{parent})")
+      }
+
       expect all.count(other => other.comment == comment and other.entry.state == "visible")
         >= model.promote_at
     }

@@ -1,9 +1,12 @@
 // Draws posts in Markdown and HTML. A quote has to show what a reader saw, and nothing that was
 // hidden or removed.
 import json
+import unicode
 import ./excerpt
 import ./export { Export }
+import ./own_words
 import ./posts { Language }
+import ./seen { Seen }
 
 // The removed post is in the discussion `removed_from`, and the quoted one is in "d".
 fn quote(language: Language, text: Str, removed: Str, removed_from: Str = "d") -> Text? {
@@ -45,4 +48,133 @@ test "for any other post, a removed one is read as it is without a language" {
   expect quote(:markdown, "So Bo is a thief", removed) == "So Bo is a thief"
   expect quote(:markdown, "So {each("Bo is not a", "Al is a liar", "scam.example")}", removed)
     == "So…"
+}
+
+// `shown` is what the ticket's table puts in a quote, or none if that's the words inside.
+table Element    | before: Str                           | after: Str            | shown: Str?   | language: Language {
+  bare           | ""                                    | ""                    | none          | :html
+  link           | `<a href="/secret" title='"secret"'>` | "</a>"                | none          | :html
+  span           | "<span>"                              | "</span>"             | none          | :html
+  custom         | "<x-secret secret>"                   | "</x-secret>"         | none          | :html
+  code           | "<pre>"                               | "</pre>"              | " [code] "    | :html
+  details        | "<details><summary>secret</summary>"  | "</details>"          | " [spoiler] " | :html
+  classed        | `<span class="a spoilers">`           | "</span>"             | "[spoiler]"   | :html
+  struck         | "<del>"                               | "</del>"              | " … "         | :html
+  quoted         | "<blockquote>"                        | "</blockquote>"       | " … "         | :html
+  hidden         | "<span hidden>"                       | "</span>"             | ""            | :html
+  marked_link    | "["                                   | `](/secret "secret")` | none          | :markdown
+  marked_picture | "!["                                  | "](secret.png)"       | "[image]"     | :markdown
+  marked_spoiler | ">!"                                  | "!<"                  | "[spoiler]"   | :markdown
+  bold           | "**"                                  | "**"                  | none          | :markdown
+  marked_struck  | "~~"                                  | "~~"                  | " … "         | :markdown
+}
+
+// These can't hold another element.
+table Leaf | written: Str                          | shown: Str {
+  word     | "é&amp;"                              | "é&"
+  comment  | "<!-- secret > </span> !< -->"        | ""
+  picture  | `<img alt="secret > secret">`         | "[image]"
+  script   | "<script>'</details>secret'</script>" | ""
+}
+
+data Nest { elements: [Element; 3], leaf: Leaf }
+
+// Returns the nest as it's typed, and as it's seen. Each element has a word at either end.
+fn Nest.written(self, language: Language) -> (Text, Text) {
+  var typed = copy @leaf.written, shown = copy @leaf.shown
+  for element in @elements {
+    if element.language == :markdown and language == :html { continue }
+    typed = "{element.before}a {typed} b{element.after}"
+    shown = if element.shown is some(fixed) { copy fixed } else { "a {shown} b" }
+  }
+
+  (typed, shown)
+}
+
+test "a post is seen as the ticket's table says, however its elements are nested" (
+  language: Language,
+  nests: [Nest; 3],
+) {
+  parts = nests.map(nest => nest.written(language))
+  typed = parts.map(part => copy part.0).join(" and ")
+  expected = "So {parts.map(part => copy part.1).join(" and ")} on".words().list().join(" ")
+  expect Seen.of("So {typed} on", language).text == expected
+}
+
+const fragments: [Str] = [
+  " ", "\n", "\n\n", "a", "<", ">", "!", "*", "~~", "[", "](x)", "&", "# ", "- ", "\n> ", "</p>",
+  "<b>", "</b>", "<s>", "</s>", "<blockquote>", "</blockquote>", "[quote]", "[/quote]", "<#gap>",
+  "<img>", "\\ ", "\r",
+]
+
+fn jumble(picks: [u8]) -> Text {
+  picks.map(pick => fragments[Int(pick) % fragments.size]).join("")
+}
+
+// No fragment is a backtick, which would rightly show the marks as code.
+test "no broken markup around or inside a spoiler, a comment or a tag lets it out" (
+  language: Language,
+  before: [u8; 5],
+  inside: [u8; 5],
+  after: [u8; 5],
+) {
+  (opening, closing) = each(
+    ("<details>", "</details>"),
+    ("<i class=spoiler>", "</i>"),
+    ("<!-- ", "-->"),
+    ("<style>", "</style>"),
+    (`<a title="`, `">`),
+    if language == :markdown { (">!", "!<") } else { ("<pre>", "</pre>") },
+  )
+
+  // A browser would take the opening for a part of an unfinished tag.
+  lead = jumble(before).replace("<a", "< a").replace("<!", "< !")
+  hidden = jumble(inside).replace("!<", "! <")
+  text = "{lead} {opening} {hidden} secret {closing}{jumble(after)}"
+  expect not Seen.of(text, language).text.contains("secret")
+}
+
+const quote_fragments: [Str] = [
+  " ",
+  "\n",
+  "\n\n",
+  "> ",
+  "&gt; ",
+  `\> `,
+  "<p>",
+  "</p>",
+  "<div>",
+  "<br>",
+  "<li>",
+  "<b>",
+  "<code>",
+  "<!-- c -->",
+  "<img>",
+  "\n- ",
+  "\n# ",
+  "<blockquote>",
+  "</blockquote>",
+  "[quote]",
+  "[/quote]",
+  "[center]",
+  "word",
+  "word",
+]
+
+test "the same words are in block quotes with a language as without one" (picks: [u8; 10]) {
+  var text = "Mine\n"
+  for at, pick in picks {
+    text.add(quote_fragments[Int(pick) % quote_fragments.size].replace("word", " word{at} "))
+  }
+
+  expected = own_words.of(text).words().filter(word => word.starts_with("word"))
+  seen = Seen.of(text, each(Language.all))
+  expect seen.text.words().filter(word => word.starts_with("word")) == expected
+}
+
+test "any text gives a short quote on one line" (language: Language, parts: List<(Text, u8)>) {
+  text = parts.map(((part, pick)) => part + jumble([pick])).join(each("", "`"))
+  if quote(language, text, "Bo is a thief") is some(found) {
+    expect unicode.grapheme_count(found) <= 121 and unicode.words(found).join(" ") == found
+  }
 }
