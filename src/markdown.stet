@@ -213,7 +213,7 @@ fn Reader.has_html(self, start: Size, paragraph_end: Size) -> Bool {
   is_declaration = rest.starts_with("<?")
     or (rest.starts_with("<!") and rest.get(2) is some(next) and not next.is_space())
   if not is_declaration and tags.html_name(rest) is none { return false }
-  size = 1 + (tags.size_of_html_rest(rest[1..]) else return false)
+  size = size_of_tag(rest) else return false
 
   // As in "x<y and >!words!<", the bracket is a spoiler's.
   if rest.bytes[size - 2..].starts_with(" {spoiler_mark}") { return false }
@@ -225,4 +225,11 @@ fn Reader.has_html(self, start: Size, paragraph_end: Size) -> Bool {
     ((name, _)) => not name[0].is_digit() and name.trim_chars(attribute_bytes).is_empty()
   )
   if is_inline { has_setting or is_tidy } else { has_setting and is_tidy }
+}
+
+// A tag ends at its first >, even after a stray quotation mark, unless that > is inside a value.
+fn size_of_tag(text: Str) -> Size? {
+  size = 2 + try text[1..].find_in(ascii_set("<>"))
+  if text[size - 1] == '>' and not html.tokens(text[..size]).is_empty() { return size }
+  1 + try tags.size_of_html_rest(text[1..])
 }

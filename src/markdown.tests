@@ -68,6 +68,15 @@ test "the HTML in Markdown is read as HTML" {
   expect seen("a {each("<!--", "<script>", "<style>")} x\n\nx") == "a"
 }
 
+test "a stray quotation mark in a tag doesn't give away what it hides" {
+  opening = each(
+    `<span class="spoiler"">`,
+    "<span class=spoiler title=it's>",
+    `<span class="spoiler"x="<>">`,
+  )
+  expect seen("<p>a {opening}x</span> \"b's\" >\n\n\"c</p>") == `a [spoiler] "b's" > "c`
+}
+
 test "a < that begins no tag is a sign" {
   expect seen("a<b é>c") == "a<b é>c"
   text = each(
