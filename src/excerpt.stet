@@ -90,6 +90,23 @@ fn as_seen(
   removed: RemovedText,
   answers_removed_post: Bool,
 ) -> Text? {
+  spec saw = Seen.of(text, language)
+  spec room = unicode.first_graphemes(saw.text.first_bytes(4800), 120).size
+  spec repeat = first_seen_repeat(text, saw, discussion, removed, room)
+  spec is_wary = answers_removed_post or removed.lacks_text(discussion)
+  spec quotation = if is_wary { first_quotation(saw.marked()) } else { saw.text.size }
+
+  // The same holds as in `as_typed`, of the text that was seen. Finding that is only tested.
+  claim if result is some(quote) {
+    is_cut_from(quote, saw.text, min(min(room, repeat), quotation)) and quote.size <= 5000
+  }
+
+  claim if repeat == saw.text.size
+      and quotation == saw.text.size
+      and words.split(saw.text).size > 0 {
+    result == saw.text
+  }
+
   seen = Seen.of(text, language)
   post = seen.marked()
   var stop = first_seen_repeat(text, seen, discussion, removed, size_that_fits(seen.text))
@@ -168,7 +185,9 @@ fn whole_words(text: Str, limit: Size) -> Str {
 // Goes back to before any tag or label that `head`, a beginning of the post, ends inside.
 fn whole_tags(head: Str, post: Marked) -> Str {
   claim head.starts_with(result)
+  claim if head.size == post.text.size { result == head }
 
+  if head.size == post.text.size { return head }
   tag = post.tags.first_where(each => each.start < head.size < each.end) else return head
   head[..tag.start].trim_end()
 }

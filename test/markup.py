@@ -11,9 +11,12 @@ PIECES = [
     "[a](b.c)", "&", "&#1", "&amp;", "a://", "www.", "a@", "a@b.c ", "a.", "1", "1 ", "<i>&gt;\n",
     "a*", "a* ", "*", "[/quote:", "[/quote ", "][1", "[a][1]",
     "a.bc ", "a.bc@", "/a.bc", "-.ab", "a.bc www.", "\n- 1. ",
+    "`", "\\``", "`a\n", "**a", "_a *b* ", "*a b_ ", "~~a ", "~~a~~ ", "[", "![", "[a](", "[a](<", '[a](b "',
+    "[a](b (", ">!", ">!a!<b ", "\n#", "\n```", "\n<!--\n-->", "<s>a", "<img>", "<pre>", "<q>", "<?", "- ",
 ]
 TEXTS = [piece * (SIZE // len(piece)) for piece in PIECES]
 TEXTS.append("<a " + " ".join(f"x{n}=1" for n in range(SIZE // 9)) + ">")
+TEXTS.append(" ".join("`" * n for n in range(1, int(SIZE**0.5))))
 
 with open("export.jsonl", "w") as file:
     for n, text in enumerate(TEXTS):
@@ -29,12 +32,13 @@ with open("export.jsonl", "w") as file:
                 post["parent"] = f"{n}-{parent}"
             file.write(json.dumps(post) + "\n")
 
-subprocess.run([os.environ["PROGRAM"], "export.jsonl", "out"], check=True, timeout=60)
+for out, options in [("out", []), ("md", ["--markup", "markdown"]), ("html", ["--markup", "html"])]:
+    subprocess.run([os.environ["PROGRAM"], "export.jsonl", out, *options], check=True, timeout=60)
 
-with open("out/discussions.json") as file:
-    discussions = json.load(file)
+    with open(f"{out}/discussions.json") as file:
+        discussions = json.load(file)
 
-assert len(discussions) == len(TEXTS)
-for discussion in discussions:
-    source = discussion["comments"][0]["replies"][-1]["context"]["source"]
-    assert source["quote"] == "Avoid…", (discussion["id"], source)
+    assert len(discussions) == len(TEXTS)
+    for discussion in discussions:
+        source = discussion["comments"][0]["replies"][-1]["context"]["source"]
+        assert source["quote"] == "Avoid…", (out, discussion["id"], source)
