@@ -40,8 +40,8 @@ def make_discussion(name, parent_of):
     return posts
 
 
-def read_rows(name):
-    with open(f"out/{name}") as file:
+def read_rows(out, name):
+    with open(f"{out}/{name}") as file:
         return list(csv.DictReader(file))
 
 
@@ -50,32 +50,40 @@ rng.shuffle(posts)
 with open("export.jsonl", "w") as file:
     file.writelines(json.dumps(post) + "\n" for post in posts)
 
-subprocess.run([os.environ["PROGRAM"], "export.jsonl", "out"], check=True, timeout=300)
-
 originals = {post["id"]: post for post in posts}
-links = {row["post"]: row["new_link"] for row in read_rows("links.csv")}
-assert links.keys() == originals.keys()
 
-new_parents = {}
-with open("out/discussions.json") as file:
-    threads = [thread for discussion in json.load(file) for thread in discussion["comments"]]
 
-for thread in threads:
-    comment = thread["comment"]
-    for entry in [comment] + thread["replies"]:
-        post = originals[entry["id"]]
-        parent = post.get("parent")
-        assert entry["id"] not in new_parents and links[entry["id"]], entry
-        assert parent is None or parent in new_parents, entry
-        new_parents[entry["id"]] = None if entry is comment else comment["id"]
+def check(out, options, link_form):
+    subprocess.run([os.environ["PROGRAM"], "export.jsonl", out, *options], check=True, timeout=300)
 
-        text = post["text"] if post["state"] == "visible" else "[removed]"
-        assert entry["body"].endswith(text), entry
-        added = entry["body"][: -len(text)]
-        assert "secret" not in added, entry
-        if entry is comment and parent is not None:
-            assert f"]({links[parent]})" in added, entry
+    links = {row["post"]: row["new_link"] for row in read_rows(out, "links.csv")}
+    assert links.keys() == originals.keys()
 
-assert all(post["id"] in new_parents for post in posts if post["state"] == "visible")
-lost = [post["id"] for post in posts if post.get("parent") != new_parents.get(post["id"])]
-assert sorted(row["post"] for row in read_rows("lost_parents.csv")) == sorted(lost)
+    new_parents = {}
+    with open(f"{out}/discussions.json") as file:
+        threads = [thread for discussion in json.load(file) for thread in discussion["comments"]]
+
+    for thread in threads:
+        comment = thread["comment"]
+        for entry in [comment] + thread["replies"]:
+            post = originals[entry["id"]]
+            parent = post.get("parent")
+            assert entry["id"] not in new_parents and links[entry["id"]], entry
+            assert parent is None or parent in new_parents, entry
+            new_parents[entry["id"]] = None if entry is comment else comment["id"]
+
+            text = post["text"] if post["state"] == "visible" else "[removed]"
+            assert entry["body"].endswith(text), entry
+            added = entry["body"][: -len(text)]
+            assert "secret" not in added, entry
+            if entry is comment and parent is not None:
+                assert link_form.format(links[parent]) in added, entry
+
+    assert all(post["id"] in new_parents for post in posts if post["state"] == "visible")
+    lost = [post["id"] for post in posts if post.get("parent") != new_parents.get(post["id"])]
+    assert sorted(row["post"] for row in read_rows(out, "lost_parents.csv")) == sorted(lost)
+
+
+check("out", [], "]({})")
+check("md", ["--markup", "markdown"], "]({})")
+check("html", ["--markup", "html"], '<a href="{}">')
