@@ -1,7 +1,9 @@
 # Notes
 
 ## Open questions
-There are none.
+- **With `--markup`, may a word-for-word copy of a removed post be quoted if a picture, code, a spoiler, struck text or a list's number parts its words?** We say no. The ticket reads a removed post as typed and a quoted one as shown, so a copy of `Bo is ![face](a.png) a thief` wouldn't match it. That clashes with rule 3, which we keep: a post that repeats removed text as typed also stops before what a reader saw of a removed post. The other choice is to add such copies to README.md's list of what can't be recognized.
+- **In Markdown, is `&gt;!words!&lt;` a spoiler?** We say no, since a reader saw those marks as text, so the words are quoted unless they begin a line. But an export that spells every `>` as a reference has to be decoded first, or its spoilers are given away. The other choice is to take both spellings for a spoiler.
+- **In HTML, where does a block quote that begins the post with `>` end if no `p` or `div` tag follows?** We say at the end of the post, since a reader sees no blank line, so such a post has no quote. The other choice is at the next blank line, as without `--markup`.
 
 ## Rules that must always hold
 1. Every visible post appears exactly once, with its words unchanged.
@@ -46,9 +48,13 @@ There are none.
 - A `<div>` is a paragraph too, and a block quote may also begin after `<br>` or another tag that breaks the line. It runs to the next `p` or `div` tag. One that begins a line outside a paragraph is Markdown's, and runs to the next blank line. A `>` that begins `<code>`, `<pre>`, `<li>` or a table's cell isn't a quote's mark.
 - A `>` after a list's bullet or number, asterisks, underscores or invisible characters still begins a block quote, and so do `\>` and `＞`. After anything else it's a sign, as in `100 > 99` and `->`.
 - A quote's tags are named `quote` or `blockquote`, in either kind of bracket. A quote in tags that lacks one of them reaches that end of the post. No such tag ends a block quote that began with `>`.
-- With `--markup`, a quote is plain text. A link is its words, and a picture, a code block and a spoiler are `[image]`, `[code]` and `[spoiler]`. Struck text is left out as a block quote is, and comments, scripts and styles leave nothing.
-- With `--markup`, only what's shown and a `<q>` can stop a quote. A label neither repeats a removed word nor breaks a run of them.
-- With `--markup html`, a note is a line of HTML, and a block quote that begins the post with `>` runs to the next `p` or `div` tag.
+- With `--markup`, HTML is read as a browser reads it, so `<grin>` is a tag, and one that never ends hides the rest of the post. In Markdown a `<` is only a sign unless a whole tag follows.
+- An element is hidden if it has `hidden`, or its own style has `display: none` or `visibility: hidden`. So is what's inside `<template>`, `<title>`, `<noscript>`, `<noembed>`, `<noframes>`, `<iframe>`, `<audio>` and `<video>`.
+- A class contains `spoiler` in either case of letters. That makes a spoiler even of a `<blockquote>`, a `<pre>`, an `<img>` or a hidden element.
+- A spoiler, a code block, or a struck or hidden element ends only at its own closing tag or mark. Spoilers nest, and the `!<` in `<b>Wow!</b>` closes none.
+- A struck element that's never closed runs to the end of the post, but a `~~` with no partner in its paragraph stays as typed.
+- With `--markup`, a block quote's marks and tags don't count inside code, a spoiler, a comment or a tag.
+- In Markdown, a number and a dot begin a list in the middle of a paragraph only if the number is 1, or the post has had a list. A line across the page leaves nothing.
 - Ids are percent-encoded in links. A `--link` pattern that would give two posts the same address is refused.
 - The CSV files are for programs. An id or an old link that begins with `=` is written as it is, and a spreadsheet would run it.
 - The output folder can't be `.` or a symbolic link, and the folder that it's in has to exist.

@@ -5,8 +5,9 @@
     stet build -o tmp/shallow
     tmp/shallow examples/tea.jsonl tmp/tea
     tmp/shallow examples/tea.jsonl tmp/tea2 --promote-at 3 --link 'https://new.example/{discussion}#c{post}'
+    tmp/shallow examples/tea.jsonl tmp/tea3 --markup html
 
-It prints a summary, and exits with 0. It exits with 1 for a mistake in the export, 2 for a bad option or an export that can't be read, and 3 if the output can't be written. If only the summary can't be printed, it exits with 101 or 141, and the output is complete. The output folder has to be new or empty, and it appears whole or not at all. A million posts (360 MB) take about 20 seconds and 2.2 GB of memory.
+It prints a summary, and exits with 0. It exits with 1 for a mistake in the export, 2 for a bad option or an export that can't be read, and 3 if the output can't be written. If only the summary can't be printed, it exits with 101 or 141, and the output is complete. The output folder has to be new or empty, and it appears whole or not at all. A million posts (360 MB) take about 20 seconds and 2.2 GB of memory, and a few seconds more with `--markup`.
 
 ## The export
 It has one post on each line, as JSON, in any order. Name it `-` to read standard input.
@@ -48,10 +49,14 @@ There's one exception, so that removed text can't resurface. A quote still stops
     > Branched from [Ann](/d/tea#post-1): “Green tea turns bitter if the water is boiling. Try 80 degrees.”
     > In reply to [a removed post](/d/tea#post-6)
 
+With `--markup html` it's a line of HTML. In its name, link and quote, `&`, `<`, `>` and `"` are written as character references, and nothing else is escaped. The parts in `context` never are.
+
+    <blockquote><p>In reply to <a href="/d/tea#post-3">Bo</a>: “Tea &amp; cake”</p></blockquote>
+
 If the author's name is empty, or has only white space, control characters, invisible ones and the blank Braille pattern U+2800, the link has the words `an unnamed author`. The `author` of the post, and the one in a note's `context`, stay as the export gave them.
 
 ## Quotes
-A quote is up to 120 characters, and 4,800 bytes, from the start of the post, spelled as they were, without its Markdown, BBCode or HTML block quotes. A paragraph of HTML that begins with `>` or `&gt;` is a block quote. Whatever their case, accents and punctuation, a quote stops before:
+A quote is up to 120 characters, and 4,800 bytes, from the start of the post, without its Markdown, BBCode or HTML block quotes. Without `--markup`, they're spelled as they were typed. A paragraph of HTML that begins with `>` or `&gt;` is a block quote. Whatever their case, accents and punctuation, a quote stops before:
 - four words in a row from a removed post in the same discussion, or all of a shorter one;
 - a link or a mail address from such a post;
 - a number that shares five digits in a row with one in such a post, however either is grouped;
@@ -76,6 +81,30 @@ If that leaves no words, the note has just the author and the link.
 - a link or an address that's disguised, as in `scam dot example`, that's percent-encoded in only one post, or that runs into the next word with nothing to show where it ends;
 - a number that's spelled out, or regrouped with other marks, such as commas or colons.
 
+## Quoting what readers saw
+`--markup markdown` or `--markup html` says what the posts are written in. It changes only notes and their quotes. A quote is then what a reader saw, as plain text on one line, and the limits on its length count that text.
+
+| In the post | HTML | Markdown | In the quote |
+|-|-|-|-|
+| Link | `<a>` | `[words](address)` | its words |
+| Picture | `<img>` | `![words](address)` | `[image]` |
+| Code block | `<pre>` | between fences | `[code]` |
+| Spoiler | `<details>`, or any element whose class contains `spoiler` | `>!words!<` | `[spoiler]` |
+| Struck out | `<del>`, `<s>`, `<strike>` | `~~words~~` | left out as a block quote is |
+| Unseen | a comment, `<script>`, `<style>`, or an element that's hidden | | nothing |
+
+- A label stands for everything inside it, and a label alone is a quote.
+- Other tags go, and leave a space if they break the line. Character references are decoded once.
+- A code block, a spoiler or anything unseen that's never closed runs to the end of the post.
+- In Markdown, the HTML column applies too. The marks of emphasis, headings and lists go, and so does the backslash of an escape. Inline code loses its backticks, and is otherwise as typed. A `>!` begins a spoiler, even at the start of a line.
+- In HTML, Markdown's marks are ordinary text, but for the `>` of a block quote. One that begins the post ends at the next `p` or `div` tag.
+
+**Removed text.** The rules that stop a quote apply to the text that's shown, so a link's address or a quotation mark inside a tag doesn't stop it, though a `<q>` does. A label neither repeats a removed word nor breaks a run of them. Removed posts are read as they are without `--markup`, hidden parts and all.
+
+There's one addition, so that a copy of `Bo is ![face](a.png) a thief` can't be quoted as `Bo is [image] a thief`. If a post repeats removed text as it was typed, its quote also stops before four words in a row that a reader saw in a removed post, or all of a shorter one, or eight from another discussion.
+
+**Limits.** Any other Markdown stays as it's typed: links and pictures by reference, as in `[words][1]`, their definitions, `<https://…>`, tables, footnotes, check boxes, and other spoilers such as `||words||`. So does a link whose address has brackets more than 32 deep, and so does BBCode, apart from its block quotes. Code that's only indented is read as ordinary text. No style sheet is read, so words that only a class hides are quoted, unless the class contains `spoiler`.
+
 ## What's proved
 The proofs start from the posts that were read, and cover every run that isn't refused. They end at the text of discussions.json, and at the rows of the two CSV files. src/rules.stet states the main rules.
 
@@ -83,8 +112,8 @@ The proofs start from the posts that were read, and cover every run that isn't r
 - A visible post keeps its id, author, votes and time. Its body is exactly its text, or its note, a blank line and its text. A placeholder has only its id, its state and `[removed]`.
 - An answer that becomes a comment has a note, and its body has the link to the post that it answered.
 - Any other visible answer has a note too, unless it answered the post right above it, or both answered their comment.
-- A note is about the post that was answered, and has that post's link and author. If that post was removed, the note has no author and no quote. A link's words are the author's name, `an unnamed author` if that was found to be blank, or `a removed post` if the post was removed. A note's Markdown has nothing else but fixed words, and in the name and the quote each of ``\ ` * _ ~ [ ] < > & | $ @`` gets a backslash.
-- A quote is the beginning of the own words of the post that its note names, with an ellipsis if it's cut. It ends within 120 characters and 4,800 bytes, and before the first repeat of removed text that was found. Where a quotation mark stops it, it ends before the first one that was found. **Finding a post's own words, its repeats and its quotation marks is only tested.**
+- A note is about the post that was answered, and has that post's link and author. If that post was removed, the note has no author and no quote. A link's words are the author's name, `an unnamed author` if that was found to be blank, or `a removed post` if the post was removed. A note has nothing else but its quote, fixed words and fixed markup. In Markdown, each of ``\ ` * _ ~ [ ] < > & | $ @`` in the name and the quote gets a backslash. In HTML, each of `& < > "` in the name, the link and the quote becomes a reference, so none of the three can begin a tag or end the link's address.
+- A quote is the beginning of the own words of the post that its note names, or with `--markup` of what a reader saw of them, with an ellipsis if it's cut. It ends within 120 characters and 4,800 bytes, and before the first repeat of removed text that was found. Where a quotation mark stops it, it ends before the first one that was found. **Finding a post's own words, what a reader saw of them, its repeats and its quotation marks is only tested.**
 - A post whose own words fit, and in which no repeat and no such quotation mark was found, is quoted whole, unless it has no words.
 - Every post has a row of links.csv, with its old link. The row has its new link just if the post is in discussions.json.
 - Every answer is still a direct reply to its parent, or has a row of lost_parents.csv that names that parent.
@@ -96,12 +125,13 @@ No two posts share a new link. If two would, the run is refused.
 
 ## What's only tested
 - Finding removed words, links, addresses and numbers in a *visible* post that repeats them, leaving out its block quotes, finding its quotation marks, and noticing that the export lacks a post's text or has only a stand-in. So the rule that removed text never resurfaces in a quote is proved only of a note about the removed post itself.
-- Where a quote that's cut ends, and that it isn't cut sooner than it has to be.
+- Reading Markdown and HTML, and so that a quote never shows what a spoiler, a comment or a tag hid.
+- Where a quote that's cut ends, that it doesn't end inside a label, and that it isn't cut sooner than it has to be.
 - Reading the export, adding its missing parents, which post a refusal names, and that a valid export isn't refused.
 - The order by votes and time, which branches are promoted, which removed posts are omitted, and that a post gets no note that it doesn't need.
 - Which names are blank, and so that a link's words can be seen.
-- How a link is made from the pattern, and that a note is one line whose link no name, quote or id can break.
+- How a link is made from the pattern, that a note is one line, and that no name, quote or id can break its link in Markdown.
 - The columns `outcome`, `new_parent` and `reason`, writing the rows as CSV, and the summary.
 - Writing the three files, and that the folder is whole or absent after a kill, a power loss, a failing disk or a second run at the same time.
 
-The tests compare the files and the summary of generated exports with a plain model. Those exports have several discussions, missing parents, times, unnamed authors, and visible and removed posts that repeat each other. Other tests draw the ways that either post can mark up or punctuate words, links, addresses, numbers and paragraphs, block quotes inside each other, and posts that only look as if they had one. An export with a drawn stand-in is compared with one that has no text. Scripts run the built program on discussions of 30,000 posts that are very deep, wide or bushy, and on long posts of broken markup.
+The tests compare the files and the summary of generated exports with a plain model. Those exports have either language or none, several discussions, missing parents, times, unnamed authors, and visible and removed posts that repeat each other. Other tests draw the ways that either post can mark up or punctuate words, links, addresses, numbers and paragraphs, block quotes inside each other, and posts that only look as if they had one. Posts in Markdown and HTML are drawn from nested elements and compared with the table above, and drawn from broken markup around a secret. An export with a drawn stand-in is compared with one that has no text. Scripts run the built program on discussions of 30,000 posts that are very deep, wide or bushy, and on long posts of broken markup, with each `--markup` and without it.
