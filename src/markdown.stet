@@ -200,8 +200,15 @@ fn Reader.read_html(edit self, paragraph_end: Size) {
   } else if own_words.size_of_closing_tag(@lower[@at..]) is some(size) {
     @add(:end("blockquote"), size)
   } else {
-    @keep(1)
+    @keep(size_of_bracketed_address(@text[@at..]) else 1)
   }
+}
+
+// Nothing in "<https://a.example/_b_>!" is emphasis, or begins a spoiler.
+fn size_of_bracketed_address(text: Str) -> Size? {
+  end = 1 + try text[1..].find_in(ascii_set("<> \t\n"))
+  is_address = text[end] == '>' and (text[..end].contains("://") or text[..end].has('@'))
+  if is_address { end + 1 } else { none }
 }
 
 const attribute_bytes = ascii_set_where(c => c.is_letter() or c.is_digit() or c is '-' | '_')

@@ -174,3 +174,9 @@ test "the marks of lists go" {
 test "a line of marks doesn't end a block quote" {
   expect seen("a\n> x\n{each("-", "#", "***", "===", "1.", "\\")}\nx\n\nb") == "a … b"
 }
+
+test "an address in angle brackets stays as it's typed" {
+  text = "See {each("<https://a.example/_b_>", "<_bo_@a.example>")}! Now"
+  expect seen(text) == text
+  expect seen(">!{text}!< a") == "[spoiler] a"
+}
