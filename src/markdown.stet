@@ -57,6 +57,9 @@ fn Reader.read_block(edit self) {
     return @add(:start(Element { name: "```", role: :code, is_void: true }), size)
   }
 
+  // It's left out with its block quote, and nothing in it hides what comes after that.
+  if blocks.size_of_quoted_code(@text[@at..]) is some(size) { return @add(:text("> "), size) }
+
   if lead > 0 { @add(:unseen, lead) }
   if blocks.heading(line[lead..]) is some((start, end)) {
     line_end = @at + line.size - lead

@@ -180,3 +180,10 @@ test "an address in angle brackets stays as it's typed" {
   expect seen(text) == text
   expect seen(">!{text}!< a") == "[spoiler] a"
 }
+
+test "code in a block quote goes with it, and hides nothing after it" {
+  code = each("<pre>", "<!--", ">!x", "<script>")
+  expect seen("a\n> ```html\n> {code}\n>\n{each("> ```\n> x\nx\n", "")}\nb") == "a … b"
+  expect seen("> ```\n> x\n> ```\n> >!x\n\nx!<\n\na") == "a"
+  expect seen("> ```\n>!x\n\nx!<\n\na") == "a"
+}

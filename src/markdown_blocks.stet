@@ -95,11 +95,35 @@ pub fn size_of_code(text: Str, lead: Size) -> Size? {
     size += 1 + next.size
 
     // A fence that's indented much further is a part of the code.
-    is_fence = next.trim_chars(spaces).bytes.all(c => c == fence[0]) and next.contains(fence)
-    if is_fence and column_of(fence, next) < column_of(fence, line) + 4 { break }
+    if closes(fence, next) and column_of(fence, next) < column_of(fence, line) + 4 { break }
   }
 
   size
+}
+
+// The same for a code block in a block quote, which ends at the first line that has no mark.
+pub fn size_of_quoted_code(text: Str) -> Size? {
+  line = first_line(text)
+  fence = try opening_fence(try after_quote_marks(line))
+  var size = line.size
+  while size < text.size {
+    next = first_line(text[size + 1..])
+    code = after_quote_marks(next) else break
+    size += 1 + next.size
+    if closes(fence, code) { break }
+  }
+
+  size
+}
+
+fn after_quote_marks(line: Str) -> Str? {
+  marked = line.trim_start_chars(spaces)
+  if not marked.starts_with(">") or marked.starts_with(">!") { return none }
+  marked.trim_start_chars(ascii_set("> \t"))
+}
+
+fn closes(fence: Str, line: Str) -> Bool {
+  line.trim_chars(spaces).bytes.all(c => c == fence[0]) and line.contains(fence)
 }
 
 fn opening_fence(line: Str) -> Str? {
