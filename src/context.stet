@@ -232,6 +232,7 @@ fn escape(text: Str) -> Text {
   line = one_line(text)
   var escaped = ""
   for c in line.chars {
+    // What's done and what's left make up the whole.
     invariant escaped + with_backslashes(_rest) == with_backslashes(line)
 
     prove every byte: u8 { markup.has(byte) == is_markup(byte) }

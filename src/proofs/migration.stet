@@ -49,6 +49,7 @@ proof fn rows_keep_rules(
       and (if node.parent is some(parent) { node.post.parent == tree.nodes[parent].post.id })
   }
 
+  // So the claims on the notes carry over from places to rows.
   prove rules.notes_separations(rows, posts)
   prove rules.cites_fairly(rows, posts, id, link_pattern, removed, language)
 }
