@@ -33,6 +33,15 @@ pub fn of(
   answers_removed_post: Bool,
   language: Language? = none,
 ) -> Text? {
+  // So every quote keeps the claims of one of these two.
+  claim if language is none {
+    result == as_typed(text, discussion, removed, answers_removed_post)
+  }
+
+  claim if language is some(known) {
+    result == as_seen(text, known, discussion, removed, answers_removed_post)
+  }
+
   match language {
     none => as_typed(text, discussion, removed, answers_removed_post)
     some(known) => as_seen(text, known, discussion, removed, answers_removed_post)
