@@ -1,9 +1,8 @@
 # Notes
 
 ## Open questions
-- **With `--markup`, may a word-for-word copy of a removed post be quoted if a picture, code, a spoiler, struck text or a list's number parts its words?** We say no. The ticket reads a removed post as typed and a quoted one as shown, so a copy of `Bo is ![face](a.png) a thief` wouldn't match it. That clashes with rule 3, which we keep: a post that repeats removed text as typed also stops before what a reader saw of a removed post. The other choice is to add such copies to README.md's list of what can't be recognized.
-- **In Markdown, is `&gt;!words!&lt;` a spoiler?** We say no, since a reader saw those marks as text, so the words are quoted unless they begin a line. But an export that spells every `>` as a reference has to be decoded first, or its spoilers are given away. The other choice is to take both spellings for a spoiler.
-- **In HTML, where does a block quote that begins the post with `>` end if no `p` or `div` tag follows?** We say at the end of the post, since a reader sees no blank line, so such a post has no quote. The other choice is at the next blank line, as without `--markup`.
+- **With `--reply-order time`, where does a reply go if an answer to it is older, or if it has no time and an answer has one?** The ticket would put it below that answer, which breaks rule 2, and a placeholder never has a time. We keep rule 2: the reply moves up to just before the oldest reply below it in the same thread, and the others stay oldest first. The other choice is to hold its answers back until it has come, which sends every conversation below a removed post to the end.
+- **In Markdown, does a tag that's spelled with references count beside a spoiler's mark?** Nothing shows whether `&lt;b&gt;` was typed as a tag, so we take the reading that hides more, for rule 11. The `!&lt;` in `Wow!&lt;/b&gt;` ends no spoiler, but the `&gt;!` in `&lt;b&gt;!` or `&lt;https://a.example&gt;!` begins one. The other choice is an option that decodes such an export first.
 
 ## Rules that must always hold
 1. Every visible post appears exactly once, with its words unchanged.
@@ -18,10 +17,12 @@
 10. Every note has a link that a reader can see and click, and never calls a visible post a removed one, unless that's its author's name.
 11. With `--markup`, a quote never shows what a spoiler, a comment or a tag kept from the reader.
 12. No name, quote or id can add markup to a note, or break its link.
+13. `--reply-order` never moves a post to another comment, and never changes a link.
 
 ## Other rules
 - A visible post that repeats a removed one is moved as its author wrote it, so any quote that its author made is still there. Only an added quote of it leaves those words out.
 - Two posts with the same votes and time keep the order of the export. A post with no time comes after those that have one.
+- With `--reply-order time`, a comment stays above its replies whatever its own time. A placeholder has no time, even if the export gave its post one. Times are compared to the nanosecond.
 - A time is written in UTC, whatever its offset in the export.
 - An id can't be empty, `.` or `..`. The ids `7` and `"7"` are the same.
 - Blank lines in the export are skipped. Half of a surrogate pair in a string becomes `U+FFFD`.
@@ -52,6 +53,9 @@
 - An element is hidden if it has `hidden`, or its own style has `display: none` or `visibility: hidden`. So is what's inside `<template>`, `<title>`, `<noscript>`, `<noembed>`, `<noframes>`, `<iframe>`, `<audio>` and `<video>`.
 - A class contains `spoiler` in either case of letters. That makes a spoiler even of a `<blockquote>`, a `<pre>`, an `<img>` or a hidden element.
 - A spoiler, a code block, or a struck or hidden element ends only at its own closing tag or mark. Spoilers nest, and the `!<` in `<b>Wow!</b>` closes none.
+- In Markdown, either mark of a spoiler may be spelled with a reference, as `&gt;!` or `!&lt;`, whichever way the other is. No other reference, such as `&#62;`, makes a mark.
+- With `--markup`, a word-for-word copy of a removed post isn't quoted even if a picture, code, a spoiler, struck text or a list's number parts its words.
+- With `--markup html`, a block quote that begins the post with `>` runs to the end if no `p` or `div` tag follows, so that post has no quote.
 - A struck element that's never closed runs to the end of the post, but a `~~` with no partner in its paragraph stays as typed.
 - With `--markup`, a block quote's marks and tags don't count inside code, a spoiler, a comment or a tag.
 - In Markdown, a number and a dot begin a list in the middle of a paragraph only if the number is 1, or the post has had a list. A line across the page leaves nothing.
