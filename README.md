@@ -89,14 +89,14 @@ If that leaves no words, the note has just the author and the link.
 | Link | `<a>` | `[words](address)` | its words |
 | Picture | `<img>` | `![words](address)` | `[image]` |
 | Code block | `<pre>` | between fences | `[code]` |
-| Spoiler | `<details>`, or any element whose class contains `spoiler` | `>!words!<` | `[spoiler]` |
+| Spoiler | `<details>`, or any element whose class contains `spoiler` | `>!words!<` or `&gt;!words!&lt;` | `[spoiler]` |
 | Struck out | `<del>`, `<s>`, `<strike>` | `~~words~~` | left out as a block quote is |
 | Unseen | a comment, `<script>`, `<style>`, or an element that's hidden | | nothing |
 
 - A label stands for everything inside it, and a label alone is a quote.
 - Other tags go, and leave a space if they break the line. Character references are decoded once.
 - A code block, a spoiler or anything unseen that's never closed runs to the end of the post.
-- In Markdown, the HTML column applies too. The marks of emphasis, headings and lists go, and so does the backslash of an escape. Inline code loses its backticks, and is otherwise as typed. A `>!` begins a spoiler, even at the start of a line.
+- In Markdown, the HTML column applies too. The marks of emphasis, headings and lists go, and so does the backslash of an escape. Inline code loses its backticks, and is otherwise as typed. A `>!` or `&gt;!` begins a spoiler, even at the start of a line, and `!<` or `!&lt;` ends it.
 - In HTML, Markdown's marks are ordinary text, but for the `>` of a block quote. One that begins the post ends at the next `p` or `div` tag.
 
 **Removed text.** The rules that stop a quote apply to the text that's shown, so a link's address or a quotation mark inside a tag doesn't stop it, though a `<q>` does. A label neither repeats a removed word nor breaks a run of them. Removed posts are read as they are without `--markup`, hidden parts and all.

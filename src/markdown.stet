@@ -9,7 +9,8 @@ import ./tags
 
 type Reader {
   text: Str,
-  lower: Str,  // the same in lowercase
+  lower: Str,    // the same in lowercase
+  decoded: Str,  // the same with its angle brackets decoded
   at: Size = 0,
   pieces: List<Piece> = [],
   open_spoilers: Int = 0,
@@ -26,12 +27,22 @@ data Bracket { piece: Size, is_picture: Bool }
 // An element is named after its mark, so that no tag can close it.
 const spoiler_mark = ">!"
 
+// Many exports spell every > and < as a reference.
+const spelled_opening = "&gt;!"
+const spelled_closing = "!&lt;"
+
 pub fn pieces_of(post: Str) -> List<Piece> {
   text = post.trim_prefix("\u{feff}").replace("\r\n", "\n").replace("\r", "\n")
   lower = text.lower_ascii()
-  var reader = Reader { text, lower }
+  decoded = decode_brackets(text)
+  var reader = Reader { text, lower, decoded }
   while reader.at < text.size { reader.read_block() }
   reader.pieces
+}
+
+// Spaces outside each bracket keep the rest of the text at the same positions.
+fn decode_brackets(text: Str) -> Text {
+  text.replace(spelled_opening, ">!   ").replace("&gt;", ">   ").replace("&lt;", "   <")
 }
 
 // Adds a piece in place of the next `size` bytes.
@@ -70,7 +81,11 @@ fn Reader.read_block(edit self) {
   }
 
   // An export may spell each > as a reference, even the escaped mark of a block quote.
-  if line[lead..].trim_start().starts_with("\\&gt;") { @at += line[lead..].find_or_end('&') }
+  if line[lead..].trim_start().starts_with("\\&gt;") {
+    @at += line[lead..].find_or_end('&')
+    if @text[@at..].starts_with(spelled_opening) { @keep("&gt;".size) }
+  }
+
   @read_paragraph()
 }
 
@@ -95,6 +110,10 @@ fn Reader.read_inline(edit self, end: Size) {
       '\\' => @read_escape(rest)
       '`' => @read_code(paragraph)
       '<' => @read_html(end)
+      '>' if rest.starts_with(spoiler_mark) => @open_spoiler(spoiler_mark)
+      '&' if rest.starts_with(spelled_opening) => @open_spoiler(spelled_opening)
+      '!' if @closes_spoiler("!<", end) => @close_spoiler("!<")
+      '!' if @closes_spoiler(spelled_closing, end) => @close_spoiler(spelled_closing)
       '&' => if html.parse_reference(rest[1..], in_attribute: true) is some((_, size)) {
         @keep(1 + size)
       } else {
@@ -112,19 +131,26 @@ fn Reader.read_inline(edit self, end: Size) {
       } else {
         @keep(1)
       }
-      '>' if rest.starts_with(spoiler_mark) => {
-        @open_spoilers += 1
-        @add(:start(Element { name: spoiler_mark, role: :spoiler }), 2)
-      }
-
-      // The end of "<b>Wow!</b>" doesn't close a spoiler.
-      '!' if rest.starts_with("!<") and @open_spoilers > 0 and not @has_html(@at + 1, end) => {
-        @open_spoilers -= 1
-        @add(:end(spoiler_mark), 2)
-      }
       else => @keep(max(rest.find_in_or_end(inline_marks), 1))
     }
   }
+}
+
+fn Reader.open_spoiler(edit self, mark: Str) {
+  @open_spoilers += 1
+  @add(:start(Element { name: spoiler_mark, role: :spoiler }), mark.size)
+}
+
+// The end of "<b>Wow!</b>" doesn't close a spoiler, however its brackets are spelled.
+fn Reader.closes_spoiler(self, mark: Str, paragraph_end: Size) -> Bool {
+  @open_spoilers > 0
+    and @text[@at..paragraph_end].starts_with(mark)
+    and not @has_html(@at + mark.size - 1, paragraph_end)
+}
+
+fn Reader.close_spoiler(edit self, mark: Str) {
+  @open_spoilers -= 1
+  @add(:end(spoiler_mark), mark.size)
 }
 
 fn Reader.open_bracket(edit self) -> Bracket {
@@ -217,16 +243,15 @@ fn size_of_bracketed_address(text: Str) -> Size? {
 const attribute_bytes = ascii_set_where(c => c.is_letter() or c.is_digit() or c is '-' | '_')
 
 // Returns whether the < at `start` begins a tag or a comment. In Markdown it's often just a sign.
+// If it's spelled as a reference, `start` is the last byte of that.
 fn Reader.has_html(self, start: Size, paragraph_end: Size) -> Bool {
-  rest = @text[start..]
+  rest = if @text[start] == '<' { @text[start..] } else { @decoded[start..] }
   if rest.starts_with("<!--") { return true }
   is_declaration = rest.starts_with("<?")
     or (rest.starts_with("<!") and rest.get(2) is some(next) and not next.is_space())
   if not is_declaration and tags.html_name(rest) is none { return false }
   size = size_of_tag(rest) else return false
-
-  // As in "x<y and >!words!<", the bracket is a spoiler's.
-  if rest.bytes[size - 2..].starts_with(" {spoiler_mark}") { return false }
+  if runs_into_spoiler(rest) or runs_into_spoiler(@decoded[start..]) { return false }
 
   is_inline = start + size <= paragraph_end
   some(:start(tag)) = html.tokens(rest[..size]).first() else return is_inline
@@ -235,6 +260,11 @@ fn Reader.has_html(self, start: Size, paragraph_end: Size) -> Bool {
     ((name, _)) => not name[0].is_digit() and name.trim_chars(attribute_bytes).is_empty()
   )
   if is_inline { has_setting or is_tidy } else { has_setting and is_tidy }
+}
+
+// As in "x<y and >!words!<", the bracket that would end the tag is a spoiler's.
+fn runs_into_spoiler(text: Str) -> Bool {
+  size_of_tag(text) is some(size) and text.bytes[size - 2..].starts_with(" {spoiler_mark}")
 }
 
 // A tag ends at its first >, even after a stray quotation mark, unless that > is inside a value.

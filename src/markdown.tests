@@ -58,6 +58,36 @@ test "nothing inside a spoiler closes it but its own mark" {
   expect seen("a >!x {inside} x!< b") == "a [spoiler] b"
 }
 
+test "either mark of a spoiler may be spelled with a reference" {
+  (opening, closing) = (each(">!", "&gt;!"), each("!<", "!&lt;"))
+  (text, shown) = each(
+    ("(x) a\n( x\n\nx )b, (x)and (x)", "[spoiler] a [spoiler]b, [spoiler]and [spoiler]"),
+    ("a) (x\n\nx", "a!< [spoiler]"),
+    ("a (x (x) x) *(x)*", "a [spoiler] [spoiler]"),
+    ("- (x)\n# (x)", "[spoiler] [spoiler]"),
+    ("a (x `)` \\) <!-- ) --> <b>x)/b> x) b", "a [spoiler] b"),
+    ("x<y z=1 (x > x) a", "x<y z=1 [spoiler] a"),
+    (`<a title="x (x)">a</a><!-- ( --> b`, "a b"),
+    ("\\\\(x) a", "\\[spoiler] a"),
+    ("a\n\\(x) x\n\nb", "a … b"),
+    ("a\n&gt;(x) x\n\nb", "a … b"),
+    ("a\n> ```\n> (x\n\nb", "a … b"),
+  )
+
+  expect seen(text.replace("(", opening).replace(")", closing)) == shown
+}
+
+test "references make no spoiler in code, after a backslash, in other spellings or in HTML" {
+  expect seen("`&gt;!a!&lt;` \\&gt;!b") == "&gt;!a!&lt; &gt;!b"
+  expect seen("a &amp;gt;!b &#62;!c &gt; !d") == "a &gt;!b >!c > !d"
+  expect Seen.of("a &gt;!b!&lt;", :html).text == "a >!b!<"
+}
+
+test "beside a tag that's spelled with references, a mark is read so that it hides more" {
+  expect seen("a &gt;!&lt;b&gt;x!&lt;/b&gt; x!&lt; b") == "a [spoiler] b"
+  expect seen("a &lt;b&gt;!x!&lt; c") == "a <b[spoiler] c"
+}
+
 test "the HTML in Markdown is read as HTML" {
   expect seen(
     `<a href="x" title='x_*'>a</a><br>&lt;b&gt; <img src=x?a=b> <s>x</s> c<!-- x -->d<?x?>`

@@ -22,6 +22,7 @@ table Aside    | written: Str            | language: Language {
   picture      | " ![face](a.png) "      | :markdown
   code         | "\n```\nx\n```\n"       | :markdown
   spoiler      | " >!x!< "               | :markdown
+  spelled      | " &gt;!x!&lt; "         | :markdown
   struck       | " ~~x~~ "               | :markdown
   item         | "\n1. "                 | :markdown
   address      | " [](x) "               | :markdown
@@ -65,6 +66,7 @@ table Element    | before: Str                           | after: Str           
   marked_link    | "["                                   | `](/secret "secret")` | none          | :markdown
   marked_picture | "!["                                  | "](secret.png)"       | "[image]"     | :markdown
   marked_spoiler | ">!"                                  | "!<"                  | "[spoiler]"   | :markdown
+  spelled        | "&gt;!"                               | "!&lt;"               | "[spoiler]"   | :markdown
   bold           | "**"                                  | "**"                  | none          | :markdown
   marked_struck  | "~~"                                  | "~~"                  | " … "         | :markdown
 }
@@ -125,6 +127,7 @@ test "no broken markup around or inside a spoiler, a comment or a tag lets it ou
     ("<style>", "</style>"),
     (`<a title="`, `">`),
     if language == :markdown { (">!", "!<") } else { ("<pre>", "</pre>") },
+    if language == :markdown { ("&gt;!", "!&lt;") } else { ("<script>", "</script>") },
   )
 
   // A browser would take the opening for a part of an unfinished tag.
@@ -132,6 +135,18 @@ test "no broken markup around or inside a spoiler, a comment or a tag lets it ou
   hidden = jumble(inside).replace("!<", "! <")
   text = "{lead} {opening} {hidden} secret {closing}{jumble(after)}"
   expect not Seen.of(text, language).text.contains("secret")
+}
+
+const spoiler_fragments: [Str] = [
+  ">!", "!<", ">!", "!<", "> ", " <", "!", " a ", " ", "\n", "\n\n", "\n\\>", "*", "~~", "[",
+  "](x)", "\n- ", "\n# ",
+]
+
+test "a post is seen the same when an export spells its brackets as references" (picks: [u8; 12]) {
+  typed = picks.map(pick => spoiler_fragments[Int(pick) % spoiler_fragments.size]).join("")
+  text = typed.replace("<", "< ")  // A tag that's spelled is only text, so no < may begin one.
+  spelled = text.replace(">", "&gt;").replace("<", "&lt;")
+  expect Seen.of(spelled, :markdown).text == Seen.of(text, :markdown).text
 }
 
 const quote_fragments: [Str] = [

@@ -13,7 +13,7 @@ PIECES = [
     "a.bc ", "a.bc@", "/a.bc", "-.ab", "a.bc www.", "\n- 1. ",
     "`", "\\``", "`a\n", "**a", "_a *b* ", "*a b_ ", "~~a ", "~~a~~ ", "[", "![", "[a](", "[a](<", '[a](b "',
     "[a](b (", ">!", ">!a!<b ", "\n#", "\n```", "\n<!--\n-->", "<s>a", "<img>", "<pre>", "<q>", "<?", "- ",
-    "\n> ```",
+    "\n> ```", "&gt;!", "&gt;!a!&lt;b ", '&gt;!!&lt;a x="', "<a &gt;!", '<a x="&gt;!',
 ]
 TEXTS = [piece * (SIZE // len(piece)) for piece in PIECES]
 TEXTS.append("<a " + " ".join(f"x{n}=1" for n in range(SIZE // 9)) + ">")
