@@ -5,7 +5,7 @@ import ./samples { hidden, visible }
 // Each note, after the id of the post that it's added to.
 fn notes(posts: [Post], promote_at: layout.BranchSize = 5) -> List<Text> {
   tree = Tree.of(posts)
-  places = layout.arrange(tree, promote_at)
+  places = layout.arrange(tree, promote_at, :branch)
   var found = List<Text>()
   for at, context in contexts("d", tree, places, `/{post}`, RemovedText.new(), none) {
     if context is some(note) {

@@ -4,6 +4,9 @@ import ./tree { Tree }
 // How many visible posts a side conversation needs to become a comment of its own.
 pub type BranchSize = Int where it >= 1
 
+// How the replies under a comment are ordered: as in the tree, or oldest first.
+pub type ReplyOrder = branch | time
+
 // Both are positions in the tree. `comment` is the comment that the post is under, or the post
 // itself if it's a comment.
 pub data Place { node: Size, comment: Size }
@@ -19,7 +22,7 @@ pub spec fn is_in_threads(places: [Place]) -> Bool {
 
 // Returns the new discussion from top to bottom: each comment, and then its replies. A removed post
 // gets a place only if a visible post is somewhere below it.
-pub fn arrange(tree: Tree, promote_at: BranchSize) -> List<Place> {
+pub fn arrange(tree: Tree, promote_at: BranchSize, order: ReplyOrder) -> List<Place> {
   // Every visible post appears once.
   claim every node in 0..tree.nodes.size {
     if tree.nodes[node].post.is_visible() {
@@ -61,7 +64,8 @@ pub fn arrange(tree: Tree, promote_at: BranchSize) -> List<Place> {
   }
 
   // In the tree's order, a promoted branch follows the comment that it was taken from.
-  places.sort_by(place => (place.comment, place.node))
+  turns = choose_turns(tree, comments, order)
+  places.sort_by(place => (place.comment, turns[place.node], place.node))
   prove every place in places {
     place.node < sizes.size and sizes[place.node] > 0 and place.comment == comments[place.node]
   }
@@ -168,4 +172,33 @@ fn choose_comments(tree: Tree, is_promoted: [Bool]) -> List<Size> {
   }
 
   comments
+}
+
+// When a post comes in its thread. One with no time is late, and a tie keeps the tree's order.
+data Turn { is_untimed: Bool, seconds: Int, nanos: Int, node: Size }
+
+Turn is Ordered
+
+fn own_turn(tree: Tree, node: Size, order: ReplyOrder) -> Turn {
+  if order == :time
+      and tree.nodes[node].post.content is :visible(message)
+      and message.created is some(created) {
+    (seconds, nanos) = created.to_parts()
+    Turn { is_untimed: false, seconds, nanos, node }
+  } else {
+    Turn { is_untimed: true, seconds: 0, nanos: 0, node }
+  }
+}
+
+// No answer may come before its post, so each post takes the earliest turn in what its thread has
+// of its branch.
+fn choose_turns(tree: Tree, comments: [Size], order: ReplyOrder) -> List<Turn> {
+  var turns = List.filled_by(tree.nodes.size, node => own_turn(tree, node, order))
+  for at, node in reverse tree.nodes {
+    if node.parent is some(parent) and comments[at] != at and turns[at] < turns[parent] {
+      turns[parent] = turns[at]
+    }
+  }
+
+  turns
 }

@@ -1,4 +1,5 @@
 // shallow EXPORT OUT [--link PATTERN] [--promote-at N] [--markup markdown|html]
+//   [--reply-order branch|time]
 import cli
 import error
 import file_trees
@@ -18,6 +19,7 @@ data Options {
   link: links.Pattern = links.default_pattern,  // a post's address on the new platform
   promote_at: layout.BranchSize = 5,  // promote a side conversation of at least N visible posts
   markup: Language?,  // what the posts are written in, so that quotes show what readers saw
+  reply_order: layout.ReplyOrder = :branch,  // keep each branch together, or put the oldest first
 }
 
 Options is cli.Cli {
@@ -25,7 +27,8 @@ Options is cli.Cli {
   out as "OUT",
   link as "--link PATTERN",
   promote_at as "--promote-at N",
-  markup as "--markup"
+  markup as "--markup",
+  reply_order as "--reply-order"
 }
 
 // What's saved is a finished migration, so a refused export writes nothing.
@@ -54,7 +57,7 @@ fn save(folder: Path, migration: Migration) {
 
 fn run(options: Options) {
   export = read_export(options.export, options.markup)
-  migration = Migration.of(export, options.link, options.promote_at)
+  migration = Migration.of(export, options.link, options.promote_at, options.reply_order)
   save(options.out.path(), migration)
   Console.print(migration.summary())
 }

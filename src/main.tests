@@ -5,7 +5,7 @@ import server/scenarios {
   write_file,
 }
 import ./context { Citation }
-import ./discussion { Discussion }
+import ./discussion { Discussion, Entry }
 
 const sample: [u8] = embed "../examples/tea.jsonl"
 
@@ -506,10 +506,10 @@ fn summary(comments: Str = "1 (0 promoted)", replies: Int = 3, omitted: Int = 0)
   }
 }
 
-fn source_of_note() -> Citation? {
+fn source_of_note(id: Str = "5") -> Citation? {
   discussions = json.decode<List<Discussion>>(read_file("out/discussions.json") else "")
   entries = discussions[0].comments.flat_map(thread => [copy thread.comment] + thread.replies)
-  entries.first_where(entry => entry.id == "5")?.context?.source
+  entries.first_where(entry => entry.id == id)?.context?.source
 }
 
 test "a quote of HTML is plain text, which is escaped in the note but not in its context"
@@ -597,5 +597,159 @@ test "a quote of Markdown has no marks, but for those in code or on their own" w
   with_tool(() => {
     expect run_command("- out --markup markdown", input: input) == summary()
     expect source_of_note()?.quote == "Tips Never boil my_*tea*, see the guide 2 * 3 * snake_case"
+  })
+}
+
+const authors: [Str] = ["Ann", "Bo", "Cy", "Di", "Eve"]
+
+// A line of the export, for a visible post from 1 March 2024. An empty `time` leaves that out.
+fn dated(id: Int, parent: Int?, votes: Int, time: Str, text: Str? = none) -> Text {
+  var line = json.object().put("discussion", "tea").put("id", id).put("parent", parent)
+  line = line.put("state", "visible").put("author", authors[(id - 1) % 5]).put("votes", votes)
+  if not time.is_empty() { line = line.put("created", "2024-03-01T{time}") }
+  line.put("text", text else "Post {id} about tea.").finish()
+}
+
+// Each comment and then its replies in brackets, with a star after a post that has a note.
+fn starred(file: Str) -> Text {
+  discussions = json.decode<List<Discussion>>(read_file(file) else "")
+  discussions[0].comments
+    .map(thread => {
+      "{starred_id(thread.comment)} ({thread.replies.map(starred_id).join(", ")})"
+    })
+    .join(", ")
+}
+
+fn starred_id(entry: Entry) -> Text {
+  if entry.context is none { copy entry.id } else { "{entry.id}*" }
+}
+
+fn counts(
+  replies: Int,
+  lost: Int,
+  comments: Str = "1 (0 promoted)",
+  placeholders: Int = 0,
+) -> CommandResult {
+  CommandResult {
+    stdout: """
+      discussions: 1
+      comments: {comments}
+      replies: {replies}
+      placeholders: {placeholders}
+      omitted: 0
+      lost parents: {lost}
+      parents missing from the export: 0
+
+      """,
+  }
+}
+
+test "--reply-order chooses the order of replies, and takes only branch or time" with scenarios {
+  input = [
+    dated(1, none, 0, "09:00:00Z"),
+    dated(2, 1, 9, "10:00:00Z"),
+    dated(3, 2, 0, "10:20:00Z"),
+    dated(4, 1, 1, "10:10:00Z"),
+    dated(5, 4, 0, "10:30:00Z"),
+  ].join("\n")
+
+  with_tool(() => {
+    expect run_command("- time --reply-order time", input: input) == counts(replies: 4, lost: 2)
+    expect starred("time/discussions.json") == "1 (2, 4, 3*, 5*)"
+    expect run_command("- branch {each("", "--reply-order branch")}", input: input)
+      == counts(replies: 4, lost: 2)
+    expect starred("branch/discussions.json") == "1 (2, 3, 4*, 5)"
+
+    refused = run_command("- out --reply-order {each("newest", "Time", "''")}", input: input)
+    expect refused.exit_code == 2
+      and refused.stdout == ""
+      and refused.stderr.contains("--reply-order")
+    expect read_file("out/links.csv") is none
+  })
+}
+
+test "times are compared as instants, with their fractions of a second" with scenarios {
+  input = [
+    dated(1, none, 0, "08:00:00Z"),
+    dated(2, 1, 9, "10:00:00.5Z"),
+    dated(3, 1, 5, "10:00:00.25Z"),
+    dated(4, 1, 1, "12:30:00+03:00"),
+  ].join("\n")
+
+  with_tool(() => {
+    expect run_command("- out --reply-order time", input: input) == counts(replies: 3, lost: 0)
+    expect starred("out/discussions.json") == "1 (4, 3, 2)"
+  })
+}
+
+test "replies with no time come last, and a tie keeps the order by branch" with scenarios {
+  input = [
+    dated(1, none, 0, "09:00:00Z"),
+    dated(2, 1, 9, ""),
+    dated(3, 1, 5, "10:00:00Z"),
+    dated(4, 1, 1, "11:00:00+01:00"),
+    dated(5, 1, 0, "09:30:00Z"),
+    dated(6, 1, 7, ""),
+  ].join("\n")
+
+  with_tool(() => {
+    expect run_command("- out --reply-order time", input: input) == counts(replies: 5, lost: 0)
+    expect starred("out/discussions.json") == "1 (5, 3, 4, 2, 6)"
+  })
+}
+
+test "a promoted comment's replies go by time too, and the comments keep their order"
+    with scenarios {
+  input = [
+    dated(1, none, 1, "09:00:00Z"),
+    dated(2, 1, 9, "09:10:00Z"),
+    dated(3, 2, 0, "09:20:00Z"),
+    dated(4, 3, 0, "09:30:00Z"),
+    dated(5, 4, 0, "09:40:00Z"),
+    dated(6, 1, 1, "09:05:00Z"),
+    dated(7, 6, 5, "09:25:00Z"),
+    dated(8, 6, 0, "09:15:00Z"),
+    dated(9, 8, 0, "09:35:00Z"),
+    dated(10, none, 7, "11:00:00Z"),
+  ].join("\n")
+
+  with_tool(() => {
+    expect run_command("- out --reply-order time --promote-at 3", input: input)
+      == counts(replies: 7, lost: 5, comments: "3 (1 promoted)")
+    expect starred("out/discussions.json") == "10 (), 1 (2, 3, 4, 5), 6* (8, 7, 9*)"
+  })
+}
+
+test "a placeholder's replies go by time, with notes in HTML" with scenarios {
+  input = [
+    copy `{"discussion":"tea","id":1,"parent":null,"state":"deleted"}`,
+    dated(2, 1, 9, "10:30:00Z"),
+    dated(3, 1, 1, "10:00:00Z"),
+    dated(4, 3, 0, "10:10:00Z"),
+  ].join("\n")
+
+  with_tool(() => {
+    expect run_command("- out --reply-order time --markup html", input: input)
+      == counts(replies: 3, lost: 1, comments: "0 (0 promoted)", placeholders: 1)
+    expect starred("out/discussions.json") == "1 (3, 4, 2*)"
+    expect body("out/discussions.json", "2")
+      == `<blockquote><p>In reply to <a href="/d/tea#post-1">a removed post</a></p></blockquote>`
+        + "\n\nPost 2 about tea."
+  })
+}
+
+test "a note that a reply gains by time hides a spoiler in either spelling" with scenarios {
+  input = [
+    dated(1, none, 0, "09:00:00Z"),
+    dated(2, 1, 9, "10:00:00Z", text: "&gt;!The butler!&lt; did it, and >!the maid!&lt; knew"),
+    dated(3, 2, 0, "10:20:00Z"),
+    dated(4, 1, 0, "10:10:00Z"),
+  ].join("\n")
+
+  with_tool(() => {
+    expect run_command("- out --reply-order time --markup markdown", input: input)
+      == counts(replies: 3, lost: 1)
+    expect starred("out/discussions.json") == "1 (2, 4, 3*)"
+    expect source_of_note("3")?.quote == "[spoiler] did it, and [spoiler] knew"
   })
 }

@@ -22,7 +22,12 @@ pub data Migration {
 
 pub data SharedLink { link: Text }
 
-pub fn Migration.of(export: Export, link_pattern: Str, promote_at: layout.BranchSize) -> Migration {
+pub fn Migration.of(
+  export: Export,
+  link_pattern: Str,
+  promote_at: layout.BranchSize,
+  order: layout.ReplyOrder,
+) -> Migration {
   // Each discussion is there, and keeps the rules.
   claim if succeeds {
     result.discussions.map(moved => moved.id) == export.discussions.keys()
@@ -66,7 +71,7 @@ pub fn Migration.of(export: Export, link_pattern: Str, promote_at: layout.Branch
     }
 
     spec before = migration
-    migration.add(id, posts, link_pattern, promote_at, export.removed_text, export.language)
+    migration.add(id, posts, link_pattern, promote_at, order, export.removed_text, export.language)
     prove every moved in before.discussions {
       is_recorded(
         moved,
@@ -119,6 +124,7 @@ fn Migration.add(
   posts: [Post],
   link_pattern: Str,
   promote_at: layout.BranchSize,
+  order: layout.ReplyOrder,
   removed: RemovedText,
   language: Language?,
 ) {
@@ -136,11 +142,11 @@ fn Migration.add(
     and every line in old @lost_parents { @lost_parents.has(line) }
 
   tree = Tree.of(posts)
-  places = layout.arrange(tree, promote_at)
+  places = layout.arrange(tree, promote_at, order)
   contexts = context.contexts(id, tree, places, link_pattern, removed, language)
   moved = Discussion.of(id, tree, places, contexts, language)
   proof rows_keep_rules(
-    moved, posts, tree, places, contexts, link_pattern, promote_at, removed, language,
+    moved, posts, tree, places, contexts, link_pattern, promote_at, order, removed, language,
   )
   @links.append(records.link_rows(id, tree, places, link_pattern))
   @lost_parents.append(records.lost_parents(id, tree, places))

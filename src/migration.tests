@@ -189,7 +189,7 @@ fn Model.migrate(self) -> Migration {
   }
 
   export.add_missing_parents()
-  Migration.of(export, `/{discussion}/{post}`, @promote_at)
+  Migration.of(export, `/{discussion}/{post}`, @promote_at, :branch)
 }
 
 fn Model.size(self, post: Int) -> Int {
@@ -449,7 +449,7 @@ test "the CSV files read back as their rows, whatever is in an id or an old link
     export.add_line(line.finish())
   }
 
-  migration = Migration.of(export, links.default_pattern, 5)
+  migration = Migration.of(export, links.default_pattern, 5, :branch)
   files = Map.of_pairs(migration.files())
   expect csv.decode<LinkRow>(files["links.csv"], ',') == migration.links
   expect csv.decode<LostParent>(files["lost_parents.csv"], ',') == [

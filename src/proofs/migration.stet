@@ -9,6 +9,7 @@ proof fn rows_keep_rules(
   contexts: [context.Context?],
   link_pattern: Str,
   promote_at: layout.BranchSize,
+  order: layout.ReplyOrder,
   removed: RemovedText,
   language: Language?,
 ) {
@@ -17,7 +18,8 @@ proof fn rows_keep_rules(
 
   require posts.all_distinct(post => post.id),
     is_permutation(tree.nodes.map(node => node.post), posts)
-  require layout.arrange(tree, promote_at) returns _, layout.arrange(tree, promote_at) == places
+  require layout.arrange(tree, promote_at, order) returns _
+  require layout.arrange(tree, promote_at, order) == places
   require context.contexts(id, tree, places, link_pattern, removed, language) returns _
   require context.contexts(id, tree, places, link_pattern, removed, language) == contexts
   require rows.size == places.size,
