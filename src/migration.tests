@@ -10,11 +10,12 @@ type State = visible | also_visible | deleted | hidden | often_visible | erased 
 type Topic = tea | jam | rum
 
 // The second is the same time as the first, and the third is spelled as if it were earlier.
-table Time | written: Str                | in_utc: Str            | rank: Int {
-  morning  | "2020-01-01T09:00:00Z"      | "2020-01-01T09:00:00Z" | 0
-  abroad   | "2020-01-01T14:00:00+05:00" | "2020-01-01T09:00:00Z" | 0
-  evening  | "2020-01-01T08:00:00-12:00" | "2020-01-01T20:00:00Z" | 1
-  far      | "9999-12-31T23:59:59Z"      | "9999-12-31T23:59:59Z" | 2
+table Time | written: Str                     | in_utc: Str                      | rank: Int {
+  morning  | "2020-01-01T09:00:00Z"           | "2020-01-01T09:00:00Z"           | 0
+  abroad   | "2020-01-01T14:00:00+05:00"      | "2020-01-01T09:00:00Z"           | 0
+  evening  | "2020-01-01T08:00:00-12:00"      | "2020-01-01T20:00:00Z"           | 1
+  later    | "2020-01-01T20:00:00.000000001Z" | "2020-01-01T20:00:00.000000001Z" | 2
+  far      | "9999-12-31T23:59:59Z"           | "9999-12-31T23:59:59Z"           | 3
 }
 
 // How a post repeats another's words, if it does.
@@ -39,7 +40,12 @@ data Draft {
 type Drafts = List<Draft> where it.size <= 40
 
 // A post's id is its position.
-type Model { drafts: Drafts, promote_at: PromoteAt, language: Language? = none }
+type Model {
+  drafts: Drafts,
+  promote_at: PromoteAt,
+  language: Language? = none,
+  order: layout.ReplyOrder = :branch,
+}
 
 data Spot { post: Int, comment: Int }
 
@@ -189,7 +195,7 @@ fn Model.migrate(self) -> Migration {
   }
 
   export.add_missing_parents()
-  Migration.of(export, `/{discussion}/{post}`, @promote_at, :branch)
+  Migration.of(export, `/{discussion}/{post}`, @promote_at, @order)
 }
 
 fn Model.size(self, post: Int) -> Int {
@@ -201,9 +207,14 @@ fn Model.size(self, post: Int) -> Int {
   if @is_visible(post) { below + 1 } else { below }
 }
 
+// A post that has no time in discussions.json ranks last.
+fn Model.age_rank(self, post: Int) -> Int {
+  if @is_visible(post) and @drafts[post].time is some(time) { time.rank } else { 4 }
+}
+
 fn Model.answers(self, parent: Int?) -> List<Int> {
   @posts().filter(post => @parent(post) == parent).sorted_by(post => {
-    if @is_visible(post) { (-@drafts[post].votes, @drafts[post].time?.rank else 3) } else { (2, 0) }
+    if @is_visible(post) { (-@drafts[post].votes, @age_rank(post)) } else { (2, 0) }
   })
 }
 
@@ -233,7 +244,18 @@ fn Model.walk(
 fn Model.threads(self, comment: Int) -> List<Spot> {
   var here = List<Spot>(), later = List<Spot>()
   @walk(comment, comment, false, edit here, edit later)
-  here + later
+  if @order == :branch { return here + later }
+
+  var by_time: List<Spot> = [here.first() else return later]
+  for spot in here.sorted_by(spot => @age_rank(spot.post)) { @add_below_parent(spot, edit by_time) }
+  by_time + later
+}
+
+// If the post that it answered hasn't come yet, that comes now.
+fn Model.add_below_parent(self, spot: Spot, edit thread: List<Spot>) {
+  if thread.has(spot) { return }
+  if @parent(spot.post) is some(post) { @add_below_parent(Spot { ..spot, post }, edit thread) }
+  thread.push(spot)
 }
 
 fn Model.shown(self) -> List<Spot> {
@@ -358,6 +380,24 @@ test "the summary matches the model" (model: Model) {
     lost parents: {lost}
     parents missing from the export: {model.posts().size - model.exported().size}
     """
+}
+
+test "the order of replies changes no post's comment, no row of a list and no count" (
+  model: Model,
+) {
+  if model.is_refused() { return }
+  by_branch = Model { ..model, order: :branch }.migrate()
+  by_time = Model { ..model, order: :time }.migrate()
+  expect by_time.links == by_branch.links and by_time.lost_parents == by_branch.lost_parents
+  expect by_time.summary() == by_branch.summary()
+  expect sorted_threads(by_time) == sorted_threads(by_branch)
+}
+
+// The id of each comment in order, with the ids of its replies in no order.
+fn sorted_threads(migration: Migration) -> List<(Text, List<Text>)> {
+  migration.discussions.flat_map(moved => moved.comments.map(thread => {
+    (copy thread.comment.id, thread.replies.map(reply => copy reply.id).sorted())
+  }))
 }
 
 // README.md says that a copy of a removed post may be quoted if it's unmarked or from outside its
