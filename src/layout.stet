@@ -1,4 +1,5 @@
 // Decides which posts are comments on the new platform, and where the others go.
+import time
 import ./tree { Tree }
 
 // How many visible posts a side conversation needs to become a comment of its own.
@@ -18,6 +19,30 @@ pub spec fn is_in_threads(places: [Place]) -> Bool {
   every at, place in places {
     place.comment == place.node or (at > 0 and places[at - 1].comment == place.comment)
   }
+}
+
+spec fn time_of(tree: Tree, node: Size) -> time.Timestamp? {
+  :visible(message) = tree.nodes[node].post.content else return none
+  message.created
+}
+
+// The older post is due first, and one with no time last. A tie keeps the tree's order.
+spec fn is_due_before(tree: Tree, a: Size, b: Size, order: ReplyOrder) -> Bool {
+  if order == :branch or time_of(tree, a) == time_of(tree, b) { return a < b }
+  first = time_of(tree, a) else return false
+  second = time_of(tree, b) else return true
+  first < second
+}
+
+// The post at `node` is the one at `start`, or is somewhere below it.
+spec fn is_in_branch(tree: Tree, node: Size, start: Size) -> Bool {
+  decreases node
+
+  node == start
+    or (node < tree.nodes.size
+      and tree.nodes[node].parent is some(parent)
+      and parent < node
+      and is_in_branch(tree, parent, start))
 }
 
 // Returns the new discussion from top to bottom: each comment, and then its replies. A removed post
@@ -56,6 +81,36 @@ pub fn arrange(tree: Tree, promote_at: BranchSize, order: ReplyOrder) -> List<Pl
     }
   }
 
+  // Which posts are kept, and under which comments, is decided without the order.
+  spec counts = branch_sizes(tree)
+  spec chosen = choose_comments(tree, choose_promoted(tree, counts, promote_at))
+  claim every place in result {
+    counts[place.node] > 0 and place.comment == chosen[place.node]
+  }
+
+  claim every node, count in counts {
+    if count > 0 { result.has(Place { node, comment: chosen[node] }) }
+  }
+
+  // The comments are in the tree's order, however their replies are.
+  claim every at, place in result {
+    every above in 0..at { result[above].comment <= place.comment }
+  }
+
+  // A post is above one that's due before it only if its own branch has that one, or has a post in
+  // the same thread that's due sooner still.
+  claim every at, place in result {
+    every above in 0..at {
+      if result[above].comment == place.comment {
+        any cause in result {
+          cause.comment == place.comment
+            and is_in_branch(tree, cause.node, result[above].node)
+            and (cause.node == place.node or is_due_before(tree, cause.node, place.node, order))
+        }
+      }
+    }
+  }
+
   sizes = branch_sizes(tree)
   comments = choose_comments(tree, choose_promoted(tree, sizes, promote_at))
   var places = List<Place>()
@@ -63,9 +118,12 @@ pub fn arrange(tree: Tree, promote_at: BranchSize, order: ReplyOrder) -> List<Pl
     if size > 0 { places.push(Place { node, comment: comments[node] }) }
   }
 
-  // In the tree's order, a promoted branch follows the comment that it was taken from.
-  turns = choose_turns(tree, comments, order)
-  places.sort_by(place => (place.comment, turns[place.node], place.node))
+  turns = List.filled_by(tree.nodes.size, node => own_turn(tree, node, order))
+  earliest = find_earliest(tree, comments, turns)
+
+  // In the tree's order, a promoted branch follows the comment that it was taken from. No answer
+  // may come before its post, so a post takes the earliest turn in its branch.
+  places.sort_by(place => (place.comment, turns[earliest[place.node]], place.node))
   prove every place in places {
     place.node < sizes.size and sizes[place.node] > 0 and place.comment == comments[place.node]
   }
@@ -76,14 +134,14 @@ pub fn arrange(tree: Tree, promote_at: BranchSize, order: ReplyOrder) -> List<Pl
     }
   }
 
-  // A post sorts above any later one whose comment is the same or later.
+  // A post sorts above its answers, whether or not they're in its thread.
   prove every i in 0..places.size {
     every j in 0..places.size {
-      if places[i].comment <= places[j].comment and places[i].node < places[j].node { i < j }
+      if tree.nodes[places[j].node].parent == places[i].node { i < j }
     }
   }
 
-  // That covers a post's parent, which is kept whenever the post is.
+  // And a post's parent is kept whenever the post is.
   prove every place in places {
     if tree.nodes[place.node].parent is some(parent) {
       parent < place.node and sizes[parent] > 0 and comments[parent] <= place.comment
@@ -97,7 +155,37 @@ pub fn arrange(tree: Tree, promote_at: BranchSize, order: ReplyOrder) -> List<Pl
     }
   }
 
+  prove every at, place in places {
+    every above in 0..at {
+      if places[above].comment == place.comment {
+        turns[earliest[places[above].node]] <= turns[place.node]
+      }
+    }
+  }
+
+  // The post whose turn another took has a time, so it's visible, and has a place in that thread.
+  prove every at, found in earliest { found == at or tree.nodes[found].post.is_visible() }
+  prove every place in places {
+    cause = earliest[place.node]
+    sizes[cause] > 0 and places.has(Place { node: cause, comment: place.comment })
+  }
+
+  prove every a in 0..tree.nodes.size {
+    every b in 0..tree.nodes.size {
+      if turns[a] <= turns[b] { a == b or is_due_before(tree, a, b, order) }
+    }
+  }
+
   places
+}
+
+// The order of replies moves no post to another comment, and doesn't change which are kept.
+pub proof fn order_moves_no_post(tree: Tree, promote_at: BranchSize, a: ReplyOrder, b: ReplyOrder) {
+  claim if branch_sizes(tree) returns _
+      and arrange(tree, promote_at, a) returns first
+      and arrange(tree, promote_at, b) returns second {
+    every place in first { second.has(place) }
+  }
 }
 
 // Counts the visible posts in each post's branch, including that post.
@@ -190,15 +278,51 @@ fn own_turn(tree: Tree, node: Size, order: ReplyOrder) -> Turn {
   }
 }
 
-// No answer may come before its post, so each post takes the earliest turn in what its thread has
-// of its branch.
-fn choose_turns(tree: Tree, comments: [Size], order: ReplyOrder) -> List<Turn> {
-  var turns = List.filled_by(tree.nodes.size, node => own_turn(tree, node, order))
+// Returns, for each post, the one with the earliest turn in what its thread has of its branch.
+fn find_earliest(tree: Tree, comments: [Size], turns: [Turn]) -> List<Size> {
+  require comments.size == turns.size == tree.nodes.size
+
+  claim result.size == tree.nodes.size
+  claim every at, found in result {
+    at <= found < tree.nodes.size
+      and comments[found] == comments[at]
+      and is_in_branch(tree, found, at)
+  }
+
+  claim every at, node in tree.nodes {
+    turns[result[at]] <= turns[at]
+      and if node.parent is some(parent) and comments[at] == comments[parent] {
+        turns[result[parent]] <= turns[result[at]]
+      }
+  }
+
+  var earliest = List<Size>.filled_by(tree.nodes.size, at => at)
   for at, node in reverse tree.nodes {
-    if node.parent is some(parent) and comments[at] != at and turns[at] < turns[parent] {
-      turns[parent] = turns[at]
+    invariant every post, found in earliest {
+      post <= found < tree.nodes.size
+        and comments[found] == comments[post]
+        and is_in_branch(tree, found, post)
+    }
+
+    parent = node.parent else continue
+    if comments[at] == comments[parent] and turns[earliest[at]] < turns[earliest[parent]] {
+      proof is_in_parents_branch(tree, earliest[at], at, parent)
+      earliest[parent] = earliest[at]
     }
   }
 
-  turns
+  earliest
+}
+
+proof fn is_in_parents_branch(tree: Tree, node: Size, start: Size, parent: Size) {
+  require start < tree.nodes.size,
+    tree.nodes[start].parent == parent,
+    is_in_branch(tree, node, start)
+
+  claim is_in_branch(tree, node, parent)
+  decreases node
+
+  if node != start and tree.nodes[node].parent is some(above) {
+    is_in_parents_branch(tree, above, start, parent)
+  }
 }
