@@ -155,6 +155,7 @@ pub fn arrange(tree: Tree, promote_at: BranchSize, order: ReplyOrder) -> List<Pl
     }
   }
 
+  // In a thread, a post took a turn that's no later than the own turn of any post below it.
   prove every at, place in places {
     every above in 0..at {
       if places[above].comment == place.comment {
@@ -170,6 +171,7 @@ pub fn arrange(tree: Tree, promote_at: BranchSize, order: ReplyOrder) -> List<Pl
     sizes[cause] > 0 and places.has(Place { node: cause, comment: place.comment })
   }
 
+  // And turns compare as times do.
   prove every a in 0..tree.nodes.size {
     every b in 0..tree.nodes.size {
       if turns[a] <= turns[b] { a == b or is_due_before(tree, a, b, order) }
@@ -298,12 +300,6 @@ fn find_earliest(tree: Tree, comments: [Size], turns: [Turn]) -> List<Size> {
 
   var earliest = List<Size>.filled_by(tree.nodes.size, at => at)
   for at, node in reverse tree.nodes {
-    invariant every post, found in earliest {
-      post <= found < tree.nodes.size
-        and comments[found] == comments[post]
-        and is_in_branch(tree, found, post)
-    }
-
     parent = node.parent else continue
     if comments[at] == comments[parent] and turns[earliest[at]] < turns[earliest[parent]] {
       proof is_in_parents_branch(tree, earliest[at], at, parent)

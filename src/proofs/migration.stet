@@ -27,6 +27,11 @@ proof fn rows_keep_rules(
 
   claim keeps_rules(moved, posts, link_pattern, removed, language)
 
+  // No two nodes share an id, and no two places share a node. Without this the proof is slow.
+  prove tree.nodes.map(node => node.post).all_distinct(post => post.id)
+  prove every at, row in rows { row.entry.id == tree.nodes[places[at].node].post.id }
+  prove rows.all_distinct(row => row.entry.id)
+
   prove rules.has_each_post_once(rows, posts, language)
   prove rules.is_in_order(rows, posts)
 
