@@ -1,6 +1,7 @@
 #!/usr/bin/env python3
 """Runs the built program on large discussions of awkward shapes, and checks the rules on its files."""
 import csv
+import datetime
 import json
 import os
 import random
@@ -31,6 +32,9 @@ def make_discussion(name, parent_of):
             "votes": rng.randrange(9),
             "text": own,
         }
+        if rng.random() < 0.9:  # The clock is often wrong, so many answers are older than their posts.
+            created = datetime.datetime(2024, 3, 1) + datetime.timedelta(seconds=n + rng.randrange(2000))
+            post["created"] = f"{created.isoformat()}Z"
         if n > 0:
             parent = posts[parent_of(n)]
             post["parent"] = parent["id"]
@@ -82,8 +86,33 @@ def check(out, options, link_form):
     assert all(post["id"] in new_parents for post in posts if post["state"] == "visible")
     lost = [post["id"] for post in posts if post.get("parent") != new_parents.get(post["id"])]
     assert sorted(row["post"] for row in read_rows(out, "lost_parents.csv")) == sorted(lost)
+    return threads
 
 
-check("out", [], "]({})")
+def check_time_order(by_time, by_branch):
+    """Takes the replies oldest first, and puts any post that one is waiting for above it."""
+    placed = {by_branch["comment"]["id"]}
+    expected = []
+    for reply in sorted(by_branch["replies"], key=lambda reply: reply.get("created") or "none"):
+        post, waiting = reply["id"], []
+        while post not in placed:
+            placed.add(post)
+            waiting.append(post)
+            post = originals[post]["parent"]
+        expected += reversed(waiting)
+
+    assert by_time["comment"] == by_branch["comment"]
+    assert [reply["id"] for reply in by_time["replies"]] == expected
+
+
+by_branch = check("out", [], "]({})")
 check("md", ["--markup", "markdown"], "]({})")
 check("html", ["--markup", "html"], '<a href="{}">')
+
+by_time = check("time", ["--reply-order", "time"], "]({})")
+assert len(by_time) == len(by_branch)
+for pair in zip(by_time, by_branch):
+    check_time_order(*pair)
+
+for name in ["links.csv", "lost_parents.csv"]:
+    assert read_rows("time", name) == read_rows("out", name)
