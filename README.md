@@ -6,6 +6,7 @@
     tmp/shallow examples/tea.jsonl tmp/tea
     tmp/shallow examples/tea.jsonl tmp/tea2 --promote-at 3 --link 'https://new.example/{discussion}#c{post}'
     tmp/shallow examples/tea.jsonl tmp/tea3 --markup html
+    tmp/shallow examples/tea.jsonl tmp/tea4 --reply-order time
 
 It prints a summary, and exits with 0. It exits with 1 for a mistake in the export, 2 for a bad option or an export that can't be read, and 3 if the output can't be written. If only the summary can't be printed, it exits with 101 or 141, and the output is complete. The output folder has to be new or empty, and it appears whole or not at all. A million posts (360 MB) take about 20 seconds and 2.2 GB of memory, and a few seconds more with `--markup`.
 
@@ -38,7 +39,12 @@ There's one exception, so that removed text can't resurface. A quote still stops
 - **lost_parents.csv** has each post that's no longer a direct reply to its parent, because it was `flattened`, `promoted` or `omitted`.
 
 ## How posts are moved
-**Order.** The answers to a post, and the top-level posts, go by most votes and then oldest first, with removed posts last. Each is followed by its whole branch.
+**Order.** The answers to a post, and the top-level posts, go by most votes and then oldest first, with removed posts last. Each is followed by its whole branch. That's `--reply-order branch`, the default.
+
+**Order by time.** Use `--reply-order time` if the new platform shows a comment's replies oldest first. Notes are chosen for the order in discussions.json, so otherwise a reply could stand far from what it answers with no note.
+- The replies under each comment, a promoted one too, go oldest first by their `created`. Those with no time, such as placeholders, come last, and a tie keeps the order by branch.
+- No answer comes before its post. If that would happen, because the post has no time or a later one, the post moves up to just before the oldest reply below it in that thread. A platform that sorts by time may undo this, so give such a post that reply's time when you import it.
+- The comments, their order, which replies each has, the summary and both CSV files are the same in either order.
 
 **Promotion.** Below each post, the answer whose branch has the most visible posts carries the conversation on, and a tie goes to the first. Each other answer starts a side conversation. One with at least five visible posts (`--promote-at`) becomes a comment, after the comment that it was taken from. If it starts with a removed post, that post's main answer is promoted instead, provided that its own branch is that large.
 
@@ -109,6 +115,7 @@ There's one addition, so that a copy of `Bo is ![face](a.png) a thief` can't be 
 The proofs start from the posts that were read, and cover every run that isn't refused. They end at the text of discussions.json, and at the rows of the two CSV files. src/rules.stet states the main rules.
 
 - discussions.json has each discussion. That has every visible post exactly once, below the post that it answered, and no post from anywhere else.
+- In the layout that discussions.json is written from, either `--reply-order` keeps the same posts under the same comments, and the comments in the same order. With `time`, a reply is above one that should come first by its time, or by the order by branch in a tie, only if its own branch has that one, or has a reply in that thread that should come sooner still.
 - A visible post keeps its id, author, votes and time. Its body is exactly its text, or its note, a blank line and its text. A placeholder has only its id, its state and `[removed]`.
 - An answer that becomes a comment has a note, and its body has the link to the post that it answered.
 - Any other visible answer has a note too, unless it answered the post right above it, or both answered their comment.
@@ -128,10 +135,11 @@ No two posts share a new link. If two would, the run is refused.
 - Reading Markdown and HTML, and so that a quote never shows what a spoiler, a comment or a tag hid.
 - Where a quote that's cut ends, that it doesn't end inside a label, and that it isn't cut sooner than it has to be.
 - Reading the export, adding its missing parents, which post a refusal names, and that a valid export isn't refused.
-- The order by votes and time, which branches are promoted, which removed posts are omitted, and that a post gets no note that it doesn't need.
+- The order by branch, with its votes and times, which branches are promoted, which removed posts are omitted, and that a post gets no note that it doesn't need.
+- That the layout gets the `--reply-order` that was asked for, and that the summary and the CSV files are the same in either order.
 - Which names are blank, and so that a link's words can be seen.
 - How a link is made from the pattern, that a note is one line, and that no name, quote or id can break its link in Markdown.
 - The columns `outcome`, `new_parent` and `reason`, writing the rows as CSV, and the summary.
 - Writing the three files, and that the folder is whole or absent after a kill, a power loss, a failing disk or a second run at the same time.
 
-The tests compare the files and the summary of generated exports with a plain model. Those exports have either language or none, several discussions, missing parents, times, unnamed authors, and visible and removed posts that repeat each other. Other tests draw the ways that either post can mark up or punctuate words, links, addresses, numbers and paragraphs, block quotes inside each other, and posts that only look as if they had one. Posts in Markdown and HTML are drawn from nested elements and compared with the table above, and drawn from broken markup around a secret. An export with a drawn stand-in is compared with one that has no text. Scripts run the built program on discussions of 30,000 posts that are very deep, wide or bushy, and on long posts of broken markup, with each `--markup` and without it.
+The tests compare the files and the summary of generated exports with a plain model. Those exports have either language or none, either order of replies, several discussions, missing parents, times, unnamed authors, and visible and removed posts that repeat each other. Other tests draw the ways that either post can mark up or punctuate words, links, addresses, numbers and paragraphs, block quotes inside each other, and posts that only look as if they had one. Posts in Markdown and HTML are drawn from nested elements and compared with the table above, and drawn from broken markup around a secret. An export with a drawn stand-in is compared with one that has no text. Scripts run the built program on discussions of 30,000 posts that are very deep, wide or bushy, and on long posts of broken markup, with each `--markup` and without it. The large discussions are also run by time, with many answers that are older than their posts.
