@@ -114,31 +114,52 @@ There's one addition, so that a copy of `Bo is ![face](a.png) a thief` can't be 
 ## What's proved
 The proofs start from the posts that were read, and cover every run that isn't refused. They end at the text of discussions.json, and at the rows of the two CSV files. src/rules.stet states the main rules.
 
-- discussions.json has each discussion. That has every visible post exactly once, below the post that it answered, and no post from anywhere else.
-- In the layout that discussions.json is written from, either `--reply-order` keeps the same posts under the same comments, and the comments in the same order. With `time`, a reply is above one that should come first by its time, or by the order by branch in a tie, only if its own branch has that one, or has a reply in that thread that should come sooner still.
-- A visible post keeps its id, author, votes and time. Its body is exactly its text, or its note, a blank line and its text. A placeholder has only its id, its state and `[removed]`.
-- An answer that becomes a comment has a note, and its body has the link to the post that it answered.
-- Any other visible answer has a note too, unless it answered the post right above it, or both answered their comment.
-- A note is about the post that was answered, and has that post's link and author. If that post was removed, the note has no author and no quote. A link's words are the author's name, `an unnamed author` if that was found to be blank, or `a removed post` if the post was removed. A note has nothing else but its quote, fixed words and fixed markup. In Markdown, each of ``\ ` * _ ~ [ ] < > & | $ @`` in the name and the quote gets a backslash. In HTML, each of `& < > "` in the name, the link and the quote becomes a reference, so none of the three can begin a tag or end the link's address.
-- A quote is the beginning of the own words of the post that its note names, or with `--markup` of what a reader saw of them, with an ellipsis if it's cut. It ends within 120 characters and 4,800 bytes, and before the first repeat of removed text that was found. Where a quotation mark stops it, it ends before the first one that was found. **Finding a post's own words, what a reader saw of them, its repeats and its quotation marks is only tested.**
-- A post whose own words fit, and in which no repeat and no such quotation mark was found, is quoted whole, unless it has no words.
-- Every post has a row of links.csv, with its old link. The row has its new link just if the post is in discussions.json.
+**Posts**
+- discussions.json has every discussion. Each has all of its visible posts exactly once, and no post from anywhere else.
+- Every post comes after the post that it answered.
+- A visible post keeps its id, author, votes and time. Its body is exactly its text, or its note, a blank line and its text.
+- A placeholder has only its id, its state and `[removed]`.
+
+**Order of replies.** These two are proved of the step that arranges the posts.
+- Either `--reply-order` keeps the same posts under the same comments, and the comments in the same order.
+- With `time`, a comment's replies go oldest first, those with no time go last, and a tie keeps the order by branch. The one exception is that a reply may move up to stay above a reply in its own branch. It then passes only replies whose turn comes after that one's.
+
+**Notes**
+- A promoted post has a note, with a link to the post that it answered.
+- Any other visible answer has a note too, unless it's right below the post that it answered, or it and the reply above it are both direct replies to their comment.
+- A note has the link and the author of the post that was answered. If that post was removed, the note has no author and no quote.
+- The link's words are the author's name, or `an unnamed author` if that was found to be blank, or `a removed post` if the post was removed.
+- A note has nothing else but its quote, fixed words and fixed markup.
+- In a Markdown note, each of ``\ ` * _ ~ [ ] < > & | $ @`` in the name and the quote gets a backslash.
+- In an HTML note, each of `& < > "` in the name, the link and the quote becomes a character reference, so none of the three can begin a tag or end the link's address.
+
+**Quotes.** A post's *own words* are its text without its block quotes, and with `--markup`, just what a reader saw of that.
+- A quote is the beginning of the own words of the post that its note names. It has at most 120 characters and 4,800 bytes of them, and an ellipsis if it's cut.
+- It ends before the first repeat of removed text that was found. In a post where quotation marks stop a quote, it also ends before the first one that was found.
+- If a post's own words fit, and nothing was found to stop the quote, the quote has all of them, provided that there's at least one word.
+
+**Finding a post's own words, its repeats and its quotation marks is only tested.** So it's proved that a removed post is never quoted itself, but not that its words stay out of a quote of a visible post that repeats them. Nor is it proved that a quote leaves out spoilers, or keeps all that the author wrote.
+
+**Links and lost parents**
+- Every post has a row of links.csv, with its old link. The row has a new link if the post is in discussions.json, and otherwise none.
 - Every answer is still a direct reply to its parent, or has a row of lost_parents.csv that names that parent.
-- No post 0 is made up for a parent that has no line.
-- No two posts that were read share an id, and nothing is saved until the whole migration has succeeded.
+
+**The export**
+- No two posts that were read share an id, and no post 0 is made up for a parent that has no line.
+- Nothing is saved until the whole migration has succeeded.
 
 ## What's checked on every run
 No two posts share a new link. If two would, the run is refused.
 
 ## What's only tested
-- Finding removed words, links, addresses and numbers in a *visible* post that repeats them, leaving out its block quotes, finding its quotation marks, and noticing that the export lacks a post's text or has only a stand-in. So the rule that removed text never resurfaces in a quote is proved only of a note about the removed post itself.
+- Finding removed words, links, addresses and numbers in a *visible* post that repeats them, leaving out its block quotes, finding its quotation marks, and noticing that the export lacks a post's text or has only a stand-in.
 - Reading Markdown and HTML, and so that a quote never shows what a spoiler, a comment or a tag hid.
-- Where a quote that's cut ends, that it doesn't end inside a label, and that it isn't cut sooner than it has to be.
-- Reading the export, adding its missing parents, which post a refusal names, and that a valid export isn't refused.
+- What counts as a word, where a quote that's cut ends, that it doesn't end inside a label, and that it isn't cut sooner than it has to be.
+- Reading the export, with each post's state and time, adding its missing parents, which post a refusal names, and that a valid export isn't refused.
 - The order by branch, with its votes and times, which branches are promoted, which removed posts are omitted, and that a post gets no note that it doesn't need.
-- That the layout gets the `--reply-order` that was asked for, and that the summary and the CSV files are the same in either order.
+- That a run uses the options that it was given, and that the summary and the CSV files are the same in either order of replies.
 - Which names are blank, and so that a link's words can be seen.
-- How a link is made from the pattern, that a note is one line, and that no name, quote or id can break its link in Markdown.
+- How a link is made from the pattern, putting a note's name and quote on one line, and that no name, quote or id can break its link in Markdown.
 - The columns `outcome`, `new_parent` and `reason`, writing the rows as CSV, and the summary.
 - Writing the three files, and that the folder is whole or absent after a kill, a power loss, a failing disk or a second run at the same time.
 
