@@ -6,7 +6,7 @@ Three bugs, all in quotes. The program wasn't changed.
 **What I tried, and found nothing wrong with:**
 - 12,000 drawn discussions in both orders of replies, with ties, offsets, fractions of a second, and removed and missing posts, against a model of my own for the order by time and for who gets a note. The summary and the CSV files were the same in both orders.
 - 180,000 drawn posts of broken markup, for panics and for quotes of more than one line.
-- Discussions of 200,000 posts, and 50 kinds of repetitive 400 KB post with each `--markup` and without it. None took 3 seconds.
+- Discussions of 200,000 posts, and 46 kinds of repetitive 400 KB post with each `--markup` and without it. None took 3 seconds.
 - Odd ids, times and votes, repeated keys, a byte order mark, and an export that's empty, cut short, piped or reached through a link.
 - An output folder that's in use, two runs at once, and a kill and a second run.
 
