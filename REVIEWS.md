@@ -62,3 +62,87 @@ I saw each of these. README.md or NOTES.md allows them, or names the gap, but th
 6. **A placeholder has no note, and nor does the answer right below it.** With `--reply-order time` both may land below an unrelated reply, and seem to carry it on.
 7. **A parent of `-1` is an id,** unlike `0`. An export that marks its top-level posts that way isn't refused, and if it has one discussion, they all become replies to one `[removed]`.
 8. **An id or an old link that begins with `=`** is a formula in a spreadsheet that opens links.csv.
+
+## 2027-01-07, second review, of 589ee62
+Eight more bugs, all in quotes. Three let removed text into a quote, and five lose an author's words. The code is the same as in the review above, so its three bugs are still there. Numbers go on from that review, and the program wasn't changed.
+
+**What I tried, and found nothing wrong with:**
+- 12,000 drawn discussions against a model of my own for the order by branch, promotion with `--promote-at` 1 to 6, omitted posts and every column of both CSV files. They had ties, votes above 2^53, control characters in texts, and commas and line breaks in ids.
+- 10,000 Markdown notes with hostile names, ids and quotes, rendered by a CommonMark library. Each had one link, with the right address and words, and no other markup.
+- 6,000 drawn Markdown posts of nested lists, block quotes, fences and spoilers, against the quote of that library's HTML for them. Where neither was cut short, no quote had a word too many. 206 differed without adding a word. The 18 shortest, which I read, were gap 13 or bug 11.
+- A 4.5 GB export (14 seconds, 13 GB of memory), a million discussions, 500,000 missing parents, 400,000 posts of which half were removed, and posts with a 20 MB inline picture. None took 25 seconds.
+- Repeats that differ in case or accents in Turkish, Greek, German, Polish, Arabic, Hebrew and Georgian.
+- Options before the files, paths that are very long or aren't UTF-8, a strict umask, and a link where the unfinished folder goes.
+
+I also tried about 130 posts by hand, which found the bugs. To see one, use the five lines of the review above, with post 9 only where there's a REMOVED.
+
+### Bug 4. A copy that drops its apostrophes and has spaces for hyphens is quoted whole
+This happens with either `--markup` or without it, and also with the two posts swapped.
+
+| REMOVED | TEXT, which is also the program's quote |
+|-|-|
+| `Bo's a low-life` | `Bos a low life` |
+| `Bo's ex-wife isn't drug-free, she's part-time dealing` | `Bos ex wife isnt drug free shes part time dealing` |
+
+The note should have no quote (rule 3). README.md says that a quote stops at a repeat whatever its punctuation, and NOTES.md reads an apostrophe or a hyphen both as a break and as nothing. `Bos a lowlife` and `Bo's a low life` rightly get none.
+
+### Bug 5. A removed link with Markdown's emphasis on a part of its host is quoted
+TEXT is `Do not visit scam.example ever`, and REMOVED is either of these:
+
+    Cheap tea at **scam**.example for you all
+    Cheap tea at www.**scam**.example for you all
+
+The quote should be `Do not visit…` (rule 3), as it is for `<b>scam</b>.example`. Readers of the removed post saw `scam.example`, and README.md says that links count in Markdown and that markup doesn't hide a repeat. The program quotes all of TEXT, even with `--markup markdown`. For the first line, it does so even if TEXT has the same asterisks.
+
+### Bug 6. A short removed answer is quoted if it was a spoiler below a block quote
+Run with `--markup markdown`. TEXT is `Bo steals`, and REMOVED is `> Is Bo honest?\n\n>!Bo steals!<`, with its marks as they are or spelled `&gt;!` and `!&lt;`.
+
+The note should have no quote (rule 3), since TEXT is all that the removed post's author wrote. It has none if those two words are plain, or in `<span class="spoiler">`. The program quotes `Bo steals`.
+
+### Bug 7. In HTML, a line break in the source before `&gt;` drops the rest of the post
+Run with `--markup html`. A browser shows these line breaks as spaces, and the program gives the right quotes for the first two if they're taken out.
+
+| TEXT | The right quote | The program's |
+|-|-|-|
+| `<p>Go to Settings\n&gt; Privacy.</p><p>Then restart.</p>` | `Go to Settings > Privacy. Then restart.` | `Go to Settings`, with no ellipsis |
+| `<ul><li>\n&gt; 5 kg costs more\n</li></ul><p>Pack light.</p>` | `> 5 kg costs more Pack light.` | none |
+| `<p>Run <code>\n&gt; make\n</code> first.</p><p>Then wait.</p>` | `Run > make first. Then wait.` | `Run` |
+
+That's against rule 8. NOTES.md says that a `>` that begins `<li>` or `<code>` isn't a quote's mark. Even if the first were one, it should end with its paragraph.
+
+### Bug 8. A quote's tag inside `<code>` is taken for a block quote
+Run with either `--markup`. NOTES.md says that a block quote's marks and tags don't count inside code, and with Markdown's backticks they don't.
+
+| TEXT | The right quote | The program's |
+|-|-|-|
+| `<p>Never forget <code>[/quote]</code> at the end.</p>` | `Never forget [/quote] at the end.` | `at the end.` |
+| `<p>Use <code>[quote]</code> to quote someone.</p>` | `Use [quote] to quote someone.` | `Use` |
+
+### Bug 9. An attribute's name in a removed post stops quotes at that word
+This happens with either `--markup` or without it. Neither TEXT repeats anything that the removed post said, so by rule 8 each should be quoted whole.
+
+| REMOVED | TEXT | The program's quote |
+|-|-|-|
+| `<video controls src="a.mp4"></video>` | `The controls are awful` | `The…` |
+| `<p><img src="a.png" class=""></p>` | `My class is on Monday` | `My…` |
+
+### Bug 10. A question mark after a Markdown spoiler can hide the rest of the post
+Run with `--markup markdown`. TEXT is `Did >!he die!<? I think so -> yes`. The quote should be `Did [spoiler]? I think so -> yes` (rule 8). The program gives `Did [spoiler]`. It's right without the `-> yes`.
+
+### Bug 11. In Markdown, code inside a block quote can hide the author's answer
+Run with `--markup markdown`. A tag or a comment inside code is only text, so the quote of each of these should be `That fails.` The program gives none.
+
+    > - ```\n>   <script>\n>   ```\n\nThat fails.
+    - > ```\n  > <details>\n  > ```\n\nThat fails.
+    > Try `a\n> b` or `<!--`\n\nThat fails.
+
+### For the owner to decide
+I saw each of these. README.md or NOTES.md allows them, but they could hurt someone.
+
+9. **With `--markup`, a quote can say what its author didn't.** `2<sup>10</sup> bytes` is quoted as `210 bytes`, and `Bo is <span style="text-decoration: line-through">not</span> honest` as `Bo is not honest`.
+10. **Some ways of quoting a post whose text the export lacks aren't noticed.** `He said 《Bo steals》 but no` is quoted whole, and so is the same with `″` or, without `--markup`, with `<<` and `>>`. Of a block quote between two lines of `>>>`, only the first paragraph is left out.
+11. **An emoji right after a link's last slash hides the link.** `scam.example` is quoted after a post with `https://scam.example/🔥` was removed. README.md's link that "runs into the next word" covers it only because an emoji counts as a word.
+12. **A very common removed phrase cuts unrelated quotes.** After `+1` is removed, `Use 1 spoon, not 2` is quoted as `Use…` in that discussion. Thai is hit hardest, since each letter is a word: one removed post that has `สวัสดีครับ ทุกคน` ("hello everyone") takes the quote from a post that begins that way in any discussion.
+13. **With `--markup markdown`, a block quote takes too much with it.** It runs to the next blank line, even past a heading or the next item of a list, so `> Is he honest?\n# No\nHe is not` has no quote.
+14. **More unseen words are quoted than gap 4 lists:** those in MathML's `<annotation>`, SVG's `<desc>` and a `<select>`'s other options.
+15. **A name's direction marks go into the note as they are.** U+202E in a name is never closed, so a platform may show the rest of that note backwards.
