@@ -1,8 +1,7 @@
 # Notes
 
 ## Open questions
-- **With `--reply-order time`, where does a reply go if an answer to it is older, or if it has no time and an answer has one?** The ticket would put it below that answer, which breaks rule 2, and a placeholder never has a time. We keep rule 2: the reply moves up to just before the oldest reply below it in the same thread, and the others stay oldest first. The other choice is to hold its answers back until it has come, which sends every conversation below a removed post to the end.
-- **In Markdown, does a tag that's spelled with references count beside a spoiler's mark?** Nothing shows whether `&lt;b&gt;` was typed as a tag, so we take the reading that hides more, for rule 11. The `!&lt;` in `Wow!&lt;/b&gt;` ends no spoiler, but the `&gt;!` in `&lt;b&gt;!` or `&lt;https://a.example&gt;!` begins one. The other choice is an option that decodes such an export first.
+None.
 
 ## Rules that must always hold
 1. Every visible post appears exactly once, with its words unchanged.
@@ -23,6 +22,7 @@
 - A visible post that repeats a removed one is moved as its author wrote it, so any quote that its author made is still there. Only an added quote of it leaves those words out.
 - Two posts with the same votes and time keep the order of the export. A post with no time comes after those that have one.
 - With `--reply-order time`, a comment stays above its replies whatever its own time. A placeholder has no time, even if the export gave its post one. Times are compared to the nanosecond.
+- With `--reply-order time`, a reply whose answer is older, or that has no time when an answer has one, moves up to just before the oldest reply below it in the same thread, for rule 2. The others stay oldest first.
 - A time is written in UTC, whatever its offset in the export.
 - An id can't be empty, `.` or `..`. The ids `7` and `"7"` are the same.
 - Blank lines in the export are skipped. Half of a surrogate pair in a string becomes `U+FFFD`.
@@ -54,6 +54,7 @@
 - A class contains `spoiler` in either case of letters. That makes a spoiler even of a `<blockquote>`, a `<pre>`, an `<img>` or a hidden element.
 - A spoiler, a code block, or a struck or hidden element ends only at its own closing tag or mark. Spoilers nest, and the `!<` in `<b>Wow!</b>` closes none.
 - In Markdown, either mark of a spoiler may be spelled with a reference, as `&gt;!` or `!&lt;`, whichever way the other is. No other reference, such as `&#62;`, makes a mark.
+- In Markdown, a tag that's spelled with references beside a spoiler's mark is read the way that hides more, for rule 11. The `!&lt;` in `Wow!&lt;/b&gt;` ends no spoiler, but the `&gt;!` in `&lt;b&gt;!` or `&lt;https://a.example&gt;!` begins one.
 - With `--markup`, a word-for-word copy of a removed post isn't quoted even if a picture, code, a spoiler, struck text or a list's number parts its words.
 - With `--markup html`, a block quote that begins the post with `>` runs to the end if no `p` or `div` tag follows, so that post has no quote.
 - A struck element that's never closed runs to the end of the post, but a `~~` with no partner in its paragraph stays as typed.
