@@ -629,6 +629,7 @@ fn counts(
   lost: Int,
   comments: Str = "1 (0 promoted)",
   placeholders: Int = 0,
+  omitted: Int = 0,
 ) -> CommandResult {
   CommandResult {
     stdout: """
@@ -636,7 +637,7 @@ fn counts(
       comments: {comments}
       replies: {replies}
       placeholders: {placeholders}
-      omitted: 0
+      omitted: {omitted}
       lost parents: {lost}
       parents missing from the export: 0
 
@@ -751,5 +752,36 @@ test "a note that a reply gains by time hides a spoiler in either spelling" with
       == counts(replies: 3, lost: 1)
     expect starred("out/discussions.json") == "1 (2, 4, 3*)"
     expect source_of_note("3")?.quote == "[spoiler] did it, and [spoiler] knew"
+  })
+}
+
+// Returns the quote of a post that says `text`, in a discussion whose deleted post said `removed`.
+fn quote_beside(removed: Str?, text: Str, options: Str) -> Text? {
+  first = json.object().put("discussion", "t").put("id", 1).put("state", "visible")
+  var deleted = json.object().put("discussion", "t").put("id", 9).put("state", "deleted")
+  if removed is some(given) { deleted = deleted.put("text", given) }
+
+  input = [
+    first.put("author", "Ann").put("text", text).finish(),
+    copy `{"discussion":"t","id":2,"parent":1,"state":"visible","author":"Cy","text":"x"}`,
+    copy `{"discussion":"t","id":3,"parent":2,"state":"visible","author":"Di","text":"x"}`,
+    copy `{"discussion":"t","id":4,"parent":1,"state":"visible","author":"Ed","text":"x"}`,
+    deleted.finish(),
+  ].join("\n")
+
+  expect run_command("- out {options}", input: input) == counts(replies: 3, lost: 1, omitted: 1)
+  source_of_note("4")?.quote
+}
+
+test "a comparison in Markdown doesn't expose the block quote or the spoiler after it"
+    with scenarios {
+  (text, quote) = each(
+    ("If a<b and n=3.\n\n> Bo steals\n\nNo.", "If a<b and n=3. … No."),
+    ("If a<b and n=3.\n> Bo steals\n\nNo.", "If a<b and n=3. … No."),
+    ("Is a<b when n=3? (>!On Sundays!<)", "Is a<b when n=3? ([spoiler])"),
+  )
+
+  with_tool(() => {
+    expect quote_beside(none, text, "--markup markdown") == quote
   })
 }
