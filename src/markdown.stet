@@ -1,5 +1,6 @@
 // Splits a post in Markdown into the pieces that it would have in HTML.
 import html
+import ./comparisons
 import ./emphasis { Emphasis, Run }
 import ./markdown_blocks as blocks
 import ./markdown_links
@@ -11,6 +12,8 @@ type Reader {
   text: Str,
   lower: Str,    // the same in lowercase
   decoded: Str,  // the same with its angle brackets decoded
+  balanced_names: Set<Text>,
+  last_closing: Size,  // No spoiler is closed after this.
   at: Size = 0,
   pieces: List<Piece> = [],
   open_spoilers: Int = 0,
@@ -35,9 +38,20 @@ pub fn pieces_of(post: Str) -> List<Piece> {
   text = post.trim_prefix("\u{feff}").replace("\r\n", "\n").replace("\r", "\n")
   lower = text.lower_ascii()
   decoded = decode_brackets(text)
-  var reader = Reader { text, lower, decoded }
+  var reader = Reader {
+    text,
+    lower,
+    decoded,
+    balanced_names: comparisons.balanced_names(decoded),
+    last_closing: max(last_end_of("!<", text), last_end_of(spelled_closing, text)),
+  }
+
   while reader.at < text.size { reader.read_block() }
   reader.pieces
+}
+
+fn last_end_of(mark: Str, text: Str) -> Size {
+  text.size - (text.cut_last_text(mark).1 else text).size
 }
 
 // Spaces outside each bracket keep the rest of the text at the same positions.
@@ -247,19 +261,36 @@ const attribute_bytes = ascii_set_where(c => c.is_letter() or c.is_digit() or c 
 fn Reader.has_html(self, start: Size, paragraph_end: Size) -> Bool {
   rest = if @text[start] == '<' { @text[start..] } else { @decoded[start..] }
   if rest.starts_with("<!--") { return true }
-  is_declaration = rest.starts_with("<?")
-    or (rest.starts_with("<!") and rest.get(2) is some(next) and not next.is_space())
-  if not is_declaration and tags.html_name(rest) is none { return false }
+  if not is_declaration(rest) and tags.html_name(rest) is none { return false }
   size = size_of_tag(rest) else return false
   if runs_into_spoiler(rest) or runs_into_spoiler(@decoded[start..]) { return false }
 
   is_inline = start + size <= paragraph_end
-  some(:start(tag)) = html.tokens(rest[..size]).first() else return is_inline
+  takes_spoiler = start < @last_closing
+    and @decoded.bytes[start..].first_items(size + 1).contains(spoiler_mark)
+    and rest[..size].words().count() > 1
+
+  some(:start(tag)) = html.tokens(rest[..size]).first() else return is_inline and not takes_spoiler
+  has_odd_word = tag.attributes.any(((name, value)) => value.is_empty() and not is_name(name))
+  if not is_inline or takes_spoiler or has_odd_word {
+    if not comparisons.is_surely_tag(tag, @balanced_names) { return false }
+  }
+
   has_setting = tag.attributes.any(((_, value)) => not value.is_empty())
-  is_tidy = tag.attributes.all(
-    ((name, _)) => not name[0].is_digit() and name.trim_chars(attribute_bytes).is_empty()
-  )
+  is_tidy = tag.attributes.all(((name, _)) => is_name(name))
   if is_inline { has_setting or is_tidy } else { has_setting and is_tidy }
+}
+
+fn is_name(attribute: Str) -> Bool {
+  not (attribute[0] is '0'..='9' | '-') and attribute.trim_chars(attribute_bytes).is_empty()
+}
+
+// As in "Did >!he die!<? Yes", a question mark after a < may only be a question's.
+fn is_declaration(text: Str) -> Bool {
+  next = text.get(2) else return false
+  if text.starts_with("<!") { return not next.is_space() }
+  text.starts_with("<?")
+    and (next.is_letter() or (size_of_tag(text) is some(size) and text[..size].ends_with("?>")))
 }
 
 // As in "x<y and >!words!<", the bracket that would end the tag is a spoiler's.

@@ -43,6 +43,8 @@ test "a spoiler is a label, even at the start of a line, and may run to the end"
     == "[spoiler] a [spoiler]b, [spoiler]and [spoiler]"
   expect seen("a!< >!x\n\nx") == "a!< [spoiler]"
   expect seen("<b>!a</b> x<y and >!x!<") == "!a x<y and [spoiler]"
+  expect seen("Did >!x!<? Yes -> no<? x ?>") == "Did [spoiler]? Yes -> no"
+  expect seen("Fun <big grin>! Bye") == "Fun ! Bye"
 }
 
 test "nothing inside a spoiler closes it but its own mark" {
@@ -117,6 +119,7 @@ test "a < that begins no tag is a sign" {
     "<https://a.example/b>",
     "<bo@a.example>",
     "?a&copy=2",
+    "a<b when n=3? Yes -> no",
   )
   expect seen(text) == text
   expect seen("a<b\n> x\n\nc") == "a<b … c"

@@ -54,7 +54,7 @@ fn next(edit tokens: html.Tokenizer, source: Str) -> Piece? {
   }
 }
 
-fn role_of(tag: html.Tag) -> Role {
+pub fn role_of(tag: html.Tag) -> Role {
   if never_shows_contents(tag.name) { return :unseen }
 
   // A spoiler is often hidden by a style until it's clicked.

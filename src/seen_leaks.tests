@@ -238,7 +238,6 @@ test "but a tag is one wherever its > stands" {
     (`<a href="/secret"`, "</a>", "a"),
     ("<a href=/secret", "", "a"),
     (`<x-y secret z="1"`, "</x-y>", "a"),
-    (`<x-y secret z="1"/`, "", "a"),
     ("<span hidden z=1", "</span>", ""),
     ("<span z class=spoiler", "", "[spoiler]"),
     ("<img ismap src=secret", "", "[image]a"),
@@ -247,3 +246,5 @@ test "but a tag is one wherever its > stands" {
   expect Seen.of("{opening}{each("", "\n", "\n\n")}>a{closing}", :markdown).text == shown
   expect not Seen.of("{opening}>!{closing} >!x!<", :markdown).text.has('<')
 }
+
+expect Seen.of("<x-y secret z=1{each(" ", "\n\n")}/>a", :markdown).text == "a"
