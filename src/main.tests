@@ -785,3 +785,12 @@ test "a comparison in Markdown doesn't expose the block quote or the spoiler aft
     expect quote_beside(none, text, "--markup markdown") == quote
   })
 }
+
+const any_markup: [Str] = ["", "--markup markdown", "--markup html"]
+
+test "an emptied post stops a quote at a quotation mark, as no text does" with scenarios {
+  with_tool(() => {
+    expect quote_beside("<p>&nbsp;</p>", `He said "Bo steals" earlier`, each(any_markup))
+      == "He said…"
+  })
+}
