@@ -101,3 +101,59 @@ test "what a post still has inside the tags around a stand-in stays out of a quo
   text = "I {stand_in.word()} the cache and it works"
   expect quote(text, removed) == text
 }
+
+const blanks: [Str] = [
+  "",
+  " ",
+  "\n",
+  "\u{a0}",
+  "\u{202f}",
+  "\u{feff}",
+  "&nbsp;",
+  "&nbsp",
+  "&#160;",
+  "&#xA0;",
+  "<p>",
+  "</p>",
+  "<BR/>",
+  "<o:p>",
+  "<main>",
+  "</x-y>",
+  "</>",
+  "<td nowrap>",
+  "<font size 3>",
+  `<b title='>'>`,
+  `<i class="a"">`,
+  "<noscript>",
+  "<title>",
+  "<!-- <b> -->",
+  "<!DOCTYPE html>",
+]
+
+fn blank(picks: [u8]) -> Text { picks.map(pick => blanks[Int(pick) % blanks.size]).join("") }
+
+test "the export lacks a post's text just if it has nothing but white space and tags" (
+  before: [u8; 4],
+  after: [u8; 4],
+) {
+  expect export_with(blank(before) + blank(after)).removed_text.lacks_text("d")
+
+  text = each("a", ".", "&lt;p&gt;", "[b][/b]", "<3", "<https://a.example>", "<bo@a.example>")
+  expect not export_with("{blank(before)} {text} {blank(after)}").removed_text.lacks_text("d")
+}
+
+test "what an emptied post still has inside its tags stays out of a quote" (
+  before: [u8; 2],
+  after: [u8; 2],
+) {
+  (tag, repeat) = each(
+    (`<img src="https://scam.example/a.png">`, "scam.example/a.png"),
+    (`<div data-phone="5551234">`, "555 1234"),
+    (`<img alt="Bo is a thief">`, "Bo is a thief"),
+    ("<Bo is a thief>", "Bo is a thief"),
+    ("<!-- Bo is a thief -->", "Bo is a thief"),
+  )
+
+  expect quote("Saying {repeat} is rude", blank(before) + tag + blank(after)) == "Saying…"
+  expect quote("Saying Bo lies is rude", `<p><img alt="Bo lies"></p>`) == "Saying…"
+}
