@@ -93,3 +93,9 @@ test "a repeat is found if just its first letter is before the limit" {
   known.add("tea", long)
   expect known.first_repeat("tea", Marked.of("So {long}"), 4) == 3
 }
+
+test "a stray quotation mark in a tag doesn't hide the words after it" {
+  stray = `<i class="a"">`
+  words = each("Bo is a thief", `<img alt="Bo is a thief">`)
+  expect repeat("{stray}{words}{stray}", "So Bo is a thief") == "Bo is a thief"
+}

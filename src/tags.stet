@@ -119,7 +119,14 @@ pub fn size_of_html_rest(text: Str) -> Size? {
     at += try text[at..].find_in(ascii_set("<>\"'"))
     if text[at] == '<' { return none }
     if text[at] == '>' { return at + 1 }
-    at += 2 + try text[at + 1..].find(text[at])
+    end = at + 2 + try text[at + 1..].find(text[at])
+
+    // A stray mark, as in <i class="a"">, begins no value.
+    if text[at..end].find('>') is some(distance) and text[..at].trim_end().last_bytes(1) != "=" {
+      return at + distance + 1
+    }
+
+    at = end
   }
 }
 
