@@ -28,6 +28,7 @@ None.
 - Blank lines in the export are skipped. Half of a surrogate pair in a string becomes `U+FFFD`.
 - A stand-in is read as a browser shows it, so `&nbsp;` is white space, `&#91;` is a bracket, and a comment or a tag inside the brackets is skipped too. With BBCode or Markdown around it, it's real text.
 - A link or a description inside the tags around a stand-in is removed text, since a moderator may overwrite only a link's words.
+- In an emptied post, an invisible character is white space, and a comment or `<grin>` is a tag. `<https://a.example>`, `<bo@a.example>` and a tag that never ends are real text.
 - An author who is named `a removed post` is shown like any other. A note on that post still has its quote, and its `context` has the author.
 - A placeholder never gets a note. Its `state` tells the importer whether it was `deleted`, `hidden` or `missing`, but its body doesn't.
 - A chain of replies looks the same as a flat thread, since neither has notes. Only lost_parents.csv tells them apart.

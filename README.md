@@ -33,6 +33,8 @@ Any other field is refused, and so are parents that go round in a circle.
 
 There's one exception, so that removed text can't resurface. A quote still stops before a link, a mail address, a number or four words in a row from an `href`, a `src`, an `alt`, a `title` or a comment around a stand-in. So `<a href="https://scam.example">[removed]</a>` keeps that link out of quotes.
 
+**Emptied posts.** The export also lacks a removed post's text if it has only white space, no-break spaces and HTML tags, whatever the tags, as `<p>&nbsp;</p>` does. Anything inside those tags is still removed text.
+
 ## The output
 - **discussions.json** has each discussion's comments and their replies, in order. Each `body` is ready to post. If a note was added above it, `context` has the note's parts.
 - **links.csv** has each post's old and new link, and whether it became a `comment`, a `reply` or a `placeholder`, or was `omitted`. An omitted post has no new link.

@@ -69,10 +69,11 @@ fn Export.add_post(edit self, fields: json.Node) {
   if @discussion_of_post.has(post.id) { fail fields.at("id").error("is the id of an earlier post") }
   if not post.is_visible() {
     text = fields.at("text").opt_text() else ""
-    if text.trim().is_empty() or stand_ins.is_stand_in(text) {
+    if stand_ins.is_stand_in(text) {
       @removed_text.add_unknown(discussion)
       @removed_text.add_parts(discussion, stand_ins.leftovers(text))
     } else {
+      if stand_ins.is_emptied(text) { @removed_text.add_unknown(discussion) }
       @removed_text.add(discussion, text)
       if @language is some(language) {
         @removed_text.add_seen(discussion, Seen.of(text, language).marked())

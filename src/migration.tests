@@ -4,8 +4,10 @@ import ./discussion { Entry }
 import ./export { ZeroParent }
 
 // An erased post is deleted, and the export has no text for it. A blanked one has only a stand-in
-// for its text, and a missing one has no line at all.
+// or empty tags, and a missing one has no line at all.
 type State = visible | also_visible | deleted | hidden | often_visible | erased | blanked | missing
+
+const stand_ins: [Str] = ["<p>[Deleted]</p>", "", "[deleted]", " [REMOVED]", "<p>&nbsp;</p>"]
 
 type Topic = tea | jam | rum
 
@@ -187,9 +189,7 @@ fn Model.migrate(self) -> Migration {
     if draft.time is some(time) { line = line.put("created", time.written) }
     line = line.put("author", @author(post)).put("votes", draft.votes)
     if @has_text(post) { line = line.put("text", @text(post)) }
-    if draft.state == :blanked {
-      line = line.put("text", ["<p>[Deleted]</p>", "", "[deleted]", " [REMOVED]"][post % 4])
-    }
+    if draft.state == :blanked { line = line.put("text", stand_ins[post % stand_ins.size]) }
 
     export.add_line(line.finish())
   }
