@@ -794,3 +794,12 @@ test "an emptied post stops a quote at a quotation mark, as no text does" with s
       == "He said…"
   })
 }
+
+test "dropping apostrophes and putting spaces for hyphens doesn't hide a repeat" with scenarios {
+  (removed, repeat) =
+    each(("Bo's a low-life", "Bos a low life"), ("Bos a low life", "Bo's a low-life"))
+
+  with_tool(() => {
+    expect quote_beside(removed, "So {repeat}", each(any_markup)) == "So…"
+  })
+}
