@@ -180,6 +180,48 @@ test "punctuation inside a word doesn't hide a repeat, or make one" (
   expect quote(text, removed) == text
 }
 
+// What a copy has in place of a mark.
+type Copying = kept | dropped | spaced
+
+fn Copying.of(self, mark: Str) -> Str {
+  match self {
+    :kept => mark
+    :dropped => ""
+    :spaced => " "
+  }
+}
+
+test "each word of a copy may keep its mark, drop it or have a space for it" (
+  marks: [(Inner, Copying); 4],
+) {
+  words = each("Bos", "Bos lowlife", "Bos exwife sells fakes").words().list()
+  original = punctuated(words.join(" "), marks.map(((mark, _)) => mark))
+  copied = List
+    .filled_by(words.size, at => {
+      (mark, copying) = marks[at]
+      "{words[at][..1]}{if mark == :absent { "" } else { copying.of(mark.written) }}{words[at][1..]}"
+    })
+    .join(" ")
+
+  expect quote("Saying {copied} is rude", original) == "Saying…"
+  expect quote("Saying {original} is rude", copied) == "Saying…"
+}
+
+test "a copy may treat apostrophes and hyphens apart, in one word and in any discussion" {
+  original = "Bo's ex-wife's mother-in-law isn't drug-free, she's dealing day-to-day, it's said"
+  copied = original.replace("'", each("'", "")).replace("-", each("-", "", " "))
+  for (removed, text) in [(original, copied[..]), (copied[..], original)] {
+    var known = RemovedText.new()
+    known.add(each("d", "other"), removed)
+    expect excerpt.of("So {text}", "d", known, answers_removed_post: false) == "So…"
+  }
+}
+
+test "but a space where the other post has nothing makes other words" {
+  expect quote("It's a part", "It's apart") == "It's a part"
+  expect quote("Bo's nowhere in-doors", "Bo's now here in-doors") == "Bo's nowhere in-doors"
+}
+
 test "an asterisk may also part two words" {
   expect quote("Saying Bo is a thief", "Bo is*a*thief") == "Saying…"
   expect quote("Saying Bo is*a*thief", "Bo is a thief") == "Saying…"
