@@ -37,7 +37,7 @@ None.
 - A single quotation mark right after a letter or a digit is an apostrophe. Anywhere else it begins a quotation, even in `'90s`.
 - Without `--markup`, a quote of HTML or BBCode shows its tags as typed, so a reader sees `<p>Hello</p>`, or only `<a…` if the post begins with a long tag. It also shows what a spoiler or an HTML comment hid.
 - What's left of any markup in a quote, and any in an author's name, is escaped in the note, so it's shown as it was typed.
-- An apostrophe, a hyphen, a dot or a mark of Markdown inside a word is read both as a break and as nothing. So `dont` repeats `don't`, and `we'll` repeats `well`.
+- An apostrophe, a hyphen, a dot or a mark of Markdown inside a word is read both as a break and as nothing. So `dont` repeats `don't`, `we'll` repeats `well`, and `Bos a low life` repeats `Bo's a low-life`. A word that drops one of those drops those before it in this order too: apostrophes, Markdown's marks, dots, hyphens. In a run of eight words from another discussion, all eight have to drop the same ones.
 - An emoji counts as a word, and so does each character of Chinese, Japanese, Thai, Lao, Khmer and Burmese.
 - Words that a removed post quoted count as its text too, so the visible post that they came from may get a shorter quote, or none.
 - Words in brackets, such as `[sic]` or `<grin>`, are a tag only if the name is a common one, the post closes it, or it has a setting.

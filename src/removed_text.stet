@@ -1,17 +1,13 @@
 // Recognizes the words of deleted and hidden posts when another post repeats them. Only hashes are
 // kept, so nothing here can be printed. A collision would only make a quote shorter.
-import splitmix
 import unicode
 import xxh
 import ./addresses
 import ./markup { Marked }
 import ./numbers { Number }
 import ./own_words
+import ./runs { Run, Runs, key_of }
 import ./words { Word }
-
-// How many words in a row count as a repeat. Unrelated discussions share short phrases by chance.
-const run_in_discussion = 4
-const run_anywhere = 8
 
 const run_of_digits = 5
 
@@ -42,7 +38,9 @@ pub fn RemovedText.add(edit self, discussion: Str, text: Str) {
   edit phrases = @in_discussion.get_or_insert(discussion, Traces {}).phrases
   for whole in [copy text, own_words.of(text)] {
     for reading in Marked.of(whole).shown_and([:prose]) {
-      for found in words.split_both_ways(reading.text) { add_runs_or_whole(edit phrases, found) }
+      each_run(reading.text, runs.in_discussion, run => {
+        if run.size == runs.in_discussion or run.is_whole { phrases.add(run.key) }
+      })
     }
   }
 }
@@ -59,10 +57,10 @@ pub fn RemovedText.add_parts(edit self, discussion: Str, text: Str) {
 
   edit phrases = traces.phrases
   for reading in post.shown_and([:prose]) {
-    for all_words in words.split_both_ways(reading.text) {
-      add_runs(edit @anywhere, all_words, run_anywhere)
-      add_runs(edit phrases, all_words, run_in_discussion)
-    }
+    each_run(reading.text, runs.anywhere, run => {
+      if run.size == runs.anywhere { @anywhere.add(run.key) }
+      if run.size == runs.in_discussion { phrases.add(run.key) }
+    })
 
     for part in unicode.words(reading.text) {
       if is_identifying(part) { add_runs_or_whole(edit phrases, words.split(part)) }
@@ -74,7 +72,7 @@ pub fn RemovedText.add_parts(edit self, discussion: Str, text: Str) {
 pub fn RemovedText.add_seen(edit self, discussion: Str, seen: Marked) {
   found = words.split(seen.read(:shown).text)
   add_runs_or_whole(edit @in_discussion.get_or_insert(discussion, Traces {}).seen_phrases, found)
-  add_runs(edit @seen_anywhere, found, run_anywhere)
+  add_runs(edit @seen_anywhere, found, runs.anywhere)
 }
 
 // Records that a post was removed from this discussion, and that the export doesn't have its text.
@@ -98,7 +96,7 @@ fn Traces.add_addresses(edit self, text: Str) {
   // With no scheme, a short link's words are no repeat unless they're written as a link.
   for link in addresses.bare_links(text) {
     @add_link_core(text[link.core..link.end])
-    add_runs(edit @phrases, words.split(text[link.start..link.end]), run_in_discussion)
+    add_runs(edit @phrases, words.split(text[link.start..link.end]), runs.in_discussion)
   }
 
   for address in addresses.mail(text) {
@@ -110,7 +108,9 @@ fn Traces.add_addresses(edit self, text: Str) {
 // A link is the same one with another query or anchor, or with none.
 fn Traces.add_link_core(edit self, core: Str) {
   page = words.split(core.cut_in(ascii_set("?#")).0)
-  if not page.is_empty() { @link_cores.add(key_of(page.first_items(run_in_discussion))) }
+  if not page.is_empty() {
+    @link_cores.add(key_of(page.first_items(runs.in_discussion)))
+  }
 }
 
 // So is something that's only like an address or a number, such as "@bo.lee" or "555,0199".
@@ -120,9 +120,14 @@ fn is_identifying(part: Str) -> Bool {
     or part.bytes.count(c => c.is_digit()) >= run_of_digits
 }
 
+fn each_run(text: Str, max_size: Int, visit: fn(Run)) {
+  found = Runs.of(text)
+  for first in 0..found.parts.size { found.each_from(first, max_size, visit) }
+}
+
 fn add_runs_or_whole(edit phrases: Set<u64>, text: [Word]) {
   if not text.is_empty() {
-    add_runs(edit phrases, text, min(text.size, run_in_discussion))
+    add_runs(edit phrases, text, min(text.size, runs.in_discussion))
   }
 }
 
@@ -139,13 +144,17 @@ pub fn RemovedText.first_repeat(self, discussion: Str, post: Marked, limit: Size
   var first = limit
   for reading in post.shown_and([:prose, :source]) {
     text = reading.text
-    for found in words.split_both_ways(text) {
-      for at, word in found {
-        if reading.origin(word.start) >= first { break }
-        if @begins_long_run(found[at..]) or traces.begins(text, found[at..]) {
-          // Half of an address is no better than all of it.
-          first = min(first, reading.origin(addresses.start_around(text, word.start)))
-        }
+    found = Runs.of(text)
+    for at, part in found.parts {
+      if reading.origin(part.start) >= first { break }
+      var is_repeat = false
+      found.each_from(at, runs.anywhere, run => {
+        if @has_long_run(run) or traces.has_run(text, run) { is_repeat = true }
+      })
+
+      // Half of an address is no better than all of it.
+      if is_repeat {
+        first = min(first, reading.origin(addresses.start_around(text, part.start)))
       }
     }
 
@@ -185,8 +194,8 @@ pub fn RemovedText.first_copy(
     start = reading.origin(word.start)
     if start >= limit { break }
     rest = found[at..]
-    if @seen_anywhere.has(key_of(rest.first_items(run_anywhere)))
-        or any length in 1..=run_in_discussion {
+    if @seen_anywhere.has(key_of(rest.first_items(runs.anywhere)))
+        or any length in 1..=runs.in_discussion {
           traces.seen_phrases.has(key_of(rest.first_items(length)))
         } {
       is_repeat = @first_repeat(discussion, Marked.of(typed), typed.size) < typed.size
@@ -197,36 +206,23 @@ pub fn RemovedText.first_copy(
   limit
 }
 
-fn RemovedText.begins_long_run(self, rest: [Word]) -> Bool {
-  rest.size >= run_anywhere and @anywhere.has(key_of(rest[..run_anywhere]))
+fn RemovedText.has_long_run(self, run: Run) -> Bool {
+  run.size == runs.anywhere and @anywhere.has(run.key)
 }
 
-// Returns whether `rest`, which is the last words of `text`, begins with a phrase or a link.
-fn Traces.begins(self, text: Str, rest: [Word]) -> Bool {
-  for length in 1..=min(rest.size, run_in_discussion) {
-    key = key_of(rest[..length])
-    if @phrases.has(key) { return true }
+// Returns whether this run of `text` is a phrase or a link.
+fn Traces.has_run(self, text: Str, run: Run) -> Bool {
+  if run.size > runs.in_discussion { return false }
 
-    // "A tea shop" doesn't repeat the link to tea.shop.
-    if @link_cores.has(key) and not text[rest[0].start..rest[length - 1].end].has(' ') {
-      return true
-    }
-  }
-
-  false
+  // "A tea shop" doesn't repeat the link to tea.shop.
+  @phrases.has(run.key) or (@link_cores.has(run.key) and not text[run.start..run.end].has(' '))
 }
 
 fn digit_runs(number: Number) -> List<u64> {
-  var runs = List<u64>()
+  var keys = List<u64>()
   for end in run_of_digits..=number.digits.size {
-    runs.push(xxh.xxh64(number.digits[end - run_of_digits..end]))
+    keys.push(xxh.xxh64(number.digits[end - run_of_digits..end]))
   }
 
-  runs
-}
-
-fn key_of(phrase: [Word]) -> u64 {
-  var key: u64 = 0
-  for word in phrase { key = splitmix.mix(key ^ word.key) }
-  key
+  keys
 }

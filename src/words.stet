@@ -26,29 +26,9 @@ pub fn split(text: Str) -> List<Word> {
   spans.map(((start, end)) => Word { start, end, key: key_of(text[start..end]) })
 }
 
-// Punctuation with no space around it may part two words, or be inside one that others spell
-// without it, as in "don't" and "e-mail". Returns the words both ways, unless that's the same.
-pub fn split_both_ways(text: Str) -> List<List<Word>> {
-  apart = split(text)
-  var joined = List<Word>(), first = 0
-  for at, word in apart {
-    if apart.get(at + 1) is some(next) and may_join(text[word.end..next.start]) { continue }
-    joined.push(if first == at { word } else { join(text, apart[first..at + 1]) })
-    first = at + 1
-  }
-
-  if joined.size < apart.size { [apart, joined] } else { [apart] }
-}
-
-// Apostrophes, hyphens, dots and Markdown's marks.
-fn may_join(between: Str) -> Bool {
-  not between.is_empty() and between.chars.all(c => {
-    c is '\'' | '’' | '‘' | '´' | '\u{2bc}' | '-' | '\u{2010}' | '\u{2011}' | '.'
-      or c is '*' | '_' | '~' | '`' | '|' | '\\'
-  })
-}
-
-fn join(text: Str, parts: [Word]) -> Word {
+// Reads these neighboring words of `text` as one.
+pub fn join(text: Str, parts: [Word]) -> Word {
+  if parts.size == 1 { return parts[0] }
   spelling = parts.map(part => text[part.start..part.end]).join("")
   Word { start: parts[0].start, end: parts[parts.size - 1].end, key: key_of(spelling) }
 }

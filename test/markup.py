@@ -14,7 +14,7 @@ PIECES = [
     "`", "\\``", "`a\n", "**a", "_a *b* ", "*a b_ ", "~~a ", "~~a~~ ", "[", "![", "[a](", "[a](<", '[a](b "',
     "[a](b (", ">!", ">!a!<b ", "\n#", "\n```", "\n<!--\n-->", "<s>a", "<img>", "<pre>", "<q>", "<?", "- ",
     "\n> ```", "&gt;!", "&gt;!a!&lt;b ", '&gt;!!&lt;a x="', "<a &gt;!", '<a x="&gt;!',
-    "a<b c=1\n>", "<a b>!!<", "<? ",
+    "a<b c=1\n>", "<a b>!!<", "<? ", "a'b*c.d-e'f ", "a'b-",
 ]
 TEXTS = [piece * (SIZE // len(piece)) for piece in PIECES]
 TEXTS.append("<a " + " ".join(f"x{n}=1" for n in range(SIZE // 9)) + ">")
