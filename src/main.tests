@@ -803,3 +803,10 @@ test "dropping apostrophes and putting spaces for hyphens doesn't hide a repeat"
     expect quote_beside(removed, "So {repeat}", each(any_markup)) == "So…"
   })
 }
+
+test "emphasis on a part of a link's host doesn't hide the link" with scenarios {
+  removed = "Cheap tea at {each("", "www.")}**scam**.example for you all"
+  with_tool(() => {
+    expect quote_beside(removed, "Avoid scam.example please", each(any_markup)) == "Avoid…"
+  })
+}
