@@ -347,6 +347,35 @@ test "a removed mail address stays out of a quote, wherever it stands in either 
   }
 }
 
+// Puts the mark on both sides of some part of the address.
+fn with_emphasis(address: Str, mark: Str, part: (u8, u8)) -> Text {
+  start = Int(part.0) % address.size
+  end = start + 1 + Int(part.1) % (address.size - start)
+  "{address[..start]}{mark}{address[start..end]}{mark}{address[end..]}"
+}
+
+test "a removed address stays out of a quote, whichever part of it either post emphasizes" (
+  theirs: (u8, u8),
+  mine: (u8, u8),
+  prefix: Prefix?,
+) {
+  mark = each("*", "**", "_", "__", "~~", "`")
+  (lead, address) = each(
+    (prefix?.written else "", "scam.example"),
+    (prefix?.written else "", "my-scam24.co.example/a_b"),
+    ("", "bo.lee@mail.example"),
+  )
+
+  removed = "Cheap tea at {with_emphasis(lead + address, mark, theirs)} for you all"
+  for repeat in [copy address, with_emphasis(address, mark, mine)] {
+    expect quote("Avoid {repeat} please", removed) == "Avoid…"
+  }
+
+  expect quote("Try **fair**.example", removed) == "Try **fair**.example"
+}
+
+expect quote("Open tea.png", "Now delete tea*.png for me") == "Open tea.png"
+
 table Joint          | written: Str {
   nothing            | ""
   space              | " "
