@@ -52,6 +52,7 @@ pub fn RemovedText.add_parts(edit self, discussion: Str, text: Str) {
   edit traces = @in_discussion.get_or_insert(discussion, Traces {})
   for reading in post.shown_and([:source]) {
     traces.add_addresses(reading.text)
+    if without_emphasis(reading.text) is some(plain) { traces.add_addresses(plain) }
     for number in numbers.find(reading.text) { traces.digit_runs.extend(digit_runs(number)) }
   }
 
@@ -103,6 +104,19 @@ fn Traces.add_addresses(edit self, text: Str) {
     @mail_cores.add(key_of(words.split(text[address.core..address.end])))
     add_runs_or_whole(edit @phrases, words.split(text[address.start..address.end]))
   }
+}
+
+const emphasis_marks: [Str] = ["*", "_", "~", "`"]
+
+// Emphasis may begin or end anywhere in an address. A mark that has no partner isn't emphasis.
+// Returns none if that leaves the text as it is.
+fn without_emphasis(text: Str) -> Text? {
+  var plain: Text? = none
+  for mark in emphasis_marks {
+    if text.count(mark) > 1 { plain = (plain else text).replace(mark, "") }
+  }
+
+  plain
 }
 
 // A link is the same one with another query or anchor, or with none.
