@@ -810,3 +810,19 @@ test "emphasis on a part of a link's host doesn't hide the link" with scenarios 
     expect quote_beside(removed, "Avoid scam.example please", each(any_markup)) == "Avoid…"
   })
 }
+
+test "a link or a comment doesn't hide a repeat, in either post" with scenarios {
+  name = each(
+    "[Bo Lee](https://en.example/Bo_(cook)#Life)",
+    "[Bo Lee](https://a.example/?t[]=1)",
+    "[Bo Lee](bo)",
+    "[Bo Lee][bo]",
+    "Bo Lee <!-- <b>really</b> -->",
+  )
+
+  (theirs, mine) = each((name, "Bo Lee"), ("Bo Lee", name))
+  with_tool(() => {
+    expect quote_beside("{theirs} robs the shop", "So {mine} robs the shop", each(any_markup))
+      == "So…"
+  })
+}
