@@ -76,6 +76,64 @@ test "removed words stay out of a quote, however either post is marked up" (
   expect quote(marked_up(phrase, mine), removed) is none
 }
 
+const address_parts: [Str] = ["x", "/", ".", "#", "?t[]=1", "_(x)", "((x))", `\)`, "<b>", "é"]
+const comment_parts: [Str] = ["x", " ", "<b>", "</b>", ">", "<", "--", "[x](x)", "'", "\n"]
+
+type Aside = nothing | link | titled_link | reference | defined_reference | comment
+
+// Adds something that a reader doesn't see to a word.
+data Unseen { aside: Aside, picks: [u8; 3] }
+
+fn Unseen.made_of(self, parts: [Str]) -> Text {
+  @picks.map(pick => parts[Int(pick) % parts.size]).join("")
+}
+
+fn Unseen.around(self, word: Str) -> Text {
+  match @aside {
+    :nothing => word
+    :link => "[{word}](x{@made_of(address_parts)})"
+    :titled_link => "[{word}](<x x> 'x [x] x')"
+    :reference => "[{word}][x y]"
+    :defined_reference => "[{word}][Z]"
+    :comment => "{word}<!-- {@made_of(comment_parts)} -->"
+  }
+}
+
+fn with_unseen(phrase: Str, unseen: [Unseen]) -> Text {
+  words = phrase.words().list()
+  text = List.filled_by(words.size, at => unseen[at].around(words[at])).join(" ")
+  if text.contains("[Z]") { "{text}\n\n[z]: https://x.example 'x'" } else { text }
+}
+
+test "no link or comment in either post hides a repeat, or makes one" (
+  language: Language?,
+  theirs: [Unseen; 4],
+  mine: [Unseen; 4],
+) {
+  phrase = each("Bo is a thief", "Go away")
+  removed = with_unseen(phrase, theirs)
+  expect quote("Saying {with_unseen(phrase, mine)}", removed, language: language) == "Saying…"
+  expect quote("Bo is no thief, go on", removed, language: language) == "Bo is no thief, go on"
+}
+
+test "a link may also begin inside a word or an address" {
+  expect quote("Saying Bo is a thief", "Bo is a th[ie](x)f") == "Saying…"
+  expect quote("Avoid scam.example", "Cheap tea at scam.[example](x) for you") == "Avoid…"
+}
+
+test "what only looks like a link or a comment is still words" {
+  removed = each("Bo [is][a thief]", "Bo [is](a) thief", "<!-- Bo <b>is</b> a thief -->")
+  expect quote("Saying Bo is a thief", removed) == "Saying…"
+
+  (other, text) = each(
+    ("a[i][j]", "Use a[i] here"),
+    ("[i][Edit] agree[/i]", "So I agree"),
+    ("See [this]: https://a.example", "We see it"),
+  )
+
+  expect quote(text, other) == text
+}
+
 table Holder | before: Str          | after: Str {
   text       | ""                   | ""
   picture    | `<img src=x alt="`   | `">`

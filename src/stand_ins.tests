@@ -29,6 +29,7 @@ table Wrapper | before: Str                           | after: Str {
   titled      | `<i title="Deleted">`                 | "</i>"
   custom      | "<x-y>"                               | "</x-y>"
   commented   | "<!---->"                             | "<!-- x -->"
+  nested      | "<!-- <b>x</b> -->"                   | "<!-- x > x -->"
 }
 
 data StandIn { says_removed: Bool, capitals: [Bool; 7], wrappers: [Wrapper; 2] }
