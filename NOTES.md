@@ -41,7 +41,7 @@ None.
 - An emoji counts as a word, and so does each character of Chinese, Japanese, Thai, Lao, Khmer and Burmese.
 - Words that a removed post quoted count as its text too, so the visible post that they came from may get a shorter quote, or none.
 - Words in brackets, such as `[sic]` or `<grin>`, are a tag only if the name is a common one, the post closes it, or it has a setting.
-- The address or number of a Markdown link and an HTML comment don't break a run of words, any more than a tag does.
+- The address, label or definition of a Markdown link and an HTML comment don't break a run of words, any more than a tag does. `[words][label]` counts as a link even if the label isn't defined, unless it looks like `a[i][j]` or either part is BBCode that the post closes.
 - What a removed post says inside a tag is its text: an `alt` or a `title`, a comment or a spoiler's label. Without `--markup` a quote prints its tags, so it stops before one that has removed text anywhere after its name, or a double quotation mark if one would stop it outside a tag.
 - A link without its scheme and `www.` is a repeat only if it has no spaces, so "a tea shop" doesn't repeat `www.tea.shop`.
 - A file's name such as `tea.png` counts as a link, unless it's in a path.

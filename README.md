@@ -77,7 +77,7 @@ If that leaves no words, the note has just the author and the link.
 
 **Numbers.** Digits with only spaces, hyphens, dots, slashes, round brackets or Markdown's marks between them are one number.
 
-**Markup** doesn't hide a repeat. In either post, HTML and BBCode tags don't count as words, Markdown's marks between two letters don't split a word, emphasis doesn't split an address, and a character reference counts as the character that it stands for, a quotation mark included.
+**Markup** doesn't hide a repeat. In either post, HTML and BBCode tags, comments and the addresses and labels of Markdown's links don't break a run of words, Markdown's marks between two letters don't split a word, emphasis doesn't split an address, and a character reference counts as the character that it stands for, a quotation mark included.
 
 **What can't be recognized,** and so may be quoted:
 - a paraphrase, a translation or a misspelling;

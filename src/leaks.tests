@@ -92,7 +92,7 @@ fn Unseen.around(self, word: Str) -> Text {
   match @aside {
     :nothing => word
     :link => "[{word}](x{@made_of(address_parts)})"
-    :titled_link => "[{word}](<x x> 'x [x] x')"
+    :titled_link => "[{word}](x 'x [x] x')"
     :reference => "[{word}][x y]"
     :defined_reference => "[{word}][Z]"
     :comment => "{word}<!-- {@made_of(comment_parts)} -->"
@@ -116,10 +116,14 @@ test "no link or comment in either post hides a repeat, or makes one" (
   expect quote("Bo is no thief, go on", removed, language: language) == "Bo is no thief, go on"
 }
 
-test "a link may also begin inside a word or an address" {
+test "a link may also have its address in angle brackets, or begin inside a word or an address" {
+  expect quote("Saying Bo is a thief", "Bo [is](<x x>) a thief") == "Saying…"
+  expect quote("Saying Bo [is](<x x>) a thief", "Bo is a thief") == "Saying…"
   expect quote("Saying Bo is a thief", "Bo is a th[ie](x)f") == "Saying…"
   expect quote("Avoid scam.example", "Cheap tea at scam.[example](x) for you") == "Avoid…"
 }
+
+expect quote("Saying Bo is a thief", "[/] [b]Bo[/b] [*is*](x) [a][x] thief") == "Saying…"
 
 test "what only looks like a link or a comment is still words" {
   removed = each("Bo [is][a thief]", "Bo [is](a) thief", "<!-- Bo <b>is</b> a thief -->")

@@ -11,6 +11,13 @@ pub fn size_of_target(text: Str) -> Size? {
   text.size - (try rest.strip_prefix(")")).size
 }
 
+// The same for the `: address "title"` that follows a label where it's defined.
+pub fn size_of_definition(text: Str) -> Size? {
+  address = (try text.strip_prefix(":")).trim_start()
+  rest = address[address.find_in_or_end(ascii_set(" \t\r\n"))..]
+  text.size - (after_title(rest.trim_start()) else rest).size
+}
+
 fn after_address(text: Str) -> Str? {
   if text.starts_with("<") { return after_brackets(text, '>') }
   var at = 0, depth = 0

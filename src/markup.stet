@@ -2,6 +2,7 @@
 // a reading remembers where each part of it was written.
 import html
 import unicode
+import ./asides
 import ./tags { Tag }
 
 // No one view has every repeat. In "th<b>ie</b>f" tags hide a word, but a tag can also hold words.
@@ -19,23 +20,31 @@ data Part { at: Size, origin: Size, is_verbatim: Bool }
 pub type Marked {
   pub readonly text: Str,
   pub readonly tags: List<Tag>,
-  has_references: Bool = true,
+  is_plain: Bool = false,  // Nothing but `tags` is markup.
 }
 
 pub fn Marked.of(text: Str) -> Marked { Marked { text, tags: tags.find(text) } }
 
 // Takes only HTML's tags and comments for markup.
-pub fn Marked.of_html(text: Str) -> Marked {
-  Marked { text, tags: tags.find(text).filter(tag => text[tag.start] == '<') }
-}
+pub fn Marked.of_html(text: Str) -> Marked { Marked { text, tags: tags.find_html(text) } }
 
 // Takes nothing for markup but these tags, which have to be in order.
 pub fn Marked.of_plain(text: Str, take given: List<Tag>) -> Marked {
-  Marked { text, tags: given, has_references: false }
+  Marked { text, tags: given, is_plain: true }
 }
 
 // Returns the post as it's shown, and in the other views too unless they're the same.
+// Then it's read again without its links' addresses and its comments.
 pub fn Marked.shown_and(self, others: [View]) -> List<Reading> {
+  var readings = @views(others)
+  if not @is_plain and asides.masked(@text) is some(masked) {
+    readings.append(Marked.of(masked).views(others))
+  }
+
+  readings
+}
+
+fn Marked.views(self, others: [View]) -> List<Reading> {
   var readings = @shown()
   if not @tags.is_empty() { readings.append(others.map(view => @read(view))) }
   readings
@@ -66,7 +75,7 @@ fn has_mark_inside_word(text: Str) -> Bool {
 pub fn Marked.read(self, view: View) -> Reading {
   var reading = Reading {}, at = 0
   for tag in @tags {
-    reading.add_between_tags(@text[..tag.start], at, view, @has_references)
+    reading.add_between_tags(@text[..tag.start], at, view, not @is_plain)
     reading.add(
       tag.start,
       text: match view {
@@ -80,7 +89,7 @@ pub fn Marked.read(self, view: View) -> Reading {
     at = tag.end
   }
 
-  reading.add_between_tags(@text, at, view, @has_references)
+  reading.add_between_tags(@text, at, view, not @is_plain)
   reading
 }
 

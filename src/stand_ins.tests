@@ -29,7 +29,7 @@ table Wrapper | before: Str                           | after: Str {
   titled      | `<i title="Deleted">`                 | "</i>"
   custom      | "<x-y>"                               | "</x-y>"
   commented   | "<!---->"                             | "<!-- x -->"
-  nested      | "<!-- <b>x</b> -->"                   | "<!-- x > x -->"
+  nested      | "<!-- <b></b> -->"                    | "<!-- > x -->"
 }
 
 data StandIn { says_removed: Bool, capitals: [Bool; 7], wrappers: [Wrapper; 2] }

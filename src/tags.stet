@@ -30,11 +30,22 @@ const name_bytes = ascii_set_where(c => c.is_letter() or c.is_digit() or c is '-
 const suffix_bytes = ascii_set_where(c => c.is_letter() or c.is_digit() or c == ':')
 
 // Returns the tags in order.
-pub fn find(text: Str) -> List<Tag> {
+pub fn find(text: Str) -> List<Tag> { find_with_comments(text, 0) }
+
+// Returns only HTML's tags and comments. Here a comment runs to its "-->", whatever is inside.
+pub fn find_html(text: Str) -> List<Tag> {
+  comments_end = text.size - (text.cut_last_text("-->").1 else text).size
+  find_with_comments(text, comments_end).filter(tag => text[tag.start] == '<')
+}
+
+// A comment in `text[..comments_end]` is found whole. Any other is found only if it has no angle
+// bracket inside, so that the tags around its words aren't taken for words.
+fn find_with_comments(text: Str, comments_end: Size) -> List<Tag> {
   closed = closed_names(text)
   var found = List<Tag>(), at = text.find_in_or_end(openers)
   while at < text.size {
-    if (nameless_at(text, at) else named_at(text, at, closed)) is some(tag) {
+    nameless = comment_at(text[..comments_end], at) else nameless_at(text, at)
+    if (nameless else named_at(text, at, closed)) is some(tag) {
       at = tag.end
       found.push(tag)
     } else {
@@ -54,6 +65,12 @@ fn closed_names(text: Str) -> Set<Text> {
   }
 
   closed
+}
+
+fn comment_at(text: Str, start: Size) -> Tag? {
+  if start >= text.size or not text[start..].starts_with("<!--") { return none }
+  end = start + "-->".size + try text[start..].find_bytes("-->")
+  Tag { syntax: :nameless, start, name_end: start + 1, end }
 }
 
 fn nameless_at(text: Str, start: Size) -> Tag? {

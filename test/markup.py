@@ -15,8 +15,10 @@ PIECES = [
     "[a](b (", ">!", ">!a!<b ", "\n#", "\n```", "\n<!--\n-->", "<s>a", "<img>", "<pre>", "<q>", "<?", "- ",
     "\n> ```", "&gt;!", "&gt;!a!&lt;b ", '&gt;!!&lt;a x="', "<a &gt;!", '<a x="&gt;!',
     "a<b c=1\n>", "<a b>!!<", "<? ", "a'b*c.d-e'f ", "a'b-",
+    "<!-- > -->", "[a][", "[a][b]", "a[", "[a] [a]: ", '[a] [a]: b "', "[a] [a]: b (", "[/a]",
 ]
 TEXTS = [piece * (SIZE // len(piece)) for piece in PIECES]
+TEXTS += ["a[" * (SIZE // 6) + end * (SIZE // 6) for end in ["][b]", "]:", "](b"]]
 TEXTS.append("<a " + " ".join(f"x{n}=1" for n in range(SIZE // 9)) + ">")
 TEXTS.append(" ".join("`" * n for n in range(1, int(SIZE**0.5))))
 

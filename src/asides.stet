@@ -1,0 +1,110 @@
+// Finds what a reader doesn't see of a post's comments and Markdown links. `tags` takes only their
+// plainest forms for markup, since "[is](a)" and "[is][a]" may also be words in brackets.
+import ./markdown_links
+import ./tags
+
+// Returns the post with an asterisk for each byte of those, or none if it has none. Asterisks are
+// read both as a break and as nothing, and the words stay where they were.
+pub fn masked(post: Str) -> Text? {
+  var text = copy post
+  if text.contains("<!--") {
+    comments = tags.find_html(text).filter(tag => tag.syntax == :nameless)
+    text = with_asterisks(text, comments.map(tag => (tag.start, tag.end)))
+  }
+
+  if text.has(']') { text = with_asterisks(text, link_parts(text.lower_ascii())) }
+  if text == post { none } else { text }
+}
+
+fn with_asterisks(text: Str, spans: [(Size, Size)]) -> Text {
+  var bytes = copy text.bytes
+  for (start, end) in spans {
+    for at in start..end { bytes[at] = '*' }
+  }
+
+  bytes.into_text() else panic("a span has only whole characters")
+}
+
+// What a post has in square brackets: the labels that it uses and defines, and its BBCode's names.
+type Labels { used: Set<Text> = Set(), defined: Set<Text> = Set(), closed: Set<Text> = Set() }
+
+fn Labels.of(lower: Str) -> Labels {
+  var labels = Labels {}
+  for part in lower.split('[') {
+    (label, some(rest)) = part.cut(']') else continue
+    if rest.starts_with(":") { labels.defined.add(label) } else { labels.used.add(label) }
+    if part.starts_with("/") and bbcode_name(part) is some(name) { labels.closed.add(name) }
+  }
+
+  labels
+}
+
+const name_bytes = ascii_set_where(c => c.is_letter() or c.is_digit())
+
+// `text` begins right after an opening bracket, here and in `is_bbcode`.
+fn bbcode_name(text: Str) -> Str? {
+  rest = text.trim_prefix("/")
+  size = rest.bytes.skip(0, name_bytes)
+  if size > 0 and (try rest.get(size)) is ']' | '=' | ':' { rest[..size] } else { none }
+}
+
+fn Labels.is_bbcode(self, text: Str) -> Bool {
+  text.starts_with("*]") or (bbcode_name(text) is some(name) and @closed.has(name))
+}
+
+// Returns where the post has its links' brackets, addresses, labels and definitions.
+fn link_parts(lower: Str) -> List<(Size, Size)> {
+  labels = Labels.of(lower)
+  var spans = List<(Size, Size)>(), open = List<Size>(), at = 0
+  while at < lower.size {
+    byte = lower[at]
+    at += if byte == '\\' { 2 } else { 1 }
+    if byte == '[' { open.push(at - 1) }
+    if byte != ']' { continue }
+
+    start = open.pop() else continue
+    if labels.is_bbcode(lower[start + 1..]) { continue }
+    target = markdown_links.size_of_target(lower[at..])
+    if (target else labels.size_of_reference(lower, start, at)) is some(size) {
+      spans.extend([(start, start + 1), (at - 1, at + size)])
+      at += size
+    } else if labels.size_of_definition(lower, start, at) is some(size) {
+      spans.push((start, at + size))
+      at += size
+    }
+  }
+
+  spans
+}
+
+// Returns the size of the "[label]" that follows the brackets at `start..end`, if one does.
+fn Labels.size_of_reference(self, lower: Str, start: Size, end: Size) -> Size? {
+  label = try label_at(lower, end)
+  size = label.size + 2
+  if @is_bbcode(lower[end + 1..])
+      or markdown_links.size_of_target(lower[end + size..]) is not none {
+    return none
+  }
+
+  // As in "a[i][j]".
+  is_index = start > 0
+    and name_bytes.has(lower[start - 1])
+    and label_at(lower, start) is some(words)
+    and not words.has(' ')
+
+  if is_index and not @defined.has(label) { none } else { size }
+}
+
+// The same for the ": address" of a definition. The post's lines may have been joined by now.
+fn Labels.size_of_definition(self, lower: Str, start: Size, end: Size) -> Size? {
+  if start > 0 and not lower[start - 1].is_space() { return none }
+  if not @used.has(try label_at(lower, start)) { return none }
+  markdown_links.size_of_definition(lower[end..])
+}
+
+// Returns what's in the brackets that open at `start`, if they do and no others are inside.
+fn label_at(text: Str, start: Size) -> Str? {
+  rest = try text[start..].strip_prefix("[")
+  size = try rest.find_in(ascii_set("[]"))
+  if rest[size] == ']' { rest[..size] } else { none }
+}
