@@ -826,3 +826,10 @@ test "a link or a comment doesn't hide a repeat, in either post" with scenarios 
       == "So…"
   })
 }
+
+test "a short answer that was a spoiler below a block quote isn't quoted" with scenarios {
+  removed = "> Is Bo honest?\n\n{each(">!", "&gt;!")}Bo steals{each("!<", "!&lt;")}"
+  with_tool(() => {
+    expect quote_beside(removed, "So Bo steals", "--markup markdown") == "So…"
+  })
+}
