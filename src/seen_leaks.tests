@@ -248,3 +248,37 @@ test "but a tag is one wherever its > stands" {
 }
 
 expect Seen.of("<x-y secret z=1{each(" ", "\n\n")}/>a", :markdown).text == "a"
+
+const block_quotes: [Str] = [
+  "> Is Bo honest?\n\n",
+  "&gt; Is Bo honest?\r\n\r\n",
+  "> Is >!Bo!< honest?\n> >!Is he?!<\n\n",
+  "[quote]Is Bo honest?[/quote]",
+  "<blockquote>Is Bo honest?</blockquote>\n",
+]
+
+const answers: [Str] = [
+  "Bo steals",
+  "(Bo steals)",
+  "( Bo steals",
+  "(Bo)\n(steals)",
+  "Bo\n\n(steals)",
+  "- **(Bo steals)**",
+  "<p>(Bo steals)</p>",
+  "<span class=spoiler>Bo steals</span>",
+]
+
+test "a short answer is removed text by itself, however it's hidden and whatever it quotes" (
+  language: Language,
+) {
+  (opening, closing) = each((">!", "!<"), ("&gt;!", "!&lt;"), (">!", "!&lt;"), ("&#62;!", "!&#60;"))
+  answer = each(answers).replace("(", opening).replace(")", closing)
+  for quoted in block_quotes {
+    for removed in ["{quoted}{answer}", "{answer}\n\n{quoted}"] {
+      expect quote(language, "So Bo steals", removed) == "So…"
+      expect quote(language, "So Bo is honest, he said", removed) == "So Bo is honest, he said"
+    }
+  }
+}
+
+expect quote(:markdown, "So Bo steals", "> Is Bo honest?\n>!Bo steals!<") == "So…"
