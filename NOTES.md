@@ -40,6 +40,7 @@ None.
 - An apostrophe, a hyphen, a dot or a mark of Markdown inside a word is read both as a break and as nothing. So `dont` repeats `don't`, `we'll` repeats `well`, and `Bos a low life` repeats `Bo's a low-life`. A word that drops one of those drops those before it in this order too: apostrophes, Markdown's marks, dots, hyphens. In a run of eight words from another discussion, all eight have to drop the same ones.
 - An emoji counts as a word, and so does each character of Chinese, Japanese, Thai, Lao, Khmer and Burmese.
 - Words that a removed post quoted count as its text too, so the visible post that they came from may get a shorter quote, or none.
+- A removed post is shorter than four words if it's so without its block quotes. For that, a `>!` in any spelling is read both as a block quote and as its author's spoiler, with or without `--markup`, and even on the line right below a block quote.
 - Words in brackets, such as `[sic]` or `<grin>`, are a tag only if the name is a common one, the post closes it, or it has a setting.
 - The address, label or definition of a Markdown link and an HTML comment don't break a run of words, any more than a tag does. `[words][label]` counts as a link even if the label isn't defined, unless it looks like `a[i][j]` or either part is BBCode that the post closes.
 - What a removed post says inside a tag is its text: an `alt` or a `title`, a comment or a spoiler's label. Without `--markup` a quote prints its tags, so it stops before one that has removed text anywhere after its name, or a double quotation mark if one would stop it outside a tag.

@@ -39,6 +39,23 @@ pub fn of(text: Str, ellipsis: Str = " … ") -> Text {
   kept
 }
 
+// Returns the text without the > of any ">!", or none if it has none. Where the language isn't
+// known, that may begin a spoiler of the author's and not a block quote.
+pub fn with_spoilers_opened(text: Str) -> Text? {
+  shown = Marked.of(text).read(:shown)
+  var opened = "", from = 0
+  for at in shown.text.bytes.find_all_bytes(">!") {
+    opened.add(text[from..shown.origin(at)])
+    from = shown.origin(at + 1)
+
+    // One that begins a line ends any block quote above it.
+    before = shown.text[..at].trim_end_chars(ascii_set(" \t*_"))
+    if before.last_bytes(1) is "\n" | "\r" { opened.add("\n\n") }
+  }
+
+  if from == 0 { none } else { opened + text[from..] }
+}
+
 // Returns whether a reader would see a quote's mark at the start of this line or paragraph. The
 // mark may be escaped.
 pub fn starts_quote(text: Str) -> Bool {

@@ -36,7 +36,13 @@ pub fn RemovedText.add(edit self, discussion: Str, text: Str) {
 
   // A post may be shorter than a run, or be so without its quotes, and that's how others repeat it.
   edit phrases = @in_discussion.get_or_insert(discussion, Traces {}).phrases
-  for whole in [copy text, own_words.of(text)] {
+  var wholes: List<Text> = [copy text]
+  wholes.push_unique(own_words.of(text))
+  if own_words.with_spoilers_opened(text) is some(opened) {
+    wholes.push_unique(own_words.of(opened))
+  }
+
+  for whole in wholes {
     for reading in Marked.of(whole).shown_and([:prose]) {
       each_run(reading.text, runs.in_discussion, run => {
         if run.size == runs.in_discussion or run.is_whole { phrases.add(run.key) }
