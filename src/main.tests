@@ -833,3 +833,17 @@ test "a short answer that was a spoiler below a block quote isn't quoted" with s
     expect quote_beside(removed, "So Bo steals", "--markup markdown") == "So…"
   })
 }
+
+test "what readers saw of a removed post isn't quoted" with scenarios {
+  (removed, repeat, language) = each(
+    ("Bo is ![face](a.png) a thief", "Bo is a thief", "markdown"),
+    ("Bo is ~~not~~ a thief", "Bo is a thief", "markdown"),
+    ("Bo is <span hidden>not</span> a thief", "Bo is a thief", "markdown"),
+    ("Bo is <span hidden>not</span> a thief", "Bo is a thief", "html"),
+    ("1. Bo steals", "Bo steals", "markdown"),
+  )
+
+  with_tool(() => {
+    expect quote_beside(removed, "So {repeat}", "--markup {language}") == "So…"
+  })
+}
