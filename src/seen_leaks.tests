@@ -44,11 +44,80 @@ test "a copy of a removed post isn't quoted, whatever parts its words" (aside: A
   }
 }
 
-test "for any other post, a removed one is read as it is without a language" {
+test "a removed post also counts as it was typed, hidden parts and all" {
   removed = "Bo is ~~not~~ a thief, >!Al is a liar!< [see](https://scam.example)"
-  expect quote(:markdown, "So Bo is a thief", removed) == "So Bo is a thief"
-  expect quote(:markdown, "So {each("Bo is not a", "Al is a liar", "scam.example")}", removed)
-    == "So…"
+  repeat = each("Bo is a thief", "Bo is not a", "Al is a liar", "scam.example")
+  expect quote(:markdown, "So {repeat}", removed) == "So…"
+}
+
+// A reader could see what's inside each of these.
+table Frame | before: Str     | after: Str      | language: Language {
+  bare      | ""              | ""              | :html
+  answer    | "> Really?\n\n" | ""              | :markdown
+  quoted    | "<blockquote>"  | "</blockquote>" | :html
+  bbcode    | "[b]"           | "[/b]"          | :html
+  item      | "1. "           | ""              | :markdown
+}
+
+test "what a reader saw of a removed post is removed text, whatever parted its words" (
+  frame: Frame,
+  asides: [Aside?; 8],
+  language: Language,
+) {
+  (phrase, repeat) = each(
+    ("Bo steals", "Bo steals"),
+    ("Bo's a low-life", "Bos a low life"),
+    ("Ring 555 1234 for tea", "5551234"),
+    ("Bo is a thief and a liar too", "Bo is a thief and a liar too"),
+  )
+
+  var removed = if frame.language == :html or language == :markdown {
+    copy frame.before
+  } else {
+    ""
+  }
+
+  for at, word in phrase.words().list() {
+    removed.add(word)
+    removed.add(match asides[at] {
+      some(aside) if aside.language == :html or language == :markdown => aside.written
+      else => " "
+    })
+  }
+
+  removed.add(frame.after)
+  expect quote(language, "So {repeat}", removed) == "So…"
+  expect (quote(language, "So {repeat}", removed, removed_from: "other") == "So…")
+    == (repeat.words().count() == 8)
+
+  // A label isn't a word of it.
+  expect quote(language, "An image, code or spoiler", removed) == "An image, code or spoiler"
+}
+
+test "so is what they saw inside a block quote, a spoiler or struck text, and an address" {
+  (removed, repeat) = each(
+    ("> 1. Bo is\n> 2. a thief\n\nI agree with that", "Bo is a thief"),
+    ("&gt; Bo is ![face](a.png) a thief\n\nI agree with that", "Bo is a thief"),
+    ("Well >!Bo is ~~not~~ a thief!< I say", "Bo is a thief"),
+    ("Well ~~Bo is ![face](a.png) a thief~~ I say", "Bo is a thief"),
+    ("> Really?\n\n1. >!Bo steals!<", "Bo steals"),
+    ("Bo is![face](a.png)a th![face](a.png)ief", "Bo is a thief"),
+    ("Cheap tea at scam<i hidden>x</i>.example for you", "scam.example"),
+    ("Write to bo<i hidden>x</i>@example.com for tea", "bo@example.com"),
+  )
+
+  expect quote(:markdown, "So {repeat}", removed) == "So…"
+}
+
+test "markup that a reader saw in a removed post makes no repeat" (language: Language) {
+  (removed, text) = each(
+    ("[font=Times New Roman]Bo<img> steals[/font]", "[font=Times New Roman]Tea[/font]"),
+    ("Use &lt;br&gt;<img>", "Use a pot"),
+    ("<img><pre>x</pre>", "An image of code"),
+    ("<p>[removed]</p>", "I removed it"),
+  )
+
+  expect quote(language, text, removed) == text
 }
 
 // `shown` is what the ticket's table puts in a quote, or none if that's the words inside.
