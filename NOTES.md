@@ -58,7 +58,7 @@ None.
 - A spoiler, a code block, or a struck or hidden element ends only at its own closing tag or mark. Spoilers nest, and the `!<` in `<b>Wow!</b>` closes none.
 - In Markdown, either mark of a spoiler may be spelled with a reference, as `&gt;!` or `!&lt;`, whichever way the other is. No other reference, such as `&#62;`, makes a mark.
 - In Markdown, a tag that's spelled with references beside a spoiler's mark is read the way that hides more, for rule 11. The `!&lt;` in `Wow!&lt;/b&gt;` ends no spoiler, but the `&gt;!` in `&lt;b&gt;!` or `&lt;https://a.example&gt;!` begins one.
-- With `--markup`, a word-for-word copy of a removed post isn't quoted even if a picture, code, a spoiler, struck text or a list's number parts its words.
+- With `--markup`, what a reader saw of a removed post counts with its block quotes and without, and with its spoilers, code and struck words and without. So a removed `![cat](a.png) Nice` stops a quote at `nice` in its discussion.
 - With `--markup html`, a block quote that begins the post with `>` runs to the end if no `p` or `div` tag follows, so that post has no quote.
 - A struck element that's never closed runs to the end of the post, but a `~~` with no partner in its paragraph stays as typed.
 - With `--markup`, a block quote's marks and tags don't count inside code, a spoiler, a comment or a tag.

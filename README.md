@@ -107,9 +107,9 @@ If that leaves no words, the note has just the author and the link.
 - In Markdown, the HTML column applies too. The marks of emphasis, headings and lists go, and so does the backslash of an escape. Inline code loses its backticks, and is otherwise as typed. A `>!` or `&gt;!` begins a spoiler, even at the start of a line, and `!<` or `!&lt;` ends it.
 - In HTML, Markdown's marks are ordinary text, but for the `>` of a block quote. One that begins the post ends at the next `p` or `div` tag.
 
-**Removed text.** The rules that stop a quote apply to the text that's shown, so a link's address or a quotation mark inside a tag doesn't stop it, though a `<q>` does. A label neither repeats a removed word nor breaks a run of them. Removed posts are read as they are without `--markup`, hidden parts and all.
+**Removed text.** The rules that stop a quote apply to the text that's shown, so a link's address or a quotation mark inside a tag doesn't stop it, though a `<q>` does. A label neither repeats a removed word nor breaks a run of them.
 
-There's one addition, so that a copy of `Bo is ![face](a.png) a thief` can't be quoted as `Bo is [image] a thief`. If a post repeats removed text as it was typed, its quote also stops before four words in a row that a reader saw in a removed post, or all of a shorter one, or eight from another discussion.
+A removed post counts both as it was typed, hidden parts and all, and as a reader saw it, by the same rules. A label isn't a word of it. So `Bo is a thief` isn't quoted after `Bo is ![face](a.png) a thief` or `Bo is ~~not~~ a thief` was removed, nor `Bo steals` after `1. Bo steals`.
 
 **Limits.** Any other Markdown stays as it's typed: links and pictures by reference, as in `[words][1]`, their definitions, `<https://…>`, tables, footnotes, check boxes, and other spoilers such as `||words||`. So does a link whose address has brackets more than 32 deep, and so does BBCode, apart from its block quotes. Code that's only indented is read as ordinary text. No style sheet is read, so words that only a class hides are quoted, unless the class contains `spoiler`.
 

@@ -101,7 +101,7 @@ fn as_seen(
 ) -> Text? {
   spec saw = Seen.of(text, language)
   spec room = unicode.first_graphemes(saw.text.first_bytes(4800), 120).size
-  spec repeat = first_seen_repeat(text, saw, discussion, removed, room)
+  spec repeat = first_seen_repeat(saw, discussion, removed, room)
   spec is_wary = answers_removed_post or removed.lacks_text(discussion)
   spec quotation = if is_wary { first_quotation(saw.marked()) } else { saw.text.size }
 
@@ -118,7 +118,7 @@ fn as_seen(
 
   seen = Seen.of(text, language)
   post = seen.marked()
-  var stop = first_seen_repeat(text, seen, discussion, removed, size_that_fits(seen.text))
+  var stop = first_seen_repeat(seen, discussion, removed, size_that_fits(seen.text))
   if answers_removed_post or removed.lacks_text(discussion) {
     stop = min(stop, first_quotation(post))
   }
@@ -126,18 +126,10 @@ fn as_seen(
   finish(whole_tags(whole_words(seen.text, stop), post), seen.text)
 }
 
-fn first_seen_repeat(
-  text: Str,
-  seen: Seen,
-  discussion: Str,
-  removed: RemovedText,
-  limit: Size,
-) -> Size {
+fn first_seen_repeat(seen: Seen, discussion: Str, removed: RemovedText, limit: Size) -> Size {
   claim result <= limit
 
-  post = seen.marked()
-  var first = removed.first_repeat(discussion, post, limit)
-  first = removed.first_copy(discussion, text, post, first)
+  first = removed.first_repeat(discussion, seen.marked(), limit)
 
   // Markup that's shown as it was typed, such as BBCode, doesn't hide a repeat either.
   removed.first_repeat(discussion, Marked.of(seen.without_labels()), first)

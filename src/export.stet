@@ -3,7 +3,7 @@ import json
 import time
 import ./posts { Content, Language, Message, Post }
 import ./removed_text { RemovedText }
-import ./seen { Seen }
+import ./seen
 import ./stand_ins
 
 pub type Export {
@@ -76,7 +76,9 @@ fn Export.add_post(edit self, fields: json.Node) {
       if stand_ins.is_emptied(text) { @removed_text.add_unknown(discussion) }
       @removed_text.add(discussion, text)
       if @language is some(language) {
-        @removed_text.add_seen(discussion, Seen.of(text, language).marked())
+        for shown in seen.versions(text, language) {
+          if shown != text { @removed_text.add_seen(discussion, shown) }
+        }
       }
     }
   }

@@ -122,6 +122,21 @@ fn after_quote_marks(line: Str) -> Str? {
   marked.trim_start_chars(ascii_set("> \t"))
 }
 
+// Takes the marks of block quotes from the start of each line, however they're spelled.
+pub fn without_quote_marks(post: Str) -> Text {
+  post.split('\n').map(line => copy without_marks(line)).join("\n")
+}
+
+fn without_marks(line: Str) -> Str {
+  var rest = line
+  loop {
+    marked = rest.trim_start_chars(spaces)
+    after = marked.strip_prefix(">") else marked.strip_prefix("&gt;") else return rest
+    if after.starts_with("!") { return rest }
+    rest = after
+  }
+}
+
 fn closes(fence: Str, line: Str) -> Bool {
   line.trim_chars(spaces).bytes.all(c => c == fence[0]) and line.contains(fence)
 }

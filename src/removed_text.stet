@@ -11,16 +11,11 @@ import ./words { Word }
 
 const run_of_digits = 5
 
-pub type RemovedText {
-  in_discussion: Map<Text, Traces> = Map(),
-  anywhere: Set<u64> = Set(),
-  seen_anywhere: Set<u64> = Set(),
-}
+pub type RemovedText { in_discussion: Map<Text, Traces> = Map(), anywhere: Set<u64> = Set() }
 
 // What was removed from one discussion.
 type Traces {
   phrases: Set<u64> = Set(),
-  seen_phrases: Set<u64> = Set(),
   link_cores: Set<u64> = Set(),
   mail_cores: Set<u64> = Set(),
   digit_runs: Set<u64> = Set(),
@@ -35,19 +30,27 @@ pub fn RemovedText.add(edit self, discussion: Str, text: Str) {
   @add_parts(discussion, text)
 
   // A post may be shorter than a run, or be so without its quotes, and that's how others repeat it.
-  edit phrases = @in_discussion.get_or_insert(discussion, Traces {}).phrases
-  var wholes: List<Text> = [copy text]
-  wholes.push_unique(own_words.of(text))
+  @add_whole(discussion, text)
+  own = own_words.of(text)
+  if own != text { @add_whole(discussion, own) }
   if own_words.with_spoilers_opened(text) is some(opened) {
-    wholes.push_unique(own_words.of(opened))
+    @add_whole(discussion, own_words.of(opened))
   }
+}
 
-  for whole in wholes {
-    for reading in Marked.of(whole).shown_and([:prose]) {
-      each_run(reading.text, runs.in_discussion, run => {
-        if run.size == runs.in_discussion or run.is_whole { phrases.add(run.key) }
-      })
-    }
+// Records what a reader saw of a removed post, in which nothing is a block quote.
+pub fn RemovedText.add_seen(edit self, discussion: Str, text: Str) {
+  @add_parts(discussion, text)
+  @add_whole(discussion, text)
+}
+
+// Records the runs of words in `text`, or all of it if it's shorter than a run.
+fn RemovedText.add_whole(edit self, discussion: Str, text: Str) {
+  edit phrases = @in_discussion.get_or_insert(discussion, Traces {}).phrases
+  for reading in Marked.of(text).shown_and([:prose]) {
+    each_run(reading.text, runs.in_discussion, run => {
+      if run.size == runs.in_discussion or run.is_whole { phrases.add(run.key) }
+    })
   }
 }
 
@@ -73,13 +76,6 @@ pub fn RemovedText.add_parts(edit self, discussion: Str, text: Str) {
       if is_identifying(part) { add_runs_or_whole(edit phrases, words.split(part)) }
     }
   }
-}
-
-// Records what a reader saw of a removed post, for `first_copy`.
-pub fn RemovedText.add_seen(edit self, discussion: Str, seen: Marked) {
-  found = words.split(seen.read(:shown).text)
-  add_runs_or_whole(edit @in_discussion.get_or_insert(discussion, Traces {}).seen_phrases, found)
-  add_runs(edit @seen_anywhere, found, runs.anywhere)
 }
 
 // Records that a post was removed from this discussion, and that the export doesn't have its text.
@@ -192,38 +188,6 @@ pub fn RemovedText.first_repeat(self, discussion: Str, post: Marked, limit: Size
   }
 
   first
-}
-
-// Returns where `seen`, which is what a reader saw of `typed`, first has what one saw of a removed
-// post, or `limit` if that's sooner. `first_repeat` misses a copy of "Bo is ![face](a.png) a
-// thief", since the removed post has the word "face". Only a post that's a repeat as typed is such
-// a copy.
-pub fn RemovedText.first_copy(
-  self,
-  discussion: Str,
-  typed: Str,
-  seen: Marked,
-  limit: Size,
-) -> Size {
-  claim result <= limit
-
-  traces = @in_discussion.get(discussion) else no_traces
-  reading = seen.read(:shown)
-  found = words.split(reading.text)
-  for at, word in found {
-    start = reading.origin(word.start)
-    if start >= limit { break }
-    rest = found[at..]
-    if @seen_anywhere.has(key_of(rest.first_items(runs.anywhere)))
-        or any length in 1..=runs.in_discussion {
-          traces.seen_phrases.has(key_of(rest.first_items(length)))
-        } {
-      is_repeat = @first_repeat(discussion, Marked.of(typed), typed.size) < typed.size
-      return if is_repeat { start } else { limit }
-    }
-  }
-
-  limit
 }
 
 fn RemovedText.has_long_run(self, run: Run) -> Bool {

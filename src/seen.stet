@@ -1,10 +1,11 @@
 // What a reader saw of a post's own words, as plain text on one line.
 import html
 import ./markdown
+import ./markdown_blocks
 import ./markup { Marked }
 import ./outline
 import ./own_words
-import ./pieces
+import ./pieces { Element, Piece, Role }
 import ./posts { Language }
 import ./tags { Tag }
 
@@ -19,18 +20,66 @@ pub type Seen {
 // What comes before the next character. If several do, the last of these is written.
 type Break = joined | tag | space | gap
 
-pub fn Seen.of(post: Str, language: Language) -> Seen {
-  all = match language {
+const gap = " … "
+
+pub fn Seen.of(post: Str, language: Language) -> Seen { Seen.of_own(pieces_of(post, language)) }
+
+// Returns all that a reader could see of a removed post, with no labels: its own words and the
+// whole post, each also with what a quote would leave out. In these, only BBCode and Markdown are
+// markup.
+pub fn versions(post: Str, language: Language) -> List<Text> {
+  typed = pieces_of(post, language)
+
+  // A list in a block quote is read as one only without the quote's marks.
+  unquoted = if language == :markdown {
+    markdown_blocks.without_quote_marks(post)
+  } else {
+    copy post
+  }
+
+  whole = if unquoted == post { copy typed } else { pieces_of(unquoted, language) }
+
+  var found = List<Text>()
+  for all in openings(typed) { found.push_unique(Seen.of_own(all).as_post()) }
+  for all in openings(whole) {
+    found.push_unique(Seen.of_outline(outline.of(all)).as_post())
+  }
+
+  found
+}
+
+fn pieces_of(post: Str, language: Language) -> List<Piece> {
+  match language {
     :markdown => markdown.pieces_of(post)
 
     // The post begins a paragraph, so a block quote there ends where the paragraph does.
     :html => pieces.of_html("<p>{post}")
   }
+}
 
-  own = own_words.of(outline.of(all), ellipsis: "<#gap>")
+// Returns the post, then the same with its spoilers and code shown, and then its struck words too.
+fn openings(take post: List<Piece>) -> List<List<Piece>> {
+  opened = with_plain(post, role => role is :spoiler | :code)
+  unstruck = with_plain(opened, role => role == :struck)
+  var all: List<List<Piece>> = [post, opened, unstruck]
+  all.dedup()
+  all
+}
 
+fn with_plain(post: [Piece], is_shown: fn(Role) -> Bool) -> List<Piece> {
+  post.map(piece => match piece {
+    :start(element) if is_shown(element.role) => :start(Element { ..element, role: :plain })
+    else => piece
+  })
+}
+
+fn Seen.of_own(post: [Piece]) -> Seen {
+  Seen.of_outline(own_words.of(outline.of(post), ellipsis: "<#gap>"))
+}
+
+fn Seen.of_outline(source: Str) -> Seen {
   var seen = Seen {}
-  for at, part in own.split('<').list() {
+  for at, part in source.split('<').list() {
     (tag, text) = if at == 0 { ("", some(part)) } else { part.cut('>') }
     match tag {
       "#gap" | "del" | "/del" => seen.add_break(:gap)
@@ -77,7 +126,7 @@ fn Seen.write_break(edit self) {
       :joined => {}
       :tag => @add_empty_tag("")
       :space => @text.add(" ")
-      :gap => @text.add(" … ")
+      :gap => @text.add(gap)
     }
   }
 
@@ -101,4 +150,9 @@ pub fn Seen.without_labels(self) -> Text {
   }
 
   text + @text[text.size..]
+}
+
+// An ellipsis would part a number, and a tag or a reference that a reader saw is only text.
+fn Seen.as_post(self) -> Text {
+  @without_labels().replace(gap, " ").replace("&", "&amp;").replace("<", "&lt;")
 }

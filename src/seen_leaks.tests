@@ -345,7 +345,7 @@ test "a short answer is removed text by itself, however it's hidden and whatever
   for quoted in block_quotes {
     for removed in ["{quoted}{answer}", "{answer}\n\n{quoted}"] {
       expect quote(language, "So Bo steals", removed) == "So…"
-      expect quote(language, "So Al is honest, she said", removed) == "So Al is honest, she said"
+      expect quote(language, "So Al seems honest", removed) == "So Al seems honest"
     }
   }
 }
