@@ -129,10 +129,16 @@ fn as_seen(
 fn first_seen_repeat(seen: Seen, discussion: Str, removed: RemovedText, limit: Size) -> Size {
   claim result <= limit
 
-  first = removed.first_repeat(discussion, seen.marked(), limit)
+  var first = removed.first_repeat(discussion, seen.marked(), limit)
 
   // Markup that's shown as it was typed, such as BBCode, doesn't hide a repeat either.
-  removed.first_repeat(discussion, Marked.of(seen.without_labels()), first)
+  shown = seen.without_labels()
+  first = removed.first_repeat(discussion, Marked.of(shown), first)
+  if not shown.has('<') and not shown.has('&') { return first }
+
+  // In what was seen of a removed post, BBCode is markup but HTML isn't, so read a copy that way
+  // too.
+  removed.first_repeat(discussion, Marked.of(shown.replace("<", ",").replace("&", ",")), first)
 }
 
 fn size_that_fits(own: Str) -> Size {

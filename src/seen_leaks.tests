@@ -44,6 +44,11 @@ test "a copy of a removed post isn't quoted, whatever parts its words" (aside: A
   }
 }
 
+test "nor is a copy that has both BBCode and HTML that a reader saw" (language: Language) {
+  removed = "Bo [b]spells[/b] it {each("&lt;b&gt;", "&amp;lt;")} now"
+  expect quote(language, "Saying {removed}", removed) == "Saying…"
+}
+
 test "a removed post also counts as it was typed, hidden parts and all" {
   removed = "Bo is ~~not~~ a thief, >!Al is a liar!< [see](https://scam.example)"
   repeat = each("Bo is a thief", "Bo is not a", "Al is a liar", "scam.example")
