@@ -266,17 +266,20 @@ fn Reader.has_html(self, start: Size, paragraph_end: Size) -> Bool {
   if runs_into_spoiler(rest) or runs_into_spoiler(@decoded[start..]) { return false }
 
   is_inline = start + size <= paragraph_end
-  takes_spoiler = start < @last_closing
-    and @decoded.bytes[start..].first_items(size + 1).contains(spoiler_mark)
-    and rest[..size].words().count() > 1
-
+  has_mark = @decoded.bytes[start..].first_items(size + 1).contains(spoiler_mark)
+  takes_spoiler = has_mark and start < @last_closing and rest[..size].words().count() > 1
   some(:start(tag)) = html.tokens(rest[..size]).first() else return is_inline and not takes_spoiler
-  has_odd_word = tag.attributes.any(((name, value)) => value.is_empty() and not is_name(name))
-  if not is_inline or takes_spoiler or has_odd_word {
-    if not comparisons.is_surely_tag(tag, @balanced_names) { return false }
-  }
 
-  has_setting = tag.attributes.any(((_, value)) => not value.is_empty())
+  // A word beside a setting reads as a sentence, so its spoiler needn't be closed.
+  bare_words = tag.attributes.filter(((_, value)) => value.is_empty())
+  has_setting = bare_words.size < tag.attributes.size
+  may_be_comparison = not is_inline
+    or takes_spoiler
+    or (has_mark and has_setting and not bare_words.is_empty())
+    or bare_words.any(((word, _)) => not is_name(word))
+
+  if may_be_comparison and not comparisons.is_surely_tag(tag, @balanced_names) { return false }
+
   is_tidy = tag.attributes.all(((name, _)) => is_name(name))
   if is_inline { has_setting or is_tidy } else { has_setting and is_tidy }
 }

@@ -44,6 +44,7 @@ test "a spoiler is a label, even at the start of a line, and may run to the end"
   expect seen("a!< >!x\n\nx") == "a!< [spoiler]"
   expect seen("<b>!a</b> x<y and >!x!<") == "!a x<y and [spoiler]"
   expect seen("Did >!x!<? Yes -> no<? x ?>") == "Did [spoiler]? Yes -> no"
+  expect seen("Is a<b when n=3?>!x") == "Is a<b when n=3?[spoiler]"
   expect seen("Fun <big grin>! Bye") == "Fun ! Bye"
 }
 
