@@ -6,14 +6,15 @@ import ./tags
 // Returns the post with an asterisk for each byte of those, or none if it has none. Asterisks are
 // read both as a break and as nothing, and the words stay where they were.
 pub fn masked(post: Str) -> Text? {
-  var text = copy post
-  if text.contains("<!--") {
-    comments = tags.find_html(text).filter(tag => tag.syntax == :nameless)
-    text = with_asterisks(text, comments.map(tag => (tag.start, tag.end)))
-  }
-
+  var text = without_comments(post)
   if text.has(']') { text = with_asterisks(text, link_parts(text.lower_ascii())) }
   if text == post { none } else { text }
+}
+
+pub fn without_comments(post: Str) -> Text {
+  if not post.contains("<!--") { return post }
+  comments = tags.find_html(post).filter(tag => tag.syntax == :nameless)
+  with_asterisks(post, comments.map(tag => (tag.start, tag.end)))
 }
 
 fn with_asterisks(text: Str, spans: [(Size, Size)]) -> Text {

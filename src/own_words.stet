@@ -39,9 +39,9 @@ pub fn of(text: Str, ellipsis: Str = " … ") -> Text {
   kept
 }
 
-// Returns the text without the > of any ">!", or none if it has none. Where the language isn't
-// known, that may begin a spoiler of the author's and not a block quote.
-pub fn with_spoilers_opened(text: Str) -> Text? {
+// Returns the text without the > of any ">!". Where the language isn't known, that may begin a
+// spoiler of the author's and not a block quote.
+pub fn with_spoilers_opened(text: Str) -> Text {
   shown = Marked.of(text).read(:shown)
   var opened = "", from = 0
   for at in shown.text.bytes.find_all_bytes(">!") {
@@ -53,7 +53,7 @@ pub fn with_spoilers_opened(text: Str) -> Text? {
     if before.last_bytes(1) is "\n" | "\r" { opened.add("\n\n") }
   }
 
-  if from == 0 { none } else { opened + text[from..] }
+  opened + text[from..]
 }
 
 // Returns whether a reader would see a quote's mark at the start of this line or paragraph. The

@@ -3,6 +3,7 @@
 import unicode
 import xxh
 import ./addresses
+import ./asides
 import ./markup { Marked }
 import ./numbers { Number }
 import ./own_words
@@ -33,9 +34,11 @@ pub fn RemovedText.add(edit self, discussion: Str, text: Str) {
   @add_whole(discussion, text)
   own = own_words.of(text)
   if own != text { @add_whole(discussion, own) }
-  if own_words.with_spoilers_opened(text) is some(opened) {
-    @add_whole(discussion, own_words.of(opened))
-  }
+
+  // A > that begins a spoiler, or that's inside a comment, only looks like a block quote's.
+  masked = asides.without_comments(text)
+  opened = own_words.with_spoilers_opened(masked)
+  if opened != text { @add_whole(discussion, own_words.of(opened)) }
 }
 
 // Records what a reader saw of a removed post, in which nothing is a block quote.

@@ -99,3 +99,8 @@ test "a stray quotation mark in a tag doesn't hide the words after it" {
   words = each("Bo is a thief", `<img alt="Bo is a thief">`)
   expect repeat("{stray}{words}{stray}", "So Bo is a thief") == "Bo is a thief"
 }
+
+test "a block quote's mark inside a comment doesn't hide a short answer" {
+  removed = "> Is he honest?\n\nBo <!-- x {each("\n>", "[quote]")} x --> steals"
+  expect repeat(removed, "So Bo steals") == "Bo steals"
+}
