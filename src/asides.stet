@@ -7,7 +7,10 @@ import ./tags
 // read both as a break and as nothing, and the words stay where they were.
 pub fn masked(post: Str) -> Text? {
   var text = without_comments(post)
-  if text.has(']') { text = with_asterisks(text, link_parts(text.lower_ascii())) }
+  if text.has(']') {
+    text = with_asterisks(text, link_parts(text.lower_ascii(), has_whole_pictures: false))
+  }
+
   if text == post { none } else { text }
 }
 
@@ -15,6 +18,11 @@ pub fn without_comments(post: Str) -> Text {
   if not post.contains("<!--") { return post }
   comments = tags.find_html(post).filter(tag => tag.syntax == :nameless)
   with_asterisks(post, comments.map(tag => (tag.start, tag.end)))
+}
+
+// Masks the links' parts, and all of each picture.
+pub fn without_pictures(post: Str) -> Text {
+  with_asterisks(post, link_parts(post.lower_ascii(), has_whole_pictures: true))
 }
 
 fn with_asterisks(text: Str, spans: [(Size, Size)]) -> Text {
@@ -54,7 +62,7 @@ fn Labels.is_bbcode(self, text: Str) -> Bool {
 }
 
 // Returns where the post has its links' brackets, addresses, labels and definitions.
-fn link_parts(lower: Str) -> List<(Size, Size)> {
+fn link_parts(lower: Str, has_whole_pictures: Bool) -> List<(Size, Size)> {
   labels = Labels.of(lower)
   var spans = List<(Size, Size)>(), open = List<Size>(), at = 0
   while at < lower.size {
@@ -67,7 +75,14 @@ fn link_parts(lower: Str) -> List<(Size, Size)> {
     if labels.is_bbcode(lower[start + 1..]) { continue }
     target = markdown_links.size_of_target(lower[at..])
     if (target else labels.size_of_reference(lower, start, at)) is some(size) {
-      spans.extend([(start, start + 1), (at - 1, at + size)])
+      if has_whole_pictures and lower[..start].ends_with("!") {
+        // It has its words' spans too, so that no byte is masked more than once.
+        while spans.last() is some((inner, _)) and inner > start { _ = spans.pop() }
+        spans.push((start - 1, at + size))
+      } else {
+        spans.extend([(start, start + 1), (at - 1, at + size)])
+      }
+
       at += size
     } else if labels.size_of_definition(lower, start, at) is some(size) {
       spans.push((start, at + size))

@@ -1,5 +1,6 @@
 // What a reader saw of a post's own words, as plain text on one line.
 import html
+import ./asides
 import ./markdown
 import ./markdown_blocks
 import ./markup { Marked }
@@ -43,6 +44,11 @@ pub fn versions(post: Str, language: Language) -> List<Text> {
   for all in openings(typed) { found.push_unique(Seen.of_own(all).as_post()) }
   for all in openings(whole) {
     found.push_unique(Seen.of_outline(outline.of(all)).as_post())
+  }
+
+  // A picture by reference is quoted as it's typed, but a reader saw none of its words.
+  if language == :markdown {
+    found += found.filter(text => text.contains("![")).map(text => asides.without_pictures(text))
   }
 
   found

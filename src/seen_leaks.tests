@@ -107,6 +107,8 @@ test "so is what they saw inside a block quote, a spoiler or struck text, and an
     ("Well ~~Bo is ![face](a.png) a thief~~ I say", "Bo is a thief"),
     ("> Really?\n\n1. >!Bo steals!<", "Bo steals"),
     ("Bo is![face](a.png)a th![face](a.png)ief", "Bo is a thief"),
+    ("Bo is ![a [b](c) face][f] a thief\n\n[f]: a.png", "Bo is a thief"),
+    ("Bo ![![x][f] face][f] steals\n\n[f]: a.png", "Bo steals"),
     ("Cheap tea at scam<i hidden>x</i>.example for you", "scam.example"),
     ("Write to bo<i hidden>x</i>@example.com for tea", "bo@example.com"),
   )

@@ -18,7 +18,8 @@ PIECES = [
     "<!-- > -->", "[a][", "[a][b]", "a[", "[a] [a]: ", '[a] [a]: b "', "[a] [a]: b (", "[/a]",
 ]
 TEXTS = [piece * (SIZE // len(piece)) for piece in PIECES]
-TEXTS += ["a[" * (SIZE // 6) + end * (SIZE // 6) for end in ["][b]", "]:", "](b"]]
+for start, end in [("a[", "][b]"), ("a[", "]:"), ("a[", "](b"), ("![", "][b]")]:
+    TEXTS.append(start * (SIZE // 6) + end * (SIZE // 6))
 TEXTS.append("<a " + " ".join(f"x{n}=1" for n in range(SIZE // 9)) + ">")
 TEXTS.append(" ".join("`" * n for n in range(1, int(SIZE**0.5))))
 
