@@ -11,10 +11,10 @@ None.
 5. A reply that's separated from what it answers says what it answers, and names the right author.
 6. Every visible post has a permanent link of its own, and every parent relationship that was lost is listed.
 7. A run writes all of its output or none, and never overwrites anything.
-8. A post that repeats nothing removed, and has no block quote or quotation mark, is quoted as it's written, or with `--markup` as a reader saw it, up to the limit on a quote's length.
+8. A post that repeats nothing removed, and has no block quote or quotation mark, is quoted as it's written, or with `--markup` as a reader saw it, up to the limit on a quote's length. README.md lists the known exceptions.
 9. A stand-in gives the same output as no text at all, unless that would break rule 3.
 10. Every note has a link that a reader can see and click, and never calls a visible post a removed one, unless that's its author's name.
-11. With `--markup`, a quote never shows what a spoiler, a comment or a tag kept from the reader.
+11. With `--markup`, a quote never shows what a spoiler, a comment or a tag kept from the reader, within README.md's limits.
 12. No name, quote or id can add markup to a note, or break its link.
 13. `--reply-order` never moves a post to another comment, and never changes a link.
 
@@ -30,13 +30,14 @@ None.
 - A link or a description inside the tags around a stand-in is removed text, since a moderator may overwrite only a link's words.
 - In an emptied post, an invisible character is white space, and a comment or `<grin>` is a tag. `<https://a.example>`, `<bo@a.example>` and a tag that never ends are real text.
 - An author who is named `a removed post` is shown like any other. A note on that post still has its quote, and its `context` has the author.
-- A placeholder never gets a note. Its `state` tells the importer whether it was `deleted`, `hidden` or `missing`, but its body doesn't.
+- A placeholder never gets a note. Its `state` tells the importer whether it was `deleted`, `hidden` or `missing`, but its body doesn't. The answer right below it has no note either, so with `--reply-order time` both may seem to carry on an unrelated reply.
 - A chain of replies looks the same as a flat thread, since neither has notes. Only lost_parents.csv tells them apart.
 - Many short answers to a removed post aren't promoted, however many there are, since a placeholder has no link back.
 - Where a block quote is left out of the middle of a quote, or a quote is cut short, it has an ellipsis.
 - A single quotation mark right after a letter or a digit is an apostrophe. Anywhere else it begins a quotation, even in `'90s`.
 - Without `--markup`, a quote of HTML or BBCode shows its tags as typed, so a reader sees `<p>Hello</p>`, or only `<a…` if the post begins with a long tag. It also shows what a spoiler or an HTML comment hid.
 - What's left of any markup in a quote, and any in an author's name, is escaped in the note, so it's shown as it was typed.
+- A name's direction marks go into a note as they are. An unclosed U+202E may make a platform show the rest of that note backwards.
 - An apostrophe, a hyphen, a dot or a mark of Markdown inside a word is read both as a break and as nothing. So `dont` repeats `don't`, `we'll` repeats `well`, and `Bos a low life` repeats `Bo's a low-life`. A word that drops one of those drops those before it in this order too: apostrophes, Markdown's marks, dots, hyphens. In a run of eight words from another discussion, all eight have to drop the same ones.
 - An emoji counts as a word, and so does each character of Chinese, Japanese, Thai, Lao, Khmer and Burmese.
 - Words that a removed post quoted count as its text too, so the visible post that they came from may get a shorter quote, or none.
@@ -45,6 +46,7 @@ None.
 - The address, label or definition of a Markdown link and an HTML comment don't break a run of words, any more than a tag does. `[words][label]` counts as a link even if the label isn't defined, unless it looks like `a[i][j]` or either part is BBCode that the post closes.
 - What a removed post says inside a tag is its text: an `alt` or a `title`, a comment or a spoiler's label. Without `--markup` a quote prints its tags, so it stops before one that has removed text anywhere after its name, or a double quotation mark if one would stop it outside a tag.
 - A link without its scheme and `www.` is a repeat only if it has no spaces, so "a tea shop" doesn't repeat `www.tea.shop`.
+- A `*`, `_`, `~` or backtick inside a removed address is also read as nothing, unless it's the post's only one.
 - A file's name such as `tea.png` counts as a link, unless it's in a path.
 - Between digits, a line break counts as a space, and any dash as a hyphen.
 - A piece of a removed post that has no spaces is a repeat by itself if it has five digits, or looks like a handle with a dot in it. So `123, 456` repeats `123-456`, and `Bo Lee` repeats `@bo.lee`.
@@ -61,7 +63,7 @@ None.
 - With `--markup`, what a reader saw of a removed post counts with its block quotes and without, and with its spoilers, code and struck words and without. So a removed `![cat](a.png) Nice` stops a quote at `nice` in its discussion.
 - With `--markup html`, a block quote that begins the post with `>` runs to the end if no `p` or `div` tag follows, so that post has no quote.
 - A struck element that's never closed runs to the end of the post, but a `~~` with no partner in its paragraph stays as typed.
-- With `--markup`, a block quote's marks and tags don't count inside code, a spoiler, a comment or a tag.
+- With `--markup`, a block quote's marks and tags don't count inside a code block, Markdown's inline code, a spoiler, a comment or a tag.
 - In Markdown, a number and a dot begin a list in the middle of a paragraph only if the number is 1, or the post has had a list. A line across the page leaves nothing.
 - Ids are percent-encoded in links. A `--link` pattern that would give two posts the same address is refused.
 - The CSV files are for programs. An id or an old link that begins with `=` is written as it is, and a spreadsheet would run it.

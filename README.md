@@ -29,7 +29,9 @@ Any other field is refused, and so are parents that go round in a circle.
 
     {"discussion":"tea","id":0,"state":"deleted"}
 
-**Stand-ins.** A removed post's text is a stand-in if it's `[deleted]` or `[removed]`, in either case of letters, with nothing around it but white space and HTML tags. The output is then exactly as if the post had no `text`. Any other wording, such as `Deleted` or `[removed by a moderator]`, is real text, so leave any other stand-in out of the export.
+No other parent is special. `-1` is an id like any other, so top-level posts that are marked that way become replies to one `[removed]`, if the export has only one discussion.
+
+**Stand-ins.** A removed post's text is a stand-in if it's `[deleted]` or `[removed]`, in either case of letters, with nothing around it but white space and HTML tags. The output is then exactly as if the post had no `text`. Any other wording, such as `Deleted`, `\[removed\]` or `[removed by a moderator]`, is real text, so leave any other stand-in out of the export.
 
 There's one exception, so that removed text can't resurface. A quote still stops before a link, a mail address, a number or four words in a row from an `href`, a `src`, an `alt`, a `title` or a comment around a stand-in. So `<a href="https://scam.example">[removed]</a>` keeps that link out of quotes.
 
@@ -83,11 +85,22 @@ If that leaves no words, the note has just the author and the link.
 - a paraphrase, a translation or a misspelling;
 - a copy of a post whose text the export lacks, if it's unmarked, or in quotation marks in another discussion;
 - fewer than four words in a row from a longer post, such as a name, the few that follow a block quote of the rest, or words with an emoji or a footnote's number between them;
-- a block quote of a post whose text the export lacks, if only a style marks it, or its tags are escaped;
+- without `--markup`, a plain copy of a removed post whose words were parted by a picture, or by struck or hidden words, or that was short but for a list's number;
+- a block quote of a post whose text the export lacks, if only a style marks it, or its tags are escaped, and all but the first paragraph of one between two lines of `>>>`;
+- a quotation of such a post between `《` and `》`, between `″` marks, or between `<<` and `>>`;
 - a link, a mail address or a number from a removed post in another discussion;
 - just the host of a link that had a path;
-- a link or an address that's disguised, as in `scam dot example`, that's percent-encoded in only one post, or that runs into the next word with nothing to show where it ends;
+- a link or an address that's disguised, as in `scam dot example`, that's percent-encoded in only one post, or that runs into the next word or an emoji with nothing to show where it ends, as `https://scam.example/🔥` does;
 - a number that's spelled out, or regrouped with other marks, such as commas or colons.
+
+**Where a quote loses words that it needn't:**
+- A very common removed phrase cuts unrelated quotes. After `+1` is removed, `Use 1 spoon` is quoted as `Use…` in that discussion. In Thai and the other scripts where each letter is a word, a removed greeting can do so in every discussion.
+- An attribute with no value in a removed post counts as a word of it, so `<video controls></video>` stops a quote at `controls`.
+- A Markdown link whose words begin with "quote", as in `[quote from Twain](…)`, is taken for a block quote, except with `--markup markdown`.
+- So is `[quote]` or `[/quote]` inside `<code>`, even with `--markup`.
+- In HTML, so is a `&gt;` that begins a line of the source, even in the middle of a paragraph, an item or `<code>`. It runs to the next blank line.
+- A Markdown block quote runs to the next blank line, even past a heading or the next item of a list.
+- With `--markup markdown`, a tag or a comment in code inside a block quote can hide the rest of the post. That happens if a list is around the code or the quote, or if earlier inline code ran over two lines.
 
 ## Quoting what readers saw
 `--markup markdown` or `--markup html` says what the posts are written in. It changes only notes and their quotes. A quote is then what a reader saw, as plain text on one line, and the limits on its length count that text.
@@ -105,13 +118,19 @@ If that leaves no words, the note has just the author and the link.
 - Other tags go, and leave a space if they break the line. Character references are decoded once.
 - A code block, a spoiler or anything unseen that's never closed runs to the end of the post.
 - In Markdown, the HTML column applies too. The marks of emphasis, headings and lists go, and so does the backslash of an escape. Inline code loses its backticks, and is otherwise as typed. A `>!` or `&gt;!` begins a spoiler, even at the start of a line, and `!<` or `!&lt;` ends it.
+- In Markdown, a comparison such as `a<b and n=3` stays as it's typed, and the block quote or spoiler after it is still one.
 - In HTML, Markdown's marks are ordinary text, but for the `>` of a block quote. One that begins the post ends at the next `p` or `div` tag.
 
 **Removed text.** The rules that stop a quote apply to the text that's shown, so a link's address or a quotation mark inside a tag doesn't stop it, though a `<q>` does. A label neither repeats a removed word nor breaks a run of them.
 
 A removed post counts both as it was typed, hidden parts and all, and as a reader saw it, by the same rules. A label isn't a word of it. So `Bo is a thief` isn't quoted after `Bo is ![face](a.png) a thief` or `Bo is ~~not~~ a thief` was removed, nor `Bo steals` after `1. Bo steals`.
 
-**Limits.** Any other Markdown stays as it's typed: links and pictures by reference, as in `[words][1]`, their definitions, `<https://…>`, tables, footnotes, check boxes, and other spoilers such as `||words||`. So does a link whose address has brackets more than 32 deep, and so does BBCode, apart from its block quotes. Code that's only indented is read as ordinary text. No style sheet is read, so words that only a class hides are quoted, unless the class contains `spoiler`.
+**Limits.** Any other Markdown stays as it's typed: links and pictures by reference, as in `[words][1]`, their definitions, `<https://…>`, tables, footnotes, check boxes, and other spoilers such as `||words||`. So does a link whose address has brackets more than 32 deep, and so does BBCode, apart from its block quotes. Code that's only indented is read as ordinary text. No style sheet is read, so words that only a class hides are quoted, unless the class contains `spoiler`. Also:
+- Other kinds of spoiler are quoted with what they hid: `<spoiler>`, `<tg-spoiler>`, `[words](/spoiler)` and a class such as `blur` with no warning, and `[spoiler]words[/spoiler]` and the Markdown comment `[//]: # (words)` as they're typed.
+- So are the words in a closed `<dialog>`, a `<canvas>`, an `<object>`, MathML's `<annotation>`, SVG's `<desc>` and a `<select>`'s other options, and those with `opacity: 0` or `visibility: collapse`.
+- In Markdown, backticks make code even inside a block of HTML, so a spoiler's tags between two stray ones are shown as typed, with its words.
+- In Markdown, a comparison that's also a well-formed tag within one paragraph, as in `a<b and c>d`, is read as a tag.
+- Raised, lowered and styled text is plain text, which can change its sense. `2<sup>10</sup>` is quoted as `210`, and a word that only `text-decoration` strikes out is kept.
 
 ## What's proved
 The proofs start from the posts that were read, and cover every run that isn't refused. They end at the text of discussions.json, and at the rows of the two CSV files. src/rules.stet states the main rules.
@@ -154,8 +173,8 @@ The proofs start from the posts that were read, and cover every run that isn't r
 No two posts share a new link. If two would, the run is refused.
 
 ## What's only tested
-- Finding removed words, links, addresses and numbers in a *visible* post that repeats them, leaving out its block quotes, finding its quotation marks, and noticing that the export lacks a post's text or has only a stand-in.
-- Reading Markdown and HTML, and so that a quote never shows what a spoiler, a comment or a tag hid.
+- Finding removed words, links, addresses and numbers in a *visible* post that repeats them, leaving out its block quotes, finding its quotation marks, and noticing that the export lacks a post's text or has only a stand-in or an emptied post.
+- Reading Markdown and HTML, and so that a quote never shows what a spoiler, a comment or a tag hid, and what a reader saw of a removed post.
 - What counts as a word, where a quote that's cut ends, that it doesn't end inside a label, and that it isn't cut sooner than it has to be.
 - Reading the export, with each post's state and time, adding its missing parents, which post a refusal names, and that a valid export isn't refused.
 - The order by branch, with its votes and times, which branches are promoted, which removed posts are omitted, and that a post gets no note that it doesn't need.
@@ -165,4 +184,4 @@ No two posts share a new link. If two would, the run is refused.
 - The columns `outcome`, `new_parent` and `reason`, writing the rows as CSV, and the summary.
 - Writing the three files, and that the folder is whole or absent after a kill, a power loss, a failing disk or a second run at the same time.
 
-The tests compare the files and the summary of generated exports with a plain model. Those exports have either language or none, either order of replies, several discussions, missing parents, times, unnamed authors, and visible and removed posts that repeat each other. Other tests draw the ways that either post can mark up or punctuate words, links, addresses, numbers and paragraphs, block quotes inside each other, and posts that only look as if they had one. Posts in Markdown and HTML are drawn from nested elements and compared with the table above, and drawn from broken markup around a secret. An export with a drawn stand-in is compared with one that has no text. Scripts run the built program on discussions of 30,000 posts that are very deep, wide or bushy, and on long posts of broken markup, with each `--markup` and without it. The large discussions are also run by time, with many answers that are older than their posts.
+The tests compare the files and the summary of generated exports with a plain model. Those exports have either language or none, either order of replies, several discussions, missing parents, times, unnamed authors, and visible and removed posts that repeat each other. Other tests draw the ways that either post can mark up or punctuate words, links, addresses, numbers and paragraphs, block quotes inside each other, and posts that only look as if they had one. Posts in Markdown and HTML are drawn from nested elements and compared with the table above, and drawn from broken markup around a secret, and from comparisons before a block quote or a spoiler. Removed posts are drawn with pictures, struck words and the like between their words, and from nothing but white space and tags. An export with a drawn stand-in is compared with one that has no text. Scripts run the built program on discussions of 30,000 posts that are very deep, wide or bushy, and on long posts of broken markup, with each `--markup` and without it. The large discussions are also run by time, with many answers that are older than their posts.
