@@ -99,6 +99,7 @@ If that leaves no words, the note has just the author and the link.
 - A Markdown link whose words begin with "quote", as in `[quote from Twain](…)`, is taken for a block quote, except with `--markup markdown`.
 - So is `[quote]` or `[/quote]` inside `<code>`, even with `--markup`.
 - In HTML, so is a `&gt;` that begins a line of the source, even in the middle of a paragraph, an item or `<code>`. It runs to the next blank line.
+- So is a `>` that begins a line inside a comment, in a removed post or without `--markup`. The few words before it in a removed post then also count as all of a short one.
 - A Markdown block quote runs to the next blank line, even past a heading or the next item of a list.
 - With `--markup markdown`, a tag or a comment in code inside a block quote can hide the rest of the post. That happens if a list is around the code or the quote, or if earlier inline code ran over two lines.
 

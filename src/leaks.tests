@@ -1,6 +1,7 @@
 // Draws the ways that two posts can write the same thing. However they do, a quote has to stop
 // before what was removed, and must not stop for anything else.
 import ./excerpt
+import ./own_words
 import ./posts { Language }
 import ./removed_text { RemovedText }
 
@@ -77,7 +78,7 @@ test "removed words stay out of a quote, however either post is marked up" (
 }
 
 const address_parts: [Str] = ["x", "/", ".", "#", "?t[]=1", "_(x)", "((x))", `\)`, "<b>", "é"]
-const comment_parts: [Str] = ["x", " ", "<b>", "</b>", ">", "<", "--", "[x](x)", "'", "\n"]
+const comment_parts: [Str] = ["x", " ", "<b>", "</b>", ">", "<", "--", "[x](x)", "'", "\n", "\n> "]
 
 type Aside = nothing | link | titled_link | reference | defined_reference | comment
 
@@ -112,9 +113,21 @@ test "no link or comment in either post hides a repeat, or makes one" (
 ) {
   phrase = each("Bo is a thief", "Go away")
   removed = with_unseen(phrase, theirs)
-  expect quote("Saying {with_unseen(phrase, mine)}", removed, language: language) == "Saying…"
-  expect quote("Bo is no thief, go on", removed, language: language) == "Bo is no thief, go on"
+  copied = with_unseen(phrase, mine)
+  quoted = quote("Saying {copied}", removed, language: language) else ""
+  if language is none and has_block_quote(copied) {
+    expect quoted.starts_with("Saying") and not phrase.words().all(word => quoted.contains(word))
+  } else {
+    expect quoted == "Saying…"
+  }
+
+  // The words before a block quote may be a short answer by themselves.
+  text = if has_block_quote(removed) { "Al is no thief" } else { "Bo is no thief, go on" }
+  expect quote(text, removed, language: language) == text
 }
+
+// As a post is typed, one may begin on any line, even inside a comment.
+fn has_block_quote(post: Str) -> Bool { post.lines().any(line => own_words.starts_quote(line)) }
 
 test "a link may also have its address in angle brackets, or begin inside a word or an address" {
   expect quote("Saying Bo is a thief", "Bo [is](<x x>) a thief") == "Saying…"
