@@ -219,5 +219,6 @@ test "code in a block quote goes with it, and hides nothing after it" {
   code = each("<pre>", "<!--", ">!x", "<script>")
   expect seen("a\n> ```html\n> {code}\n>\n{each("> ```\n> x\nx\n", "")}\nb") == "a … b"
   expect seen("> ```\n> x\n> ```\n> >!x\n\nx!<\n\na") == "a"
+  expect seen("a\n&gt; ~~~\n&gt; &gt;!x\n\nb") == "a … b"
   expect seen("> ```\n>!x\n\nx!<\n\na") == "a"
 }

@@ -116,25 +116,20 @@ pub fn size_of_quoted_code(text: Str) -> Size? {
   size
 }
 
-fn after_quote_marks(line: Str) -> Str? {
-  marked = line.trim_start_chars(spaces)
-  if not marked.starts_with(">") or marked.starts_with(">!") { return none }
-  marked.trim_start_chars(ascii_set("> \t"))
-}
-
-// Takes the marks of block quotes from the start of each line, however they're spelled.
+// Takes the marks of block quotes from the start of each line.
 pub fn without_quote_marks(post: Str) -> Text {
-  post.split('\n').map(line => copy without_marks(line)).join("\n")
+  post.split('\n').map(line => copy (after_quote_marks(line) else line)).join("\n")
 }
 
-fn without_marks(line: Str) -> Str {
-  var rest = line
-  loop {
-    marked = rest.trim_start_chars(spaces)
-    after = marked.strip_prefix(">") else marked.strip_prefix("&gt;") else return rest
-    if after.starts_with("!") { return rest }
-    rest = after
-  }
+fn after_quote_marks(line: Str) -> Str? {
+  var rest = try after_quote_mark(line)
+  loop { rest = after_quote_mark(rest) else return rest }
+}
+
+fn after_quote_mark(line: Str) -> Str? {
+  marked = line.trim_start_chars(spaces)
+  rest = try (marked.strip_prefix(">") else marked.strip_prefix("&gt;"))
+  if rest.starts_with("!") { none } else { rest }
 }
 
 fn closes(fence: Str, line: Str) -> Bool {
