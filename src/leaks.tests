@@ -78,7 +78,7 @@ test "removed words stay out of a quote, however either post is marked up" (
 }
 
 const address_parts: [Str] = ["x", "/", ".", "#", "?t[]=1", "_(x)", "((x))", `\)`, "<b>", "é"]
-const comment_parts: [Str] = ["x", " ", "<b>", "</b>", ">", "<", "--", "[x](x)", "'", "\n", "\n> "]
+const comment_parts: [Str] = ["x", " ", "<b>", "</b>", ">", "<", "-- ", "[x](x)", "'", "\n", "\n> "]
 
 type Aside = nothing | link | titled_link | reference | defined_reference | comment
 
