@@ -76,7 +76,7 @@ fn link_parts(lower: Str, has_whole_pictures: Bool) -> List<(Size, Size)> {
     target = markdown_links.size_of_target(lower[at..])
     if (target else labels.size_of_reference(lower, start, at)) is some(size) {
       if has_whole_pictures and lower[..start].ends_with("!") {
-        // It has its words' spans too, so that no byte is masked more than once.
+        // It replaces the spans inside it, or nested pictures would take quadratic time.
         while spans.last() is some((inner, _)) and inner > start { _ = spans.pop() }
         spans.push((start - 1, at + size))
       } else {

@@ -15,7 +15,7 @@ pub fn balanced_names(post: Str) -> Set<Text> {
   Set.of(open.filter_map((name, count) => if count <= 0 { name } else { none }))
 }
 
-// Returns whether there's a sign that this was typed as a tag, other than its brackets.
+// Returns whether anything but its brackets shows that this was typed as a tag.
 pub fn is_surely_tag(tag: html.Tag, balanced: Set<Text>) -> Bool {
   (first, value) = tag.attributes.first() else return true
   balanced.has(tag.name)
