@@ -9,40 +9,144 @@ import ./discussion { Discussion, Entry }
 
 const sample: [u8] = embed "../examples/tea.jsonl"
 
-const sample_summary = """
-  discussions: 1
-  comments: 3 (1 promoted)
-  replies: 11
-  placeholders: 1
-  omitted: 1
-  lost parents: 11
-  parents missing from the export: 0
-
-  """
-
 fn with_tool(scene: fn()) {
   scenarios.run(main, autostart: false, files: [("in", sample.utf8_lossy())], scene)
 }
 
-// The ids in each thread of the first discussion, beginning with its comment.
-fn threads(file: Str) -> List<Text> {
-  discussions = json.decode<List<Discussion>>(read_file(file) else "")
-  discussions[0].comments.map(thread => {
-    ([copy thread.comment.id] + thread.replies.map(reply => reply.id)).join(" ")
-  })
+// Writing an export
+
+const authors: [Str] = ["Ann", "Bo", "Cy", "Di", "Eve"]
+
+// The line of a visible post. Its time, if it has one, is on 1 March 2024.
+fn visible(
+  id: Int,
+  parent: Int?,
+  text: Str? = none,
+  author: Str? = none,
+  votes: Int = 0,
+  time: Str? = none,
+  discussion: Str = "tea",
+) -> Text {
+  var line = json.object().put("discussion", discussion).put("id", id).put("parent", parent)
+  line = line.put("state", "visible").put("author", author else authors[(id - 1) % 5])
+  if votes != 0 { line = line.put("votes", votes) }
+  if time is some(given) { line = line.put("created", "2024-03-01T{given}") }
+  line.put("text", text else "Post {id} about {discussion}.").finish()
 }
 
-fn body(file: Str, id: Str) -> Text? {
-  discussions = json.decode<List<Discussion>>(read_file(file) else "")
-  entries = discussions[0].comments.flat_map(thread => [copy thread.comment] + thread.replies)
-  entries.first_where(entry => entry.id == id)?.body
+// The line of a removed post. If it has no text, it has no author either.
+fn removed_line(id: Int, parent: Int?, text: Str? = none, state: Str = "deleted") -> Text {
+  line = json.object().put("discussion", "tea").put("id", id).put("parent", parent)
+  line.put("state", state).put("author", text.map(_ => "Dee")).put("text", text).finish()
+}
+
+// A removed post, which the quoted post either answers or stands beside.
+data Removed { text: Str?, state: Str, is_answered: Bool }
+
+fn answering(text: Str?) -> Removed {
+  Removed { text, state: if text is none { "deleted" } else { "hidden" }, is_answered: true }
+}
+
+fn beside(text: Str?, state: Str = "deleted") -> Removed {
+  Removed { text, state, is_answered: false }
+}
+
+// Post 3 has this text, and the note on post 5 is about it. Post 2 is the removed one, if any.
+fn export_quoting(text: Str, removed: Removed? = none, author: Str = "Eve") -> Text {
+  [
+    visible(1, none),
+    removed.map(post => removed_line(2, 1, post.text, post.state)) else "",
+    visible(3, if removed?.is_answered == true { 2 } else { 1 }, text, author),
+    visible(4, 3, "<p>Agreed</p>"),
+    visible(5, 3, "<p>Thanks</p>"),
+  ].join("\n")
+}
+
+// Reading what a run printed and wrote
+
+// The result of a run that succeeds.
+fn summary(
+  replies: Int,
+  lost: Int,
+  comments: Int = 1,
+  promoted: Int = 0,
+  placeholders: Int = 0,
+  omitted: Int = 0,
+) -> CommandResult {
+  CommandResult {
+    stdout: """
+      discussions: 1
+      comments: {comments} ({promoted} promoted)
+      replies: {replies}
+      placeholders: {placeholders}
+      omitted: {omitted}
+      lost parents: {lost}
+      parents missing from the export: 0
+
+      """,
+  }
+}
+
+fn sample_summary() -> CommandResult {
+  summary(replies: 11, lost: 11, comments: 3, promoted: 1, placeholders: 1, omitted: 1)
+}
+
+// The threads of all the discussions. Each is its comment and then its replies.
+fn read_threads(folder: Str) -> List<List<Entry>> {
+  discussions = json.decode<List<Discussion>>(read_file("{folder}/discussions.json") else "")
+  discussions.flat_map(each => each.comments.map(thread => [copy thread.comment] + thread.replies))
+}
+
+// The ids in each thread.
+fn threads(folder: Str = "out") -> List<Text> {
+  read_threads(folder).map(thread => thread.map(post => copy post.id).join(" "))
+}
+
+// Each comment and then its replies in brackets, with a star after a post that has a note.
+fn starred(folder: Str = "out") -> Text {
+  read_threads(folder)
+    .map(thread => {
+      ids = thread.map(post => if post.context is none { copy post.id } else { "{post.id}*" })
+      "{ids[0]} ({ids[1..].join(", ")})"
+    })
+    .join(", ")
+}
+
+fn entry(id: Str, folder: Str = "out") -> Entry {
+  entries = read_threads(folder).flat_map(thread => thread)
+  entries.first_where(post => post.id == id) else panic("there's no post {id}")
+}
+
+fn quote_on(id: Str) -> Text? { entry(id).context?.source.quote }
+
+const markups: [Str] = ["", "markdown", "html"]
+
+// Runs the command on `export_quoting`, and returns the quote of `text`. An empty `markup` leaves
+// that option out.
+fn quote_of(text: Str, removed: Removed? = none, markup: Str = "") -> Text? {
+  option = if markup.is_empty() { "" } else { "--markup {markup}" }
+  expect run_command("- out {option}", input: export_quoting(text, removed)) == match removed {
+    none => summary(replies: 3, lost: 2)
+    some(post) if post.is_answered => summary(replies: 3, lost: 3, placeholders: 1)
+    some(_) => summary(replies: 3, lost: 3, omitted: 1)
+  }
+
+  expect threads() == [if removed?.is_answered == true { "1 2 3 4 5" } else { "1 3 4 5" }]
+  expect entry("3").body == text
+  quote = try quote_on("5")
+  if markup.is_empty() {
+    escaped = quote.replace("<", `\<`).replace(">", `\>`).replace("&", `\&`)
+    expect entry("5").body == "> In reply to [Eve](/d/tea#post-3): “{escaped}”\n\n<p>Thanks</p>"
+  }
+
+  quote
 }
 
 test "the sample is flattened, from a file or from standard input" with scenarios {
   with_tool(() => {
-    expect run_command("in a") == CommandResult { stdout: sample_summary }
-    expect threads("a/discussions.json") == ["1 2 3 4 5 6 7 8 9", "10 11 12 13 14", "16"]
-    expect run_command("- b", input: sample) == CommandResult { stdout: sample_summary }
+    expect run_command("in a") == sample_summary()
+    expect threads("a") == ["1 2 3 4 5 6 7 8 9", "10 11 12 13 14", "16"]
+    expect run_command("- b", input: sample) == sample_summary()
     expect read_file("a/discussions.json") == read_file("b/discussions.json")
   })
 }
@@ -50,7 +154,7 @@ test "the sample is flattened, from a file or from standard input" with scenario
 test "--promote-at sets how large a side conversation has to be" with scenarios {
   with_tool(() => {
     expect run_command("in out --promote-at 6").exit_code == 0
-    expect threads("out/discussions.json") == ["1 2 3 4 5 6 7 8 9 10 11 12 13 14", "16"]
+    expect threads() == ["1 2 3 4 5 6 7 8 9 10 11 12 13 14", "16"]
     expect run_command("in other --promote-at 0").exit_code == 2
   })
 }
@@ -58,12 +162,12 @@ test "--promote-at sets how large a side conversation has to be" with scenarios 
 test "a note goes above the post's own text" with scenarios {
   with_tool(() => {
     expect run_command("in out").exit_code == 0
-    expect body("out/discussions.json", "4") == "That worked, thank you!"
-    expect body("out/discussions.json", "5")
+    expect entry("4").body == "That worked, thank you!"
+    expect entry("5").body
       == "> In reply to [Bo](/d/tea#post-2): “How do you get 80 degrees without a thermometer?”\n\nPour it into a cold cup first."
-    expect body("out/discussions.json", "9")
+    expect entry("9").body
       == "> In reply to [Eve](/d/tea#post-7): “There's no need for that. It was a fair question.”\n\nAgreed."
-    expect body("out/discussions.json", "6") == "[removed]"
+    expect entry("6").body == "[removed]"
   })
 }
 
@@ -80,7 +184,7 @@ test "a parent that isn't in the export gets a placeholder, and is counted" with
   with_tool(() => {
     input = `{"discussion":"d","id":2,"parent":1,"state":"visible","author":"A","text":""}`
     expect run_command("- out", input: input).stdout.ends_with("missing from the export: 1\n")
-    expect threads("out/discussions.json") == ["1 2"]
+    expect threads() == ["1 2"]
   })
 }
 
@@ -122,7 +226,7 @@ test "a folder that has files is left alone" with scenarios {
 test "an empty folder is filled, but no file is replaced by one" with scenarios {
   with_tool(() => {
     main_host().edit_disk(disk => { disk.folders["out"] = true })
-    expect run_command("in out") == CommandResult { stdout: sample_summary }
+    expect run_command("in out") == sample_summary()
     expect read_file("out/links.csv") is not none
 
     write_file("notes", "mine")
@@ -160,54 +264,16 @@ test "--link sets the new addresses, and has to give each post its own" with sce
   })
 }
 
-// Post 2 is removed, post 3 answers it, and the note on post 5 quotes post 3. Returns that quote.
-fn quote_of_answer(removed: Str?, answer: Str) -> Text {
-  posts: List<(Int?, Str, Str?, Str?)> = [
-    (none, "visible", "Ann", "Where do you shop?"),
-    if removed is none { (1, "deleted", none, none) } else { (1, "hidden", "Dee", removed) },
-    (2, "visible", "Eve", answer),
-    (3, "visible", "Flo", "Thanks."),
-    (3, "visible", "Cy", "Agreed."),
-  ]
-
-  var input = ""
-  for at, (parent, state, author, text) in posts {
-    line = json.object().put("discussion", "tea").put("id", at + 1).put("parent", parent)
-    input.add(line.put("state", state).put("author", author).put("text", text).finish() + "\n")
-  }
-
-  expect run_command("- out", input: input) == CommandResult {
-    stdout: """
-      discussions: 1
-      comments: 1 (0 promoted)
-      replies: 3
-      placeholders: 1
-      omitted: 0
-      lost parents: 3
-      parents missing from the export: 0
-
-      """,
-  }
-
-  discussions = json.decode<List<Discussion>>(read_file("out/discussions.json") else "")
-  replies = discussions[0].comments[0].replies
-  expect replies[1].body == answer
-  quote = replies[3].context?.source.quote else ""
-  escaped = quote.replace("<", `\<`).replace(">", `\>`).replace("&", `\&`)
-  expect replies[3].body == "> In reply to [Eve](/d/tea#post-3): “{escaped}”\n\nAgreed."
-  quote
-}
-
 test "tags in a removed post don't hide a repeat of it" with scenarios {
   with_tool(() => {
-    expect quote_of_answer("<p>Bo is <b>a</b> thief</p>", "Saying Bo is a thief is libel")
+    expect quote_of("Saying Bo is a thief is libel", answering("<p>Bo is <b>a</b> thief</p>"))
       == "Saying…"
   })
 }
 
 test "character references don't hide a repeat" with scenarios {
   with_tool(() => {
-    expect quote_of_answer("I don't trust Bo's wife", "He said I don&#39;t trust Bo&#39;s wife")
+    expect quote_of("He said I don&#39;t trust Bo&#39;s wife", answering("I don't trust Bo's wife"))
       == "He said…"
   })
 }
@@ -215,7 +281,7 @@ test "character references don't hide a repeat" with scenarios {
 test "an answer that repeats nothing of a marked-up post is quoted whole" with scenarios {
   with_tool(() => {
     answer = "Here is a good example from 2020"
-    expect quote_of_answer(`<p>Buy it <a href="https://scam.example">here</a></p>`, answer)
+    expect quote_of(answer, answering(`<p>Buy it <a href="https://scam.example">here</a></p>`))
       == answer
   })
 }
@@ -235,75 +301,75 @@ test "a link or a mail address counts wherever it stands in a removed post" with
     ("Complain by email:bo@example.com today", "Is bo@example.com his?", "Is…"),
   )
 
-  with_tool(() => { expect quote_of_answer(removed, answer) == quote })
+  with_tool(() => { expect quote_of(answer, answering(removed)) == quote })
 }
 
 test "spaces in a number don't hide a repeat of it" with scenarios {
   with_tool(() => {
-    expect quote_of_answer("His number is 555 123 4567 so ring", "Never dial 555 123 4567 please")
-      == "Never dial…"
+    removed = "His number is 555 123 4567 so ring"
+    expect quote_of("Never dial 555 123 4567 please", answering(removed)) == "Never dial…"
   })
 }
 
 test "a paragraph of HTML that begins with > isn't quoted" with scenarios {
   with_tool(() => {
-    expect quote_of_answer(none, "No.<p>&gt; Bo lives at the old mill<p>Delete that")
+    expect quote_of("No.<p>&gt; Bo lives at the old mill<p>Delete that", answering(none))
       == "No. … <p>Delete that"
   })
 }
 
 test "a deleted post's words in quotation marks aren't quoted from further down" with scenarios {
-  input = """
-    \{"discussion":"d","id":1,"state":"deleted"}
-    \{"discussion":"d","id":2,"parent":1,"state":"visible","author":"Cy","text":"What was it?"}
-    \{"discussion":"d","id":3,"parent":2,"state":"visible","author":"Eve","text":"He said “Bo steals”"}
-    \{"discussion":"d","id":4,"parent":3,"state":"visible","author":"Flo","text":"Thanks."}
-    \{"discussion":"d","id":5,"parent":3,"state":"visible","author":"Al","text":"Oh."}
-    """
+  input = [
+    removed_line(1, none),
+    visible(2, 1),
+    visible(3, 2, "He said “Bo steals”", author: "Eve"),
+    visible(4, 3),
+    visible(5, 3, "Oh."),
+  ].join("\n")
 
   with_tool(() => {
     expect run_command("- out", input: input).exit_code == 0
-    expect body("out/discussions.json", "5")
-      == "> In reply to [Eve](/d/d#post-3): “He said…”\n\nOh."
+    expect entry("5").body == "> In reply to [Eve](/d/tea#post-3): “He said…”\n\nOh."
   })
 }
 
 test "a deleted post's words in single quotation marks aren't quoted" with scenarios {
   with_tool(() => {
-    expect quote_of_answer(none, "Don't write ‘Bo is a thief’ here") == "Don't write…"
+    expect quote_of("Don't write ‘Bo is a thief’ here", answering(none)) == "Don't write…"
   })
 }
 
 test "leaving out apostrophes doesn't hide a repeat" with scenarios {
   with_tool(() => {
-    expect quote_of_answer("I don't trust Bo's wife", "He said I dont trust Bos wife") == "He said…"
+    expect quote_of("He said I dont trust Bos wife", answering("I don't trust Bo's wife"))
+      == "He said…"
   })
 }
 
 test "a short post counts when it's all inside a tag" with scenarios {
   with_tool(() => {
-    expect quote_of_answer("[spoiler=Bo steals]", "Saying Bo steals is libel") == "Saying…"
+    expect quote_of("Saying Bo steals is libel", answering("[spoiler=Bo steals]")) == "Saying…"
   })
 }
 
 test "a numbered Markdown link doesn't hide a repeat" with scenarios {
   with_tool(() => {
     removed = "[Bo Lee][1] robs shops\n\n[1]: https://news.example"
-    expect quote_of_answer(removed, "Saying Bo Lee robs shops is libel") == "Saying…"
+    expect quote_of("Saying Bo Lee robs shops is libel", answering(removed)) == "Saying…"
   })
 }
 
 test "emphasis or slashes in a number don't hide a repeat of it" with scenarios {
   answer = "Never dial {each("**555** **123** **4567**", "555/123/4567")} please"
   with_tool(() => {
-    expect quote_of_answer("His number is 555 123 4567 so ring", answer) == "Never dial…"
+    expect quote_of(answer, answering("His number is 555 123 4567 so ring")) == "Never dial…"
   })
 }
 
 test "a link counts with no scheme, and when it's repeated without its query" with scenarios {
   removed = "Buy it at {each("bit.ly/abc", "https://bit.ly/abc?ref=bo")} today"
   with_tool(() => {
-    expect quote_of_answer(removed, "Avoid bit.ly/abc it is fake") == "Avoid…"
+    expect quote_of("Avoid bit.ly/abc it is fake", answering(removed)) == "Avoid…"
   })
 }
 
@@ -313,47 +379,20 @@ test "a block quote in HTML isn't quoted if it's emphasized or follows a list" w
     ("<ul>No</ul>&gt; Bo lives at the old mill<p>Delete that", "<ul>No</ul> … <p>Delete that"),
   )
 
-  with_tool(() => { expect quote_of_answer(none, answer) == quote })
+  with_tool(() => { expect quote_of(answer, answering(none)) == quote })
 }
 
 test "a quote in <QUOTE> tags isn't quoted" with scenarios {
   with_tool(() => {
-    expect quote_of_answer(none, "<QUOTE>Bo lives at the old mill</QUOTE>Delete that")
+    expect quote_of("<QUOTE>Bo lives at the old mill</QUOTE>Delete that", answering(none))
       == "Delete that"
   })
 }
 
 test "a letter with thousands of accents isn't copied into each note" with scenarios {
   with_tool(() => {
-    expect quote_of_answer("Spam", "Look a" + "\u{301}".repeat(5000)).size == "Look…".size
+    expect quote_of("Look a" + "\u{301}".repeat(5000), answering("Spam")) == "Look…"
   })
-}
-
-// Post 2 is removed, post 3 is beside it, and the note on post 5 quotes post 3. Returns that quote.
-fn quote_of_neighbor(state: Str, removed: Str, neighbor: Str) -> Text? {
-  input = """
-    \{"discussion":"tea","id":1,"parent":null,"state":"visible","author":"Ann","text":"Where do you shop?"}
-    \{"discussion":"tea","id":2,"parent":1,"state":"{state}","text":{json.encode(copy removed)}}
-    \{"discussion":"tea","id":3,"parent":1,"state":"visible","author":"Eve","text":{json.encode(copy neighbor)}}
-    \{"discussion":"tea","id":4,"parent":3,"state":"visible","author":"Flo","text":"Thanks."}
-    \{"discussion":"tea","id":5,"parent":3,"state":"visible","author":"Cy","text":"Agreed."}
-    """
-
-  expect run_command("- out", input: input) == CommandResult {
-    stdout: """
-      discussions: 1
-      comments: 1 (0 promoted)
-      replies: 3
-      placeholders: 0
-      omitted: 1
-      lost parents: 3
-      parents missing from the export: 0
-
-      """,
-  }
-
-  discussions = json.decode<List<Discussion>>(read_file("out/discussions.json") else "")
-  discussions[0].comments[0].replies[2].context?.source.quote
 }
 
 test "the word of a stand-in doesn't stop a quote" with scenarios {
@@ -363,20 +402,20 @@ test "the word of a stand-in doesn't stop a quote" with scenarios {
   )
 
   with_tool(() => {
-    expect quote_of_neighbor(state, removed, neighbor) == neighbor
+    expect quote_of(neighbor, beside(removed, state)) == neighbor
   })
 }
 
 test "a stand-in in HTML stops a quote at a quotation mark, as no text does" with scenarios {
   removed = `<div class="md"><p>[Deleted]</p></div>`
   with_tool(() => {
-    expect quote_of_neighbor("deleted", removed, `He said "Bo steals" earlier`) == "He said…"
+    expect quote_of(`He said "Bo steals" earlier`, beside(removed)) == "He said…"
   })
 }
 
 test "any other wording is real text" with scenarios {
   with_tool(() => {
-    expect quote_of_neighbor("hidden", "Deleted", "I deleted the cache and it works") == "I…"
+    expect quote_of("I deleted the cache and it works", beside("Deleted", "hidden")) == "I…"
   })
 }
 
@@ -414,63 +453,38 @@ test "a parent of 0 is an ordinary one if a post has that id, even on a later li
     """
 
   with_tool(() => {
-    expect run_command("- out", input: input) == CommandResult {
-      stdout: """
-        discussions: 1
-        comments: 1 (0 promoted)
-        replies: 1
-        placeholders: 0
-        omitted: 0
-        lost parents: 0
-        parents missing from the export: 0
-
-        """,
-    }
-
-    expect threads("out/discussions.json") == ["0 1"]
+    expect run_command("- out", input: input) == summary(replies: 1, lost: 0)
+    expect threads() == ["0 1"]
   })
 }
 
 test "an author with an empty or invisible name is moved, and linked to as unnamed" with scenarios {
   name = each("\u{3164}", "\u{2800}")
-  input = """
-    \{"discussion":"tea","id":1,"parent":null,"state":"visible","author":"Ann","text":"Where do you shop?"}
-    \{"discussion":"tea","id":2,"parent":1,"state":"visible","author":"{name}","text":"At the market"}
-    \{"discussion":"tea","id":3,"parent":2,"state":"visible","author":"","text":"Thanks."}
-    \{"discussion":"tea","id":4,"parent":2,"state":"visible","author":"Cy","text":"Agreed."}
-    """
+  input = [
+    visible(1, none),
+    visible(2, 1, "At the market", author: name),
+    visible(3, 2, author: ""),
+    visible(4, 2, "Agreed."),
+  ].join("\n")
 
   with_tool(() => {
-    expect run_command("- out", input: input) == CommandResult {
-      stdout: """
-        discussions: 1
-        comments: 1 (0 promoted)
-        replies: 3
-        placeholders: 0
-        omitted: 0
-        lost parents: 2
-        parents missing from the export: 0
-
-        """,
-    }
-
-    expect body("out/discussions.json", "4")
+    expect run_command("- out", input: input) == summary(replies: 3, lost: 2)
+    expect entry("4").body
       == "> In reply to [an unnamed author](/d/tea#post-2): “At the market”\n\nAgreed."
 
-    discussions = json.decode<List<Discussion>>(read_file("out/discussions.json") else "")
-    replies = discussions[0].comments[0].replies
-    expect replies[0].author == name and replies[1].author == ""
-    expect replies[2].context?.source.author == name
+    expect threads() == ["1 2 3 4"]
+    expect entry("2").author == name and entry("3").author == ""
+    expect entry("4").context?.source.author == name
   })
 }
 
 test "--markup chooses the form of a note, and takes only markdown or html" with scenarios {
   with_tool(() => {
-    expect run_command("in plain") == CommandResult { stdout: sample_summary }
-    expect run_command("in markdown --markup markdown") == CommandResult { stdout: sample_summary }
-    expect run_command("in html --markup html") == CommandResult { stdout: sample_summary }
-    expect body("markdown/discussions.json", "5") == body("plain/discussions.json", "5")
-    expect body("html/discussions.json", "5")
+    expect run_command("in plain") == sample_summary()
+    expect run_command("in markdown --markup markdown") == sample_summary()
+    expect run_command("in html --markup html") == sample_summary()
+    expect entry("5", "markdown").body == entry("5", "plain").body
+    expect entry("5", "html").body
       == `<blockquote><p>In reply to <a href="/d/tea#post-2">Bo</a>: “How do you get 80 degrees without a thermometer?”</p></blockquote>`
         + "\n\nPour it into a cold cup first."
 
@@ -480,57 +494,25 @@ test "--markup chooses the form of a note, and takes only markdown or html" with
   })
 }
 
-// Post 3 has this text, and the note on post 5 is about it. `neighbor` is the line of any post 2.
-fn export_quoting(text: Str, author: Str = "Eve", neighbor: Str = "") -> Text {
-  """
-    \{"discussion":"tea","id":1,"state":"visible","author":"Ann","text":"What do you all drink?"}
-    {neighbor}
-    \{"discussion":"tea","id":3,"parent":1,"state":"visible","author":{json.encode(copy author)},"text":{json.encode(copy text)}}
-    \{"discussion":"tea","id":4,"parent":3,"state":"visible","author":"Cy","text":"<p>Agreed</p>"}
-    \{"discussion":"tea","id":5,"parent":3,"state":"visible","author":"Dee","text":"<p>Thanks</p>"}
-    """
-}
-
-fn summary(comments: Str = "1 (0 promoted)", replies: Int = 3, omitted: Int = 0) -> CommandResult {
-  CommandResult {
-    stdout: """
-      discussions: 1
-      comments: {comments}
-      replies: {replies}
-      placeholders: 0
-      omitted: {omitted}
-      lost parents: {2 + omitted}
-      parents missing from the export: 0
-
-      """,
-  }
-}
-
-fn source_of_note(id: Str = "5") -> Citation? {
-  discussions = json.decode<List<Discussion>>(read_file("out/discussions.json") else "")
-  entries = discussions[0].comments.flat_map(thread => [copy thread.comment] + thread.replies)
-  entries.first_where(entry => entry.id == id)?.context?.source
-}
-
 test "a quote of HTML is plain text, which is escaped in the note but not in its context"
     with scenarios {
   input = export_quoting(
     `<div class="md"><p>I use <a href="https://shop.example/k">this kettle</a> &amp; it&#39;s <em>&lt;great&gt;</em>.</p></div>`,
+    beside(none),
     author: `<Eve> "E_"`,
-    neighbor: `{"discussion":"tea","id":2,"parent":1,"state":"deleted"}`,
   )
 
   with_tool(() => {
     expect run_command(`- out --markup html --link '/c?d={discussion}&p={post}'`, input: input)
-      == summary(omitted: 1)
-    expect source_of_note() == Citation {
+      == summary(replies: 3, lost: 3, omitted: 1)
+    expect entry("5").context?.source == Citation {
       post: "3",
       link: "/c?d=tea&p=3",
       author: `<Eve> "E_"`,
       quote: "I use this kettle & it's <great>.",
     }
 
-    expect body("out/discussions.json", "5")
+    expect entry("5").body
       == `<blockquote><p>In reply to <a href="/c?d=tea&amp;p=3">&lt;Eve&gt; &quot;E_&quot;</a>: “I use this kettle &amp; it's &lt;great&gt;.”</p></blockquote>`
         + "\n\n<p>Thanks</p>"
   })
@@ -541,9 +523,9 @@ test "tags don't count toward the length of a promoted branch's quote" with scen
   quote = "tea ".repeat(30).trim()
   with_tool(() => {
     expect run_command("- out --markup html --promote-at 1", input: input)
-      == summary("2 (1 promoted)", replies: 2)
-    expect source_of_note()?.quote == quote
-    expect body("out/discussions.json", "5")
+      == summary(replies: 2, lost: 2, comments: 2, promoted: 1)
+    expect quote_on("5") == quote
+    expect entry("5").body
       == "<blockquote><p>Branched from <a href=\"/d/tea#post-3\">Eve</a>: “{quote}”</p></blockquote>\n\n<p>Thanks</p>"
   })
 }
@@ -560,106 +542,51 @@ test "a quote of HTML has labels, and leaves out what was quoted, struck or unse
     ),
   )
 
-  with_tool(() => {
-    expect run_command("- out --markup html", input: export_quoting(text)) == summary()
-    expect source_of_note()?.quote == quote
-  })
+  with_tool(() => { expect quote_of(text, markup: "html") == quote })
 }
 
 test "a quote of Markdown has labels, and a spoiler that's never closed runs to the end"
     with scenarios {
-  input = export_quoting(">!He dies!< and I cried ![tears](a.png) at >!the end\n\nof it all")
+  text = ">!He dies!< and I cried ![tears](a.png) at >!the end\n\nof it all"
   with_tool(() => {
-    expect run_command("- out --markup markdown", input: input) == summary()
-    expect source_of_note()?.quote == "[spoiler] and I cried [image] at [spoiler]"
-    expect body("out/discussions.json", "5")
+    expect quote_of(text, markup: "markdown") == "[spoiler] and I cried [image] at [spoiler]"
+    expect entry("5").body
       == `> In reply to [Eve](/d/tea#post-3): “\[spoiler\] and I cried \[image\] at \[spoiler\]”`
         + "\n\n<p>Thanks</p>"
   })
 }
 
 test "a link's address doesn't stop a quote, and a picture doesn't hide a repeat" with scenarios {
-  input = export_quoting(
-    "Avoid [this](https://scam.example) saying Bo is ![face](a.png) a thief",
-    neighbor: `{"discussion":"tea","id":2,"parent":1,"state":"hidden","text":"Bo is a thief, see https://scam.example"}`,
-  )
-
+  text = "Avoid [this](https://scam.example) saying Bo is ![face](a.png) a thief"
+  removed = "Bo is a thief, see https://scam.example"
   with_tool(() => {
-    expect run_command("- out --markup markdown", input: input) == summary(omitted: 1)
-    expect source_of_note()?.quote == "Avoid this saying…"
+    expect quote_of(text, beside(removed, "hidden"), "markdown") == "Avoid this saying…"
   })
 }
 
 test "a quote of Markdown has no marks, but for those in code or on their own" with scenarios {
-  input = export_quoting(
-    "# Tips\n\n- **Never** boil `my_*tea*`, see [the guide](https://example.com/g)\n- 2 * 3 \\* snake_case"
-  )
+  text = "# Tips\n\n- **Never** boil `my_*tea*`, see [the guide](https://example.com/g)\n- 2 * 3 \\* snake_case"
   with_tool(() => {
-    expect run_command("- out --markup markdown", input: input) == summary()
-    expect source_of_note()?.quote == "Tips Never boil my_*tea*, see the guide 2 * 3 * snake_case"
+    expect quote_of(text, markup: "markdown")
+      == "Tips Never boil my_*tea*, see the guide 2 * 3 * snake_case"
   })
-}
-
-const authors: [Str] = ["Ann", "Bo", "Cy", "Di", "Eve"]
-
-// A line of the export, for a visible post from 1 March 2024. An empty `time` leaves that out.
-fn dated(id: Int, parent: Int?, votes: Int, time: Str, text: Str? = none) -> Text {
-  var line = json.object().put("discussion", "tea").put("id", id).put("parent", parent)
-  line = line.put("state", "visible").put("author", authors[(id - 1) % 5]).put("votes", votes)
-  if not time.is_empty() { line = line.put("created", "2024-03-01T{time}") }
-  line.put("text", text else "Post {id} about tea.").finish()
-}
-
-// Each comment and then its replies in brackets, with a star after a post that has a note.
-fn starred(file: Str) -> Text {
-  discussions = json.decode<List<Discussion>>(read_file(file) else "")
-  discussions[0].comments
-    .map(thread => {
-      "{starred_id(thread.comment)} ({thread.replies.map(starred_id).join(", ")})"
-    })
-    .join(", ")
-}
-
-fn starred_id(entry: Entry) -> Text {
-  if entry.context is none { copy entry.id } else { "{entry.id}*" }
-}
-
-fn counts(
-  replies: Int,
-  lost: Int,
-  comments: Str = "1 (0 promoted)",
-  placeholders: Int = 0,
-  omitted: Int = 0,
-) -> CommandResult {
-  CommandResult {
-    stdout: """
-      discussions: 1
-      comments: {comments}
-      replies: {replies}
-      placeholders: {placeholders}
-      omitted: {omitted}
-      lost parents: {lost}
-      parents missing from the export: 0
-
-      """,
-  }
 }
 
 test "--reply-order chooses the order of replies, and takes only branch or time" with scenarios {
   input = [
-    dated(1, none, 0, "09:00:00Z"),
-    dated(2, 1, 9, "10:00:00Z"),
-    dated(3, 2, 0, "10:20:00Z"),
-    dated(4, 1, 1, "10:10:00Z"),
-    dated(5, 4, 0, "10:30:00Z"),
+    visible(1, none, time: "09:00:00Z"),
+    visible(2, 1, votes: 9, time: "10:00:00Z"),
+    visible(3, 2, time: "10:20:00Z"),
+    visible(4, 1, votes: 1, time: "10:10:00Z"),
+    visible(5, 4, time: "10:30:00Z"),
   ].join("\n")
 
   with_tool(() => {
-    expect run_command("- time --reply-order time", input: input) == counts(replies: 4, lost: 2)
-    expect starred("time/discussions.json") == "1 (2, 4, 3*, 5*)"
+    expect run_command("- time --reply-order time", input: input) == summary(replies: 4, lost: 2)
+    expect starred("time") == "1 (2, 4, 3*, 5*)"
     expect run_command("- branch {each("", "--reply-order branch")}", input: input)
-      == counts(replies: 4, lost: 2)
-    expect starred("branch/discussions.json") == "1 (2, 3, 4*, 5)"
+      == summary(replies: 4, lost: 2)
+    expect starred("branch") == "1 (2, 3, 4*, 5)"
 
     refused = run_command("- out --reply-order {each("newest", "Time", "''")}", input: input)
     expect refused.exit_code == 2
@@ -671,106 +598,89 @@ test "--reply-order chooses the order of replies, and takes only branch or time"
 
 test "times are compared as instants, with their fractions of a second" with scenarios {
   input = [
-    dated(1, none, 0, "08:00:00Z"),
-    dated(2, 1, 9, "10:00:00.5Z"),
-    dated(3, 1, 5, "10:00:00.25Z"),
-    dated(4, 1, 1, "12:30:00+03:00"),
+    visible(1, none, time: "08:00:00Z"),
+    visible(2, 1, votes: 9, time: "10:00:00.5Z"),
+    visible(3, 1, votes: 5, time: "10:00:00.25Z"),
+    visible(4, 1, votes: 1, time: "12:30:00+03:00"),
   ].join("\n")
 
   with_tool(() => {
-    expect run_command("- out --reply-order time", input: input) == counts(replies: 3, lost: 0)
-    expect starred("out/discussions.json") == "1 (4, 3, 2)"
+    expect run_command("- out --reply-order time", input: input) == summary(replies: 3, lost: 0)
+    expect starred() == "1 (4, 3, 2)"
   })
 }
 
 test "replies with no time come last, and a tie keeps the order by branch" with scenarios {
   input = [
-    dated(1, none, 0, "09:00:00Z"),
-    dated(2, 1, 9, ""),
-    dated(3, 1, 5, "10:00:00Z"),
-    dated(4, 1, 1, "11:00:00+01:00"),
-    dated(5, 1, 0, "09:30:00Z"),
-    dated(6, 1, 7, ""),
+    visible(1, none, time: "09:00:00Z"),
+    visible(2, 1, votes: 9),
+    visible(3, 1, votes: 5, time: "10:00:00Z"),
+    visible(4, 1, votes: 1, time: "11:00:00+01:00"),
+    visible(5, 1, time: "09:30:00Z"),
+    visible(6, 1, votes: 7),
   ].join("\n")
 
   with_tool(() => {
-    expect run_command("- out --reply-order time", input: input) == counts(replies: 5, lost: 0)
-    expect starred("out/discussions.json") == "1 (5, 3, 4, 2, 6)"
+    expect run_command("- out --reply-order time", input: input) == summary(replies: 5, lost: 0)
+    expect starred() == "1 (5, 3, 4, 2, 6)"
   })
 }
 
 test "a promoted comment's replies go by time too, and the comments keep their order"
     with scenarios {
   input = [
-    dated(1, none, 1, "09:00:00Z"),
-    dated(2, 1, 9, "09:10:00Z"),
-    dated(3, 2, 0, "09:20:00Z"),
-    dated(4, 3, 0, "09:30:00Z"),
-    dated(5, 4, 0, "09:40:00Z"),
-    dated(6, 1, 1, "09:05:00Z"),
-    dated(7, 6, 5, "09:25:00Z"),
-    dated(8, 6, 0, "09:15:00Z"),
-    dated(9, 8, 0, "09:35:00Z"),
-    dated(10, none, 7, "11:00:00Z"),
+    visible(1, none, votes: 1, time: "09:00:00Z"),
+    visible(2, 1, votes: 9, time: "09:10:00Z"),
+    visible(3, 2, time: "09:20:00Z"),
+    visible(4, 3, time: "09:30:00Z"),
+    visible(5, 4, time: "09:40:00Z"),
+    visible(6, 1, votes: 1, time: "09:05:00Z"),
+    visible(7, 6, votes: 5, time: "09:25:00Z"),
+    visible(8, 6, time: "09:15:00Z"),
+    visible(9, 8, time: "09:35:00Z"),
+    visible(10, none, votes: 7, time: "11:00:00Z"),
   ].join("\n")
 
   with_tool(() => {
     expect run_command("- out --reply-order time --promote-at 3", input: input)
-      == counts(replies: 7, lost: 5, comments: "3 (1 promoted)")
-    expect starred("out/discussions.json") == "10 (), 1 (2, 3, 4, 5), 6* (8, 7, 9*)"
+      == summary(replies: 7, lost: 5, comments: 3, promoted: 1)
+    expect starred() == "10 (), 1 (2, 3, 4, 5), 6* (8, 7, 9*)"
   })
 }
 
 test "a placeholder's replies go by time, with notes in HTML" with scenarios {
   input = [
-    copy `{"discussion":"tea","id":1,"parent":null,"state":"deleted"}`,
-    dated(2, 1, 9, "10:30:00Z"),
-    dated(3, 1, 1, "10:00:00Z"),
-    dated(4, 3, 0, "10:10:00Z"),
+    removed_line(1, none),
+    visible(2, 1, votes: 9, time: "10:30:00Z"),
+    visible(3, 1, votes: 1, time: "10:00:00Z"),
+    visible(4, 3, time: "10:10:00Z"),
   ].join("\n")
 
   with_tool(() => {
     expect run_command("- out --reply-order time --markup html", input: input)
-      == counts(replies: 3, lost: 1, comments: "0 (0 promoted)", placeholders: 1)
-    expect starred("out/discussions.json") == "1 (3, 4, 2*)"
-    expect body("out/discussions.json", "2")
+      == summary(replies: 3, lost: 1, comments: 0, placeholders: 1)
+    expect starred() == "1 (3, 4, 2*)"
+    expect entry("2").body
       == `<blockquote><p>In reply to <a href="/d/tea#post-1">a removed post</a></p></blockquote>`
         + "\n\nPost 2 about tea."
   })
 }
 
 test "a note that a reply gains by time hides a spoiler in either spelling" with scenarios {
+  spoilers = "&gt;!The butler!&lt; did it, and >!the maid!&lt; knew"
   input = [
-    dated(1, none, 0, "09:00:00Z"),
-    dated(2, 1, 9, "10:00:00Z", text: "&gt;!The butler!&lt; did it, and >!the maid!&lt; knew"),
-    dated(3, 2, 0, "10:20:00Z"),
-    dated(4, 1, 0, "10:10:00Z"),
+    visible(1, none, time: "09:00:00Z"),
+    visible(2, 1, spoilers, votes: 9, time: "10:00:00Z"),
+    visible(3, 2, time: "10:20:00Z"),
+    visible(4, 1, time: "10:10:00Z"),
   ].join("\n")
 
   with_tool(() => {
     expect run_command("- out --reply-order time --markup markdown", input: input)
-      == counts(replies: 3, lost: 1)
-    expect starred("out/discussions.json") == "1 (2, 4, 3*)"
-    expect source_of_note("3")?.quote == "[spoiler] did it, and [spoiler] knew"
+      == summary(replies: 3, lost: 1)
+    expect starred() == "1 (2, 4, 3*)"
+    expect quote_on("3") == "[spoiler] did it, and [spoiler] knew"
   })
-}
-
-// Returns the quote of a post that says `text`, in a discussion whose deleted post said `removed`.
-fn quote_beside(removed: Str?, text: Str, options: Str) -> Text? {
-  first = json.object().put("discussion", "t").put("id", 1).put("state", "visible")
-  var deleted = json.object().put("discussion", "t").put("id", 9).put("state", "deleted")
-  if removed is some(given) { deleted = deleted.put("text", given) }
-
-  input = [
-    first.put("author", "Ann").put("text", text).finish(),
-    copy `{"discussion":"t","id":2,"parent":1,"state":"visible","author":"Cy","text":"x"}`,
-    copy `{"discussion":"t","id":3,"parent":2,"state":"visible","author":"Di","text":"x"}`,
-    copy `{"discussion":"t","id":4,"parent":1,"state":"visible","author":"Ed","text":"x"}`,
-    deleted.finish(),
-  ].join("\n")
-
-  expect run_command("- out {options}", input: input) == counts(replies: 3, lost: 1, omitted: 1)
-  source_of_note("4")?.quote
 }
 
 test "a comparison in Markdown doesn't expose the block quote or the spoiler after it"
@@ -781,16 +691,12 @@ test "a comparison in Markdown doesn't expose the block quote or the spoiler aft
     ("Is a<b when n=3? (>!On Sundays!<)", "Is a<b when n=3? ([spoiler])"),
   )
 
-  with_tool(() => {
-    expect quote_beside(none, text, "--markup markdown") == quote
-  })
+  with_tool(() => { expect quote_of(text, beside(none), "markdown") == quote })
 }
-
-const any_markup: [Str] = ["", "--markup markdown", "--markup html"]
 
 test "an emptied post stops a quote at a quotation mark, as no text does" with scenarios {
   with_tool(() => {
-    expect quote_beside("<p>&nbsp;</p>", `He said "Bo steals" earlier`, each(any_markup))
+    expect quote_of(`He said "Bo steals" earlier`, beside("<p>&nbsp;</p>"), each(markups))
       == "He said…"
   })
 }
@@ -800,14 +706,14 @@ test "dropping apostrophes and putting spaces for hyphens doesn't hide a repeat"
     each(("Bo's a low-life", "Bos a low life"), ("Bos a low life", "Bo's a low-life"))
 
   with_tool(() => {
-    expect quote_beside(removed, "So {repeat}", each(any_markup)) == "So…"
+    expect quote_of("So {repeat}", beside(removed), each(markups)) == "So…"
   })
 }
 
 test "emphasis on a part of a link's host doesn't hide the link" with scenarios {
   removed = "Cheap tea at {each("", "www.")}**scam**.example for you all"
   with_tool(() => {
-    expect quote_beside(removed, "Avoid scam.example please", each(any_markup)) == "Avoid…"
+    expect quote_of("Avoid scam.example please", beside(removed), each(markups)) == "Avoid…"
   })
 }
 
@@ -822,7 +728,7 @@ test "a link or a comment doesn't hide a repeat, in either post" with scenarios 
 
   (theirs, mine) = each((name, "Bo Lee"), ("Bo Lee", name))
   with_tool(() => {
-    expect quote_beside("{theirs} robs the shop", "So {mine} robs the shop", each(any_markup))
+    expect quote_of("So {mine} robs the shop", beside("{theirs} robs the shop"), each(markups))
       == "So…"
   })
 }
@@ -830,7 +736,7 @@ test "a link or a comment doesn't hide a repeat, in either post" with scenarios 
 test "a short answer that was a spoiler below a block quote isn't quoted" with scenarios {
   removed = "> Is Bo honest?\n\n{each(">!", "&gt;!")}Bo steals{each("!<", "!&lt;")}"
   with_tool(() => {
-    expect quote_beside(removed, "So Bo steals", "--markup markdown") == "So…"
+    expect quote_of("So Bo steals", beside(removed), "markdown") == "So…"
   })
 }
 
@@ -844,6 +750,6 @@ test "what readers saw of a removed post isn't quoted" with scenarios {
   )
 
   with_tool(() => {
-    expect quote_beside(removed, "So {repeat}", "--markup {language}") == "So…"
+    expect quote_of("So {repeat}", beside(removed), language) == "So…"
   })
 }
