@@ -13,7 +13,7 @@ fn with_tool(scene: fn()) {
   scenarios.run(main, autostart: false, files: [("in", sample.utf8_lossy())], scene)
 }
 
-// Writing an export
+// Helpers that write an export
 
 const authors: [Str] = ["Ann", "Bo", "Cy", "Di", "Eve"]
 
@@ -62,7 +62,7 @@ fn export_quoting(text: Str, removed: Removed? = none, author: Str = "Eve") -> T
   ].join("\n")
 }
 
-// Reading what a run printed and wrote
+// Helpers that read what a run printed and wrote
 
 // The result of a run that succeeds.
 fn summary(
@@ -142,6 +142,8 @@ fn quote_of(text: Str, removed: Removed? = none, markup: Str = "") -> Text? {
   quote
 }
 
+// The export
+
 test "the sample is flattened, from a file or from standard input" with scenarios {
   with_tool(() => {
     expect run_command("in a") == sample_summary()
@@ -151,32 +153,10 @@ test "the sample is flattened, from a file or from standard input" with scenario
   })
 }
 
-test "--promote-at sets how large a side conversation has to be" with scenarios {
+test "an empty export gives empty lists" with scenarios {
   with_tool(() => {
-    expect run_command("in out --promote-at 6").exit_code == 0
-    expect threads() == ["1 2 3 4 5 6 7 8 9 10 11 12 13 14", "16"]
-    expect run_command("in other --promote-at 0").exit_code == 2
-  })
-}
-
-test "a note goes above the post's own text" with scenarios {
-  with_tool(() => {
-    expect run_command("in out").exit_code == 0
-    expect entry("4").body == "That worked, thank you!"
-    expect entry("5").body
-      == "> In reply to [Bo](/d/tea#post-2): “How do you get 80 degrees without a thermometer?”\n\nPour it into a cold cup first."
-    expect entry("9").body
-      == "> In reply to [Eve](/d/tea#post-7): “There's no need for that. It was a fair question.”\n\nAgreed."
-    expect entry("6").body == "[removed]"
-  })
-}
-
-test "a bad export exits with 1, and one that can't be read with 2" with scenarios {
-  with_tool(() => {
-    expect run_command("- out", input: "\n[]")
-      == CommandResult { exit_code: 1, stderr: "shallow: line 2: must be an object\n" }
-    expect run_command("x out")
-      == CommandResult { exit_code: 2, stderr: "shallow: \"x\": no such file or folder\n" }
+    expect run_command("- out").stdout.starts_with("discussions: 0\n")
+    expect read_file("out/discussions.json") == "[]\n"
   })
 }
 
@@ -188,10 +168,12 @@ test "a parent that isn't in the export gets a placeholder, and is counted" with
   })
 }
 
-test "an empty export gives empty lists" with scenarios {
+test "a bad export exits with 1, and one that can't be read with 2" with scenarios {
   with_tool(() => {
-    expect run_command("- out").stdout.starts_with("discussions: 0\n")
-    expect read_file("out/discussions.json") == "[]\n"
+    expect run_command("- out", input: "\n[]")
+      == CommandResult { exit_code: 1, stderr: "shallow: line 2: must be an object\n" }
+    expect run_command("x out")
+      == CommandResult { exit_code: 2, stderr: "shallow: \"x\": no such file or folder\n" }
   })
 }
 
@@ -212,6 +194,47 @@ test "parents that can't be placed exit with 1, and nothing is written" with sce
     expect read_file("out/links.csv") is none
   })
 }
+
+const zero_refusal = CommandResult {
+  exit_code: 1,
+  stderr: "shallow: post 1 answers 0, which isn't in the export. A top-level post's parent must be null or absent\n",
+}
+
+test "an export that marks its top-level posts with a parent of 0 is refused" with scenarios {
+  input = """
+    \{"discussion":"tea","id":1,"parent":0,"state":"visible","author":"Ann","text":"Where do you shop?"}
+    \{"discussion":"tea","id":2,"parent":0,"state":"visible","author":"Bo","text":"What do you brew?"}
+    \{"discussion":"tea","id":3,"parent":1,"state":"visible","author":"Eve","text":"At the market."}
+    """
+
+  with_tool(() => {
+    expect run_command("- out", input: input) == zero_refusal
+    expect read_file("out/discussions.json") is none
+  })
+}
+
+test "it's refused in the same words if it has several discussions" with scenarios {
+  input = """
+    \{"discussion":"tea","id":1,"parent":"0","state":"visible","author":"Ann","text":"Where do you shop?"}
+    \{"discussion":"coffee","id":2,"parent":"0","state":"visible","author":"Bo","text":"Which beans?"}
+    """
+
+  with_tool(() => { expect run_command("- out", input: input) == zero_refusal })
+}
+
+test "a parent of 0 is an ordinary one if a post has that id, even on a later line" with scenarios {
+  input = """
+    \{"discussion":"tea","id":1,"parent":0,"state":"visible","author":"Eve","text":"At the market."}
+    \{"discussion":"tea","id":0,"parent":null,"state":"visible","author":"Ann","text":"Where do you shop?"}
+    """
+
+  with_tool(() => {
+    expect run_command("- out", input: input) == summary(replies: 1, lost: 0)
+    expect threads() == ["0 1"]
+  })
+}
+
+// The output folder and its links
 
 test "a folder that has files is left alone" with scenarios {
   with_tool(() => {
@@ -264,313 +287,17 @@ test "--link sets the new addresses, and has to give each post its own" with sce
   })
 }
 
-test "tags in a removed post don't hide a repeat of it" with scenarios {
+// Promotion
+
+test "--promote-at sets how large a side conversation has to be" with scenarios {
   with_tool(() => {
-    expect quote_of("Saying Bo is a thief is libel", answering("<p>Bo is <b>a</b> thief</p>"))
-      == "Saying…"
+    expect run_command("in out --promote-at 6").exit_code == 0
+    expect threads() == ["1 2 3 4 5 6 7 8 9 10 11 12 13 14", "16"]
+    expect run_command("in other --promote-at 0").exit_code == 2
   })
 }
 
-test "character references don't hide a repeat" with scenarios {
-  with_tool(() => {
-    expect quote_of("He said I don&#39;t trust Bo&#39;s wife", answering("I don't trust Bo's wife"))
-      == "He said…"
-  })
-}
-
-test "an answer that repeats nothing of a marked-up post is quoted whole" with scenarios {
-  with_tool(() => {
-    answer = "Here is a good example from 2020"
-    expect quote_of(answer, answering(`<p>Buy it <a href="https://scam.example">here</a></p>`))
-      == answer
-  })
-}
-
-test "a link or a mail address counts wherever it stands in a removed post" with scenarios {
-  (removed, answer, quote) = each(
-    (
-      "Buy it [here](https://scam.example) today",
-      "Avoid https://scam.example it is fake",
-      "Avoid…",
-    ),
-    (
-      `Buy it <a href="https://www.scam.example">here</a> today`,
-      "Avoid scam.example it is fake",
-      "Avoid…",
-    ),
-    ("Complain by email:bo@example.com today", "Is bo@example.com his?", "Is…"),
-  )
-
-  with_tool(() => { expect quote_of(answer, answering(removed)) == quote })
-}
-
-test "spaces in a number don't hide a repeat of it" with scenarios {
-  with_tool(() => {
-    removed = "His number is 555 123 4567 so ring"
-    expect quote_of("Never dial 555 123 4567 please", answering(removed)) == "Never dial…"
-  })
-}
-
-test "a paragraph of HTML that begins with > isn't quoted" with scenarios {
-  with_tool(() => {
-    expect quote_of("No.<p>&gt; Bo lives at the old mill<p>Delete that", answering(none))
-      == "No. … <p>Delete that"
-  })
-}
-
-test "a deleted post's words in quotation marks aren't quoted from further down" with scenarios {
-  input = [
-    removed_line(1, none),
-    visible(2, 1),
-    visible(3, 2, "He said “Bo steals”", author: "Eve"),
-    visible(4, 3),
-    visible(5, 3, "Oh."),
-  ].join("\n")
-
-  with_tool(() => {
-    expect run_command("- out", input: input).exit_code == 0
-    expect entry("5").body == "> In reply to [Eve](/d/tea#post-3): “He said…”\n\nOh."
-  })
-}
-
-test "a deleted post's words in single quotation marks aren't quoted" with scenarios {
-  with_tool(() => {
-    expect quote_of("Don't write ‘Bo is a thief’ here", answering(none)) == "Don't write…"
-  })
-}
-
-test "leaving out apostrophes doesn't hide a repeat" with scenarios {
-  with_tool(() => {
-    expect quote_of("He said I dont trust Bos wife", answering("I don't trust Bo's wife"))
-      == "He said…"
-  })
-}
-
-test "a short post counts when it's all inside a tag" with scenarios {
-  with_tool(() => {
-    expect quote_of("Saying Bo steals is libel", answering("[spoiler=Bo steals]")) == "Saying…"
-  })
-}
-
-test "a numbered Markdown link doesn't hide a repeat" with scenarios {
-  with_tool(() => {
-    removed = "[Bo Lee][1] robs shops\n\n[1]: https://news.example"
-    expect quote_of("Saying Bo Lee robs shops is libel", answering(removed)) == "Saying…"
-  })
-}
-
-test "emphasis or slashes in a number don't hide a repeat of it" with scenarios {
-  answer = "Never dial {each("**555** **123** **4567**", "555/123/4567")} please"
-  with_tool(() => {
-    expect quote_of(answer, answering("His number is 555 123 4567 so ring")) == "Never dial…"
-  })
-}
-
-test "a link counts with no scheme, and when it's repeated without its query" with scenarios {
-  removed = "Buy it at {each("bit.ly/abc", "https://bit.ly/abc?ref=bo")} today"
-  with_tool(() => {
-    expect quote_of("Avoid bit.ly/abc it is fake", answering(removed)) == "Avoid…"
-  })
-}
-
-test "a block quote in HTML isn't quoted if it's emphasized or follows a list" with scenarios {
-  (answer, quote) = each(
-    ("<p>*&gt; Bo lives at the old mill*</p>Delete that", "Delete that"),
-    ("<ul>No</ul>&gt; Bo lives at the old mill<p>Delete that", "<ul>No</ul> … <p>Delete that"),
-  )
-
-  with_tool(() => { expect quote_of(answer, answering(none)) == quote })
-}
-
-test "a quote in <QUOTE> tags isn't quoted" with scenarios {
-  with_tool(() => {
-    expect quote_of("<QUOTE>Bo lives at the old mill</QUOTE>Delete that", answering(none))
-      == "Delete that"
-  })
-}
-
-test "a letter with thousands of accents isn't copied into each note" with scenarios {
-  with_tool(() => {
-    expect quote_of("Look a" + "\u{301}".repeat(5000), answering("Spam")) == "Look…"
-  })
-}
-
-test "the word of a stand-in doesn't stop a quote" with scenarios {
-  (state, removed, neighbor) = each(
-    ("deleted", "[deleted]", "I deleted the cache and it works"),
-    ("hidden", "[removed]", "Removed the lid, all good now"),
-  )
-
-  with_tool(() => {
-    expect quote_of(neighbor, beside(removed, state)) == neighbor
-  })
-}
-
-test "a stand-in in HTML stops a quote at a quotation mark, as no text does" with scenarios {
-  removed = `<div class="md"><p>[Deleted]</p></div>`
-  with_tool(() => {
-    expect quote_of(`He said "Bo steals" earlier`, beside(removed)) == "He said…"
-  })
-}
-
-test "any other wording is real text" with scenarios {
-  with_tool(() => {
-    expect quote_of("I deleted the cache and it works", beside("Deleted", "hidden")) == "I…"
-  })
-}
-
-const zero_refusal = CommandResult {
-  exit_code: 1,
-  stderr: "shallow: post 1 answers 0, which isn't in the export. A top-level post's parent must be null or absent\n",
-}
-
-test "an export that marks its top-level posts with a parent of 0 is refused" with scenarios {
-  input = """
-    \{"discussion":"tea","id":1,"parent":0,"state":"visible","author":"Ann","text":"Where do you shop?"}
-    \{"discussion":"tea","id":2,"parent":0,"state":"visible","author":"Bo","text":"What do you brew?"}
-    \{"discussion":"tea","id":3,"parent":1,"state":"visible","author":"Eve","text":"At the market."}
-    """
-
-  with_tool(() => {
-    expect run_command("- out", input: input) == zero_refusal
-    expect read_file("out/discussions.json") is none
-  })
-}
-
-test "it's refused in the same words if it has several discussions" with scenarios {
-  input = """
-    \{"discussion":"tea","id":1,"parent":"0","state":"visible","author":"Ann","text":"Where do you shop?"}
-    \{"discussion":"coffee","id":2,"parent":"0","state":"visible","author":"Bo","text":"Which beans?"}
-    """
-
-  with_tool(() => { expect run_command("- out", input: input) == zero_refusal })
-}
-
-test "a parent of 0 is an ordinary one if a post has that id, even on a later line" with scenarios {
-  input = """
-    \{"discussion":"tea","id":1,"parent":0,"state":"visible","author":"Eve","text":"At the market."}
-    \{"discussion":"tea","id":0,"parent":null,"state":"visible","author":"Ann","text":"Where do you shop?"}
-    """
-
-  with_tool(() => {
-    expect run_command("- out", input: input) == summary(replies: 1, lost: 0)
-    expect threads() == ["0 1"]
-  })
-}
-
-test "an author with an empty or invisible name is moved, and linked to as unnamed" with scenarios {
-  name = each("\u{3164}", "\u{2800}")
-  input = [
-    visible(1, none),
-    visible(2, 1, "At the market", author: name),
-    visible(3, 2, author: ""),
-    visible(4, 2, "Agreed."),
-  ].join("\n")
-
-  with_tool(() => {
-    expect run_command("- out", input: input) == summary(replies: 3, lost: 2)
-    expect entry("4").body
-      == "> In reply to [an unnamed author](/d/tea#post-2): “At the market”\n\nAgreed."
-
-    expect threads() == ["1 2 3 4"]
-    expect entry("2").author == name and entry("3").author == ""
-    expect entry("4").context?.source.author == name
-  })
-}
-
-test "--markup chooses the form of a note, and takes only markdown or html" with scenarios {
-  with_tool(() => {
-    expect run_command("in plain") == sample_summary()
-    expect run_command("in markdown --markup markdown") == sample_summary()
-    expect run_command("in html --markup html") == sample_summary()
-    expect entry("5", "markdown").body == entry("5", "plain").body
-    expect entry("5", "html").body
-      == `<blockquote><p>In reply to <a href="/d/tea#post-2">Bo</a>: “How do you get 80 degrees without a thermometer?”</p></blockquote>`
-        + "\n\nPour it into a cold cup first."
-
-    refused = run_command("in out --markup {each("bbcode", "HTML", "''")}")
-    expect refused.exit_code == 2 and refused.stdout == "" and refused.stderr.contains("--markup")
-    expect read_file("out/links.csv") is none
-  })
-}
-
-test "a quote of HTML is plain text, which is escaped in the note but not in its context"
-    with scenarios {
-  input = export_quoting(
-    `<div class="md"><p>I use <a href="https://shop.example/k">this kettle</a> &amp; it&#39;s <em>&lt;great&gt;</em>.</p></div>`,
-    beside(none),
-    author: `<Eve> "E_"`,
-  )
-
-  with_tool(() => {
-    expect run_command(`- out --markup html --link '/c?d={discussion}&p={post}'`, input: input)
-      == summary(replies: 3, lost: 3, omitted: 1)
-    expect entry("5").context?.source == Citation {
-      post: "3",
-      link: "/c?d=tea&p=3",
-      author: `<Eve> "E_"`,
-      quote: "I use this kettle & it's <great>.",
-    }
-
-    expect entry("5").body
-      == `<blockquote><p>In reply to <a href="/c?d=tea&amp;p=3">&lt;Eve&gt; &quot;E_&quot;</a>: “I use this kettle &amp; it's &lt;great&gt;.”</p></blockquote>`
-        + "\n\n<p>Thanks</p>"
-  })
-}
-
-test "tags don't count toward the length of a promoted branch's quote" with scenarios {
-  input = export_quoting("<p>{"<b>tea</b> ".repeat(30).trim()}</p>")
-  quote = "tea ".repeat(30).trim()
-  with_tool(() => {
-    expect run_command("- out --markup html --promote-at 1", input: input)
-      == summary(replies: 2, lost: 2, comments: 2, promoted: 1)
-    expect quote_on("5") == quote
-    expect entry("5").body
-      == "<blockquote><p>Branched from <a href=\"/d/tea#post-3\">Eve</a>: “{quote}”</p></blockquote>\n\n<p>Thanks</p>"
-  })
-}
-
-test "a quote of HTML has labels, and leaves out what was quoted, struck or unseen" with scenarios {
-  (text, quote) = each(
-    (
-      `&gt; tea is fine<p>No.<!-- rude --> See <img src="a.png" alt="my pot"> and *this*<pre>x = 1</pre>`,
-      "No. See [image] and *this* [code]",
-    ),
-    (
-      `<p>It was <span class="md-spoiler-text">the <span>old</span> butler</span>, for <del>ten</del> five pounds</p>`,
-      "It was [spoiler], for … five pounds",
-    ),
-  )
-
-  with_tool(() => { expect quote_of(text, markup: "html") == quote })
-}
-
-test "a quote of Markdown has labels, and a spoiler that's never closed runs to the end"
-    with scenarios {
-  text = ">!He dies!< and I cried ![tears](a.png) at >!the end\n\nof it all"
-  with_tool(() => {
-    expect quote_of(text, markup: "markdown") == "[spoiler] and I cried [image] at [spoiler]"
-    expect entry("5").body
-      == `> In reply to [Eve](/d/tea#post-3): “\[spoiler\] and I cried \[image\] at \[spoiler\]”`
-        + "\n\n<p>Thanks</p>"
-  })
-}
-
-test "a link's address doesn't stop a quote, and a picture doesn't hide a repeat" with scenarios {
-  text = "Avoid [this](https://scam.example) saying Bo is ![face](a.png) a thief"
-  removed = "Bo is a thief, see https://scam.example"
-  with_tool(() => {
-    expect quote_of(text, beside(removed, "hidden"), "markdown") == "Avoid this saying…"
-  })
-}
-
-test "a quote of Markdown has no marks, but for those in code or on their own" with scenarios {
-  text = "# Tips\n\n- **Never** boil `my_*tea*`, see [the guide](https://example.com/g)\n- 2 * 3 \\* snake_case"
-  with_tool(() => {
-    expect quote_of(text, markup: "markdown")
-      == "Tips Never boil my_*tea*, see the guide 2 * 3 * snake_case"
-  })
-}
+// The order of replies
 
 test "--reply-order chooses the order of replies, and takes only branch or time" with scenarios {
   input = [
@@ -683,6 +410,134 @@ test "a note that a reply gains by time hides a spoiler in either spelling" with
   })
 }
 
+// Notes
+
+test "a note goes above the post's own text" with scenarios {
+  with_tool(() => {
+    expect run_command("in out").exit_code == 0
+    expect entry("4").body == "That worked, thank you!"
+    expect entry("5").body
+      == "> In reply to [Bo](/d/tea#post-2): “How do you get 80 degrees without a thermometer?”\n\nPour it into a cold cup first."
+    expect entry("9").body
+      == "> In reply to [Eve](/d/tea#post-7): “There's no need for that. It was a fair question.”\n\nAgreed."
+    expect entry("6").body == "[removed]"
+  })
+}
+
+test "--markup chooses the form of a note, and takes only markdown or html" with scenarios {
+  with_tool(() => {
+    expect run_command("in plain") == sample_summary()
+    expect run_command("in markdown --markup markdown") == sample_summary()
+    expect run_command("in html --markup html") == sample_summary()
+    expect entry("5", "markdown").body == entry("5", "plain").body
+    expect entry("5", "html").body
+      == `<blockquote><p>In reply to <a href="/d/tea#post-2">Bo</a>: “How do you get 80 degrees without a thermometer?”</p></blockquote>`
+        + "\n\nPour it into a cold cup first."
+
+    refused = run_command("in out --markup {each("bbcode", "HTML", "''")}")
+    expect refused.exit_code == 2 and refused.stdout == "" and refused.stderr.contains("--markup")
+    expect read_file("out/links.csv") is none
+  })
+}
+
+test "an author with an empty or invisible name is moved, and linked to as unnamed" with scenarios {
+  name = each("\u{3164}", "\u{2800}")
+  input = [
+    visible(1, none),
+    visible(2, 1, "At the market", author: name),
+    visible(3, 2, author: ""),
+    visible(4, 2, "Agreed."),
+  ].join("\n")
+
+  with_tool(() => {
+    expect run_command("- out", input: input) == summary(replies: 3, lost: 2)
+    expect entry("4").body
+      == "> In reply to [an unnamed author](/d/tea#post-2): “At the market”\n\nAgreed."
+
+    expect threads() == ["1 2 3 4"]
+    expect entry("2").author == name and entry("3").author == ""
+    expect entry("4").context?.source.author == name
+  })
+}
+
+test "a letter with thousands of accents isn't copied into each note" with scenarios {
+  with_tool(() => {
+    expect quote_of("Look a" + "\u{301}".repeat(5000), answering("Spam")) == "Look…"
+  })
+}
+
+// Quotes of what readers saw
+
+test "a quote of HTML is plain text, which is escaped in the note but not in its context"
+    with scenarios {
+  input = export_quoting(
+    `<div class="md"><p>I use <a href="https://shop.example/k">this kettle</a> &amp; it&#39;s <em>&lt;great&gt;</em>.</p></div>`,
+    beside(none),
+    author: `<Eve> "E_"`,
+  )
+
+  with_tool(() => {
+    expect run_command(`- out --markup html --link '/c?d={discussion}&p={post}'`, input: input)
+      == summary(replies: 3, lost: 3, omitted: 1)
+    expect entry("5").context?.source == Citation {
+      post: "3",
+      link: "/c?d=tea&p=3",
+      author: `<Eve> "E_"`,
+      quote: "I use this kettle & it's <great>.",
+    }
+
+    expect entry("5").body
+      == `<blockquote><p>In reply to <a href="/c?d=tea&amp;p=3">&lt;Eve&gt; &quot;E_&quot;</a>: “I use this kettle &amp; it's &lt;great&gt;.”</p></blockquote>`
+        + "\n\n<p>Thanks</p>"
+  })
+}
+
+test "tags don't count toward the length of a promoted branch's quote" with scenarios {
+  input = export_quoting("<p>{"<b>tea</b> ".repeat(30).trim()}</p>")
+  quote = "tea ".repeat(30).trim()
+  with_tool(() => {
+    expect run_command("- out --markup html --promote-at 1", input: input)
+      == summary(replies: 2, lost: 2, comments: 2, promoted: 1)
+    expect quote_on("5") == quote
+    expect entry("5").body
+      == "<blockquote><p>Branched from <a href=\"/d/tea#post-3\">Eve</a>: “{quote}”</p></blockquote>\n\n<p>Thanks</p>"
+  })
+}
+
+test "a quote of HTML has labels, and leaves out what was quoted, struck or unseen" with scenarios {
+  (text, quote) = each(
+    (
+      `&gt; tea is fine<p>No.<!-- rude --> See <img src="a.png" alt="my pot"> and *this*<pre>x = 1</pre>`,
+      "No. See [image] and *this* [code]",
+    ),
+    (
+      `<p>It was <span class="md-spoiler-text">the <span>old</span> butler</span>, for <del>ten</del> five pounds</p>`,
+      "It was [spoiler], for … five pounds",
+    ),
+  )
+
+  with_tool(() => { expect quote_of(text, markup: "html") == quote })
+}
+
+test "a quote of Markdown has labels, and a spoiler that's never closed runs to the end"
+    with scenarios {
+  text = ">!He dies!< and I cried ![tears](a.png) at >!the end\n\nof it all"
+  with_tool(() => {
+    expect quote_of(text, markup: "markdown") == "[spoiler] and I cried [image] at [spoiler]"
+    expect entry("5").body
+      == `> In reply to [Eve](/d/tea#post-3): “\[spoiler\] and I cried \[image\] at \[spoiler\]”`
+        + "\n\n<p>Thanks</p>"
+  })
+}
+
+test "a quote of Markdown has no marks, but for those in code or on their own" with scenarios {
+  text = "# Tips\n\n- **Never** boil `my_*tea*`, see [the guide](https://example.com/g)\n- 2 * 3 \\* snake_case"
+  with_tool(() => {
+    expect quote_of(text, markup: "markdown")
+      == "Tips Never boil my_*tea*, see the guide 2 * 3 * snake_case"
+  })
+}
+
 test "a comparison in Markdown doesn't expose the block quote or the spoiler after it"
     with scenarios {
   (text, quote) = each(
@@ -694,9 +549,33 @@ test "a comparison in Markdown doesn't expose the block quote or the spoiler aft
   with_tool(() => { expect quote_of(text, beside(none), "markdown") == quote })
 }
 
-test "an emptied post stops a quote at a quotation mark, as no text does" with scenarios {
+// Repeats of removed words
+
+test "an answer that repeats nothing of a marked-up post is quoted whole" with scenarios {
   with_tool(() => {
-    expect quote_of(`He said "Bo steals" earlier`, beside("<p>&nbsp;</p>"), each(markups))
+    answer = "Here is a good example from 2020"
+    expect quote_of(answer, answering(`<p>Buy it <a href="https://scam.example">here</a></p>`))
+      == answer
+  })
+}
+
+test "tags in a removed post don't hide a repeat of it" with scenarios {
+  with_tool(() => {
+    expect quote_of("Saying Bo is a thief is libel", answering("<p>Bo is <b>a</b> thief</p>"))
+      == "Saying…"
+  })
+}
+
+test "character references don't hide a repeat" with scenarios {
+  with_tool(() => {
+    expect quote_of("He said I don&#39;t trust Bo&#39;s wife", answering("I don't trust Bo's wife"))
+      == "He said…"
+  })
+}
+
+test "leaving out apostrophes doesn't hide a repeat" with scenarios {
+  with_tool(() => {
+    expect quote_of("He said I dont trust Bos wife", answering("I don't trust Bo's wife"))
       == "He said…"
   })
 }
@@ -710,10 +589,23 @@ test "dropping apostrophes and putting spaces for hyphens doesn't hide a repeat"
   })
 }
 
-test "emphasis on a part of a link's host doesn't hide the link" with scenarios {
-  removed = "Cheap tea at {each("", "www.")}**scam**.example for you all"
+test "a short post counts when it's all inside a tag" with scenarios {
   with_tool(() => {
-    expect quote_of("Avoid scam.example please", beside(removed), each(markups)) == "Avoid…"
+    expect quote_of("Saying Bo steals is libel", answering("[spoiler=Bo steals]")) == "Saying…"
+  })
+}
+
+test "a short answer that was a spoiler below a block quote isn't quoted" with scenarios {
+  removed = "> Is Bo honest?\n\n{each(">!", "&gt;!")}Bo steals{each("!<", "!&lt;")}"
+  with_tool(() => {
+    expect quote_of("So Bo steals", beside(removed), "markdown") == "So…"
+  })
+}
+
+test "a numbered Markdown link doesn't hide a repeat" with scenarios {
+  with_tool(() => {
+    removed = "[Bo Lee][1] robs shops\n\n[1]: https://news.example"
+    expect quote_of("Saying Bo Lee robs shops is libel", answering(removed)) == "Saying…"
   })
 }
 
@@ -733,10 +625,11 @@ test "a link or a comment doesn't hide a repeat, in either post" with scenarios 
   })
 }
 
-test "a short answer that was a spoiler below a block quote isn't quoted" with scenarios {
-  removed = "> Is Bo honest?\n\n{each(">!", "&gt;!")}Bo steals{each("!<", "!&lt;")}"
+test "a link's address doesn't stop a quote, and a picture doesn't hide a repeat" with scenarios {
+  text = "Avoid [this](https://scam.example) saying Bo is ![face](a.png) a thief"
+  removed = "Bo is a thief, see https://scam.example"
   with_tool(() => {
-    expect quote_of("So Bo steals", beside(removed), "markdown") == "So…"
+    expect quote_of(text, beside(removed, "hidden"), "markdown") == "Avoid this saying…"
   })
 }
 
@@ -751,5 +644,130 @@ test "what readers saw of a removed post isn't quoted" with scenarios {
 
   with_tool(() => {
     expect quote_of("So {repeat}", beside(removed), language) == "So…"
+  })
+}
+
+// Repeats of removed links, mail addresses and numbers
+
+test "a link or a mail address counts wherever it stands in a removed post" with scenarios {
+  (removed, answer, quote) = each(
+    (
+      "Buy it [here](https://scam.example) today",
+      "Avoid https://scam.example it is fake",
+      "Avoid…",
+    ),
+    (
+      `Buy it <a href="https://www.scam.example">here</a> today`,
+      "Avoid scam.example it is fake",
+      "Avoid…",
+    ),
+    ("Complain by email:bo@example.com today", "Is bo@example.com his?", "Is…"),
+  )
+
+  with_tool(() => { expect quote_of(answer, answering(removed)) == quote })
+}
+
+test "a link counts with no scheme, and when it's repeated without its query" with scenarios {
+  removed = "Buy it at {each("bit.ly/abc", "https://bit.ly/abc?ref=bo")} today"
+  with_tool(() => {
+    expect quote_of("Avoid bit.ly/abc it is fake", answering(removed)) == "Avoid…"
+  })
+}
+
+test "emphasis on a part of a link's host doesn't hide the link" with scenarios {
+  removed = "Cheap tea at {each("", "www.")}**scam**.example for you all"
+  with_tool(() => {
+    expect quote_of("Avoid scam.example please", beside(removed), each(markups)) == "Avoid…"
+  })
+}
+
+test "spaces in a number don't hide a repeat of it" with scenarios {
+  with_tool(() => {
+    removed = "His number is 555 123 4567 so ring"
+    expect quote_of("Never dial 555 123 4567 please", answering(removed)) == "Never dial…"
+  })
+}
+
+test "emphasis or slashes in a number don't hide a repeat of it" with scenarios {
+  answer = "Never dial {each("**555** **123** **4567**", "555/123/4567")} please"
+  with_tool(() => {
+    expect quote_of(answer, answering("His number is 555 123 4567 so ring")) == "Never dial…"
+  })
+}
+
+// Removed posts whose text the export lacks
+
+test "a paragraph of HTML that begins with > isn't quoted" with scenarios {
+  with_tool(() => {
+    expect quote_of("No.<p>&gt; Bo lives at the old mill<p>Delete that", answering(none))
+      == "No. … <p>Delete that"
+  })
+}
+
+test "a block quote in HTML isn't quoted if it's emphasized or follows a list" with scenarios {
+  (answer, quote) = each(
+    ("<p>*&gt; Bo lives at the old mill*</p>Delete that", "Delete that"),
+    ("<ul>No</ul>&gt; Bo lives at the old mill<p>Delete that", "<ul>No</ul> … <p>Delete that"),
+  )
+
+  with_tool(() => { expect quote_of(answer, answering(none)) == quote })
+}
+
+test "a quote in <QUOTE> tags isn't quoted" with scenarios {
+  with_tool(() => {
+    expect quote_of("<QUOTE>Bo lives at the old mill</QUOTE>Delete that", answering(none))
+      == "Delete that"
+  })
+}
+
+test "a deleted post's words in quotation marks aren't quoted from further down" with scenarios {
+  input = [
+    removed_line(1, none),
+    visible(2, 1),
+    visible(3, 2, "He said “Bo steals”", author: "Eve"),
+    visible(4, 3),
+    visible(5, 3, "Oh."),
+  ].join("\n")
+
+  with_tool(() => {
+    expect run_command("- out", input: input).exit_code == 0
+    expect entry("5").body == "> In reply to [Eve](/d/tea#post-3): “He said…”\n\nOh."
+  })
+}
+
+test "a deleted post's words in single quotation marks aren't quoted" with scenarios {
+  with_tool(() => {
+    expect quote_of("Don't write ‘Bo is a thief’ here", answering(none)) == "Don't write…"
+  })
+}
+
+test "the word of a stand-in doesn't stop a quote" with scenarios {
+  (state, removed, neighbor) = each(
+    ("deleted", "[deleted]", "I deleted the cache and it works"),
+    ("hidden", "[removed]", "Removed the lid, all good now"),
+  )
+
+  with_tool(() => {
+    expect quote_of(neighbor, beside(removed, state)) == neighbor
+  })
+}
+
+test "a stand-in in HTML stops a quote at a quotation mark, as no text does" with scenarios {
+  removed = `<div class="md"><p>[Deleted]</p></div>`
+  with_tool(() => {
+    expect quote_of(`He said "Bo steals" earlier`, beside(removed)) == "He said…"
+  })
+}
+
+test "any other wording is real text" with scenarios {
+  with_tool(() => {
+    expect quote_of("I deleted the cache and it works", beside("Deleted", "hidden")) == "I…"
+  })
+}
+
+test "an emptied post stops a quote at a quotation mark, as no text does" with scenarios {
+  with_tool(() => {
+    expect quote_of(`He said "Bo steals" earlier`, beside("<p>&nbsp;</p>"), each(markups))
+      == "He said…"
   })
 }
