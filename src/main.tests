@@ -72,16 +72,18 @@ fn summary(
   promoted: Int = 0,
   placeholders: Int = 0,
   omitted: Int = 0,
+  discussions: Int = 1,
+  missing: Int = 0,
 ) -> CommandResult {
   CommandResult {
     stdout: """
-      discussions: 1
+      discussions: {discussions}
       comments: {comments} ({promoted} promoted)
       replies: {replies}
       placeholders: {placeholders}
       omitted: {omitted}
       lost parents: {lost}
-      parents missing from the export: 0
+      parents missing from the export: {missing}
 
       """,
   }
@@ -153,6 +155,26 @@ test "the sample is flattened, from a file or from standard input" with scenario
   })
 }
 
+test "posts may come in any order, with their discussions mixed" with scenarios {
+  input = [
+    visible(3, 2),
+    visible(6, 5, discussion: "jam"),
+    visible(2, 1),
+    visible(5, 4, discussion: "jam"),
+    visible(1, none),
+  ].join("\n")
+
+  with_tool(() => {
+    expect run_command("- out", input: input)
+      == summary(replies: 4, lost: 2, placeholders: 1, discussions: 2, missing: 1)
+    expect threads() == ["1 2 3", "4 5 6"]
+
+    again = run_command("- out", input: visible(1, none))
+    expect again.exit_code == 3 and again.stdout == "" and again.stderr.contains("exists")
+    expect threads() == ["1 2 3", "4 5 6"]
+  })
+}
+
 test "an empty export gives empty lists" with scenarios {
   with_tool(() => {
     expect run_command("- out").stdout.starts_with("discussions: 0\n")
@@ -191,6 +213,20 @@ test "parents that can't be placed exit with 1, and nothing is written" with sce
         stderr: "shallow: post 99 answers 1, in another discussion\n",
       }
 
+    expect read_file("out/links.csv") is none
+  })
+}
+
+test "so do a longer circle, an unknown field and an id that's used twice" with scenarios {
+  (lines, reason) = each(
+    ("{visible(2, 3)}\n{visible(3, 2)}", "circle"),
+    (visible(2, 1).replace(`"parent"`, `"parent_id"`), "parent_id"),
+    (visible(1, none, discussion: "jam").replace(`"id":1`, `"id":"1"`), "earlier"),
+  )
+
+  with_tool(() => {
+    refused = run_command("- out", input: "{visible(1, none)}\n{lines}")
+    expect refused.exit_code == 1 and refused.stdout == "" and refused.stderr.contains(reason)
     expect read_file("out/links.csv") is none
   })
 }
@@ -294,6 +330,40 @@ test "--promote-at sets how large a side conversation has to be" with scenarios 
     expect run_command("in out --promote-at 6").exit_code == 0
     expect threads() == ["1 2 3 4 5 6 7 8 9 10 11 12 13 14", "16"]
     expect run_command("in other --promote-at 0").exit_code == 2
+  })
+}
+
+test "by default, a side conversation of five is promoted, and one of four isn't" with scenarios {
+  // Posts 2, 8 and 13 each begin a chain of answers.
+  var input = visible(1, none)
+  for id in 2..=16 {
+    input.add("\n" + visible(id, if id is 8 | 13 { 1 } else { id - 1 }))
+  }
+
+  with_tool(() => {
+    expect run_command("- out", input: input)
+      == summary(replies: 14, lost: 12, comments: 2, promoted: 1)
+    expect threads() == ["1 2 3 4 5 6 7 13 14 15 16", "8 9 10 11 12"]
+  })
+}
+
+test "the answer to a hidden post is promoted in its place" with scenarios {
+  input = [
+    visible(1, none),
+    visible(2, 1),
+    visible(3, 2),
+    visible(4, 3),
+    removed_line(5, 1, "Only fools drink that", "hidden"),
+    visible(6, 5),
+    visible(7, 6),
+    removed_line(8, 7),
+  ].join("\n")
+
+  with_tool(() => {
+    expect run_command("- out --promote-at 2", input: input)
+      == summary(replies: 4, lost: 4, comments: 2, promoted: 1, placeholders: 1, omitted: 1)
+    expect threads() == ["1 2 3 4 5", "6 7"]
+    expect entry("6").body == "> Branched from [a removed post](/d/tea#post-5)\n\nPost 6 about tea."
   })
 }
 
