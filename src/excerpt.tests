@@ -1,8 +1,4 @@
-fn quote(text: Str, removed: Str = "", answers_removed_post: Bool = false) -> Text? {
-  var known = RemovedText.new()
-  known.add("d", removed)
-  of(text, "d", known, answers_removed_post)
-}
+import ./samples { quote }
 
 test "a short post is quoted whole, and one with no words of its own isn't quoted" {
   expect quote("> Why?\n\nBecause\nit's *hot*.") == "Because it's *hot*."
@@ -44,7 +40,7 @@ test "an answer to a removed post is quoted up to its first quotation mark" {
 }
 
 test "any text gives a short quote on one line" (text: Text, removed: Text, answers: Bool) {
-  if quote(text, removed, answers) is some(excerpt) {
+  if quote(text, removed, answers_removed_post: answers) is some(excerpt) {
     expect unicode.grapheme_count(excerpt) <= 121 and not excerpt.has('\n')
   }
 }
@@ -64,7 +60,7 @@ test "a quote has nothing but its post's characters, in order, and ellipses" (
 ) {
   text = parts.join(each(" ", "\n> ", "\n\n", "[/quote]", "<p>&gt;"))
   var rest = text[..]
-  for c in (quote(text, removed, answers) else "").chars {
+  for c in (quote(text, removed, answers_removed_post: answers) else "").chars {
     if c is ' ' | '…' { continue }
     expect rest.contains("{c}")
     rest = rest.cut_text("{c}").1 else ""
@@ -102,69 +98,59 @@ test "a post with no block quote is quoted as it's written" (
   }
 }
 
-fn seen_quote(
-  language: Language,
-  text: Str,
-  removed: Str = "",
-  answers_removed_post: Bool = false,
-) -> Text? {
-  var known = RemovedText.new()
-  known.add("d", removed)
-  of(text, "d", known, answers_removed_post, language)
-}
-
 test "with a language, the limits count the text that's shown" {
   full = "<b>a&amp;c</b> ".repeat(29) + "last"
-  expect seen_quote(:html, full) == "a&c ".repeat(29) + "last"
-  expect seen_quote(:html, full + "s") == "a&c ".repeat(29).trim() + "…"
-  expect seen_quote(:html, "Look a" + "&#x301;".repeat(5000)) == "Look…"
-  expect seen_quote(:html, each("<p></p>", "<p>?!</p>", "<!-- tea -->")) is none
+  expect quote(full, language: :html) == "a&c ".repeat(29) + "last"
+  expect quote(full + "s", language: :html) == "a&c ".repeat(29).trim() + "…"
+  expect quote("Look a" + "&#x301;".repeat(5000), language: :html) == "Look…"
+  expect quote(each("<p></p>", "<p>?!</p>", "<!-- tea -->"), language: :html) is none
 }
 
 test "only a quotation mark that's shown, or a <q>, stops a quote" {
   text = `So <a href="x" title='y'>he</a><!-- " --> says &amp;quot; and &lt;q&gt;`
-  expect seen_quote(:html, text, answers_removed_post: true) == "So he says &quot; and <q>"
+  expect quote(text, language: :html, answers_removed_post: true) == "So he says &quot; and <q>"
 
   (mark, shown) = each(("&quot;", "\""), ("<b>'", "'"), ("<Q lang=en>", ""))
-  expect seen_quote(:html, "Calling him {mark}a fool", answers_removed_post: true) == "Calling him…"
-  expect seen_quote(:html, "Calling him {mark}a fool") == "Calling him {shown}a fool"
+  expect quote("Calling him {mark}a fool", language: :html, answers_removed_post: true)
+    == "Calling him…"
+  expect quote("Calling him {mark}a fool", language: :html) == "Calling him {shown}a fool"
 }
 
 test "only removed text that's shown stops a quote" {
   removed = "Bo is a thief, see https://scam.example"
   text = `Avoid <a href="https://scam.example" title="Bo is a thief">this</a><!-- Bo is a thief -->`
-  expect seen_quote(:html, text, removed) == "Avoid this"
+  expect quote(text, removed, :html) == "Avoid this"
 
   repeat = each("<a href=x>scam.example</a>", "Bo<br>is a th<b>ie</b>f", "Bo is [b]a[/b] thief")
-  expect seen_quote(:html, "Avoid {repeat}", removed) == "Avoid…"
-  expect seen_quote(:html, "Avoid saying<b>Bo is a thief</b>here", removed) == "Avoid…"
-  expect seen_quote(:html, "So &lt;b&gt; is my tag", "&lt;b&gt; is my tag") == "So…"
+  expect quote("Avoid {repeat}", removed, :html) == "Avoid…"
+  expect quote("Avoid saying<b>Bo is a thief</b>here", removed, :html) == "Avoid…"
+  expect quote("So &lt;b&gt; is my tag", "&lt;b&gt; is my tag", :html) == "So…"
 }
 
 test "a label alone is a quote, and is never cut in two" {
-  expect seen_quote(:html, "<img>") == "[image]"
-  expect seen_quote(:html, "<img> Bo is a thief", "Bo is a thief") == "[image]…"
-  expect seen_quote(:html, "<img>".repeat(18)) == "[image]".repeat(17) + "…"
+  expect quote("<img>", language: :html) == "[image]"
+  expect quote("<img> Bo is a thief", "Bo is a thief", :html) == "[image]…"
+  expect quote("<img>".repeat(18), language: :html) == "[image]".repeat(17) + "…"
   for size in 114..=120 {
-    expect seen_quote(:html, "茶".repeat(size) + "<img>") == "茶".repeat(size) + "…"
+    expect quote("茶".repeat(size) + "<img>", language: :html) == "茶".repeat(size) + "…"
   }
 }
 
 test "a label neither repeats a removed word nor breaks a run of them" {
   text = "An <img> of <pre>x</pre> is <i class=spoiler>Bo</i>"
   removed = each("image", "Code!", "spoiler", "An image of code", "Bo")
-  expect seen_quote(:html, text, removed) == "An [image] of [code] is [spoiler]"
-  expect seen_quote(:html, "An [image] here", "image") == "An…"
+  expect quote(text, removed, :html) == "An [image] of [code] is [spoiler]"
+  expect quote("An [image] here", "image", :html) == "An…"
 
   label = each("<img>", " <img> ", "<pre>x</pre>", "<i class=spoiler>x</i>")
-  expect seen_quote(:html, "Saying Bo is{label}a thief", "Bo is a thief") == "Saying…"
-  expect seen_quote(:html, "Saying Bo [b]is[/b]{label}a thief", "Bo is a thief") == "Saying…"
-  expect seen_quote(:html, "Saying Bo is a th<img>ief", "Bo is a thief") == "Saying…"
-  expect seen_quote(:html, "Dial 123{label}456", "It is 123456 so ring") == "Dial…"
+  expect quote("Saying Bo is{label}a thief", "Bo is a thief", :html) == "Saying…"
+  expect quote("Saying Bo [b]is[/b]{label}a thief", "Bo is a thief", :html) == "Saying…"
+  expect quote("Saying Bo is a th<img>ief", "Bo is a thief", :html) == "Saying…"
+  expect quote("Dial 123{label}456", "It is 123456 so ring", :html) == "Dial…"
 }
 
 test "what's hidden or struck out doesn't stop a quote" {
   text = `Bo is <i class=spoiler>a thief <q>"</i> and <s>Bo is a thief <q>"</s> so on`
-  expect seen_quote(:html, text, "Bo is a thief", answers_removed_post: true)
+  expect quote(text, "Bo is a thief", :html, answers_removed_post: true)
     == "Bo is [spoiler] and … so on"
 }

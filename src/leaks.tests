@@ -1,20 +1,8 @@
 // Draws the ways that two posts can write the same thing. However they do, a quote has to stop
 // before what was removed, and must not stop for anything else.
-import ./excerpt
 import ./own_words
 import ./posts { Language }
-import ./removed_text { RemovedText }
-
-fn quote(
-  text: Str,
-  removed: Str,
-  answers_removed_post: Bool = false,
-  language: Language? = none,
-) -> Text? {
-  var known = RemovedText.new()
-  known.add("d", removed)
-  excerpt.of(text, "d", known, answers_removed_post, language)
-}
+import ./samples { quote }
 
 table Wrapper | before: Str                                | after: Str {
   bare        | ""                                         | ""
@@ -114,7 +102,7 @@ test "no link or comment in either post hides a repeat, or makes one" (
   phrase = each("Bo is a thief", "Go away")
   removed = with_unseen(phrase, theirs)
   copied = with_unseen(phrase, mine)
-  quoted = quote("Saying {copied}", removed, language: language) else ""
+  quoted = quote("Saying {copied}", removed, language) else ""
   if language is none and has_block_quote(copied) {
     expect quoted.starts_with("Saying") and not phrase.words().all(word => quoted.contains(word))
   } else {
@@ -123,7 +111,7 @@ test "no link or comment in either post hides a repeat, or makes one" (
 
   // The words before a block quote may be a short answer by themselves.
   text = if has_block_quote(removed) { "Al is no thief" } else { "Bo is no thief, go on" }
-  expect quote(text, removed, language: language) == text
+  expect quote(text, removed, language) == text
 }
 
 // As a post is typed, one may begin on any line, even inside a comment.
@@ -177,16 +165,23 @@ test "removed words stay out of a quote, whichever of them either post has insid
 ) {
   phrase = each("Bo is a thief", "Go away")
   removed = held(phrase, theirs)
-  expect quote("Saying {held(phrase, mine)} is rude", removed) == "Saying…"
-
+  repeat = "Saying {held(phrase, mine)} is rude"
   text = held("We like tea", mine)
-  expect quote(text, removed) == text
+
+  // A post of nothing but HTML's tags is an emptied one, so a quotation mark stops a quote too.
+  is_emptied = theirs[..phrase.words().count()].all(each => each is :picture | :title | :comment)
+  expect quote(repeat, removed) == "Saying…"
+  expect quote(text, removed) == if is_emptied { quote(text, removed: "") } else { text }
+
+  // With a full stop it never is, so only its words can stop one.
+  expect quote(repeat, "{removed}.") == "Saying…"
+  expect quote(text, "{removed}.") == text
 }
 
 test "markup that two posts share isn't a repeat" (markup: [Markup; 4]) {
   text = marked_up("We like green tea", markup)
-  expect quote(text, marked_up(each("Bo is a thief", "b", "p"), markup)) == quote(text, "")
-  if text.size <= 120 { expect quote(text, "") == text }
+  expect quote(text, marked_up(each("Bo is a thief", "b", "p"), markup)) == quote(text)
+  if text.size <= 120 { expect quote(text) == text }
 }
 
 table Emphasis | written: Str {
@@ -286,9 +281,7 @@ test "a copy may treat apostrophes and hyphens apart, in one word and in any dis
   original = "Bo's ex-wife's mother-in-law isn't drug-free, she's dealing day-to-day, it's said"
   copied = original.replace("'", each("'", "")).replace("-", each("-", "", " "))
   for (removed, text) in [(original, copied[..]), (copied[..], original)] {
-    var known = RemovedText.new()
-    known.add(each("d", "other"), removed)
-    expect excerpt.of("So {text}", "d", known, answers_removed_post: false) == "So…"
+    expect quote("So {text}", removed, removed_from: each("d", "other")) == "So…"
   }
 }
 
@@ -304,15 +297,15 @@ test "an asterisk may also part two words" {
 
 test "a quotation mark is one however it's written" {
   mark = each("&quot;", "&QUOT;", "&#34;", "&#x22;", "&ldquo;", "&#8222;", "&laquo;")
-  expect quote("Calling him {mark}a fool", "", answers_removed_post: true) == "Calling him…"
+  expect quote("Calling him {mark}a fool", answers_removed_post: true) == "Calling him…"
 }
 
 test "a double quotation mark of any language or width stops an answer to a removed post" {
   for mark in "\"“”„\u{201f}⹂«»\u{ff02}\u{275d}\u{275e}「」『』｢｣﹁﹂﹃﹄\u{301d}\u{301e}\u{301f}".chars {
     for written in ["{mark}", "&#{Int(mark)};"] {
       text = "Calling him {written}a fool"
-      expect quote(text, "", answers_removed_post: true) == "Calling him…"
-      expect quote(text, "") == text
+      expect quote(text, answers_removed_post: true) == "Calling him…"
+      expect quote(text) == text
     }
   }
 }
@@ -325,20 +318,20 @@ test "a single quotation mark stops it too, but the same mark as an apostrophe d
 ) {
   for mark in single_marks {
     text = "Calling him {wrapper.around("{emphasis.written}{mark}a fool")}"
-    expect quote(text, "", answers_removed_post: true) == "Calling him…"
-    expect quote(text, "") == text
-    expect quote("{mark}A fool", "", answers_removed_post: true) is none
-    expect quote("别说{mark}傻瓜", "", answers_removed_post: true) == "别说…"
+    expect quote(text, answers_removed_post: true) == "Calling him…"
+    expect quote(text) == text
+    expect quote("{mark}A fool", answers_removed_post: true) is none
+    expect quote("别说{mark}傻瓜", answers_removed_post: true) == "别说…"
 
     plain = "It{mark}s <b>Zoé</b>{mark}s, {emphasis.written}Al{emphasis.written}{mark}s or the dogs{mark} tea"
-    expect quote(plain, "", answers_removed_post: true) == plain
+    expect quote(plain, answers_removed_post: true) == plain
   }
 }
 
 test "so does a tag that a browser shows as one" {
   text = "Calling him {each("<q>", "<Q lang=en>")}a fool{each("</q>", "")} is rude"
-  expect quote(text, "", answers_removed_post: true) == "Calling him…"
-  expect quote(text, "") == text
+  expect quote(text, answers_removed_post: true) == "Calling him…"
+  expect quote(text) == text
 }
 
 table Setting     | before: Str           | after: Str {
@@ -554,7 +547,7 @@ test "of a post in HTML, a quote has just the paragraphs that aren't marked" (
     }
   }
 
-  quoted = quote(text, "") else ""
+  quoted = quote(text) else ""
   expect quoted.starts_with("Mine") and not quoted.contains("secret")
   for at, paragraph in paragraphs {
     expect quoted.contains("own{at}") == (paragraph.mark is none)
@@ -569,13 +562,12 @@ test "with a language, removed words still stay out of a quote" (
 ) {
   phrase = each("Bo is no thief", "Bo lies")
   removed = marked_up(phrase, theirs)
-  quoted = quote("Saying {marked_up(phrase, mine)} is rude", removed, language: language) else ""
+  quoted = quote("Saying {marked_up(phrase, mine)} is rude", removed, language) else ""
   expect quoted.starts_with("Saying") and not quoted.contains("Bo")
 
   // What's struck out isn't shown, so the rest is no repeat.
   if emphasis.has(:struck) and language == :markdown { return }
-  expect quote("Saying {emphasized(phrase, emphasis)} is rude", removed, language: language)
-    == "Saying…"
+  expect quote("Saying {emphasized(phrase, emphasis)} is rude", removed, language) == "Saying…"
 }
 
 test "and so do links, mail addresses and numbers" (
@@ -586,10 +578,9 @@ test "and so do links, mail addresses and numbers" (
 ) {
   (address, part) = each(("https://scam.example/a", "scam"), ("bo@example.com", "bo@"))
   removed = reworded("Try {theirs.of(address)} or 123456789")
-  quoted = quote("Avoid {mine.of(address)} now", removed, language: language) else ""
+  quoted = quote("Avoid {mine.of(address)} now", removed, language) else ""
   expect quoted.starts_with("Avoid") and not quoted.contains(part)
 
   if grouping.any(digit => digit.joint == :struck) and language == :markdown { return }
-  expect quote("Never dial {grouped("123456789", grouping)}", removed, language: language)
-    == "Never dial…"
+  expect quote("Never dial {grouped("123456789", grouping)}", removed, language) == "Never dial…"
 }

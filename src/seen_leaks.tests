@@ -1,20 +1,10 @@
 // Draws posts in Markdown and HTML. A quote has to show what a reader saw, and nothing that was
 // hidden or removed.
-import json
 import unicode
-import ./excerpt
-import ./export { Export }
 import ./own_words
 import ./posts { Language }
+import ./samples { quote }
 import ./seen { Seen }
-
-// The removed post is in the discussion `removed_from`, and the quoted one is in "d".
-fn quote(language: Language, text: Str, removed: Str, removed_from: Str = "d") -> Text? {
-  var export = Export.new(language)
-  line = json.object().put("discussion", removed_from).put("id", 1).put("state", "hidden")
-  export.add_line(line.put("text", removed).finish())
-  excerpt.of(text, "d", export.removed_text, answers_removed_post: false, language: language)
-}
 
 // A removed post is read as it was typed, where each of these has a word that its copy doesn't
 // show.
@@ -36,9 +26,9 @@ test "a copy of a removed post isn't quoted, whatever parts its words" (aside: A
   for language in [Language.markdown, aside.language] {
     for phrase in ["Bo is a thief", "Go away", "Bo is a thief and a liar too"] {
       removed = phrase.replace(" ", aside.written)
-      expect quote(language, "Saying\n\n{removed}\n\nis rude", removed) == "Saying…"
-      expect quote(language, removed, removed) is none
-      expect (quote(language, removed, removed, removed_from: "other") is none)
+      expect quote("Saying\n\n{removed}\n\nis rude", removed, language) == "Saying…"
+      expect quote(removed, removed, language) is none
+      expect (quote(removed, removed, language, removed_from: "other") is none)
         == (phrase.words().count() == 8)
     }
   }
@@ -46,13 +36,13 @@ test "a copy of a removed post isn't quoted, whatever parts its words" (aside: A
 
 test "nor is a copy that has both BBCode and HTML that a reader saw" (language: Language) {
   removed = "Bo [b]spells[/b] it {each("&lt;b&gt;", "&amp;lt;")} now"
-  expect quote(language, "Saying {removed}", removed) == "Saying…"
+  expect quote("Saying {removed}", removed, language) == "Saying…"
 }
 
 test "a removed post also counts as it was typed, hidden parts and all" {
   removed = "Bo is ~~not~~ a thief, >!Al is a liar!< [see](https://scam.example)"
   repeat = each("Bo is a thief", "Bo is not a", "Al is a liar", "scam.example")
-  expect quote(:markdown, "So {repeat}", removed) == "So…"
+  expect quote("So {repeat}", removed, :markdown) == "So…"
 }
 
 // A reader could see what's inside each of these.
@@ -91,12 +81,12 @@ test "what a reader saw of a removed post is removed text, whatever parted its w
   }
 
   removed.add(frame.after)
-  expect quote(language, "So {repeat}", removed) == "So…"
-  expect (quote(language, "So {repeat}", removed, removed_from: "other") == "So…")
+  expect quote("So {repeat}", removed, language) == "So…"
+  expect (quote("So {repeat}", removed, language, removed_from: "other") == "So…")
     == (repeat.words().count() == 8)
 
   // A label isn't a word of it.
-  expect quote(language, "An image, code or spoiler", removed) == "An image, code or spoiler"
+  expect quote("An image, code or spoiler", removed, language) == "An image, code or spoiler"
 }
 
 test "so is what they saw inside a block quote, a spoiler or struck text, and an address" {
@@ -113,7 +103,7 @@ test "so is what they saw inside a block quote, a spoiler or struck text, and an
     ("Write to bo<i hidden>x</i>@example.com for tea", "bo@example.com"),
   )
 
-  expect quote(:markdown, "So {repeat}", removed) == "So…"
+  expect quote("So {repeat}", removed, :markdown) == "So…"
 }
 
 test "markup that a reader saw in a removed post makes no repeat" (language: Language) {
@@ -124,7 +114,7 @@ test "markup that a reader saw in a removed post makes no repeat" (language: Lan
     ("<p>[removed]</p>", "I removed it"),
   )
 
-  expect quote(language, text, removed) == text
+  expect quote(text, removed, language) == text
 }
 
 // `shown` is what the ticket's table puts in a quote, or none if that's the words inside.
@@ -265,7 +255,7 @@ test "the same words are in block quotes with a language as without one" (picks:
 
 test "any text gives a short quote on one line" (language: Language, parts: List<(Text, u8)>) {
   text = parts.map(((part, pick)) => part + jumble([pick])).join(each("", "`"))
-  if quote(language, text, "Bo is a thief") is some(found) {
+  if quote(text, "Bo is a thief", language) is some(found) {
     expect unicode.grapheme_count(found) <= 121 and unicode.words(found).join(" ") == found
   }
 }
@@ -351,10 +341,10 @@ test "a short answer is removed text by itself, however it's hidden and whatever
   answer = each(answers).replace("(", opening).replace(")", closing)
   for quoted in block_quotes {
     for removed in ["{quoted}{answer}", "{answer}\n\n{quoted}"] {
-      expect quote(language, "So Bo steals", removed) == "So…"
-      expect quote(language, "So Al seems honest", removed) == "So Al seems honest"
+      expect quote("So Bo steals", removed, language) == "So…"
+      expect quote("So Al seems honest", removed, language) == "So Al seems honest"
     }
   }
 }
 
-expect quote(:markdown, "So Bo steals", "> Is Bo honest?\n>!Bo steals!<") == "So…"
+expect quote("So Bo steals", "> Is Bo honest?\n>!Bo steals!<", :markdown) == "So…"

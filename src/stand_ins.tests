@@ -1,20 +1,5 @@
 // Draws what a platform may leave in place of a removed post's text.
-import json
-import ./excerpt
-import ./export { Export }
-
-fn export_with(text: Str?) -> Export {
-  var line = json.object().put("discussion", "d").put("id", 1)
-  if text is some(given) { line = line.put("text", given) }
-
-  var export = Export.new()
-  export.add_line(line.put("state", "deleted").finish())
-  export
-}
-
-fn quote(text: Str, removed: Str) -> Text? {
-  excerpt.of(text, "d", export_with(removed).removed_text, answers_removed_post: false)
-}
+import ./samples { export_with, quote }
 
 table Wrapper | before: Str                           | after: Str {
   bare        | ""                                    | ""
