@@ -1,4 +1,4 @@
-import ./samples { quote }
+import ./samples { jumble, quote }
 
 test "a short post is quoted whole, and one with no words of its own isn't quoted" {
   expect quote("> Why?\n\nBecause\nit's *hot*.") == "Because it's *hot*."
@@ -104,6 +104,16 @@ test "with a language, the limits count the text that's shown" {
   expect quote(full + "s", language: :html) == "a&c ".repeat(29).trim() + "…"
   expect quote("Look a" + "&#x301;".repeat(5000), language: :html) == "Look…"
   expect quote(each("<p></p>", "<p>?!</p>", "<!-- tea -->"), language: :html) is none
+}
+
+test "with a language, any text still gives a short quote on one line" (
+  language: Language,
+  parts: List<(Text, u8)>,
+) {
+  text = parts.map(((part, pick)) => part + jumble([pick])).join(each("", "`"))
+  if quote(text, "Bo is a thief", language) is some(found) {
+    expect unicode.grapheme_count(found) <= 121 and unicode.words(found).join(" ") == found
+  }
 }
 
 test "only a quotation mark that's shown, or a <q>, stops a quote" {

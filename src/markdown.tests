@@ -80,6 +80,18 @@ test "either mark of a spoiler may be spelled with a reference" {
   expect seen(text.replace("(", opening).replace(")", closing)) == shown
 }
 
+const spoiler_fragments: [Str] = [
+  ">!", "!<", ">!", "!<", "> ", " <", "!", " a ", " ", "\n", "\n\n", "\n\\>", "*", "~~", "[",
+  "](x)", "\n- ", "\n# ",
+]
+
+test "a post is seen the same when an export spells its brackets as references" (picks: [u8; 12]) {
+  typed = picks.map(pick => spoiler_fragments[Int(pick) % spoiler_fragments.size]).join("")
+  text = typed.replace("<", "< ")  // A tag that's spelled is only text, so no < may begin one.
+  spelled = text.replace(">", "&gt;").replace("<", "&lt;")
+  expect seen(spelled) == seen(text)
+}
+
 test "references make no spoiler in code, after a backslash, in other spellings or in HTML" {
   expect seen("`&gt;!a!&lt;` \\&gt;!b") == "&gt;!a!&lt; &gt;!b"
   expect seen("a &amp;gt;!b &#62;!c &gt; !d") == "a &gt;!b >!c > !d"

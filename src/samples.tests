@@ -41,3 +41,14 @@ pub fn quote(
 
   excerpt.of(text, "d", export.removed_text, answers_removed_post, language)
 }
+
+const fragments: [Str] = [
+  " ", "\n", "\n\n", "a", "<", ">", "!", "*", "~~", "[", "](x)", "&", "# ", "- ", "\n> ", "</p>",
+  "<b>", "</b>", "<s>", "</s>", "<blockquote>", "</blockquote>", "[quote]", "[/quote]", "<#gap>",
+  "<img>", "\\ ", "\r",
+]
+
+// Returns broken markup, which has no backtick.
+pub fn jumble(picks: [u8]) -> Text {
+  picks.map(pick => fragments[Int(pick) % fragments.size]).join("")
+}

@@ -103,3 +103,93 @@ test "a block quote keeps its labels out, and may begin after one" {
   expect of_html("<pre>x</pre>&gt; x<p><img> &gt; x<p>a") == "[code] … a"
   expect of_html("<i class=spoiler>x</i> &gt; a") == "[spoiler] > a"
 }
+
+// `shown` is what README.md's table puts in a quote, or none if that's the words inside.
+table Wrapper    | before: Str                           | after: Str            | shown: Str?   | language: Language {
+  bare           | ""                                    | ""                    | none          | :html
+  link           | `<a href="/secret" title='"secret"'>` | "</a>"                | none          | :html
+  span           | "<span>"                              | "</span>"             | none          | :html
+  custom         | "<x-secret secret>"                   | "</x-secret>"         | none          | :html
+  code           | "<pre>"                               | "</pre>"              | " [code] "    | :html
+  details        | "<details><summary>secret</summary>"  | "</details>"          | " [spoiler] " | :html
+  classed        | `<span class="a spoilers">`           | "</span>"             | "[spoiler]"   | :html
+  struck         | "<del>"                               | "</del>"              | " … "         | :html
+  quoted         | "<blockquote>"                        | "</blockquote>"       | " … "         | :html
+  hidden         | "<span hidden>"                       | "</span>"             | ""            | :html
+  marked_link    | "["                                   | `](/secret "secret")` | none          | :markdown
+  marked_picture | "!["                                  | "](secret.png)"       | "[image]"     | :markdown
+  marked_spoiler | ">!"                                  | "!<"                  | "[spoiler]"   | :markdown
+  spelled        | "&gt;!"                               | "!&lt;"               | "[spoiler]"   | :markdown
+  bold           | "**"                                  | "**"                  | none          | :markdown
+  marked_struck  | "~~"                                  | "~~"                  | " … "         | :markdown
+}
+
+// These can't hold another element.
+table Leaf | written: Str                          | shown: Str {
+  word     | "é&amp;"                              | "é&"
+  comment  | "<!-- secret > </span> !< -->"        | ""
+  picture  | `<img alt="secret > secret">`         | "[image]"
+  script   | "<script>'</details>secret'</script>" | ""
+}
+
+data Nest { elements: [Wrapper; 3], leaf: Leaf }
+
+// Returns the nest as it's typed, and as it's seen. Each element has a word at either end.
+fn Nest.written(self, language: Language) -> (Text, Text) {
+  var typed = copy @leaf.written, shown = copy @leaf.shown
+  for element in @elements {
+    if element.language == :markdown and language == :html { continue }
+    typed = "{element.before}a {typed} b{element.after}"
+    shown = if element.shown is some(fixed) { copy fixed } else { "a {shown} b" }
+  }
+
+  (typed, shown)
+}
+
+test "a post is seen as README.md's table says, however its elements are nested" (
+  language: Language,
+  nests: [Nest; 3],
+) {
+  parts = nests.map(nest => nest.written(language))
+  typed = parts.map(part => copy part.0).join(" and ")
+  expected = "So {parts.map(part => copy part.1).join(" and ")} on".words().list().join(" ")
+  expect Seen.of("So {typed} on", language).text == expected
+}
+
+const quote_fragments: [Str] = [
+  " ",
+  "\n",
+  "\n\n",
+  "> ",
+  "&gt; ",
+  `\> `,
+  "<p>",
+  "</p>",
+  "<div>",
+  "<br>",
+  "<li>",
+  "<b>",
+  "<code>",
+  "<!-- c -->",
+  "<img>",
+  "\n- ",
+  "\n# ",
+  "<blockquote>",
+  "</blockquote>",
+  "[quote]",
+  "[/quote]",
+  "[center]",
+  "word",
+  "word",
+]
+
+test "the same words are in block quotes with a language as without one" (picks: [u8; 10]) {
+  var text = "Mine\n"
+  for at, pick in picks {
+    text.add(quote_fragments[Int(pick) % quote_fragments.size].replace("word", " word{at} "))
+  }
+
+  expected = own_words.of(text).words().filter(word => word.starts_with("word"))
+  seen = Seen.of(text, each(Language.all))
+  expect seen.text.words().filter(word => word.starts_with("word")) == expected
+}

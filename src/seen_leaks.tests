@@ -1,9 +1,7 @@
-// Draws posts in Markdown and HTML. A quote has to show what a reader saw, and nothing that was
-// hidden or removed.
-import unicode
-import ./own_words
+// Draws posts in Markdown and HTML. A quote has to show nothing that was hidden from a reader, and
+// nothing that a reader saw of a removed post.
 import ./posts { Language }
-import ./samples { quote }
+import ./samples { jumble, quote }
 import ./seen { Seen }
 
 // A removed post is read as it was typed, where each of these has a word that its copy doesn't
@@ -117,68 +115,6 @@ test "markup that a reader saw in a removed post makes no repeat" (language: Lan
   expect quote(text, removed, language) == text
 }
 
-// `shown` is what the ticket's table puts in a quote, or none if that's the words inside.
-table Element    | before: Str                           | after: Str            | shown: Str?   | language: Language {
-  bare           | ""                                    | ""                    | none          | :html
-  link           | `<a href="/secret" title='"secret"'>` | "</a>"                | none          | :html
-  span           | "<span>"                              | "</span>"             | none          | :html
-  custom         | "<x-secret secret>"                   | "</x-secret>"         | none          | :html
-  code           | "<pre>"                               | "</pre>"              | " [code] "    | :html
-  details        | "<details><summary>secret</summary>"  | "</details>"          | " [spoiler] " | :html
-  classed        | `<span class="a spoilers">`           | "</span>"             | "[spoiler]"   | :html
-  struck         | "<del>"                               | "</del>"              | " … "         | :html
-  quoted         | "<blockquote>"                        | "</blockquote>"       | " … "         | :html
-  hidden         | "<span hidden>"                       | "</span>"             | ""            | :html
-  marked_link    | "["                                   | `](/secret "secret")` | none          | :markdown
-  marked_picture | "!["                                  | "](secret.png)"       | "[image]"     | :markdown
-  marked_spoiler | ">!"                                  | "!<"                  | "[spoiler]"   | :markdown
-  spelled        | "&gt;!"                               | "!&lt;"               | "[spoiler]"   | :markdown
-  bold           | "**"                                  | "**"                  | none          | :markdown
-  marked_struck  | "~~"                                  | "~~"                  | " … "         | :markdown
-}
-
-// These can't hold another element.
-table Leaf | written: Str                          | shown: Str {
-  word     | "é&amp;"                              | "é&"
-  comment  | "<!-- secret > </span> !< -->"        | ""
-  picture  | `<img alt="secret > secret">`         | "[image]"
-  script   | "<script>'</details>secret'</script>" | ""
-}
-
-data Nest { elements: [Element; 3], leaf: Leaf }
-
-// Returns the nest as it's typed, and as it's seen. Each element has a word at either end.
-fn Nest.written(self, language: Language) -> (Text, Text) {
-  var typed = copy @leaf.written, shown = copy @leaf.shown
-  for element in @elements {
-    if element.language == :markdown and language == :html { continue }
-    typed = "{element.before}a {typed} b{element.after}"
-    shown = if element.shown is some(fixed) { copy fixed } else { "a {shown} b" }
-  }
-
-  (typed, shown)
-}
-
-test "a post is seen as the ticket's table says, however its elements are nested" (
-  language: Language,
-  nests: [Nest; 3],
-) {
-  parts = nests.map(nest => nest.written(language))
-  typed = parts.map(part => copy part.0).join(" and ")
-  expected = "So {parts.map(part => copy part.1).join(" and ")} on".words().list().join(" ")
-  expect Seen.of("So {typed} on", language).text == expected
-}
-
-const fragments: [Str] = [
-  " ", "\n", "\n\n", "a", "<", ">", "!", "*", "~~", "[", "](x)", "&", "# ", "- ", "\n> ", "</p>",
-  "<b>", "</b>", "<s>", "</s>", "<blockquote>", "</blockquote>", "[quote]", "[/quote]", "<#gap>",
-  "<img>", "\\ ", "\r",
-]
-
-fn jumble(picks: [u8]) -> Text {
-  picks.map(pick => fragments[Int(pick) % fragments.size]).join("")
-}
-
 // No fragment is a backtick, which would rightly show the marks as code.
 test "no broken markup around or inside a spoiler, a comment or a tag lets it out" (
   language: Language,
@@ -202,118 +138,6 @@ test "no broken markup around or inside a spoiler, a comment or a tag lets it ou
   text = "{lead} {opening} {hidden} secret {closing}{jumble(after)}"
   expect not Seen.of(text, language).text.contains("secret")
 }
-
-const spoiler_fragments: [Str] = [
-  ">!", "!<", ">!", "!<", "> ", " <", "!", " a ", " ", "\n", "\n\n", "\n\\>", "*", "~~", "[",
-  "](x)", "\n- ", "\n# ",
-]
-
-test "a post is seen the same when an export spells its brackets as references" (picks: [u8; 12]) {
-  typed = picks.map(pick => spoiler_fragments[Int(pick) % spoiler_fragments.size]).join("")
-  text = typed.replace("<", "< ")  // A tag that's spelled is only text, so no < may begin one.
-  spelled = text.replace(">", "&gt;").replace("<", "&lt;")
-  expect Seen.of(spelled, :markdown).text == Seen.of(text, :markdown).text
-}
-
-const quote_fragments: [Str] = [
-  " ",
-  "\n",
-  "\n\n",
-  "> ",
-  "&gt; ",
-  `\> `,
-  "<p>",
-  "</p>",
-  "<div>",
-  "<br>",
-  "<li>",
-  "<b>",
-  "<code>",
-  "<!-- c -->",
-  "<img>",
-  "\n- ",
-  "\n# ",
-  "<blockquote>",
-  "</blockquote>",
-  "[quote]",
-  "[/quote]",
-  "[center]",
-  "word",
-  "word",
-]
-
-test "the same words are in block quotes with a language as without one" (picks: [u8; 10]) {
-  var text = "Mine\n"
-  for at, pick in picks {
-    text.add(quote_fragments[Int(pick) % quote_fragments.size].replace("word", " word{at} "))
-  }
-
-  expected = own_words.of(text).words().filter(word => word.starts_with("word"))
-  seen = Seen.of(text, each(Language.all))
-  expect seen.text.words().filter(word => word.starts_with("word")) == expected
-}
-
-test "any text gives a short quote on one line" (language: Language, parts: List<(Text, u8)>) {
-  text = parts.map(((part, pick)) => part + jumble([pick])).join(each("", "`"))
-  if quote(text, "Bo is a thief", language) is some(found) {
-    expect unicode.grapheme_count(found) <= 121 and unicode.words(found).join(" ") == found
-  }
-}
-
-// The letter after each < is also the name of an element.
-const comparisons: [Str] = ["a<b", "x <y", "t<s", "i<p", "n<a", "1<?", "a</b"]
-
-const clauses: [Str] = [
-  "and n=3",
-  "when n=3.",
-  "n = 3?",
-  "id=3,",
-  `name="Bo"`,
-  "it's hidden",
-  "\nso",
-  "\n\nSo",
-]
-
-// Each has a > that isn't a tag's.
-table Sequel  | written: Str                 | shown: Str {
-  next_line   | "\n> secret\n\n"             | " … "
-  paragraph   | "\n\n> secret\n\n"           | " … "
-  item        | "\n- > secret\n\n"           | " … "
-  emphasized  | "\n\n**> secret**\n\n"       | " … "
-  spelled     | "\n&gt; secret > secret\n\n" | " … "
-  spoiler     | "\n>!secret!< "              | " [spoiler] "
-  bracketed   | " (>!secret!<) "             | " ([spoiler]) "
-  touching    | " too>!secret!< "            | " too[spoiler] "
-  spelled_out | " (&gt;!x > secret!&lt;) "   | " ([spoiler]) "
-  sign        | "\n\nBut b>2 "               | " But b>2 "
-}
-
-test "a comparison in Markdown is seen whole, and so is whatever follows it" (
-  sign: u8,
-  picks: [u8; 3],
-  sequel: Sequel,
-) {
-  rest = picks.map(pick => clauses[Int(pick) % clauses.size]).join(" ")
-  comparison = "If {comparisons[Int(sign) % comparisons.size]} or {rest}"
-  expect Seen.of("{comparison}{sequel.written}{each("No", "<b>No</b>")}", :markdown).text
-    == "{unicode.words(comparison).join(" ")}{sequel.shown}No"
-}
-
-test "but a tag is one wherever its > stands" {
-  (opening, closing, shown) = each(
-    (`<a href="/secret"`, "</a>", "a"),
-    ("<a href=/secret", "", "a"),
-    (`<x-y secret z="1"`, "</x-y>", "a"),
-    ("<span hidden z=1", "</span>", ""),
-    ("<span z class=spoiler", "", "[spoiler]"),
-    ("<img ismap src=secret", "", "[image]a"),
-  )
-
-  expect Seen.of("{opening}{each("", "\n", "\n\n")}>a{closing}", :markdown).text == shown
-  expect not Seen.of("{opening}>!{closing} >!x!<", :markdown).text.has('<')
-}
-
-expect Seen.of("<x-y secret z=1{each(" ", "\n\n")}/>a", :markdown).text == "a"
 
 const block_quotes: [Str] = [
   "> Is Bo honest?\n\n",

@@ -1,0 +1,57 @@
+import unicode
+import ./seen { Seen }
+
+// The letter after each < is also the name of an element.
+const comparisons: [Str] = ["a<b", "x <y", "t<s", "i<p", "n<a", "1<?", "a</b"]
+
+const clauses: [Str] = [
+  "and n=3",
+  "when n=3.",
+  "n = 3?",
+  "id=3,",
+  `name="Bo"`,
+  "it's hidden",
+  "\nso",
+  "\n\nSo",
+]
+
+// Each has a > that isn't a tag's.
+table Sequel  | written: Str                 | shown: Str {
+  next_line   | "\n> secret\n\n"             | " … "
+  paragraph   | "\n\n> secret\n\n"           | " … "
+  item        | "\n- > secret\n\n"           | " … "
+  emphasized  | "\n\n**> secret**\n\n"       | " … "
+  spelled     | "\n&gt; secret > secret\n\n" | " … "
+  spoiler     | "\n>!secret!< "              | " [spoiler] "
+  bracketed   | " (>!secret!<) "             | " ([spoiler]) "
+  touching    | " too>!secret!< "            | " too[spoiler] "
+  spelled_out | " (&gt;!x > secret!&lt;) "   | " ([spoiler]) "
+  sign        | "\n\nBut b>2 "               | " But b>2 "
+}
+
+test "a comparison in Markdown is seen whole, and so is whatever follows it" (
+  sign: u8,
+  picks: [u8; 3],
+  sequel: Sequel,
+) {
+  rest = picks.map(pick => clauses[Int(pick) % clauses.size]).join(" ")
+  comparison = "If {comparisons[Int(sign) % comparisons.size]} or {rest}"
+  expect Seen.of("{comparison}{sequel.written}{each("No", "<b>No</b>")}", :markdown).text
+    == "{unicode.words(comparison).join(" ")}{sequel.shown}No"
+}
+
+test "but a tag is one wherever its > stands" {
+  (opening, closing, shown) = each(
+    (`<a href="/secret"`, "</a>", "a"),
+    ("<a href=/secret", "", "a"),
+    (`<x-y secret z="1"`, "</x-y>", "a"),
+    ("<span hidden z=1", "</span>", ""),
+    ("<span z class=spoiler", "", "[spoiler]"),
+    ("<img ismap src=secret", "", "[image]a"),
+  )
+
+  expect Seen.of("{opening}{each("", "\n", "\n\n")}>a{closing}", :markdown).text == shown
+  expect not Seen.of("{opening}>!{closing} >!x!<", :markdown).text.has('<')
+}
+
+expect Seen.of("<x-y secret z=1{each(" ", "\n\n")}/>a", :markdown).text == "a"
