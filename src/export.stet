@@ -3,8 +3,6 @@ import json
 import time
 import ./posts { Content, Language, Message, Post }
 import ./removed_text { RemovedText }
-import ./seen
-import ./stand_ins
 
 pub type Export {
   pub readonly language: Language?,
@@ -68,19 +66,7 @@ fn Export.add_post(edit self, fields: json.Node) {
 
   if @discussion_of_post.has(post.id) { fail fields.at("id").error("is the id of an earlier post") }
   if not post.is_visible() {
-    text = fields.at("text").opt_text() else ""
-    if stand_ins.is_stand_in(text) {
-      @removed_text.add_unknown(discussion)
-      @removed_text.add_parts(discussion, stand_ins.leftovers(text))
-    } else {
-      if stand_ins.is_emptied(text) { @removed_text.add_unknown(discussion) }
-      @removed_text.add(discussion, text)
-      if @language is some(language) {
-        for shown in seen.versions(text, language) {
-          if shown != text { @removed_text.add_seen(discussion, shown) }
-        }
-      }
-    }
+    @removed_text.add(discussion, fields.at("text").opt_text(), @language)
   }
 
   @discussion_of_post[post.id] = discussion
@@ -113,7 +99,7 @@ pub fn Export.add_missing_parents(edit self) {
         if found_in != discussion { fail ParentElsewhere { post: post.id, parent } }
       } else {
         @discussion_of_post[parent] = discussion
-        @removed_text.add_unknown(discussion)
+        @removed_text.add(discussion, none, @language)
         missing.push(Post { id: parent, parent: none, content: :removed(:missing) })
       }
     }

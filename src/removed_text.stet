@@ -1,5 +1,6 @@
-// Recognizes the words of deleted and hidden posts when another post repeats them. Only hashes are
-// kept, so nothing here can be printed. A collision would only make a quote shorter.
+// Decides what counts as the text of a removed post, and recognizes it when another post repeats
+// it. Only hashes are kept, so nothing here can be printed. A collision would only make a quote
+// shorter.
 import unicode
 import xxh
 import ./addresses
@@ -7,7 +8,10 @@ import ./asides
 import ./markup { Marked }
 import ./numbers { Number }
 import ./own_words
+import ./posts { Language }
 import ./runs { Run, Runs, key_of }
+import ./seen
+import ./stand_ins
 import ./words { Word }
 
 const run_of_digits = 5
@@ -27,7 +31,22 @@ const no_traces = Traces {}
 
 pub fn RemovedText.new() -> RemovedText { RemovedText {} }
 
-pub fn RemovedText.add(edit self, discussion: Str, text: Str) {
+// Records a deleted, hidden or missing post. `text` is what the export has of it.
+pub fn RemovedText.add(edit self, discussion: Str, text: Str?, language: Language?) {
+  post = text else return @add_unknown(discussion)
+  if stand_ins.is_stand_in(post) {
+    @add_unknown(discussion)
+    @add_parts(discussion, stand_ins.leftovers(post))
+    return
+  }
+
+  if stand_ins.is_emptied(post) { @add_unknown(discussion) }
+  @add_typed(discussion, post)
+  if language is some(known) { @add_seen(discussion, post, known) }
+}
+
+// Records a post as it was typed, hidden parts and all.
+fn RemovedText.add_typed(edit self, discussion: Str, text: Str) {
   @add_parts(discussion, text)
 
   // A post may be shorter than a run, or be so without its quotes, and that's how others repeat it.
@@ -41,10 +60,13 @@ pub fn RemovedText.add(edit self, discussion: Str, text: Str) {
   if opened != text { @add_whole(discussion, own_words.of(opened)) }
 }
 
-// Records what a reader saw of a removed post, in which nothing is a block quote.
-pub fn RemovedText.add_seen(edit self, discussion: Str, text: Str) {
-  @add_parts(discussion, text)
-  @add_whole(discussion, text)
+// Records what a reader saw of a post, in which nothing is a block quote.
+fn RemovedText.add_seen(edit self, discussion: Str, post: Str, language: Language) {
+  for shown in seen.versions(post, language) {
+    if shown == post { continue }
+    @add_parts(discussion, shown)
+    @add_whole(discussion, shown)
+  }
 }
 
 // Records the runs of words in `text`, or all of it if it's shorter than a run.
@@ -59,7 +81,7 @@ fn RemovedText.add_whole(edit self, discussion: Str, text: Str) {
 
 // Records the runs of words, the addresses and the numbers in `text`, which needn't be a whole
 // post.
-pub fn RemovedText.add_parts(edit self, discussion: Str, text: Str) {
+fn RemovedText.add_parts(edit self, discussion: Str, text: Str) {
   post = Marked.of(text)
   edit traces = @in_discussion.get_or_insert(discussion, Traces {})
   for reading in post.shown_and([:source]) {
@@ -82,7 +104,7 @@ pub fn RemovedText.add_parts(edit self, discussion: Str, text: Str) {
 }
 
 // Records that a post was removed from this discussion, and that the export doesn't have its text.
-pub fn RemovedText.add_unknown(edit self, discussion: Str) {
+fn RemovedText.add_unknown(edit self, discussion: Str) {
   @in_discussion.get_or_insert(discussion, Traces {}).lacks_text = true
 }
 

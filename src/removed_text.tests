@@ -1,7 +1,7 @@
 // Returns `text` from the first word that repeats `removed`, which was a post in "tea".
 fn repeat(removed: Str, text: Str, discussion: Str = "tea") -> Text? {
   var known = RemovedText.new()
-  known.add("tea", removed)
+  known.add("tea", removed, language: none)
   at = known.first_repeat(discussion, Marked.of(text), text.size)
   if at < text.size { text[at..] } else { none }
 }
@@ -90,7 +90,7 @@ test "so is a link whose scheme was cut off" {
 
 test "a repeat is found if just its first letter is before the limit" {
   var known = RemovedText.new()
-  known.add("tea", long)
+  known.add("tea", long, language: none)
   expect known.first_repeat("tea", Marked.of("So {long}"), 4) == 3
 }
 
