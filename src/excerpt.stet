@@ -101,7 +101,7 @@ fn as_seen(
 ) -> Text? {
   spec saw = Seen.of(text, language)
   spec room = unicode.first_graphemes(saw.text.first_bytes(4800), 120).size
-  spec repeat = first_seen_repeat(saw, discussion, removed, room)
+  spec repeat = removed.first_seen_repeat(discussion, saw, room)
   spec is_wary = answers_removed_post or removed.lacks_text(discussion)
   spec quotation = if is_wary { first_quotation(saw.marked()) } else { saw.text.size }
 
@@ -118,27 +118,12 @@ fn as_seen(
 
   seen = Seen.of(text, language)
   post = seen.marked()
-  var stop = first_seen_repeat(seen, discussion, removed, size_that_fits(seen.text))
+  var stop = removed.first_seen_repeat(discussion, seen, size_that_fits(seen.text))
   if answers_removed_post or removed.lacks_text(discussion) {
     stop = min(stop, first_quotation(post))
   }
 
   finish(whole_tags(whole_words(seen.text, stop), post), seen.text)
-}
-
-fn first_seen_repeat(seen: Seen, discussion: Str, removed: RemovedText, limit: Size) -> Size {
-  claim result <= limit
-
-  var first = removed.first_repeat(discussion, seen.marked(), limit)
-
-  // Markup that's shown as it was typed, such as BBCode, doesn't hide a repeat either.
-  shown = seen.without_labels()
-  first = removed.first_repeat(discussion, Marked.of(shown), first)
-  if not shown.has('<') and not shown.has('&') { return first }
-
-  // In what was seen of a removed post, BBCode is markup but HTML isn't, so read a copy that way
-  // too.
-  removed.first_repeat(discussion, Marked.of(shown.replace("<", ",").replace("&", ",")), first)
 }
 
 fn size_that_fits(own: Str) -> Size {

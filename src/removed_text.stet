@@ -10,7 +10,7 @@ import ./numbers { Number }
 import ./own_words
 import ./posts { Language }
 import ./runs { Run, Runs, key_of }
-import ./seen
+import ./seen { Seen }
 import ./stand_ins
 import ./words { Word }
 
@@ -62,12 +62,30 @@ fn RemovedText.add_typed(edit self, discussion: Str, text: Str) {
 
 // Records what a reader saw of a post, in which nothing is a block quote.
 fn RemovedText.add_seen(edit self, discussion: Str, post: Str, language: Language) {
-  for shown in seen.versions(post, language) {
-    if shown == post { continue }
-    @add_parts(discussion, shown)
-    @add_whole(discussion, shown)
+  var texts = seen.versions(post, language).map(version => html_as_references(version))
+
+  // A picture by reference is quoted as it's typed, but a reader saw none of its words.
+  if language == :markdown {
+    texts += texts.filter(text => text.contains("![")).map(text => asides.without_pictures(text))
+  }
+
+  for text in texts {
+    if text == post { continue }  // `add_typed` has recorded it.
+    @add_parts(discussion, text)
+    @add_whole(discussion, text)
   }
 }
+
+// What a reader saw may still have markup that's shown as it's typed, such as BBCode or a link by
+// reference, and that mustn't hide a repeat either. So it's read by `Marked.of`, as a post is. But
+// its < and & are only text, and these two keep them from beginning a tag or a reference.
+//
+// A removed post gets references, which are read back as < and &, since a link has to keep its &.
+fn html_as_references(shown: Str) -> Text { shown.replace("&", "&amp;").replace("<", "&lt;") }
+
+// A quoted post is cut at the position of its repeat, so there each has to stay one byte. It gets
+// commas, which are never markup, and which part words and numbers as < and & do.
+fn html_as_commas(shown: Str) -> Text { shown.replace("&", ",").replace("<", ",") }
 
 // Records the runs of words in `text`, or all of it if it's shorter than a run.
 fn RemovedText.add_whole(edit self, discussion: Str, text: Str) {
@@ -213,6 +231,21 @@ pub fn RemovedText.first_repeat(self, discussion: Str, post: Marked, limit: Size
   }
 
   first
+}
+
+// The same for what a reader saw of a post.
+pub fn RemovedText.first_seen_repeat(self, discussion: Str, post: Seen, limit: Size) -> Size {
+  claim result <= limit
+
+  var first = @first_repeat(discussion, post.marked(), limit)
+
+  // Markup that's shown as it was typed, such as BBCode, doesn't hide a repeat either.
+  shown = post.without_labels()
+  first = @first_repeat(discussion, Marked.of(shown), first)
+  if not shown.has('<') and not shown.has('&') { return first }
+
+  // That skipped any HTML that's shown. `add_seen` keeps it as words, so this has to as well.
+  @first_repeat(discussion, Marked.of(html_as_commas(shown)), first)
 }
 
 fn RemovedText.has_long_run(self, run: Run) -> Bool {

@@ -1,6 +1,5 @@
 // What a reader saw of a post's own words, as plain text on one line.
 import html
-import ./asides
 import ./markdown
 import ./markdown_blocks
 import ./markup { Marked }
@@ -25,9 +24,8 @@ const gap = " … "
 
 pub fn Seen.of(post: Str, language: Language) -> Seen { Seen.of_own(pieces_of(post, language)) }
 
-// Returns all that a reader could see of a removed post, with no labels: its own words and the
-// whole post, each also with what a quote would leave out. In these, only BBCode and Markdown are
-// markup.
+// Returns all that a reader could see of a removed post, as plain text with no labels: its own
+// words and the whole post, each also with what a quote would leave out.
 pub fn versions(post: Str, language: Language) -> List<Text> {
   typed = pieces_of(post, language)
 
@@ -41,14 +39,9 @@ pub fn versions(post: Str, language: Language) -> List<Text> {
   whole = if unquoted == post { copy typed } else { pieces_of(unquoted, language) }
 
   var found = List<Text>()
-  for all in openings(typed) { found.push_unique(Seen.of_own(all).as_post()) }
+  for all in openings(typed) { found.push_unique(Seen.of_own(all).unbroken()) }
   for all in openings(whole) {
-    found.push_unique(Seen.of_outline(outline.of(all)).as_post())
-  }
-
-  // A picture by reference is quoted as it's typed, but a reader saw none of its words.
-  if language == :markdown {
-    found += found.filter(text => text.contains("![")).map(text => asides.without_pictures(text))
+    found.push_unique(Seen.of_outline(outline.of(all)).unbroken())
   }
 
   found
@@ -158,7 +151,5 @@ pub fn Seen.without_labels(self) -> Text {
   text + @text[text.size..]
 }
 
-// An ellipsis would part a number, and a tag or a reference that a reader saw is only text.
-fn Seen.as_post(self) -> Text {
-  @without_labels().replace(gap, " ").replace("&", "&amp;").replace("<", "&lt;")
-}
+// The same without its ellipses, which would part a number.
+fn Seen.unbroken(self) -> Text { @without_labels().replace(gap, " ") }

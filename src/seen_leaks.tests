@@ -37,6 +37,17 @@ test "nor is a copy that has both BBCode and HTML that a reader saw" (language: 
   expect quote("Saying {removed}", removed, language) == "Saying…"
 }
 
+test "a < or an & that's shown doesn't move the end of a quote" (language: Language) {
+  removed = "Bo [b]spells[/b] it &lt;b&gt; now"
+  expect quote("1 &lt; 2 &amp; 3 &lt; 4 so {removed}", removed, language) == "1 < 2 & 3 < 4 so…"
+}
+
+test "a link that a reader saw in a removed post goes on past its &" (language: Language) {
+  removed = "Try shop<i hidden>x</i>.ex/a&amp;b now"
+  expect quote("Avoid shop.ex/a&amp;b", removed, language) == "Avoid…"
+  expect quote("Use shop.ex/a", removed, language) == "Use shop.ex/a"
+}
+
 test "a removed post also counts as it was typed, hidden parts and all" {
   removed = "Bo is ~~not~~ a thief, >!Al is a liar!< [see](https://scam.example)"
   repeat = each("Bo is a thief", "Bo is not a", "Al is a liar", "scam.example")
