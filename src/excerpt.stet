@@ -1,10 +1,10 @@
 // Chooses the words that a note quotes.
 import unicode
-import ./markup { Marked }
-import ./own_words
 import ./posts { Language }
 import ./removed_text { RemovedText }
-import ./seen { Seen }
+import ./seen/seen { Seen }
+import ./typed/own_words
+import ./typed/readings { Marked }
 import ./words
 
 const max_characters = 120

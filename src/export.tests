@@ -1,4 +1,4 @@
-import ./markup { Marked }
+import ./typed/readings { Marked }
 
 fn read_lines(lines: [Str]) -> Export {
   var export = Export.new()

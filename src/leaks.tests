@@ -1,8 +1,8 @@
 // Draws the ways that two posts can write the same thing. However they do, a quote has to stop
 // before what was removed, and must not stop for anything else.
-import ./own_words
 import ./posts { Language }
 import ./samples { quote }
+import ./typed/own_words
 
 table Wrapper | before: Str                                | after: Str {
   bare        | ""                                         | ""

@@ -4,14 +4,14 @@
 import unicode
 import xxh
 import ./addresses
-import ./asides
-import ./markup { Marked }
 import ./numbers { Number }
-import ./own_words
 import ./posts { Language }
 import ./runs { Run, Runs, key_of }
-import ./seen { Seen }
+import ./seen/seen { Seen }
 import ./stand_ins
+import ./typed/asides
+import ./typed/own_words
+import ./typed/readings { Marked }
 import ./words { Word }
 
 const run_of_digits = 5

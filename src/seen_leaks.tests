@@ -2,7 +2,7 @@
 // nothing that a reader saw of a removed post.
 import ./posts { Language }
 import ./samples { jumble, quote }
-import ./seen { Seen }
+import ./seen/seen { Seen }
 
 // A removed post is read as it was typed, where each of these has a word that its copy doesn't
 // show.

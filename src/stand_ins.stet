@@ -1,7 +1,7 @@
 // Some platforms overwrite a removed post's text with a stand-in, or empty it.
 import html
 import unicode
-import ./markup { Marked }
+import ./typed/readings { Marked }
 
 pub fn is_stand_in(text: Str) -> Bool {
   shown = Marked.of_html(text).read(:shown)

@@ -1,5 +1,5 @@
-// Finds the tags in a post. The export doesn't say what a post is written in, so any may be mixed
-// with plain text, in which "[sic]" and "a <b and c> d" are words.
+// Finds the tags in a post as it was typed. Its language may not be known, so any may be mixed with
+// plain text, in which "[sic]" and "a <b and c> d" are words.
 import html
 
 // The tag is at `start..end` in the post, and its name ends at `name_end`. An HTML comment and the

@@ -1,8 +1,8 @@
 // Tells a tag from a comparison in Markdown. To a browser, "a<b and n=3" begins a tag that ends at
 // the next >, but that may be the mark of a block quote or a spoiler.
 import html
+import ../typed/tags
 import ./pieces
-import ./tags
 
 // Returns the names that the post closes as often as it seems to open them.
 pub fn balanced_names(post: Str) -> Set<Text> {

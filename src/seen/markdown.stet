@@ -1,12 +1,12 @@
 // Splits a post in Markdown into the pieces that it would have in HTML.
 import html
+import ../markdown_links
+import ../typed/own_words
+import ../typed/tags
 import ./comparisons
 import ./emphasis { Emphasis, Run }
 import ./markdown_blocks as blocks
-import ./markdown_links
-import ./own_words
 import ./pieces { Element, Piece }
-import ./tags
 
 type Reader {
   text: Str,

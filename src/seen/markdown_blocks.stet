@@ -1,8 +1,8 @@
 // Finds where Markdown's blocks begin and end. Lines end with a line feed here.
 import unicode
+import ../typed/own_words
+import ../typed/tags
 import ./outline
-import ./own_words
-import ./tags
 
 const spaces = ascii_set(" \t")
 const digits = ascii_set("0123456789")

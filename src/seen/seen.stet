@@ -1,13 +1,15 @@
-// What a reader saw of a post's own words, as plain text on one line.
+// What a reader saw of a post's own words, as plain text on one line. This needs the post's
+// language. `pieces` or `markdown` splits the post, `outline` writes what those pieces showed,
+// `own_words` takes the block quotes out of that, and what's left is read here.
 import html
+import ../posts { Language }
+import ../typed/own_words
+import ../typed/readings { Marked }
+import ../typed/tags { Tag }
 import ./markdown
 import ./markdown_blocks
-import ./markup { Marked }
 import ./outline
-import ./own_words
 import ./pieces { Element, Piece, Role }
-import ./posts { Language }
-import ./tags { Tag }
 
 pub type Seen {
   pub readonly text: Text = "",

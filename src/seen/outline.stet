@@ -4,7 +4,7 @@
 // Each `<` in an outline begins a tag that was written here, and the next `>` ends it. One whose
 // name begins with `#` is a word to `own_words`.
 import html/appearance
-import ./own_words
+import ../typed/own_words
 import ./pieces { Element, Piece, Role }
 
 // An element lasts until its own closing tag, whatever else closes first. So broken markup may hide

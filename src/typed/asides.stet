@@ -1,6 +1,6 @@
-// Finds what a reader doesn't see of a post's comments and Markdown links. `tags` takes only their
-// plainest forms for markup, since "[is](a)" and "[is][a]" may also be words in brackets.
-import ./markdown_links
+// Masks the comments and the parts of Markdown's links in a post as it was typed. `tags` takes only
+// their plainest forms for markup, since "[is](a)" and "[is][a]" may also be words in brackets.
+import ../markdown_links
 import ./tags
 
 // Returns the post with an asterisk for each byte of those, or none if it has none. Asterisks are

@@ -1,7 +1,7 @@
 // Separates what an author wrote from what they quoted. An export often has no text for a deleted
 // post, and then the marks around a quote of it are all that there is to go by.
 import unicode
-import ./markup { Marked }
+import ./readings { Marked }
 import ./tags
 
 // A quote in tags leaves a gap where it was. That's no new line, since a blank one would end a

@@ -1,5 +1,5 @@
-// Reads a post through its tags and character references. A quote keeps the post's own spelling, so
-// a reading remembers where each part of it was written.
+// Reads a post as it was typed, through its tags and character references. A quote keeps the post's
+// own spelling, so a reading remembers where each part of it was written.
 import html
 import unicode
 import ./asides

@@ -1,4 +1,4 @@
-// Splits a post into text and tags, as a browser does.
+// Splits a post into text and tags, as a browser does, and says what a reader sees of each element.
 import html
 import html/appearance
 
