@@ -14,7 +14,7 @@ import ./pieces { Element, Piece, Role }
 pub type Seen {
   pub readonly text: Text = "",
 
-  // Each label is a tag, and a tag that was inside a word, or was a <q>, leaves an empty one.
+  // Its labels, and a boundary for each tag that was inside a word, or was a <q>.
   tags: List<Tag> = [],
   pending: Break = :joined,
 }
@@ -87,7 +87,7 @@ fn Seen.of_outline(source: Str) -> Seen {
       "img/" => seen.add_label("[image]")
       "#code" => seen.add_label("[code]")
       "#spoiler" => seen.add_label("[spoiler]")
-      "q/" => seen.add_empty_tag("q")
+      "q/" => seen.add_boundary("q")
       else => seen.add_break(if outline.breaks_line(tag.trim_chars("/")) { :space } else { :tag })
     }
 
@@ -114,7 +114,7 @@ fn Seen.add_label(edit self, label: Str) {
   @write_break()
   start = @text.size
   @text.add(label)
-  @tags.push(Tag { syntax: :nameless, start, name_end: @text.size, end: @text.size })
+  @tags.push(Tag { kind: :label, start, name_end: @text.size, end: @text.size })
 }
 
 fn Seen.add_break(edit self, kind: Break) {
@@ -125,7 +125,7 @@ fn Seen.write_break(edit self) {
   if not @text.is_empty() {
     match @pending {
       :joined => {}
-      :tag => @add_empty_tag("")
+      :tag => @add_boundary("")
       :space => @text.add(" ")
       :gap => @text.add(gap)
     }
@@ -134,9 +134,9 @@ fn Seen.write_break(edit self) {
   @pending = :joined
 }
 
-fn Seen.add_empty_tag(edit self, name: Str) {
+fn Seen.add_boundary(edit self, name: Str) {
   at = @text.size
-  @tags.push(Tag { syntax: :nameless, start: at, name_end: at, end: at, name })
+  @tags.push(Tag { kind: :boundary, start: at, name_end: at, end: at, name })
 }
 
 // The text, in which nothing is markup, and where its tags were. One may have parted two words.

@@ -16,7 +16,7 @@ pub fn masked(post: Str) -> Text? {
 
 pub fn without_comments(post: Str) -> Text {
   if not post.contains("<!--") { return post }
-  comments = tags.find_html(post).filter(tag => tag.syntax == :nameless)
+  comments = tags.find_html(post).filter(tag => tag.kind == :comment)
   with_asterisks(post, comments.map(tag => (tag.start, tag.end)))
 }
 

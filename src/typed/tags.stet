@@ -2,11 +2,18 @@
 // plain text, in which "[sic]" and "a <b and c> d" are words.
 import html
 
-// The tag is at `start..end` in the post, and its name ends at `name_end`. An HTML comment and the
-// "](address)" or "][1]" of a Markdown link count as tags with no name.
-pub data Tag { syntax: Syntax, start: Size, name_end: Size, end: Size, name: Text = "" }
+// The tag is at `start..end` in the post, and its name ends at `name_end`. Only HTML's and BBCode's
+// have a name, but for the boundary that a <q> leaves.
+pub data Tag { kind: Kind, start: Size, name_end: Size, end: Size, name: Text = "" }
 
-pub type Syntax = html | bbcode | nameless
+// The last two aren't found in a post. `Seen` gives them to the text that it writes.
+pub type Kind =
+  | html
+  | bbcode
+  | comment      // of HTML
+  | link_target  // the "](address)" or "][1]" of a Markdown link
+  | label        // such as "[image]", which stands for something and isn't a word
+  | boundary     // no text, but a place where the post had a tag
 
 // These are tags even if they're never closed. What they're set to is a style or an address.
 const inline_names = names(
@@ -70,7 +77,7 @@ fn closed_names(text: Str) -> Set<Text> {
 fn comment_at(text: Str, start: Size) -> Tag? {
   if start >= text.size or not text[start..].starts_with("<!--") { return none }
   end = start + "-->".size + try text[start..].find_bytes("-->")
-  Tag { syntax: :nameless, start, name_end: start + 1, end }
+  Tag { kind: :comment, start, name_end: start + 1, end }
 }
 
 fn nameless_at(text: Str, start: Size) -> Tag? {
@@ -86,12 +93,13 @@ fn nameless_at(text: Str, start: Size) -> Tag? {
     _ = try rest[..size - 1].cut(' ').0.find_in(ascii_set("/.:#"))
   }
 
-  Tag { syntax: :nameless, start, name_end: start + 1, end: start + 1 + size }
+  kind: Kind = if text[start] == '<' { :comment } else { :link_target }
+  Tag { kind, start, name_end: start + 1, end: start + 1 + size }
 }
 
 fn named_at(text: Str, start: Size, closed: Set<Text>) -> Tag? {
   if text[start] == ']' { return none }
-  syntax: Syntax = if text[start] == '<' { :html } else { :bbcode }
+  kind: Kind = if text[start] == '<' { :html } else { :bbcode }
   is_closing = text.get(start + 1) == '/'
   name_start = if is_closing { start + 2 } else { start + 1 }
   name_end = text.bytes.skip(name_start, name_bytes)
@@ -101,13 +109,13 @@ fn named_at(text: Str, start: Size, closed: Set<Text>) -> Tag? {
   // A name may have a suffix, as in Word's <o:p> and phpBB's [b:1x2y].
   has_suffix = text.get(name_end) == ':'
   from = if has_suffix { text.bytes.skip(name_end, suffix_bytes) } else { name_end }
-  end = from + try match syntax {
+  end = from + try match kind {
     :html => size_of_html_rest(text[from..])
     else => size_through(text[from..], ']', brackets)
   }
 
   // In "[code](address)" the brackets hold the words of a link.
-  if syntax == :bbcode and not is_closing and nameless_at(text, end - 1) is not none { return none }
+  if kind == :bbcode and not is_closing and nameless_at(text, end - 1) is not none { return none }
 
   is_name = is_common(name) or closed.has(name)
   is_tag = match text[from..end - 1].words().first() {
@@ -115,11 +123,11 @@ fn named_at(text: Str, start: Size, closed: Set<Text>) -> Tag? {
     some("/") => true
     some(setting) if text[from] == '=' or text[from].is_space() => setting.has('=')
       or (is_name and text[from..end].has('='))
-      or (syntax == :html and closed.has(name))
+      or (kind == :html and closed.has(name))
     some(_) => false
   }
 
-  if is_tag { Tag { syntax, start, name_end, end, name } } else { none }
+  if is_tag { Tag { kind, start, name_end, end, name } } else { none }
 }
 
 // Returns the size up to and including `last`, if it's the first of `stops` in the text. Giving up
@@ -167,8 +175,9 @@ pub fn Tag.details(self, post: Str) -> Text { html.unescape_attribute(post[@name
 // to be the text that the tag was found in.
 pub fn Tag.prose(self, post: Str) -> Text {
   if @end == @name_end + 1 { return "" }
-  match @syntax {
-    :nameless => @details(post)
+  match @kind {
+    :comment | :link_target => @details(post)
+    :label | :boundary => ""
     :bbcode => if is_common(@name) { "" } else { @details(post) }
     :html => @attributes(post)
       .filter_map(((name, value)) => {
