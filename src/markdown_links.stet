@@ -3,7 +3,7 @@
 // CommonMark allows a limit. Without one, a post full of open brackets would take quadratic time.
 const max_depth = 32
 
-// Returns the size of the `(address "title")` that `text` begins with, if it does.
+// Returns the size of the `(address "title")` that `text` begins with, if CommonMark finds one.
 pub fn size_of_target(text: Str) -> Size? {
   var rest = (try text.strip_prefix("(")).trim_start()
   rest = (try after_address(rest)).trim_start()
@@ -16,6 +16,26 @@ pub fn size_of_definition(text: Str) -> Size? {
   address = (try text.strip_prefix(":")).trim_start()
   rest = address[address.find_in_or_end(ascii_set(" \t\r\n"))..]
   text.size - (after_title(rest.trim_start()) else rest).size
+}
+
+// Returns the size of the `(address)` or the `[1]` that `text` begins with, if it can hardly be
+// anything else. This is for a post that may not be Markdown, where "f[x](555)" is words. So unlike
+// `size_of_target` it needs one of `/.:#` in the address, gives up at a square bracket, ends at the
+// first `)`, and takes anything for a title.
+pub fn size_of_plain_target(text: Str) -> Size? {
+  if text.strip_prefix("[") is some(rest) {
+    size = try rest.find_in(ascii_set("<>[]"))
+    return if rest[size] == ']' and rest[..size].parse_digits(10) is not none {
+      size + 2
+    } else {
+      none
+    }
+  }
+
+  rest = try text.strip_prefix("(")
+  size = try rest.find_in(ascii_set(")[]"))
+  is_address = rest[..size].cut(' ').0.find_in(ascii_set("/.:#")) is not none
+  if rest[size] == ')' and is_address { size + 2 } else { none }
 }
 
 fn after_address(text: Str) -> Str? {

@@ -61,7 +61,8 @@ fn Labels.is_bbcode(self, text: Str) -> Bool {
   text.starts_with("*]") or (bbcode_name(text) is some(name) and @closed.has(name))
 }
 
-// Returns where the post has its links' brackets, addresses, labels and definitions.
+// Returns where the post has its links' brackets, addresses, labels and definitions. It takes all
+// that CommonMark might, which is safe because the post is also read with none of them masked.
 fn link_parts(lower: Str, has_whole_pictures: Bool) -> List<(Size, Size)> {
   labels = Labels.of(lower)
   var spans = List<(Size, Size)>(), open = List<Size>(), at = 0

@@ -1,6 +1,7 @@
 // Finds the tags in a post as it was typed. Its language may not be known, so any may be mixed with
 // plain text, in which "[sic]" and "a <b and c> d" are words.
 import html
+import ../markdown_links
 
 // The tag is at `start..end` in the post, and its name ends at `name_end`. Only HTML's and BBCode's
 // have a name, but for the boundary that a <q> leaves.
@@ -36,23 +37,29 @@ const brackets = ascii_set("<>[]")
 const name_bytes = ascii_set_where(c => c.is_letter() or c.is_digit() or c is '-' | '*')
 const suffix_bytes = ascii_set_where(c => c.is_letter() or c.is_digit() or c == ':')
 
-// Returns the tags in order.
-pub fn find(text: Str) -> List<Tag> { find_with_comments(text, 0) }
+// How far a comment runs.
+type CommentReach =
+  // To its first >, and it's no comment if a < comes before that. So the tags inside one are found,
+  // and aren't taken for its words.
+  | first_bracket
+  // To its "-->", whatever is inside, or as above if it has none. The post's last "-->" ends at
+  // `last_end`, which saves searching for one in vain.
+  | closing_mark(last_end: Size)
 
-// Returns only HTML's tags and comments. Here a comment runs to its "-->", whatever is inside.
+// Returns the tags in order.
+pub fn find(text: Str) -> List<Tag> { find_all(text, :first_bracket) }
+
+// Returns only HTML's tags and its whole comments.
 pub fn find_html(text: Str) -> List<Tag> {
-  comments_end = text.size - (text.cut_last_text("-->").1 else text).size
-  find_with_comments(text, comments_end).filter(tag => text[tag.start] == '<')
+  last_end = text.size - (text.cut_last_text("-->").1 else text).size
+  find_all(text, :closing_mark(last_end)).filter(tag => tag.kind is :html | :comment)
 }
 
-// A comment in `text[..comments_end]` is found whole. Any other is found only if it has no angle
-// bracket inside, so that the tags around its words aren't taken for words.
-fn find_with_comments(text: Str, comments_end: Size) -> List<Tag> {
+fn find_all(text: Str, reach: CommentReach) -> List<Tag> {
   closed = closed_names(text)
   var found = List<Tag>(), at = text.find_in_or_end(openers)
   while at < text.size {
-    nameless = comment_at(text[..comments_end], at) else nameless_at(text, at)
-    if (nameless else named_at(text, at, closed)) is some(tag) {
+    if tag_at(text, at, closed, reach) is some(tag) {
       at = tag.end
       found.push(tag)
     } else {
@@ -74,31 +81,29 @@ fn closed_names(text: Str) -> Set<Text> {
   closed
 }
 
-fn comment_at(text: Str, start: Size) -> Tag? {
-  if start >= text.size or not text[start..].starts_with("<!--") { return none }
-  end = start + "-->".size + try text[start..].find_bytes("-->")
-  Tag { kind: :comment, start, name_end: start + 1, end }
+// One of the `openers` is at `start`.
+fn tag_at(text: Str, start: Size, closed: Set<Text>, reach: CommentReach) -> Tag? {
+  if text[start] == ']' {
+    end = start + 1 + try markdown_links.size_of_plain_target(text[start + 1..])
+    Tag { kind: :link_target, start, name_end: start + 1, end }
+  } else if text[start..].starts_with("<!--") {
+    Tag { kind: :comment, start, name_end: start + 1, end: try end_of_comment(text, start, reach) }
+  } else {
+    named_at(text, start, closed)
+  }
 }
 
-fn nameless_at(text: Str, start: Size) -> Tag? {
-  var size = 0
-  if text[start..].starts_with("<!--") {
-    size = try size_through(text[start + 1..], '>', ascii_set("<>"))
-  } else if text[start..].strip_prefix("][") is some(rest) {
-    size = 1 + try size_through(rest, ']', brackets)
-    _ = try rest[..size - 2].parse_digits(10)
-  } else {
-    rest = try text[start..].strip_prefix("](")
-    size = 1 + try size_through(rest, ')', ascii_set(")[]"))
-    _ = try rest[..size - 1].cut(' ').0.find_in(ascii_set("/.:#"))
+fn end_of_comment(text: Str, start: Size, reach: CommentReach) -> Size? {
+  if reach is :closing_mark(last_end)
+      and start < last_end
+      and text[start..].find_bytes("-->") is some(distance) {
+    return start + distance + "-->".size
   }
 
-  kind: Kind = if text[start] == '<' { :comment } else { :link_target }
-  Tag { kind, start, name_end: start + 1, end: start + 1 + size }
+  start + 1 + try size_through(text[start + 1..], '>', ascii_set("<>"))
 }
 
 fn named_at(text: Str, start: Size, closed: Set<Text>) -> Tag? {
-  if text[start] == ']' { return none }
   kind: Kind = if text[start] == '<' { :html } else { :bbcode }
   is_closing = text.get(start + 1) == '/'
   name_start = if is_closing { start + 2 } else { start + 1 }
@@ -115,7 +120,8 @@ fn named_at(text: Str, start: Size, closed: Set<Text>) -> Tag? {
   }
 
   // In "[code](address)" the brackets hold the words of a link.
-  if kind == :bbcode and not is_closing and nameless_at(text, end - 1) is not none { return none }
+  is_link = kind == :bbcode and markdown_links.size_of_plain_target(text[end..]) is not none
+  if is_link and not is_closing { return none }
 
   is_name = is_common(name) or closed.has(name)
   is_tag = match text[from..end - 1].words().first() {

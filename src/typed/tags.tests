@@ -42,6 +42,13 @@ test "a rare name is a tag if the post closes it" {
 
 expect written("[code](x.example) [b](555)") == ["](x.example)", "[b]"]
 
+test "a comment with a tag inside is whole only when HTML alone is looked for" {
+  text = "<!-- a <b> c --> <!-- d > e"
+  expect written(text) == ["<b>", "<!-- d >"]
+  expect find_html(text).map(tag => copy text[tag.start..tag.end])
+    == ["<!-- a <b> c -->", "<!-- d >"]
+}
+
 test "a tag's prose leaves out styles" {
   expect prose(`<img class="big" alt="Bo&#39;s" title=house>`) == "Bo's house"
   expect prose("[spoiler=He did it]") == "=He did it]"
