@@ -1,5 +1,6 @@
 // Chooses the words that a note quotes.
 import unicode
+import ./emphasis_marks
 import ./posts { Language }
 import ./removed_text { RemovedText }
 import ./seen/seen { Seen }
@@ -149,7 +150,7 @@ fn first_quotation(post: Marked) -> Size {
   var follows_word = false
   for (at, c) in unicode.char_indices(shown.text) {
     if not follows_word and single_marks.contains("{c}") { return min(first, shown.origin(at)) }
-    if c is not '*' | '_' | '~' | '`' { follows_word = words.is_in_word(c) }
+    if not emphasis_marks.has(c) { follows_word = words.is_in_word(c) }
   }
 
   first

@@ -4,6 +4,7 @@
 import unicode
 import xxh
 import ./addresses
+import ./emphasis_marks
 import ./numbers { Number }
 import ./posts { Language }
 import ./runs { Run, Runs, key_of }
@@ -151,13 +152,11 @@ fn Traces.add_addresses(edit self, text: Str) {
   }
 }
 
-const emphasis_marks: [Str] = ["*", "_", "~", "`"]
-
 // Emphasis may begin or end anywhere in an address. A mark that has no partner isn't emphasis.
 // Returns none if that leaves the text as it is.
 fn without_emphasis(text: Str) -> Text? {
   var plain: Text? = none
-  for mark in emphasis_marks {
+  for mark in emphasis_marks.all {
     if text.count(mark) > 1 { plain = (plain else text).replace(mark, "") }
   }
 

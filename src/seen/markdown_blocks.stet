@@ -38,17 +38,20 @@ fn is_blank(line: Str) -> Bool { unicode.trim(line).is_empty() }
 // A sentence may wrap just before a year, so only 1 begins a numbered list in a paragraph.
 fn interrupts_with_item(line: Str, has_list: Bool) -> Bool {
   item = line.trim_start_chars(spaces)
-  after_list_mark(item) is not none and (has_list or item[..item.bytes.skip(0, digits)] is "" | "1")
+  after_strict_list_mark(item) is not none
+    and (has_list or item[..item.bytes.skip(0, digits)] is "" | "1")
 }
 
 // Returns the size of the bullets and numbers that begin the line.
 pub fn size_of_list_marks(line: Str) -> Size {
   var rest = line
-  while after_list_mark(rest.trim_start_chars(spaces)) is some(after) { rest = after }
+  while after_strict_list_mark(rest.trim_start_chars(spaces)) is some(after) { rest = after }
   line.size - rest.size
 }
 
-fn after_list_mark(text: Str) -> Str? {
+// A mark that's found here is dropped from the quote, so it has to be one by CommonMark's rules.
+// `own_words` has a looser test, for what may come before a block quote's mark.
+fn after_strict_list_mark(text: Str) -> Str? {
   size = text.bytes.skip(0, digits)
   mark = try text.get(size)
   is_mark = if size == 0 { mark is '-' | '+' | '*' } else { size <= 9 and mark is '.' | ')' }

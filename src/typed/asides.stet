@@ -48,12 +48,13 @@ fn Labels.of(lower: Str) -> Labels {
   labels
 }
 
-const name_bytes = ascii_set_where(c => c.is_letter() or c.is_digit())
+const letters_and_digits = ascii_set_where(c => c.is_letter() or c.is_digit())
 
-// `text` begins right after an opening bracket, here and in `is_bbcode`.
+// `text` begins right after an opening bracket, here and in `is_bbcode`. Unlike in `tags`, a name
+// has no hyphen or asterisk, so "[x-y][z]" may be a link even if the post has "[/x-y]".
 fn bbcode_name(text: Str) -> Str? {
   rest = text.trim_prefix("/")
-  size = rest.bytes.skip(0, name_bytes)
+  size = rest.bytes.skip(0, letters_and_digits)
   if size > 0 and (try rest.get(size)) is ']' | '=' | ':' { rest[..size] } else { none }
 }
 
@@ -105,7 +106,7 @@ fn Labels.size_of_reference(self, lower: Str, start: Size, end: Size) -> Size? {
 
   // As in "a[i][j]".
   is_index = start > 0
-    and name_bytes.has(lower[start - 1])
+    and letters_and_digits.has(lower[start - 1])
     and label_at(lower, start) is some(words)
     and not words.has(' ')
 

@@ -76,11 +76,14 @@ fn after_lead(line: Str) -> Str {
   var rest = line
   loop {
     rest = unicode.split_prefix_where(rest, c => c is '*' | '_' or is_blank(c)).1
-    rest = after_list_marker(rest) else return rest
+    rest = after_loose_list_mark(rest) else return rest
   }
 }
 
-fn after_list_marker(line: Str) -> Str? {
+// To miss a block quote is worse than to find one too many, so this takes more than Markdown's own
+// `after_strict_list_mark`: a number of any length with no space after its mark, and any blank
+// after a bullet. `after_lead` has already skipped a bullet that's an asterisk.
+fn after_loose_list_mark(line: Str) -> Str? {
   (number, rest) = unicode.split_prefix_where(line, c => c is '0'..='9')
   is_marker = match try rest.get(0) {
     '.' | ')' => not number.is_empty()
@@ -156,12 +159,10 @@ pub fn begins_with_opening_tag(lower: Str) -> Bool {
   rest.get(0) is some(next) and (next is ']' | '>' | '=' | ':' or next.is_space())
 }
 
-const suffix_bytes = ascii_set_where(c => c.is_letter() or c.is_digit() or c == ':')
-
 // The name may have a suffix, as in phpBB's [/quote:1x2y], and space before the bracket.
 pub fn size_of_closing_tag(lower: Str) -> Size? {
-  var rest = try (lower[1..].strip_prefix("/quote") else lower[1..].strip_prefix("/blockquote"))
-  if rest.starts_with(":") { rest = rest.trim_start_chars(suffix_bytes) }
-  after = try rest.trim_start().strip_prefix(if lower[0] == '[' { "]" } else { ">" })
+  rest = try (lower[1..].strip_prefix("/quote") else lower[1..].strip_prefix("/blockquote"))
+  bracket = if lower[0] == '[' { "]" } else { ">" }
+  after = try rest[tags.end_of_suffix(rest, 0)..].trim_start().strip_prefix(bracket)
   lower.size - after.size
 }

@@ -2,6 +2,7 @@
 // own spelling, so a reading remembers where each part of it was written.
 import html
 import unicode
+import ../emphasis_marks
 import ./asides
 import ./tags { Tag }
 
@@ -56,14 +57,11 @@ fn Marked.shown(self) -> List<Reading> {
   if has_mark_inside_word(shown.text) { [shown, @read(:joined)] } else { [shown] }
 }
 
-// An underscore inside a word isn't emphasis.
-const emphasis_marks = ascii_set("*~`")
-
 fn has_mark_inside_word(text: Str) -> Bool {
   var rest = text
-  while rest.find_in(emphasis_marks) is some(at) {
+  while rest.find_in(emphasis_marks.inside_word) is some(at) {
     follows_letter = not unicode.split_suffix_where(rest[..at], unicode.is_letter).1.is_empty()
-    rest = rest[at..].trim_start_chars(emphasis_marks)
+    rest = rest[at..].trim_start_chars(emphasis_marks.inside_word)
     if follows_letter and rest.decode_char(0) is some((next, _)) and unicode.is_letter(next) {
       return true
     }
@@ -96,7 +94,7 @@ pub fn Marked.read(self, view: View) -> Reading {
 // Adds `post[from..]`, which has no tags.
 fn Reading.add_between_tags(edit self, post: Str, from: Size, view: View, has_references: Bool) {
   var start = from
-  while view == :joined and post[start..].find_in(emphasis_marks) is some(distance) {
+  while view == :joined and post[start..].find_in(emphasis_marks.inside_word) is some(distance) {
     @add_decoded(post[..start + distance], start, has_references)
     start += distance + 1
   }

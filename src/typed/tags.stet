@@ -34,6 +34,8 @@ fn names(first: Str, second: Str) -> Set<Text> {
 
 const openers = ascii_set("<[]")
 const brackets = ascii_set("<>[]")
+
+// A name may be like <x-y> or [*].
 const name_bytes = ascii_set_where(c => c.is_letter() or c.is_digit() or c is '-' | '*')
 const suffix_bytes = ascii_set_where(c => c.is_letter() or c.is_digit() or c == ':')
 
@@ -111,9 +113,7 @@ fn named_at(text: Str, start: Size, closed: Set<Text>) -> Tag? {
   name = text[name_start..name_end].lower_ascii()
   if name != "*" and not (try name.get(0)).is_letter() { return none }
 
-  // A name may have a suffix, as in Word's <o:p> and phpBB's [b:1x2y].
-  has_suffix = text.get(name_end) == ':'
-  from = if has_suffix { text.bytes.skip(name_end, suffix_bytes) } else { name_end }
+  from = end_of_suffix(text, name_end)
   end = from + try match kind {
     :html => size_of_html_rest(text[from..])
     else => size_through(text[from..], ']', brackets)
@@ -134,6 +134,11 @@ fn named_at(text: Str, start: Size, closed: Set<Text>) -> Tag? {
   }
 
   if is_tag { Tag { kind, start, name_end, end, name } } else { none }
+}
+
+// A name may have a suffix, as in Word's <o:p> and phpBB's [b:1x2y]. Returns where that ends.
+pub fn end_of_suffix(text: Str, name_end: Size) -> Size {
+  if text.get(name_end) == ':' { text.bytes.skip(name_end, suffix_bytes) } else { name_end }
 }
 
 // Returns the size up to and including `last`, if it's the first of `stops` in the text. Giving up
