@@ -1,11 +1,34 @@
 // Writes a post again as the simplest HTML that shows the same, so that `own_words` finds its block
 // quotes as it does in any post, and isn't misled by what a reader never saw.
 //
-// Each `<` in an outline begins a tag that was written here, and the next `>` ends it. One whose
-// name begins with `#` is a word to `own_words`.
+// Each `<` in an outline begins a tag that was written here, and the next `>` ends it. That's a
+// Cue, or else HTML that `own_words` goes by: <blockquote>, <code/> or a tag that breaks the line.
 import html/appearance
 import ../typed/own_words
 import ./pieces { Element, Piece, Role }
+
+// The tags that mean something of their own in an outline. To `own_words`, one that begins with #
+// is a word, so a > after it is only a sign. A block quote may begin after any of the others.
+pub table Cue   | written: Str {
+  nothing       | "<i/>"  // It keeps a line from becoming blank, which would end a block quote.
+  markdown_mark | "<#>"
+  image         | "<img/>"
+  code          | "<#code>"
+  spoiler       | "<#spoiler>"
+  quotation     | "<q/>"
+  struck_start  | "<del>"
+  struck_end    | "</del>"
+  gap           | "<#gap>"  // `own_words` is told to write this in place of a block quote.
+}
+
+// `tag` is what stands between the angle brackets.
+pub fn Cue.of_tag(tag: Str) -> Cue? {
+  for cue in Cue.all {
+    if cue.written[1..cue.written.size - 1] == tag { return cue }
+  }
+
+  none
+}
 
 // An element lasts until its own closing tag, whatever else closes first. So broken markup may hide
 // more than a browser would.
@@ -23,31 +46,32 @@ pub fn of(post: [Piece]) -> Text {
       :text(text) => outline.add_words(text.replace("<", "&lt;"))
       :start(element) => outline.start(element)
       :end(name) => outline.end(name)
-      :unseen => outline.add(nothing)
-      :mark => outline.add("<#>")
+      :unseen => outline.add(Cue.nothing.written)
+      :mark => outline.add(Cue.markdown_mark.written)
     }
   }
 
   outline.text
 }
 
-// It keeps a line from becoming blank, which would end a block quote.
-const nothing = "<i/>"
-
 fn Outline.start(edit self, element: Element) {
   Element { name, role, is_void } = element
-  @add(
-    if name == "q" and role != :unseen and @striking == 0 { "<q/>" } else { start_tag(name, role) }
-  )
-  if role is :image | :code | :spoiler {
-    // A block quote may begin after a picture, as it may after any tag.
-    label = if role == :image { "<img/>" } else { "<#{role.name}>" }
-    @add_words(if @striking > 0 { role.name } else { label })
+  is_quotation = name == "q" and role != :unseen and @striking == 0
+  @add(if is_quotation { Cue.quotation.written } else { start_tag(name, role) })
+  if label_of(role) is some(label) {
+    @add_words(if @striking > 0 { role.name } else { label.written })
   }
 
   if is_void { return }
   @open.get_or_insert(name, []).push(role)
   @count(role, 1)
+}
+
+table label_of(role: Role) -> Cue? {
+  :image                       => :image
+  :code                        => :code
+  :spoiler                     => :spoiler
+  :plain or :struck or :unseen => none
 }
 
 fn Outline.end(edit self, name: Str) {
@@ -73,25 +97,26 @@ fn Outline.add(edit self, markup: Str) {
 fn Outline.add_words(edit self, words: Str) {
   if @striking == 0 { return @add(words) }
   lines = words.replace("\r\n", "\n").replace("[", "&#91;").split_in(ascii_set("\r\n"))
-  @add(lines.map(line => if line.is_empty() { "" } else { "<del>{line}</del>" }).join("\n"))
+  (start, end) = (Cue.struck_start.written, Cue.struck_end.written)
+  @add(lines.map(line => if line.is_empty() { "" } else { "{start}{line}{end}" }).join("\n"))
 }
 
 fn start_tag(name: Str, role: Role) -> Text {
-  if role == :unseen { return nothing }
+  if role == :unseen { return Cue.nothing.written }
   if own_words.begins_with_opening_tag("<{name}>") {
     return if role == :spoiler { "<br/>" } else { "<blockquote>" }
   }
 
-  if breaks_line(name) or name == "code" { "<{name}/>" } else { nothing }
+  if breaks_line(name) or name == "code" { "<{name}/>" } else { Cue.nothing.written }
 }
 
 fn end_tag(name: Str, role: Role) -> Text {
-  if role == :unseen { return nothing }
+  if role == :unseen { return Cue.nothing.written }
   if own_words.size_of_closing_tag("</{name}>") is not none {
     return if role == :spoiler { "<br/>" } else { "</blockquote>" }
   }
 
-  if breaks_line(name) { "</{name}>" } else { nothing }
+  if breaks_line(name) { "</{name}>" } else { Cue.nothing.written }
 }
 
 pub fn breaks_line(name: Str) -> Bool { appearance.separates_words(name) }

@@ -8,7 +8,7 @@ import ../typed/readings { Marked }
 import ../typed/tags { Tag }
 import ./markdown
 import ./markdown_blocks
-import ./outline
+import ./outline { Cue }
 import ./pieces { Element, Piece, Role }
 
 pub type Seen {
@@ -75,23 +75,25 @@ fn with_plain(post: [Piece], is_shown: fn(Role) -> Bool) -> List<Piece> {
 }
 
 fn Seen.of_own(post: [Piece]) -> Seen {
-  Seen.of_outline(own_words.of(outline.of(post), ellipsis: "<#gap>"))
+  Seen.of_outline(own_words.of(outline.of(post), ellipsis: Cue.gap.written))
 }
 
 fn Seen.of_outline(source: Str) -> Seen {
   var seen = Seen {}
   for at, part in source.split('<').list() {
     (tag, text) = if at == 0 { ("", some(part)) } else { part.cut('>') }
-    match tag {
-      "#gap" | "del" | "/del" => seen.add_break(:gap)
-      "img/" => seen.add_label("[image]")
-      "#code" => seen.add_label("[code]")
-      "#spoiler" => seen.add_label("[spoiler]")
-      "q/" => seen.add_boundary("q")
-      else => seen.add_break(if outline.breaks_line(tag.trim_chars("/")) { :space } else { :tag })
+    cue = Cue.of_tag(tag)
+    match cue {
+      some(:gap | :struck_start | :struck_end) => seen.add_break(:gap)
+      some(:image) => seen.add_label("[image]")
+      some(:code) => seen.add_label("[code]")
+      some(:spoiler) => seen.add_label("[spoiler]")
+      some(:quotation) => seen.add_boundary("q")
+      some(:nothing | :markdown_mark) => seen.add_break(:tag)
+      none => seen.add_break(if outline.breaks_line(tag.trim_chars("/")) { :space } else { :tag })
     }
 
-    if tag != "del" {
+    if cue != :struck_start {
       seen.add_text(html.unescape(text else panic("an outline's tags are whole")))
     }
   }
