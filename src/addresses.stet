@@ -36,7 +36,7 @@ pub fn links(text: Str) -> List<Address> {
   List.filled_by(prefixes.size, at => {
     (start, core) = prefixes[at]
     next = max(core, prefixes.get(at + 1)?.0 else text.size)
-    Address { start, core, end: core + size_of_run(text[core..next], link_marks) }
+    Address { start, core, end: core + size_of_address(text[core..next], link_marks) }
   })
 }
 
@@ -60,11 +60,11 @@ fn bare_links_in(text: Str, start: Size) -> List<Address> {
     if dot < from or not begins_with_two_letters(text[dot + 1..]) { continue }
     (before, name) = unicode.split_suffix_where(text[..dot], c => is_part(c, label_marks))
     last = words.split(name).last() else continue
-    from = dot + size_of_run(text[dot..], link_marks)
+    from = dot + size_of_address(text[dot..], link_marks)
 
     // A part of a mail address isn't a link, and nor is a file's name in a path.
     is_in_mail =
-      before.ends_with("@") or text.get(dot + size_of_run(text[dot..], name_marks)) == '@'
+      before.ends_with("@") or text.get(dot + size_of_address(text[dot..], name_marks)) == '@'
     is_in_path = before.ends_with("/") and not before.ends_with("//")
     if not is_in_mail and not is_in_path {
       found.push(Address { start: before.size, core: before.size + last.start, end: from })
@@ -83,7 +83,7 @@ fn begins_with_two_letters(text: Str) -> Bool {
 pub fn mail(text: Str) -> List<Address> {
   var found = List<Address>()
   for at in text.bytes.find_all_bytes("@") {
-    end = at + 1 + size_of_run(text[at + 1..], host_marks)
+    end = at + 1 + size_of_address(text[at + 1..], host_marks)
     if not text[at + 1..end].trim_chars(host_marks).has('.') { continue }
     (before, name) = unicode.split_suffix_where(text[..at], c => is_part(c, name_marks))
     last = words.split(name).last() else continue
@@ -101,7 +101,7 @@ pub fn start_around(text: Str, at: Size) -> Size {
 
 // Returns the size of the address that `text` begins with. A sentence may go on with no space,
 // after an ellipsis or a dash, or in a script that has none.
-fn size_of_run(text: Str, marks: AsciiSet) -> Size {
+fn size_of_address(text: Str, marks: AsciiSet) -> Size {
   var previous = ' '
   for (at, c) in unicode.char_indices(text) {
     is_doubled = c == previous and c is '.' | '-'

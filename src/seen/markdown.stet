@@ -4,7 +4,7 @@ import ../markdown_links
 import ../typed/own_words
 import ../typed/tags
 import ./comparisons
-import ./emphasis { Emphasis, Run }
+import ./emphasis { Emphasis, Delimiter }
 import ./markdown_blocks as blocks
 import ./pieces { Element, Piece }
 
@@ -20,8 +20,8 @@ type Reader {
   has_list: Bool = false,
 }
 
-// What's known of the paragraph that's being read. `last_backticks` has where the last run of each
-// length begins, so that no search for a closing run is in vain.
+// What's known of the paragraph that's being read. `last_backticks` has where the last row of each
+// length begins, so that no search for a closing one is in vain.
 type Paragraph { end: Size, last_backticks: Map<Size, Size> }
 
 // A bracket that may turn out to begin a link or a picture.
@@ -134,8 +134,8 @@ fn Reader.read_inline(edit self, end: Size) {
         @add(:text("&amp;"), 1)
       }
       '*' | '_' | '~' => {
-        marks = blocks.first_run(rest)
-        emphasis.add(Run(text[..@at], marks, rest[marks.size..]), edit @pieces)
+        marks = blocks.leading_marks(rest)
+        emphasis.add(Delimiter(text[..@at], marks, rest[marks.size..]), edit @pieces)
         @at += marks.size
       }
       '[' | '!' if rest.trim_prefix("!").starts_with("[") => brackets.push(@open_bracket())
@@ -199,7 +199,7 @@ fn Reader.read_escape(edit self, rest: Str) {
 fn last_backticks(text: Str, from: Size) -> Map<Size, Size> {
   var last = Map<Size, Size>(), at = from
   while text[at..].find('`') is some(distance) {
-    size = blocks.first_run(text[at + distance..]).size
+    size = blocks.leading_marks(text[at + distance..]).size
     last[size] = at + distance
     at += distance + size
   }
@@ -208,16 +208,16 @@ fn last_backticks(text: Str, from: Size) -> Map<Size, Size> {
 }
 
 fn Reader.read_code(edit self, paragraph: Paragraph) {
-  backticks = blocks.first_run(@text[@at..paragraph.end]).size
+  backticks = blocks.leading_marks(@text[@at..paragraph.end]).size
   if not (paragraph.last_backticks.get(backticks) is some(last) and last > @at) {
     return @keep(backticks)
   }
 
   rest = @text[@at + backticks..paragraph.end]
   var size = rest.find_or_end('`')
-  while blocks.first_run(rest[size..]).size != backticks {
-    size += blocks.first_run(rest[size..]).size
-    size += rest[size..].find('`') else panic("a later run has this length")
+  while blocks.leading_marks(rest[size..]).size != backticks {
+    size += blocks.leading_marks(rest[size..]).size
+    size += rest[size..].find('`') else panic("a later row has this length")
   }
 
   // A space at each end only sets the code apart from its backticks.

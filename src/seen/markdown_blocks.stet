@@ -62,7 +62,7 @@ fn ends_mark(rest: Str) -> Bool { rest.is_empty() or spaces.has(rest[0]) }
 
 // If the line is a heading, returns where its words begin and end.
 pub fn heading(line: Str) -> (Size, Size)? {
-  marks = first_run(line.trim_start_chars(spaces))
+  marks = leading_marks(line.trim_start_chars(spaces))
   start = line.bytes.skip(0, spaces) + marks.size
   if not marks.starts_with("#") or marks.size > 6 or not ends_mark(line[start..]) { return none }
 
@@ -76,7 +76,7 @@ pub fn heading(line: Str) -> (Size, Size)? {
 pub fn is_rule(line: Str, is_below_text: Bool) -> Bool {
   marks = line.trim_chars(spaces)
   mark = marks.get(0) else return false
-  (is_below_text and mark is '=' | '-' and first_run(marks) == marks)
+  (is_below_text and mark is '=' | '-' and leading_marks(marks) == marks)
     or (mark is '-' | '*' | '_'
       and marks.bytes.count(c => c == mark) >= 3
       and marks.bytes.all(c => c == mark or spaces.has(c)))
@@ -141,7 +141,7 @@ fn closes(fence: Str, line: Str) -> Bool {
 
 fn opening_fence(line: Str) -> Str? {
   rest = line.trim_start_chars(spaces)
-  fence = first_run(rest)
+  fence = leading_marks(rest)
   is_fence =
     fence.starts_with("~~~") or (fence.starts_with("```") and not rest[fence.size..].has('`'))
   if is_fence { fence } else { none }
@@ -150,7 +150,7 @@ fn opening_fence(line: Str) -> Str? {
 fn column_of(fence: Str, line: Str) -> Size { line.cut_text(fence).0.replace("\t", "    ").size }
 
 // Returns the first character of `text`, and the copies of it that follow.
-pub fn first_run(text: Str) -> Str {
+pub fn leading_marks(text: Str) -> Str {
   (first, _) = text.decode_char(0) else return ""
   unicode.split_prefix_where(text, c => c == first).0
 }

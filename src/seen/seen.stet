@@ -19,10 +19,11 @@ pub type Seen {
   pending: Break = :joined,
 }
 
-// What comes before the next character. If several do, the last of these is written.
+// What comes before the next character. If several do, the last of these is written. A gap is
+// where words were left out.
 type Break = joined | tag | space | gap
 
-const gap = " … "
+const ellipsis = " … "
 
 pub fn Seen.of(post: Str, language: Language) -> Seen { Seen.of_own(pieces_of(post, language)) }
 
@@ -129,7 +130,7 @@ fn Seen.write_break(edit self) {
       :joined => {}
       :tag => @add_boundary("")
       :space => @text.add(" ")
-      :gap => @text.add(gap)
+      :gap => @text.add(ellipsis)
     }
   }
 
@@ -156,4 +157,4 @@ pub fn Seen.without_labels(self) -> Text {
 }
 
 // The same without its ellipses, which would part a number.
-fn Seen.unbroken(self) -> Text { @without_labels().replace(gap, " ") }
+fn Seen.unbroken(self) -> Text { @without_labels().replace(ellipsis, " ") }

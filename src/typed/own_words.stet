@@ -4,9 +4,9 @@ import unicode
 import ./readings { Marked }
 import ./tags
 
-// A quote in tags leaves a gap where it was. That's no new line, since a blank one would end a
-// Markdown quote around it. A closing tag that was never opened leaves `restart` between two gaps.
-const gap = "\r"
+// A quote in tags leaves a seam where it was. That's no new line, since a blank one would end a
+// Markdown quote around it. A closing tag that was never opened leaves `restart` between two seams.
+const seam = "\r"
 const restart = "\u{c}"
 
 const line_ends = ascii_set("\r\n")
@@ -14,12 +14,12 @@ const line_ends = ascii_set("\r\n")
 // Returns the text on one line, without its block quotes. One in the middle leaves an ellipsis.
 pub fn of(text: Str, ellipsis: Str = " … ") -> Text {
   var kept = "", is_quoting = false, has_gap = false
-  typed = text.replace("\r\n", "\n").replace(gap, "\n").replace(restart, " ")
+  typed = text.replace("\r\n", "\n").replace(seam, "\n").replace(restart, " ")
   for line in without_quoted_paragraphs(without_quote_tags(typed)).split('\n') {
     // As in Markdown, a quote runs on to the next blank line.
-    if unicode.trim(line).is_empty() and not line.contains(gap) { is_quoting = false }
+    if unicode.trim(line).is_empty() and not line.contains(seam) { is_quoting = false }
 
-    for at, piece in line.split_text(gap) {
+    for at, piece in line.split_text(seam) {
       if piece == restart { kept.clear() }
       is_quoting = is_quoting or starts_quote(piece)
       has_gap = has_gap or is_quoting or at > 0
@@ -96,7 +96,7 @@ fn after_loose_list_mark(line: Str) -> Str? {
 
 fn is_blank(c: Char) -> Bool { c.is_space() or unicode.is_default_ignorable(c) }
 
-// Replaces each paragraph of HTML that begins with the mark with a gap. A quote may also begin
+// Replaces each paragraph of HTML that begins with the mark with a seam. A quote may also begin
 // after any other tag that breaks the line, and runs on to the end of its paragraph.
 fn without_quoted_paragraphs(text: Str) -> Text {
   breaks = tags.find(text).filter(tag => tag.separates_words())
@@ -129,10 +129,10 @@ fn without_quoted_paragraphs(text: Str) -> Text {
 }
 
 fn in_place_of(paragraph: Str) -> Text {
-  if paragraph.contains(restart) { gap + restart + gap } else { gap }
+  if paragraph.contains(restart) { seam + restart + seam } else { seam }
 }
 
-// Replaces each BBCode or HTML quote with a gap. If an opening or a closing tag is missing, the
+// Replaces each BBCode or HTML quote with a seam. If an opening or a closing tag is missing, the
 // quote is taken to reach that end of the text.
 fn without_quote_tags(text: Str) -> Text {
   lower = text.lower_ascii()
@@ -140,11 +140,11 @@ fn without_quote_tags(text: Str) -> Text {
   for at, byte in lower.bytes {
     if byte is not '[' | '<' { continue }
     if begins_with_opening_tag(lower[at..]) {
-      if depth == 0 { kept.add(text[kept_from..at] + gap) }
+      if depth == 0 { kept.add(text[kept_from..at] + seam) }
       depth += 1
     } else if size_of_closing_tag(lower[at..]) is some(size) {
       // What came before stays for now, since it may begin a marked quote that goes on.
-      if depth == 0 { kept.add(text[kept_from..at] + gap + restart + gap) } else { depth -= 1 }
+      if depth == 0 { kept.add(text[kept_from..at] + seam + restart + seam) } else { depth -= 1 }
       kept_from = at + size
     }
   }
