@@ -53,8 +53,11 @@ None.
 - A `<div>` is a paragraph too, and a block quote may also begin after `<br>` or another tag that breaks the line. It runs to the next `p` or `div` tag. One that begins a line outside a paragraph is Markdown's, and runs to the next blank line. A `>` that begins `<code>`, `<pre>`, `<li>` or a table's cell isn't a quote's mark.
 - A `>` after a list's bullet or number, asterisks, underscores or invisible characters still begins a block quote, and so do `\>` and `＞`. After anything else it's a sign, as in `100 > 99` and `->`.
 - A quote's tags are named `quote` or `blockquote`, in either kind of bracket. A quote in tags that lacks one of them reaches that end of the post. No such tag ends a block quote that began with `>`.
-- With `--markup`, HTML is read as a browser reads it, so `<grin>` is a tag, and one that never ends hides the rest of the post. In Markdown a `<` is only a sign unless a whole tag follows.
-- In Markdown, what would be a tag is a comparison if it runs past its paragraph, takes the `>` of a spoiler, or has a word that can't be an attribute. It's a tag all the same if the post closes it, it ends with `/>`, it's a spoiler or a picture, or it begins with a common attribute such as `href=`.
+- With `--markup`, HTML is read as a browser reads it, so `<grin>` is a tag, and one that never ends hides the rest of the post.
+- In Markdown, a `<` is only a sign unless it begins a comment, or a whole tag that isn't a comparison.
+  1. A tag is whole if it has a name, or is a declaration such as `<?x?>`, and ends with a `>`. A `>!` after a space is a spoiler's mark, and ends no tag.
+  2. It looks like a comparison if it runs past its paragraph, takes the `>` of a spoiler, or has a word that can't be an attribute. A `>!` counts as a spoiler's if the tag has more than a name and a `!<` comes later, or if it has both a word and a setting, as `<b and n=3>!` does.
+  3. An opening tag is a tag all the same if the post closes it, it ends with `/>`, it's a spoiler or a picture, or it has no attributes or begins with a common one such as `href=`. For that it needs a setting or only well-formed attribute names, and both if it runs past its paragraph.
 - An element is hidden if it has `hidden`, or its own style has `display: none` or `visibility: hidden`. So is what's inside `<template>`, `<title>`, `<noscript>`, `<noembed>`, `<noframes>`, `<iframe>`, `<audio>` and `<video>`.
 - A class contains `spoiler` in either case of letters. That makes a spoiler even of a `<blockquote>`, a `<pre>`, an `<img>` or a hidden element.
 - A spoiler, a code block, or a struck or hidden element ends only at its own closing tag or mark. Spoilers nest, and the `!<` in `<b>Wow!</b>` closes none.

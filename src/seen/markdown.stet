@@ -2,18 +2,16 @@
 import html
 import ../markdown_links
 import ../typed/own_words
-import ../typed/tags
-import ./comparisons
-import ./emphasis { Emphasis, Delimiter }
+import ./emphasis { Delimiter, Emphasis }
 import ./markdown_blocks as blocks
+import ./markdown_tags { TagFinder }
 import ./pieces { Element, Piece }
+import ./spoiler_marks
 
 type Reader {
   text: Str,
-  lower: Str,    // the same in lowercase
-  decoded: Str,  // the same with its angle brackets decoded
-  balanced_names: Set<Text>,
-  last_closing: Size,  // No spoiler is closed after this.
+  lower: Str,  // the same in lowercase
+  tag_finder: TagFinder,
   at: Size = 0,
   pieces: List<Piece> = [],
   open_spoilers: Int = 0,
@@ -27,36 +25,12 @@ type Paragraph { end: Size, last_backticks: Map<Size, Size> }
 // A bracket that may turn out to begin a link or a picture.
 data Bracket { piece: Size, is_picture: Bool }
 
-// An element is named after its mark, so that no tag can close it.
-const spoiler_mark = ">!"
-
-// Many exports spell every > and < as a reference.
-const spelled_opening = "&gt;!"
-const spelled_closing = "!&lt;"
-
 pub fn pieces_of(post: Str) -> List<Piece> {
   text = post.trim_prefix("\u{feff}").replace("\r\n", "\n").replace("\r", "\n")
   lower = text.lower_ascii()
-  decoded = decode_brackets(text)
-  var reader = Reader {
-    text,
-    lower,
-    decoded,
-    balanced_names: comparisons.balanced_names(decoded),
-    last_closing: max(last_end_of("!<", text), last_end_of(spelled_closing, text)),
-  }
-
+  var reader = Reader { text, lower, tag_finder: TagFinder(text) }
   while reader.at < text.size { reader.read_block() }
   reader.pieces
-}
-
-fn last_end_of(mark: Str, text: Str) -> Size {
-  text.size - (text.cut_last_text(mark).1 else text).size
-}
-
-// Spaces outside each bracket keep the rest of the text at the same positions.
-fn decode_brackets(text: Str) -> Text {
-  text.replace(spelled_opening, ">!   ").replace("&gt;", ">   ").replace("&lt;", "   <")
 }
 
 // Adds a piece in place of the next `size` bytes.
@@ -97,7 +71,7 @@ fn Reader.read_block(edit self) {
   // An export may spell each > as a reference, even the escaped mark of a block quote.
   if line[lead..].trim_start().starts_with("\\&gt;") {
     @at += line[lead..].find_or_end('&')
-    if @text[@at..].starts_with(spelled_opening) { @keep("&gt;".size) }
+    if @text[@at..].starts_with(spoiler_marks.spelled_opening) { @keep("&gt;".size) }
   }
 
   @read_paragraph()
@@ -124,10 +98,12 @@ fn Reader.read_inline(edit self, end: Size) {
       '\\' => @read_escape(rest)
       '`' => @read_code(paragraph)
       '<' => @read_html(end)
-      '>' if rest.starts_with(spoiler_mark) => @open_spoiler(spoiler_mark)
-      '&' if rest.starts_with(spelled_opening) => @open_spoiler(spelled_opening)
-      '!' if @closes_spoiler("!<", end) => @close_spoiler("!<")
-      '!' if @closes_spoiler(spelled_closing, end) => @close_spoiler(spelled_closing)
+      '>' if rest.starts_with(spoiler_marks.opening) => @open_spoiler(spoiler_marks.opening)
+      '&' if rest.starts_with(spoiler_marks.spelled_opening) =>
+        @open_spoiler(spoiler_marks.spelled_opening)
+      '!' if @closes_spoiler(spoiler_marks.closing, end) => @close_spoiler(spoiler_marks.closing)
+      '!' if @closes_spoiler(spoiler_marks.spelled_closing, end) =>
+        @close_spoiler(spoiler_marks.spelled_closing)
       '&' => if html.parse_reference(rest[1..], in_attribute: true) is some((_, size)) {
         @keep(1 + size)
       } else {
@@ -150,21 +126,22 @@ fn Reader.read_inline(edit self, end: Size) {
   }
 }
 
+// The element is named after its mark, so that no tag can close it.
 fn Reader.open_spoiler(edit self, mark: Str) {
   @open_spoilers += 1
-  @add(:start(Element { name: spoiler_mark, role: :spoiler }), mark.size)
+  @add(:start(Element { name: spoiler_marks.opening, role: :spoiler }), mark.size)
 }
 
 // The end of "<b>Wow!</b>" doesn't close a spoiler, however its brackets are spelled.
 fn Reader.closes_spoiler(self, mark: Str, paragraph_end: Size) -> Bool {
   @open_spoilers > 0
     and @text[@at..paragraph_end].starts_with(mark)
-    and not @has_html(@at + mark.size - 1, paragraph_end)
+    and not @tag_finder.begins_html(@at + mark.size - 1, paragraph_end)
 }
 
 fn Reader.close_spoiler(edit self, mark: Str) {
   @open_spoilers -= 1
-  @add(:end(spoiler_mark), mark.size)
+  @add(:end(spoiler_marks.opening), mark.size)
 }
 
 fn Reader.open_bracket(edit self) -> Bracket {
@@ -233,7 +210,7 @@ fn Reader.read_code(edit self, paragraph: Paragraph) {
 }
 
 fn Reader.read_html(edit self, paragraph_end: Size) {
-  if @has_html(@at, paragraph_end) {
+  if @tag_finder.begins_html(@at, paragraph_end) {
     (found, size) = pieces.first_of_html(@text[@at..])
     @pieces.append(found)
     @at += size
@@ -252,58 +229,4 @@ fn size_of_bracketed_address(text: Str) -> Size? {
   end = 1 + try text[1..].find_in(ascii_set("<> \t\n"))
   is_address = text[end] == '>' and (text[..end].contains("://") or text[..end].has('@'))
   if is_address { end + 1 } else { none }
-}
-
-const attribute_bytes = ascii_set_where(c => c.is_letter() or c.is_digit() or c is '-' | '_')
-
-// Returns whether the < at `start` begins a tag or a comment. In Markdown it's often just a sign.
-// If it's spelled as a reference, `start` is the last byte of that.
-fn Reader.has_html(self, start: Size, paragraph_end: Size) -> Bool {
-  rest = if @text[start] == '<' { @text[start..] } else { @decoded[start..] }
-  if rest.starts_with("<!--") { return true }
-  if not is_declaration(rest) and tags.html_name(rest) is none { return false }
-  size = size_of_tag(rest) else return false
-  if runs_into_spoiler(rest) or runs_into_spoiler(@decoded[start..]) { return false }
-
-  is_inline = start + size <= paragraph_end
-  has_mark = @decoded.bytes[start..].first_items(size + 1).contains(spoiler_mark)
-  takes_spoiler = has_mark and start < @last_closing and rest[..size].words().count() > 1
-  some(:start(tag)) = html.tokens(rest[..size]).first() else return is_inline and not takes_spoiler
-
-  // A word beside a setting reads as a sentence, so its spoiler needn't be closed.
-  bare_words = tag.attributes.filter(((_, value)) => value.is_empty())
-  has_setting = bare_words.size < tag.attributes.size
-  may_be_comparison = not is_inline
-    or takes_spoiler
-    or (has_mark and has_setting and not bare_words.is_empty())
-    or bare_words.any(((word, _)) => not is_name(word))
-
-  if may_be_comparison and not comparisons.is_surely_tag(tag, @balanced_names) { return false }
-
-  is_tidy = tag.attributes.all(((name, _)) => is_name(name))
-  if is_inline { has_setting or is_tidy } else { has_setting and is_tidy }
-}
-
-fn is_name(attribute: Str) -> Bool {
-  not (attribute[0] is '0'..='9' | '-') and attribute.trim_chars(attribute_bytes).is_empty()
-}
-
-// As in "Did >!he die!<? Yes", a question mark after a < may only be a question's.
-fn is_declaration(text: Str) -> Bool {
-  next = text.get(2) else return false
-  if text.starts_with("<!") { return not next.is_space() }
-  text.starts_with("<?")
-    and (next.is_letter() or (size_of_tag(text) is some(size) and text[..size].ends_with("?>")))
-}
-
-// As in "x<y and >!words!<", the bracket that would end the tag is a spoiler's.
-fn runs_into_spoiler(text: Str) -> Bool {
-  size_of_tag(text) is some(size) and text.bytes[size - 2..].starts_with(" {spoiler_mark}")
-}
-
-// A tag ends at its first >, even after a stray quotation mark, unless that > is inside a value.
-fn size_of_tag(text: Str) -> Size? {
-  size = 2 + try text[1..].find_in(ascii_set("<>"))
-  if text[size - 1] == '>' and not html.tokens(text[..size]).is_empty() { return size }
-  1 + try tags.size_of_html_rest(text[1..])
 }

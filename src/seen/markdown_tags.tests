@@ -1,6 +1,34 @@
 import unicode
 import ./seen { Seen }
 
+// Asks about the post's first <.
+fn is_html(post: Str) -> Bool {
+  TagFinder(post).begins_html(post.find_or_end('<'), post.find_bytes("\n\n") else post.size)
+}
+
+test "a comment is always one, and a tag has to be whole" {
+  expect is_html(each("<!-- a", "<b>", "</b>", "<b and c>", "<?x?>", "<!DOCTYPE html>"))
+  expect not is_html(
+    each("<3>", "<b", "<b <i>", "<? Yes -> no", "<a href=x >!", "<a href=x &gt;! >")
+  )
+}
+
+test "what looks like a comparison isn't a tag, unless it has a sign of being one" {
+  rest = each(" n=3\n\n>", " n=3>!x!<", " and n=3>!x", " n=3 5>")
+  expect not is_html("<b{rest}")
+  expect is_html(each("<b{rest}</b>", "<img{rest}", "<b hidden{rest}", "<b href=x{rest}"))
+}
+
+test "even then, it needs a setting or only good names, and both if it runs past its paragraph" {
+  expect is_html(each("<b n=3 5></b>", "<b and>!x!< </b>"))
+  expect not is_html(each("<b 5></b>", "<b and\n\n></b>", "<b n=3 5\n\n></b>"))
+}
+
+test "a > before a ! is a spoiler's if the spoiler is closed, and the tag has more than a name" {
+  expect is_html(each("<b>!x!<", "<b and>!x", "<b n=3>!x", "</b and>!x"))
+  expect not is_html(each("<b and>!x!<", "</b and>!x!<", "</b\n\n>"))
+}
+
 // The letter after each < is also the name of an element.
 const comparisons: [Str] = ["a<b", "x <y", "t<s", "i<p", "n<a", "1<?", "a</b"]
 
