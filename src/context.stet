@@ -165,12 +165,7 @@ fn Context.markdown(self) -> Text {
   // The reader can always get to the source.
   claim result.contains("](" + @source.link + ")")
 
-  name = match @source.author {
-    none => "a removed post"
-    some(author) if is_unnamed(author) => "an unnamed author"
-    some(author) => escape(author)
-  }
-
+  name = @source.link_words(author => escape(author))
   quote = @source.quote.map(words => ": “{escape(words)}”") else ""
   "> {@relation.label} [{name}]({@source.link}){quote}"
 }
@@ -199,15 +194,19 @@ fn Context.html(self) -> Text {
 
   claim result.contains(link_to(@source.link, :html))
 
-  name = match @source.author {
-    none => "a removed post"
-    some(author) if is_unnamed(author) => "an unnamed author"
-    some(author) => escape_html(one_line(author))
-  }
-
+  name = @source.link_words(author => escape_html(one_line(author)))
   link = "<a href=\"{escape_html(@source.link)}\">{name}</a>"
   quote = @source.quote.map(words => ": “{escape_html(one_line(words))}”") else ""
   "<blockquote><p>{@relation.label} {link}{quote}</p></blockquote>"
+}
+
+// The words of a note's link. Only an author's name needs to be escaped.
+fn Citation.link_words(self, escaped: fn(Str) -> Text) -> Text {
+  match @author {
+    none => "a removed post"
+    some(author) if is_unnamed(author) => "an unnamed author"
+    some(author) => escaped(author)
+  }
 }
 
 // Such a name would leave a link with nothing to see or click.

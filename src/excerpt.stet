@@ -10,7 +10,8 @@ import ./words
 
 const max_characters = 120
 
-// A character may have any number of accents, but the longest emoji takes only 35 bytes.
+// A character may have any number of accents, and each answer may get a copy of the quote. The
+// longest emoji takes only 35 bytes.
 const max_bytes = 40 * max_characters
 
 const double_marks =
@@ -57,14 +58,11 @@ fn as_typed(text: Str, discussion: Str, removed: RemovedText, answers_removed_po
   spec is_wary = answers_removed_post or removed.lacks_text(discussion)
   spec quotation = if is_wary { first_quotation(Marked.of(written)) } else { written.size }
 
-  // A quote is the start of the post's own words. It ends within 120 characters, and before the
-  // first repeat or suspect quotation that was found. Finding any of these is only tested.
+  // A quote is the start of the post's own words. It ends within 120 characters and 4,800 bytes,
+  // and before the first repeat or suspect quotation that was found. Finding these is only tested.
   claim if result is some(quote) {
     is_cut_from(quote, written, min(min(room, repeat), quotation))
   }
-
-  // However large a post's characters are, its quote is small, since each answer may get a copy.
-  claim if result is some(quote) { quote.size <= 5000 }
 
   // A short post that has neither is quoted whole.
   claim if repeat == written.size and quotation == written.size and words.split(written).size > 0 {
@@ -74,12 +72,10 @@ fn as_typed(text: Str, discussion: Str, removed: RemovedText, answers_removed_po
   own = own_words.of(text)
   post = Marked.of(own)
   limit = size_that_fits(own)
-  var stop = removed.first_repeat(discussion, post, limit)
-
-  // A quotation may be too short to recognize, or from a post whose text the export doesn't have.
-  if answers_removed_post or removed.lacks_text(discussion) {
-    stop = min(stop, first_quotation(post))
-  }
+  stop = min(
+    removed.first_repeat(discussion, post, limit),
+    first_suspect_quotation(post, discussion, removed, answers_removed_post),
+  )
 
   var head = whole_words(own, stop)
   if stop < limit {
@@ -108,7 +104,7 @@ fn as_seen(
 
   // The same holds as in `as_typed`, of the text that was seen. Finding that is only tested.
   claim if result is some(quote) {
-    is_cut_from(quote, saw.text, min(min(room, repeat), quotation)) and quote.size <= 5000
+    is_cut_from(quote, saw.text, min(min(room, repeat), quotation))
   }
 
   claim if repeat == saw.text.size
@@ -119,10 +115,10 @@ fn as_seen(
 
   seen = Seen.of(text, language)
   post = seen.marked()
-  var stop = removed.first_seen_repeat(discussion, seen, size_that_fits(seen.text))
-  if answers_removed_post or removed.lacks_text(discussion) {
-    stop = min(stop, first_quotation(post))
-  }
+  stop = min(
+    removed.first_seen_repeat(discussion, seen, size_that_fits(seen.text)),
+    first_suspect_quotation(post, discussion, removed, answers_removed_post),
+  )
 
   finish(whole_tags(whole_words(seen.text, stop), post), seen.text)
 }
@@ -135,6 +131,18 @@ fn size_that_fits(own: Str) -> Size {
 fn finish(head: Str, own: Str) -> Text? {
   if words.split(head).is_empty() { return none }
   if head.size == own.size { own } else { head.trim_suffix(" …") + "…" }
+}
+
+// Returns where a quotation mark stops the quote, or else the post's size. A quotation of a removed
+// post may be too short to recognize, or from one whose text the export doesn't have.
+fn first_suspect_quotation(
+  post: Marked,
+  discussion: Str,
+  removed: RemovedText,
+  answers_removed_post: Bool,
+) -> Size {
+  may_quote_removed_post = answers_removed_post or removed.lacks_text(discussion)
+  if may_quote_removed_post { first_quotation(post) } else { post.text.size }
 }
 
 // Returns where the post first has a quotation mark or a <q>, or else its size.
