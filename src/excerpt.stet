@@ -158,7 +158,7 @@ fn first_quotation(post: Marked) -> Size {
   var follows_word = false
   for (at, c) in unicode.char_indices(shown.text) {
     if not follows_word and single_marks.contains("{c}") { return min(first, shown.origin(at)) }
-    if not emphasis_marks.has(c) { follows_word = words.is_in_word(c) }
+    follows_word = words.is_in_word(c) or (follows_word and emphasis_marks.has(c))
   }
 
   first
