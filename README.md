@@ -1,17 +1,76 @@
 # Deep Threads Made Shallow
 
-`shallow` moves deeply nested discussions into a comment system with one level of replies. It promotes large side conversations to comments of their own, orders the remaining replies, and adds a short attributed quote where a reply is separated from what it answers.
+`shallow` is a command for moving a community to a new platform. On the old platform, any post can answer any other, so discussions branch many levels deep. The new one has only comments and their direct replies.
+
+The command reads an export of the old posts, and writes the same discussions with one level of replies. A large side conversation becomes a comment of its own. A reply that ends up apart from the post that it answered gets a note, which names that post's author, links to it and quotes its first words. The words of deleted and hidden posts are kept out of those quotes.
+
+## Try it
+[examples/tea.jsonl](examples/tea.jsonl) is a discussion of 16 posts, with one post on each line. From the top of this project, build the command and run it on that file:
 
     stet build -o tmp/shallow
     tmp/shallow examples/tea.jsonl tmp/tea
+
+The second line prints this summary:
+
+    discussions: 1
+    comments: 3 (1 promoted)
+    replies: 11
+    placeholders: 1
+    omitted: 1
+    lost parents: 11
+    parents missing from the export: 0
+
+One side conversation was promoted to a comment. A hidden post that had an answer became the placeholder `[removed]`, and a deleted post that had none was omitted. Eleven posts are no longer direct replies to the posts that they answered.
+
+The command also writes three files into the new folder tmp/tea. It never overwrites anything, so name another folder to run it again.
+
+**discussions.json** has the comments and replies, ready to post. Post 5 answered Bo, but it now comes after two other replies, so its `body` begins with a note:
+
+    > In reply to [Bo](/d/tea#post-2): “How do you get 80 degrees without a thermometer?”
+
+    Pour it into a cold cup first.
+
+**links.csv** gives each post's old and new link. It begins:
+
+    discussion,post,outcome,old_link,new_link
+    tea,1,comment,/t/tea/1,/d/tea#post-1
+    tea,2,reply,/t/tea/2,/d/tea#post-2
+
+**lost_parents.csv** lists those eleven posts, each with the post that it answered. It begins:
+
+    discussion,post,old_parent,new_parent,reason
+    tea,3,2,1,flattened
+    tea,4,3,1,flattened
+
+To move your own posts, write them in the form that [The export](#the-export) describes, and see [Options](#options).
+
+## What you can rely on
+Some rules are proved, which means that the compiler has checked them for every run that isn't refused. The proofs start from the posts that were read. These are the main ones:
+- Every visible post appears exactly once, with its text unchanged, and after the post that it answered.
+- A promoted branch has a link back to the post that it answered.
+- A deleted or hidden post is never quoted itself, and its placeholder has neither its text nor its author.
+- Every post has a row of links.csv, and every answer that lost its parent has a row of lost_parents.csv.
+
+Other parts are only tested. They include reading the export, reading Markdown and HTML, choosing which branches to promote, and writing the files. **Finding removed words in a visible post that repeats them is only tested too.** Some repeats, such as a paraphrase, can't be recognized at all, and may be quoted. [Quotes](#quotes) lists those.
+
+The full lists are at the end, under [What's proved](#whats-proved) and [What's only tested](#whats-only-tested).
+
+## Options
+| Option | What it sets | Default |
+|-|-|-|
+| `--link PATTERN` | A post's address on the new platform. It has to contain `{post}`, and may contain `{discussion}`. | `/d/{discussion}#post-{post}` |
+| `--promote-at N` | How many visible posts a side conversation needs to become a comment. | 5 |
+| `--markup markdown` or `html` | What the posts are written in, so that a quote shows what readers saw. | A quote shows a post as it was typed. |
+| `--reply-order branch` or `time` | Whether a comment's replies keep each branch together, or go oldest first. | `branch` |
+
+For example:
+
     tmp/shallow examples/tea.jsonl tmp/tea2 --promote-at 3 --link 'https://new.example/{discussion}#c{post}'
     tmp/shallow examples/tea.jsonl tmp/tea3 --markup html
     tmp/shallow examples/tea.jsonl tmp/tea4 --reply-order time
 
-It prints a summary, and exits with 0. It exits with 1 for a mistake in the export, 2 for a bad option or an export that can't be read, and 3 if the output can't be written. If only the summary can't be printed, it exits with 101 or 141, and the output is complete. The output folder has to be new or empty, and it appears whole or not at all. A million posts (360 MB) take about 20 seconds and 2.2 GB of memory, and a few seconds more with `--markup`.
-
 ## The export
-It has one post on each line, as JSON, in any order. Name it `-` to read standard input.
+The export has one post on each line, as JSON, in any order. Name it `-` to read standard input.
 
     {"discussion":"tea","id":2,"parent":1,"state":"visible","author":"Bo","votes":9,"text":"How?"}
 
@@ -38,9 +97,20 @@ There's one exception, so that removed text can't resurface. A quote still stops
 **Emptied posts.** The export also lacks a removed post's text if it has only white space, no-break spaces and HTML tags, whatever the tags, as `<p>&nbsp;</p>` does. Anything inside those tags is still removed text.
 
 ## The output
+The output folder has to be new or empty, and it appears whole or not at all.
 - **discussions.json** has each discussion's comments and their replies, in order. Each `body` is ready to post. If a note was added above it, `context` has the note's parts.
 - **links.csv** has each post's old and new link, and whether it became a `comment`, a `reply` or a `placeholder`, or was `omitted`. An omitted post has no new link.
 - **lost_parents.csv** has each post that's no longer a direct reply to its parent, because it was `flattened`, `promoted` or `omitted`.
+
+A million posts (360 MB) take about 20 seconds and 2.2 GB of memory, and a few seconds more with `--markup`.
+
+| Exit code | Meaning |
+|-|-|
+| 0 | The output is written, and the summary is printed. |
+| 1 | The export has a mistake. |
+| 2 | An option is bad, or the export can't be read. |
+| 3 | The output can't be written. |
+| 101 or 141 | If only the summary can't be printed, it exits with one of these, and the output is complete. |
 
 ## How posts are moved
 **Order.** The answers to a post, and the top-level posts, go by most votes and then oldest first, with removed posts last. Each is followed by its whole branch. That's `--reply-order branch`, the default.
